@@ -1,0 +1,18 @@
+// The quantities and texts that the service takes in, with their ranges.
+import json { Json }
+
+pub type Name = Text
+  where not it.is_blank() and it.char_count() <= 200, "must have 1 to 200 characters"
+
+pub type Celsius = Decimal(2) where -273.15 <= it <= 1000
+
+// Up to a century, which keeps every sum of these far inside a Duration.
+pub type Seconds = Int where 0 <= it <= 3_155_760_000
+
+// A range of temperatures, which includes both its ends.
+pub data Limits { min_celsius: Celsius, max_celsius: Celsius }
+  where min_celsius <= max_celsius, "min_celsius can't be above max_celsius"
+
+pub Limits is Json
+
+pub fn Limits.allow(self, celsius: Celsius) -> Bool { @min_celsius <= celsius <= @max_celsius }
