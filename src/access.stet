@@ -1,0 +1,23 @@
+// Who may do what. All staff may read everything, and each kind of write takes one of the callers
+// below.
+import json { Json }
+import server/http { SignedIn }
+import server/verbs
+
+// `rank` is the role's number in the accounts. A higher one doesn't include the lower ones: an
+// admin runs the service, and has no say over stock.
+pub table Role | rank: Int {
+  nurse        | 1
+  pharmacist   | 2
+  admin        | 3
+}
+
+pub Role is Json
+
+pub fn role_of(rank: Int) -> Role? { Role.all.first_where(role => role.rank == rank) }
+
+// Anyone on the staff, from a nurse up.
+pub type Employee = verbs.HasRole<Text, 1>
+
+// main sets the library's `staff_role` to the admin's rank.
+pub type Admin = http.Staff<Text>
