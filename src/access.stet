@@ -1,5 +1,6 @@
 // Who may do what. All staff may read everything, and each kind of write takes one of the callers
 // below.
+import error
 import json { Json }
 import server/http { SignedIn }
 import server/verbs
@@ -16,8 +17,20 @@ pub Role is Json
 
 pub fn role_of(rank: Int) -> Role? { Role.all.first_where(role => role.rank == rank) }
 
+pub fn is_pharmacist(rank: Int) -> Bool { rank == Role.pharmacist.rank }
+
 // Anyone on the staff, from a nurse up.
 pub type Employee = verbs.HasRole<Text, 1>
 
 // main sets the library's `staff_role` to the admin's rank.
 pub type Admin = http.Staff<Text>
+
+pub check Pharmacist { pub caller: SignedIn<Text> }
+
+pub Pharmacist is verbs.Caller<Text> {
+  checks = ["pharmacist"]
+  fn admit(take by: SignedIn<Text>, _given: (), edit _tx: verbs.NoDatabase) -> Pharmacist {
+    if not is_pharmacist(by.role) { fail error.forbidden("Only a pharmacist may do this.") }
+    Pharmacist { caller: by }
+  }
+}

@@ -18,3 +18,27 @@ pub fn hire(admin: TestClient, name: Str, role: Str) -> TestClient {
   expect anonymous().post("/join", joining.finish()).status() == 204
   logged_in(name)
 }
+
+pub data Team { admin: TestClient, pharmacist: TestClient, nurse: TestClient }
+
+pub fn hire_team(prefix: Str = "") -> Team {
+  admin = logged_in("admin")
+  Team {
+    admin,
+    pharmacist: hire(admin, "{prefix}pilar", "pharmacist"),
+    nurse: hire(admin, "{prefix}nuria", "nurse"),
+  }
+}
+
+// A product that's kept at 2 to 8 degrees.
+pub fn product_form(allowance: Duration) -> Text {
+  json.object()
+    .put("name", "MMR")
+    .object("limits", json.object().put("min_celsius", 2).put("max_celsius", 8))
+    .put("allowed_outside_seconds", allowance.seconds())
+    .finish()
+}
+
+pub fn Team.add_product(self, allowance: Duration) -> Text {
+  @pharmacist.post("/products", product_form(allowance)).text_at("id")
+}

@@ -1,6 +1,7 @@
 // The stored data, and the rules that every change to it has to pass.
 import server/saved_state { Tx }
 import server/store
+import ./access
 import ./units { Limits, Name }
 
 // `allowance` is the time that a dose may spend outside `limits` over its whole life.
@@ -20,5 +21,9 @@ pub State is saved_state.Stored {
 
     products_stay = products.all_changes(before.products, (_, _, product) => product is not none)
     tx.guard_rule("a product is never removed", products_stay)
+
+    is_pharmacist = access.is_pharmacist(tx.role)
+    limits_are_theirs = products.all_changes(before.products, (_, _, _) => is_pharmacist)
+    tx.guard_rule("only a pharmacist sets a product's limits", limits_are_theirs)
   }
 }
