@@ -42,3 +42,13 @@ pub fn product_form(allowance: Duration) -> Text {
 pub fn Team.add_product(self, allowance: Duration) -> Text {
   @pharmacist.post("/products", product_form(allowance)).text_at("id")
 }
+
+pub fn Team.add_clinic(self, latitude: Int = 41) -> Text {
+  form = json.object().put("name", "Centro de salud").put("latitude", latitude).put("longitude", -3)
+  @admin.post("/clinics", form.finish()).text_at("id")
+}
+
+pub fn Team.add_fridge(self, clinic: Str, capacity: Int = 100) -> Text {
+  form = json.object().put("name", "Nevera").put("clinic", clinic).put("capacity", capacity)
+  @admin.post("/fridges", form.finish()).text_at("id")
+}

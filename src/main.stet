@@ -8,6 +8,8 @@ import server/http
 import server/members
 import server/saved_state
 import ./access { Role }
+import ./clinics
+import ./fridges
 import ./products
 import ./staff
 import ./state { database }
@@ -15,6 +17,8 @@ import ./state { database }
 fn add_routes(edit router: http.Router<Text>) {
   staff.add_routes(edit router)
   products.add_routes(edit router)
+  clinics.add_routes(edit router)
+  fridges.add_routes(edit router)
   router.health("/healthz", () => true)
 }
 

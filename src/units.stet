@@ -6,6 +6,11 @@ pub type Name = Text
 
 pub type Celsius = Decimal(2) where -273.15 <= it <= 1000
 
+pub type Latitude = F64 where -90.0 <= it <= 90.0
+pub type Longitude = F64 where -180.0 <= it <= 180.0
+
+pub type Capacity = Int where 0 <= it <= 1_000_000_000
+
 // Up to a century, which keeps every sum of these far inside a Duration.
 pub type Seconds = Int where 0 <= it <= 3_155_760_000
 
