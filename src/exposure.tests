@@ -1,0 +1,70 @@
+const chilled = Limits { min_celsius: 2, max_celsius: 8 }
+
+fn minute(n: Int) -> Moment { Moment.epoch() + 1m * n }
+
+fn reading_at(n: Int, celsius: Celsius) -> Reading {
+  Reading { at: minute(n), celsius, next_due: minute(n + 15) }
+}
+
+// Doses that were put in fridge "a" at minute 0, when it read 5 degrees.
+fn fresh() -> History {
+  History(Stay { fridge: "a", from: minute(0), last: reading_at(0, 5) }, 0s)
+}
+
+fn History.hear(edit self, fridge: Str, readings: [(Int, Celsius)]) {
+  for (n, celsius) in readings { @record(fridge, reading_at(n, celsius), chilled) }
+}
+
+fn History.holds_at(self, n: Int) -> List<Hold> { @holds(chilled, 30m, minute(n)) }
+
+test "exposure adds up over excursions, warm or cold, and cooling leaves it" {
+  var history = fresh()
+  history.hear("a", [(5, 8), (10, 2)])
+  expect history.exposure == 0s
+  history.hear("a", [(15, 8.01), (20, 5), (25, 5)])
+  expect history.exposure == 10m
+  history.hear("a", [(30, 1.99), (35, 5), (40, 5)])
+  expect history.exposure == 20m
+}
+
+test "doses in a warm fridge are held as soon as their time is up, without another reading" {
+  var history = fresh()
+  history.hear("a", [(15, 12), (25, 12)])
+  expect history.usable_until(chilled, 30m, minute(25)) == minute(30)
+  expect history.holds_at(30) == []
+  expect history.holds_at(31) == [:over_exposed]
+}
+
+test "a hole in the readings holds doses, whatever follows" {
+  var history = fresh()
+  history.hear("a", [(15, 5)])
+  expect history.holds_at(15) == []
+  history.hear("a", [(31, 5), (35, 5), (55, 5), (60, 5)])
+  expect history.gap == Gap { from: minute(15), until: minute(55), length: 36m }
+  expect history.holds_at(60) == [:gap]
+}
+
+test "a silent fridge's doses are held until its log turns out to be whole" {
+  var history = fresh()
+  expect history.holds_at(15) == []
+  expect history.holds_at(16) == [:fridge_silent]
+  history.hear("a", [(15, 5), (30, 5)])
+  expect history.holds_at(40) == []
+}
+
+test "a fridge that has never reported vouches for nothing" {
+  var history = History(Stay { fridge: "a", from: minute(0), last: none }, 0s)
+  expect history.holds_at(0) == [:fridge_silent]
+  history.hear("a", [(2, 5)])
+  expect history.holds_at(2) == [:gap]
+}
+
+test "doses aren't charged for what happened before they came" {
+  var history = History(Stay { fridge: "a", from: minute(62), last: reading_at(0, 20) }, 0s)
+  history.hear("a", [(60, 20), (65, 5)])
+  expect history.exposure == 3m and history.gap is none
+}
+
+test "a clock that's set back doesn't make old readings current" {
+  expect fresh().holds_at(-2) == [:fridge_silent]
+}
