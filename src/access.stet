@@ -25,6 +25,22 @@ pub type Employee = verbs.HasRole<Text, 1>
 // main sets the library's `staff_role` to the admin's rank.
 pub type Admin = http.Staff<Text>
 
+pub fn handles_stock(rank: Int) -> Bool { rank == Role.nurse.rank or is_pharmacist(rank) }
+
+// A nurse or a pharmacist.
+pub check Clinician { pub caller: SignedIn<Text> }
+
+pub Clinician is verbs.Caller<Text> {
+  checks = ["clinician"]
+  fn admit(take by: SignedIn<Text>, _given: (), edit _tx: verbs.NoDatabase) -> Clinician {
+    if not handles_stock(by.role) {
+      fail error.forbidden("Only a nurse or a pharmacist may do this.")
+    }
+
+    Clinician { caller: by }
+  }
+}
+
 pub check Pharmacist { pub caller: SignedIn<Text> }
 
 pub Pharmacist is verbs.Caller<Text> {

@@ -52,3 +52,15 @@ pub fn Team.add_fridge(self, clinic: Str, capacity: Int = 100) -> Text {
   form = json.object().put("name", "Nevera").put("clinic", clinic).put("capacity", capacity)
   @admin.post("/fridges", form.finish()).text_at("id")
 }
+
+pub fn delivery(product: Str, fridge: Str, doses: Int) -> json.Writer {
+  json.object()
+    .put("product", product)
+    .put("lot_code", "AB123")
+    .put("fridge", fridge)
+    .put("doses", doses)
+}
+
+pub fn Team.deliver(self, product: Str, fridge: Str, doses: Int) -> Reply {
+  @nurse.post("/deliveries", delivery(product, fridge, doses).finish())
+}

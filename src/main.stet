@@ -8,8 +8,10 @@ import server/http
 import server/members
 import server/saved_state
 import ./access { Role }
+import ./batches
 import ./clinics
 import ./fridges
+import ./movements
 import ./products
 import ./staff
 import ./state { database }
@@ -19,6 +21,8 @@ fn add_routes(edit router: http.Router<Text>) {
   products.add_routes(edit router)
   clinics.add_routes(edit router)
   fridges.add_routes(edit router)
+  batches.add_routes(edit router)
+  movements.add_routes(edit router)
   router.health("/healthz", () => true)
 }
 

@@ -3,7 +3,8 @@ import json { Json }
 import server/saved_state { Tx }
 import server/store
 import ./access
-import ./units { Capacity, Latitude, Limits, Longitude, Name, Seconds }
+import ./exposure { History, Reading }
+import ./units { Capacity, Doses, Latitude, Limits, Longitude, LotCode, Name, Seconds }
 
 // `allowance` is the time that a dose may spend outside `limits` over its whole life.
 pub data Product { name: Name, limits: Limits, allowance: Duration }
@@ -31,26 +32,87 @@ pub data Fridge {
   capacity: Capacity,
   stocked: Capacity = 0,
   settings: Settings = usual_settings,
+  last: Reading? = none,
 }
 
 pub fn Fridge.room(self) -> Int { @capacity - @stocked }
+
+pub type Health = healthy | warm | cold | silent
+pub Health is Json
+
+pub fn Fridge.health(self, now: Moment) -> Health {
+  last = @last else return :silent
+  if not last.is_current(now) { return :silent }
+  if last.celsius > @settings.limits.max_celsius { return :warm }
+  if last.celsius < @settings.limits.min_celsius { :cold } else { :healthy }
+}
+
+// Whether this is a safe place for a product with these limits.
+pub fn Fridge.suits(self, limits: Limits, now: Moment) -> Bool {
+  claim if result {
+    @last is some(last)
+      and now <= last.next_due
+      and limits.min_celsius <= last.celsius <= limits.max_celsius
+  }
+
+  kept = @settings.limits
+  @health(now) is :healthy and limits.allow(kept.min_celsius) and limits.allow(kept.max_celsius)
+}
+
+// A manufacturer's lot, with the doses that have ever come into the region and left its stock.
+pub data Lot { product: Text, code: LotCode, delivered: Size = 0, removed: Size = 0 }
+
+pub fn Lot.in_stock(self) -> Int { @delivered - @removed }
+
+pub data LotIndexes { code: store.Index<(Text, Text)> }  // the code in upper case, and the product
+
+pub LotIndexes is store.Indexes<Text, Lot> {
+  fn add_keys(edit self, _id: Text, lot: Lot) {
+    @code.add_unique((lot.code.upper_ascii(), lot.product))
+  }
+}
+
+// Doses of one lot that have always been together, and so share a history. Batches are split but
+// never merged, and one that has no doses left is removed.
+pub data Batch { lot: Text, doses: Doses, history: History }
+
+pub fn Batch.fridge(self) -> Str { @history.stay.fridge }
+
+pub data BatchIndexes { lot: store.Index<Text>, fridge: store.Index<Text> }
+
+pub BatchIndexes is store.Indexes<Text, Batch> {
+  fn add_keys(edit self, _id: Text, batch: Batch) {
+    @lot.add(batch.lot)
+    @fridge.add(batch.fridge())
+  }
+}
 
 pub type State {
   pub products: store.Table<Text, Product> = store.Table(),
   pub clinics: store.Table<Text, Clinic> = store.Table(),
   pub fridges: store.Table<Text, Fridge> = store.Table(),
+  pub lots: store.Table<Text, Lot, store.InMemory, LotIndexes> = store.Table(),
+  pub batches: store.Table<Text, Batch, store.InMemory, BatchIndexes> = store.Table(),
 }
 
 pub State is store.Tables
 
 pub const database = saved_state.Database<State>.new()
 
+pub fn State.lot_of(self, batch: Batch) -> Lot {
+  @lots.get(batch.lot) else panic("lots are never removed")
+}
+
+pub fn State.product_of(self, batch: Batch) -> Product {
+  @products.get(@lot_of(batch).product) else panic("products are never removed")
+}
+
 pub State is saved_state.Stored {
   keeps_members = true
 
   fn rules(before: State, after: State, edit tx: Tx) {
     // A new table won't compile until it's listed here.
-    State { products, clinics: _, fridges: _ } = after
+    State { products, clinics: _, fridges, lots, batches } = after
 
     products_stay = products.all_changes(before.products, (_, _, product) => product is not none)
     tx.guard_rule("a product is never removed", products_stay)
@@ -58,5 +120,32 @@ pub State is saved_state.Stored {
     is_pharmacist = access.is_pharmacist(tx.role)
     limits_are_theirs = products.all_changes(before.products, (_, _, _) => is_pharmacist)
     tx.guard_rule("only a pharmacist sets a product's limits", limits_are_theirs)
+
+    lots_add_up = batches.totals_match(
+      before.batches,
+      key: batch => batch.lot,
+      amount: batch => batch.doses,
+      totals: lots,
+      totals_before: before.lots,
+      total: lot => lot.in_stock(),
+    )
+    kept_doses =
+      tx.keeps_rule("a lot's batches add up to what was delivered and not removed", lots_add_up)
+    proved require kept_doses
+
+    fridges_add_up = batches.totals_match(
+      before.batches,
+      key: batch => batch.fridge(),
+      amount: batch => batch.doses,
+      totals: fridges,
+      totals_before: before.fridges,
+      total: fridge => fridge.stocked,
+    )
+    kept_stocked = tx.keeps_rule("a fridge's batches add up to its count", fridges_add_up)
+    proved require kept_stocked
+
+    all_fits = fridges.all_new_values(before.fridges, fridge => fridge.room(), room => room >= 0)
+    kept_room = tx.keeps_rule("no fridge is overfilled", all_fits)
+    proved require kept_room
   }
 }

@@ -4,11 +4,17 @@ import json { Json }
 pub type Name = Text
   where not it.is_blank() and it.char_count() <= 200, "must have 1 to 200 characters"
 
+// As printed on the box.
+pub type LotCode = Text
+  where 1 <= it.size <= 100 and it.bytes.all(byte => '!' <= byte <= '~'),
+    "must have 1 to 100 ASCII characters, and no spaces"
+
 pub type Celsius = Decimal(2) where -273.15 <= it <= 1000
 
 pub type Latitude = F64 where -90.0 <= it <= 90.0
 pub type Longitude = F64 where -180.0 <= it <= 180.0
 
+pub type Doses = Int where 1 <= it <= 1_000_000_000
 pub type Capacity = Int where 0 <= it <= 1_000_000_000
 
 // Up to a century, which keeps every sum of these far inside a Duration.
@@ -21,3 +27,6 @@ pub data Limits { min_celsius: Celsius, max_celsius: Celsius }
 pub Limits is Json
 
 pub fn Limits.allow(self, celsius: Celsius) -> Bool { @min_celsius <= celsius <= @max_celsius }
+
+// The ledger keeps time in whole seconds, so that the lengths it reports are exact.
+pub fn to_second(moment: Moment) -> Moment { moment.round_down(1s) }

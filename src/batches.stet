@@ -1,0 +1,73 @@
+// What staff see of the stock.
+import error
+import json { Json }
+import server/http { Request }
+import server/verbs { Verbs }
+import ./access { Employee }
+import ./exposure { Hold }
+import ./paging { Listing, Paging, listing }
+import ./state { Batch, State, database }
+import ./units { to_second }
+
+pub fn add_routes(edit router: http.Router<Text>) {
+  router.read("GET /batches/:id", show)
+  router.read("GET /fridges/:id/batches", list_in_fridge)
+}
+
+pub type Status = usable | held
+pub Status is Json
+
+pub fn status_of(holds: [Hold]) -> Status {
+  if holds.is_empty() { :usable } else { :held }
+}
+
+pub data BatchView {
+  id: Text,
+  product: Text,
+  product_name: Text,
+  lot: Text,
+  lot_code: Text,
+  doses: Int,
+  fridge: Text,
+  status: Status,
+  holds: List<Hold>,
+  exposure_seconds: Int,
+}
+
+pub BatchView is Json { writes_null = true }
+
+fn view(state: State, id: Str, batch: Batch, now: Moment) -> BatchView {
+  (lot, product) = (state.lot_of(batch), state.product_of(batch))
+  history = batch.history
+  holds = history.holds(product.limits, product.allowance, now)
+  BatchView {
+    id,
+    product: lot.product,
+    product_name: product.name,
+    lot: batch.lot,
+    lot_code: lot.code,
+    doses: batch.doses,
+    fridge: batch.fridge(),
+    status: status_of(holds),
+    holds,
+    exposure_seconds: history.exposure.seconds(),
+  }
+}
+
+pub fn find(state: State, id: Str, now: Moment) -> BatchView {
+  view(state, id, error.found(state.batches.get(id)), to_second(now))
+}
+
+fn show(_: Employee, request: Request, id: Str) -> BatchView {
+  now = Clock.now()
+  database.read(request, state => find(state, id, now))
+}
+
+fn list_in_fridge(_: Employee, request: Request, id: Str, wanted: Paging) -> Listing<BatchView> {
+  now = to_second(Clock.now())
+  database.read(request, state => {
+    if not state.fridges.has(id) { fail error.not_found() }
+    rows = state.batches.all_with_key(it => it.fridge, id)
+    listing(rows.page(wanted.from, wanted.limit, (key, batch) => view(state, key, batch, now)))
+  })
+}
