@@ -1,12 +1,15 @@
-// Registering fridges, and choosing their settings.
+// Fridges as staff see them: their settings, keys, health and readings.
 import error
 import json { Json }
+import server/account
+import server/api_keys
 import server/http { Created, Reply, Request, Response }
+import server/members
 import server/verbs { Verbs }
 import ./access { Admin, Employee, Pharmacist }
-import ./paging { Listing, Paging, listing }
-import ./state { Fridge, Settings, database }
-import ./units { Capacity, Name }
+import ./paging { Listing, PageSize, Paging, listing }
+import ./state { Fridge, Health, Settings, database }
+import ./units { Capacity, Celsius, Name, to_second }
 
 pub fn add_routes(edit router: http.Router<Text>) {
   router.read("GET /fridges", list)
@@ -14,18 +17,26 @@ pub fn add_routes(edit router: http.Router<Text>) {
   router.write("POST /fridges", create)
   router.write("PUT /fridges/:id", revise)
   router.write("PUT /fridges/:id/settings", set_settings)
+  router.read("GET /fridges/:id/readings", list_readings)
+  router.with(members.slow, group => group.write("POST /fridges/:id/key", issue_key))
 }
 
-data FridgeView is Json {
+data ReadingView is Json { at: Moment, celsius: Celsius }
+
+data FridgeView {
   id: Text,
   name: Text,
   clinic: Text,
   capacity: Int,
   room: Int,
   settings: Settings,
+  health: Health,
+  last_reading: ReadingView?,
 }
 
-fn view(id: Str, fridge: Fridge) -> FridgeView {
+FridgeView is Json { writes_null = true }
+
+fn view(id: Str, fridge: Fridge, now: Moment) -> FridgeView {
   FridgeView {
     id,
     name: fridge.name,
@@ -33,17 +44,21 @@ fn view(id: Str, fridge: Fridge) -> FridgeView {
     capacity: fridge.capacity,
     room: fridge.room(),
     settings: fridge.settings,
+    health: fridge.health(to_second(now)),
+    last_reading: fridge.last.map(last => ReadingView { at: last.at, celsius: last.celsius }),
   }
 }
 
 fn list(_: Employee, request: Request, wanted: Paging) -> Listing<FridgeView> {
+  now = Clock.now()
   database.read(request, state => {
-    listing(state.fridges.all().page(wanted.from, wanted.limit, (id, row) => view(id, row)))
+    listing(state.fridges.all().page(wanted.from, wanted.limit, (id, row) => view(id, row, now)))
   })
 }
 
 fn show(_: Employee, request: Request, id: Str) -> FridgeView {
-  database.read(request, state => view(id, error.found(state.fridges.get(id))))
+  now = Clock.now()
+  database.read(request, state => view(id, error.found(state.fridges.get(id)), now))
 }
 
 data NewFridge is Json { name: Name, clinic: Text, capacity: Capacity }
@@ -54,14 +69,14 @@ fn create(admin: Admin, request: Request, new: NewFridge) -> Response {
     id = tx.new_id()
     fridge = Fridge { name: new.name, clinic: new.clinic, capacity: new.capacity }
     state.fridges.insert(id, fridge)
-    Created(view(id, fridge)).respond()
+    Created(view(id, fridge, tx.now)).respond()
   })
 }
 
 data Revision is Json { name: Name, capacity: Capacity }
 
 fn revise(admin: Admin, request: Request, id: Str, revision: Revision) -> Response {
-  database.write(request, admin, (state, _) => {
+  database.write(request, admin, (state, tx) => {
     fridge = error.found(state.fridges.get(id))
     if revision.capacity < fridge.stocked {
       fail error.conflict("The fridge has more doses than that.", code: "no_room")
@@ -69,14 +84,48 @@ fn revise(admin: Admin, request: Request, id: Str, revision: Revision) -> Respon
 
     revised = Fridge { ..fridge, name: revision.name, capacity: revision.capacity }
     state.fridges.put(id, revised)
-    http.json_of(200, view(id, revised))
+    http.json_of(200, view(id, revised, tx.now))
   })
 }
 
 fn set_settings(pharmacist: Pharmacist, request: Request, id: Str, settings: Settings) -> Response {
-  database.write(request, pharmacist.caller, (state, _) => {
+  database.write(request, pharmacist.caller, (state, tx) => {
     revised = Fridge { ..error.found(state.fridges.get(id)), settings }
     state.fridges.put(id, revised)
-    http.json_of(200, view(id, revised))
+    http.json_of(200, view(id, revised, tx.now))
+  })
+}
+
+// Gives the fridge the key that it checks in with, and ends any that it had. Ten minutes after
+// logging in, the admin has to send their password to do this.
+fn issue_key(admin: Admin, request: Request, id: Str) -> Response {
+  api_keys.create(
+    request,
+    http.caller_of_staff(admin),
+    account.password_if_sent(request),
+    "fridge",
+    database,
+    password_grace: 10m,
+    rights: :team(id),
+    respond: (state, tx, key) => {
+      if not state.fridges.has(id) { fail error.not_found() }
+      for other in api_keys.list(tx.members, :team(id)) {
+        if other.id != key.id { api_keys.revoke(edit tx, :team(id), other.id) }
+      }
+
+      http.json(201, json.object().put("fridge", id).finish())
+    },
+  )
+}
+
+data Period is http.Query { since: Moment?, until: Moment?, from: Text = "", limit: PageSize = 100 }
+
+fn list_readings(_: Employee, request: Request, id: Str, wanted: Period) -> Listing<ReadingView> {
+  database.read(request, state => {
+    if not state.fridges.has(id) { fail error.not_found() }
+    var rows = state.readings.all().under(id)
+    if wanted.since is some(since) { rows = rows.from((id, since)) }
+    if wanted.until is some(until) { rows = rows.through((id, until)) }
+    listing(rows.page(wanted.from, wanted.limit, ((_, at), celsius) => ReadingView { at, celsius }))
   })
 }

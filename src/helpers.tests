@@ -1,6 +1,6 @@
 // Steps for the tests that run the real server on a simulated network, disk and clock.
 import json
-import server/scenarios { Reply, TestClient, anonymous, as_user }
+import server/scenarios { Reply, TestClient, anonymous, as_user, move_clock }
 import ./main
 
 pub fn with_server(scene: fn()) {
@@ -64,3 +64,43 @@ pub fn delivery(product: Str, fridge: Str, doses: Int) -> json.Writer {
 pub fn Team.deliver(self, product: Str, fridge: Str, doses: Int) -> Reply {
   @nurse.post("/deliveries", delivery(product, fridge, doses).finish())
 }
+
+// A fridge, as it calls the server.
+pub data Device { id: Text, client: TestClient }
+
+pub fn Team.connect(self, id: Str) -> Device {
+  key = @admin.post("/fridges/{id}/key", `{"password":"admin password"}`).text_at("key")
+  Device { id, client: as_user("fridge {id}").with_header("authorization", "Bearer {key}") }
+}
+
+data Sample is json.Json { at: Moment, celsius: Int }
+
+// Each reading is how long ago it was taken, and its temperature.
+pub fn Device.report(self, readings: [(Duration, Int)]) -> Reply {
+  now = Clock.now()
+  samples = readings.map(((age, celsius)) => Sample { at: now - age, celsius })
+  @client.post("/check-in", json.object().put("readings", samples).finish())
+}
+
+pub fn Device.report_after(self, pause: Duration, celsius: Int) -> Reply {
+  move_clock(pause)
+  @report([(0s, celsius)])
+}
+
+// Two healthy fridges that take 100 doses each, with a batch of 10 just delivered to `a`.
+pub data OpenClinic { team: Team, id: Text, product: Text, a: Device, b: Device, batch: Text }
+
+pub fn open_clinic(allowance: Duration = 1h, prefix: Str = "") -> OpenClinic {
+  team = hire_team(prefix)
+  (id, product) = (team.add_clinic(), team.add_product(allowance))
+  (a, b) = (team.connect(team.add_fridge(id)), team.connect(team.add_fridge(id)))
+
+  // Start just after a whole second, so that the milliseconds that calls take never reach the next.
+  now = Clock.now()
+  move_clock(now.round_up(1s) + 1ms - now)
+  for fridge in [a, b] { expect fridge.report([(0s, 5)]).status() == 200 }
+  batch = team.deliver(product, a.id, 10).text_at("id")
+  OpenClinic { team, id, product, a, b, batch }
+}
+
+pub fn OpenClinic.look_at(self, batch: Str) -> Reply { @team.nurse.get("/batches/{batch}") }

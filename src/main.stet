@@ -7,8 +7,10 @@ import server/config
 import server/http
 import server/members
 import server/saved_state
+import server/saved_state_disk
 import ./access { Role }
 import ./batches
+import ./check_ins
 import ./clinics
 import ./fridges
 import ./movements
@@ -21,6 +23,7 @@ fn add_routes(edit router: http.Router<Text>) {
   products.add_routes(edit router)
   clinics.add_routes(edit router)
   fridges.add_routes(edit router)
+  check_ins.add_routes(edit router)
   batches.add_routes(edit router)
   movements.add_routes(edit router)
   router.health("/healthz", () => true)
@@ -38,7 +41,7 @@ pub fn main() {
 
   // Check the settings first, since opening the data may upgrade it, and that can't be undone.
   http_config.validate(host)
-  with saved_state.Store = database.open() {
+  with saved_state.Store = saved_state_disk.open(database) {
     members.add_admin_from_env("ADMIN_NAME", "ADMIN_PASSWORD", database, Role.admin.rank)
     cores.each(config.core_count(port), _ => {
       http.serve(

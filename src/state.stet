@@ -4,7 +4,7 @@ import server/saved_state { Tx }
 import server/store
 import ./access
 import ./exposure { History, Reading }
-import ./units { Capacity, Doses, Latitude, Limits, Longitude, LotCode, Name, Seconds }
+import ./units { Capacity, Celsius, Doses, Latitude, Limits, Longitude, LotCode, Name, Seconds }
 
 // `allowance` is the time that a dose may spend outside `limits` over its whole life.
 pub data Product { name: Name, limits: Limits, allowance: Duration }
@@ -93,6 +93,7 @@ pub type State {
   pub fridges: store.Table<Text, Fridge> = store.Table(),
   pub lots: store.Table<Text, Lot, store.InMemory, LotIndexes> = store.Table(),
   pub batches: store.Table<Text, Batch, store.InMemory, BatchIndexes> = store.Table(),
+  pub readings: store.Table<(Text, Moment), Celsius, store.OnDisk> = store.Table(),  // by fridge
 }
 
 pub State is store.Tables
@@ -112,7 +113,7 @@ pub State is saved_state.Stored {
 
   fn rules(before: State, after: State, edit tx: Tx) {
     // A new table won't compile until it's listed here.
-    State { products, clinics: _, fridges, lots, batches } = after
+    State { products, clinics: _, fridges, lots, batches, readings } = after
 
     products_stay = products.all_changes(before.products, (_, _, product) => product is not none)
     tx.guard_rule("a product is never removed", products_stay)
@@ -147,5 +148,10 @@ pub State is saved_state.Stored {
     all_fits = fridges.all_new_values(before.fridges, fridge => fridge.room(), room => room >= 0)
     kept_room = tx.keeps_rule("no fridge is overfilled", all_fits)
     proved require kept_room
+
+    tx.guard_rule(
+      "a reading is never rewritten",
+      readings.all_old_rows(before.readings, _ => false),
+    )
   }
 }

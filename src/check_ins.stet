@@ -1,0 +1,113 @@
+// A fridge sends its readings, and is told its settings and which of its stock may be used.
+import error
+import json { Json }
+import server/api_keys
+import server/http { Request, Response, SignedIn }
+import server/verbs { Verbs }
+import ./batches { Status }
+import ./exposure { Hold, Reading, clock_slack }
+import ./state { Batch, Fridge, Settings, State, database }
+import ./units { Celsius, to_second }
+
+pub fn add_routes(edit router: http.Router<Text>) {
+  // Only a fridge's key is let in here, and it's let in nowhere else.
+  options = http.Options { caller_kinds: ["team_key"], max_body: 262_144, cpu: 1s }
+  router.with(options, group => group.write("POST /check-in", check_in))
+}
+
+data SentReading { at: Moment, celsius: Celsius }
+
+type SentReadings = List<SentReading>
+  where it.size <= 1_000, "can't have more than 1000, so send the oldest first"
+
+data CheckIn is Json { readings: SentReadings }
+
+// Saves the readings that are new, and returns them oldest first. A fridge may repeat one, as when
+// it missed a reply. Any other reading from time that has been judged is refused, since it couldn't
+// be counted.
+fn save_readings(edit state: State, id: Str, sent: [SentReading], now: Moment) -> List<Reading> {
+  var fridge = error.found(state.fridges.get(id)), saved = List<Reading>()
+  max_gap = Duration.from_seconds(fridge.settings.max_gap_seconds)
+  for each in sent.sorted_by(each => each.at) {
+    at = to_second(each.at)
+    if at > now + clock_slack {
+      fail error.bad_request("A reading is dated in the future.", code: "future_reading")
+    }
+
+    if fridge.last is some(last) and at <= last.at {
+      if state.readings.get((id, at)) == each.celsius { continue }
+      fail error.conflict(
+        "A reading is no later than this fridge's last, and doesn't repeat an earlier one.",
+        code: "out_of_order",
+      )
+    }
+
+    reading = Reading { at, celsius: each.celsius, next_due: at + max_gap }
+    state.readings.put((id, at), each.celsius)
+    fridge.last = reading
+    saved.push(reading)
+  }
+
+  state.fridges.put(id, fridge)
+  saved
+}
+
+fn charge_batches(edit state: State, fridge: Str, readings: [Reading]) {
+  for id in state.batches.all_with_key(it => it.fridge, fridge).keys() {
+    var batch = state.batches.get(id) else panic("the index has just listed it")
+    limits = state.product_of(batch).limits
+    for reading in readings { batch.history.record(fridge, reading, limits) }
+    state.batches.put(id, batch)
+  }
+}
+
+// The fridge has to show a batch as held once `usable_until` has passed, so that its display is
+// right even if it never hears from the service again.
+data Flag {
+  batch: Text,
+  product_name: Text,
+  lot_code: Text,
+  doses: Int,
+  status: Status,
+  holds: List<Hold>,
+  usable_until: Moment?,
+}
+
+Flag is Json { writes_null = true }
+
+data Instructions { now: Moment, last_reading_at: Moment?, settings: Settings, stock: List<Flag> }
+Instructions is Json { writes_null = true }
+
+fn flag(state: State, id: Str, batch: Batch, now: Moment) -> Flag {
+  product = state.product_of(batch)
+  holds = batch.history.holds(product.limits, product.allowance, now)
+  Flag {
+    batch: id,
+    product_name: product.name,
+    lot_code: state.lot_of(batch).code,
+    doses: batch.doses,
+    status: batches.status_of(holds),
+    holds,
+    usable_until: batch.history.usable_until(product.limits, product.allowance, now),
+  }
+}
+
+fn instructions(state: State, id: Str, now: Moment) -> Instructions {
+  fridge = error.found(state.fridges.get(id))
+  var stock = List<Flag>()
+  for row in state.batches.all_with_key(it => it.fridge, id) {
+    stock.push(flag(state, row.key(), row.value(), now))
+  }
+
+  Instructions { now, last_reading_at: fridge.last?.at, settings: fridge.settings, stock }
+}
+
+fn check_in(caller: SignedIn<Text>, request: Request, sent: CheckIn) -> Response {
+  id = api_keys.team_of(database.members(), caller) else fail error.new(401, code: "key_revoked")
+  database.write(request, caller, (state, tx) => {
+    now = to_second(tx.now)
+    readings = save_readings(edit state, id, sent.readings, now)
+    charge_batches(edit state, id, readings)
+    http.json_of(200, instructions(state, id, now))
+  })
+}

@@ -1,0 +1,96 @@
+import server/scenarios { move_clock }
+import ./helpers { open_clinic, with_server }
+
+with scenarios
+
+test "a fridge is told its settings, and which stock is usable" {
+  with_server(() => {
+    clinic = open_clinic(allowance: 20m)
+    reply = clinic.a.report_after(5m, 5)
+    expect reply.int_at("settings.reading_interval_seconds") == 300
+    expect reply.text_at("stock.0.batch") == clinic.batch and reply.int_at("stock.0.doses") == 10
+    expect reply.text_at("stock.0.status") == "usable"
+    expect reply.text_at("stock.0.usable_until") == "{to_second(Clock.now()) + 15m}"
+    expect clinic.b.report_after(0s, 5).int_at("stock.size") == 0
+
+    warm = clinic.a.report_after(15m, 12)
+    expect warm.text_at("stock.0.usable_until") == "{to_second(Clock.now()) + 5m}"
+    _ = clinic.a.report_after(10m, 5)
+    cooled = clinic.a.report_after(10m, 5)
+    expect cooled.text_at("stock.0.status") == "held"
+    expect cooled.json_at("stock.0.holds") == `["over_exposed"]`
+    expect cooled.json_at("stock.0.usable_until") == "null"
+    expect clinic.look_at(clinic.batch).int_at("exposure_seconds") == 1500
+  })
+}
+
+test "each product is judged by its own limits" {
+  with_server(() => {
+    clinic = open_clinic()
+    form = helpers.product_form(1h).replace(":8", ":25")
+    hardy = clinic.team.pharmacist.post("/products", form).text_at("id")
+    batch = clinic.team.deliver(hardy, clinic.a.id, 5).text_at("id")
+    _ = clinic.a.report_after(10m, 20)
+    expect clinic.look_at(batch).int_at("exposure_seconds") == 0
+    expect clinic.look_at(clinic.batch).int_at("exposure_seconds") == 600
+  })
+}
+
+test "a whole log lifts a silent fridge's hold, and one with a hole doesn't" {
+  with_server(() => {
+    clinic = open_clinic()
+    move_clock(30m)
+    expect clinic.look_at(clinic.batch).json_at("holds") == `["fridge_silent"]`
+    expect clinic.team.nurse.get("/fridges/{clinic.a.id}").text_at("health") == "silent"
+    expect clinic.a.report([]).text_at("stock.0.status") == "held"
+    expect clinic.a.report([(15m, 5), (0s, 5)]).text_at("stock.0.status") == "usable"
+
+    _ = clinic.a.report_after(16m, 5)
+    expect clinic.a.report_after(5m, 5).json_at("stock.0.holds") == `["gap"]`
+  })
+}
+
+test "readings may be unsorted or repeated, and each is counted once" {
+  with_server(() => {
+    clinic = open_clinic()
+    move_clock(15m)
+    for _ in 0..2 {
+      expect clinic.a.report([(0s, 5), (10m, 12), (5m, 5), (10m, 12)]).status() == 200
+    }
+
+    expect clinic.look_at(clinic.batch).int_at("exposure_seconds") == 600
+
+    path = "/fridges/{clinic.a.id}/readings"
+    expect clinic.team.nurse.get(path).int_at("items.size") == 4
+    now = to_second(Clock.now())
+    some_of_them = clinic.team.nurse.get("{path}?since={now - 10m}&until={now - 5m}")
+    expect some_of_them.int_at("items.size") == 2
+    expect some_of_them.json_at("items.0.celsius") == "12.00"
+  })
+}
+
+test "a check-in that rewrites the past or foretells the future saves nothing" {
+  with_server(() => {
+    clinic = open_clinic()
+    _ = clinic.a.report_after(10m, 12)
+    move_clock(5m)
+    expect clinic.a.report([(5m, 5), (0s, 5)]).text_at("error") == "out_of_order"
+    expect clinic.a.report([(7m, 12), (0s, 5)]).text_at("error") == "out_of_order"
+    expect clinic.a.report([(0s, 5), (-61s, 5)]).text_at("error") == "future_reading"
+    expect clinic.a.report([]).text_at("last_reading_at") == "{to_second(Clock.now()) - 5m}"
+    expect clinic.a.report([(-60s, 5)]).text_at("stock.0.status") == "usable"
+  })
+}
+
+test "a fridge's key only checks in, and a new one ends the old" {
+  with_server(() => {
+    clinic = open_clinic()
+    expect clinic.a.client.get("/fridges").status() == 401
+    expect clinic.team.nurse.post("/check-in", `{"readings":[]}`).status() == 401
+    expect clinic.team.pharmacist.post("/fridges/{clinic.a.id}/key", "").status() == 403
+
+    renewed = clinic.team.connect(clinic.a.id)
+    expect clinic.a.report([]).status() == 401
+    expect renewed.report([]).status() == 200
+  })
+}
