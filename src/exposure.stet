@@ -31,20 +31,21 @@ type Finding = inside | outside(Length) | gap(Gap)
 // Time in a fridge, which has been judged up to `from`. `last` is that fridge's latest reading.
 pub data Stay { fridge: Text, from: Moment, last: Reading? }
 
+fn Stay.is_silent(self, now: Moment) -> Bool { not (@last is some(last) and last.is_current(now)) }
+
+fn Stay.is_outside(self, limits: Limits) -> Bool {
+  @last is some(last) and not limits.allow(last.celsius)
+}
+
+fn Stay.is_covered(self, end: Moment) -> Bool { @last is some(last) and end <= last.next_due }
+
 // Judges the stay up to `end`, given the reading that follows its last.
 fn Stay.judge(self, next: Reading, end: Moment, limits: Limits) -> Finding {
   if end <= @from { return :inside }
 
   length = end - @from
-  if @last is some(last) and end <= last.next_due {
-    if limits.allow(last.celsius) and limits.allow(next.celsius) {
-      :inside
-    } else {
-      :outside(length)
-    }
-  } else {
-    :gap(Gap { from: @from, until: end, length })
-  }
+  if not @is_covered(end) { return :gap(Gap { from: @from, until: end, length }) }
+  if @is_outside(limits) or not limits.allow(next.celsius) { :outside(length) } else { :inside }
 }
 
 fn Stay.advance(edit self, next: Reading, end: Moment, limits: Limits) -> Finding {
@@ -54,27 +55,74 @@ fn Stay.advance(edit self, next: Reading, end: Moment, limits: Limits) -> Findin
   finding
 }
 
-fn Stay.is_silent(self, now: Moment) -> Bool { not (@last is some(last) and last.is_current(now)) }
-
-fn Stay.is_outside(self, limits: Limits) -> Bool {
-  @last is some(last) and not limits.allow(last.celsius)
-}
-
 // This is zero if `from` is later, as it can be by a fridge's fast clock.
 fn elapsed(from: Moment, until: Moment) -> Length { max(until - from, 0s) }
 
-// `exposure` is the time that's known to have been spent outside the limits, and `gap` is what no
-// pharmacist has decided on yet. Only this module can change them.
+// Time in a fridge that the doses have left, which that fridge's readings haven't reached yet. It's
+// kept so that a reading which comes late still counts against them.
+data PastStay { stay: Stay, until: Moment }
+
+fn PastStay.is_judged(self) -> Bool { @until <= @stay.from }
+
+// The gap that it leaves, unless the fridge sends the missing readings.
+fn PastStay.gap(self) -> Gap? {
+  if @is_judged() or @stay.is_covered(@until) { return none }
+  Gap { from: @stay.from, until: @until, length: elapsed(@stay.from, @until) }
+}
+
+fn PastStay.advance(edit self, next: Reading, limits: Limits) -> Finding {
+  @stay.advance(next, min(next.at, @until), limits)
+}
+
+// The end of a stay in a fridge that was outside the limits is exposure whatever the next reading
+// says, so it doesn't wait for one.
+fn PastStay.judge_early(edit self, limits: Limits) -> Finding {
+  if not (@stay.is_outside(limits) and @stay.is_covered(@until)) { return :inside }
+
+  length = elapsed(@stay.from, @until)
+  @stay.from = @until
+  :outside(length)
+}
+
+pub data Trip { to: Text, since: Moment }
+pub type Place = stored(Stay) | in_transit(Trip)
+
+// `exposure` is the time that's known to have been spent outside the limits, and `gap` has the
+// holes that no reading can fill any more. Only this module can change them.
 pub type History {
   pub readonly exposure: Length,
   pub readonly gap: Gap? = none,
-  pub readonly stay: Stay,
+  pub readonly place: Place,
+  past: List<PastStay> = [],
 }
 
 pub History is store.Row
 pub History is Equal
 
-pub fn History.new(take stay: Stay, exposure: Length) -> History { History { exposure, stay } }
+pub fn History.new(take stay: Stay, exposure: Length) -> History {
+  History { exposure, place: :stored(stay) }
+}
+
+// The fridge that the doses are in, or on their way to.
+pub fn History.fridge(self) -> Str {
+  match @place {
+    :stored(stay) => stay.fridge
+    :in_transit(trip) => trip.to
+  }
+}
+
+// The fridges whose next readings bear on the doses.
+pub fn History.awaited_fridges(self) -> List<Text> {
+  var fridges = List<Text>()
+  if @place is :stored(stay) { fridges.push(stay.fridge) }
+  for earlier in @past { fridges.push_unique(earlier.stay.fridge) }
+  fridges
+}
+
+// Whether this has lost nothing that counted against `earlier`.
+pub fn History.carries(self, earlier: History) -> Bool {
+  @exposure >= earlier.exposure and (earlier.gap is none or @gap is not none)
+}
 
 fn History.count(edit self, finding: Finding) {
   match finding {
@@ -84,25 +132,104 @@ fn History.count(edit self, finding: Finding) {
   }
 }
 
+fn History.close_stays(edit self, limits: Limits) {
+  claim @carries(old self)
+
+  for i in 0..@past.size {
+    finding = @past[i].judge_early(limits)
+    @count(finding)
+  }
+
+  @past.retain(earlier => not earlier.is_judged())
+}
+
 // Takes in a fridge's next reading. Each fridge's have to come in the order that they were taken.
 pub fn History.record(edit self, fridge: Str, reading: Reading, limits: Limits) {
   // No reading, however good, takes away exposure or a gap.
   claim @exposure >= old @exposure
   claim if old @gap is not none { @gap is not none }
 
-  if @stay.fridge == fridge {
-    finding = @stay.advance(reading, reading.at, limits)
+  if edit @place is :stored(stay) and stay.fridge == fridge {
+    finding = stay.advance(reading, reading.at, limits)
     @count(finding)
   }
+
+  for i in 0..@past.size {
+    if @past[i].stay.fridge != fridge { continue }
+    finding = @past[i].advance(reading, limits)
+    @count(finding)
+  }
+
+  @close_stays(limits)
+}
+
+// Sends the doses to another fridge. If they're on the road already, the same trip goes on.
+pub fn History.depart(edit self, to: Str, limits: Limits, now: Moment) {
+  claim @carries(old self)
+  claim @place is :in_transit(trip) and trip.to == to
+
+  since = match copy @place {
+    :in_transit(trip) => trip.since
+    :stored(stay) => {
+      @past.push(PastStay { stay, until: now })
+      now
+    }
+  }
+
+  @place = :in_transit(Trip { to, since })
+  @close_stays(limits)
+}
+
+// Ends a trip at a fridge whose latest reading is `last`. Nothing took readings on the way, so the
+// trip is exposure, or a gap if the doses were in a cool box.
+pub fn History.arrive(edit self, last: Reading?, in_cool_box: Bool, now: Moment) {
+  require @place is :in_transit(_)
+  claim @carries(old self)
+  claim @fridge() == (old self).fridge()
+
+  :in_transit(trip) = copy @place else panic("that's required")
+  length = elapsed(trip.since, now)
+  if in_cool_box and length > 0s {
+    @count(:gap(Gap { from: trip.since, until: now, length }))
+  } else {
+    @count(:outside(length))
+  }
+
+  @place = :stored(Stay { fridge: trip.to, from: now, last })
+}
+
+// All the past time that nothing explains, including what a silent fridge may yet fill in.
+pub fn History.unexplained(self) -> Gap? {
+  claim (result is none) == (@gap is none and @past.all(earlier => earlier.gap() is none))
+
+  var total = @gap
+  for earlier in @past {
+    if earlier.gap() is some(gap) { total = gap.plus(total) }
+  }
+
+  total
 }
 
 // The exposure since the fridge's last reading, which its next will confirm.
 fn History.running_exposure(self, limits: Limits, now: Moment) -> Length {
-  if @stay.is_outside(limits) and not @stay.is_silent(now) { elapsed(@stay.from, now) } else { 0s }
+  :stored(stay) = @place else return 0s
+  if stay.is_outside(limits) and not stay.is_silent(now) { elapsed(stay.from, now) } else { 0s }
+}
+
+// What's left of the allowance if all the time that's in doubt was spent outside the limits. It's
+// negative if that would be too long.
+pub fn History.tolerance_left(self, limits: Limits, allowance: Duration, now: Moment) -> Duration {
+  in_doubt = match @place {
+    :in_transit(trip) => elapsed(trip.since, now)
+    :stored(stay) if stay.is_silent(now) or stay.is_outside(limits) => elapsed(stay.from, now)
+    :stored(_) => 0s
+  }
+
+  allowance - @exposure - (@unexplained()?.length else 0s) - in_doubt
 }
 
 // Why doses may not be used.
-pub type Hold = over_exposed | gap | fridge_silent
+pub type Hold = over_exposed | gap | fridge_silent | in_transit
 pub Hold is Json
 
 pub fn History.holds(self, limits: Limits, allowance: Duration, now: Moment) -> List<Hold> {
@@ -111,8 +238,12 @@ pub fn History.holds(self, limits: Limits, allowance: Duration, now: Moment) -> 
 
   var holds = List<Hold>()
   if @exposure + @running_exposure(limits, now) > allowance { holds.push(:over_exposed) }
-  if @gap is not none { holds.push(:gap) }
-  if @stay.is_silent(now) { holds.push(:fridge_silent) }
+  if @unexplained() is not none { holds.push(:gap) }
+  match @place {
+    :stored(stay) => if stay.is_silent(now) { holds.push(:fridge_silent) }
+    :in_transit(_) => holds.push(:in_transit)
+  }
+
   holds
 }
 
@@ -120,7 +251,8 @@ pub fn History.holds(self, limits: Limits, allowance: Duration, now: Moment) -> 
 pub fn History.usable_until(self, limits: Limits, allowance: Duration, now: Moment) -> Moment? {
   if not @holds(limits, allowance, now).is_empty() { return none }
 
-  last = try @stay.last
+  :stored(stay) = @place else return none
+  last = try stay.last
   if limits.allow(last.celsius) { return last.next_due }
-  min(last.next_due, @stay.from + (allowance - @exposure))
+  min(last.next_due, stay.from + (allowance - @exposure))
 }

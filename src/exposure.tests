@@ -68,3 +68,56 @@ test "doses aren't charged for what happened before they came" {
 test "a clock that's set back doesn't make old readings current" {
   expect fresh().holds_at(-2) == [:fridge_silent]
 }
+
+// Moves the doses to fridge "b", which reads 5 degrees as they arrive.
+fn History.move(edit self, leaving: Int, arriving: Int, in_cool_box: Bool = false) {
+  @depart("b", chilled, minute(leaving))
+  @arrive(reading_at(arriving, 5), in_cool_box, minute(arriving))
+}
+
+test "a move carries exposure, and adds the last warm minutes and the trip" {
+  var history = fresh()
+  history.hear("a", [(5, 12)])
+  history.move(8, 10)
+  expect history.exposure == 10m and history.holds_at(10) == []
+  history.hear("a", [(10, 12), (15, 12)])
+  history.hear("b", [(15, 5)])
+  expect history.exposure == 10m and history.awaited_fridges() == ["b"]
+}
+
+test "a warm reading that comes after the doses left counts for the time that they were there" {
+  var history = fresh()
+  history.move(4, 4)
+  expect history.holds_at(4) == []
+  history.hear("a", [(5, 12), (10, 12)])
+  expect history.exposure == 4m
+}
+
+test "switching off an emptied fridge doesn't hold what it had" {
+  var history = fresh()
+  history.move(4, 4)
+  history.hear("b", [(15, 5), (30, 5)])
+  expect history.holds_at(30) == []
+}
+
+test "doses from a silent fridge are held in the next one, until its log explains the time" {
+  var history = fresh()
+  history.move(20, 20)
+  expect history.holds_at(20) == [:gap]
+  expect history.tolerance_left(chilled, 30m, minute(20)) == 10m
+
+  var with_hole = copy history
+  with_hole.hear("a", [(25, 5)])
+  expect with_hole.holds_at(25) == [:gap]
+
+  history.hear("a", [(10, 5), (18, 12), (25, 12)])
+  expect history.holds_at(25) == [] and history.exposure == 10m
+}
+
+test "a trip that's redirected keeps its start, and one in a cool box is a gap" {
+  var history = fresh()
+  history.depart("c", chilled, minute(1))
+  expect history.holds_at(5) == [:in_transit]
+  history.move(5, 41, in_cool_box: true)
+  expect history.exposure == 0s and history.gap?.length == 40m
+}

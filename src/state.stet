@@ -76,7 +76,7 @@ pub LotIndexes is store.Indexes<Text, Lot> {
 // never merged, and one that has no doses left is removed.
 pub data Batch { lot: Text, doses: Doses, history: History }
 
-pub fn Batch.fridge(self) -> Str { @history.stay.fridge }
+pub fn Batch.fridge(self) -> Str { @history.fridge() }
 
 pub data BatchIndexes { lot: store.Index<Text>, fridge: store.Index<Text> }
 
