@@ -32,6 +32,8 @@ pub data BatchView {
   status: Status,
   holds: List<Hold>,
   exposure_seconds: Int,
+  tolerance_left_seconds: Int,
+  split_from: Text?,
 }
 
 pub BatchView is Json { writes_null = true }
@@ -51,6 +53,9 @@ fn view(state: State, id: Str, batch: Batch, now: Moment) -> BatchView {
     status: status_of(holds),
     holds,
     exposure_seconds: history.exposure.seconds(),
+    tolerance_left_seconds: history.tolerance_left(product.limits, product.allowance, now)
+      .seconds(),
+    split_from: batch.split_from,
   }
 }
 

@@ -52,8 +52,9 @@ fn save_readings(edit state: State, id: Str, sent: [SentReading], now: Moment) -
   saved
 }
 
+// This reaches the batches that have left the fridge since its last reading too.
 fn charge_batches(edit state: State, fridge: Str, readings: [Reading]) {
-  for id in state.batches.all_with_key(it => it.fridge, fridge).keys() {
+  for id in state.batches.all_with_key(it => it.awaited_fridge, fridge).keys() {
     var batch = state.batches.get(id) else panic("the index has just listed it")
     limits = state.product_of(batch).limits
     for reading in readings { batch.history.record(fridge, reading, limits) }

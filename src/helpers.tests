@@ -104,3 +104,25 @@ pub fn open_clinic(allowance: Duration = 1h, prefix: Str = "") -> OpenClinic {
 }
 
 pub fn OpenClinic.look_at(self, batch: Str) -> Reply { @team.nurse.get("/batches/{batch}") }
+
+pub fn transfer_order(batch: Str, from: Device, to: Device, doses: Int) -> Text {
+  json.object()
+    .put("batch", batch)
+    .put("from", from.id)
+    .put("to", to.id)
+    .put("doses", doses)
+    .finish()
+}
+
+pub fn Team.send(self, batch: Str, from: Device, to: Device, doses: Int) -> Reply {
+  @nurse.post("/transfers", transfer_order(batch, from, to, doses))
+}
+
+pub fn Team.receive(self, batch: Str, at: Device, in_cool_box: Bool = false) -> Reply {
+  arrival = json.object().put("fridge", at.id).put("in_cool_box", in_cool_box)
+  @nurse.post("/batches/{batch}/arrival", arrival.finish())
+}
+
+pub fn Team.room_in(self, fridge: Device) -> Int {
+  @nurse.get("/fridges/{fridge.id}").int_at("room")
+}

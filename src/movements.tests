@@ -1,5 +1,6 @@
-import server/scenarios
-import ./helpers { delivery, hire_team, with_server }
+import tasks
+import server/scenarios { move_clock }
+import ./helpers { delivery, hire_team, open_clinic, with_server }
 
 with scenarios
 
@@ -21,5 +22,80 @@ test "a delivery needs room, and goes in a silent fridge only if the nurse insis
     expect team.nurse.get("/fridges/{fridge}/batches").int_at("items.size") == 1
     expect team.nurse.get("/fridges/{fridge}").int_at("room") == 4
     expect team.admin.put("/fridges/{fridge}", `{"name":"A","capacity":5}`).status() == 409
+  })
+}
+
+test "a split takes its exposure along, and each part goes on by itself" {
+  with_server(() => {
+    clinic = open_clinic()
+    (team, a, b) = (clinic.team, clinic.a, clinic.b)
+    _ = a.report_after(5m, 12)
+    sent = team.send(clinic.batch, a, b, 4)
+    moved = sent.text_at("id")
+    expect sent.json_at("holds") == `["in_transit"]` and sent.text_at("split_from") == clinic.batch
+    expect team.room_in(a) == 94 and team.room_in(b) == 96
+
+    move_clock(2m)
+    expect team.receive(moved, a).status() == 409
+    expect team.receive(moved, b).text_at("status") == "usable"
+    expect team.receive(moved, b).status() == 409
+
+    _ = a.report_after(3m, 12)
+    expect b.report_after(0s, 5).int_at("stock.0.doses") == 4
+    expect clinic.look_at(moved).int_at("exposure_seconds") == 420
+    expect clinic.look_at(clinic.batch).int_at("exposure_seconds") == 600
+    expect clinic.look_at(clinic.batch).int_at("doses") == 6
+  })
+}
+
+test "a log that comes late reaches doses that were split off and moved" {
+  with_server(() => {
+    clinic = open_clinic(allowance: 15m)
+    (team, a, b) = (clinic.team, clinic.a, clinic.b)
+    _ = b.report_after(20m, 5)
+    moved = team.send(clinic.batch, a, b, 4).text_at("id")
+    expect team.receive(moved, b).json_at("holds") == `["gap"]`
+
+    _ = a.report([(10m, 15), (0s, 15)])
+    expect b.report([]).json_at("stock.0.holds") == `["over_exposed"]`
+  })
+}
+
+test "a transfer that can't be made changes nothing" {
+  with_server(() => {
+    clinic = open_clinic()
+    (team, a, b) = (clinic.team, clinic.a, clinic.b)
+    expect team.send(clinic.batch, a, b, 11).text_at("error") == "too_few_doses"
+    expect team.send(clinic.batch, a, b, 0).status() == 400
+    expect team.send(clinic.batch, a, a, 1).text_at("error") == "same_fridge"
+    expect team.send(clinic.batch, b, a, 1).text_at("error") == "not_there"
+    _ = b.report_after(1m, 9)
+    expect team.send(clinic.batch, a, b, 1).text_at("error") == "unsuitable_fridge"
+    expect team.room_in(a) == 90 and team.room_in(b) == 100
+  })
+}
+
+test "doses on the road can be turned back" {
+  with_server(() => {
+    clinic = open_clinic()
+    (team, a, b) = (clinic.team, clinic.a, clinic.b)
+    expect team.send(clinic.batch, a, b, 10).text_at("id") == clinic.batch
+    move_clock(3m)
+    expect team.send(clinic.batch, b, a, 10).status() == 201
+    move_clock(3m)
+    expect team.receive(clinic.batch, a).int_at("exposure_seconds") == 360
+    expect team.room_in(a) == 90 and team.room_in(b) == 100
+  })
+}
+
+test "transfers that race for the last room don't overfill the fridge" {
+  with_server(() => {
+    clinic = open_clinic()
+    (team, a, b) = (clinic.team, clinic.a, clinic.b)
+    _ = team.deliver(clinic.product, b.id, 93)
+    statuses =
+      simulate(only: [], () => tasks.map_index(3, _ => team.send(clinic.batch, a, b, 3).status()))
+    expect statuses.sorted() == [201, 201, 409]
+    expect team.room_in(a) == 96 and team.room_in(b) == 1
   })
 }

@@ -74,16 +74,21 @@ pub LotIndexes is store.Indexes<Text, Lot> {
 
 // Doses of one lot that have always been together, and so share a history. Batches are split but
 // never merged, and one that has no doses left is removed.
-pub data Batch { lot: Text, doses: Doses, history: History }
+pub data Batch { lot: Text, doses: Doses, history: History, split_from: Text? = none }
 
 pub fn Batch.fridge(self) -> Str { @history.fridge() }
 
-pub data BatchIndexes { lot: store.Index<Text>, fridge: store.Index<Text> }
+pub data BatchIndexes {
+  lot: store.Index<Text>,
+  fridge: store.Index<Text>,
+  awaited_fridge: store.Index<Text>,
+}
 
 pub BatchIndexes is store.Indexes<Text, Batch> {
   fn add_keys(edit self, _id: Text, batch: Batch) {
     @lot.add(batch.lot)
     @fridge.add(batch.fridge())
+    for fridge in batch.history.awaited_fridges() { @awaited_fridge.add(fridge) }
   }
 }
 
@@ -145,9 +150,25 @@ pub State is saved_state.Stored {
     kept_stocked = tx.keeps_rule("a fridge's batches add up to its count", fridges_add_up)
     proved require kept_stocked
 
-    all_fits = fridges.all_new_values(before.fridges, fridge => fridge.room(), room => room >= 0)
-    kept_room = tx.keeps_rule("no fridge is overfilled", all_fits)
+    // Every fridge starts empty, so none is ever overfull. A proof doesn't know that, hence the
+    // `min`.
+    all_fits = fridges.all_changes(before.fridges, (_, old_fridge, new_fridge) => {
+      new_fridge is some(fridge) and fridge.room() >= min(old_fridge?.room() else 0, 0)
+    })
+
+    kept_room = tx.keeps_rule("no fridge is overfilled or removed", all_fits)
     proved require kept_room
+
+    exposure_follows = batches.all_changes(before.batches, (_, old_batch, new_batch) => {
+      batch = new_batch else return true
+      earlier =
+        old_batch else before.batches.get(batch.split_from else return true) else return false
+      batch.history.exposure >= earlier.history.exposure
+    })
+
+    kept_exposure =
+      tx.keeps_rule("a batch keeps its exposure, and passes it on in a split", exposure_follows)
+    proved require kept_exposure
 
     tx.guard_rule(
       "a reading is never rewritten",

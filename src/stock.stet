@@ -33,6 +33,24 @@ fn reserve_room(edit state: State, id: Str, doses: Doses) {
   state.fridges.put(id, Fridge { ..fridge, stocked: fridge.stocked + doses })
 }
 
+// Takes doses out of a batch, and frees their room. Returns the batch as it was.
+fn withdraw(edit state: State, id: Str, doses: Doses) -> Batch {
+  batch = error.found(state.batches.get(id))
+  if doses > batch.doses {
+    fail error.conflict("That batch has {batch.doses} doses.", code: "too_few_doses")
+  }
+
+  if doses == batch.doses {
+    state.batches.remove(id)
+  } else {
+    state.batches.put(id, Batch { ..batch, doses: batch.doses - doses })
+  }
+
+  fridge = state.fridges.get(batch.fridge()) else panic("fridges are never removed")
+  state.fridges.put(batch.fridge(), Fridge { ..fridge, stocked: fridge.stocked - doses })
+  batch
+}
+
 fn find_or_add_lot(edit state: State, edit tx: Tx, product: Str, code: LotCode) -> Text {
   if state.lots.find(it => it.code, (code.upper_ascii(), product)) is some((id, _)) { return id }
 
@@ -71,4 +89,64 @@ pub fn deliver(edit state: State, edit tx: Tx, delivery: Delivery) -> Text {
   id = tx.new_id()
   state.batches.insert(id, Batch { lot: lot_id, doses: delivery.doses, history })
   id
+}
+
+// `from` is where the nurse takes the batch to be, so that two nurses can't both move it.
+pub data Transfer {
+  batch: Text,
+  from: Text,
+  to: Text,
+  doses: Doses,
+  even_if_unsuitable: Bool = false,
+}
+
+pub Transfer is Json { omits_defaults = true }
+
+// Puts doses on the road, and keeps room for them at the other end. Returns the id of the batch
+// that travels, which is a new one unless all the doses go.
+pub fn transfer(edit state: State, edit tx: Tx, order: Transfer) -> Text {
+  // Exactly the doses that were asked for go, with all that counted against them.
+  claim if succeeds {
+    (old state).batches.row(order.batch) is some(source)
+      and state.batches.row(result) is some(moved)
+      and moved.doses == order.doses
+      and moved.lot == source.lot
+      and moved.fridge() == order.to
+      and moved.history.carries(source.history)
+  }
+
+  claim identical(state.lots, old state.lots)
+
+  now = to_second(tx.now)
+  source = error.check_field("batch", state.batches.get(order.batch), "isn't a batch in stock")
+  destination = error.check_field("to", state.fridges.get(order.to), "isn't a known fridge")
+  error.check(order.from != order.to, "A transfer needs two fridges.", code: "same_fridge")
+  if source.fridge() != order.from {
+    fail error.conflict("That batch isn't in that fridge.", code: "not_there")
+  }
+
+  limits = state.product_of(source).limits
+  if not order.even_if_unsuitable { check_suits(destination, limits, now) }
+  reserve_room(edit state, order.to, order.doses)
+
+  var moved = withdraw(edit state, order.batch, order.doses)
+  moved.doses = order.doses
+  moved.history.depart(order.to, limits, now)
+  is_split = order.doses < source.doses
+  if is_split { moved.split_from = order.batch }
+  id = if is_split { tx.new_id() } else { order.batch }
+  state.batches.insert(id, moved)
+  id
+}
+
+// This is never refused for want of room, since the transfer kept some.
+pub fn arrive(edit state: State, edit tx: Tx, id: Str, at: Str, in_cool_box: Bool) {
+  var batch = error.found(state.batches.get(id))
+  if batch.history.place is not :in_transit(_) or batch.fridge() != at {
+    fail error.conflict("That batch isn't on its way to that fridge.", code: "not_in_transit")
+  }
+
+  fridge = state.fridges.get(batch.fridge()) else panic("fridges are never removed")
+  batch.history.arrive(fridge.last, in_cool_box, to_second(tx.now))
+  state.batches.put(id, batch)
 }
