@@ -19,6 +19,10 @@ pub fn role_of(rank: Int) -> Role? { Role.all.first_where(role => role.rank == r
 
 pub fn is_pharmacist(rank: Int) -> Bool { rank == Role.pharmacist.rank }
 
+pub fn check_pharmacist(rank: Int) {
+  if not is_pharmacist(rank) { fail error.forbidden("Only a pharmacist may do this.") }
+}
+
 // Anyone on the staff, from a nurse up.
 pub type Employee = verbs.HasRole<Text, 1>
 
@@ -46,7 +50,7 @@ pub check Pharmacist { pub caller: SignedIn<Text> }
 pub Pharmacist is verbs.Caller<Text> {
   checks = ["pharmacist"]
   fn admit(take by: SignedIn<Text>, _given: (), edit _tx: verbs.NoDatabase) -> Pharmacist {
-    if not is_pharmacist(by.role) { fail error.forbidden("Only a pharmacist may do this.") }
+    check_pharmacist(by.role)
     Pharmacist { caller: by }
   }
 }

@@ -4,7 +4,7 @@ import json { Json }
 import server/http { Request }
 import server/verbs { Verbs }
 import ./access { Employee }
-import ./exposure { Hold }
+import ./exposure { Gap, Hold }
 import ./paging { Listing, Paging, listing }
 import ./state { Batch, State, database }
 import ./units { to_second }
@@ -21,6 +21,13 @@ pub fn status_of(holds: [Hold]) -> Status {
   if holds.is_empty() { :usable } else { :held }
 }
 
+pub data GapView { from: Moment, until: Moment, seconds: Int }
+pub GapView is Json
+
+pub fn gap_view(gap: Gap) -> GapView {
+  GapView { from: gap.from, until: gap.until, seconds: gap.length.seconds() }
+}
+
 pub data BatchView {
   id: Text,
   product: Text,
@@ -33,6 +40,7 @@ pub data BatchView {
   holds: List<Hold>,
   exposure_seconds: Int,
   tolerance_left_seconds: Int,
+  gap: GapView?,
   split_from: Text?,
 }
 
@@ -55,6 +63,7 @@ fn view(state: State, id: Str, batch: Batch, now: Moment) -> BatchView {
     exposure_seconds: history.exposure.seconds(),
     tolerance_left_seconds: history.tolerance_left(product.limits, product.allowance, now)
       .seconds(),
+    gap: history.unexplained().map(gap => gap_view(gap)),
     split_from: batch.split_from,
   }
 }

@@ -59,19 +59,30 @@ fn Stay.advance(edit self, next: Reading, end: Moment, limits: Limits) -> Findin
 fn elapsed(from: Moment, until: Moment) -> Length { max(until - from, 0s) }
 
 // Time in a fridge that the doses have left, which that fridge's readings haven't reached yet. It's
-// kept so that a reading which comes late still counts against them.
-data PastStay { stay: Stay, until: Moment }
+// kept so that a reading which comes late still counts against them. Once a pharmacist has decided
+// on it, `credit` is the exposure that they've already charged for it.
+data PastStay { stay: Stay, until: Moment, credit: Length? = none }
 
 fn PastStay.is_judged(self) -> Bool { @until <= @stay.from }
 
 // The gap that it leaves, unless the fridge sends the missing readings.
 fn PastStay.gap(self) -> Gap? {
-  if @is_judged() or @stay.is_covered(@until) { return none }
+  if @is_judged() or @stay.is_covered(@until) or @credit is not none { return none }
   Gap { from: @stay.from, until: @until, length: elapsed(@stay.from, @until) }
 }
 
+// Leaves out of a finding what a pharmacist has already dealt with.
+fn PastStay.discount(edit self, finding: Finding) -> Finding {
+  credit = @credit else return finding
+  :outside(length) = finding else return :inside
+  paid = min(credit, length)
+  @credit = credit - paid
+  :outside(length - paid)
+}
+
 fn PastStay.advance(edit self, next: Reading, limits: Limits) -> Finding {
-  @stay.advance(next, min(next.at, @until), limits)
+  finding = @stay.advance(next, min(next.at, @until), limits)
+  @discount(finding)
 }
 
 // The end of a stay in a fridge that was outside the limits is exposure whatever the next reading
@@ -81,7 +92,7 @@ fn PastStay.judge_early(edit self, limits: Limits) -> Finding {
 
   length = elapsed(@stay.from, @until)
   @stay.from = @until
-  :outside(length)
+  @discount(:outside(length))
 }
 
 pub data Trip { to: Text, since: Moment }
@@ -93,6 +104,7 @@ pub type History {
   pub readonly exposure: Length,
   pub readonly gap: Gap? = none,
   pub readonly place: Place,
+  pub readonly is_rejected: Bool = false,
   past: List<PastStay> = [],
 }
 
@@ -121,7 +133,9 @@ pub fn History.awaited_fridges(self) -> List<Text> {
 
 // Whether this has lost nothing that counted against `earlier`.
 pub fn History.carries(self, earlier: History) -> Bool {
-  @exposure >= earlier.exposure and (earlier.gap is none or @gap is not none)
+  @exposure >= earlier.exposure
+    and (earlier.gap is none or @gap is not none)
+    and (not earlier.is_rejected or @is_rejected)
 }
 
 fn History.count(edit self, finding: Finding) {
@@ -210,6 +224,25 @@ pub fn History.unexplained(self) -> Gap? {
   total
 }
 
+// A pharmacist's decision that `outside` of the unexplained time was spent outside the limits.
+pub fn History.settle_gap(edit self, outside: Length) {
+  claim @exposure == old @exposure + outside
+  claim @is_rejected == old @is_rejected
+
+  total = @unexplained()?.length else 0s
+  for edit earlier in @past {
+    gap = earlier.gap() else continue
+
+    // Only what can't have been meant for the other holes is sure to have been for this one.
+    earlier.credit = max(outside - (total - gap.length), 0s)
+  }
+
+  @gap = none
+  @exposure += outside
+}
+
+pub fn History.reject(edit self) { @is_rejected = true }
+
 // The exposure since the fridge's last reading, which its next will confirm.
 fn History.running_exposure(self, limits: Limits, now: Moment) -> Length {
   :stored(stay) = @place else return 0s
@@ -229,14 +262,16 @@ pub fn History.tolerance_left(self, limits: Limits, allowance: Duration, now: Mo
 }
 
 // Why doses may not be used.
-pub type Hold = over_exposed | gap | fridge_silent | in_transit
+pub type Hold = rejected | over_exposed | gap | fridge_silent | in_transit
 pub Hold is Json
 
 pub fn History.holds(self, limits: Limits, allowance: Duration, now: Moment) -> List<Hold> {
   claim if @exposure > allowance { result.has(:over_exposed) }
   claim if @gap is not none { result.has(:gap) }
+  claim if @is_rejected { result.has(:rejected) }
 
   var holds = List<Hold>()
+  if @is_rejected { holds.push(:rejected) }
   if @exposure + @running_exposure(limits, now) > allowance { holds.push(:over_exposed) }
   if @unexplained() is not none { holds.push(:gap) }
   match @place {

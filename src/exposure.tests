@@ -121,3 +121,21 @@ test "a trip that's redirected keeps its start, and one in a cool box is a gap" 
   history.move(5, 41, in_cool_box: true)
   expect history.exposure == 0s and history.gap?.length == 40m
 }
+
+test "a log that comes after a decision adds only what the pharmacist didn't charge" {
+  (charged, expected) = each((0m, 10m), (4m, 10m), (20m, 20m))
+  var history = fresh()
+  history.move(20, 20)
+  history.settle_gap(charged)
+  expect history.holds_at(20) == []
+  history.hear("a", [(10, 5), (18, 12), (25, 12)])
+  expect history.exposure == expected
+}
+
+test "a gap that has been decided doesn't come back when its fridge does" {
+  var history = fresh()
+  history.move(20, 20)
+  history.settle_gap(0s)
+  history.hear("a", [(25, 5)])
+  expect history.holds_at(25) == []
+}

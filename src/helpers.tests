@@ -126,3 +126,13 @@ pub fn Team.receive(self, batch: Str, at: Device, in_cool_box: Bool = false) -> 
 pub fn Team.room_in(self, fridge: Device) -> Int {
   @nurse.get("/fridges/{fridge.id}").int_at("room")
 }
+
+// Releases the gap that's in `seen`, which is a reply that shows a batch.
+pub fn release_form(seen: Reply, outside: Duration? = none) -> Text {
+  seconds = json.encode(outside?.seconds())
+  `{"note":"Checked the backup logger","gap":`
+    + seen.json_at("gap")
+    + `,"outside_seconds":`
+    + seconds
+    + `}`
+}

@@ -12,6 +12,7 @@ import ./access { Role }
 import ./batches
 import ./check_ins
 import ./clinics
+import ./decisions
 import ./fridges
 import ./movements
 import ./products
@@ -26,6 +27,7 @@ fn add_routes(edit router: http.Router<Text>) {
   check_ins.add_routes(edit router)
   batches.add_routes(edit router)
   movements.add_routes(edit router)
+  decisions.add_routes(edit router)
   router.health("/healthz", () => true)
 }
 

@@ -113,6 +113,11 @@ pub fn State.product_of(self, batch: Batch) -> Product {
   @products.get(@lot_of(batch).product) else panic("products are never removed")
 }
 
+// What a batch was before a change: its own old row, or else the batch that it was split from.
+fn State.predecessor(self, old_row: Batch?, batch: Batch) -> Batch? {
+  old_row else @batches.get(try batch.split_from)
+}
+
 pub State is saved_state.Stored {
   keeps_members = true
 
@@ -161,14 +166,25 @@ pub State is saved_state.Stored {
 
     exposure_follows = batches.all_changes(before.batches, (_, old_batch, new_batch) => {
       batch = new_batch else return true
-      earlier =
-        old_batch else before.batches.get(batch.split_from else return true) else return false
+      earlier = before.predecessor(old_batch, batch) else return true
       batch.history.exposure >= earlier.history.exposure
+        and (batch.history.is_rejected or not earlier.history.is_rejected)
     })
 
-    kept_exposure =
-      tx.keeps_rule("a batch keeps its exposure, and passes it on in a split", exposure_follows)
+    kept_exposure = tx.keeps_rule(
+      "a batch keeps its exposure and any rejection, even when split",
+      exposure_follows,
+    )
     proved require kept_exposure
+
+    gaps_stay = batches.all_changes(before.batches, (_, old_batch, new_batch) => {
+      batch = new_batch else return true
+      earlier = before.predecessor(old_batch, batch) else return true
+      is_pharmacist or earlier.history.gap is none or batch.history.gap is not none
+    })
+
+    kept_gaps = tx.keeps_rule("only a pharmacist clears a gap", gaps_stay)
+    proved require kept_gaps
 
     tx.guard_rule(
       "a reading is never rewritten",

@@ -4,6 +4,9 @@ import json { Json }
 pub type Name = Text
   where not it.is_blank() and it.char_count() <= 200, "must have 1 to 200 characters"
 
+pub type Note = Text
+  where not it.is_blank() and it.char_count() <= 2_000, "must have 1 to 2000 characters"
+
 // As printed on the box.
 pub type LotCode = Text
   where 1 <= it.size <= 100 and it.bytes.all(byte => '!' <= byte <= '~'),

@@ -1,0 +1,49 @@
+// A pharmacist's decisions about stock.
+import error
+import json { Json }
+import server/http { Request, Response }
+import server/verbs { Verbs }
+import ./access { Pharmacist }
+import ./batches { GapView }
+import ./state { database }
+import ./units { Note, Seconds }
+
+pub fn add_routes(edit router: http.Router<Text>) {
+  router.write("POST /batches/:id/release", release)
+  router.write("POST /batches/:id/rejection", reject)
+}
+
+// `gap` is the batch's gap as the pharmacist saw it, so that they can't clear one that they haven't
+// seen. `outside_seconds` is how much of it counts as exposure, which is all unless they say.
+data Release is Json { gap: GapView, outside_seconds: Seconds?, note: Note }
+
+fn release(pharmacist: Pharmacist, request: Request, id: Str, decision: Release) -> Response {
+  database.write(request, pharmacist.caller, (state, tx) => {
+    access.check_pharmacist(tx.role)  // The rule on gaps goes by the change's own role.
+    var batch = error.found(state.batches.get(id))
+    gap = batch.history.unexplained()
+      else fail error.conflict("That batch has no gap.", code: "no_gap")
+    if batches.gap_view(gap) != decision.gap {
+      fail error.conflict("That batch's gap has changed. Look at it again.", code: "gap_changed")
+    }
+
+    outside =
+      decision.outside_seconds.map(seconds => Duration.from_seconds(seconds)) else gap.length
+    error.check(outside <= gap.length, "outside_seconds is longer than the gap.")
+    batch.history.settle_gap(outside)
+    state.batches.put(id, batch)
+    http.json_of(200, batches.find(state, id, tx.now))
+  })
+}
+
+data Rejection is Json { note: Note }
+
+// This is final. The doses keep their room until a nurse records that they've been removed.
+fn reject(pharmacist: Pharmacist, request: Request, id: Str, _decision: Rejection) -> Response {
+  database.write(request, pharmacist.caller, (state, tx) => {
+    var batch = error.found(state.batches.get(id))
+    batch.history.reject()
+    state.batches.put(id, batch)
+    http.json_of(200, batches.find(state, id, tx.now))
+  })
+}
