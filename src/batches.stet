@@ -12,6 +12,7 @@ import ./units { to_second }
 pub fn add_routes(edit router: http.Router<Text>) {
   router.read("GET /batches/:id", show)
   router.read("GET /fridges/:id/batches", list_in_fridge)
+  router.read("GET /lots/:id/batches", list_in_lot)
 }
 
 pub type Status = usable | held
@@ -82,6 +83,15 @@ fn list_in_fridge(_: Employee, request: Request, id: Str, wanted: Paging) -> Lis
   database.read(request, state => {
     if not state.fridges.has(id) { fail error.not_found() }
     rows = state.batches.all_with_key(it => it.fridge, id)
+    listing(rows.page(wanted.from, wanted.limit, (key, batch) => view(state, key, batch, now)))
+  })
+}
+
+fn list_in_lot(_: Employee, request: Request, id: Str, wanted: Paging) -> Listing<BatchView> {
+  now = to_second(Clock.now())
+  database.read(request, state => {
+    if not state.lots.has(id) { fail error.not_found() }
+    rows = state.batches.all_with_key(it => it.lot, id)
     listing(rows.page(wanted.from, wanted.limit, (key, batch) => view(state, key, batch, now)))
   })
 }

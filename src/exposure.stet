@@ -241,6 +241,8 @@ pub fn History.settle_gap(edit self, outside: Length) {
   @exposure += outside
 }
 
+pub fn History.add_exposure(edit self, length: Length) { @exposure += length }
+
 pub fn History.reject(edit self) { @is_rejected = true }
 
 // The exposure since the fridge's last reading, which its next will confirm.

@@ -14,6 +14,7 @@ import ./check_ins
 import ./clinics
 import ./decisions
 import ./fridges
+import ./lots
 import ./movements
 import ./products
 import ./staff
@@ -25,6 +26,7 @@ fn add_routes(edit router: http.Router<Text>) {
   clinics.add_routes(edit router)
   fridges.add_routes(edit router)
   check_ins.add_routes(edit router)
+  lots.add_routes(edit router)
   batches.add_routes(edit router)
   movements.add_routes(edit router)
   decisions.add_routes(edit router)

@@ -1,4 +1,5 @@
 // The routes by which nurses record what they do with stock.
+import error
 import json { Json }
 import server/http { Created, Reply, Request, Response }
 import server/verbs { Verbs }
@@ -6,11 +7,14 @@ import ./access { Clinician }
 import ./batches
 import ./state { database }
 import ./stock
+import ./units { Note, Seconds }
 
 pub fn add_routes(edit router: http.Router<Text>) {
   router.write("POST /deliveries", deliver)
   router.write("POST /transfers", transfer)
   router.write("POST /batches/:id/arrival", arrive)
+  router.write("POST /batches/:id/removals", remove)
+  router.write("POST /batches/:id/exposure", report_exposure)
 }
 
 fn deliver(clinician: Clinician, request: Request, delivery: stock.Delivery) -> Response {
@@ -32,6 +36,27 @@ data Arrival is Json { fridge: Text, in_cool_box: Bool = false }
 fn arrive(clinician: Clinician, request: Request, id: Str, arrival: Arrival) -> Response {
   database.write(request, clinician.caller, (state, tx) => {
     stock.arrive(edit state, edit tx, id, arrival.fridge, arrival.in_cool_box)
+    http.json_of(200, batches.find(state, id, tx.now))
+  })
+}
+
+data Remainder is Json { doses_left: Int }
+
+fn remove(clinician: Clinician, request: Request, id: Str, removal: stock.Removal) -> Response {
+  database.write(request, clinician.caller, (state, tx) => {
+    stock.remove(edit state, edit tx, id, removal)
+    http.json_of(200, Remainder { doses_left: state.batches.get(id)?.doses else 0 })
+  })
+}
+
+// Exposure that no fridge saw, as when a box was left on a counter.
+data Mishap is Json { seconds: Seconds, note: Note }
+
+fn report_exposure(clinician: Clinician, request: Request, id: Str, mishap: Mishap) -> Response {
+  database.write(request, clinician.caller, (state, tx) => {
+    var batch = error.found(state.batches.get(id))
+    batch.history.add_exposure(Duration.from_seconds(mishap.seconds))
+    state.batches.put(id, batch)
     http.json_of(200, batches.find(state, id, tx.now))
   })
 }

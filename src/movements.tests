@@ -99,3 +99,39 @@ test "transfers that race for the last room don't overfill the fridge" {
     expect team.room_in(a) == 96 and team.room_in(b) == 1
   })
 }
+
+test "removing doses frees their room, and held ones can't be administered" {
+  with_server(() => {
+    clinic = open_clinic()
+    (nurse, path) = (clinic.team.nurse, "/batches/{clinic.batch}")
+    two_given = `{"doses":2,"reason":"administered"}`
+    expect nurse.post("{path}/removals", two_given).int_at("doses_left") == 8
+
+    left_out = nurse.post("{path}/exposure", `{"seconds":3601,"note":"Left on the counter"}`)
+    expect left_out.json_at("holds") == `["over_exposed"]`
+    expect nurse.post("{path}/removals", two_given).text_at("error") == "held"
+    expect nurse.post("{path}/removals", `{"doses":9,"reason":"discarded"}`).status() == 409
+    expect nurse.post("{path}/removals", `{"doses":8,"reason":"discarded"}`).int_at("doses_left")
+      == 0
+    expect clinic.look_at(clinic.batch).status() == 404 and clinic.team.room_in(clinic.a) == 100
+  })
+}
+
+test "a lot is found by its code, with all its batches" {
+  with_server(() => {
+    clinic = open_clinic()
+    nurse = clinic.team.nurse
+    _ = nurse.post(
+      "/deliveries",
+      delivery(clinic.product, clinic.b.id, 5).finish().replace("AB", "ab"),
+    )
+    _ = clinic.team.send(clinic.batch, clinic.a, clinic.b, 4)
+    _ = nurse.post("/batches/{clinic.batch}/removals", `{"doses":1,"reason":"administered"}`)
+
+    expect nurse.get("/lots?code=AB12").int_at("items.size") == 0
+    lots = nurse.get(each("/lots", "/lots?code=aB123"))
+    expect lots.int_at("items.size") == 1
+    expect lots.int_at("items.0.delivered") == 15 and lots.int_at("items.0.in_stock") == 14
+    expect nurse.get("/lots/{lots.text_at("items.0.id")}/batches").int_at("items.size") == 3
+  })
+}

@@ -92,6 +92,10 @@ pub BatchIndexes is store.Indexes<Text, Batch> {
   }
 }
 
+// Why doses left the stock. `administered_in_error` is for held doses that were given anyway.
+pub type Reason = administered | administered_in_error | discarded | returned | miscounted
+pub Reason is Json
+
 pub type State {
   pub products: store.Table<Text, Product> = store.Table(),
   pub clinics: store.Table<Text, Clinic> = store.Table(),

@@ -4,8 +4,8 @@ import error
 import json { Json }
 import server/saved_state { Tx }
 import ./exposure { History, Stay }
-import ./state { Batch, Fridge, Lot, State }
-import ./units { Doses, Limits, LotCode, Seconds, to_second }
+import ./state { Batch, Fridge, Lot, Reason, State }
+import ./units { Doses, Limits, LotCode, Note, Seconds, to_second }
 
 // A check-in rewrites and lists every batch in its fridge, so this bounds its work.
 pub const max_batches_per_fridge = 1_000
@@ -149,4 +149,19 @@ pub fn arrive(edit state: State, edit tx: Tx, id: Str, at: Str, in_cool_box: Boo
   fridge = state.fridges.get(batch.fridge()) else panic("fridges are never removed")
   batch.history.arrive(fridge.last, in_cool_box, to_second(tx.now))
   state.batches.put(id, batch)
+}
+
+pub data Removal { doses: Doses, reason: Reason, note: Note? = none }
+pub Removal is Json
+
+pub fn remove(edit state: State, edit tx: Tx, id: Str, removal: Removal) {
+  batch = withdraw(edit state, id, removal.doses)
+  product = state.product_of(batch)
+  holds = batch.history.holds(product.limits, product.allowance, to_second(tx.now))
+  if removal.reason is :administered and not holds.is_empty() {
+    fail error.conflict("That batch is held, and mustn't be given to anyone.", code: "held")
+  }
+
+  lot = state.lot_of(batch)
+  state.lots.put(batch.lot, Lot { ..lot, removed: lot.removed + removal.doses })
 }
