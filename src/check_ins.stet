@@ -3,10 +3,12 @@ import error
 import json { Json }
 import server/api_keys
 import server/http { Request, Response, SignedIn }
+import server/saved_state { Tx }
 import server/verbs { Verbs }
 import ./batches { Status }
 import ./exposure { Hold, Reading, clock_slack }
-import ./state { Batch, Fridge, Settings, State, database }
+import ./ledger
+import ./state { Batch, Event, Fridge, Settings, State, database }
 import ./units { Celsius, to_second }
 
 pub fn add_routes(edit router: http.Router<Text>) {
@@ -53,11 +55,19 @@ fn save_readings(edit state: State, id: Str, sent: [SentReading], now: Moment) -
 }
 
 // This reaches the batches that have left the fridge since its last reading too.
-fn charge_batches(edit state: State, fridge: Str, readings: [Reading]) {
+fn charge_batches(edit state: State, edit tx: Tx, fridge: Str, readings: [Reading]) {
   for id in state.batches.all_with_key(it => it.awaited_fridge, fridge).keys() {
     var batch = state.batches.get(id) else panic("the index has just listed it")
     limits = state.product_of(batch).limits
+    (old_exposure, old_gap) = (batch.history.exposure, batch.history.unexplained())
     for reading in readings { batch.history.record(fridge, reading, limits) }
+
+    gap = batch.history.unexplained()
+    if batch.history.exposure != old_exposure or gap != old_gap {
+      event = Event { kind: :readings, from_fridge: fridge, gap }
+      ledger.add(edit state, edit tx, id, batch, event)
+    }
+
     state.batches.put(id, batch)
   }
 }
@@ -108,7 +118,7 @@ fn check_in(caller: SignedIn<Text>, request: Request, sent: CheckIn) -> Response
   database.write(request, caller, (state, tx) => {
     now = to_second(tx.now)
     readings = save_readings(edit state, id, sent.readings, now)
-    charge_batches(edit state, id, readings)
+    charge_batches(edit state, edit tx, id, readings)
     http.json_of(200, instructions(state, id, now))
   })
 }

@@ -5,7 +5,8 @@ import server/http { Request, Response }
 import server/verbs { Verbs }
 import ./access { Pharmacist }
 import ./batches { GapView }
-import ./state { database }
+import ./ledger
+import ./state { Event, database }
 import ./units { Note, Seconds }
 
 pub fn add_routes(edit router: http.Router<Text>) {
@@ -31,6 +32,7 @@ fn release(pharmacist: Pharmacist, request: Request, id: Str, decision: Release)
       decision.outside_seconds.map(seconds => Duration.from_seconds(seconds)) else gap.length
     error.check(outside <= gap.length, "outside_seconds is longer than the gap.")
     batch.history.settle_gap(outside)
+    ledger.add(edit state, edit tx, id, batch, Event { kind: :released, gap, note: decision.note })
     state.batches.put(id, batch)
     http.json_of(200, batches.find(state, id, tx.now))
   })
@@ -39,10 +41,11 @@ fn release(pharmacist: Pharmacist, request: Request, id: Str, decision: Release)
 data Rejection is Json { note: Note }
 
 // This is final. The doses keep their room until a nurse records that they've been removed.
-fn reject(pharmacist: Pharmacist, request: Request, id: Str, _decision: Rejection) -> Response {
+fn reject(pharmacist: Pharmacist, request: Request, id: Str, decision: Rejection) -> Response {
   database.write(request, pharmacist.caller, (state, tx) => {
     var batch = error.found(state.batches.get(id))
     batch.history.reject()
+    ledger.add(edit state, edit tx, id, batch, Event { kind: :rejected, note: decision.note })
     state.batches.put(id, batch)
     http.json_of(200, batches.find(state, id, tx.now))
   })

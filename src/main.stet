@@ -14,6 +14,7 @@ import ./check_ins
 import ./clinics
 import ./decisions
 import ./fridges
+import ./ledger
 import ./lots
 import ./movements
 import ./products
@@ -30,6 +31,7 @@ fn add_routes(edit router: http.Router<Text>) {
   batches.add_routes(edit router)
   movements.add_routes(edit router)
   decisions.add_routes(edit router)
+  ledger.add_routes(edit router)
   router.health("/healthz", () => true)
 }
 

@@ -5,7 +5,8 @@ import server/http { Created, Reply, Request, Response }
 import server/verbs { Verbs }
 import ./access { Clinician }
 import ./batches
-import ./state { database }
+import ./ledger
+import ./state { Event, database }
 import ./stock
 import ./units { Note, Seconds }
 
@@ -56,6 +57,8 @@ fn report_exposure(clinician: Clinician, request: Request, id: Str, mishap: Mish
   database.write(request, clinician.caller, (state, tx) => {
     var batch = error.found(state.batches.get(id))
     batch.history.add_exposure(Duration.from_seconds(mishap.seconds))
+    event = Event { kind: :exposure_reported, note: mishap.note }
+    ledger.add(edit state, edit tx, id, batch, event)
     state.batches.put(id, batch)
     http.json_of(200, batches.find(state, id, tx.now))
   })

@@ -3,7 +3,7 @@ import json { Json }
 import server/saved_state { Tx }
 import server/store
 import ./access
-import ./exposure { History, Reading }
+import ./exposure { Gap, History, Reading }
 import ./units { Capacity, Celsius, Doses, Latitude, Limits, Longitude, LotCode, Name, Seconds }
 
 // `allowance` is the time that a dose may spend outside `limits` over its whole life.
@@ -96,6 +96,49 @@ pub BatchIndexes is store.Indexes<Text, Batch> {
 pub type Reason = administered | administered_in_error | discarded | returned | miscounted
 pub Reason is Json
 
+// `readings` is a check-in that added exposure, or left or filled a gap.
+pub type EventKind =
+  | delivered
+  | sent
+  | arrived
+  | readings
+  | exposure_reported
+  | released
+  | rejected
+  | removed
+
+pub EventKind is Json
+
+// `from_fridge` is the fridge that the doses were sent from, or that the readings came from.
+pub data Event {
+  kind: EventKind,
+  from_fridge: Text? = none,
+  split_from: Text? = none,
+  gap: Gap? = none,
+  reason: Reason? = none,
+  note: Text? = none,
+}
+
+// `by` is the id of a member of staff, and `exposure` is the doses' total after the event.
+pub data Entry {
+  at: Moment,
+  by: Text?,
+  batch: Text,
+  doses: Doses,
+  fridge: Text,
+  exposure: Duration,
+  event: Event,
+}
+
+pub data EntryIndexes { batch: store.Index<Text> }
+
+pub EntryIndexes is store.Indexes<(Text, Text), Entry> {
+  fn add_keys(edit self, _key: (Text, Text), entry: Entry) {
+    @batch.add(entry.batch)
+    if entry.event.split_from is some(source) { @batch.add(source) }
+  }
+}
+
 pub type State {
   pub products: store.Table<Text, Product> = store.Table(),
   pub clinics: store.Table<Text, Clinic> = store.Table(),
@@ -103,6 +146,8 @@ pub type State {
   pub lots: store.Table<Text, Lot, store.InMemory, LotIndexes> = store.Table(),
   pub batches: store.Table<Text, Batch, store.InMemory, BatchIndexes> = store.Table(),
   pub readings: store.Table<(Text, Moment), Celsius, store.OnDisk> = store.Table(),  // by fridge
+  // by lot
+  pub ledger: store.Table<(Text, Text), Entry, store.OnDisk, EntryIndexes> = store.Table(),
 }
 
 pub State is store.Tables
@@ -127,7 +172,7 @@ pub State is saved_state.Stored {
 
   fn rules(before: State, after: State, edit tx: Tx) {
     // A new table won't compile until it's listed here.
-    State { products, clinics: _, fridges, lots, batches, readings } = after
+    State { products, clinics: _, fridges, lots, batches, readings, ledger } = after
 
     products_stay = products.all_changes(before.products, (_, _, product) => product is not none)
     tx.guard_rule("a product is never removed", products_stay)
@@ -190,9 +235,8 @@ pub State is saved_state.Stored {
     kept_gaps = tx.keeps_rule("only a pharmacist clears a gap", gaps_stay)
     proved require kept_gaps
 
-    tx.guard_rule(
-      "a reading is never rewritten",
-      readings.all_old_rows(before.readings, _ => false),
-    )
+    past_is_fixed = readings.all_old_rows(before.readings, _ => false)
+      and ledger.all_old_rows(before.ledger, _ => false)
+    tx.guard_rule("readings and the ledger are never rewritten", past_is_fixed)
   }
 }

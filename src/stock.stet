@@ -4,7 +4,8 @@ import error
 import json { Json }
 import server/saved_state { Tx }
 import ./exposure { History, Stay }
-import ./state { Batch, Fridge, Lot, Reason, State }
+import ./ledger
+import ./state { Batch, Event, Fridge, Lot, Reason, State }
 import ./units { Doses, Limits, LotCode, Note, Seconds, to_second }
 
 // A check-in rewrites and lists every batch in its fridge, so this bounds its work.
@@ -87,7 +88,9 @@ pub fn deliver(edit state: State, edit tx: Tx, delivery: Delivery) -> Text {
   stay = Stay { fridge: delivery.fridge, from: now, last: fridge.last }
   history = History(stay, Duration.from_seconds(delivery.exposure_seconds))
   id = tx.new_id()
-  state.batches.insert(id, Batch { lot: lot_id, doses: delivery.doses, history })
+  batch = Batch { lot: lot_id, doses: delivery.doses, history }
+  ledger.add(edit state, edit tx, id, batch, Event { kind: :delivered })
+  state.batches.insert(id, batch)
   id
 }
 
@@ -132,9 +135,14 @@ pub fn transfer(edit state: State, edit tx: Tx, order: Transfer) -> Text {
   var moved = withdraw(edit state, order.batch, order.doses)
   moved.doses = order.doses
   moved.history.depart(order.to, limits, now)
-  is_split = order.doses < source.doses
-  if is_split { moved.split_from = order.batch }
-  id = if is_split { tx.new_id() } else { order.batch }
+  var id = order.batch, event = Event { kind: :sent, from_fridge: order.from }
+  if order.doses < source.doses {
+    id = tx.new_id()
+    moved.split_from = order.batch
+    event.split_from = order.batch
+  }
+
+  ledger.add(edit state, edit tx, id, moved, event)
   state.batches.insert(id, moved)
   id
 }
@@ -148,6 +156,8 @@ pub fn arrive(edit state: State, edit tx: Tx, id: Str, at: Str, in_cool_box: Boo
 
   fridge = state.fridges.get(batch.fridge()) else panic("fridges are never removed")
   batch.history.arrive(fridge.last, in_cool_box, to_second(tx.now))
+  event = Event { kind: :arrived, gap: batch.history.unexplained() }
+  ledger.add(edit state, edit tx, id, batch, event)
   state.batches.put(id, batch)
 }
 
@@ -164,4 +174,6 @@ pub fn remove(edit state: State, edit tx: Tx, id: Str, removal: Removal) {
 
   lot = state.lot_of(batch)
   state.lots.put(batch.lot, Lot { ..lot, removed: lot.removed + removal.doses })
+  event = Event { kind: :removed, reason: removal.reason, note: removal.note }
+  ledger.add(edit state, edit tx, id, Batch { ..batch, doses: removal.doses }, event)
 }
