@@ -55,8 +55,7 @@ pub fn Fridge.suits(self, limits: Limits, now: Moment) -> Bool {
       and limits.min_celsius <= last.celsius <= limits.max_celsius
   }
 
-  kept = @settings.limits
-  @health(now) is :healthy and limits.allow(kept.min_celsius) and limits.allow(kept.max_celsius)
+  @health(now) is :healthy and limits.include(@settings.limits)
 }
 
 // A manufacturer's lot, with the doses that have ever come into the region and left its stock.

@@ -31,5 +31,9 @@ pub Limits is Json
 
 pub fn Limits.allow(self, celsius: Celsius) -> Bool { @min_celsius <= celsius <= @max_celsius }
 
+pub fn Limits.include(self, other: Limits) -> Bool {
+  @min_celsius <= other.min_celsius and other.max_celsius <= @max_celsius
+}
+
 // The ledger keeps time in whole seconds, so that the lengths it reports are exact.
 pub fn to_second(moment: Moment) -> Moment { moment.round_down(1s) }
