@@ -17,6 +17,7 @@ import ./fridges
 import ./ledger
 import ./lots
 import ./movements
+import ./plans
 import ./products
 import ./staff
 import ./state { database }
@@ -32,6 +33,7 @@ fn add_routes(edit router: http.Router<Text>) {
   movements.add_routes(edit router)
   decisions.add_routes(edit router)
   ledger.add_routes(edit router)
+  plans.add_routes(edit router)
   router.health("/healthz", () => true)
 }
 

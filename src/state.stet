@@ -58,6 +58,14 @@ pub fn Fridge.suits(self, limits: Limits, now: Moment) -> Bool {
   @health(now) is :healthy and limits.include(@settings.limits)
 }
 
+// Whether a product with these limits should be taken out.
+pub fn Fridge.is_failing(self, limits: Limits, now: Moment) -> Bool {
+  // So a plan never sends stock to the fridge that it's in.
+  claim if result { not @suits(limits, now) }
+
+  @health(now) is not :healthy or (@last is some(last) and not limits.allow(last.celsius))
+}
+
 // A manufacturer's lot, with the doses that have ever come into the region and left its stock.
 pub data Lot { product: Text, code: LotCode, delivered: Size = 0, removed: Size = 0 }
 
@@ -155,6 +163,10 @@ pub const database = saved_state.Database<State>.new()
 
 pub fn State.lot_of(self, batch: Batch) -> Lot {
   @lots.get(batch.lot) else panic("lots are never removed")
+}
+
+pub fn State.fridge_of(self, batch: Batch) -> Fridge {
+  @fridges.get(batch.fridge()) else panic("fridges are never removed")
 }
 
 pub fn State.product_of(self, batch: Batch) -> Product {

@@ -47,7 +47,7 @@ fn withdraw(edit state: State, id: Str, doses: Doses) -> Batch {
     state.batches.put(id, Batch { ..batch, doses: batch.doses - doses })
   }
 
-  fridge = state.fridges.get(batch.fridge()) else panic("fridges are never removed")
+  fridge = state.fridge_of(batch)
   state.fridges.put(batch.fridge(), Fridge { ..fridge, stocked: fridge.stocked - doses })
   batch
 }
@@ -154,7 +154,7 @@ pub fn arrive(edit state: State, edit tx: Tx, id: Str, at: Str, in_cool_box: Boo
     fail error.conflict("That batch isn't on its way to that fridge.", code: "not_in_transit")
   }
 
-  fridge = state.fridges.get(batch.fridge()) else panic("fridges are never removed")
+  fridge = state.fridge_of(batch)
   batch.history.arrive(fridge.last, in_cool_box, to_second(tx.now))
   event = Event { kind: :arrived, gap: batch.history.unexplained() }
   ledger.add(edit state, edit tx, id, batch, event)

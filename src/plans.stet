@@ -1,0 +1,129 @@
+// Proposes transfers out of fridges that have failed. A plan is worked out afresh for the whole
+// region each time, so it never offers the same room twice, and it changes nothing.
+import error
+import json { Json }
+import server/http { Request }
+import server/verbs { Verbs }
+import ./access { Employee }
+import ./planner { Need, Position, Space }
+import ./state { Fridge, State, database }
+import ./stock { Transfer, max_batches_per_fridge }
+import ./units { to_second }
+
+pub fn add_routes(edit router: http.Router<Text>) { router.read("GET /transfer-plan", show) }
+
+// A nurse accepts one by sending its `transfer` to POST /transfers.
+data Proposal {
+  transfer: Transfer,
+  product_name: Text,
+  lot_code: Text,
+  tolerance_left_seconds: Int,
+}
+
+type Obstacle = no_room | over_exposed | rejected
+data Unplaced { batch: Text, fridge: Text, doses: Int, reason: Obstacle }
+
+data Plan is Json { proposals: List<Proposal> = [], unplaced: List<Unplaced> = [] }
+
+fn position_of(state: State, fridge: Fridge) -> Position {
+  clinic = state.clinics.get(fridge.clinic) else panic("clinics are never removed")
+  Position(clinic.latitude, clinic.longitude)
+}
+
+fn find_spaces(state: State, now: Moment) -> List<Space> {
+  var spaces = List<Space>()
+  for row in state.fridges.all() {
+    (id, fridge) = (row.key(), row.value())
+    if fridge.health(now) is not :healthy { continue }
+    spaces.push(Space {
+      fridge: id,
+      room: fridge.room(),
+      slots: max_batches_per_fridge - state.batches.count_by(it => it.fridge, id),
+      limits: fridge.settings.limits,
+      position: position_of(state, fridge),
+    })
+  }
+
+  spaces
+}
+
+// Stock that's past saving goes in `lost`, so that it takes no room from the rest.
+fn find_needs(state: State, now: Moment, edit lost: List<Unplaced>) -> List<Need> {
+  var needs = List<Need>()
+  for row in state.batches.all() {
+    (id, batch) = (row.key(), row.value())
+    (fridge, product) = (state.fridge_of(batch), state.product_of(batch))
+    if not fridge.is_failing(product.limits, now) { continue }
+
+    holds = batch.history.holds(product.limits, product.allowance, now)
+    if holds.has(:rejected) or holds.has(:over_exposed) {
+      reason: Obstacle = if holds.has(:rejected) { :rejected } else { :over_exposed }
+      lost.push(Unplaced { batch: id, fridge: batch.fridge(), doses: batch.doses, reason })
+      continue
+    }
+
+    needs.push(Need {
+      batch: id,
+      doses: batch.doses,
+      tolerance: batch.history.tolerance_left(product.limits, product.allowance, now),
+      limits: product.limits,
+      position: position_of(state, fridge),
+    })
+  }
+
+  needs
+}
+
+fn make_plan(state: State, now: Moment) -> Plan {
+  var plan = Plan {}
+  var needs = find_needs(state, now, edit plan.unplaced)
+  spaces = find_spaces(state, now)
+  moves = planner.allocate(edit needs, spaces)
+
+  for move in moves {
+    edit need = needs[move.need]
+    need.doses -= move.doses
+    batch = state.batches.get(need.batch) else panic("each need is a batch")
+    plan.proposals.push(Proposal {
+      transfer: Transfer {
+        batch: need.batch,
+        from: batch.fridge(),
+        to: spaces[move.space].fridge,
+        doses: move.doses,
+      },
+      product_name: state.product_of(batch).name,
+      lot_code: state.lot_of(batch).code,
+      tolerance_left_seconds: need.tolerance.seconds(),
+    })
+  }
+
+  for need in needs {
+    if need.doses == 0 { continue }
+    batch = state.batches.get(need.batch) else panic("each need is a batch")
+    plan.unplaced.push(Unplaced {
+      batch: need.batch,
+      fridge: batch.fridge(),
+      doses: need.doses,
+      reason: :no_room,
+    })
+  }
+
+  plan
+}
+
+// `fridge` picks out one fridge's part of the region's plan.
+data Scope is http.Query { fridge: Text? }
+
+fn show(_: Employee, request: Request, scope: Scope) -> Plan {
+  now = to_second(Clock.now())
+  database.read(request, state => {
+    var plan = make_plan(state, now)
+    if scope.fridge is some(id) {
+      if not state.fridges.has(id) { fail error.not_found() }
+      plan.proposals.retain(proposal => proposal.transfer.from == id)
+      plan.unplaced.retain(unplaced => unplaced.fridge == id)
+    }
+
+    plan
+  })
+}
