@@ -139,3 +139,92 @@ test "a gap that has been decided doesn't come back when its fridge does" {
   history.hear("a", [(25, 5)])
   expect history.holds_at(25) == []
 }
+
+// ## A plain model, which keeps everything and goes through it a minute at a time
+
+type FridgeNumber = Int where 0 <= it < 3
+type Minutes = Int where 0 <= it <= 17
+
+// A fridge may measure many times before it uploads, and uploads up to `count` readings at once.
+type Step =
+  | measure(after: Minutes, fridge: FridgeNumber, is_warm: Bool)
+  | upload(fridge: FridgeNumber, count: u8)
+  | move(after: Minutes, to: FridgeNumber, trip: Minutes)
+
+data Sample { minute: Int, is_warm: Bool }
+data Logger { samples: List<Sample>, uploaded: Size }
+data Visit { fridge: Size, from: Int, until: Int? }
+data Model { now: Int = 0, loggers: List<Logger>, visits: List<Visit> }
+
+fn Sample.reading(self) -> Reading {
+  reading_at(@minute, if @is_warm { 12 } else { 5 })
+}
+
+// The minutes of exposure, and the minutes that are unexplained.
+fn Model.totals(self) -> (Int, Int) {
+  var warm = 0, unknown = 0
+  for n in 0..@now {
+    visit = @visits.first_where(visit => visit.from <= n < (visit.until else @now)) else {
+      warm += 1
+      continue
+    }
+
+    logger = @loggers[visit.fridge]
+    known = logger.samples[..logger.uploaded]
+    previous = known.last_where(sample => sample.minute <= n) else panic("there's one at minute 0")
+    next = known.first_where(sample => sample.minute > n)
+    if min(next?.minute else @now, visit.until else @now) - previous.minute > 15 {
+      unknown += 1
+    } else if previous.is_warm or next?.is_warm == true {
+      warm += 1
+    }
+  }
+
+  (warm, unknown)
+}
+
+fn take_step(edit model: Model, edit history: History, step: Step) {
+  match step {
+    :measure(after, fridge, is_warm) => {
+      model.now += after + 1
+      model.loggers[fridge].samples.push(Sample { minute: model.now, is_warm })
+    }
+    :upload(fridge, count) => {
+      edit logger = model.loggers[fridge]
+      for _ in 0..min(Int(count), logger.samples.size - logger.uploaded) {
+        history.record("{fridge}", logger.samples[logger.uploaded].reading(), chilled)
+        logger.uploaded += 1
+      }
+    }
+    :move(after, to, trip) => {
+      model.now += after
+      model.visits[model.visits.size - 1].until = model.now
+      history.depart("{to}", chilled, minute(model.now))
+      model.now += trip
+      model.visits.push(Visit { fridge: to, from: model.now, until: none })
+      logger = model.loggers[to]
+      history.arrive(logger.samples[logger.uploaded - 1].reading(), false, minute(model.now))
+    }
+  }
+}
+
+test "a history agrees with the model, however late readings come" (steps: List<Step>) {
+  first = Sample { minute: 0, is_warm: false }
+  var history = History(Stay { fridge: "0", from: minute(0), last: first.reading() }, 0s)
+  var model = Model {
+    loggers: List.filled(3, Logger { samples: [first], uploaded: 1 }),
+    visits: [Visit { fridge: 0, from: 0, until: none }],
+  }
+
+  for step in steps {
+    take_step(edit model, edit history, step)
+    (warm, unknown) = model.totals()
+    expect history.tolerance_left(chilled, 30m, minute(model.now)) == 1m * (30 - warm - unknown)
+
+    holds = history.holds_at(model.now)
+    logger = model.loggers[model.visits[model.visits.size - 1].fridge]
+    is_silent = model.now - logger.samples[logger.uploaded - 1].minute > 15
+    expect holds.has(:over_exposed) == (warm > 30)
+    expect holds.is_empty() == (warm <= 30 and unknown == 0 and not is_silent)
+  }
+}
