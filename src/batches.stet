@@ -40,6 +40,7 @@ pub data BatchView {
   status: Status,
   holds: List<Hold>,
   exposure_seconds: Int,
+  provisional_seconds: Int,
   tolerance_left_seconds: Int,
   gap: GapView?,
   split_from: Text?,
@@ -62,6 +63,7 @@ fn view(state: State, id: Str, batch: Batch, now: Moment) -> BatchView {
     status: status_of(holds),
     holds,
     exposure_seconds: history.exposure.seconds(),
+    provisional_seconds: history.provisional_exposure(product.limits, now).seconds(),
     tolerance_left_seconds: history.tolerance_left(product.limits, product.allowance, now)
       .seconds(),
     gap: history.unexplained().map(gap => gap_view(gap)),

@@ -18,6 +18,10 @@ pub data Reading { at: Moment, celsius: Celsius, next_due: Moment }
 // A reading from the future isn't current, so that setting the clock back can't wake a dead fridge.
 pub fn Reading.is_current(self, now: Moment) -> Bool { @at - clock_slack <= now <= @next_due }
 
+spec fn is_within(reading: Reading, limits: Limits) -> Bool {
+  limits.min_celsius <= reading.celsius <= limits.max_celsius
+}
+
 // One or more holes in the readings, all between `from` and `until`, which add up to `length`.
 pub data Gap { from: Moment, until: Moment, length: Length }
 
@@ -38,6 +42,10 @@ fn Stay.is_outside(self, limits: Limits) -> Bool {
 }
 
 fn Stay.is_covered(self, end: Moment) -> Bool { @last is some(last) and end <= last.next_due }
+
+fn Stay.provisional_exposure(self, end: Moment, limits: Limits) -> Length {
+  if @is_outside(limits) and @is_covered(end) { elapsed(@from, end) } else { 0s }
+}
 
 // Judges the stay up to `end`, given the reading that follows its last.
 fn Stay.judge(self, next: Reading, end: Moment, limits: Limits) -> Finding {
@@ -85,14 +93,8 @@ fn PastStay.advance(edit self, next: Reading, limits: Limits) -> Finding {
   @discount(finding)
 }
 
-// The end of a stay in a fridge that was outside the limits is exposure whatever the next reading
-// says, so it doesn't wait for one.
-fn PastStay.judge_early(edit self, limits: Limits) -> Finding {
-  if not (@stay.is_outside(limits) and @stay.is_covered(@until)) { return :inside }
-
-  length = elapsed(@stay.from, @until)
-  @stay.from = @until
-  @discount(:outside(length))
+fn PastStay.provisional_exposure(self, limits: Limits) -> Length {
+  max(@stay.provisional_exposure(@until, limits) - (@credit else 0s), 0s)
 }
 
 pub data Trip { to: Text, since: Moment }
@@ -146,22 +148,21 @@ fn History.count(edit self, finding: Finding) {
   }
 }
 
-fn History.close_stays(edit self, limits: Limits) {
-  claim @carries(old self)
-
-  for i in 0..@past.size {
-    finding = @past[i].judge_early(limits)
-    @count(finding)
-  }
-
-  @past.retain(earlier => not earlier.is_judged())
-}
-
 // Takes in a fridge's next reading. Each fridge's have to come in the order that they were taken.
 pub fn History.record(edit self, fridge: Str, reading: Reading, limits: Limits) {
   // No reading, however good, takes away exposure or a gap.
-  claim @exposure >= old @exposure
-  claim if old @gap is not none { @gap is not none }
+  claim @carries(old self)
+
+  // In the fridge that the doses are in, a hole becomes a gap, and a warm or cold stretch is
+  // counted.
+  claim if old @place is :stored(stay) and stay.fridge == fridge and stay.from < reading.at {
+    if stay.last is some(last) and reading.at <= last.next_due {
+      (is_within(last, limits) and is_within(reading, limits))
+        or @exposure >= old @exposure + (reading.at - stay.from)
+    } else {
+      @gap is not none
+    }
+  }
 
   if edit @place is :stored(stay) and stay.fridge == fridge {
     finding = stay.advance(reading, reading.at, limits)
@@ -174,24 +175,29 @@ pub fn History.record(edit self, fridge: Str, reading: Reading, limits: Limits) 
     @count(finding)
   }
 
-  @close_stays(limits)
+  @past.retain(earlier => not earlier.is_judged())
 }
 
 // Sends the doses to another fridge. If they're on the road already, the same trip goes on.
-pub fn History.depart(edit self, to: Str, limits: Limits, now: Moment) {
+pub fn History.depart(edit self, to: Str, now: Moment) {
   claim @carries(old self)
   claim @place is :in_transit(trip) and trip.to == to
+
+  // Nobody gets round a silent fridge by moving its stock.
+  claim if (old self).left_silent_fridge() { @left_silent_fridge() }
+  claim if old @place is :stored(stay) and stay.from < now and not stay.is_covered(now) {
+    @left_silent_fridge()
+  }
 
   since = match copy @place {
     :in_transit(trip) => trip.since
     :stored(stay) => {
-      @past.push(PastStay { stay, until: now })
+      if stay.from < now { @past.push(PastStay { stay, until: now }) }
       now
     }
   }
 
   @place = :in_transit(Trip { to, since })
-  @close_stays(limits)
 }
 
 // Ends a trip at a fridge whose latest reading is `last`. Nothing took readings on the way, so the
@@ -200,6 +206,7 @@ pub fn History.arrive(edit self, last: Reading?, in_cool_box: Bool, now: Moment)
   require @place is :in_transit(_)
   claim @carries(old self)
   claim @fridge() == (old self).fridge()
+  claim @left_silent_fridge() == (old self).left_silent_fridge()
 
   :in_transit(trip) = copy @place else panic("that's required")
   length = elapsed(trip.since, now)
@@ -245,10 +252,18 @@ pub fn History.add_exposure(edit self, length: Length) { @exposure += length }
 
 pub fn History.reject(edit self) { @is_rejected = true }
 
-// The exposure since the fridge's last reading, which its next will confirm.
-fn History.running_exposure(self, limits: Limits, now: Moment) -> Length {
-  :stored(stay) = @place else return 0s
-  if stay.is_outside(limits) and not stay.is_silent(now) { elapsed(stay.from, now) } else { 0s }
+fn History.provisional_in_past(self, limits: Limits) -> Length {
+  var total: Length = 0s
+  for earlier in @past { total += earlier.provisional_exposure(limits) }
+  total
+}
+
+// The time in any fridge since its last reading, if that was outside the limits. It counts against
+// the allowance, but isn't added to `exposure` yet, since the fridge may have unsent readings which
+// show that it had cooled.
+pub fn History.provisional_exposure(self, limits: Limits, now: Moment) -> Length {
+  here = if @place is :stored(stay) { stay.provisional_exposure(now, limits) } else { 0s }
+  @provisional_in_past(limits) + here
 }
 
 // What's left of the allowance if all the time that's in doubt was spent outside the limits. It's
@@ -260,7 +275,27 @@ pub fn History.tolerance_left(self, limits: Limits, allowance: Duration, now: Mo
     :stored(_) => 0s
   }
 
-  allowance - @exposure - (@unexplained()?.length else 0s) - in_doubt
+  allowance - @exposure - @provisional_in_past(limits) - (@unexplained()?.length else 0s) - in_doubt
+}
+
+// Whether the doses have left a fridge that had gone silent, and no pharmacist has decided on that.
+spec fn History.left_silent_fridge(self) -> Bool {
+  any earlier in @past {
+    earlier.credit is none
+      and earlier.stay.from < earlier.until
+      and not (earlier.stay.last is some(last) and earlier.until <= last.next_due)
+  }
+}
+
+spec fn History.is_usable(self, limits: Limits, allowance: Duration, now: Moment) -> Bool {
+  :stored(stay) = @place else return false
+  last = stay.last else return false
+  running = if is_within(last, limits) or now < stay.from { 0s } else { now - stay.from }
+  not @is_rejected
+    and @gap is none
+    and not @left_silent_fridge()
+    and last.at - 60s <= now <= last.next_due
+    and @exposure + (@provisional_in_past(limits) + running) <= allowance
 }
 
 // Why doses may not be used.
@@ -271,10 +306,11 @@ pub fn History.holds(self, limits: Limits, allowance: Duration, now: Moment) -> 
   claim if @exposure > allowance { result.has(:over_exposed) }
   claim if @gap is not none { result.has(:gap) }
   claim if @is_rejected { result.has(:rejected) }
+  claim result.is_empty() == @is_usable(limits, allowance, now)
 
   var holds = List<Hold>()
   if @is_rejected { holds.push(:rejected) }
-  if @exposure + @running_exposure(limits, now) > allowance { holds.push(:over_exposed) }
+  if @exposure + @provisional_exposure(limits, now) > allowance { holds.push(:over_exposed) }
   if @unexplained() is not none { holds.push(:gap) }
   match @place {
     :stored(stay) => if stay.is_silent(now) { holds.push(:fridge_silent) }
@@ -286,10 +322,17 @@ pub fn History.holds(self, limits: Limits, allowance: Duration, now: Moment) -> 
 
 // The last moment at which doses that are usable now still will be, if no more is heard of them.
 pub fn History.usable_until(self, limits: Limits, allowance: Duration, now: Moment) -> Moment? {
+  claim (result is not none) == @is_usable(limits, allowance, now)
+  claim if result is some(end) {
+    every later: Moment {
+      if now <= later <= end { @is_usable(limits, allowance, later) }
+    }
+  }
+
   if not @holds(limits, allowance, now).is_empty() { return none }
 
   :stored(stay) = @place else return none
   last = try stay.last
   if limits.allow(last.celsius) { return last.next_due }
-  min(last.next_due, stay.from + (allowance - @exposure))
+  min(last.next_due, stay.from + (allowance - @exposure - @provisional_in_past(limits)))
 }

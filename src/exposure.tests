@@ -71,7 +71,7 @@ test "a clock that's set back doesn't make old readings current" {
 
 // Moves the doses to fridge "b", which reads 5 degrees as they arrive.
 fn History.move(edit self, leaving: Int, arriving: Int, in_cool_box: Bool = false) {
-  @depart("b", chilled, minute(leaving))
+  @depart("b", minute(leaving))
   @arrive(reading_at(arriving, 5), in_cool_box, minute(arriving))
 }
 
@@ -79,7 +79,8 @@ test "a move carries exposure, and adds the last warm minutes and the trip" {
   var history = fresh()
   history.hear("a", [(5, 12)])
   history.move(8, 10)
-  expect history.exposure == 10m and history.holds_at(10) == []
+  expect history.exposure == 7m and history.provisional_exposure(chilled, minute(10)) == 3m
+  expect history.holds_at(10) == [] and history.holds(chilled, 9m, minute(10)) == [:over_exposed]
   history.hear("a", [(10, 12), (15, 12)])
   history.hear("b", [(15, 5)])
   expect history.exposure == 10m and history.awaited_fridges() == ["b"]
@@ -91,6 +92,13 @@ test "a warm reading that comes after the doses left counts for the time that th
   expect history.holds_at(4) == []
   history.hear("a", [(5, 12), (10, 12)])
   expect history.exposure == 4m
+}
+
+test "doses that left aren't charged for time that a late log shows was cool" {
+  var history = fresh()
+  history.move(10, 10)
+  history.hear("a", [(1, 12), (2, 5), (11, 5)])
+  expect history.tolerance_left(chilled, 30m, minute(11)) == 28m
 }
 
 test "switching off an emptied fridge doesn't hold what it had" {
@@ -116,7 +124,7 @@ test "doses from a silent fridge are held in the next one, until its log explain
 
 test "a trip that's redirected keeps its start, and one in a cool box is a gap" {
   var history = fresh()
-  history.depart("c", chilled, minute(1))
+  history.depart("c", minute(1))
   expect history.holds_at(5) == [:in_transit]
   history.move(5, 41, in_cool_box: true)
   expect history.exposure == 0s and history.gap?.length == 40m
@@ -199,7 +207,7 @@ fn take_step(edit model: Model, edit history: History, step: Step) {
     :move(after, to, trip) => {
       model.now += after
       model.visits[model.visits.size - 1].until = model.now
-      history.depart("{to}", chilled, minute(model.now))
+      history.depart("{to}", minute(model.now))
       model.now += trip
       model.visits.push(Visit { fridge: to, from: model.now, until: none })
       logger = model.loggers[to]

@@ -134,7 +134,7 @@ pub fn transfer(edit state: State, edit tx: Tx, order: Transfer) -> Text {
 
   var moved = withdraw(edit state, order.batch, order.doses)
   moved.doses = order.doses
-  moved.history.depart(order.to, limits, now)
+  moved.history.depart(order.to, now)
   var id = order.batch, event = Event { kind: :sent, from_fridge: order.from }
   if order.doses < source.doses {
     id = tx.new_id()
