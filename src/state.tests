@@ -1,0 +1,88 @@
+// These tests break each rule in `State.rules` on purpose. The routes never do, so nothing else
+// would notice if a rule were weakened or removed.
+import ./access { Role }
+import ./exposure { Stay }
+
+const unmonitored = Stay { fridge: "f", from: Moment.epoch(), last: none }
+
+// One batch of 10 doses, which has exposure and a gap, in a fridge that takes 20.
+fn stocked_state() -> State {
+  var state = State {}, history = History(unmonitored, 5m)
+  (at, limits) = (Moment.epoch() + 1h, usual_settings.limits)
+  history.record("f", Reading { at, celsius: 5, next_due: at + 15m }, limits)
+  state.products.put("p", Product { name: "MMR", limits, allowance: 1h })
+  state.fridges.put("f", Fridge { name: "Nevera", clinic: "c", capacity: 20, stocked: 10 })
+  state.lots.put("l", Lot { product: "p", code: "AB123", delivered: 10 })
+  state.batches.put("b", Batch { lot: "l", doses: 10, history })
+  state.readings.put(("f", at), 5)
+  event = Event { kind: :delivered }
+  state.ledger.put(("l", "1"), Entry {
+    at,
+    by: none,
+    batch: "b",
+    doses: 10,
+    fridge: "f",
+    exposure: 5m,
+    event,
+  })
+
+  state
+}
+
+// The name of the rule that the edit breaks, or "".
+fn broken_by(role: Role, make_edit: fn(edit State)) -> Text {
+  before = stocked_state()
+  var after = copy before, tx = saved_state.fake_tx("someone", Moment.epoch(), role.rank)
+  make_edit(edit after)
+  saved_state.run_rules(before, after, edit tx)
+  if tx.broken_rule is some(rule) { "{rule.text()}" } else { "" }
+}
+
+fn State.edit_batch(edit self, change: fn(edit Batch)) { expect @batches.update("b", change) }
+
+fn State.split(edit self, change: fn(edit History)) {
+  @edit_batch(batch => batch.doses = 5)
+  var half = @batches.get("b") else panic("it was just edited")
+  half.split_from = "b"
+  change(edit half.history)
+  @batches.put("half", half)
+}
+
+test "only a pharmacist changes a product, and nobody removes one" {
+  lax = Product { name: "MMR", limits: usual_settings.limits, allowance: 99h }
+  expect broken_by(:pharmacist, state => state.products.put("p", lax)) == ""
+  expect broken_by(each(:nurse, :admin), state => state.products.put("p", lax)).contains("limits")
+  expect broken_by(:pharmacist, state => state.products.remove("p")).contains("never removed")
+}
+
+test "doses add up, and fit" {
+  expect broken_by(:nurse, state => state.split(_ => {})) == ""
+  expect broken_by(:nurse, state => state.edit_batch(batch => batch.doses = 9)).contains("a lot's")
+  expect broken_by(:nurse, state => state.split(history => history.depart("g", Moment.epoch())))
+    .contains("a fridge's")
+  expect broken_by(:admin, state => {
+    _ = state.fridges.update("f", fridge => fridge.capacity = 9)
+  }).contains("overfilled")
+}
+
+test "exposure isn't lost, even by a pharmacist" {
+  fresh = History(unmonitored, 0s)
+  expect broken_by(:pharmacist, state => state.split(history => history = fresh))
+    .contains("exposure")
+  expect broken_by(:pharmacist, state => state.edit_batch(batch => batch.history = fresh))
+    .contains("exposure")
+}
+
+test "only a pharmacist clears a gap" {
+  role = each(Role.all)
+  expected = if role is :pharmacist { "" } else { "only a pharmacist clears a gap" }
+  expect broken_by(role, state => state.split(history => history.settle_gap(0s))) == expected
+  expect broken_by(role, state => state.edit_batch(batch => batch.history.settle_gap(0s)))
+    == expected
+}
+
+test "the past isn't rewritten" {
+  expect broken_by(:admin, state => state.ledger.remove(("l", "1"))).contains("rewritten")
+  expect broken_by(:admin, state => state.readings.put(("f", Moment.epoch() + 1h), 6))
+    .contains("rewritten")
+}
