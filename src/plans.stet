@@ -10,7 +10,10 @@ import ./state { Fridge, State, database }
 import ./stock { Transfer, max_batches_per_fridge }
 import ./units { to_second }
 
-pub fn add_routes(edit router: http.Router<Text>) { router.read("GET /transfer-plan", show) }
+pub fn add_routes(edit router: http.Router<Text>) {
+  // In a wide blackout a plan can take a second, and that's when the server is busiest.
+  router.with(http.Options { slow: :finish }, group => group.read("GET /transfer-plan", show))
+}
 
 // A nurse accepts one by sending its `transfer` to POST /transfers.
 data Proposal {

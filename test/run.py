@@ -1,0 +1,142 @@
+#!/usr/bin/env python3
+"""Runs the built server at full size: the largest check-in, a blackout of half a region, and a kill."""
+import http.client
+import json
+import os
+import subprocess
+import threading
+import time
+from collections import Counter
+from concurrent.futures import ThreadPoolExecutor
+from contextlib import contextmanager
+
+FRIDGES = int(os.environ.get("FRIDGES", 200))
+BATCHES_PER_FRIDGE = 50
+MOST_BATCHES = 1000
+MOST_READINGS = 1000
+
+connections = threading.local()
+
+
+def call(token, method, path, body=None, expected=(200, 201, 204)):
+    if not hasattr(connections, "mine"):
+        connections.mine = http.client.HTTPConnection("127.0.0.1", int(os.environ["PORT"]), timeout=60)
+    headers = {"content-type": "application/json"}
+    if token:
+        headers["authorization"] = f"Bearer {token}"
+    connections.mine.request(method, path, None if body is None else json.dumps(body), headers)
+    response = connections.mine.getresponse()
+    reply = response.read()
+    assert response.status in expected, (method, path, response.status, reply[:300])
+    return json.loads(reply) if reply else None
+
+
+@contextmanager
+def running_server():
+    """The server is killed afterward, so the next one has only what was really saved."""
+    settings = {**os.environ, "ADMIN_NAME": "admin", "ADMIN_PASSWORD": "admin password"}
+    with open("server.log", "a") as log:
+        server = subprocess.Popen([os.environ["PROGRAM"]], env=settings, stdout=subprocess.PIPE, stderr=log)
+    try:
+        assert server.stdout.readline(), "the server didn't start"
+        yield
+    finally:
+        server.kill()
+        server.wait()
+        vars(connections).clear()
+
+
+@contextmanager
+def timed(what):
+    start = time.monotonic()
+    yield
+    print(f"{what}: {time.monotonic() - start:.2f} s")
+
+
+def count_items(path, cursor=""):
+    """A page of large items may be shorter than its limit."""
+    page = call(nurse, "GET", f"{path}?limit=1000&from={cursor}")
+    return len(page["items"]) + (count_items(path, page["next"]) if page["next"] else 0)
+
+
+def log_in(name):
+    return call(None, "POST", "/login", {"name": name, "password": f"{name} password"})["token"]
+
+
+def hire(role):
+    code = call(admin, "POST", "/staff", {"name": role, "role": role})["code"]
+    call(None, "POST", "/join", {"code": code, "password": f"{role} password"})
+    return log_in(role)
+
+
+def add_fridge(number, capacity):
+    place = {"name": f"Clinic {number}", "latitude": 40 + number % 37 / 20, "longitude": -number % 41 / 20}
+    clinic = call(admin, "POST", "/clinics", place)["id"]
+    fridge = call(admin, "POST", "/fridges", {"name": "Nevera", "clinic": clinic, "capacity": capacity})["id"]
+    return fridge, call(admin, "POST", f"/fridges/{fridge}/key", {})["key"]
+
+
+def check_in(key, readings, expected=(200,)):
+    sent = [{"at": time.strftime("%FT%TZ", time.gmtime(at)), "celsius": celsius} for at, celsius in readings]
+    return call(key, "POST", "/check-in", {"readings": sent}, expected)
+
+
+def deliver(fridge, number, expected=(201,)):
+    delivery = {"product": product, "lot_code": f"L{number}", "fridge": fridge, "doses": 10}
+    return call(nurse, "POST", "/deliveries", {**delivery, "exposure_seconds": number * 60}, expected)
+
+
+def try_largest_check_in():
+    fridge, key = add_fridge(0, 1_000_000_000)
+    settings = {"limits": chilled, "reading_interval_seconds": 1, "max_gap_seconds": 3600}
+    call(pharmacist, "PUT", f"/fridges/{fridge}/settings", settings)
+    check_in(key, [(time.time() - 2000, 5)])
+    for number in range(MOST_BATCHES):
+        deliver(fridge, number)
+    assert deliver(fridge, 0, expected=(409,))["error"] == "too_many_batches"
+
+    now = time.time()
+    readings = [(now - age, 5 + age % 2 * 7) for age in range(MOST_READINGS + 1)]
+    check_in(key, readings, expected=(400,))
+    with timed("the largest check-in"):
+        stock = check_in(key, readings[:MOST_READINGS])["stock"]
+    assert [flag["status"] for flag in stock] == ["usable"] * MOST_BATCHES
+    assert count_items(f"/fridges/{fridge}/batches") == MOST_BATCHES
+    assert count_items(f"/fridges/{fridge}/readings") == MOST_READINGS + 1
+
+
+def stock_fridge(number):
+    """Fills just over half of a fridge, and then has every other one go warm."""
+    fridge, key = add_fridge(number, BATCHES_PER_FRIDGE * 20 - 3)
+    now = time.time()
+    check_in(key, [(now - 1, 5)])
+    for batch in range(BATCHES_PER_FRIDGE):
+        deliver(fridge, batch)
+    check_in(key, [(now, 5 + number % 2 * 10)])
+
+
+def check_plan():
+    with timed(f"a plan for {FRIDGES} fridges"):
+        plan = call(nurse, "GET", "/transfer-plan")
+    received = Counter()
+    for proposal in plan["proposals"]:
+        received[proposal["transfer"]["to"]] += proposal["transfer"]["doses"]
+    assert list(received.values()) == [BATCHES_PER_FRIDGE * 10 - 3] * (FRIDGES // 2)
+    assert sum(left["doses"] for left in plan["unplaced"]) == 3 * (FRIDGES // 2)
+    tolerances = [proposal["tolerance_left_seconds"] for proposal in plan["proposals"]]
+    assert tolerances == sorted(tolerances)
+
+
+chilled = {"min_celsius": 2, "max_celsius": 8}
+
+with running_server():
+    admin = log_in("admin")
+    nurse, pharmacist = hire("nurse"), hire("pharmacist")
+    longest_name = {"name": "💉" * 200, "limits": chilled, "allowed_outside_seconds": 72 * 3600}
+    product = call(pharmacist, "POST", "/products", longest_name)["id"]
+    try_largest_check_in()
+    with timed("stocking the region"), ThreadPoolExecutor(16) as pool:
+        list(pool.map(stock_fridge, range(FRIDGES)))
+
+with running_server():
+    check_plan()
