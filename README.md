@@ -1,3 +1,107 @@
 # Clinic Fridge Exposure Ledger
 
-An HTTP service that tells clinic fridges which vaccine stock to show as usable or held. SPEC.md describes it, and NOTES.md has its rules.
+An HTTP service that tells clinic fridges which vaccine stock to show as usable or held. It adds up the time that each dose has spent outside its temperature limits, carries that through moves and splits, and proposes transfers when a fridge warms or goes silent. NOTES.md has its rules and open questions.
+
+## Running it
+
+    stet build
+    ADMIN_NAME=admin ADMIN_PASSWORD='a long password' tmp/main
+
+It listens on `HOST`:`PORT` (127.0.0.1:8080), and keeps its data in `DATA` (data/). It trusts its machine's clock, so keep that right. With curl and jq, this stocks a fridge, warms it, and moves the stock to another:
+
+```sh
+api() { curl -sS "127.0.0.1:8080$2" ${1:+-H "Authorization: Bearer $1"} ${3:+--json "$3"}; }
+log_in() { api '' /login '{"name":"'$1'","password":"a long password"}' | jq -r .token; }
+check_in() { api $1 /check-in '{"readings":[{"at":"'$(date -u +%FT%TZ)'","celsius":'$2'}]}'; }
+
+admin=$(log_in admin)
+code=$(api $admin /staff '{"name":"pilar","role":"pharmacist"}' | jq -r .code)
+api '' /join '{"code":"'$code'","password":"a long password"}'
+pilar=$(log_in pilar)
+
+clinic=$(api $admin /clinics '{"name":"Soria Norte","latitude":41.77,"longitude":-2.47}' | jq -r .id)
+a=$(api $admin /fridges '{"name":"A","clinic":"'$clinic'","capacity":500}' | jq -r .id)
+b=$(api $admin /fridges '{"name":"B","clinic":"'$clinic'","capacity":500}' | jq -r .id)
+key_a=$(api $admin /fridges/$a/key '{}' | jq -r .key)
+key_b=$(api $admin /fridges/$b/key '{}' | jq -r .key)
+check_in $key_a 5; check_in $key_b 4.5
+
+mmr=$(api $pilar /products '{"name":"MMR","limits":{"min_celsius":2,"max_celsius":8},"allowed_outside_seconds":21600}' | jq -r .id)
+api $pilar /deliveries '{"product":"'$mmr'","lot_code":"AB123","fridge":"'$a'","doses":40}'
+
+sleep 2; check_in $key_a 11.5 | jq .stock
+transfer=$(api $pilar /transfer-plan | jq -c '.proposals[0].transfer')
+batch=$(api $pilar /transfers "$transfer" | jq -r .id)
+api $pilar /batches/$batch/arrival '{"fridge":"'$b'"}' | jq .
+```
+
+## How stock is judged
+
+A *batch* is doses of one lot that have always been together. Moving some of them makes a new batch with the same history.
+
+The time between two readings is exposure if either is outside the product's limits. It's a *gap* if they're further apart than the fridge's `max_gap_seconds`. Readings that come late still count against doses that have since left. A batch is usable unless it has one of these `holds`:
+
+| Hold | Why | What lifts it |
+|-|-|-|
+| `over_exposed` | Its `exposure_seconds` and `provisional_seconds` (the time since a latest reading that was outside the limits) are over the allowance | Nothing, once readings confirm it, short of a revised allowance |
+| `gap` | Some of its past has no readings | A pharmacist's release, or the missing log of a silent fridge that it left |
+| `fridge_silent` | Its fridge's reading is overdue | That fridge's readings, which may leave a gap |
+| `in_transit` | It's on its way to the fridge that lists it | Its arrival |
+| `rejected` | A pharmacist said so | Nothing |
+
+`tolerance_left_seconds` is the worst case: the allowance, less the exposure and all the time that's in doubt.
+
+## Routes
+
+Bodies are JSON, and `?` marks an optional field. Send an `Idempotency-Key` header to make a write safe to retry. Errors are `{"error": code, "message"}`. Lists are `{"items", "next"}`, and take `limit` (up to 1,000) and `from`, which is the last page's `next`.
+
+**A fridge** has one route: `POST /check-in` with `{readings: [{at, celsius}]}`, where `celsius` has up to two decimals.
+- The reply has `now`, `last_reading_at`, its `settings` and its `stock`. It has to show a batch as held once that batch's `usable_until` has passed.
+- After an outage, it has to send its oldest readings first, up to 1,000 at a time. Repeats are ignored. Any other old reading gets 409 `out_of_order`, one over a minute ahead gets 400 `future_reading`, and then none are saved. An empty list always gets a reply.
+
+| Who | Route | Body or query |
+|-|-|-|
+| Nurse or pharmacist | `POST /deliveries` | `product, lot_code, fridge, doses, exposure_seconds?, even_if_unsuitable?` |
+| | `POST /transfers` | `batch, from, to, doses, even_if_unsuitable?`. For a batch in transit, this redirects it, and `from` is where it was going |
+| | `POST /batches/:id/arrival` | `fridge, in_cool_box?` |
+| | `POST /batches/:id/removals` | `doses, note?, reason`: `administered` (refused if held), `administered_in_error`, `discarded`, `returned` or `miscounted` |
+| | `POST /batches/:id/exposure` | `seconds, note`, for exposure that no fridge saw |
+| Pharmacist | `POST /products`, `PUT /products/:id` | `name, limits: {min_celsius, max_celsius}, allowed_outside_seconds` |
+| | `PUT /fridges/:id/settings` | `limits, reading_interval_seconds, max_gap_seconds`, which start as 2 to 8 °C, 300 and 900 |
+| | `POST /batches/:id/release` | `gap` as the batch shows it, `note`, and `outside_seconds?`, which is the whole gap if it's left out |
+| | `POST /batches/:id/rejection` | `note` |
+| Admin | `POST /clinics`, `PUT /clinics/:id` | `name, latitude, longitude` |
+| | `POST /fridges`, `PUT /fridges/:id` | `name, capacity` in doses, and for a new one `clinic` |
+| | `POST /fridges/:id/key` | `password`, unless they logged in within ten minutes. This ends the old key |
+| | `POST /staff`, `PUT /staff/:id/role`, `DELETE /staff/:id` | `role` (`nurse`, `pharmacist` or `admin`), and for a new person `name` |
+| All staff | `GET /transfer-plan` | `fridge?`. It has `proposals`, most urgent first, and what's `unplaced` |
+| | `GET /products`, `/products/:id`, `/clinics`, `/staff` | |
+| | `GET /fridges`, `/fridges/:id`, `/fridges/:id/batches`, `/fridges/:id/readings` | `since?, until?` for readings |
+| | `GET /lots`, `/lots/:id/batches`, `/lots/:id/ledger` | `code?` for lots |
+| | `GET /batches/:id`, `/batches/:id/ledger` | Only the ledger outlasts a batch's last dose |
+| | `POST /password`, `POST /logout` | `password, new_password` for the first |
+| Anyone | `POST /join`, `POST /login`, `GET /healthz` | `code, password` to join, and `name, password` to log in |
+
+A fridge *suits* a product if its latest reading is current and within its settings, and those are within the product's limits. A plan picks the nearest that does. A delivery or a transfer to any other needs `even_if_unsuitable`. A fridge takes up to 1,000 batches.
+
+## What's proved, and what's tested
+
+Proved of every change that any route saves:
+- A lot's batches add up to the doses delivered less those removed.
+- A fridge's batches, with those on their way, never exceed its capacity.
+- A batch's confirmed exposure never falls, and a rejection is never undone.
+- Once a gap is on record, only a pharmacist's request clears it.
+
+Proved of the functions that decide:
+- A transfer that succeeds sends exactly the doses asked for, with their confirmed exposure and any gap or rejection, and changes no lot's total. Neither departure nor arrival hides time spent in a fridge whose reading was overdue.
+- For doses in a fridge, an overdue reading records a gap, and a stretch that starts or ends outside the limits adds at least its length to their exposure.
+- Doses are usable exactly when they're in a fridge with a current reading, have no gap or rejection, and are within their allowance. With no news, they stay so up to `usable_until`.
+- Given the batches at risk and the healthy fridges, the planner overfills nothing, makes up no doses, and uses only fridges set within a product's limits. It leaves doses behind only if all such fridges are full, of doses or of batches, and none of that room went to doses with more tolerance left.
+
+Only tested:
+- The exact amounts of exposure and of tolerance left, including trips, provisional time in a fridge that the doses have left, and readings that come after a move. These are compared with a minute-by-minute model. Releases, and logs that come after one, have example tests.
+- That a check-in reaches every batch that it should, which batches and fridges the planner is given, and what the replies show.
+- Roles and fridge keys, racing transfers, and retries after crashes and disk faults.
+- Size. test/run.py sends the largest check-in, and plans for a blackout of half a region. With 2,000 fridges and 100,000 batches, that plan took under a second, and the server under 200 MB.
+
+Checked on every change, but not proved: only a pharmacist changes a product, and readings and the ledger are never rewritten. Those two are kept in Stet's tables on disk, which are experimental.
