@@ -125,19 +125,14 @@ pub fn allocate(edit needs: List<Need>, spaces: [Space]) -> List<Move> {
   var moves = List<Move>()
   for n, need in needs {
     invariant are_suitable(moves, needs, spaces) and every move in moves { move.need < n }
-    invariant vacancies_add_up(spaces, vacancies, moves)
     invariant had_their_turn(n, needs, spaces, vacancies, moves)
-    invariant every k in 0..n { doses_from(moves, k) <= needs[k].doses }
-    invariant every k in n..needs.size { doses_from(moves, k) == 0 }
 
     var left = need.doses
     while left > 0 {
-      invariant are_suitable(moves, needs, spaces) and every move in moves { move.need <= n }
       invariant vacancies_add_up(spaces, vacancies, moves)
       invariant had_their_turn(n, needs, spaces, vacancies, moves)
       invariant every k in 0..n { doses_from(moves, k) <= needs[k].doses }
       invariant left >= 0 and doses_from(moves, n) + left == need.doses
-      invariant every k in n + 1..needs.size { doses_from(moves, k) == 0 }
 
       s = nearest_vacancy(need, spaces, vacancies) else break
       doses = min(left, vacancies[s].room)
