@@ -1,0 +1,172 @@
+// A slow, plain account of the region, written from README.md and NOTES.md. It keeps every reading
+// and every place that each batch has been, and goes through them a minute at a time. It shares no
+// code with the service, and must stay that way. src/region.tests compares the two.
+//
+// All times and lengths here are in minutes.
+
+pub data Range { low: Int, high: Int }
+
+fn Range.has(self, celsius: Int) -> Bool { @low <= celsius <= @high }
+
+pub data Product { id: Text, range: Range, allowance: Int }
+
+// `due`, and `ranges`, which has each product's, are as they were when the service got the reading.
+pub data Sample { at: Int, celsius: Int, due: Int, ranges: List<Range> }
+
+pub data Fridge { id: Text, capacity: Int, range: Range, max_gap: Int, log: List<Sample> = [] }
+
+// `heard` is how many readings the fridge had sent when the doses came.
+pub type Place = fridge(number: Size, heard: Size) | road | cool_box
+
+pub data Leg { place: Place, from: Int, until: Int? = none }
+
+// `charged` is the exposure that people have entered.
+pub data Batch { id: Text, product: Size, doses: Int, fridge: Size, legs: List<Leg>, charged: Int }
+
+pub fn Batch.is_in_transit(self) -> Bool { @legs[@legs.size - 1].place is :road }
+
+pub data Model {
+  now: Int = 0,
+  products: List<Product> = [],
+  fridges: List<Fridge> = [],
+  batches: List<Batch> = [],  // oldest first
+}
+
+// ## Judging
+
+// `missing` is in a silent fridge that the doses have left, and `pending` is in one that they're
+// still in, or on a trip that hasn't ended.
+type Verdict = inside | outside | provisional | hole | missing | pending
+
+// A fridge whose clock is fast may have reported on a minute that has yet to pass.
+fn Model.end_of(self, leg: Leg) -> Int {
+  if leg.until is some(until) { return until }
+  :fridge(number, heard) = leg.place else return @now
+  max(@now, @fridges[number].log[heard..].last()?.at else @now)
+}
+
+fn Model.judge(self, product: Size, leg: Leg, minute: Int) -> Verdict {
+  :fridge(number, heard) = leg.place else {
+    if leg.until is none { return :pending }
+    return if leg.place is :cool_box { :hole } else { :outside }
+  }
+
+  log = @fridges[number].log
+  taken = max(heard, log.count(sample => sample.at <= minute))
+  (next, end) = (log.get(taken), @end_of(leg))
+  if log.get(taken - 1) is some(previous) and min(next?.at else end, end) <= previous.due {
+    following = next else {
+      return if @products[product].range.has(previous.celsius) { :inside } else { :provisional }
+    }
+
+    range = following.ranges[product]
+    return if range.has(previous.celsius) and range.has(following.celsius) {
+      :inside
+    } else {
+      :outside
+    }
+  }
+
+  if next is not none { :hole } else if leg.until is not none { :missing } else { :pending }
+}
+
+pub data Totals { exposure: Int, provisional: Int = 0, gap: Int = 0, pending: Int = 0 }
+
+pub fn Model.totals(self, batch: Batch) -> Totals {
+  var totals = Totals { exposure: batch.charged }
+  for leg in batch.legs {
+    for minute in leg.from..@end_of(leg) {
+      match @judge(batch.product, leg, minute) {
+        :inside => {}
+        :outside => totals.exposure += 1
+        :provisional => totals.provisional += 1
+        :hole | :missing => totals.gap += 1
+        :pending => totals.pending += 1
+      }
+    }
+  }
+
+  totals
+}
+
+pub fn Model.tolerance(self, batch: Batch) -> Int {
+  Totals { exposure, provisional, gap, pending } = @totals(batch)
+  @products[batch.product].allowance - exposure - provisional - gap - pending
+}
+
+// The temperature, unless the fridge is silent.
+fn Model.celsius(self, fridge: Size) -> Int? {
+  last = try @fridges[fridge].log.last()
+  if @now <= last.due { last.celsius } else { none }
+}
+
+pub fn Model.holds(self, batch: Batch) -> List<Text> {
+  totals = @totals(batch)
+  var holds = List<Text>()
+  if totals.exposure + totals.provisional > @products[batch.product].allowance {
+    holds.push("over_exposed")
+  }
+
+  if totals.gap > 0 { holds.push("gap") }
+  if batch.is_in_transit() {
+    holds.push("in_transit")
+  } else if @celsius(batch.fridge) is none {
+    holds.push("fridge_silent")
+  }
+
+  holds
+}
+
+// Lets the clock run, with no news, until the batch is held.
+pub fn Model.usable_until(self, batch: Batch) -> Int? {
+  var later = copy self
+  while later.holds(batch).is_empty() { later.now += 1 }
+  if later.now == @now { none } else { later.now - 1 }
+}
+
+pub fn Model.room(self, fridge: Size) -> Int {
+  @fridges[fridge].capacity
+    - @batches.filter(batch => batch.fridge == fridge).sum(batch => batch.doses)
+}
+
+// ## What happens
+
+pub fn Model.hear(edit self, fridge: Size, at: Int, celsius: Int) {
+  ranges = @products.map(product => product.range)
+  due = at + @fridges[fridge].max_gap
+  @fridges[fridge].log.push(Sample { at, celsius, due, ranges })
+}
+
+fn Model.new_stay(self, fridge: Size) -> Leg {
+  Leg { place: :fridge(number: fridge, heard: @fridges[fridge].log.size), from: @now }
+}
+
+pub fn Model.deliver(edit self, id: Str, product: Size, fridge: Size, doses: Int, charged: Int) {
+  @batches.push(Batch { id, product, doses, fridge, legs: [@new_stay(fridge)], charged })
+}
+
+// `new_id` is for the doses that go, if some stay behind.
+pub fn Model.send(edit self, number: Size, to: Size, doses: Int, new_id: Str) {
+  var moved = Batch { ..@batches[number], fridge: to, doses }
+  if not moved.is_in_transit() {
+    edit stay = moved.legs[moved.legs.size - 1]
+    stay.until = @end_of(stay)
+    moved.legs.push(Leg { place: :road, from: @now })
+  }
+
+  if doses == @batches[number].doses {
+    @batches[number] = moved
+  } else {
+    @batches[number].doses -= doses
+    @batches.push(Batch { ..moved, id: new_id })
+  }
+}
+
+pub fn Model.arrive(edit self, number: Size, in_cool_box: Bool) {
+  stay = @new_stay(@batches[number].fridge)
+  edit legs = @batches[number].legs
+  edit trip = legs[legs.size - 1]
+  trip.until = stay.from
+  if in_cool_box { trip.place = :cool_box }
+  legs.push(stay)
+}

@@ -1,0 +1,285 @@
+// Takes generated steps through the real routes and in src/model.tests, and compares what staff and
+// fridges are told after each.
+import json { Json }
+import server/scenarios { Reply, move_clock }
+import ./helpers { Device, Team, delivery, hire_team, with_server }
+import ./model { Batch, Fridge, Model, Product, Range }
+
+with scenarios
+
+type FridgeNumber = Int where 0 <= it < 3
+type ProductNumber = Int where 0 <= it < 2
+type Pick = Int where 0 <= it < 6  // which of the batches that a step could be about
+type Minutes = Int where 0 <= it <= 17
+type FewDoses = Int where 1 <= it <= 6
+
+// Each band has some of these on its edge, and some outside it.
+table Temperature | celsius: Int {
+  usual           | 5
+  low             | 2
+  high            | 8
+  warm            | 12
+  cold            | 0
+}
+
+table Band | range: Range {
+  chilled  | Range { low: 2, high: 8 }
+  narrow   | Range { low: 3, high: 5 }
+  wide     | Range { low: 0, high: 12 }
+}
+
+// A fridge keeps what it measures until an `upload`, which sends its oldest `count` readings, or a
+// `report`, which measures and sends them all. A fast clock is a minute ahead.
+type Step =
+  | wait(Minutes)
+  | measure(after: Minutes, fridge: FridgeNumber, temperature: Temperature)
+  | upload(fridge: FridgeNumber, count: Pick)
+  | report(fridge: FridgeNumber, temperature: Temperature, is_fast: Bool)
+  | deliver(product: ProductNumber, fridge: FridgeNumber, doses: FewDoses, exposure: Minutes)
+  | send(batch: Pick, to: FridgeNumber, doses: FewDoses)
+  | arrive(batch: Pick, in_cool_box: Bool)
+  | set_fridge(fridge: FridgeNumber, band: Band, max_gap: Minutes)
+  | revise(product: ProductNumber, band: Band, allowance: Minutes)
+
+data Measurement { at: Int, celsius: Int }
+data Logger { device: Device, unsent: List<Measurement> = [], latest: Int = -1 }
+
+// `start` is the model's minute 0.
+data Region { team: Team, start: Moment, loggers: List<Logger>, model: Model }
+
+// Three healthy fridges, two of which have a batch.
+fn open_region() -> Region {
+  (team, range) = (hire_team(), Band.chilled.range)
+  var model = Model {}, loggers = List<Logger>()
+  for allowance in [20, 90] {
+    model.products.push(Product { id: team.add_product(1m * allowance), range, allowance })
+  }
+
+  for latitude in [40, 41, 43] {
+    id = team.add_fridge(team.add_clinic(latitude), capacity: 14)
+    model.fridges.push(Fridge { id, capacity: 14, range, max_gap: 15 })
+    loggers.push(Logger { device: team.connect(id) })
+  }
+
+  var region = Region { team, start: Clock.now().round_up(1m), loggers, model }
+  region.wait(0)
+  for fridge in 0..3 {
+    region.act(:report(fridge: fridge, temperature: :usual, is_fast: false))
+  }
+
+  for n in 0..2 {
+    region.act(:deliver(product: n, fridge: n, doses: 6, exposure: 0))
+  }
+
+  region
+}
+
+fn Region.moment(self, minute: Int) -> Moment { @start + 1m * minute }
+
+// This also takes back the milliseconds that calls have taken.
+fn Region.wait(edit self, minutes: Int) {
+  @model.now += minutes
+  move_clock(@moment(@model.now) + 1ms - Clock.now())
+}
+
+// ## Steps
+
+// Expects the first of the refusals that applies, and returns true if none does.
+fn is_accepted(reply: Reply, refusals: [(Str, Bool)]) -> Bool {
+  if refusals.first_where(((_, applies)) => applies) is some((code, _)) {
+    expect reply.text_at("error") == code
+    return false
+  }
+
+  expect reply.status() is 200 | 201
+  true
+}
+
+fn limits_form(band: Band) -> json.Writer {
+  limits = json.object().put("min_celsius", band.range.low).put("max_celsius", band.range.high)
+  json.object().object("limits", limits)
+}
+
+fn Region.pick(self, pick: Pick, is_wanted: fn(Batch) -> Bool) -> Size? {
+  var wanted = List<Size>()
+  for number, batch in @model.batches {
+    if is_wanted(batch) { wanted.push(number) }
+  }
+
+  if wanted.is_empty() { none } else { wanted[pick % wanted.size] }
+}
+
+fn Region.measure(edit self, fridge: Size, at: Int, temperature: Temperature) {
+  edit logger = @loggers[fridge]
+  if at <= logger.latest { return }
+  logger.unsent.push(Measurement { at, celsius: temperature.celsius })
+  logger.latest = at
+}
+
+fn Region.upload(edit self, fridge: Size, count: Size) {
+  sent = copy @loggers[fridge].unsent.first_items(count)
+  @loggers[fridge].unsent.remove_range(0, sent.size)
+  for reading in sent { @model.hear(fridge, reading.at, reading.celsius) }
+
+  readings = sent.map(reading => (1m * (@model.now - reading.at), reading.celsius))
+  @compare_flags(fridge, @loggers[fridge].device.report(readings))
+}
+
+fn Region.deliver(edit self, product: Size, fridge: Size, doses: Int, exposure: Int) {
+  form = delivery(@model.products[product].id, @model.fridges[fridge].id, doses)
+    .put("exposure_seconds", 60 * exposure)
+    .put("even_if_unsuitable", true)
+  reply = @team.nurse.post("/deliveries", form.finish())
+  if is_accepted(reply, [("no_room", doses > @model.room(fridge))]) {
+    @model.deliver(reply.text_at("id"), product, fridge, doses, exposure)
+  }
+}
+
+fn Region.send(edit self, number: Size, to: Size, at_most: Int) {
+  batch = @model.batches[number]
+  doses = min(at_most, batch.doses)
+  form = json.object()
+    .put("batch", batch.id)
+    .put("from", @model.fridges[batch.fridge].id)
+    .put("to", @model.fridges[to].id)
+    .put("doses", doses)
+    .put("even_if_unsuitable", true)
+  reply = @team.nurse.post("/transfers", form.finish())
+  if is_accepted(reply, [
+    ("same_fridge", to == batch.fridge),
+    ("no_room", doses > @model.room(to)),
+  ]) {
+    @model.send(number, to, doses, reply.text_at("id"))
+  }
+}
+
+fn Region.arrive(edit self, number: Size, in_cool_box: Bool) {
+  batch = @model.batches[number]
+  expect @team.receive(batch.id, @loggers[batch.fridge].device, in_cool_box).status() == 200
+  @model.arrive(number, in_cool_box)
+}
+
+fn Region.set_fridge(edit self, number: Size, band: Band, max_gap: Int) {
+  edit fridge = @model.fridges[number]
+  form = limits_form(band).put("reading_interval_seconds", 30).put("max_gap_seconds", 60 * max_gap)
+  expect @team.pharmacist.put("/fridges/{fridge.id}/settings", form.finish()).status() == 200
+  fridge.range = band.range
+  fridge.max_gap = max_gap
+}
+
+fn Region.revise(edit self, number: Size, band: Band, allowance: Int) {
+  edit product = @model.products[number]
+  form = limits_form(band).put("name", "MMR").put("allowed_outside_seconds", 60 * allowance)
+  expect @team.pharmacist.put("/products/{product.id}", form.finish()).status() == 200
+  product.range = band.range
+  product.allowance = allowance
+}
+
+fn Region.act(edit self, step: Step) {
+  match step {
+    :wait(minutes) => @wait(minutes)
+    :measure(after, fridge, temperature) => {
+      @wait(after)
+      @measure(fridge, @model.now, temperature)
+    }
+    :upload(fridge, count) => @upload(fridge, count)
+    :report(fridge, temperature, is_fast) => {
+      @measure(fridge, @model.now + if is_fast { 1 } else { 0 }, temperature)
+      @upload(fridge, @loggers[fridge].unsent.size)
+    }
+    :deliver(product, fridge, doses, exposure) => @deliver(product, fridge, doses, exposure)
+    :send(pick, to, doses) => @send(@pick(pick, _ => true) else return, to, doses)
+    :arrive(pick, in_cool_box) =>
+      @arrive(@pick(pick, batch => batch.is_in_transit()) else return, in_cool_box)
+    :set_fridge(fridge, band, max_gap) => @set_fridge(fridge, band, 2 + 2 * max_gap)
+    :revise(product, band, allowance) => @revise(product, band, 10 * allowance)
+  }
+}
+
+// ## Comparing
+
+data Flag { batch: Text, doses: Int, status: Text, holds: List<Text>, usable_until: Moment? }
+data Instructions is Json { stock: List<Flag> }
+
+data ShownGap { seconds: Int }
+
+data ShownBatch {
+  id: Text,
+  product: Text,
+  doses: Int,
+  status: Text,
+  holds: List<Text>,
+  exposure_seconds: Int,
+  provisional_seconds: Int,
+  tolerance_left_seconds: Int,
+  gap: ShownGap?,
+}
+
+data ShownBatches is Json { items: List<ShownBatch> }
+
+fn Region.stock_in(self, fridge: Size) -> List<Batch> {
+  @model.batches.filter(batch => batch.fridge == fridge)
+}
+
+fn Region.status(self, batch: Batch) -> Text {
+  if @model.holds(batch).is_empty() { "usable" } else { "held" }
+}
+
+fn Region.compare_flags(self, fridge: Size, reply: Reply) {
+  expected = @stock_in(fridge).map(batch => Flag {
+    batch: batch.id,
+    doses: batch.doses,
+    status: @status(batch),
+    holds: @model.holds(batch),
+    usable_until: @model.usable_until(batch).map(minute => @moment(minute)),
+  })
+
+  expect json.decode<Instructions>(reply.body).stock == expected
+}
+
+fn Region.expected_view(self, batch: Batch) -> ShownBatch {
+  totals = @model.totals(batch)
+  ShownBatch {
+    id: batch.id,
+    product: @model.products[batch.product].id,
+    doses: batch.doses,
+    status: @status(batch),
+    holds: @model.holds(batch),
+    exposure_seconds: 60 * totals.exposure,
+    provisional_seconds: 60 * totals.provisional,
+    tolerance_left_seconds: 60 * @model.tolerance(batch),
+    gap: if totals.gap > 0 { ShownGap { seconds: 60 * totals.gap } } else { none },
+  }
+}
+
+fn Region.compare_stock(self) {
+  for number, fridge in @model.fridges {
+    shown = json.decode<ShownBatches>(@team.nurse.get("/fridges/{fridge.id}/batches").body)
+    expect shown.items == @stock_in(number).map(batch => @expected_view(batch))
+  }
+}
+
+fn play(steps: [Step]) {
+  with_server(() => {
+    var region = open_region()
+    for step in steps {
+      region.wait(0)
+      region.act(step)
+      region.compare_stock()
+    }
+
+    // In the end, every late reading comes in.
+    for fridge in 0..3 {
+      while not region.loggers[fridge].unsent.is_empty() {
+        region.upload(fridge, 1)
+        region.compare_stock()
+      }
+    }
+  })
+}
+
+// It's an array, since a generated list is usually too short for the steps to meet.
+test "the routes agree with the model" (steps: [Step; 40]) {
+  set_time_limit(5m)
+  play(steps)
+}
