@@ -18,10 +18,26 @@ pub data Fridge { id: Text, capacity: Int, range: Range, max_gap: Int, log: List
 // `heard` is how many readings the fridge had sent when the doses came.
 pub type Place = fridge(number: Size, heard: Size) | road | cool_box
 
-pub data Leg { place: Place, from: Int, until: Int? = none }
+// `released` has the minutes that a pharmacist has decided on. `credit` is what they must have
+// charged for those of them that a late log could still speak for.
+pub data Leg {
+  place: Place,
+  from: Int,
+  until: Int? = none,
+  released: List<Int> = [],
+  credit: Int = 0,
+}
 
 // `charged` is the exposure that people have entered.
-pub data Batch { id: Text, product: Size, doses: Int, fridge: Size, legs: List<Leg>, charged: Int }
+pub data Batch {
+  id: Text,
+  product: Size,
+  doses: Int,
+  fridge: Size,
+  legs: List<Leg>,
+  charged: Int,
+  is_rejected: Bool = false,
+}
 
 pub fn Batch.is_in_transit(self) -> Bool { @legs[@legs.size - 1].place is :road }
 
@@ -75,12 +91,15 @@ pub data Totals { exposure: Int, provisional: Int = 0, gap: Int = 0, pending: In
 pub fn Model.totals(self, batch: Batch) -> Totals {
   var totals = Totals { exposure: batch.charged }
   for leg in batch.legs {
+    var credit = leg.credit
     for minute in leg.from..@end_of(leg) {
+      is_released = leg.released.has(minute)
       match @judge(batch.product, leg, minute) {
         :inside => {}
+        :outside | :provisional if is_released and credit > 0 => credit -= 1
         :outside => totals.exposure += 1
         :provisional => totals.provisional += 1
-        :hole | :missing => totals.gap += 1
+        :hole | :missing => if not is_released { totals.gap += 1 }
         :pending => totals.pending += 1
       }
     }
@@ -103,6 +122,7 @@ fn Model.celsius(self, fridge: Size) -> Int? {
 pub fn Model.holds(self, batch: Batch) -> List<Text> {
   totals = @totals(batch)
   var holds = List<Text>()
+  if batch.is_rejected { holds.push("rejected") }
   if totals.exposure + totals.provisional > @products[batch.product].allowance {
     holds.push("over_exposed")
   }
@@ -169,4 +189,28 @@ pub fn Model.arrive(edit self, number: Size, in_cool_box: Bool) {
   trip.until = stay.from
   if in_cool_box { trip.place = :cool_box }
   legs.push(stay)
+}
+
+pub fn Model.remove(edit self, number: Size, doses: Int) {
+  @batches[number].doses -= doses
+  @batches.retain(batch => batch.doses > 0)
+}
+
+pub fn Model.release(edit self, number: Size, outside: Int) {
+  var batch = @batches[number]
+  let_off = @totals(batch).gap - outside
+  for edit leg in batch.legs {
+    var missing = 0
+    for minute in leg.from..@end_of(leg) {
+      verdict = @judge(batch.product, leg, minute)
+      if leg.released.has(minute) or verdict is not (:hole | :missing) { continue }
+      leg.released.push(minute)
+      if verdict is :missing { missing += 1 }
+    }
+
+    leg.credit += max(missing - let_off, 0)
+  }
+
+  batch.charged += outside
+  @batches[number] = batch
 }

@@ -2,7 +2,7 @@
 // fridges are told after each.
 import json { Json }
 import server/scenarios { Reply, move_clock }
-import ./helpers { Device, Team, delivery, hire_team, with_server }
+import ./helpers { Device, Team, delivery, hire_team, release_form, with_server }
 import ./model { Batch, Fridge, Model, Product, Range }
 
 with scenarios
@@ -38,6 +38,10 @@ type Step =
   | deliver(product: ProductNumber, fridge: FridgeNumber, doses: FewDoses, exposure: Minutes)
   | send(batch: Pick, to: FridgeNumber, doses: FewDoses)
   | arrive(batch: Pick, in_cool_box: Bool)
+  | remove(batch: Pick, doses: FewDoses, is_administered: Bool)
+  | add_exposure(batch: Pick, minutes: Minutes)
+  | release(batch: Pick, outside: Minutes?)
+  | reject(batch: Pick)
   | set_fridge(fridge: FridgeNumber, band: Band, max_gap: Minutes)
   | revise(product: ProductNumber, band: Band, allowance: Minutes)
 
@@ -159,6 +163,43 @@ fn Region.arrive(edit self, number: Size, in_cool_box: Bool) {
   @model.arrive(number, in_cool_box)
 }
 
+fn Region.remove(edit self, number: Size, doses: Int, is_administered: Bool) {
+  batch = @model.batches[number]
+  reason = if is_administered { "administered" } else { "discarded" }
+  form = json.object().put("doses", doses).put("reason", reason)
+  reply = @team.nurse.post("/batches/{batch.id}/removals", form.finish())
+  is_held = not @model.holds(batch).is_empty()
+  if is_accepted(reply, [
+    ("too_few_doses", doses > batch.doses),
+    ("held", is_administered and is_held),
+  ]) {
+    @model.remove(number, doses)
+  }
+}
+
+fn Region.add_exposure(edit self, number: Size, minutes: Int) {
+  edit batch = @model.batches[number]
+  form = json.object().put("seconds", 60 * minutes).put("note", "Left out")
+  expect @team.nurse.post("/batches/{batch.id}/exposure", form.finish()).status() == 200
+  batch.charged += minutes
+}
+
+fn Region.release(edit self, number: Size, at_most: Int?) {
+  batch = @model.batches[number]
+  (path, gap) = ("/batches/{batch.id}", @model.totals(batch).gap)
+  outside = at_most.map(minutes => min(minutes, gap))
+  form = release_form(@team.pharmacist.get(path), outside.map(minutes => 1m * minutes))
+  expect @team.pharmacist.post("{path}/release", form).status() == 200
+  @model.release(number, outside else gap)
+}
+
+fn Region.reject(edit self, number: Size) {
+  edit batch = @model.batches[number]
+  expect @team.pharmacist.post("/batches/{batch.id}/rejection", `{"note":"Recalled"}`).status()
+    == 200
+  batch.is_rejected = true
+}
+
 fn Region.set_fridge(edit self, number: Size, band: Band, max_gap: Int) {
   edit fridge = @model.fridges[number]
   form = limits_form(band).put("reading_interval_seconds", 30).put("max_gap_seconds", 60 * max_gap)
@@ -191,6 +232,12 @@ fn Region.act(edit self, step: Step) {
     :send(pick, to, doses) => @send(@pick(pick, _ => true) else return, to, doses)
     :arrive(pick, in_cool_box) =>
       @arrive(@pick(pick, batch => batch.is_in_transit()) else return, in_cool_box)
+    :remove(pick, doses, is_administered) =>
+      @remove(@pick(pick, _ => true) else return, doses, is_administered)
+    :add_exposure(pick, minutes) => @add_exposure(@pick(pick, _ => true) else return, minutes)
+    :release(pick, outside) =>
+      @release(@pick(pick, batch => @model.totals(batch).gap > 0) else return, outside)
+    :reject(pick) => @reject(@pick(pick, _ => true) else return)
     :set_fridge(fridge, band, max_gap) => @set_fridge(fridge, band, 2 + 2 * max_gap)
     :revise(product, band, allowance) => @revise(product, band, 10 * allowance)
   }
@@ -259,27 +306,28 @@ fn Region.compare_stock(self) {
   }
 }
 
+fn Region.take_step(edit self, step: Step) {
+  @wait(0)
+  @act(step)
+  @compare_stock()
+}
+
 fn play(steps: [Step]) {
   with_server(() => {
     var region = open_region()
-    for step in steps {
-      region.wait(0)
-      region.act(step)
-      region.compare_stock()
-    }
+    for step in steps { region.take_step(step) }
 
     // In the end, every late reading comes in.
     for fridge in 0..3 {
       while not region.loggers[fridge].unsent.is_empty() {
-        region.upload(fridge, 1)
-        region.compare_stock()
+        region.take_step(:upload(fridge: fridge, count: 1))
       }
     }
   })
 }
 
 // It's an array, since a generated list is usually too short for the steps to meet.
-test "the routes agree with the model" (steps: [Step; 40]) {
+test "the routes agree with the model" (steps: [Step; 80]) {
   set_time_limit(5m)
   play(steps)
 }
