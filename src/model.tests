@@ -3,6 +3,7 @@
 // code with the service, and must stay that way. src/region.tests compares the two.
 //
 // All times and lengths here are in minutes.
+import json { Json }
 
 pub data Range { low: Int, high: Int }
 
@@ -13,7 +14,15 @@ pub data Product { id: Text, range: Range, allowance: Int }
 // `due`, and `ranges`, which has each product's, are as they were when the service got the reading.
 pub data Sample { at: Int, celsius: Int, due: Int, ranges: List<Range> }
 
-pub data Fridge { id: Text, capacity: Int, range: Range, max_gap: Int, log: List<Sample> = [] }
+// The fridges are all on one meridian.
+pub data Fridge {
+  id: Text,
+  latitude: Int,
+  capacity: Int,
+  range: Range,
+  max_gap: Int,
+  log: List<Sample> = [],
+}
 
 // `heard` is how many readings the fridge had sent when the doses came.
 pub type Place = fridge(number: Size, heard: Size) | road | cool_box
@@ -147,6 +156,63 @@ pub fn Model.usable_until(self, batch: Batch) -> Int? {
 pub fn Model.room(self, fridge: Size) -> Int {
   @fridges[fridge].capacity
     - @batches.filter(batch => batch.fridge == fridge).sum(batch => batch.doses)
+}
+
+// ## Planning
+
+pub fn Model.suits(self, fridge: Size, product: Size) -> Bool {
+  celsius = @celsius(fridge) else return false
+  (kept, needed) = (@fridges[fridge].range, @products[product].range)
+  kept.has(celsius) and needed.has(kept.low) and needed.has(kept.high)
+}
+
+fn Model.is_at_risk(self, batch: Batch) -> Bool {
+  celsius = @celsius(batch.fridge) else return true
+  not (@fridges[batch.fridge].range.has(celsius) and @products[batch.product].range.has(celsius))
+}
+
+pub data Transfer { batch: Text, from: Text, to: Text, doses: Int }
+pub data Proposal { transfer: Transfer, tolerance_left_seconds: Int }
+pub data Unplaced { batch: Text, fridge: Text, doses: Int, reason: Text }
+pub data Plan { proposals: List<Proposal> = [], unplaced: List<Unplaced> = [] }
+pub Plan is Json
+
+pub fn Model.plan(self) -> Plan {
+  var plan = Plan {}, savable = List<Batch>()
+  for batch in @batches.filter(batch => @is_at_risk(batch)) {
+    if @holds(batch).first_where(hold => hold is "rejected" | "over_exposed") is some(reason) {
+      fridge = @fridges[batch.fridge].id
+      plan.unplaced.push(Unplaced { batch: batch.id, fridge, doses: batch.doses, reason })
+    } else {
+      savable.push(batch)
+    }
+  }
+
+  numbers = List.filled_by(@fridges.size, number => number)
+  var rooms = numbers.map(number => @room(number))
+  for batch in savable.sorted_by(batch => @tolerance(batch)) {
+    from = @fridges[batch.fridge]
+    var left = batch.doses
+    for to in numbers.sorted_by(to => (@fridges[to].latitude - from.latitude).abs()) {
+      doses = min(left, rooms[to])
+      if doses == 0 or not @suits(to, batch.product) { continue }
+      transfer = Transfer { batch: batch.id, from: from.id, to: @fridges[to].id, doses }
+      plan.proposals.push(Proposal { transfer, tolerance_left_seconds: 60 * @tolerance(batch) })
+      rooms[to] -= doses
+      left -= doses
+    }
+
+    if left > 0 {
+      plan.unplaced.push(Unplaced {
+        batch: batch.id,
+        fridge: from.id,
+        doses: left,
+        reason: "no_room",
+      })
+    }
+  }
+
+  plan
 }
 
 // ## What happens

@@ -1,10 +1,14 @@
 import server/scenarios { Reply }
-import ./helpers { OpenClinic, open_clinic, transfer_order, with_server }
+import ./helpers { OpenClinic, open_clinic, product_form, transfer_order, with_server }
 import ./state { Health }
 
 with scenarios
 
 fn OpenClinic.plan(self) -> Reply { @team.nurse.get("/transfer-plan") }
+
+fn orders_in(plan: Reply) -> List<Text> {
+  List.filled_by(plan.int_at("proposals.size"), i => plan.json_at("proposals.{i}.transfer"))
+}
 
 test "a fridge that warms, freezes or goes silent is emptied, least tolerance first" {
   failure = each(Health.warm, Health.cold, Health.silent)
@@ -26,8 +30,7 @@ test "a fridge that warms, freezes or goes silent is emptied, least tolerance fi
     expect team.nurse.get("/fridges/{a.id}").text_at("health") == failure.name
 
     plan = clinic.plan()
-    orders =
-      List.filled_by(plan.int_at("proposals.size"), i => plan.json_at("proposals.{i}.transfer"))
+    orders = orders_in(plan)
     expect orders == [
       transfer_order(frail, a, near, 4),
       transfer_order(frail, a, far, 2),
@@ -79,5 +82,51 @@ test "doses on their way to a fridge that fails are offered another" {
     _ = clinic.b.report_after(5m, 12)
     expect clinic.plan().json_at("proposals.0.transfer")
       == transfer_order(clinic.batch, clinic.b, clinic.a, 10)
+  })
+}
+
+test "a healthy fridge gives up a product that its reading is wrong for, and gets none of it" {
+  (limits, celsius) = each((`:2,"max_celsius":6`, 7), (`:4,"max_celsius":8`, 3))
+  with_server(() => {
+    clinic = open_clinic()
+    (team, a, usual) = (clinic.team, clinic.a, `:2,"max_celsius":8`)
+    fussy = team.add_product(1h)
+    batch = team.deliver(fussy, a.id, 6).text_at("id")
+    _ = team.pharmacist.put("/products/{fussy}", product_form(1h).replace(usual, limits))
+    expect clinic.plan().body == `{"proposals":[],"unplaced":[]}`
+
+    // Fridge b reads 5 degrees, but its settings would let it drift as a has.
+    _ = a.report_after(5m, celsius)
+    expect team.nurse.get("/fridges/{a.id}").text_at("health") == "healthy"
+    stuck = clinic.plan()
+    expect orders_in(stuck) == []
+    expect stuck.int_at("unplaced.size") == 1 and stuck.text_at("unplaced.0.batch") == batch
+
+    settings = `{"reading_interval_seconds":300,"max_gap_seconds":900,"limits":{"min_celsius"`
+    _ = team.pharmacist.put("/fridges/{clinic.b.id}/settings", settings + limits + `}}`)
+    expect orders_in(clinic.plan()) == [transfer_order(batch, a, clinic.b, 6)]
+  })
+}
+
+test "of batches with the same tolerance, the older goes first, wherever it is" {
+  with_server(() => {
+    clinic = open_clinic()
+    (team, a, b) = (clinic.team, clinic.a, clinic.b)
+    second = team.deliver(clinic.product, b.id, 12).text_at("id")
+    third = team.deliver(clinic.product, a.id, 8).text_at("id")
+    spare = team.connect(team.add_fridge(clinic.id, capacity: 25))
+    _ = spare.report_after(5m, 5)
+    for fridge in [b, a] { _ = fridge.report_after(0s, 12) }
+
+    plan = clinic.plan()
+    for i in 0..3 {
+      expect plan.int_at("proposals.{i}.tolerance_left_seconds") == 3300
+    }
+
+    expect orders_in(plan) == [
+      transfer_order(clinic.batch, a, spare, 10),
+      transfer_order(second, b, spare, 12),
+      transfer_order(third, a, spare, 3),
+    ]
   })
 }

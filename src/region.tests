@@ -3,11 +3,12 @@
 import json { Json }
 import server/scenarios { Reply, move_clock }
 import ./helpers { Device, Team, delivery, hire_team, release_form, with_server }
-import ./model { Batch, Fridge, Model, Product, Range }
+import ./model { Batch, Fridge, Model, Plan, Product, Range }
 
 with scenarios
 
 type FridgeNumber = Int where 0 <= it < 3
+type Hops = Int where 1 <= it <= 2  // which of the other fridges
 type ProductNumber = Int where 0 <= it < 2
 type Pick = Int where 0 <= it < 6  // which of the batches that a step could be about
 type Minutes = Int where 0 <= it <= 17
@@ -36,7 +37,7 @@ type Step =
   | upload(fridge: FridgeNumber, count: Pick)
   | report(fridge: FridgeNumber, temperature: Temperature, is_fast: Bool)
   | deliver(product: ProductNumber, fridge: FridgeNumber, doses: FewDoses, exposure: Minutes)
-  | send(batch: Pick, to: FridgeNumber, doses: FewDoses)
+  | send(batch: Pick, hops: Hops, doses: FewDoses)
   | arrive(batch: Pick, in_cool_box: Bool)
   | remove(batch: Pick, doses: FewDoses, is_administered: Bool)
   | add_exposure(batch: Pick, minutes: Minutes)
@@ -61,7 +62,7 @@ fn open_region() -> Region {
 
   for latitude in [40, 41, 43] {
     id = team.add_fridge(team.add_clinic(latitude), capacity: 14)
-    model.fridges.push(Fridge { id, capacity: 14, range, max_gap: 15 })
+    model.fridges.push(Fridge { id, latitude, capacity: 14, range, max_gap: 15 })
     loggers.push(Logger { device: team.connect(id) })
   }
 
@@ -129,30 +130,34 @@ fn Region.upload(edit self, fridge: Size, count: Size) {
   @compare_flags(fridge, @loggers[fridge].device.report(readings))
 }
 
+// A fridge that doesn't suit the stock has to be refused first.
+fn Region.insist(self, path: Str, take form: json.Writer, is_suitable: Bool) -> Reply {
+  reply = @team.nurse.post(path, form.finish())
+  if is_suitable { return reply }
+
+  expect reply.text_at("error") == "unsuitable_fridge"
+  @team.nurse.post(path, form.put("even_if_unsuitable", true).finish())
+}
+
 fn Region.deliver(edit self, product: Size, fridge: Size, doses: Int, exposure: Int) {
   form = delivery(@model.products[product].id, @model.fridges[fridge].id, doses)
     .put("exposure_seconds", 60 * exposure)
-    .put("even_if_unsuitable", true)
-  reply = @team.nurse.post("/deliveries", form.finish())
+  reply = @insist("/deliveries", form, @model.suits(fridge, product))
   if is_accepted(reply, [("no_room", doses > @model.room(fridge))]) {
     @model.deliver(reply.text_at("id"), product, fridge, doses, exposure)
   }
 }
 
-fn Region.send(edit self, number: Size, to: Size, at_most: Int) {
+fn Region.send(edit self, number: Size, hops: Size, at_most: Int) {
   batch = @model.batches[number]
-  doses = min(at_most, batch.doses)
+  (to, doses) = ((batch.fridge + hops) % 3, min(at_most, batch.doses))
   form = json.object()
     .put("batch", batch.id)
     .put("from", @model.fridges[batch.fridge].id)
     .put("to", @model.fridges[to].id)
     .put("doses", doses)
-    .put("even_if_unsuitable", true)
-  reply = @team.nurse.post("/transfers", form.finish())
-  if is_accepted(reply, [
-    ("same_fridge", to == batch.fridge),
-    ("no_room", doses > @model.room(to)),
-  ]) {
+  reply = @insist("/transfers", form, @model.suits(to, batch.product))
+  if is_accepted(reply, [("no_room", doses > @model.room(to))]) {
     @model.send(number, to, doses, reply.text_at("id"))
   }
 }
@@ -229,7 +234,7 @@ fn Region.act(edit self, step: Step) {
       @upload(fridge, @loggers[fridge].unsent.size)
     }
     :deliver(product, fridge, doses, exposure) => @deliver(product, fridge, doses, exposure)
-    :send(pick, to, doses) => @send(@pick(pick, _ => true) else return, to, doses)
+    :send(pick, hops, doses) => @send(@pick(pick, _ => true) else return, hops, doses)
     :arrive(pick, in_cool_box) =>
       @arrive(@pick(pick, batch => batch.is_in_transit()) else return, in_cool_box)
     :remove(pick, doses, is_administered) =>
@@ -310,6 +315,7 @@ fn Region.take_step(edit self, step: Step) {
   @wait(0)
   @act(step)
   @compare_stock()
+  expect json.decode<Plan>(@team.nurse.get("/transfer-plan").body) == @model.plan()
 }
 
 fn play(steps: [Step]) {
