@@ -7,6 +7,8 @@ import json { Json }
 import server/store
 import ./units { Celsius, Limits }
 
+part exposure_spec
+
 // How far a fridge's clock may run ahead of the server's.
 pub const clock_slack = 60s
 
@@ -17,10 +19,6 @@ pub data Reading { at: Moment, celsius: Celsius, next_due: Moment }
 
 // A reading from the future isn't current, so that setting the clock back can't wake a dead fridge.
 pub fn Reading.is_current(self, now: Moment) -> Bool { @at - clock_slack <= now <= @next_due }
-
-spec fn is_within(reading: Reading, limits: Limits) -> Bool {
-  limits.min_celsius <= reading.celsius <= limits.max_celsius
-}
 
 // One or more holes in the readings, all between `from` and `until`, which add up to `length`.
 pub data Gap { from: Moment, until: Moment, length: Length }
@@ -221,10 +219,14 @@ pub fn History.arrive(edit self, last: Reading?, in_cool_box: Bool, now: Moment)
 
 // All the past time that nothing explains, including what a silent fridge may yet fill in.
 pub fn History.unexplained(self) -> Gap? {
-  claim (result is none) == (@gap is none and @past.all(earlier => earlier.gap() is none))
+  claim (result is none) == (@gap is none and not @left_silent_fridge())
+  claim (result?.length else 0s).micros() == @gap_time()
 
   var total = @gap
-  for earlier in @past {
+  for i, earlier in @past {
+    invariant (total?.length else 0s).micros()
+      == capped(@recorded_gap_time() + @past[..i].sum(each => each.silent_time()))
+
     if earlier.gap() is some(gap) { total = gap.plus(total) }
   }
 
@@ -253,8 +255,15 @@ pub fn History.add_exposure(edit self, length: Length) { @exposure += length }
 pub fn History.reject(edit self) { @is_rejected = true }
 
 fn History.provisional_in_past(self, limits: Limits) -> Length {
+  claim result.micros() == capped(@past.sum(earlier => earlier.warm_time(limits)))
+
   var total: Length = 0s
-  for earlier in @past { total += earlier.provisional_exposure(limits) }
+  for i, earlier in @past {
+    invariant total.micros() == capped(@past[..i].sum(each => each.warm_time(limits)))
+
+    total += earlier.provisional_exposure(limits)
+  }
+
   total
 }
 
@@ -262,6 +271,8 @@ fn History.provisional_in_past(self, limits: Limits) -> Length {
 // the allowance, but isn't added to `exposure` yet, since the fridge may have unsent readings which
 // show that it had cooled.
 pub fn History.provisional_exposure(self, limits: Limits, now: Moment) -> Length {
+  claim result.micros() == capped(@provisional_time(limits, now))
+
   here = if @place is :stored(stay) { stay.provisional_exposure(now, limits) } else { 0s }
   @provisional_in_past(limits) + here
 }
@@ -269,6 +280,10 @@ pub fn History.provisional_exposure(self, limits: Limits, now: Moment) -> Length
 // What's left of the allowance if all the time that's in doubt was spent outside the limits. It's
 // negative if that would be too long.
 pub fn History.tolerance_left(self, limits: Limits, allowance: Duration, now: Moment) -> Duration {
+  claim if allowance >= 0s and @worst_case_time(limits, now) < 1 << 60 and not @is_ahead_of(now) {
+    result.micros() == allowance.micros() - @worst_case_time(limits, now)
+  }
+
   in_doubt = match @place {
     :in_transit(trip) => elapsed(trip.since, now)
     :stored(stay) if stay.is_silent(now) or stay.is_outside(limits) => elapsed(stay.from, now)
@@ -278,34 +293,15 @@ pub fn History.tolerance_left(self, limits: Limits, allowance: Duration, now: Mo
   allowance - @exposure - @provisional_in_past(limits) - (@unexplained()?.length else 0s) - in_doubt
 }
 
-// Whether the doses have left a fridge that had gone silent, and no pharmacist has decided on that.
-spec fn History.left_silent_fridge(self) -> Bool {
-  any earlier in @past {
-    earlier.credit is none
-      and earlier.stay.from < earlier.until
-      and not (earlier.stay.last is some(last) and earlier.until <= last.next_due)
-  }
-}
-
-spec fn History.is_usable(self, limits: Limits, allowance: Duration, now: Moment) -> Bool {
-  :stored(stay) = @place else return false
-  last = stay.last else return false
-  running = if is_within(last, limits) or now < stay.from { 0s } else { now - stay.from }
-  not @is_rejected
-    and @gap is none
-    and not @left_silent_fridge()
-    and last.at - 60s <= now <= last.next_due
-    and @exposure + (@provisional_in_past(limits) + running) <= allowance
-}
-
 // Why doses may not be used.
 pub type Hold = rejected | over_exposed | gap | fridge_silent | in_transit
 pub Hold is Json
 
 pub fn History.holds(self, limits: Limits, allowance: Duration, now: Moment) -> List<Hold> {
   claim if @exposure > allowance { result.has(:over_exposed) }
-  claim if @gap is not none { result.has(:gap) }
-  claim if @is_rejected { result.has(:rejected) }
+  claim result.has(:over_exposed) == (@warm_time(limits, now) > allowance.micros())
+  claim result.has(:gap) == (@gap is not none or @left_silent_fridge())
+  claim result.has(:rejected) == @is_rejected
   claim result.is_empty() == @is_usable(limits, allowance, now)
 
   var holds = List<Hold>()

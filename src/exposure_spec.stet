@@ -1,0 +1,89 @@
+// The terms that claims about a History use. They read its fields and call none of its code, so
+// that a slip there can't change them too.
+//
+// Lengths are in microseconds, which a proof adds exactly. "Warm" is short for outside the limits,
+// on either side.
+part of exposure
+
+// A Duration stops growing here, at about 36,000 years.
+pub spec fn capped(length: Int) -> Int { min(length, 1 << 60) }
+
+spec fn between(from: Moment, until: Moment) -> Int { max((until - from).micros(), 0) }
+
+pub spec fn is_within(reading: Reading, limits: Limits) -> Bool {
+  limits.min_celsius <= reading.celsius <= limits.max_celsius
+}
+
+pub spec fn Reading.speaks_for(self, now: Moment) -> Bool { @at - 60s <= now <= @next_due }
+
+spec fn Stay.is_overdue(self, end: Moment) -> Bool {
+  not (@last is some(last) and end <= last.next_due)
+}
+
+// ## Warm time
+
+spec fn Stay.warm_time(self, end: Moment, limits: Limits) -> Int {
+  last = @last else return 0
+  if @is_overdue(end) or is_within(last, limits) { 0 } else { between(@from, end) }
+}
+
+spec fn PastStay.warm_time(self, limits: Limits) -> Int {
+  max(@stay.warm_time(@until, limits) - (@credit else 0s).micros(), 0)
+}
+
+pub spec fn History.provisional_time(self, limits: Limits, now: Moment) -> Int {
+  here = if @place is :stored(stay) { stay.warm_time(now, limits) } else { 0 }
+  @past.sum(earlier => earlier.warm_time(limits)) + here
+}
+
+// All that counts against the allowance.
+pub spec fn History.warm_time(self, limits: Limits, now: Moment) -> Int {
+  capped(@exposure.micros() + @provisional_time(limits, now))
+}
+
+// ## Unexplained time
+
+spec fn PastStay.silent_time(self) -> Int {
+  if @credit is none and @stay.is_overdue(@until) { between(@stay.from, @until) } else { 0 }
+}
+
+spec fn History.recorded_gap_time(self) -> Int { (@gap?.length else 0s).micros() }
+
+// The holes on record, and the time in silent fridges that the doses have left.
+pub spec fn History.gap_time(self) -> Int {
+  capped(@recorded_gap_time() + @past.sum(earlier => earlier.silent_time()))
+}
+
+// Whether the doses have left a fridge that had gone silent, and no pharmacist has decided on that.
+spec fn History.left_silent_fridge(self) -> Bool {
+  any earlier in @past { earlier.silent_time() > 0 }
+}
+
+// The time so far on a trip that hasn't ended, or in a fridge that's still silent.
+spec fn History.pending_time(self, now: Moment) -> Int {
+  match @place {
+    :in_transit(trip) => between(trip.since, now)
+    :stored(stay) => if stay.is_overdue(now) { between(stay.from, now) } else { 0 }
+  }
+}
+
+// ## Verdicts
+
+pub spec fn History.is_usable(self, limits: Limits, allowance: Duration, now: Moment) -> Bool {
+  :stored(stay) = @place else return false
+  last = stay.last else return false
+  not @is_rejected
+    and @gap is none
+    and not @left_silent_fridge()
+    and last.speaks_for(now)
+    and @warm_time(limits, now) <= allowance.micros()
+}
+
+pub spec fn History.worst_case_time(self, limits: Limits, now: Moment) -> Int {
+  @warm_time(limits, now) + @gap_time() + @pending_time(now)
+}
+
+// The fridge's latest reading is from the future, as happens if the server's clock is set back.
+spec fn History.is_ahead_of(self, now: Moment) -> Bool {
+  @place is :stored(stay) and stay.last is some(last) and now < last.at - 60s
+}
