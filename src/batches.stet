@@ -49,6 +49,8 @@ pub data BatchView {
 pub BatchView is Json { writes_null = true }
 
 fn view(state: State, id: Str, batch: Batch, now: Moment) -> BatchView {
+  claim (result.status is :usable) == state.is_usable(batch, now)
+
   (lot, product) = (state.lot_of(batch), state.product_of(batch))
   history = batch.history
   holds = history.holds(product.limits, product.allowance, now)

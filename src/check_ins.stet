@@ -89,7 +89,35 @@ Flag is Json { writes_null = true }
 data Instructions { now: Moment, last_reading_at: Moment?, settings: Settings, stock: List<Flag> }
 Instructions is Json { writes_null = true }
 
+spec fn Flag.is_true_of(self, state: State, batch: Batch, now: Moment) -> Bool {
+  @doses == batch.doses
+    and (@status is :usable) == state.is_usable(batch, now)
+    and (@status is :usable) == (@usable_until is not none)
+    and every later: Moment {
+      if @usable_until is some(end) and now <= later <= end { state.is_usable(batch, later) }
+    }
+}
+
+spec fn are_true(stock: [Flag], state: State, fridge: Str, now: Moment) -> Bool {
+  every shown in stock {
+    state.batches.row(shown.batch) is some(batch)
+      and batch.fridge() == fridge
+      and shown.is_true_of(state, batch, now)
+  }
+}
+
+// Whether it has a true flag for each of the fridge's batches, and no other.
+spec fn Instructions.are_true_of(self, state: State, fridge: Str) -> Bool {
+  are_true(@stock, state, fridge, @now) and every id: Text {
+    if state.batches.row(id) is some(batch) and batch.fridge() == fridge {
+      any shown in @stock { shown.batch == id }
+    }
+  }
+}
+
 fn flag(state: State, id: Str, batch: Batch, now: Moment) -> Flag {
+  claim result.batch == id and result.is_true_of(state, batch, now)
+
   product = state.product_of(batch)
   holds = batch.history.holds(product.limits, product.allowance, now)
   Flag {
@@ -104,21 +132,40 @@ fn flag(state: State, id: Str, batch: Batch, now: Moment) -> Flag {
 }
 
 fn instructions(state: State, id: Str, now: Moment) -> Instructions {
+  claim succeeds == state.fridges.has(id)
+  claim if succeeds { result.now == now and result.are_true_of(state, id) }
+
   fridge = error.found(state.fridges.get(id))
   var stock = List<Flag>()
   for row in state.batches.all_with_key(it => it.fridge, id) {
+    invariant are_true(stock, state, id, now)
+    invariant every key: Text {
+      if state.batches.row(key) is some(batch) and batch.fridge() == id {
+        _rest.rows_left().has(key) or any shown in stock { shown.batch == key }
+      }
+    }
+
     stock.push(flag(state, row.key(), row.value(), now))
   }
 
   Instructions { now, last_reading_at: fridge.last?.at, settings: fridge.settings, stock }
 }
 
+fn take_check_in(edit state: State, edit tx: Tx, id: Str, sent: [SentReading]) -> Instructions {
+  // The fridge is told how things stand after its readings.
+  claim if succeeds {
+    result.now == to_second(tx.now) and result.are_true_of(state, id)
+  }
+
+  now = to_second(tx.now)
+  readings = save_readings(edit state, id, sent, now)
+  charge_batches(edit state, edit tx, id, readings)
+  instructions(state, id, now)
+}
+
 fn check_in(caller: SignedIn<Text>, request: Request, sent: CheckIn) -> Response {
   id = api_keys.team_of(database.members(), caller) else fail error.new(401, code: "key_revoked")
   database.write(request, caller, (state, tx) => {
-    now = to_second(tx.now)
-    readings = save_readings(edit state, id, sent.readings, now)
-    charge_batches(edit state, edit tx, id, readings)
-    http.json_of(200, instructions(state, id, now))
+    http.json_of(200, take_check_in(edit state, edit tx, id, sent.readings))
   })
 }

@@ -125,6 +125,8 @@ pub fn History.fridge(self) -> Str {
 
 // The fridges whose next readings bear on the doses.
 pub fn History.awaited_fridges(self) -> List<Text> {
+  claim every fridge: Text { result.has(fridge) == @awaits(fridge) }
+
   var fridges = List<Text>()
   if @place is :stored(stay) { fridges.push(stay.fridge) }
   for earlier in @past { fridges.push_unique(earlier.stay.fridge) }

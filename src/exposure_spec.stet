@@ -20,6 +20,12 @@ spec fn Stay.is_overdue(self, end: Moment) -> Bool {
   not (@last is some(last) and end <= last.next_due)
 }
 
+// Whether the doses have time in this fridge that its readings have yet to reach.
+pub spec fn History.awaits(self, fridge: Str) -> Bool {
+  (@place is :stored(stay) and stay.fridge == fridge)
+    or any earlier in @past { earlier.stay.fridge == fridge }
+}
+
 // ## Warm time
 
 spec fn Stay.warm_time(self, end: Moment, limits: Limits) -> Int {

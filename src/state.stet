@@ -93,6 +93,14 @@ pub data BatchIndexes {
 
 pub BatchIndexes is store.Indexes<Text, Batch> {
   fn add_keys(edit self, _id: Text, batch: Batch) {
+    claim every id: Text {
+      @fridge.has(id) == ((old @fridge).has(id) or batch.fridge() == id)
+    }
+
+    claim every id: Text {
+      @awaited_fridge.has(id) == ((old @awaited_fridge).has(id) or batch.history.awaits(id))
+    }
+
     @lot.add(batch.lot)
     @fridge.add(batch.fridge())
     for fridge in batch.history.awaited_fridges() { @awaited_fridge.add(fridge) }
@@ -171,6 +179,15 @@ pub fn State.fridge_of(self, batch: Batch) -> Fridge {
 
 pub fn State.product_of(self, batch: Batch) -> Product {
   @products.get(@lot_of(batch).product) else panic("products are never removed")
+}
+
+pub spec fn State.product_row(self, batch: Batch) -> Product? {
+  @products.row((try @lots.row(batch.lot)).product)
+}
+
+pub spec fn State.is_usable(self, batch: Batch, now: Moment) -> Bool {
+  @product_row(batch) is some(product)
+    and batch.history.is_usable(product.limits, product.allowance, now)
 }
 
 // What a batch was before a change: its own old row, or else the batch that it was split from.

@@ -165,6 +165,12 @@ pub data Removal { doses: Doses, reason: Reason, note: Note? = none }
 pub Removal is Json
 
 pub fn remove(edit state: State, edit tx: Tx, id: Str, removal: Removal) {
+  // Held doses are never administered, and any other removal of doses that are there is accepted.
+  claim succeeds
+    == ((old state).batches.row(id) is some(source)
+      and removal.doses <= source.doses
+      and (removal.reason is not :administered or (old state).is_usable(source, to_second(tx.now))))
+
   batch = withdraw(edit state, id, removal.doses)
   product = state.product_of(batch)
   holds = batch.history.holds(product.limits, product.allowance, to_second(tx.now))
