@@ -133,13 +133,6 @@ pub fn History.awaited_fridges(self) -> List<Text> {
   fridges
 }
 
-// Whether this has lost nothing that counted against `earlier`.
-pub fn History.carries(self, earlier: History) -> Bool {
-  @exposure >= earlier.exposure
-    and (earlier.gap is none or @gap is not none)
-    and (not earlier.is_rejected or @is_rejected)
-}
-
 fn History.count(edit self, finding: Finding) {
   match finding {
     :inside => {}
@@ -151,7 +144,7 @@ fn History.count(edit self, finding: Finding) {
 // Takes in a fridge's next reading. Each fridge's have to come in the order that they were taken.
 pub fn History.record(edit self, fridge: Str, reading: Reading, limits: Limits) {
   // No reading, however good, takes away exposure or a gap.
-  claim @carries(old self)
+  claim @keeps_record_of(old self)
 
   // In the fridge that the doses are in, a hole becomes a gap, and a warm or cold stretch is
   // counted.
@@ -180,13 +173,15 @@ pub fn History.record(edit self, fridge: Str, reading: Reading, limits: Limits) 
 
 // Sends the doses to another fridge. If they're on the road already, the same trip goes on.
 pub fn History.depart(edit self, to: Str, now: Moment) {
-  claim @carries(old self)
-  claim @place is :in_transit(trip) and trip.to == to
+  claim @carries(old self, now)
+  claim @place is :in_transit(trip)
+    and trip.to == to
+    and trip.since == if old @place is :in_transit(first) { first.since } else { now }
 
   // Nobody gets round a silent fridge by moving its stock.
   claim if (old self).left_silent_fridge() { @left_silent_fridge() }
-  claim if old @place is :stored(stay) and stay.from < now and not stay.is_covered(now) {
-    @left_silent_fridge()
+  claim if old @place is :stored(stay) and stay.from < now and stay.is_overdue(now) {
+    @left_silent_fridge() and @gap_time() == capped((old self).gap_time() + between(stay.from, now))
   }
 
   since = match copy @place {
@@ -204,8 +199,9 @@ pub fn History.depart(edit self, to: Str, now: Moment) {
 // trip is exposure, or a gap if the doses were in a cool box.
 pub fn History.arrive(edit self, last: Reading?, in_cool_box: Bool, now: Moment) {
   require @place is :in_transit(_)
-  claim @carries(old self)
+  claim @carries(old self, now) and @ends_trip_of(old self, in_cool_box, now)
   claim @fridge() == (old self).fridge()
+  claim @place is :stored(stay) and stay.from == now and stay.last == last
   claim @left_silent_fridge() == (old self).left_silent_fridge()
 
   :in_transit(trip) = copy @place else panic("that's required")

@@ -73,6 +73,35 @@ spec fn History.pending_time(self, now: Moment) -> Int {
   }
 }
 
+// ## Moves
+
+spec fn History.keeps_record_of(self, earlier: History) -> Bool {
+  @exposure >= earlier.exposure
+    and (earlier.gap is none or @gap is not none)
+    and @recorded_gap_time() >= earlier.recorded_gap_time()
+    and (not earlier.is_rejected or @is_rejected)
+}
+
+// Whether a move at `now` has lost nothing that counted against `earlier`, or that may yet.
+pub spec fn History.carries(self, earlier: History, now: Moment) -> Bool {
+  @keeps_record_of(earlier)
+    and earlier.past.is_prefix_of(@past)
+    and @gap_time() >= earlier.gap_time()
+    and every limits: Limits {
+      @warm_time(limits, now) >= earlier.warm_time(limits, now)
+        and capped(@worst_case_time(limits, now)) == capped(earlier.worst_case_time(limits, now))
+    }
+}
+
+// Whether this is `earlier` with its trip counted, as a gap or else as exposure.
+pub spec fn History.ends_trip_of(self, earlier: History, in_cool_box: Bool, now: Moment) -> Bool {
+  :in_transit(trip) = earlier.place else return false
+  length = between(trip.since, now)
+  (warm, unexplained) = if in_cool_box { (0, length) } else { (length, 0) }
+  @exposure.micros() == capped(earlier.exposure.micros() + warm)
+    and @gap_time() == capped(earlier.gap_time() + unexplained)
+}
+
 // ## Verdicts
 
 pub spec fn History.is_usable(self, limits: Limits, allowance: Duration, now: Moment) -> Bool {

@@ -105,6 +105,18 @@ pub data Transfer {
 
 pub Transfer is Json { omits_defaults = true }
 
+spec fn can_transfer(state: State, order: Transfer, now: Moment) -> Bool {
+  state.batches.row(order.batch) is some(source)
+    and state.product_row(source) is some(product)
+    and state.fridges.row(order.to) is some(destination)
+    and source.fridge() == order.from
+    and order.from != order.to
+    and order.doses <= source.doses
+    and destination.stocked + order.doses <= destination.capacity
+    and state.batches.rows_with(it => it.fridge, order.to).size() < max_batches_per_fridge
+    and (order.even_if_unsuitable or destination.suits(product.limits, now))
+}
+
 // Puts doses on the road, and keeps room for them at the other end. Returns the id of the batch
 // that travels, which is a new one unless all the doses go.
 pub fn transfer(edit state: State, edit tx: Tx, order: Transfer) -> Text {
@@ -115,9 +127,19 @@ pub fn transfer(edit state: State, edit tx: Tx, order: Transfer) -> Text {
       and moved.doses == order.doses
       and moved.lot == source.lot
       and moved.fridge() == order.to
-      and moved.history.carries(source.history)
+      and moved.history.carries(source.history, to_second(tx.now))
   }
 
+  // The rest stay as they were.
+  claim if succeeds
+      and (old state).batches.row(order.batch) is some(source)
+      and order.doses < source.doses {
+    state.batches.row(order.batch) is some(rest)
+      and rest.doses == source.doses - order.doses
+      and rest.history == source.history
+  }
+
+  claim succeeds == can_transfer(old state, order, to_second(tx.now))
   claim identical(state.lots, old state.lots)
 
   now = to_second(tx.now)
@@ -149,6 +171,18 @@ pub fn transfer(edit state: State, edit tx: Tx, order: Transfer) -> Text {
 
 // This is never refused for want of room, since the transfer kept some.
 pub fn arrive(edit state: State, edit tx: Tx, id: Str, at: Str, in_cool_box: Bool) {
+  claim succeeds
+    == ((old state).batches.row(id) is some(sent)
+      and sent.history.place is :in_transit(trip)
+      and trip.to == at)
+  claim if succeeds {
+    (old state).batches.row(id) is some(sent)
+      and state.batches.row(id) is some(arrived)
+      and arrived.doses == sent.doses
+      and arrived.history.carries(sent.history, to_second(tx.now))
+      and arrived.history.ends_trip_of(sent.history, in_cool_box, to_second(tx.now))
+  }
+
   var batch = error.found(state.batches.get(id))
   if batch.history.place is not :in_transit(_) or batch.fridge() != at {
     fail error.conflict("That batch isn't on its way to that fridge.", code: "not_in_transit")
