@@ -157,12 +157,50 @@ pub fn History.record(edit self, fridge: Str, reading: Reading, limits: Limits) 
     }
   }
 
+  // It adds exactly the warm stretches and the holes that it shows, even if the doses have left.
+  claim @exposure.micros() == (old self).exposure_after(fridge, reading, limits)
+  claim @recorded_gap_time() == (old self).recorded_gap_after(fridge, reading)
+
+  // The time that it doesn't reach, in this fridge or another, is still to be judged.
+  claim match old @place {
+    :stored(stay) => @place is :stored(rest) and rest.is_rest_of(stay, fridge, reading, reading.at)
+    :in_transit(_) => @place == old @place
+  }
+
+  claim every earlier in old @past {
+    if earlier.stay.from < earlier.until
+        and (earlier.stay.fridge != fridge or reading.at < earlier.until) {
+      any rest in @past { rest.is_rest_of(earlier, fridge, reading, limits) }
+    }
+  }
+
+  // Doses that were rescued from a silent fridge aren't cleared by the readings of their new one,
+  // or by a log that has a hole while they were there.
+  claim every earlier in old @past {
+    if earlier.silent_time() > 0
+        and (earlier.stay.fridge != fridge or earlier.stay.hole(reading.at) > 0) {
+      @gap_time() > 0
+    }
+  }
+
   if edit @place is :stored(stay) and stay.fridge == fridge {
     finding = stay.advance(reading, reading.at, limits)
     @count(finding)
   }
 
+  spec here = self
   for i in 0..@past.size {
+    invariant @past.size == here.past.size
+      and every k in i..@past.size { identical(@past[k], here.past[k]) }
+    invariant every k in 0..i { @past[k].is_rest_of(here.past[k], fridge, reading, limits) }
+    invariant @exposure.micros() == capped(
+      here.exposure.micros()
+        + here.past[..i].sum(earlier => earlier.warm_stretch(fridge, reading, limits))
+    )
+    invariant @recorded_gap_time() == capped(
+      here.recorded_gap_time() + here.past[..i].sum(earlier => earlier.hole(fridge, reading))
+    )
+
     if @past[i].stay.fridge != fridge { continue }
     finding = @past[i].advance(reading, limits)
     @count(finding)
@@ -235,6 +273,17 @@ pub fn History.unexplained(self) -> Gap? {
 pub fn History.settle_gap(edit self, outside: Length) {
   claim @exposure == old @exposure + outside
   claim @is_rejected == old @is_rejected
+  claim @gap is none and not @left_silent_fridge()
+
+  // It lets no warm time off, and a late log can be let off no more than was charged.
+  claim every limits: Limits, now: Moment {
+    @provisional_time(limits, now) == (old self).provisional_time(limits, now)
+  }
+
+  claim if outside.micros() <= (old self).gap_time() < 1 << 60 {
+    @past.sum(earlier => earlier.credit_time())
+      <= (old @past).sum(earlier => earlier.credit_time()) + outside.micros()
+  }
 
   total = @unexplained()?.length else 0s
   for edit earlier in @past {

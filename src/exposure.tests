@@ -140,6 +140,15 @@ test "a log that comes after a decision adds only what the pharmacist didn't cha
   expect history.exposure == expected
 }
 
+test "what a pharmacist may have charged for another hole doesn't pay for a late log" {
+  (charged, expected) = each((8m, 18m), (14m, 20m))
+  var history = fresh()
+  history.move(20, 30, in_cool_box: true)
+  history.settle_gap(charged)
+  history.hear("a", [(10, 5), (18, 12), (25, 12)])
+  expect history.exposure == expected
+}
+
 test "a gap that has been decided doesn't come back when its fridge does" {
   var history = fresh()
   history.move(20, 20)

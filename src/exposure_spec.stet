@@ -33,8 +33,10 @@ spec fn Stay.warm_time(self, end: Moment, limits: Limits) -> Int {
   if @is_overdue(end) or is_within(last, limits) { 0 } else { between(@from, end) }
 }
 
+spec fn PastStay.credit_time(self) -> Int { (@credit else 0s).micros() }
+
 spec fn PastStay.warm_time(self, limits: Limits) -> Int {
-  max(@stay.warm_time(@until, limits) - (@credit else 0s).micros(), 0)
+  max(@stay.warm_time(@until, limits) - @credit_time(), 0)
 }
 
 pub spec fn History.provisional_time(self, limits: Limits, now: Moment) -> Int {
@@ -71,6 +73,72 @@ spec fn History.pending_time(self, now: Moment) -> Int {
     :in_transit(trip) => between(trip.since, now)
     :stored(stay) => if stay.is_overdue(now) { between(stay.from, now) } else { 0 }
   }
+}
+
+// ## Readings
+
+// What the stretch from a stay's last reading to `next` adds, for doses that were there until
+// `end`.
+spec fn Stay.warm_stretch(self, next: Reading, end: Moment, limits: Limits) -> Int {
+  last = @last else return 0
+  is_cool = is_within(last, limits) and is_within(next, limits)
+  if @is_overdue(end) or is_cool { 0 } else { between(@from, end) }
+}
+
+spec fn Stay.hole(self, end: Moment) -> Int {
+  if @is_overdue(end) { between(@from, end) } else { 0 }
+}
+
+spec fn PastStay.warm_stretch(self, fridge: Str, next: Reading, limits: Limits) -> Int {
+  if @stay.fridge != fridge { return 0 }
+  max(@stay.warm_stretch(next, min(next.at, @until), limits) - @credit_time(), 0)
+}
+
+spec fn PastStay.hole(self, fridge: Str, next: Reading) -> Int {
+  if @stay.fridge == fridge and @credit is none { @stay.hole(min(next.at, @until)) } else { 0 }
+}
+
+spec fn History.warm_stretch_here(self, fridge: Str, next: Reading, limits: Limits) -> Int {
+  if @place is :stored(stay) and stay.fridge == fridge {
+    stay.warm_stretch(next, next.at, limits)
+  } else {
+    0
+  }
+}
+
+spec fn History.hole_here(self, fridge: Str, next: Reading) -> Int {
+  if @place is :stored(stay) and stay.fridge == fridge { stay.hole(next.at) } else { 0 }
+}
+
+spec fn History.exposure_after(self, fridge: Str, next: Reading, limits: Limits) -> Int {
+  in_past = @past.sum(earlier => earlier.warm_stretch(fridge, next, limits))
+  capped(@exposure.micros() + @warm_stretch_here(fridge, next, limits) + in_past)
+}
+
+spec fn History.recorded_gap_after(self, fridge: Str, next: Reading) -> Int {
+  in_past = @past.sum(earlier => earlier.hole(fridge, next))
+  capped(@recorded_gap_time() + @hole_here(fridge, next) + in_past)
+}
+
+// Whether this is what's left to judge of `earlier` once `fridge` has sent `next`.
+spec fn Stay.is_rest_of(self, earlier: Stay, fridge: Str, next: Reading, end: Moment) -> Bool {
+  if earlier.fridge != fridge { return self == earlier }
+  @fridge == fridge and @from == max(earlier.from, end) and @last == next
+}
+
+spec fn PastStay.is_rest_of(
+  self,
+  earlier: PastStay,
+  fridge: Str,
+  next: Reading,
+  limits: Limits,
+) -> Bool {
+  end = min(next.at, @until)
+  spent = if @stay.fridge == fridge { earlier.stay.warm_stretch(next, end, limits) } else { 0 }
+  @stay.is_rest_of(earlier.stay, fridge, next, end)
+    and @until == earlier.until
+    and (@credit is none) == (earlier.credit is none)
+    and @credit_time() == max(earlier.credit_time() - spent, 0)
 }
 
 // ## Moves
