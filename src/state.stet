@@ -195,6 +195,17 @@ fn State.predecessor(self, old_row: Batch?, batch: Batch) -> Batch? {
   old_row else @batches.get(try batch.split_from)
 }
 
+// The doses that a change has for a new batch: those that left the batch that it was split from, or
+// else those that its lot gained.
+fn supply_for(batch: Batch, before: State, after: State) -> Int {
+  id = batch.split_from
+    else return (after.lots.get(batch.lot)?.in_stock() else 0)
+      - (before.lots.get(batch.lot)?.in_stock() else 0)
+
+  source = before.batches.get(id) else return 0
+  if source.lot == batch.lot { source.doses - (after.batches.get(id)?.doses else 0) } else { 0 }
+}
+
 pub State is saved_state.Stored {
   keeps_members = true
 
@@ -240,6 +251,27 @@ pub State is saved_state.Stored {
 
     kept_room = tx.keeps_rule("no fridge is overfilled or removed", all_fits)
     proved require kept_room
+
+    // The rules below compare a batch with its predecessor, so doses can't be allowed to slip into
+    // a batch that has none, or a cleaner one.
+    has_source = batches.all_changes(before.batches, (_, old_batch, new_batch) => {
+      batch = new_batch else return true
+      earlier = old_batch else return batch.doses <= supply_for(batch, before, after)
+      batch.lot == earlier.lot and batch.doses <= earlier.doses
+    })
+
+    kept_source = tx.keeps_rule("doses enter a batch only by its delivery or its split", has_source)
+    proved require kept_source
+
+    var drawn = Map<(Text, Text?), Int>()
+    is_drawn_once = batches.all_changes(before.batches, (_, old_batch, new_batch) => {
+      (none, some(batch)) = (old_batch, new_batch) else return true
+      edit doses = drawn.get_or_insert((batch.lot, batch.split_from), 0)
+      doses += batch.doses
+      doses <= supply_for(batch, before, after)
+    })
+
+    tx.guard_rule("two new batches don't share the same doses", is_drawn_once)
 
     exposure_follows = batches.all_changes(before.batches, (_, old_batch, new_batch) => {
       batch = new_batch else return true

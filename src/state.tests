@@ -31,7 +31,10 @@ fn stocked_state() -> State {
 
 // The name of the rule that the edit breaks, or "".
 fn broken_by(role: Role, make_edit: fn(edit State)) -> Text {
-  before = stocked_state()
+  broken_from(stocked_state(), role, make_edit)
+}
+
+fn broken_from(before: State, role: Role, make_edit: fn(edit State)) -> Text {
   var after = copy before, tx = saved_state.fake_tx("someone", Moment.epoch(), role.rank)
   make_edit(edit after)
   saved_state.run_rules(before, after, edit tx)
@@ -71,6 +74,56 @@ test "exposure isn't lost, even by a pharmacist" {
     .contains("exposure")
   expect broken_by(:pharmacist, state => state.edit_batch(batch => batch.history = fresh))
     .contains("exposure")
+}
+
+// Moves doses out of batch "b" into one with a clean history.
+fn State.launder(edit self, id: Str, doses: Doses, split_from: Text? = none) {
+  @edit_batch(batch => batch.doses -= doses)
+  total = doses + (@batches.get(id)?.doses else 0)
+  @batches.put(id, Batch { lot: "l", doses: total, history: History(unmonitored, 0s), split_from })
+}
+
+fn State.deliver(edit self, id: Str, doses: Doses) {
+  @batches.put(id, Batch { lot: "l", doses, history: History(unmonitored, 0s) })
+  expect @lots.update("l", lot => lot.delivered += doses)
+  expect @fridges.update("f", fridge => fridge.stocked += doses)
+}
+
+test "doses don't get a clean history by passing for a delivery" {
+  expect broken_by(:nurse, state => state.deliver("new", 5)) == ""
+  split_from: Text? = each(none, "unknown")
+  expect broken_by(:pharmacist, state => state.launder("new", 5, split_from))
+    .contains("doses enter")
+  expect broken_by(:pharmacist, state => {
+    state.launder("new", 5)
+    state.lots.put("l", Lot { product: "p", code: "AB123", delivered: 15, removed: 5 })
+  }).contains("doses enter")
+
+  expect broken_by(:pharmacist, state => {
+    state.deliver("new", 5)
+    state.launder("other", 5)
+  }).contains("share the same doses")
+}
+
+test "doses don't get a cleaner batch's history" {
+  var before = stocked_state()
+  before.deliver("clean", 5)
+  expect broken_from(before, :pharmacist, state => state.launder("clean", 5))
+    .contains("doses enter")
+  expect broken_from(before, :pharmacist, state => state.launder("new", 5, "clean"))
+    .contains("doses enter")
+}
+
+test "nobody undoes a rejection" {
+  role = each(Role.all)
+  var before = stocked_state()
+  unrejected = before.batches.get("b")?.history else panic("it's stocked")
+  before.edit_batch(batch => batch.history.reject())
+  expect broken_from(before, role, state => state.split(_ => {})) == ""
+  expect broken_from(before, role, state => state.split(history => history = unrejected))
+    .contains("rejection")
+  expect broken_from(before, role, state => state.edit_batch(batch => batch.history = unrejected))
+    .contains("rejection")
 }
 
 test "only a pharmacist clears a gap" {
