@@ -28,9 +28,20 @@ data CheckIn is Json { readings: SentReadings }
 // it missed a reply. Any other reading from time that has been judged is refused, since it couldn't
 // be counted.
 fn save_readings(edit state: State, id: Str, sent: [SentReading], now: Moment) -> List<Reading> {
+  claim if succeeds and not result.is_empty() {
+    state.fridges.row(id)?.last != (old state).fridges.row(id)?.last
+  }
+
   var fridge = error.found(state.fridges.get(id)), saved = List<Reading>()
   max_gap = Duration.from_seconds(fridge.settings.max_gap_seconds)
+  spec first = fridge.last
   for each in sent.sorted_by(each => each.at) {
+    invariant if saved.is_empty() {
+      fridge.last == first
+    } else {
+      fridge.last is some(last) and (if first is some(earlier) { earlier.at < last.at })
+    }
+
     at = to_second(each.at)
     if at > now + clock_slack {
       fail error.bad_request("A reading is dated in the future.", code: "future_reading")
@@ -54,13 +65,33 @@ fn save_readings(edit state: State, id: Str, sent: [SentReading], now: Moment) -
   saved
 }
 
-// This reaches the batches that have left the fridge since its last reading too.
+spec fn is_charged(id: Str, before: State, after: State, fridge: Str, readings: [Reading]) -> Bool {
+  batch = before.batches.row(id) else return after.batches.row(id) is none
+  if not batch.history.awaits(fridge) { return identical(after.batches.row(id), some(batch)) }
+  product = before.product_row(batch) else return false
+  if batch.history.after_readings(fridge, readings, product.limits) returns history {
+    return identical(after.batches.row(id), some(Batch { ..batch, history }))
+  }
+
+  false
+}
+
 fn charge_batches(edit state: State, edit tx: Tx, fridge: Str, readings: [Reading]) {
-  for id in state.batches.all_with_key(it => it.awaited_fridge, fridge).keys() {
+  // The readings reach each batch once, even one that has left the fridge since its last reading,
+  // and are judged by its own product's limits.
+  claim every id: Text { is_charged(id, old state, state, fridge, readings) }
+
+  ids = state.batches.all_with_key(it => it.awaited_fridge, fridge).keys()
+  for done, id in ids {
+    invariant every i in 0..done { is_charged(ids[i], old state, state, fridge, readings) }
+    invariant every other: Text {
+      ids[..done].has(other) or identical(state.batches.row(other), (old state).batches.row(other))
+    }
+
     var batch = state.batches.get(id) else panic("the index has just listed it")
     limits = state.product_of(batch).limits
     (old_exposure, old_gap) = (batch.history.exposure, batch.history.unexplained())
-    for reading in readings { batch.history.record(fridge, reading, limits) }
+    batch.history = batch.history.after_readings(fridge, readings, limits)
 
     gap = batch.history.unexplained()
     if batch.history.exposure != old_exposure or gap != old_gap {

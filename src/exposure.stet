@@ -7,7 +7,7 @@ import json { Json }
 import server/store
 import ./units { Celsius, Limits }
 
-part exposure_spec
+part exposure_rules, exposure_spec
 
 // How far a fridge's clock may run ahead of the server's.
 pub const clock_slack = 60s
@@ -144,7 +144,7 @@ fn History.count(edit self, finding: Finding) {
 // Takes in a fridge's next reading. Each fridge's have to come in the order that they were taken.
 pub fn History.record(edit self, fridge: Str, reading: Reading, limits: Limits) {
   // No reading, however good, takes away exposure or a gap.
-  claim @keeps_record_of(old self)
+  claim @keeps_record_of(old self) and @keeps_gaps_of(old self)
 
   // In the fridge that the doses are in, a hole becomes a gap, and a warm or cold stretch is
   // counted.
@@ -162,6 +162,7 @@ pub fn History.record(edit self, fridge: Str, reading: Reading, limits: Limits) 
   claim @recorded_gap_time() == (old self).recorded_gap_after(fridge, reading)
 
   // The time that it doesn't reach, in this fridge or another, is still to be judged.
+  claim @differs_only_in(old self, fridge)
   claim match old @place {
     :stored(stay) => @place is :stored(rest) and rest.is_rest_of(stay, fridge, reading, reading.at)
     :in_transit(_) => @place == old @place
@@ -207,6 +208,28 @@ pub fn History.record(edit self, fridge: Str, reading: Reading, limits: Limits) 
   }
 
   @past.retain(earlier => not earlier.is_judged())
+}
+
+// Takes in a whole check-in.
+pub fn History.after_readings(
+  take self,
+  fridge: Str,
+  readings: [Reading],
+  limits: Limits,
+) -> History {
+  claim result.keeps_record_of(old self) and result.keeps_gaps_of(old self)
+  claim result.differs_only_in(old self, fridge)
+  claim if readings.is_empty() { identical(result, old self) }
+
+  for i, reading in readings {
+    invariant @keeps_record_of(old self) and @keeps_gaps_of(old self)
+    invariant @differs_only_in(old self, fridge)
+    invariant i > 0 or identical(self, old self)
+
+    @record(fridge, reading, limits)
+  }
+
+  self
 }
 
 // Sends the doses to another fridge. If they're on the road already, the same trip goes on.

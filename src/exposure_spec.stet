@@ -141,6 +141,16 @@ spec fn PastStay.is_rest_of(
     and @credit_time() == max(earlier.credit_time() - spent, 0)
 }
 
+// Whether any trip, and the time in every other fridge, is as it was.
+spec fn History.differs_only_in(self, earlier: History, fridge: Str) -> Bool {
+  (@place == earlier.place or (earlier.place is :stored(stay) and stay.fridge == fridge))
+    and every was in earlier.past {
+      was.stay.fridge == fridge
+        or was.until <= was.stay.from
+        or any left in @past { left.stay == was.stay and left.until == was.until }
+    }
+}
+
 // ## Moves
 
 spec fn History.keeps_record_of(self, earlier: History) -> Bool {

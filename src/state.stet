@@ -4,7 +4,9 @@ import server/saved_state { Tx }
 import server/store
 import ./access
 import ./exposure { Gap, History, Reading }
-import ./units { Capacity, Celsius, Doses, Latitude, Limits, Longitude, LotCode, Name, Seconds }
+import ./units {
+  Capacity, Celsius, Doses, Latitude, Limits, Longitude, LotCode, Name, Seconds, to_second,
+}
 
 // `allowance` is the time that a dose may spend outside `limits` over its whole life.
 pub data Product { name: Name, limits: Limits, allowance: Duration }
@@ -289,11 +291,41 @@ pub State is saved_state.Stored {
     gaps_stay = batches.all_changes(before.batches, (_, old_batch, new_batch) => {
       batch = new_batch else return true
       earlier = before.predecessor(old_batch, batch) else return true
-      is_pharmacist or earlier.history.gap is none or batch.history.gap is not none
+      is_pharmacist or batch.history.keeps_gaps_of(earlier.history)
     })
 
-    kept_gaps = tx.keeps_rule("only a pharmacist clears a gap", gaps_stay)
+    kept_gaps = tx.keeps_rule("only a pharmacist shortens or clears a gap", gaps_stay)
     proved require kept_gaps
+
+    now = to_second(tx.now)
+    stays_wait = batches.all_changes(before.batches, (_, old_batch, new_batch) => {
+      batch = new_batch else return true
+      earlier = before.predecessor(old_batch, batch) else return true
+      batch.history.keeps_stays_of(
+        earlier.history,
+        now,
+        id => fridges.get(id)?.last != before.fridges.get(id)?.last,
+      )
+    })
+
+    kept_stays = tx.keeps_rule("time in a fridge waits for that fridge's readings", stays_wait)
+    proved require kept_stays
+
+    trips_count = batches.all_changes(before.batches, (_, old_batch, new_batch) => {
+      batch = new_batch else return true
+      earlier = before.predecessor(old_batch, batch) else return true
+      batch.history.counts_trip_of(earlier.history, now)
+    })
+
+    kept_trips = tx.keeps_rule("all of a trip is counted", trips_count)
+    proved require kept_trips
+
+    readings_are_theirs = access.role_of(tx.role) is none
+      or fridges.all_changes(
+        before.fridges,
+        (_, old_fridge, fridge) => fridge?.last == old_fridge?.last,
+      )
+    tx.guard_rule("staff don't change a fridge's latest reading", readings_are_theirs)
 
     past_is_fixed = readings.all_old_rows(before.readings, _ => false)
       and ledger.all_old_rows(before.ledger, _ => false)

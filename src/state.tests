@@ -3,6 +3,9 @@
 import ./access { Role }
 import ./exposure { Stay }
 
+// When each change is made. By then the fridge has been silent since its reading at 1h.
+const now = Moment.epoch() + 2h
+
 const unmonitored = Stay { fridge: "f", from: Moment.epoch(), last: none }
 
 // One batch of 10 doses, which has exposure and a gap, in a fridge that takes 20.
@@ -35,7 +38,7 @@ fn broken_by(role: Role, make_edit: fn(edit State)) -> Text {
 }
 
 fn broken_from(before: State, role: Role, make_edit: fn(edit State)) -> Text {
-  var after = copy before, tx = saved_state.fake_tx("someone", Moment.epoch(), role.rank)
+  var after = copy before, tx = saved_state.fake_tx("someone", now, role.rank)
   make_edit(edit after)
   saved_state.run_rules(before, after, edit tx)
   if tx.broken_rule is some(rule) { "{rule.text()}" } else { "" }
@@ -128,10 +131,87 @@ test "nobody undoes a rejection" {
 
 test "only a pharmacist clears a gap" {
   role = each(Role.all)
-  expected = if role is :pharmacist { "" } else { "only a pharmacist clears a gap" }
+  expected = if role is :pharmacist { "" } else { "only a pharmacist shortens or clears a gap" }
   expect broken_by(role, state => state.split(history => history.settle_gap(0s))) == expected
   expect broken_by(role, state => state.edit_batch(batch => batch.history.settle_gap(0s)))
     == expected
+}
+
+// The history in `stocked_state`, but for when the doses came and when the reading was taken.
+fn history_between(came: Duration, read: Duration, celsius: Celsius = 5) -> History {
+  var history = History(Stay { ..unmonitored, from: Moment.epoch() + came }, 5m)
+  at = Moment.epoch() + read
+  history.record("f", Reading { at, celsius, next_due: at + 15m }, usual_settings.limits)
+  history
+}
+
+// The rule that's broken if a batch, or a part that's split from it, goes from one history to
+// another.
+fn broken_between(earlier: History, role: Role, later: History) -> Text {
+  var before = stocked_state()
+  before.edit_batch(batch => batch.history = earlier)
+  broken = broken_from(before, role, state => state.edit_batch(batch => batch.history = later))
+  expect broken_from(before, role, state => state.split(history => history = later)) == broken
+  broken
+}
+
+fn departed(take history: History, at: Moment) -> History {
+  history.depart("f", at)
+  history
+}
+
+fn arrived(take history: History, at: Moment, in_cool_box: Bool = false) -> History {
+  history.arrive(none, in_cool_box, at)
+  history
+}
+
+test "a nurse doesn't shorten a gap" {
+  expect broken_between(history_between(0s, 1h), :nurse, history_between(1s, 1h))
+    .contains("shortens")
+}
+
+test "doses that are rescued from a silent fridge keep that gap until a pharmacist decides" {
+  stranded = history_between(1h, 1h)
+  rescued = departed(stranded, now)
+  expect rescued.gap is none and rescued.unexplained()?.length == 1h
+  expect broken_between(stranded, :nurse, rescued) == ""
+
+  var released = copy rescued
+  released.settle_gap(0s)
+  expect broken_between(each(stranded, rescued), :nurse, released).contains("clears a gap")
+  expect broken_between(rescued, :pharmacist, released) == ""
+
+  forgetful = departed(history_between(each(61m, 2h), 1h), now)
+  expect broken_between(each(stranded, rescued), :pharmacist, forgetful).contains("waits")
+}
+
+test "provisional time isn't dropped" {
+  warm = history_between(110m, 110m, celsius: 12)
+  expect warm.provisional_exposure(usual_settings.limits, now) == 10m
+  expect broken_between(warm, :nurse, departed(warm, now)) == ""
+
+  forgetful = each(history_between(2h, 110m, celsius: 12), history_between(110m, 110m))
+  expect broken_between(warm, :pharmacist, each(forgetful, departed(forgetful, now)))
+    .contains("waits")
+}
+
+test "a trip can't start late or end early" {
+  stored = history_between(2h, 2h)
+  expect broken_between(stored, :nurse, departed(stored, now + 1s)).contains("waits")
+
+  (earlier, in_cool_box) = (history_between(90m, 90m), each(false, true))
+  on_road = departed(earlier, now - 40m)
+  expect broken_between(on_road, :nurse, arrived(on_road, now, in_cool_box)) == ""
+  expect broken_between(on_road, :pharmacist, arrived(on_road, now - 1s, in_cool_box))
+    .contains("trip")
+  expect broken_between(on_road, :pharmacist, departed(earlier, now - 39m)).contains("trip")
+}
+
+test "staff can't speak for a silent fridge" {
+  made_up = Reading { at: now, celsius: 5, next_due: now + 15m }
+  expect broken_by(each(Role.all), state => {
+    _ = state.fridges.update("f", fridge => fridge.last = made_up)
+  }).contains("latest reading")
 }
 
 test "the past isn't rewritten" {

@@ -1,0 +1,57 @@
+// How `State.rules` compares a History with what it was before a change. These run on every change,
+// and call none of the code that edits a History.
+part of exposure
+
+// Whether no gap has been shortened, and no time in a silent fridge has been marked as decided.
+pub fn History.keeps_gaps_of(self, earlier: History) -> Bool {
+  (earlier.gap is none or @gap is not none)
+    and (@gap?.length else 0s) >= (earlier.gap?.length else 0s)
+    and @past.all(left => left.credit is none or earlier.past.any(was => was.grants(left)))
+}
+
+fn PastStay.grants(self, later: PastStay) -> Bool {
+  @stay.fridge == later.stay.fridge
+    and @until == later.until
+    and @credit is some(credit)
+    and (later.credit else 0s) <= credit
+}
+
+// Whether all the time that no reading had judged is still waiting for one, in each fridge but
+// those that have just sent some. That time is where provisional exposure and a silent fridge's gap
+// are.
+pub fn History.keeps_stays_of(
+  self,
+  earlier: History,
+  now: Moment,
+  has_reported: fn(Str) -> Bool,
+) -> Bool {
+  keeps_present = match earlier.place {
+    :in_transit(_) => true
+    :stored(stay) => has_reported(stay.fridge)
+      or @place == earlier.place
+      or (@is_placed_by(now) and @remembers(stay, now))
+  }
+
+  keeps_present
+    and earlier.past.all(was => has_reported(was.stay.fridge) or @remembers(was.stay, was.until))
+}
+
+fn History.remembers(self, stay: Stay, until: Moment) -> Bool {
+  until <= stay.from or @past.any(left => left.stay == stay and left.until == until)
+}
+
+fn History.is_placed_by(self, moment: Moment) -> Bool {
+  match @place {
+    :in_transit(trip) => trip.since <= moment
+    :stored(stay) => stay.from <= moment
+  }
+}
+
+// Whether any trip is still going on, or else has all become exposure or a gap.
+pub fn History.counts_trip_of(self, earlier: History, now: Moment) -> Bool {
+  :in_transit(trip) = earlier.place else return true
+  if @place is :in_transit(_) { return @is_placed_by(trip.since) }
+  @is_placed_by(now) and @on_record() >= earlier.on_record() + (now - trip.since)
+}
+
+fn History.on_record(self) -> Duration { @exposure + (@gap?.length else 0s) }
