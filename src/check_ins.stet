@@ -24,22 +24,51 @@ type SentReadings = List<SentReading>
 
 data CheckIn is Json { readings: SentReadings }
 
+// Whether `readings` is just the ones in `sent` that are news of `fridge`, oldest first.
+spec fn are_news(readings: [Reading], sent: [SentReading], fridge: Fridge) -> Bool {
+  (every i in 1..readings.size { readings[i - 1].at < readings[i].at })
+    and (every reading in readings {
+      is_news(reading, fridge) and any each in sent { reading == each.taken_in(fridge) }
+    })
+    and every each in sent {
+      if is_news(each.taken_in(fridge), fridge) { readings.has(each.taken_in(fridge)) }
+    }
+}
+
+spec fn is_news(reading: Reading, fridge: Fridge) -> Bool {
+  not (fridge.last is some(last) and reading.at <= last.at)
+}
+
+spec fn SentReading.taken_in(self, fridge: Fridge) -> Reading {
+  at = to_second(@at)
+  Reading {
+    at,
+    celsius: @celsius,
+    next_due: at + Duration.from_seconds(fridge.settings.max_gap_seconds),
+  }
+}
+
 // Saves the readings that are new, and returns them oldest first. A fridge may repeat one, as when
 // it missed a reply. Any other reading from time that has been judged is refused, since it couldn't
 // be counted.
 fn save_readings(edit state: State, id: Str, sent: [SentReading], now: Moment) -> List<Reading> {
-  claim if succeeds and not result.is_empty() {
-    state.fridges.row(id)?.last != (old state).fridges.row(id)?.last
+  claim if succeeds {
+    (old state).fridges.row(id) is some(earlier)
+      and are_news(result, sent, earlier)
+      and state.fridges.row(id)?.last == (result.last() else earlier.last)
   }
 
   var fridge = error.found(state.fridges.get(id)), saved = List<Reading>()
   max_gap = Duration.from_seconds(fridge.settings.max_gap_seconds)
-  spec first = fridge.last
-  for each in sent.sorted_by(each => each.at) {
-    invariant if saved.is_empty() {
-      fridge.last == first
-    } else {
-      fridge.last is some(last) and (if first is some(earlier) { earlier.at < last.at })
+  spec earlier = fridge
+  in_order = sent.sorted_by(each => each.at)
+  for i, each in in_order {
+    invariant are_news(saved, in_order[..i], earlier)
+    invariant fridge.last == (saved.last() else earlier.last)
+    invariant if saved.last() is some(last) {
+      i > 0
+        and last.at <= to_second(in_order[i - 1].at)
+        and state.readings.row((id, last.at)) == last.celsius
     }
 
     at = to_second(each.at)
@@ -183,6 +212,14 @@ fn instructions(state: State, id: Str, now: Moment) -> Instructions {
 }
 
 fn take_check_in(edit state: State, edit tx: Tx, id: Str, sent: [SentReading]) -> Instructions {
+  // Each new reading is counted against each batch that it bears on.
+  claim if succeeds {
+    (old state).fridges.row(id) is some(fridge) and any news: List<Reading> {
+      are_news(news, sent, fridge)
+        and every batch: Text { is_charged(batch, old state, state, id, news) }
+    }
+  }
+
   // The fridge is told how things stand after its readings.
   claim if succeeds {
     result.now == to_second(tx.now) and result.are_true_of(state, id)

@@ -161,6 +161,11 @@ pub fn History.record(edit self, fridge: Str, reading: Reading, limits: Limits) 
   claim @exposure.micros() == (old self).exposure_after(fridge, reading, limits)
   claim @recorded_gap_time() == (old self).recorded_gap_after(fridge, reading)
 
+  claim @has_heard(fridge, reading)
+  claim every other: Text, last: Reading? {
+    if other != fridge and (old self).has_heard(other, last) { @has_heard(other, last) }
+  }
+
   // The time that it doesn't reach, in this fridge or another, is still to be judged.
   claim @differs_only_in(old self, fridge)
   claim match old @place {
@@ -219,12 +224,23 @@ pub fn History.after_readings(
 ) -> History {
   claim result.keeps_record_of(old self) and result.keeps_gaps_of(old self)
   claim result.differs_only_in(old self, fridge)
-  claim if readings.is_empty() { identical(result, old self) }
+  claim if readings.last() is some(last) {
+    result.has_heard(fridge, last)
+  } else {
+    identical(result, old self)
+  }
+
+  claim every other: Text, last: Reading? {
+    if other != fridge and (old self).has_heard(other, last) { result.has_heard(other, last) }
+  }
 
   for i, reading in readings {
     invariant @keeps_record_of(old self) and @keeps_gaps_of(old self)
     invariant @differs_only_in(old self, fridge)
-    invariant i > 0 or identical(self, old self)
+    invariant if i > 0 { @has_heard(fridge, readings[i - 1]) } else { identical(self, old self) }
+    invariant every other: Text, last: Reading? {
+      if other != fridge and (old self).has_heard(other, last) { @has_heard(other, last) }
+    }
 
     @record(fridge, reading, limits)
   }

@@ -26,6 +26,12 @@ pub spec fn History.awaits(self, fridge: Str) -> Bool {
     or any earlier in @past { earlier.stay.fridge == fridge }
 }
 
+// Whether each of its stays in this fridge has `last` as that fridge's latest reading.
+pub spec fn History.has_heard(self, fridge: Str, last: Reading?) -> Bool {
+  (if @place is :stored(stay) and stay.fridge == fridge { stay.last == last })
+    and every left in @past { left.stay.fridge != fridge or left.stay.last == last }
+}
+
 // ## Warm time
 
 spec fn Stay.warm_time(self, end: Moment, limits: Limits) -> Int {

@@ -192,6 +192,17 @@ pub spec fn State.is_usable(self, batch: Batch, now: Moment) -> Bool {
     and batch.history.is_usable(product.limits, product.allowance, now)
 }
 
+// A batch is judged by its own copies of its fridges' latest readings, so none may be stale.
+spec fn State.is_up_to_date(self) -> Bool {
+  every id: Text, fridge: Text {
+    if @batches.row(id) is some(batch) {
+      batch.history.has_heard(fridge, @fridges.row(fridge)?.last)
+    }
+  }
+}
+
+pub proof fn new_state_is_up_to_date() { claim State {}.is_up_to_date() }
+
 // What a batch was before a change: its own old row, or else the batch that it was split from.
 fn State.predecessor(self, old_row: Batch?, batch: Batch) -> Batch? {
   old_row else @batches.get(try batch.split_from)
@@ -330,5 +341,9 @@ pub State is saved_state.Stored {
     past_is_fixed = readings.all_old_rows(before.readings, _ => false)
       and ledger.all_old_rows(before.ledger, _ => false)
     tx.guard_rule("readings and the ledger are never rewritten", past_is_fixed)
+
+    if not tx.skips_proof {
+      proved require if before.is_up_to_date() { after.is_up_to_date() }
+    }
   }
 }
