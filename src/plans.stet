@@ -6,9 +6,11 @@ import server/http { Request }
 import server/verbs { Verbs }
 import ./access { Employee }
 import ./planner { Need, Position, Space }
-import ./state { Fridge, State, database }
+import ./state { Batch, Fridge, State, database }
 import ./stock { Transfer, max_batches_per_fridge }
-import ./units { to_second }
+import ./units { Limits, to_second }
+
+part plans_spec
 
 pub fn add_routes(edit router: http.Router<Text>) {
   // In a wide blackout a plan can take a second, and that's when the server is busiest.
@@ -34,8 +36,23 @@ fn position_of(state: State, fridge: Fridge) -> Position {
 }
 
 fn find_spaces(state: State, now: Moment) -> List<Space> {
+  claim are_spaces(result, state, now)
+  claim every id: Text {
+    if state.fridges.row(id) is some(fridge) and fridge.is_healthy(now) {
+      any space in result { space.fridge == id }
+    }
+  }
+
   var spaces = List<Space>()
   for row in state.fridges.all() {
+    invariant are_spaces(spaces, state, now)
+    invariant every space in spaces { not _rest.rows_left().has(space.fridge) }
+    invariant every key: Text {
+      if state.fridges.row(key) is some(other) and other.is_healthy(now) {
+        _rest.rows_left().has(key) or any space in spaces { space.fridge == key }
+      }
+    }
+
     (id, fridge) = (row.key(), row.value())
     if fridge.health(now) is not :healthy { continue }
     spaces.push(Space {
@@ -52,8 +69,22 @@ fn find_spaces(state: State, now: Moment) -> List<Space> {
 
 // Stock that's past saving goes in `lost`, so that it takes no room from the rest.
 fn find_needs(state: State, now: Moment, edit lost: List<Unplaced>) -> List<Need> {
+  require lost.is_empty()
+  claim every need in result { is_need(need, state, now) }
+  claim every left in lost { left.is_past_saving(state, now) }
+  claim every id: Text {
+    doses_needed(result, id) + doses_left(lost, id) == doses_at_risk(state, id, now)
+  }
+
   var needs = List<Need>()
   for row in state.batches.all() {
+    invariant every need in needs { is_need(need, state, now) }
+    invariant every left in lost { left.is_past_saving(state, now) }
+    invariant every key: Text {
+      doses_needed(needs, key) + doses_left(lost, key)
+        == if _rest.rows_left().has(key) { 0 } else { doses_at_risk(state, key, now) }
+    }
+
     (id, batch) = (row.key(), row.value())
     (fridge, product) = (state.fridge_of(batch), state.product_of(batch))
     if not fridge.is_failing(product.limits, now) { continue }

@@ -42,7 +42,22 @@ pub fn Fridge.room(self) -> Int { @capacity - @stocked }
 pub type Health = healthy | warm | cold | silent
 pub Health is Json
 
+// Whether it has a current reading, which is within these limits.
+pub spec fn Fridge.reads_within(self, limits: Limits, now: Moment) -> Bool {
+  @last is some(last) and last.speaks_for(now) and exposure.is_within(last, limits)
+}
+
+pub spec fn Fridge.is_healthy(self, now: Moment) -> Bool { @reads_within(@settings.limits, now) }
+
+pub spec fn Fridge.is_safe_for(self, limits: Limits, now: Moment) -> Bool {
+  @is_healthy(now)
+    and limits.min_celsius <= @settings.limits.min_celsius
+    and @settings.limits.max_celsius <= limits.max_celsius
+}
+
 pub fn Fridge.health(self, now: Moment) -> Health {
+  claim (result is :healthy) == @is_healthy(now)
+
   last = @last else return :silent
   if not last.is_current(now) { return :silent }
   if last.celsius > @settings.limits.max_celsius { return :warm }
@@ -51,6 +66,7 @@ pub fn Fridge.health(self, now: Moment) -> Health {
 
 // Whether this is a safe place for a product with these limits.
 pub fn Fridge.suits(self, limits: Limits, now: Moment) -> Bool {
+  claim result == @is_safe_for(limits, now)
   claim if result {
     @last is some(last)
       and now <= last.next_due

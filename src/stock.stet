@@ -114,7 +114,7 @@ spec fn can_transfer(state: State, order: Transfer, now: Moment) -> Bool {
     and order.doses <= source.doses
     and destination.stocked + order.doses <= destination.capacity
     and state.batches.rows_with(it => it.fridge, order.to).size() < max_batches_per_fridge
-    and (order.even_if_unsuitable or destination.suits(product.limits, now))
+    and (order.even_if_unsuitable or destination.is_safe_for(product.limits, now))
 }
 
 // Puts doses on the road, and keeps room for them at the other end. Returns the id of the batch
