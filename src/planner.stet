@@ -52,15 +52,17 @@ fn nearest_vacancy(need: Need, spaces: [Space], vacancies: [Vacancy]) -> Size? {
   nearest
 }
 
-spec fn doses_from(moves: [Move], need: Int) -> Int {
+pub spec fn doses_from(moves: [Move], need: Int) -> Int {
   moves.sum(move => if move.need == need { move.doses } else { 0 })
 }
 
-spec fn doses_into(moves: [Move], space: Int) -> Int {
+pub spec fn doses_into(moves: [Move], space: Int) -> Int {
   moves.sum(move => if move.space == space { move.doses } else { 0 })
 }
 
-spec fn batches_into(moves: [Move], space: Int) -> Int { moves.count(move => move.space == space) }
+pub spec fn batches_into(moves: [Move], space: Int) -> Int {
+  moves.count(move => move.space == space)
+}
 
 spec fn are_suitable(moves: [Move], needs: [Need], spaces: [Space]) -> Bool {
   every move in moves {
@@ -103,6 +105,7 @@ pub fn allocate(edit needs: List<Need>, spaces: [Space]) -> List<Move> {
 
   // No fridge is overfilled, and no dose is made up.
   claim every s in 0..spaces.size { doses_into(result, s) <= spaces[s].room }
+  claim every s in 0..spaces.size { batches_into(result, s) <= spaces[s].slots }
   claim every n in 0..needs.size { doses_from(result, n) <= needs[n].doses }
 
   // Doses are left behind only if every fridge that suits them is full.

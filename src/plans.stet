@@ -109,12 +109,61 @@ fn find_needs(state: State, now: Moment, edit lost: List<Unplaced>) -> List<Need
 }
 
 fn make_plan(state: State, now: Moment) -> Plan {
+  // Stock only goes to healthy fridges that suit it and have room.
+  claim every proposal in result.proposals {
+    proposal.is_sound(state, now) and result.fits(state, proposal.transfer.to)
+  }
+
+  // Each dose that's at risk is either moved or reported, and no other is.
+  claim every id: Text {
+    result.doses_from(id) + doses_left(result.unplaced, id) == doses_at_risk(state, id, now)
+  }
+
+  // Doses that could be saved are left only if every fridge that's safe for them is full.
+  claim every left in result.unplaced, fridge: Text {
+    if not left.is_past_saving(state, now) and is_safe(state, left.batch, fridge, now) {
+      result.fills(state, fridge)
+    }
+  }
+
+  // None of that room went to doses that could have waited longer.
+  claim every left in result.unplaced, proposal in result.proposals {
+    if not left.is_past_saving(state, now)
+        and is_safe(state, left.batch, proposal.transfer.to, now) {
+      tolerance_of(state, proposal.transfer.batch, now) <= tolerance_of(state, left.batch, now)
+    }
+  }
+
   var plan = Plan {}
   var needs = find_needs(state, now, edit plan.unplaced)
   spaces = find_spaces(state, now)
   moves = planner.allocate(edit needs, spaces)
 
-  for move in moves {
+  spec wanted = needs
+  for done, move in moves {
+    invariant needs.size == wanted.size and every n in 0..needs.size {
+      needs[n].batch == wanted[n].batch
+        and needs[n].doses + planner.doses_from(moves[..done], n) == wanted[n].doses
+    }
+
+    invariant plan.proposals.size == done and every k in 0..done {
+      plan.proposals[k].transfer.batch == wanted[moves[k].need].batch
+        and plan.proposals[k].transfer.to == spaces[moves[k].space].fridge
+    }
+
+    invariant every proposal in plan.proposals { proposal.is_sound(state, now) }
+    invariant every id: Text {
+      plan.doses_from(id) + doses_needed(needs, id) == doses_needed(wanted, id)
+    }
+
+    invariant every s, space in spaces {
+      plan.doses_into(space.fridge) == planner.doses_into(moves[..done], s)
+    }
+
+    invariant every s, space in spaces {
+      plan.batches_into(space.fridge) == planner.batches_into(moves[..done], s)
+    }
+
     edit need = needs[move.need]
     need.doses -= move.doses
     batch = state.batches.get(need.batch) else panic("each need is a batch")
@@ -131,7 +180,17 @@ fn make_plan(state: State, now: Moment) -> Plan {
     })
   }
 
-  for need in needs {
+  spec lost = plan.unplaced
+  for done, need in needs {
+    invariant every id: Text {
+      doses_left(plan.unplaced, id) == doses_left(lost, id) + doses_needed(needs[..done], id)
+    }
+
+    invariant every left in plan.unplaced {
+      left.is_past_saving(state, now)
+        or any n in 0..needs.size { needs[n].batch == left.batch and needs[n].doses > 0 }
+    }
+
     if need.doses == 0 { continue }
     batch = state.batches.get(need.batch) else panic("each need is a batch")
     plan.unplaced.push(Unplaced {

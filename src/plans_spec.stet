@@ -41,6 +41,48 @@ spec fn Unplaced.is_past_saving(self, state: State, now: Moment) -> Bool {
   ruin_of(state, @batch, now) == @reason
 }
 
+spec fn is_safe(state: State, batch: Str, fridge: Str, now: Moment) -> Bool {
+  limits_of(state, batch) is some(limits)
+    and state.fridges.row(fridge) is some(row)
+    and row.is_safe_for(limits, now)
+}
+
+spec fn Proposal.is_sound(self, state: State, now: Moment) -> Bool {
+  state.batches.row(@transfer.batch) is some(batch)
+    and batch.fridge() == @transfer.from
+    and ruin_of(state, @transfer.batch, now) is none
+    and is_safe(state, @transfer.batch, @transfer.to, now)
+}
+
+spec fn Plan.doses_from(self, batch: Str) -> Int {
+  @proposals.sum(each => if each.transfer.batch == batch { each.transfer.doses } else { 0 })
+}
+
+spec fn Plan.doses_into(self, fridge: Str) -> Int {
+  @proposals.sum(each => if each.transfer.to == fridge { each.transfer.doses } else { 0 })
+}
+
+spec fn Plan.batches_into(self, fridge: Str) -> Int {
+  @proposals.count(each => each.transfer.to == fridge)
+}
+
+spec fn room_in(state: State, id: Str) -> Int {
+  fridge = state.fridges.row(id) else return 0
+  fridge.capacity - fridge.stocked
+}
+
+spec fn slots_in(state: State, id: Str) -> Int {
+  max_batches_per_fridge - state.batches.rows_with(it => it.fridge, id).size()
+}
+
+spec fn Plan.fits(self, state: State, fridge: Str) -> Bool {
+  @doses_into(fridge) <= room_in(state, fridge) and @batches_into(fridge) <= slots_in(state, fridge)
+}
+
+spec fn Plan.fills(self, state: State, fridge: Str) -> Bool {
+  @doses_into(fridge) == room_in(state, fridge) or @batches_into(fridge) == slots_in(state, fridge)
+}
+
 // ## What the planner is given
 
 spec fn is_need(need: Need, state: State, now: Moment) -> Bool {
@@ -53,17 +95,13 @@ spec fn doses_needed(needs: [Need], batch: Str) -> Int {
   needs.sum(need => if need.batch == batch { need.doses } else { 0 })
 }
 
-spec fn slots_in(state: State, fridge: Str) -> Int {
-  max_batches_per_fridge - state.batches.rows_with(it => it.fridge, fridge).size()
-}
-
 // Whether each is a different healthy fridge, as it really is.
 spec fn are_spaces(spaces: [Space], state: State, now: Moment) -> Bool {
   every s, space in spaces {
     state.fridges.row(space.fridge) is some(fridge)
       and fridge.is_healthy(now)
       and space.limits == fridge.settings.limits
-      and space.room == fridge.capacity - fridge.stocked
+      and space.room == room_in(state, space.fridge)
       and space.slots == slots_in(state, space.fridge)
       and every earlier in 0..s { spaces[earlier].fridge != space.fridge }
   }
