@@ -74,6 +74,17 @@ pub Delivery is Json
 
 // Returns the new batch's id.
 pub fn deliver(edit state: State, edit tx: Tx, delivery: Delivery) -> Text {
+  // The doses start with the exposure that they came with, and are judged from now on.
+  claim if succeeds {
+    state.batches.row(result) is some(added)
+      and added.doses == delivery.doses
+      and state.lots.row(added.lot)?.product == delivery.product
+      and added.history.exposure == Duration.from_seconds(delivery.exposure_seconds)
+      and added.history.place is :stored(first)
+      and first.fridge == delivery.fridge
+      and first.from == to_second(tx.now)
+  }
+
   now = to_second(tx.now)
   product =
     error.check_field("product", state.products.get(delivery.product), "isn't a known product")
