@@ -1,3 +1,4 @@
+import tasks
 import server/scenarios { move_clock }
 import ./helpers { OpenClinic, open_clinic, release_form, with_server }
 
@@ -31,6 +32,26 @@ test "a release doesn't cover a gap that the pharmacist hasn't seen" {
     expect clinic.release(release_form(seen, 21m)).status() == 400
     _ = clinic.a.report_after(20m, 5)
     expect clinic.release(release_form(seen)).text_at("error") == "gap_changed"
+  })
+}
+
+test "a release that races with a new hole never clears that one" {
+  with_server(() => {
+    clinic = open_clinic()
+    _ = clinic.a.report_after(20m, 5)
+    form = release_form(clinic.look_at(clinic.batch), 0s)
+    move_clock(30m)
+    replies = simulate(only: [], () => {
+      tasks.map_index(2, i => if i == 0 {
+        clinic.release(form)
+      } else {
+        clinic.a.report([(0s, 5)])
+      })
+    })
+
+    expect replies[1].json_at("stock.0.holds") == `["gap"]`
+    gap = clinic.look_at(clinic.batch).int_at("gap.seconds")
+    expect (replies[0].status(), gap) is (200, 1800) | (409, 3000)
   })
 }
 

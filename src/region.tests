@@ -1,7 +1,7 @@
 // Takes generated steps through the real routes and in src/model.tests, and compares what staff and
 // fridges are told after each.
 import json { Json }
-import server/scenarios { Reply, move_clock }
+import server/scenarios { Reply, move_clock, power_loss, start }
 import ./helpers { Device, Team, delivery, hire_team, release_form, with_server }
 import ./model { Batch, Fridge, Model, Plan, Product, Range }
 
@@ -45,6 +45,7 @@ type Step =
   | reject(batch: Pick)
   | set_fridge(fridge: FridgeNumber, band: Band, max_gap: Minutes)
   | revise(product: ProductNumber, band: Band, allowance: Minutes)
+  | restart
 
 data Measurement { at: Int, celsius: Int }
 data Logger { device: Device, unsent: List<Measurement> = [], latest: Int = -1 }
@@ -245,6 +246,11 @@ fn Region.act(edit self, step: Step) {
     :reject(pick) => @reject(@pick(pick, _ => true) else return)
     :set_fridge(fridge, band, max_gap) => @set_fridge(fridge, band, 2 + 2 * max_gap)
     :revise(product, band, allowance) => @revise(product, band, 10 * allowance)
+    :restart => {
+      power_loss()
+      start([])
+      @wait(0)
+    }
   }
 }
 
