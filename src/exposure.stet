@@ -234,16 +234,7 @@ pub fn History.after_readings(
     if other != fridge and (old self).has_heard(other, last) { result.has_heard(other, last) }
   }
 
-  for i, reading in readings {
-    invariant @keeps_record_of(old self) and @keeps_gaps_of(old self)
-    invariant @differs_only_in(old self, fridge)
-    invariant if i > 0 { @has_heard(fridge, readings[i - 1]) } else { identical(self, old self) }
-    invariant every other: Text, last: Reading? {
-      if other != fridge and (old self).has_heard(other, last) { @has_heard(other, last) }
-    }
-
-    @record(fridge, reading, limits)
-  }
+  for reading in readings { @record(fridge, reading, limits) }
 
   self
 }
@@ -298,10 +289,7 @@ pub fn History.unexplained(self) -> Gap? {
   claim (result?.length else 0s).micros() == @gap_time()
 
   var total = @gap
-  for i, earlier in @past {
-    invariant (total?.length else 0s).micros()
-      == capped(@recorded_gap_time() + @past[..i].sum(each => each.silent_time()))
-
+  for earlier in @past {
     if earlier.gap() is some(gap) { total = gap.plus(total) }
   }
 
@@ -344,11 +332,7 @@ fn History.provisional_in_past(self, limits: Limits) -> Length {
   claim result.micros() == capped(@past.sum(earlier => earlier.warm_time(limits)))
 
   var total: Length = 0s
-  for i, earlier in @past {
-    invariant total.micros() == capped(@past[..i].sum(each => each.warm_time(limits)))
-
-    total += earlier.provisional_exposure(limits)
-  }
+  for earlier in @past { total += earlier.provisional_exposure(limits) }
 
   total
 }

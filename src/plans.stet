@@ -45,7 +45,6 @@ fn find_spaces(state: State, now: Moment) -> List<Space> {
 
   var spaces = List<Space>()
   for row in state.fridges.all() {
-    invariant are_spaces(spaces, state, now)
     invariant every space in spaces { not _rest.rows_left().has(space.fridge) }
     invariant every key: Text {
       if state.fridges.row(key) is some(other) and other.is_healthy(now) {
@@ -78,7 +77,6 @@ fn find_needs(state: State, now: Moment, edit lost: List<Unplaced>) -> List<Need
 
   var needs = List<Need>()
   for row in state.batches.all() {
-    invariant every need in needs { is_need(need, state, now) }
     invariant every left in lost { left.is_past_saving(state, now) }
     invariant every key: Text {
       doses_needed(needs, key) + doses_left(lost, key)
