@@ -2,7 +2,7 @@
 // region each time, so it never offers the same room twice, and it changes nothing.
 import error
 import json { Json }
-import server/http { Request }
+import server/http { Request, Response }
 import server/verbs { Verbs }
 import ./access { Employee }
 import ./planner { Need, Position, Space }
@@ -205,7 +205,7 @@ fn make_plan(state: State, now: Moment) -> Plan {
 // `fridge` picks out one fridge's part of the region's plan.
 data Scope is http.Query { fridge: Text? }
 
-fn show(_: Employee, request: Request, scope: Scope) -> Plan {
+fn show(_: Employee, request: Request, scope: Scope) -> Response {
   now = to_second(Clock.now())
   database.read(request, state => {
     var plan = make_plan(state, now)
@@ -215,6 +215,7 @@ fn show(_: Employee, request: Request, scope: Scope) -> Plan {
       plan.unplaced.retain(unplaced => unplaced.fridge == id)
     }
 
-    plan
+    // The JSON is written here, since only work inside the read may go past the CPU limit.
+    http.json_of(200, plan)
   })
 }

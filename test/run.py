@@ -115,14 +115,14 @@ def stock_fridge(number):
     check_in(key, [(now, 5 + number % 2 * 10)])
 
 
-def check_plan():
-    with timed(f"a plan for {FRIDGES} fridges"):
+def check_plan(fridges):
+    with timed(f"a plan for {fridges} fridges"):
         plan = call(nurse, "GET", "/transfer-plan")
     received = Counter()
     for proposal in plan["proposals"]:
         received[proposal["transfer"]["to"]] += proposal["transfer"]["doses"]
-    assert list(received.values()) == [BATCHES_PER_FRIDGE * 10 - 3] * (FRIDGES // 2)
-    assert sum(left["doses"] for left in plan["unplaced"]) == 3 * (FRIDGES // 2)
+    assert list(received.values()) == [BATCHES_PER_FRIDGE * 10 - 3] * (fridges // 2)
+    assert sum(left["doses"] for left in plan["unplaced"]) == 3 * (fridges // 2)
     tolerances = [proposal["tolerance_left_seconds"] for proposal in plan["proposals"]]
     assert tolerances == sorted(tolerances)
 
@@ -136,7 +136,10 @@ with running_server():
     product = call(pharmacist, "POST", "/products", longest_name)["id"]
     try_largest_check_in()
     with timed("stocking the region"), ThreadPoolExecutor(16) as pool:
-        list(pool.map(stock_fridge, range(FRIDGES)))
+        for done in range(0, FRIDGES, 50):
+            fridges = min(done + 50, FRIDGES)
+            list(pool.map(stock_fridge, range(done, fridges)))
+            check_plan(fridges)
 
 with running_server():
-    check_plan()
+    check_plan(FRIDGES)
