@@ -2,8 +2,11 @@
 
 ## Open questions about the spec
 - **What explains a gap?** Here, only the fridge's own readings do. Stock in a silent fridge is held. If the fridge comes back with a complete log, there was no gap, and the hold lifts by itself. If the log has a hole, only a pharmacist lifts it.
+- **Does a hole count against doses that left before the reading was overdue?** Not here, so that switching off an emptied fridge doesn't hold what it had. If the reading on either side is outside the limits, their part of the hole is exposure.
+- **Should a warm fridge that goes silent keep counting?** Here, once its reading is overdue, the provisional time of the stock that's still in it becomes unexplained time instead. So stock that showed as `over_exposed` only by that time stays held, but is back in the plan, and a pharmacist can release it for less.
 - **Is too cold as bad as too warm?** The spec gives a product one permitted time outside its limits, so both draw on it, however far outside they are. For a vaccine that one frost ruins, a pharmacist has to reject the stock.
 - **What about time on the road?** It all counts as exposure, unless the nurse says that the stock went in a cool box. Then the trip is a gap, for a pharmacist to decide.
+- **Can removed doses come back?** Only as a new delivery, with whatever exposure the nurse enters. The service can't tell that they're the same doses.
 - **Should expiry dates hold stock?** The spec doesn't mention them, so "usable" speaks only of the cold chain.
 - **Is a nurse tied to one clinic?** Not here. Any nurse can record a movement anywhere in the region, and the ledger says who did.
 
@@ -18,10 +21,12 @@
 ## Other rules that a user would notice
 - Limits include both their ends, and stock whose exposure equals its allowance is still usable.
 - Times are rounded down to whole seconds. A movement happens when it's recorded, and can't be backdated.
+- A reading that's dated up to a minute ahead counts up to its date. Doses that leave in that minute can be charged for it again as part of their trip.
 - A gap isn't exposure until a pharmacist says how much of it counts, even if the fridge was warm at both ends. Until then, all of it is taken off the tolerance left.
 - A pharmacist can't release stock that's still in a silent fridge. It has to be moved, or the fridge has to come back.
 - If a fridge's log comes after a release, and shows more exposure than the pharmacist charged, the rest is added.
-- Revising a product doesn't judge old readings again. A new allowance applies at once, so raising it can make over-exposed stock usable. After narrowing the limits, a pharmacist has to add exposure or reject stock by hand.
+- A new `max_gap_seconds` applies from the next reading that the service gets, even one from a late log.
+- Revising a product leaves confirmed exposure as it is. Its new limits judge all the time since each fridge's latest reading, so provisional time can grow or vanish. A new allowance applies at once, so raising it can make over-exposed stock usable. After narrowing the limits, a pharmacist has to add exposure or reject stock by hand.
 - A decision covers one batch, and not those that were split from it earlier.
 - A plan also empties a fridge that's too cold, and takes a product out of a healthy fridge whose reading is outside that product's limits. It leaves out rejected and over-exposed stock. Of two batches with the same tolerance, the older goes first.
 - A plan doesn't estimate how long a trip takes, and keeps no room until a nurse records the transfer.

@@ -86,22 +86,34 @@ A fridge *suits* a product if its latest reading is current and within its setti
 
 ## What's proved, and what's tested
 
-Proved of every change that any route saves:
+The proofs take the word of Stet's store, and of the server's clock. They're about the values that a reply is made from, so how a route passes those on and writes them as JSON is only tested.
+
+Proved of every change that any route saves (`State.rules`):
 - A lot's batches add up to the doses delivered less those removed.
 - A fridge's batches, with those on their way, never exceed its capacity.
+- A batch never gains doses. A new one has no more than left the batch that it was split from, or else than its lot gained. The next four lines hold across a split too.
 - A batch's confirmed exposure never falls, and a rejection is never undone.
-- Once a gap is on record, only a pharmacist's request clears it.
+- Only a pharmacist's request shortens or clears a gap that's on record, or releases time in a silent fridge that the doses have left.
+- Time in a fridge that no reading has judged stays with the doses until that fridge sends one. That includes provisional time, and the gap of doses that were rescued from a silent fridge.
+- A trip starts when the doses leave, and when it ends all of it becomes exposure or a gap.
+- Each batch goes by its fridges' latest readings, and never by a stale copy. Unlike the others, this isn't also checked as the server runs.
 
 Proved of the functions that decide:
-- A transfer that succeeds sends exactly the doses asked for, with their confirmed exposure and any gap or rejection, and changes no lot's total. Neither departure nor arrival hides time spent in a fridge whose reading was overdue.
-- For doses in a fridge, an overdue reading records a gap, and a stretch that starts or ends outside the limits adds at least its length to their exposure.
-- Doses are usable exactly when they're in a fridge with a current reading, have no gap or rejection, and are within their allowance. With no news, they stay so up to `usable_until`.
-- Given the batches at risk and the healthy fridges, the planner overfills nothing, makes up no doses, and uses only fridges set within a product's limits. It leaves doses behind only if all such fridges are full, of doses or of batches, and none of that room went to doses with more tolerance left.
+- **Check-ins.** One that's accepted gives just its new readings, oldest first, to every batch that has time to be judged in that fridge, once, and with that batch's own limits. A reading adds exactly the warm or cold stretch or the hole that it shows, even to doses that have left, less what a release has covered. The loop that takes a batch through the readings is only tested, and so is which check-ins are accepted.
+- **Usable.** Doses are usable exactly when they're in a fridge with a current reading, have no gap or rejection, and their confirmed and provisional exposure are within their allowance. The tolerance left is the allowance less that exposure, the gaps, and any trip or silence so far.
+- **Status.** A fridge is sent a flag for each of its batches and no other. A flag, or the status that staff see, says `usable` exactly when the doses are. With no news, they stay so up to `usable_until`. That it isn't needlessly early is only tested.
+- **Removals.** One is refused exactly when the doses aren't there, or are held and would be `administered`.
+- **Moves.** A delivery starts with the exposure that it came with. A transfer sends exactly the doses asked for, with all their confirmed and provisional exposure, their whole gap and any rejection, and leaves the rest as they were. An arrival adds exactly the trip. A valid transfer or arrival isn't refused.
+- **Releases.** One adds the exposure that it's given and leaves no gap. A late log is let off no more than was charged. That the route checks the gap that the pharmacist saw, and passes on their figure, is only tested.
+- **Plans.** From the stored rows, each dose in a fridge that has failed, or whose reading is wrong for its product, is either moved or listed as unplaced, and no other is. Stock goes only to healthy fridges that are set within its limits and have room, and none that's rejected or over-exposed goes. Other doses are left only if all such fridges are full, of doses or of batches, and none of that room went to doses with more tolerance left. The order of the list, ties, choosing the nearest fridge and `?fridge=` are only tested.
 
-Only tested:
-- The exact amounts of exposure and of tolerance left, including trips, provisional time in a fridge that the doses have left, and readings that come after a move. These are compared with a minute-by-minute model. Releases, and logs that come after one, have example tests.
-- That a check-in reaches every batch that it should, which batches and fridges the planner is given, and what the replies show.
-- Roles and fridge keys, racing transfers, and retries after crashes and disk faults.
-- Size. test/run.py sends the largest check-in, and plans for a blackout of half a region. With 2,000 fridges and 100,000 batches, that plan took under a second, and the server under 200 MB.
+Checked on every change, but not proved:
+- Two new batches in one change don't draw on the same doses.
+- Only a pharmacist changes a product, and nobody removes one.
+- Staff don't change a fridge's latest reading.
+- Readings and the ledger are never rewritten. They're kept in Stet's tables on disk, which are experimental.
 
-Checked on every change, but not proved: only a pharmacist changes a product, and readings and the ledger are never rewritten. Those two are kept in Stet's tables on disk, which are experimental.
+Also only tested:
+- The routes as a whole. src/region.tests draws readings (warm, cold, late or from a fast clock), deliveries, splits, trips, cool boxes, removals, decisions, changes of settings and limits, and power cuts. It compares each batch, flag and plan with a minute-by-minute model, src/model.tests.
+- Roles, fridge keys, the ledger's entries, races, and retries after crashes and disk faults. All staff may read all the data, so the only secrets are passwords, keys and invitation codes, which Stet's library keeps.
+- Size. test/run.py sends the largest check-in, and plans for a blackout of half a region. slow/large-region.sh, which the gate doesn't run, takes that up to 3,000 fridges. With 2,000 fridges and 100,000 batches, a plan took under a second, and the server under 200 MB.

@@ -161,6 +161,7 @@ pub fn History.record(edit self, fridge: Str, reading: Reading, limits: Limits) 
   claim @exposure.micros() == (old self).exposure_after(fridge, reading, limits)
   claim @recorded_gap_time() == (old self).recorded_gap_after(fridge, reading)
 
+  // It becomes the latest reading of its own fridge, and of no other.
   claim @has_heard(fridge, reading)
   claim every other: Text, last: Reading? {
     if other != fridge and (old self).has_heard(other, last) { @has_heard(other, last) }
@@ -235,7 +236,6 @@ pub fn History.after_readings(
   }
 
   for reading in readings { @record(fridge, reading, limits) }
-
   self
 }
 

@@ -215,7 +215,7 @@ fn show(_: Employee, request: Request, scope: Scope) -> Response {
       plan.unplaced.retain(unplaced => unplaced.fridge == id)
     }
 
-    // The JSON is written here, since only work inside the read may go past the CPU limit.
+    // The JSON is written here, since a request that reaches its CPU limit after the read gets 500.
     http.json_of(200, plan)
   })
 }
