@@ -95,7 +95,7 @@ Proved of every change that any route saves (`State.rules`):
 - A batch's confirmed exposure never falls, and a rejection is never undone.
 - Only a pharmacist's request shortens or clears a gap that's on record, or releases time in a silent fridge that the doses have left.
 - Time in a fridge that no reading has judged stays with the doses until that fridge sends one. That includes provisional time, and the gap of doses that were rescued from a silent fridge.
-- A trip starts when the doses leave, and when it ends all of it becomes exposure or a gap.
+- A trip's start never moves later, and when it ends all of it becomes exposure or a gap.
 - Each batch goes by its fridges' latest readings, and never by a stale copy. Unlike the others, this isn't also checked as the server runs.
 
 Proved of the functions that decide:
