@@ -20,6 +20,15 @@ test "only an admin manages staff" {
   })
 }
 
+test "an admin who has left can be shut out" {
+  with_server(() => {
+    admin = logged_in("admin")
+    leaver = hire(admin, "luis", "admin")
+    expect admin.delete("/staff/{admin.get("/staff").text_at("items.1.id")}").status() == 204
+    expect leaver.post("/staff", `{"name":"eve","role":"pharmacist"}`).status() == 401
+  })
+}
+
 test "an invitation's code works once" {
   with_server(() => {
     code = logged_in("admin").post("/staff", `{"name":"nuria","role":"nurse"}`).text_at("code")
