@@ -33,4 +33,5 @@
 - Every dose takes the same room. Held doses keep theirs until they're removed.
 - Lot codes ignore case, and belong to one product.
 - Products, clinics and fridges are never removed. To retire a fridge, empty it and set its capacity to 0.
+- An admin can disable or change the role of anyone but themselves, including other admins. The invitations and fridge keys that an admin made outlast them, so if they can't be trusted, go through the staff list and renew the keys.
 - Someone who forgets their password is disabled and invited under a new name. An admin can't reset it.

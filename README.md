@@ -7,7 +7,7 @@ An HTTP service that tells clinic fridges which vaccine stock to show as usable 
     stet build
     ADMIN_NAME=admin ADMIN_PASSWORD='a long password' tmp/main
 
-It listens on `HOST`:`PORT` (127.0.0.1:8080), and keeps its data in `DATA` (data/). It trusts its machine's clock, so keep that right. With curl and jq, this stocks a fridge, warms it, and moves the stock to another:
+It listens on `HOST`:`PORT` (127.0.0.1:8080), and keeps its data in `DATA` (data/). It trusts its machine's clock, so keep that right. If no admin can get in, start it with a new `ADMIN_NAME`. With curl and jq, this stocks a fridge, warms it, and moves the stock to another:
 
 ```sh
 api() { curl -sS "127.0.0.1:8080$2" ${1:+-H "Authorization: Bearer $1"} ${3:+--json "$3"}; }

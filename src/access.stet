@@ -3,6 +3,7 @@
 import error
 import json { Json }
 import server/http { SignedIn }
+import server/members
 import server/verbs
 
 // `rank` is the role's number in the accounts. A higher one doesn't include the lower ones: an
@@ -28,6 +29,19 @@ pub type Employee = verbs.HasRole<Text, 1>
 
 // main sets the library's `staff_role` to the admin's rank.
 pub type Admin = http.Staff<Text>
+
+// An admin manages everyone's account but their own, so one admin is always left. The library's
+// `as_staff` doesn't cover other admins, so under that nobody could shut one out.
+pub fn over_account(admin: Admin, id: Str) -> members.Permission {
+  if id == admin.id {
+    fail error.forbidden("Only another admin may change your access.")
+  }
+
+  members.allowed_by_app()
+}
+
+// An invitation only reaches an account that has no password yet, which is never the admin's own.
+pub fn over_invitees(_: Admin) -> members.Permission { members.allowed_by_app() }
 
 pub fn handles_stock(rank: Int) -> Bool { rank == Role.nurse.rank or is_pharmacist(rank) }
 

@@ -48,7 +48,7 @@ data Invitation is Json { name: Text, role: Role }
 fn invite(admin: Admin, request: Request, invitation: Invitation) -> Response {
   code = auth.new_token()
   database.write(request, admin, (_, tx) => {
-    permission = members.as_staff(admin)
+    permission = access.over_invitees(admin)
     member = password_reset.invite_by_hand(edit tx, invitation.name, code, permission, database)
     members.set_role(edit tx, member.id, invitation.role.rank, permission, database)
     Created(PersonView { ..view(member), role: invitation.role }).respond().with_token("code", code)
@@ -59,7 +59,7 @@ data NewRole is Json { role: Role }
 
 fn set_role(admin: Admin, request: Request, id: Str, new: NewRole) -> Response {
   database.write(request, admin, (_, tx) => {
-    members.set_role(edit tx, id, new.role.rank, members.as_staff(admin), database)
+    members.set_role(edit tx, id, new.role.rank, access.over_account(admin, id), database)
     http.empty(204)
   })
 }
@@ -67,7 +67,7 @@ fn set_role(admin: Admin, request: Request, id: Str, new: NewRole) -> Response {
 // The account stays, so that the ledger can still say who did what.
 fn disable(admin: Admin, request: Request, id: Str) -> Response {
   database.write(request, admin, (_, tx) => {
-    members.disable(edit tx, id, members.as_staff(admin), database)
+    members.disable(edit tx, id, access.over_account(admin, id), database)
     http.empty(204)
   })
 }
