@@ -69,6 +69,19 @@ test "readings may be unsorted or repeated, and each is counted once" {
   })
 }
 
+test "a fridge that retries a check-in hears of a rejection that came in between" {
+  with_server(() => {
+    clinic = open_clinic()
+    move_clock(5m)
+    fridge = clinic.a.client.with_header("idempotency-key", "first try")
+    readings = `{"readings":[{"celsius":5,"at":"` + "{Clock.now()}" + `"}]}`
+    expect fridge.post("/check-in", readings).text_at("stock.0.status") == "usable"
+
+    _ = clinic.team.pharmacist.post("/batches/{clinic.batch}/rejection", `{"note":"Recalled"}`)
+    expect fridge.post("/check-in", readings).text_at("stock.0.status") == "held"
+  })
+}
+
 test "a check-in that rewrites the past or foretells the future saves nothing" {
   with_server(() => {
     clinic = open_clinic()
