@@ -73,7 +73,8 @@ pub fn Team.connect(self, id: Str) -> Device {
   Device { id, client: as_user("fridge {id}").with_header("authorization", "Bearer {key}") }
 }
 
-data Sample is json.Json { at: Moment, celsius: Int }
+pub data Sample { at: Moment, celsius: Int }
+pub Sample is json.Json
 
 // Each reading is how long ago it was taken, and its temperature.
 pub fn Device.report(self, readings: [(Duration, Int)]) -> Reply {

@@ -2,7 +2,7 @@
 // fridges are told after each.
 import json { Json }
 import server/scenarios { Reply, move_clock, power_loss, start }
-import ./helpers { Device, Team, delivery, hire_team, release_form, with_server }
+import ./helpers { Device, Sample, Team, delivery, hire_team, release_form, with_server }
 import ./model { Batch, Fridge, Model, Plan, Product, Range }
 
 with scenarios
@@ -30,12 +30,14 @@ table Band | range: Range {
 }
 
 // A fridge keeps what it measures until an `upload`, which sends its oldest `count` readings, or a
-// `report`, which measures and sends them all. A fast clock is a minute ahead.
+// `report`, which measures and sends them all. A fast clock is a minute ahead. A `retry` sends the
+// fridge's last request again, as if the reply had been lost.
 type Step =
   | wait(Minutes)
   | measure(after: Minutes, fridge: FridgeNumber, temperature: Temperature)
   | upload(fridge: FridgeNumber, count: Pick)
   | report(fridge: FridgeNumber, temperature: Temperature, is_fast: Bool)
+  | retry(fridge: FridgeNumber)
   | deliver(product: ProductNumber, fridge: FridgeNumber, doses: FewDoses, exposure: Minutes)
   | send(batch: Pick, hops: Hops, doses: FewDoses)
   | arrive(batch: Pick, in_cool_box: Bool)
@@ -48,7 +50,15 @@ type Step =
   | restart
 
 data Measurement { at: Int, celsius: Int }
-data Logger { device: Device, unsent: List<Measurement> = [], latest: Int = -1 }
+
+// `uploads` counts its requests, to give each an idempotency key, and `sent` is the last of them.
+data Logger {
+  device: Device,
+  unsent: List<Measurement> = [],
+  latest: Int = -1,
+  uploads: Int = 0,
+  sent: List<Measurement> = [],
+}
 
 // `start` is the model's minute 0.
 data Region { team: Team, start: Moment, loggers: List<Logger>, model: Model }
@@ -123,12 +133,21 @@ fn Region.measure(edit self, fridge: Size, at: Int, temperature: Temperature) {
 }
 
 fn Region.upload(edit self, fridge: Size, count: Size) {
-  sent = copy @loggers[fridge].unsent.first_items(count)
-  @loggers[fridge].unsent.remove_range(0, sent.size)
-  for reading in sent { @model.hear(fridge, reading.at, reading.celsius) }
+  edit logger = @loggers[fridge]
+  logger.sent = logger.unsent.first_items(count)
+  logger.unsent.remove_range(0, logger.sent.size)
+  logger.uploads += 1
+  for reading in logger.sent { @model.hear(fridge, reading.at, reading.celsius) }
 
-  readings = sent.map(reading => (1m * (@model.now - reading.at), reading.celsius))
-  @compare_flags(fridge, @loggers[fridge].device.report(readings))
+  @check_in(fridge)
+}
+
+fn Region.check_in(self, fridge: Size) {
+  logger = @loggers[fridge]
+  readings =
+    logger.sent.map(reading => Sample { at: @moment(reading.at), celsius: reading.celsius })
+  client = logger.device.client.with_header("idempotency-key", "upload-{logger.uploads}")
+  @compare_flags(fridge, client.post("/check-in", json.object().put("readings", readings).finish()))
 }
 
 // A fridge that doesn't suit the stock has to be refused first.
@@ -234,6 +253,7 @@ fn Region.act(edit self, step: Step) {
       @measure(fridge, @model.now + if is_fast { 1 } else { 0 }, temperature)
       @upload(fridge, @loggers[fridge].unsent.size)
     }
+    :retry(fridge) => @check_in(fridge)
     :deliver(product, fridge, doses, exposure) => @deliver(product, fridge, doses, exposure)
     :send(pick, hops, doses) => @send(@pick(pick, _ => true) else return, hops, doses)
     :arrive(pick, in_cool_box) =>
@@ -257,7 +277,7 @@ fn Region.act(edit self, step: Step) {
 // ## Comparing
 
 data Flag { batch: Text, doses: Int, status: Text, holds: List<Text>, usable_until: Moment? }
-data Instructions is Json { stock: List<Flag> }
+data Instructions is Json { now: Moment, stock: List<Flag> }
 
 data ShownGap { seconds: Int }
 
@@ -292,7 +312,8 @@ fn Region.compare_flags(self, fridge: Size, reply: Reply) {
     usable_until: @model.usable_until(batch).map(minute => @moment(minute)),
   })
 
-  expect json.decode<Instructions>(reply.body).stock == expected
+  expect json.decode<Instructions>(reply.body)
+    == Instructions { now: @moment(@model.now), stock: expected }
 }
 
 fn Region.expected_view(self, batch: Batch) -> ShownBatch {
