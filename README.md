@@ -53,7 +53,7 @@ The time between two readings is exposure if either is outside the product's lim
 
 ## Routes
 
-Bodies are JSON, and `?` marks an optional field. Send an `Idempotency-Key` header to make a write safe to retry. Errors are `{"error": code, "message"}`. Lists are `{"items", "next"}`, and take `limit` (up to 1,000) and `from`, which is the last page's `next`.
+Bodies are JSON, and `?` marks an optional field. Send an `Idempotency-Key` header to make a write safe to retry, and a repeat gets the first reply. A check-in needs none, and always gets a fresh one. Errors are `{"error": code, "message"}`. Lists are `{"items", "next"}`, and take `limit` (up to 1,000) and `from`, which is the last page's `next`.
 
 **A fridge** has one route: `POST /check-in` with `{readings: [{at, celsius}]}`, where `celsius` has up to two decimals.
 - The reply has `now`, `last_reading_at`, its `settings` and its `stock`. It has to show a batch as held once that batch's `usable_until` has passed.
@@ -114,6 +114,6 @@ Checked on every change, but not proved:
 - Readings and the ledger are never rewritten. They're kept in Stet's tables on disk, which are experimental.
 
 Also only tested:
-- The routes as a whole. src/region.tests draws readings (warm, cold, late or from a fast clock), deliveries, splits, trips, cool boxes, removals, decisions, changes of settings and limits, and power cuts. It compares each batch, flag and plan with a minute-by-minute model, src/model.tests.
+- The routes as a whole. src/region.tests draws readings (warm, cold, late, retried or from a fast clock), deliveries, splits, trips, cool boxes, removals, decisions, changes of settings and limits, and power cuts. It compares each batch, flag and plan with a minute-by-minute model, src/model.tests.
 - Roles, fridge keys, the ledger's entries, races, and retries after crashes and disk faults. All staff may read all the data, so the only secrets are passwords, keys and invitation codes, which Stet's library keeps.
 - Size. test/run.py sends the largest check-in, and plans for a blackout of half a region. slow/large-region.sh, which the gate doesn't run, takes that up to 3,000 fridges. With 2,000 fridges and 100,000 batches, a plan took under a second, and the server under 200 MB.

@@ -3,6 +3,7 @@ import error
 import json { Json }
 import server/api_keys
 import server/http { Request, Response, SignedIn }
+import server/rules
 import server/saved_state { Tx }
 import server/verbs { Verbs }
 import ./batches { Status }
@@ -233,7 +234,9 @@ fn take_check_in(edit state: State, edit tx: Tx, id: Str, sent: [SentReading]) -
 
 fn check_in(caller: SignedIn<Text>, request: Request, sent: CheckIn) -> Response {
   id = api_keys.team_of(database.members(), caller) else fail error.new(401, code: "key_revoked")
-  database.write(request, caller, (state, tx) => {
+
+  // A retry has to hear how things stand now. Its readings are repeats, so they're counted once.
+  database.write(request, rules.caller(caller).ignore_idempotency_key(), (state, tx) => {
     http.json_of(200, take_check_in(edit state, edit tx, id, sent.readings))
   })
 }
