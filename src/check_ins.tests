@@ -1,4 +1,4 @@
-import server/scenarios { move_clock }
+import server/scenarios { move_clock, set_disk_fault }
 import ./helpers { open_clinic, with_server }
 
 with scenarios
@@ -92,6 +92,20 @@ test "a check-in that rewrites the past or foretells the future saves nothing" {
     expect clinic.a.report([(0s, 5), (-61s, 5)]).text_at("error") == "future_reading"
     expect clinic.a.report([]).text_at("last_reading_at") == "{to_second(Clock.now()) - 5m}"
     expect clinic.a.report([(-60s, 5)]).text_at("stock.0.status") == "usable"
+  })
+}
+
+test "a fridge can still ask about its stock when its readings can't be saved" {
+  with_server(() => {
+    clinic = open_clinic()
+    _ = clinic.team.pharmacist.post("/batches/{clinic.batch}/rejection", `{"note":"Recalled"}`)
+    set_disk_fault(:full)
+    expect clinic.a.report_after(5m, 5).status() == 507
+
+    reply = clinic.a.report([])
+    expect reply.status() == 200
+    expect reply.json_at("stock.0.holds") == `["rejected"]`
+    expect reply.text_at("last_reading_at") == "{to_second(Clock.now()) - 5m}"
   })
 }
 
