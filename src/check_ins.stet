@@ -235,6 +235,12 @@ fn take_check_in(edit state: State, edit tx: Tx, id: Str, sent: [SentReading]) -
 fn check_in(caller: SignedIn<Text>, request: Request, sent: CheckIn) -> Response {
   id = api_keys.team_of(database.members(), caller) else fail error.new(401, code: "key_revoked")
 
+  // With nothing to save, a fridge is answered even when the store can't take a change.
+  if sent.readings.is_empty() {
+    now = to_second(Clock.now())
+    return database.read(request, state => http.json_of(200, instructions(state, id, now)))
+  }
+
   // A retry has to hear how things stand now. Its readings are repeats, so they're counted once.
   database.write(request, rules.caller(caller).ignore_idempotency_key(), (state, tx) => {
     http.json_of(200, take_check_in(edit state, edit tx, id, sent.readings))
