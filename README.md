@@ -101,11 +101,11 @@ Proved of every change that any route saves (`State.rules`):
 Proved of the functions that decide:
 - **Check-ins.** One that's accepted gives just its new readings, oldest first, to every batch that has time to be judged in that fridge, once, and with that batch's own limits. A reading adds exactly the warm or cold stretch or the hole that it shows, even to doses that have left, less what a release has covered. The loop that takes a batch through the readings is only tested, and so is which check-ins are accepted.
 - **Usable.** Doses are usable exactly when they're in a fridge with a current reading, have no gap or rejection, and their confirmed and provisional exposure are within their allowance. The tolerance left is the allowance less that exposure, the gaps, and any trip or silence so far.
-- **Status.** A fridge is sent a flag for each of its batches and no other. A flag, or the status that staff see, says `usable` exactly when the doses are. With no news, they stay so up to `usable_until`. That it isn't needlessly early is only tested.
+- **Status.** A fridge is sent a flag for each of its batches and no other. It's sent its own settings, and the time of its own latest reading. A flag, or a batch that staff see, has the right product name and lot code, and says `usable` exactly when the doses are. With no news, they stay so up to `usable_until`. That it isn't needlessly early is only tested, and so is passing on the `holds`.
 - **Removals.** One is refused exactly when the doses aren't there, or are held and would be `administered`.
 - **Moves.** A delivery starts with the exposure that it came with. A transfer sends exactly the doses asked for, with all their confirmed and provisional exposure, their whole gap and any rejection, and leaves the rest as they were. An arrival adds exactly the trip. A valid transfer or arrival isn't refused.
 - **Releases.** One adds the exposure that it's given and leaves no gap. A late log is let off no more than was charged. That the route checks the gap that the pharmacist saw, and passes on their figure, is only tested.
-- **Plans.** From the stored rows, each dose in a fridge that has failed, or whose reading is wrong for its product, is either moved or listed as unplaced, and no other is. Stock goes only to healthy fridges that are set within its limits and have room, and none that's rejected or over-exposed goes. Other doses are left only if all such fridges are full, of doses or of batches, and none of that room went to doses with more tolerance left. The order of the list, ties, choosing the nearest fridge and `?fridge=` are only tested.
+- **Plans.** From the stored rows, each dose in a fridge that has failed, or whose reading is wrong for its product, is either moved or listed as unplaced, and no other is. Each proposal has its batch's product name and lot code. Stock goes only to healthy fridges that are set within its limits and have room, and none that's rejected or over-exposed goes. Other doses are left only if all such fridges are full, of doses or of batches, and none of that room went to doses with more tolerance left. The order of the list, ties, choosing the nearest fridge and `?fridge=` are only tested.
 
 Checked on every change, but not proved:
 - Two new batches in one change don't draw on the same doses.

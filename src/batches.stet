@@ -50,6 +50,7 @@ pub BatchView is Json { writes_null = true }
 
 fn view(state: State, id: Str, batch: Batch, now: Moment) -> BatchView {
   claim (result.status is :usable) == state.is_usable(batch, now)
+  claim state.is_label_of(batch, result.product_name, result.lot_code)
 
   (lot, product) = (state.lot_of(batch), state.product_of(batch))
   history = batch.history

@@ -152,6 +152,7 @@ Instructions is Json { writes_null = true }
 
 spec fn Flag.is_true_of(self, state: State, batch: Batch, now: Moment) -> Bool {
   @doses == batch.doses
+    and state.is_label_of(batch, @product_name, @lot_code)
     and (@status is :usable) == state.is_usable(batch, now)
     and (@status is :usable) == (@usable_until is not none)
     and every later: Moment {
@@ -195,6 +196,11 @@ fn flag(state: State, id: Str, batch: Batch, now: Moment) -> Flag {
 fn instructions(state: State, id: Str, now: Moment) -> Instructions {
   claim succeeds == state.fridges.has(id)
   claim if succeeds { result.now == now and result.are_true_of(state, id) }
+  claim if succeeds {
+    state.fridges.row(id) is some(own)
+      and result.settings == own.settings
+      and result.last_reading_at == own.last?.at
+  }
 
   fridge = error.found(state.fridges.get(id))
   var stock = List<Flag>()

@@ -50,6 +50,7 @@ spec fn is_safe(state: State, batch: Str, fridge: Str, now: Moment) -> Bool {
 spec fn Proposal.is_sound(self, state: State, now: Moment) -> Bool {
   state.batches.row(@transfer.batch) is some(batch)
     and batch.fridge() == @transfer.from
+    and state.is_label_of(batch, @product_name, @lot_code)
     and ruin_of(state, @transfer.batch, now) is none
     and is_safe(state, @transfer.batch, @transfer.to, now)
 }

@@ -203,6 +203,14 @@ pub spec fn State.product_row(self, batch: Batch) -> Product? {
   @products.row((try @lots.row(batch.lot)).product)
 }
 
+// Whether these are what's printed on the batch's boxes, which is how a nurse finds them.
+pub spec fn State.is_label_of(self, batch: Batch, product_name: Str, lot_code: Str) -> Bool {
+  @product_row(batch) is some(product)
+    and product.name == product_name
+    and @lots.row(batch.lot) is some(lot)
+    and lot.code == lot_code
+}
+
 pub spec fn State.is_usable(self, batch: Batch, now: Moment) -> Bool {
   @product_row(batch) is some(product)
     and batch.history.is_usable(product.limits, product.allowance, now)
