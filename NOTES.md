@@ -1,14 +1,22 @@
 # Notes
 
 ## Open questions about the spec
-- **What explains a gap?** Here, only the fridge's own readings do. Stock in a silent fridge is held. If the fridge comes back with a complete log, there was no gap, and the hold lifts by itself. If the log has a hole, only a pharmacist lifts it.
-- **Does a hole count against doses that left before the reading was overdue?** Not here, so that switching off an emptied fridge doesn't hold what it had. If the reading on either side is outside the limits, their part of the hole is exposure.
+- **What explains a gap?** Here, only the fridge's own readings do. Stock in a silent fridge is held. If the fridge comes back with a complete log, there was no gap, and the hold lifts by itself. If the log has a hole that counts against the stock (next question), only a pharmacist lifts it.
+- **Does a hole count against doses that left before the reading was overdue?** Not here, so that switching off an emptied fridge doesn't hold what it had. If the reading on either side is outside the limits, their part of the hole is exposure. So a log with a hole can lift the hold on rescued doses by itself, if it reaches to within `max_gap_seconds` of when they left. The stricter rule would hold them for a pharmacist.
 - **Should a warm fridge that goes silent keep counting?** Here, once its reading is overdue, the provisional time of the stock that's still in it becomes unexplained time instead. So stock that showed as `over_exposed` only by that time stays held, but is back in the plan, and a pharmacist can release it for less.
+- **Should a late log reopen a release?** Here it adds only the stretches that it shows in full. Warm readings that are too far apart add nothing, so stock that was released for 0 seconds can stay usable though the log says 30 °C. The stricter rule would hold it again. Nor is anyone told if a late log shows that doses were over-exposed before they were administered.
+- **Should corrected limits judge the past again?** Not here. If a product was entered with limits that were too wide, its stock stays usable after the correction, until a pharmacist adds exposure or rejects it. Raising an allowance can make over-exposed stock usable. The ledger records neither change.
 - **Is too cold as bad as too warm?** The spec gives a product one permitted time outside its limits, so both draw on it, however far outside they are. For a vaccine that one frost ruins, a pharmacist has to reject the stock.
 - **What about time on the road?** It all counts as exposure, unless the nurse says that the stock went in a cool box. Then the trip is a gap, for a pharmacist to decide.
 - **Can removed doses come back?** Only as a new delivery, with whatever exposure the nurse enters. The service can't tell that they're the same doses.
 - **Should expiry dates hold stock?** The spec doesn't mention them, so "usable" speaks only of the cold chain.
 - **Is a nurse tied to one clinic?** Not here. Any nurse can record a movement anywhere in the region, and the ledger says who did.
+- **Is an admin trusted with stock?** In effect, yes. They can use a pharmacist's invitation themselves, or issue a fridge's key and send readings with it.
+- **Should a fridge's settings have to suit its stock?** Not here. A pharmacist can set a fridge full of chilled stock to freeze, and it's told so at its next check-in.
+- **Should one bad reading stop a check-in?** Here it does, so that no reading is dropped unnoticed. A fridge that keeps sending it counts as silent, and its stock is held.
+- **Should a plan save the most doses?** Here each batch takes the nearest room in turn. So a hardy product can fill the only fridge that suits a later one, though it had another choice.
+- **What if the server's clock was ahead, and is put right?** Doses that were delivered or arrived meanwhile aren't judged until the time that they were stamped with, and can show as usable in a warm fridge. A fridge that followed that clock is refused until then. A pharmacist has to go through those batches by hand.
+- **Should staff and fridges have quotas?** They have none, so that a real movement is never refused. One nurse's account can make a fridge's check-ins too slow, with about 1,200 transfers between silent fridges. The key of a fridge that has never reported can fill the disk with ancient readings.
 
 ## Rules that must always hold
 1. A dose never loses warm time: not by cooling, not by a move, and not by a split.
@@ -25,8 +33,8 @@
 - A gap isn't exposure until a pharmacist says how much of it counts, even if the fridge was warm at both ends. Until then, all of it is taken off the tolerance left.
 - A pharmacist can't release stock that's still in a silent fridge. It has to be moved, or the fridge has to come back.
 - If a fridge's log comes after a release, and shows more exposure than the pharmacist charged, the rest is added.
-- A new `max_gap_seconds` applies from the next reading that the service gets, even one from a late log.
-- Revising a product leaves confirmed exposure as it is. Its new limits judge all the time since each fridge's latest reading, so provisional time can grow or vanish. A new allowance applies at once, so raising it can make over-exposed stock usable. After narrowing the limits, a pharmacist has to add exposure or reject stock by hand.
+- A new `max_gap_seconds` applies from the next reading that the service gets, even one from a late log. So shortening it does nothing for a fridge that has already stopped reporting.
+- Revising a product leaves confirmed exposure as it is. Its new limits judge all the time since each fridge's latest reading, so provisional time can grow or vanish. A new allowance applies at once.
 - A decision covers one batch, and not those that were split from it earlier.
 - A plan also empties a fridge that's too cold, and takes a product out of a healthy fridge whose reading is outside that product's limits. It leaves out rejected and over-exposed stock. Of two batches with the same tolerance, the older goes first.
 - A plan doesn't estimate how long a trip takes, and keeps no room until a nurse records the transfer.

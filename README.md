@@ -7,7 +7,7 @@ An HTTP service that tells clinic fridges which vaccine stock to show as usable 
     stet build
     ADMIN_NAME=admin ADMIN_PASSWORD='a long password' tmp/main
 
-It listens on `HOST`:`PORT` (127.0.0.1:8080), and keeps its data in `DATA` (data/). It trusts its machine's clock, so keep that right. If no admin can get in, start it with a new `ADMIN_NAME`. With curl and jq, this stocks a fridge, warms it, and moves the stock to another:
+It listens on `HOST`:`PORT` (127.0.0.1:8080), and keeps its data in `DATA` (data/), which nothing backs up. It trusts its machine's clock, so keep that right. If no admin can get in, start it with a new `ADMIN_NAME`. With curl and jq, this stocks a fridge, warms it, and moves the stock to another:
 
 ```sh
 api() { curl -sS "127.0.0.1:8080$2" ${1:+-H "Authorization: Bearer $1"} ${3:+--json "$3"}; }
@@ -57,7 +57,7 @@ Bodies are JSON, and `?` marks an optional field. Send an `Idempotency-Key` head
 
 **A fridge** has one route: `POST /check-in` with `{readings: [{at, celsius}]}`, where `celsius` has up to two decimals.
 - The reply has `now`, `last_reading_at`, its `settings` and its `stock`. It has to show a batch as held once that batch's `usable_until` has passed.
-- After an outage, it has to send its oldest readings first, up to 1,000 at a time. Repeats are ignored. Any other old reading gets 409 `out_of_order`, one over a minute ahead gets 400 `future_reading`, and then none are saved. An empty list always gets a reply.
+- After an outage, it has to send its oldest readings first, up to 1,000 at a time. Repeats are ignored. Any other old reading gets 409 `out_of_order`, and so does a second, different one in the same second. One over a minute ahead gets 400 `future_reading`. Then none are saved, so it has to leave that reading out. An empty list always gets a reply, even if the disk is full.
 
 | Who | Route | Body or query |
 |-|-|-|
@@ -116,4 +116,4 @@ Checked on every change, but not proved:
 Also only tested:
 - The routes as a whole. src/region.tests draws readings (warm, cold, late, retried or from a fast clock), deliveries, splits, trips, cool boxes, removals, decisions, changes of settings and limits, and power cuts. It compares each batch, flag and plan with a minute-by-minute model, src/model.tests.
 - Roles, fridge keys, the ledger's entries, races, and retries after crashes and disk faults. All staff may read all the data, so the only secrets are passwords, keys and invitation codes, which Stet's library keeps.
-- Size. test/run.py sends the largest check-in, and plans for a blackout of half a region. slow/large-region.sh, which the gate doesn't run, takes that up to 3,000 fridges. With 2,000 fridges and 100,000 batches, a plan took under a second, and the server under 200 MB.
+- Size. test/run.py sends the largest check-in, and plans for a blackout of half a region. slow/large-region.sh, which the gate doesn't run, takes that up to 3,000 fridges. With 2,000 fridges and 100,000 batches, a plan took under a second, and the server under 200 MB. A check-in gets 422 if it takes over a second, which happened with 1,000 readings once 25,000 batches had left a silent fridge, and with a single reading at 60,000.

@@ -95,6 +95,15 @@ test "a check-in that rewrites the past or foretells the future saves nothing" {
   })
 }
 
+test "two readings in one second have to agree" {
+  with_server(() => {
+    clinic = open_clinic()
+    move_clock(5m)
+    expect clinic.a.report([(800ms, 7), (200ms, 9)]).text_at("error") == "out_of_order"
+    expect clinic.a.report([(800ms, 7), (200ms, 7)]).status() == 200
+  })
+}
+
 test "a fridge can still ask about its stock when its readings can't be saved" {
   with_server(() => {
     clinic = open_clinic()

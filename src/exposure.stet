@@ -182,7 +182,7 @@ pub fn History.record(edit self, fridge: Str, reading: Reading, limits: Limits) 
   }
 
   // Doses that were rescued from a silent fridge aren't cleared by the readings of their new one,
-  // or by a log that has a hole while they were there.
+  // or by an overdue reading from the silent one.
   claim every earlier in old @past {
     if earlier.silent_time() > 0
         and (earlier.stay.fridge != fridge or earlier.stay.hole(reading.at) > 0) {

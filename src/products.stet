@@ -54,7 +54,7 @@ fn create(pharmacist: Pharmacist, request: Request, form: ProductForm) -> Respon
   })
 }
 
-// Exposure that has been counted stays as it is. New limits judge the readings that arrive later.
+// Confirmed exposure stays as it is. New limits judge the time since each fridge's latest reading.
 fn revise(pharmacist: Pharmacist, request: Request, id: Str, form: ProductForm) -> Response {
   database.write(request, pharmacist.caller, (state, _) => {
     if not state.products.has(id) { fail error.not_found() }

@@ -8,7 +8,8 @@ import ./ledger
 import ./state { Batch, Event, Fridge, Lot, Reason, State }
 import ./units { Doses, Limits, LotCode, Note, Seconds, to_second }
 
-// A check-in rewrites and lists every batch in its fridge, so this bounds its work.
+// A check-in rewrites and lists every batch in its fridge. It also rewrites those that have left
+// since the fridge's last reading, which this doesn't limit.
 pub const max_batches_per_fridge = 1_000
 
 fn check_suits(fridge: Fridge, limits: Limits, now: Moment) {
@@ -105,7 +106,8 @@ pub fn deliver(edit state: State, edit tx: Tx, delivery: Delivery) -> Text {
   id
 }
 
-// `from` is where the nurse takes the batch to be, so that two nurses can't both move it.
+// `from` is where the nurse takes the batch to be, so that one that has already gone isn't moved
+// again. If only part of it went, the same order takes more.
 pub data Transfer {
   batch: Text,
   from: Text,
