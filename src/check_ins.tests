@@ -1,5 +1,5 @@
 import server/scenarios { move_clock, set_disk_fault }
-import ./helpers { open_clinic, with_server }
+import ./helpers { open_clinic, release_form, steady, warm_seconds, with_server }
 
 with scenarios
 
@@ -47,6 +47,41 @@ test "a whole log lifts a silent fridge's hold, and one with a hole doesn't" {
 
     _ = clinic.a.report_after(16m, 5)
     expect clinic.a.report_after(5m, 5).json_at("stock.0.holds") == `["gap"]`
+  })
+}
+
+test "a warm reading counts until the next is due, though silence and a hole follow" {
+  with_server(() => {
+    clinic = open_clinic(allowance: 10m)
+    start = to_second(Clock.now())
+    _ = clinic.a.report_after(5m, 20)
+    clinic.wait(16m)
+    silent = clinic.look_at(clinic.batch)
+    expect warm_seconds(silent) == (300, 900)
+    expect silent.int_at("tolerance_left_seconds") == -660
+    expect silent.json_at("holds") == `["over_exposed","fridge_silent"]`
+    expect clinic.team.nurse.get("/transfer-plan").text_at("unplaced.0.reason") == "over_exposed"
+
+    _ = clinic.a.report_after(44m, 5)
+    back = clinic.look_at(clinic.batch)
+    expect warm_seconds(back) == (1200, 0)
+    expect back.json_at("gap")
+      == json.encode(batches.GapView { from: start + 20m, until: start + 65m, seconds: 2700 })
+
+    released =
+      clinic.team.pharmacist.post("/batches/{clinic.batch}/release", release_form(back, 0s))
+    expect released.json_at("holds") == `["over_exposed"]`
+  })
+}
+
+test "a whole log can show that a warm fridge had cooled before it went silent" {
+  with_server(() => {
+    clinic = open_clinic(allowance: 10m)
+    _ = clinic.a.report_after(5m, 20)
+    clinic.wait(1h)
+    expect clinic.a.report(steady(1h, 5)).text_at("stock.0.status") == "usable"
+    back = clinic.look_at(clinic.batch)
+    expect warm_seconds(back) == (600, 0) and back.json_at("gap") == "null"
   })
 }
 

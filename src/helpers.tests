@@ -88,6 +88,11 @@ pub fn Device.report_after(self, pause: Duration, celsius: Int) -> Reply {
   @report([(0s, celsius)])
 }
 
+// A reading for every five minutes of the last `length`, up to now.
+pub fn steady(length: Duration, celsius: Int) -> List<(Duration, Int)> {
+  List.filled_by(length.seconds() / 300, n => (5m * n, celsius))
+}
+
 // Two healthy fridges that take 100 doses each, with a batch of 10 just delivered to `a`.
 pub data OpenClinic { team: Team, id: Text, product: Text, a: Device, b: Device, batch: Text }
 
@@ -105,6 +110,17 @@ pub fn open_clinic(allowance: Duration = 1h, prefix: Str = "") -> OpenClinic {
 }
 
 pub fn OpenClinic.look_at(self, batch: Str) -> Reply { @team.nurse.get("/batches/{batch}") }
+
+// The batch's `exposure_seconds` and `provisional_seconds`.
+pub fn warm_seconds(batch: Reply) -> (Int, Int) {
+  (batch.int_at("exposure_seconds"), batch.int_at("provisional_seconds"))
+}
+
+// Lets time pass, in which `b` stays healthy and `a` sends nothing.
+pub fn OpenClinic.wait(self, length: Duration) {
+  move_clock(length)
+  expect @b.report(steady(length, 5)).status() == 200
+}
 
 pub fn transfer_order(batch: Str, from: Device, to: Device, doses: Int) -> Text {
   json.object()
