@@ -1,6 +1,6 @@
 import tasks
 import server/scenarios { move_clock }
-import ./helpers { OpenClinic, open_clinic, release_form, with_server }
+import ./helpers { OpenClinic, open_clinic, release_form, steady, warm_seconds, with_server }
 
 with scenarios
 
@@ -61,6 +61,37 @@ test "a release doesn't make over-exposed doses usable" {
     _ = clinic.a.report_after(20m, 5)
     released = clinic.release(release_form(clinic.look_at(clinic.batch)))
     expect released.json_at("holds") == `["over_exposed"]`
+  })
+}
+
+test "what a release charges doesn't pay for the warm time before its gap" {
+  with_server(() => {
+    clinic = open_clinic(allowance: 2h)
+    _ = clinic.a.report_after(5m, 20)
+    clinic.wait(1h)
+    rescued = clinic.move(10)
+    expect warm_seconds(rescued) == (300, 900) and rescued.int_at("gap.seconds") == 2700
+    expect rescued.text_at("gap.from") == "{units.to_second(Clock.now()) - 45m}"
+
+    released = clinic.release(release_form(rescued, 10m))
+    expect warm_seconds(released) == (900, 900) and released.text_at("status") == "usable"
+
+    _ = clinic.a.report([(55m, 20), (50m, 20)] + steady(50m, 5))
+    expect warm_seconds(clinic.look_at(clinic.batch)) == (1800, 0)
+  })
+}
+
+test "warm readings in a late log count after a release, however far apart they are" {
+  with_server(() => {
+    clinic = open_clinic(allowance: 30m)
+    clinic.wait(3h)
+    expect clinic.release(release_form(clinic.move(10), 0s)).text_at("status") == "usable"
+
+    clinic.wait(30m)
+    _ = clinic.a.report([(3h, 30), (2h, 30), (1h, 30), (0s, 5)])
+    spoiled = clinic.look_at(clinic.batch)
+    expect warm_seconds(spoiled) == (2700, 0) and spoiled.json_at("gap") == "null"
+    expect spoiled.json_at("holds") == `["over_exposed"]`
   })
 }
 

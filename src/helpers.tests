@@ -140,6 +140,11 @@ pub fn Team.receive(self, batch: Str, at: Device, in_cool_box: Bool = false) -> 
   @nurse.post("/batches/{batch}/arrival", arrival.finish())
 }
 
+// Takes doses of the first batch from `a` to `b` in no time, and shows them as they arrive.
+pub fn OpenClinic.move(self, doses: Int) -> Reply {
+  @team.receive(@team.send(@batch, @a, @b, doses).text_at("id"), @b)
+}
+
 pub fn Team.room_in(self, fridge: Device) -> Int {
   @nurse.get("/fridges/{fridge.id}").int_at("room")
 }
