@@ -157,6 +157,14 @@ pub fn History.record(edit self, fridge: Str, reading: Reading, limits: Limits) 
     }
   }
 
+  // A warm or cold reading counts until this one was taken or fell due, even if that leaves a hole.
+  claim if old @place is :stored(stay)
+      and stay.fridge == fridge
+      and stay.last is some(last)
+      and not is_within(last, limits) {
+    @exposure >= old @exposure + (min(reading.at, last.next_due) - stay.from)
+  }
+
   // It adds exactly the warm stretches and the holes that it shows, even if the doses have left.
   claim @exposure.micros() == (old self).exposure_after(fridge, reading, limits)
   claim @recorded_gap_time() == (old self).recorded_gap_after(fridge, reading)
@@ -342,6 +350,13 @@ fn History.provisional_in_past(self, limits: Limits) -> Length {
 // show that it had cooled.
 pub fn History.provisional_exposure(self, limits: Limits, now: Moment) -> Length {
   claim result.micros() == capped(@provisional_time(limits, now))
+
+  // Silence takes none of it away.
+  claim every earlier: Moment {
+    if earlier <= now {
+      capped(@provisional_time(limits, earlier)) <= result.micros()
+    }
+  }
 
   here = if @place is :stored(stay) { stay.provisional_exposure(now, limits) } else { 0s }
   @provisional_in_past(limits) + here

@@ -190,9 +190,11 @@ fn Model.totals(self) -> (Int, Int) {
     known = logger.samples[..logger.uploaded]
     previous = known.last_where(sample => sample.minute <= n) else panic("there's one at minute 0")
     next = known.first_where(sample => sample.minute > n)
-    if min(next?.minute else @now, visit.until else @now) - previous.minute > 15 {
+    if previous.is_warm and n < previous.minute + 15 {
+      warm += 1
+    } else if min(next?.minute else @now, visit.until else @now) - previous.minute > 15 {
       unknown += 1
-    } else if previous.is_warm or next?.is_warm == true {
+    } else if next?.is_warm == true {
       warm += 1
     }
   }

@@ -27,14 +27,14 @@ pub data Fridge {
 // `heard` is how many readings the fridge had sent when the doses came.
 pub type Place = fridge(number: Size, heard: Size) | road | cool_box
 
-// `released` has the minutes that a pharmacist has decided on. `credit` is what they must have
+// The minutes of a leg that a pharmacist decided on at one go. `credit` is what they must have
 // charged for those of them that a late log could still speak for.
-pub data Leg {
-  place: Place,
-  from: Int,
-  until: Int? = none,
-  released: List<Int> = [],
-  credit: Int = 0,
+pub data Release { minutes: List<Int>, credit: Int }
+
+pub data Leg { place: Place, from: Int, until: Int? = none, releases: List<Release> = [] }
+
+fn Leg.release_of(self, minute: Int) -> Size? {
+  @releases.find_where(release => release.minutes.has(minute))
 }
 
 // `charged` is the exposure that people have entered.
@@ -79,16 +79,18 @@ fn Model.judge(self, product: Size, leg: Leg, minute: Int) -> Verdict {
   log = @fridges[number].log
   taken = max(heard, log.count(sample => sample.at <= minute))
   (next, end) = (log.get(taken), @end_of(leg))
-  if log.get(taken - 1) is some(previous) and min(next?.at else end, end) <= previous.due {
-    following = next else {
-      return if @products[product].range.has(previous.celsius) { :inside } else { :provisional }
+  range = if next is some(following) { following.ranges[product] } else { @products[product].range }
+  if log.get(taken - 1) is some(previous) {
+    if not range.has(previous.celsius) and minute < previous.due {
+      return if next is none { :provisional } else { :outside }
     }
 
-    range = following.ranges[product]
-    return if range.has(previous.celsius) and range.has(following.celsius) {
-      :inside
-    } else {
-      :outside
+    if min(next?.at else end, end) <= previous.due {
+      return if next is some(following) and not range.has(following.celsius) {
+        :outside
+      } else {
+        :inside
+      }
     }
   }
 
@@ -100,15 +102,15 @@ pub data Totals { exposure: Int, provisional: Int = 0, gap: Int = 0, pending: In
 pub fn Model.totals(self, batch: Batch) -> Totals {
   var totals = Totals { exposure: batch.charged }
   for leg in batch.legs {
-    var credit = leg.credit
+    var credits = leg.releases.map(release => release.credit)
     for minute in leg.from..@end_of(leg) {
-      is_released = leg.released.has(minute)
+      release = leg.release_of(minute)
       match @judge(batch.product, leg, minute) {
         :inside => {}
-        :outside | :provisional if is_released and credit > 0 => credit -= 1
+        :outside | :provisional if release is some(n) and credits[n] > 0 => credits[n] -= 1
         :outside => totals.exposure += 1
         :provisional => totals.provisional += 1
-        :hole | :missing => if not is_released { totals.gap += 1 }
+        :hole | :missing => if release is none { totals.gap += 1 }
         :pending => totals.pending += 1
       }
     }
@@ -266,15 +268,15 @@ pub fn Model.release(edit self, number: Size, outside: Int) {
   var batch = @batches[number]
   let_off = @totals(batch).gap - outside
   for edit leg in batch.legs {
-    var missing = 0
+    var minutes = List<Int>(), missing = 0
     for minute in leg.from..@end_of(leg) {
       verdict = @judge(batch.product, leg, minute)
-      if leg.released.has(minute) or verdict is not (:hole | :missing) { continue }
-      leg.released.push(minute)
+      if leg.release_of(minute) is not none or verdict is not (:hole | :missing) { continue }
+      minutes.push(minute)
       if verdict is :missing { missing += 1 }
     }
 
-    leg.credit += max(missing - let_off, 0)
+    leg.releases.push(Release { minutes, credit: max(missing - let_off, 0) })
   }
 
   batch.charged += outside

@@ -364,3 +364,31 @@ test "the routes agree with the model" (steps: [Step; 80]) {
   set_time_limit(5m)
   play(steps)
 }
+
+// Steps from all over the region seldom bring a release and a late log together, so these keep to
+// the first batch and the fridge that it's rescued from.
+type Aftermath = hear_next | release(outside: Minutes?) | revise(Band) | set_max_gap(Minutes)
+
+test "a rescue, its releases and its late log agree with the model" (
+  first: Temperature,
+  log: [(Minutes, Temperature); 5],
+  aftermath: [Aftermath; 10],
+) {
+  set_time_limit(5m)
+  var steps: List<Step> = [:wait(1), :report(fridge: 0, temperature: first, is_fast: false)]
+  for (after, temperature) in log {
+    steps.push(:measure(after: after, fridge: 0, temperature: temperature))
+  }
+
+  steps.push(:send(batch: 0, hops: 1, doses: 6))
+  for step in aftermath {
+    steps.push(match step {
+      :hear_next => :upload(fridge: 0, count: 1)
+      :release(outside) => :release(batch: 0, outside: outside)
+      :revise(band) => :revise(product: 0, band: band, allowance: 4)
+      :set_max_gap(minutes) => :set_fridge(fridge: 0, band: :chilled, max_gap: minutes)
+    })
+  }
+
+  play(steps)
+}
