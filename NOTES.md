@@ -3,8 +3,6 @@
 ## Open questions about the spec
 - **What explains a gap?** Here, only the fridge's own readings do. Stock in a silent fridge is held. If the fridge comes back with a complete log, there was no gap, and the hold lifts by itself. If the log has a hole that counts against the stock (next question), only a pharmacist lifts it.
 - **Does a hole count against doses that left before the reading was overdue?** Not here, so that switching off an emptied fridge doesn't hold what it had. If the reading on either side is outside the limits, their part of the hole is exposure. So a log with a hole can lift the hold on rescued doses by itself, if it reaches to within `max_gap_seconds` of when they left. The stricter rule would hold them for a pharmacist.
-- **Should a warm fridge that goes silent keep counting?** Here, once its reading is overdue, the provisional time of the stock that's still in it becomes unexplained time instead. So stock that showed as `over_exposed` only by that time stays held, but is back in the plan, and a pharmacist can release it for less.
-- **Should a late log reopen a release?** Here it adds only the stretches that it shows in full. Warm readings that are too far apart add nothing, so stock that was released for 0 seconds can stay usable though the log says 30 °C. The stricter rule would hold it again. Nor is anyone told if a late log shows that doses were over-exposed before they were administered.
 - **Should corrected limits judge the past again?** Not here. If a product was entered with limits that were too wide, its stock stays usable after the correction, until a pharmacist adds exposure or rejects it. Raising an allowance can make over-exposed stock usable. The ledger records neither change.
 - **Is too cold as bad as too warm?** The spec gives a product one permitted time outside its limits, so both draw on it, however far outside they are. For a vaccine that one frost ruins, a pharmacist has to reject the stock.
 - **What about time on the road?** It all counts as exposure, unless the nurse says that the stock went in a cool box. Then the trip is a gap, for a pharmacist to decide.
@@ -19,7 +17,7 @@
 - **Should staff and fridges have quotas?** They have none, so that a real movement is never refused. One nurse's account can make a fridge's check-ins too slow, with about 1,200 transfers between silent fridges. The key of a fridge that has never reported can fill the disk with ancient readings.
 
 ## Rules that must always hold
-1. A dose never loses warm time: not by cooling, not by a move, and not by a split.
+1. A dose never loses warm time: not by cooling, not by a move, and not by a split. Neither silence, a hole nor a release takes away the time that a warm or cold reading counts for.
 2. Stock with an unexplained gap in its readings stays held until a pharmacist decides.
 3. Stock that has been outside its limits for longer than permitted is never shown as usable.
 4. No dose appears or vanishes: a lot's stock is what was delivered, less what was recorded as removed.
@@ -30,9 +28,10 @@
 - Limits include both their ends, and stock whose exposure equals its allowance is still usable.
 - Times are rounded down to whole seconds. A movement happens when it's recorded, and can't be backdated.
 - A reading that's dated up to a minute ahead counts up to its date. Doses that leave in that minute can be charged for it again as part of their trip.
-- A gap isn't exposure until a pharmacist says how much of it counts, even if the fridge was warm at both ends. Until then, all of it is taken off the tolerance left.
+- A gap isn't exposure until a pharmacist says how much of it counts, even if the reading that ends it is warm. Until then, all of it is taken off the tolerance left.
 - A pharmacist can't release stock that's still in a silent fridge. It has to be moved, or the fridge has to come back.
-- If a fridge's log comes after a release, and shows more exposure than the pharmacist charged, the rest is added.
+- If a fridge's log comes after a release, and shows more exposure in the released time than the pharmacist charged, the rest is added. Holes in that time stay decided. Nobody is told if it shows that doses were over-exposed before they were administered.
+- A release doesn't decide the provisional time before its gap. If a late cool reading or wider limits leave that time in a hole, it's a new gap.
 - A new `max_gap_seconds` applies from the next reading that the service gets, even one from a late log. So shortening it does nothing for a fridge that has already stopped reporting.
 - Revising a product leaves confirmed exposure as it is. Its new limits judge all the time since each fridge's latest reading, so provisional time can grow or vanish. A new allowance applies at once.
 - A decision covers one batch, and not those that were split from it earlier.

@@ -39,11 +39,11 @@ api $pilar /batches/$batch/arrival '{"fridge":"'$b'"}' | jq .
 
 A *batch* is doses of one lot that have always been together. Moving some of them makes a new batch with the same history.
 
-The time between two readings is exposure if either is outside the product's limits. It's a *gap* if they're further apart than the fridge's `max_gap_seconds`. Readings that come late still count against doses that have since left. A batch is usable unless it has one of these `holds`:
+The time between two readings is exposure if either is outside the product's limits. If they're further apart than the fridge's `max_gap_seconds`, it's a *gap* instead. But a reading outside the limits always counts until the next is taken or falls due, so then only the time after that is a gap. Readings that come late still count against doses that have since left, even after a release. A batch is usable unless it has one of these `holds`:
 
 | Hold | Why | What lifts it |
 |-|-|-|
-| `over_exposed` | Its `exposure_seconds` and `provisional_seconds` (the time since a latest reading that was outside the limits) are over the allowance | Nothing, once readings confirm it, short of a revised allowance |
+| `over_exposed` | Its `exposure_seconds` and `provisional_seconds` (the time that a latest reading outside the limits counts for) are over the allowance | Nothing, once readings confirm it, short of a revised allowance |
 | `gap` | Some of its past has no readings | A pharmacist's release, or the missing log of a silent fridge that it left |
 | `fridge_silent` | Its fridge's reading is overdue | That fridge's readings, which may leave a gap |
 | `in_transit` | It's on its way to the fridge that lists it | Its arrival |

@@ -69,7 +69,7 @@ fn view(state: State, id: Str, batch: Batch, now: Moment) -> BatchView {
     provisional_seconds: history.provisional_exposure(product.limits, now).seconds(),
     tolerance_left_seconds: history.tolerance_left(product.limits, product.allowance, now)
       .seconds(),
-    gap: history.unexplained().map(gap => gap_view(gap)),
+    gap: history.unexplained(product.limits).map(gap => gap_view(gap)),
     split_from: batch.split_from,
   }
 }

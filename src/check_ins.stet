@@ -120,10 +120,10 @@ fn charge_batches(edit state: State, edit tx: Tx, fridge: Str, readings: [Readin
 
     var batch = state.batches.get(id) else panic("the index has just listed it")
     limits = state.product_of(batch).limits
-    (old_exposure, old_gap) = (batch.history.exposure, batch.history.unexplained())
+    (old_exposure, old_gap) = (batch.history.exposure, batch.history.unexplained(limits))
     batch.history = batch.history.after_readings(fridge, readings, limits)
 
-    gap = batch.history.unexplained()
+    gap = batch.history.unexplained(limits)
     if batch.history.exposure != old_exposure or gap != old_gap {
       event = Event { kind: :readings, from_fridge: fridge, gap }
       ledger.add(edit state, edit tx, id, batch, event)

@@ -22,7 +22,8 @@ fn release(pharmacist: Pharmacist, request: Request, id: Str, decision: Release)
   database.write(request, pharmacist.caller, (state, tx) => {
     access.check_pharmacist(tx.role)  // The rule on gaps goes by the change's own role.
     var batch = error.found(state.batches.get(id))
-    gap = batch.history.unexplained()
+    limits = state.product_of(batch).limits
+    gap = batch.history.unexplained(limits)
       else fail error.conflict("That batch has no gap.", code: "no_gap")
     if batches.gap_view(gap) != decision.gap {
       fail error.conflict("That batch's gap has changed. Look at it again.", code: "gap_changed")
@@ -31,7 +32,7 @@ fn release(pharmacist: Pharmacist, request: Request, id: Str, decision: Release)
     outside =
       decision.outside_seconds.map(seconds => Duration.from_seconds(seconds)) else gap.length
     error.check(outside <= gap.length, "outside_seconds is longer than the gap.")
-    batch.history.settle_gap(outside)
+    batch.history.settle_gap(outside, limits)
     ledger.add(edit state, edit tx, id, batch, Event { kind: :released, gap, note: decision.note })
     state.batches.put(id, batch)
     http.json_of(200, batches.find(state, id, tx.now))

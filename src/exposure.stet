@@ -1,8 +1,9 @@
 // What some doses have been through, and whether they may be used.
 //
-// Time is judged a stretch at a time, from one reading of a fridge to its next. A stretch is a gap
-// if the second reading is overdue. Otherwise all of it is exposure if either reading is outside
-// the product's limits, since nobody knows when the temperature crossed them.
+// Time is judged a stretch at a time, from one reading of a fridge to its next. All of a stretch is
+// exposure if either reading is outside the product's limits, since nobody knows when the
+// temperature crossed them. If the second reading is overdue, the stretch is a hole. That's a gap,
+// except that a first reading outside the limits is exposure until the second fell due.
 import json { Json }
 import server/store
 import ./units { Celsius, Limits }
@@ -28,7 +29,7 @@ fn Gap.plus(self, other: Gap?) -> Gap {
   Gap { from: min(@from, more.from), until: max(@until, more.until), length: @length + more.length }
 }
 
-type Finding = inside | outside(Length) | gap(Gap)
+data Finding { outside: Length = 0s, gap: Gap? = none }
 
 // Time in a fridge, which has been judged up to `from`. `last` is that fridge's latest reading.
 pub data Stay { fridge: Text, from: Moment, last: Reading? }
@@ -41,58 +42,82 @@ fn Stay.is_outside(self, limits: Limits) -> Bool {
 
 fn Stay.is_covered(self, end: Moment) -> Bool { @last is some(last) and end <= last.next_due }
 
+// Where the time that the last reading counts against the doses stops, which is by `end`.
+fn Stay.outside_until(self, end: Moment, limits: Limits) -> Moment {
+  last = @last else return @from
+  if limits.allow(last.celsius) { @from } else { max(@from, min(end, last.next_due)) }
+}
+
 fn Stay.provisional_exposure(self, end: Moment, limits: Limits) -> Length {
-  if @is_outside(limits) and @is_covered(end) { elapsed(@from, end) } else { 0s }
+  elapsed(@from, @outside_until(end, limits))
+}
+
+// Judges the stay up to `end`, given that it's in a hole.
+fn Stay.judge_hole(self, end: Moment, limits: Limits) -> Finding {
+  from = @outside_until(end, limits)
+  Finding {
+    outside: elapsed(@from, from),
+    gap: if from < end { Gap { from, until: end, length: end - from } } else { none },
+  }
 }
 
 // Judges the stay up to `end`, given the reading that follows its last.
 fn Stay.judge(self, next: Reading, end: Moment, limits: Limits) -> Finding {
-  if end <= @from { return :inside }
-
-  length = end - @from
-  if not @is_covered(end) { return :gap(Gap { from: @from, until: end, length }) }
-  if @is_outside(limits) or not limits.allow(next.celsius) { :outside(length) } else { :inside }
+  if not @is_covered(end) { return @judge_hole(end, limits) }
+  is_outside = @is_outside(limits) or not limits.allow(next.celsius)
+  Finding { outside: if is_outside { elapsed(@from, end) } else { 0s } }
 }
 
-fn Stay.advance(edit self, next: Reading, end: Moment, limits: Limits) -> Finding {
-  finding = @judge(next, end, limits)
+fn Stay.advance(edit self, next: Reading, end: Moment) {
   @from = max(@from, end)
   @last = next
-  finding
 }
 
 // This is zero if `from` is later, as it can be by a fridge's fast clock.
 fn elapsed(from: Moment, until: Moment) -> Length { max(until - from, 0s) }
 
-// Time in a fridge that the doses have left, which that fridge's readings haven't reached yet. It's
-// kept so that a reading which comes late still counts against them. Once a pharmacist has decided
-// on it, `credit` is the exposure that they've already charged for it.
-data PastStay { stay: Stay, until: Moment, credit: Length? = none }
+// Time in a fridge that the doses left at `until`, which that fridge's readings haven't reached
+// yet. It's kept so that a reading which comes late still counts against them.
+//
+// A release cuts it where its gap begins. The time before the cut has `released_from`. The time
+// after becomes a PastStay of its own, whose `credit` is the exposure that the pharmacist has
+// already charged for it. So a charge is never set against time that it didn't decide.
+data PastStay { stay: Stay, until: Moment, credit: Length? = none, released_from: Moment? = none }
 
-fn PastStay.is_judged(self) -> Bool { @until <= @stay.from }
+fn PastStay.end(self) -> Moment { min(@until, @released_from else @until) }
+
+fn PastStay.is_judged(self) -> Bool { @end() <= @stay.from }
 
 // The gap that it leaves, unless the fridge sends the missing readings.
-fn PastStay.gap(self) -> Gap? {
-  if @is_judged() or @stay.is_covered(@until) or @credit is not none { return none }
-  Gap { from: @stay.from, until: @until, length: elapsed(@stay.from, @until) }
+fn PastStay.gap(self, limits: Limits) -> Gap? {
+  if @stay.is_covered(@until) or @credit is not none { return none }
+  @stay.judge_hole(@end(), limits).gap
 }
 
 // Leaves out of a finding what a pharmacist has already dealt with.
 fn PastStay.discount(edit self, finding: Finding) -> Finding {
   credit = @credit else return finding
-  :outside(length) = finding else return :inside
-  paid = min(credit, length)
+  paid = min(credit, finding.outside)
   @credit = credit - paid
-  :outside(length - paid)
+  Finding { outside: finding.outside - paid }
 }
 
 fn PastStay.advance(edit self, next: Reading, limits: Limits) -> Finding {
-  finding = @stay.advance(next, min(next.at, @until), limits)
+  end = min(next.at, @end())
+
+  // What makes a hole is when the doses left, and not where a release cut their stay.
+  finding = if @stay.is_covered(min(next.at, @until)) {
+    @stay.judge(next, end, limits)
+  } else {
+    @stay.judge_hole(end, limits)
+  }
+
+  @stay.advance(next, end)
   @discount(finding)
 }
 
 fn PastStay.provisional_exposure(self, limits: Limits) -> Length {
-  max(@stay.provisional_exposure(@until, limits) - (@credit else 0s), 0s)
+  max(@stay.provisional_exposure(@end(), limits) - (@credit else 0s), 0s)
 }
 
 pub data Trip { to: Text, since: Moment }
@@ -134,11 +159,8 @@ pub fn History.awaited_fridges(self) -> List<Text> {
 }
 
 fn History.count(edit self, finding: Finding) {
-  match finding {
-    :inside => {}
-    :outside(length) => @exposure += length
-    :gap(gap) => @gap = gap.plus(@gap)
-  }
+  @exposure += finding.outside
+  if finding.gap is some(gap) { @gap = gap.plus(@gap) }
 }
 
 // Takes in a fridge's next reading. Each fridge's have to come in the order that they were taken.
@@ -167,7 +189,7 @@ pub fn History.record(edit self, fridge: Str, reading: Reading, limits: Limits) 
 
   // It adds exactly the warm stretches and the holes that it shows, even if the doses have left.
   claim @exposure.micros() == (old self).exposure_after(fridge, reading, limits)
-  claim @recorded_gap_time() == (old self).recorded_gap_after(fridge, reading)
+  claim @recorded_gap_time() == (old self).recorded_gap_after(fridge, reading, limits)
 
   // It becomes the latest reading of its own fridge, and of no other.
   claim @has_heard(fridge, reading)
@@ -183,8 +205,8 @@ pub fn History.record(edit self, fridge: Str, reading: Reading, limits: Limits) 
   }
 
   claim every earlier in old @past {
-    if earlier.stay.from < earlier.until
-        and (earlier.stay.fridge != fridge or reading.at < earlier.until) {
+    if earlier.stay.from < earlier.own_end()
+        and (earlier.stay.fridge != fridge or reading.at < earlier.own_end()) {
       any rest in @past { rest.is_rest_of(earlier, fridge, reading, limits) }
     }
   }
@@ -192,14 +214,15 @@ pub fn History.record(edit self, fridge: Str, reading: Reading, limits: Limits) 
   // Doses that were rescued from a silent fridge aren't cleared by the readings of their new one,
   // or by an overdue reading from the silent one.
   claim every earlier in old @past {
-    if earlier.silent_time() > 0
-        and (earlier.stay.fridge != fridge or earlier.stay.hole(reading.at) > 0) {
-      @gap_time() > 0
+    if earlier.silent_time(limits) > 0
+        and (earlier.stay.fridge != fridge or earlier.stay.hole(reading.at, limits) > 0) {
+      @gap_time(limits) > 0
     }
   }
 
   if edit @place is :stored(stay) and stay.fridge == fridge {
-    finding = stay.advance(reading, reading.at, limits)
+    finding = stay.judge(reading, reading.at, limits)
+    stay.advance(reading, reading.at)
     @count(finding)
   }
 
@@ -213,7 +236,8 @@ pub fn History.record(edit self, fridge: Str, reading: Reading, limits: Limits) 
         + here.past[..i].sum(earlier => earlier.warm_stretch(fridge, reading, limits))
     )
     invariant @recorded_gap_time() == capped(
-      here.recorded_gap_time() + here.past[..i].sum(earlier => earlier.hole(fridge, reading))
+      here.recorded_gap_time()
+        + here.past[..i].sum(earlier => earlier.hole(fridge, reading, limits))
     )
 
     if @past[i].stay.fridge != fridge { continue }
@@ -255,9 +279,15 @@ pub fn History.depart(edit self, to: Str, now: Moment) {
     and trip.since == if old @place is :in_transit(first) { first.since } else { now }
 
   // Nobody gets round a silent fridge by moving its stock.
-  claim if (old self).left_silent_fridge() { @left_silent_fridge() }
-  claim if old @place is :stored(stay) and stay.from < now and stay.is_overdue(now) {
-    @left_silent_fridge() and @gap_time() == capped((old self).gap_time() + between(stay.from, now))
+  claim every limits: Limits {
+    if (old self).left_silent_fridge(limits) { @left_silent_fridge(limits) }
+  }
+
+  claim every limits: Limits {
+    if old @place is :stored(stay) and stay.from < now and stay.is_overdue(now) {
+      @left_silent_fridge(limits)
+        and @gap_time(limits) == capped((old self).gap_time(limits) + stay.hole(now, limits))
+    }
   }
 
   since = match copy @place {
@@ -278,56 +308,62 @@ pub fn History.arrive(edit self, last: Reading?, in_cool_box: Bool, now: Moment)
   claim @carries(old self, now) and @ends_trip_of(old self, in_cool_box, now)
   claim @fridge() == (old self).fridge()
   claim @place is :stored(stay) and stay.from == now and stay.last == last
-  claim @left_silent_fridge() == (old self).left_silent_fridge()
+  claim every limits: Limits {
+    @left_silent_fridge(limits) == (old self).left_silent_fridge(limits)
+  }
 
   :in_transit(trip) = copy @place else panic("that's required")
   length = elapsed(trip.since, now)
   if in_cool_box and length > 0s {
-    @count(:gap(Gap { from: trip.since, until: now, length }))
+    @count(Finding { gap: Gap { from: trip.since, until: now, length } })
   } else {
-    @count(:outside(length))
+    @count(Finding { outside: length })
   }
 
   @place = :stored(Stay { fridge: trip.to, from: now, last })
 }
 
 // All the past time that nothing explains, including what a silent fridge may yet fill in.
-pub fn History.unexplained(self) -> Gap? {
-  claim (result is none) == (@gap is none and not @left_silent_fridge())
-  claim (result?.length else 0s).micros() == @gap_time()
+pub fn History.unexplained(self, limits: Limits) -> Gap? {
+  claim (result is none) == (@gap is none and not @left_silent_fridge(limits))
+  claim (result?.length else 0s).micros() == @gap_time(limits)
 
   var total = @gap
   for earlier in @past {
-    if earlier.gap() is some(gap) { total = gap.plus(total) }
+    if earlier.gap(limits) is some(gap) { total = gap.plus(total) }
   }
 
   total
 }
 
 // A pharmacist's decision that `outside` of the unexplained time was spent outside the limits.
-pub fn History.settle_gap(edit self, outside: Length) {
+pub fn History.settle_gap(edit self, outside: Length, limits: Limits) {
   claim @exposure == old @exposure + outside
   claim @is_rejected == old @is_rejected
-  claim @gap is none and not @left_silent_fridge()
+  claim @gap is none and not @left_silent_fridge(limits)
 
   // It lets no warm time off, and a late log can be let off no more than was charged.
-  claim every limits: Limits, now: Moment {
+  claim every now: Moment {
     @provisional_time(limits, now) == (old self).provisional_time(limits, now)
   }
 
-  claim if outside.micros() <= (old self).gap_time() < 1 << 60 {
+  claim if outside.micros() <= (old self).gap_time(limits) < 1 << 60 {
     @past.sum(earlier => earlier.credit_time())
       <= (old @past).sum(earlier => earlier.credit_time()) + outside.micros()
   }
 
-  total = @unexplained()?.length else 0s
+  total = @unexplained(limits)?.length else 0s
+  var released = List<PastStay>()
   for edit earlier in @past {
-    gap = earlier.gap() else continue
+    gap = earlier.gap(limits) else continue
 
     // Only what can't have been meant for the other holes is sure to have been for this one.
-    earlier.credit = max(outside - (total - gap.length), 0s)
+    credit = max(outside - (total - gap.length), 0s)
+    released.push(PastStay { ..earlier, stay: Stay { ..earlier.stay, from: gap.from }, credit })
+    earlier.released_from = gap.from
   }
 
+  @past.append(released)
   @gap = none
   @exposure += outside
 }
@@ -345,9 +381,9 @@ fn History.provisional_in_past(self, limits: Limits) -> Length {
   total
 }
 
-// The time in any fridge since its last reading, if that was outside the limits. It counts against
-// the allowance, but isn't added to `exposure` yet, since the fridge may have unsent readings which
-// show that it had cooled.
+// The time in any fridge from its last reading until the next fell due, if that reading was outside
+// the limits. It counts against the allowance, but isn't added to `exposure` yet, since the fridge
+// may have unsent readings which show that it had cooled.
 pub fn History.provisional_exposure(self, limits: Limits, now: Moment) -> Length {
   claim result.micros() == capped(@provisional_time(limits, now))
 
@@ -375,7 +411,11 @@ pub fn History.tolerance_left(self, limits: Limits, allowance: Duration, now: Mo
     :stored(_) => 0s
   }
 
-  allowance - @exposure - @provisional_in_past(limits) - (@unexplained()?.length else 0s) - in_doubt
+  allowance
+    - @exposure
+    - @provisional_in_past(limits)
+    - (@unexplained(limits)?.length else 0s)
+    - in_doubt
 }
 
 // Why doses may not be used.
@@ -385,14 +425,14 @@ pub Hold is Json
 pub fn History.holds(self, limits: Limits, allowance: Duration, now: Moment) -> List<Hold> {
   claim if @exposure > allowance { result.has(:over_exposed) }
   claim result.has(:over_exposed) == (@warm_time(limits, now) > allowance.micros())
-  claim result.has(:gap) == (@gap is not none or @left_silent_fridge())
+  claim result.has(:gap) == (@gap is not none or @left_silent_fridge(limits))
   claim result.has(:rejected) == @is_rejected
   claim result.is_empty() == @is_usable(limits, allowance, now)
 
   var holds = List<Hold>()
   if @is_rejected { holds.push(:rejected) }
   if @exposure + @provisional_exposure(limits, now) > allowance { holds.push(:over_exposed) }
-  if @unexplained() is not none { holds.push(:gap) }
+  if @unexplained(limits) is not none { holds.push(:gap) }
   match @place {
     :stored(stay) => if stay.is_silent(now) { holds.push(:fridge_silent) }
     :in_transit(_) => holds.push(:in_transit)

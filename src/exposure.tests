@@ -134,7 +134,7 @@ test "a log that comes after a decision adds only what the pharmacist didn't cha
   (charged, expected) = each((0m, 10m), (4m, 10m), (20m, 20m))
   var history = fresh()
   history.move(20, 20)
-  history.settle_gap(charged)
+  history.settle_gap(charged, chilled)
   expect history.holds_at(20) == []
   history.hear("a", [(10, 5), (18, 12), (25, 12)])
   expect history.exposure == expected
@@ -144,7 +144,7 @@ test "what a pharmacist may have charged for another hole doesn't pay for a late
   (charged, expected) = each((8m, 18m), (14m, 20m))
   var history = fresh()
   history.move(20, 30, in_cool_box: true)
-  history.settle_gap(charged)
+  history.settle_gap(charged, chilled)
   history.hear("a", [(10, 5), (18, 12), (25, 12)])
   expect history.exposure == expected
 }
@@ -152,9 +152,38 @@ test "what a pharmacist may have charged for another hole doesn't pay for a late
 test "a gap that has been decided doesn't come back when its fridge does" {
   var history = fresh()
   history.move(20, 20)
-  history.settle_gap(0s)
+  history.settle_gap(0s, chilled)
   history.hear("a", [(25, 5)])
   expect history.holds_at(25) == []
+}
+
+// Doses that were rescued at minute 65 from a fridge that had read `celsius` at minute 5.
+fn rescued_after(celsius: Celsius) -> History {
+  var history = fresh()
+  history.hear("a", [(5, celsius)])
+  history.move(65, 65)
+  history
+}
+
+test "a cold reading counts as a warm one does, and only for doses that were there" {
+  expect rescued_after(0).provisional_exposure(chilled, minute(65)) == 15m
+
+  (came, expected) = each((10, 10m), (20, 0m), (30, 0m))
+  var history = History(Stay { fridge: "a", from: minute(came), last: reading_at(5, 0) }, 0s)
+  history.hear("a", [(65, 5)])
+  expect history.exposure == expected and history.gap?.from == minute(max(came, 20))
+}
+
+test "time that a release didn't decide can still become a gap, and each charge keeps to its own" {
+  var history = rescued_after(20)
+  history.settle_gap(45m, chilled)
+  history.hear("a", [(10, 5)])
+  expect history.unexplained(chilled) == Gap { from: minute(10), until: minute(20), length: 10m }
+
+  history.settle_gap(4m, chilled)
+  expect history.exposure == 59m
+  history.hear("a", [(20, 20), (65, 5)])
+  expect history.exposure == 65m and history.unexplained(chilled) is none
 }
 
 // ## A plain model, which keeps everything and goes through it a minute at a time

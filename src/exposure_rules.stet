@@ -11,7 +11,9 @@ pub fn History.keeps_gaps_of(self, earlier: History) -> Bool {
 
 fn PastStay.grants(self, later: PastStay) -> Bool {
   @stay.fridge == later.stay.fridge
+    and @stay.from <= later.stay.from
     and @until == later.until
+    and @released_from == later.released_from
     and @credit is some(credit)
     and (later.credit else 0s) <= credit
 }
@@ -29,15 +31,24 @@ pub fn History.keeps_stays_of(
     :in_transit(_) => true
     :stored(stay) => has_reported(stay.fridge)
       or @place == earlier.place
-      or (@is_placed_by(now) and @remembers(stay, now))
+      or (@is_placed_by(now) and @remembers(PastStay { stay, until: now }))
   }
 
-  keeps_present
-    and earlier.past.all(was => has_reported(was.stay.fridge) or @remembers(was.stay, was.until))
+  keeps_present and earlier.past.all(was => has_reported(was.stay.fridge) or @remembers(was))
 }
 
-fn History.remembers(self, stay: Stay, until: Moment) -> Bool {
-  until <= stay.from or @past.any(left => left.stay == stay and left.until == until)
+// A release may have cut it in two.
+fn History.remembers(self, was: PastStay) -> Bool {
+  was.end() <= was.stay.from or @past.any(left => {
+    left.stay == was.stay
+      and left.until == was.until
+      and (left.end() == was.end()
+        or @past.any(rest => rest.follows(left) and rest.end() == was.end()))
+  })
+}
+
+fn PastStay.follows(self, first: PastStay) -> Bool {
+  @stay == Stay { ..first.stay, from: first.end() } and @until == first.until
 }
 
 fn History.is_placed_by(self, moment: Moment) -> Bool {

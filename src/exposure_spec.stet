@@ -36,13 +36,18 @@ pub spec fn History.has_heard(self, fridge: Str, last: Reading?) -> Bool {
 
 spec fn Stay.warm_time(self, end: Moment, limits: Limits) -> Int {
   last = @last else return 0
-  if @is_overdue(end) or is_within(last, limits) { 0 } else { between(@from, end) }
+  if is_within(last, limits) { 0 } else { between(@from, min(end, last.next_due)) }
+}
+
+// Any later time is in another PastStay.
+spec fn PastStay.own_end(self) -> Moment {
+  if @released_from is some(cut) and cut < @until { cut } else { @until }
 }
 
 spec fn PastStay.credit_time(self) -> Int { (@credit else 0s).micros() }
 
 spec fn PastStay.warm_time(self, limits: Limits) -> Int {
-  max(@stay.warm_time(@until, limits) - @credit_time(), 0)
+  max(@stay.warm_time(@own_end(), limits) - @credit_time(), 0)
 }
 
 pub spec fn History.provisional_time(self, limits: Limits, now: Moment) -> Int {
@@ -57,63 +62,82 @@ pub spec fn History.warm_time(self, limits: Limits, now: Moment) -> Int {
 
 // ## Unexplained time
 
-spec fn PastStay.silent_time(self) -> Int {
-  if @credit is none and @stay.is_overdue(@until) { between(@stay.from, @until) } else { 0 }
+// The time up to `end` that the last reading doesn't count against the doses.
+spec fn Stay.other_time(self, end: Moment, limits: Limits) -> Int {
+  between(@from, end) - @warm_time(end, limits)
 }
 
-spec fn History.recorded_gap_time(self) -> Int { (@gap?.length else 0s).micros() }
-
-// The holes on record, and the time in silent fridges that the doses have left.
-pub spec fn History.gap_time(self) -> Int {
-  capped(@recorded_gap_time() + @past.sum(earlier => earlier.silent_time()))
+spec fn Stay.hole(self, end: Moment, limits: Limits) -> Int {
+  if @is_overdue(end) { @other_time(end, limits) } else { 0 }
 }
 
-// Whether the doses have left a fridge that had gone silent, and no pharmacist has decided on that.
-spec fn History.left_silent_fridge(self) -> Bool {
-  any earlier in @past { earlier.silent_time() > 0 }
-}
-
-// The time so far on a trip that hasn't ended, or in a fridge that's still silent.
-spec fn History.pending_time(self, now: Moment) -> Int {
-  match @place {
-    :in_transit(trip) => between(trip.since, now)
-    :stored(stay) => if stay.is_overdue(now) { between(stay.from, now) } else { 0 }
-  }
-}
-
-// ## Readings
-
-// What the stretch from a stay's last reading to `next` adds, for doses that were there until
-// `end`.
-spec fn Stay.warm_stretch(self, next: Reading, end: Moment, limits: Limits) -> Int {
-  last = @last else return 0
-  is_cool = is_within(last, limits) and is_within(next, limits)
-  if @is_overdue(end) or is_cool { 0 } else { between(@from, end) }
-}
-
-spec fn Stay.hole(self, end: Moment) -> Int {
-  if @is_overdue(end) { between(@from, end) } else { 0 }
-}
-
-spec fn PastStay.warm_stretch(self, fridge: Str, next: Reading, limits: Limits) -> Int {
-  if @stay.fridge != fridge { return 0 }
-  max(@stay.warm_stretch(next, min(next.at, @until), limits) - @credit_time(), 0)
-}
-
-spec fn PastStay.hole(self, fridge: Str, next: Reading) -> Int {
-  if @stay.fridge == fridge and @credit is none { @stay.hole(min(next.at, @until)) } else { 0 }
-}
-
-spec fn History.warm_stretch_here(self, fridge: Str, next: Reading, limits: Limits) -> Int {
-  if @place is :stored(stay) and stay.fridge == fridge {
-    stay.warm_stretch(next, next.at, limits)
+spec fn PastStay.silent_time(self, limits: Limits) -> Int {
+  if @credit is none and @stay.is_overdue(@until) {
+    @stay.other_time(@own_end(), limits)
   } else {
     0
   }
 }
 
-spec fn History.hole_here(self, fridge: Str, next: Reading) -> Int {
-  if @place is :stored(stay) and stay.fridge == fridge { stay.hole(next.at) } else { 0 }
+spec fn History.recorded_gap_time(self) -> Int { (@gap?.length else 0s).micros() }
+
+// The holes on record, and the time in silent fridges that the doses have left.
+pub spec fn History.gap_time(self, limits: Limits) -> Int {
+  capped(@recorded_gap_time() + @past.sum(earlier => earlier.silent_time(limits)))
+}
+
+// Whether the doses have left a fridge that had gone silent, and no pharmacist has decided on that.
+spec fn History.left_silent_fridge(self, limits: Limits) -> Bool {
+  any earlier in @past { earlier.silent_time(limits) > 0 }
+}
+
+// The time so far on a trip that hasn't ended, or in a fridge that's still silent.
+spec fn History.pending_time(self, limits: Limits, now: Moment) -> Int {
+  match @place {
+    :in_transit(trip) => between(trip.since, now)
+    :stored(stay) => stay.hole(now, limits)
+  }
+}
+
+// ## Readings
+
+// What the stretch from a stay's last reading to `next` adds up to `end`, for doses that were there
+// until `left`.
+spec fn Stay.warm_stretch(self, next: Reading, end: Moment, left: Moment, limits: Limits) -> Int {
+  if @is_overdue(min(next.at, left)) or is_within(next, limits) {
+    @warm_time(min(next.at, end), limits)
+  } else {
+    between(@from, min(next.at, end))
+  }
+}
+
+// What it adds before any credit.
+spec fn PastStay.whole_stretch(self, fridge: Str, next: Reading, limits: Limits) -> Int {
+  if @stay.fridge == fridge { @stay.warm_stretch(next, @own_end(), @until, limits) } else { 0 }
+}
+
+spec fn PastStay.warm_stretch(self, fridge: Str, next: Reading, limits: Limits) -> Int {
+  max(@whole_stretch(fridge, next, limits) - @credit_time(), 0)
+}
+
+spec fn PastStay.hole(self, fridge: Str, next: Reading, limits: Limits) -> Int {
+  if @stay.fridge == fridge and @credit is none and @stay.is_overdue(min(next.at, @until)) {
+    @stay.other_time(min(next.at, @own_end()), limits)
+  } else {
+    0
+  }
+}
+
+spec fn History.warm_stretch_here(self, fridge: Str, next: Reading, limits: Limits) -> Int {
+  if @place is :stored(stay) and stay.fridge == fridge {
+    stay.warm_stretch(next, next.at, next.at, limits)
+  } else {
+    0
+  }
+}
+
+spec fn History.hole_here(self, fridge: Str, next: Reading, limits: Limits) -> Int {
+  if @place is :stored(stay) and stay.fridge == fridge { stay.hole(next.at, limits) } else { 0 }
 }
 
 spec fn History.exposure_after(self, fridge: Str, next: Reading, limits: Limits) -> Int {
@@ -121,9 +145,9 @@ spec fn History.exposure_after(self, fridge: Str, next: Reading, limits: Limits)
   capped(@exposure.micros() + @warm_stretch_here(fridge, next, limits) + in_past)
 }
 
-spec fn History.recorded_gap_after(self, fridge: Str, next: Reading) -> Int {
-  in_past = @past.sum(earlier => earlier.hole(fridge, next))
-  capped(@recorded_gap_time() + @hole_here(fridge, next) + in_past)
+spec fn History.recorded_gap_after(self, fridge: Str, next: Reading, limits: Limits) -> Int {
+  in_past = @past.sum(earlier => earlier.hole(fridge, next, limits))
+  capped(@recorded_gap_time() + @hole_here(fridge, next, limits) + in_past)
 }
 
 // Whether this is what's left to judge of `earlier` once `fridge` has sent `next`.
@@ -139,21 +163,23 @@ spec fn PastStay.is_rest_of(
   next: Reading,
   limits: Limits,
 ) -> Bool {
-  end = min(next.at, @until)
-  spent = if @stay.fridge == fridge { earlier.stay.warm_stretch(next, end, limits) } else { 0 }
-  @stay.is_rest_of(earlier.stay, fridge, next, end)
+  @stay.is_rest_of(earlier.stay, fridge, next, min(next.at, earlier.own_end()))
     and @until == earlier.until
+    and @released_from == earlier.released_from
     and (@credit is none) == (earlier.credit is none)
-    and @credit_time() == max(earlier.credit_time() - spent, 0)
+    and @credit_time()
+      == max(earlier.credit_time() - earlier.whole_stretch(fridge, next, limits), 0)
 }
 
 // Whether any trip, and the time in every other fridge, is as it was.
 spec fn History.differs_only_in(self, earlier: History, fridge: Str) -> Bool {
   (@place == earlier.place or (earlier.place is :stored(stay) and stay.fridge == fridge))
     and every was in earlier.past {
-      was.stay.fridge == fridge
-        or was.until <= was.stay.from
-        or any left in @past { left.stay == was.stay and left.until == was.until }
+      was.stay.fridge == fridge or was.own_end() <= was.stay.from or any left in @past {
+        left.stay == was.stay
+          and left.until == was.until
+          and left.released_from == was.released_from
+      }
     }
 }
 
@@ -168,13 +194,11 @@ spec fn History.keeps_record_of(self, earlier: History) -> Bool {
 
 // Whether a move at `now` has lost nothing that counted against `earlier`, or that may yet.
 pub spec fn History.carries(self, earlier: History, now: Moment) -> Bool {
-  @keeps_record_of(earlier)
-    and earlier.past.is_prefix_of(@past)
-    and @gap_time() >= earlier.gap_time()
-    and every limits: Limits {
-      @warm_time(limits, now) >= earlier.warm_time(limits, now)
-        and capped(@worst_case_time(limits, now)) == capped(earlier.worst_case_time(limits, now))
-    }
+  @keeps_record_of(earlier) and earlier.past.is_prefix_of(@past) and every limits: Limits {
+    @gap_time(limits) >= earlier.gap_time(limits)
+      and @warm_time(limits, now) >= earlier.warm_time(limits, now)
+      and capped(@worst_case_time(limits, now)) == capped(earlier.worst_case_time(limits, now))
+  }
 }
 
 // Whether this is `earlier` with its trip counted, as a gap or else as exposure.
@@ -182,8 +206,9 @@ pub spec fn History.ends_trip_of(self, earlier: History, in_cool_box: Bool, now:
   :in_transit(trip) = earlier.place else return false
   length = between(trip.since, now)
   (warm, unexplained) = if in_cool_box { (0, length) } else { (length, 0) }
-  @exposure.micros() == capped(earlier.exposure.micros() + warm)
-    and @gap_time() == capped(earlier.gap_time() + unexplained)
+  @exposure.micros() == capped(earlier.exposure.micros() + warm) and every limits: Limits {
+    @gap_time(limits) == capped(earlier.gap_time(limits) + unexplained)
+  }
 }
 
 // ## Verdicts
@@ -193,13 +218,13 @@ pub spec fn History.is_usable(self, limits: Limits, allowance: Duration, now: Mo
   last = stay.last else return false
   not @is_rejected
     and @gap is none
-    and not @left_silent_fridge()
+    and not @left_silent_fridge(limits)
     and last.speaks_for(now)
     and @warm_time(limits, now) <= allowance.micros()
 }
 
 pub spec fn History.worst_case_time(self, limits: Limits, now: Moment) -> Int {
-  @warm_time(limits, now) + @gap_time() + @pending_time(now)
+  @warm_time(limits, now) + @gap_time(limits) + @pending_time(limits, now)
 }
 
 // The fridge's latest reading is from the future, as happens if the server's clock is set back.

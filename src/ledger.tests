@@ -31,8 +31,8 @@ test "the ledger tells a lot's whole story, even of doses that are gone" {
     expect events_in(story) == "sent arrived released removed"
     expect story.text_at("items.0.split_from") == clinic.batch
     expect story.text_at("items.2.by") == team.nurse.get("/staff").text_at("items.1.id")
-    expect story.int_at("items.2.gap.seconds") == 1200
-    expect story.int_at("items.2.exposure_seconds") == 360
+    expect story.int_at("items.2.gap.seconds") == 300
+    expect story.int_at("items.2.exposure_seconds") == 1260
     expect story.text_at("items.2.note") == "Checked the backup logger"
   })
 }

@@ -132,9 +132,14 @@ test "nobody undoes a rejection" {
 test "only a pharmacist clears a gap" {
   role = each(Role.all)
   expected = if role is :pharmacist { "" } else { "only a pharmacist shortens or clears a gap" }
-  expect broken_by(role, state => state.split(history => history.settle_gap(0s))) == expected
-  expect broken_by(role, state => state.edit_batch(batch => batch.history.settle_gap(0s)))
-    == expected
+  expect broken_by(
+    role,
+    state => state.split(history => history.settle_gap(0s, usual_settings.limits)),
+  ) == expected
+  expect broken_by(
+    role,
+    state => state.edit_batch(batch => batch.history.settle_gap(0s, usual_settings.limits)),
+  ) == expected
 }
 
 // The history in `stocked_state`, but for when the doses came and when the reading was taken.
@@ -173,11 +178,11 @@ test "a nurse doesn't shorten a gap" {
 test "doses that are rescued from a silent fridge keep that gap until a pharmacist decides" {
   stranded = history_between(1h, 1h)
   rescued = departed(stranded, now)
-  expect rescued.gap is none and rescued.unexplained()?.length == 1h
+  expect rescued.gap is none and rescued.unexplained(usual_settings.limits)?.length == 1h
   expect broken_between(stranded, :nurse, rescued) == ""
 
   var released = copy rescued
-  released.settle_gap(0s)
+  released.settle_gap(0s, usual_settings.limits)
   expect broken_between(each(stranded, rescued), :nurse, released).contains("clears a gap")
   expect broken_between(rescued, :pharmacist, released) == ""
 
@@ -192,6 +197,22 @@ test "provisional time isn't dropped" {
 
   forgetful = each(history_between(2h, 110m, celsius: 12), history_between(110m, 110m))
   expect broken_between(warm, :pharmacist, each(forgetful, departed(forgetful, now)))
+    .contains("waits")
+}
+
+test "a release may cut a stay in two, but nobody drops either part" {
+  limits = usual_settings.limits
+  rescued = departed(history_between(1h, 1h, celsius: 12), now)
+  var released = copy rescued
+  released.settle_gap(0s, limits)
+  expect broken_between(rescued, :pharmacist, released) == ""
+  expect broken_between(released, :nurse, released) == ""
+
+  // These have just the gap, or just the warm time before it.
+  var only_gap = departed(history_between(75m, 1h, celsius: 12), now)
+  only_gap.settle_gap(0s, limits)
+  only_warm = departed(history_between(1h, 1h, celsius: 12), now - 45m)
+  expect broken_between(each(rescued, released), :pharmacist, each(only_gap, only_warm))
     .contains("waits")
 }
 

@@ -203,7 +203,7 @@ pub fn arrive(edit state: State, edit tx: Tx, id: Str, at: Str, in_cool_box: Boo
 
   fridge = state.fridge_of(batch)
   batch.history.arrive(fridge.last, in_cool_box, to_second(tx.now))
-  event = Event { kind: :arrived, gap: batch.history.unexplained() }
+  event = Event { kind: :arrived, gap: batch.history.unexplained(state.product_of(batch).limits) }
   ledger.add(edit state, edit tx, id, batch, event)
   state.batches.put(id, batch)
 }
