@@ -1,5 +1,5 @@
-import server/scenarios
-import ./helpers { hire_team, product_form, with_server }
+import server/scenarios { move_clock, power_loss, start }
+import ./helpers { OpenClinic, hire_team, open_clinic, product_form, with_server }
 
 with scenarios
 
@@ -23,6 +23,100 @@ test "limits that make no sense are refused" {
     team = hire_team()
     for (good, bad) in [(":2,", ":9,"), (":2,", ":-300,"), ("3600", "-1"), ("MMR", " ")] {
       expect team.pharmacist.post("/products", product_form(1h).replace(good, bad)).status() == 400
+    }
+  })
+}
+
+fn OpenClinic.set_limits(self, low: Int, high: Int) {
+  form = product_form(10m).replace(`:2,"max_celsius":8`, ":{low},\"max_celsius\":{high}")
+  expect @team.pharmacist.put("/products/{@product}", form).status() == 200
+}
+
+// `spoiled` is a batch in each fridge that sat at 30 degrees, and `sound` is one in each that
+// didn't.
+data Mistyped { clinic: OpenClinic, spoiled: List<Text>, sound: List<Text> }
+
+// A product's maximum was entered as 80 for 8.
+fn mistyped() -> Mistyped {
+  clinic = open_clinic()
+  (team, a, b) = (clinic.team, clinic.a, clinic.b)
+  clinic.set_limits(2, 80)
+  in_b = team.deliver(clinic.product, b.id, 10).text_at("id")
+  for celsius in [30, 30, 5] {
+    _ = a.report_after(5m, celsius)
+    _ = b.report_after(0s, 8)
+  }
+
+  moved = clinic.move(4).text_at("id")
+  second = team.deliver(clinic.product, a.id, 10).text_at("id")
+  Mistyped { spoiled: [clinic.batch, moved], sound: [second, in_b], clinic }
+}
+
+fn OpenClinic.holds_on(self, batches: [Text]) -> List<Text> {
+  batches.map(batch => @look_at(batch).json_at("holds"))
+}
+
+test "correcting a product's limits holds just the stock that met a reading beyond them" {
+  with_server(() => {
+    Mistyped { clinic, spoiled, sound } = mistyped()
+    clinic.set_limits(2, 8)
+    expect clinic.holds_on(spoiled) == [`["limits_narrowed"]`, `["limits_narrowed"]`]
+    expect clinic.holds_on(sound) == ["[]", "[]"]
+    for batch in spoiled {
+      expect clinic.look_at(batch).int_at("exposure_seconds") == 0
+      expect clinic.look_at(batch).int_at("tolerance_left_seconds") == 600
+      given =
+        clinic.team.nurse.post("/batches/{batch}/removals", `{"doses":1,"reason":"administered"}`)
+      expect given.text_at("error") == "held"
+    }
+  })
+}
+
+test "a revision holds nothing for a limit that it doesn't narrow" {
+  (low, high) = each((3, 80), (0, 90))
+  with_server(() => {
+    Mistyped { clinic, spoiled, sound } = mistyped()
+    clinic.set_limits(low, high)
+    expect clinic.holds_on(spoiled + sound) == ["[]", "[]", "[]", "[]"]
+  })
+}
+
+fn OpenClinic.recheck(self, batch: Str, seconds: Int) -> scenarios.Reply {
+  form = json.object().put("outside_seconds", seconds).put("note", "Read the log")
+  @team.pharmacist.post("/batches/{batch}/recheck", form.finish())
+}
+
+test "only a pharmacist's recheck lifts that hold, and from one batch" {
+  with_server(() => {
+    Mistyped { clinic, spoiled, .. } = mistyped()
+    (team, left, moved) = (clinic.team, spoiled[0], spoiled[1])
+    clinic.set_limits(2, 8)
+    path = "/batches/{left}/recheck"
+    for other in [team.nurse, team.admin] {
+      expect other.post(path, `{"outside_seconds":0,"note":"Fine"}`).status() == 403
+    }
+
+    for form in [`{"outside_seconds":0}`, `{"note":"Fine"}`] {
+      expect team.pharmacist.post(path, form).status() == 400
+    }
+
+    rechecked = clinic.recheck(left, 900)
+    expect rechecked.int_at("exposure_seconds") == 900
+    expect rechecked.json_at("holds") == `["over_exposed"]`
+    again = clinic.recheck(left, 900)
+    expect again.status() == 409 and again.text_at("error") == "not_narrowed"
+
+    power_loss()
+    start([])
+    clinic.set_limits(2, 80)
+    expect clinic.holds_on([moved]) == [`["limits_narrowed"]`]
+    expect clinic.recheck(moved, 0).text_at("status") == "usable"
+
+    story = team.nurse.get("/batches/{moved}/ledger")
+    pilar = team.nurse.get("/staff").text_at("items.1.id")
+    expect story.int_at("items.size") == 4 and story.text_at("items.3.note") == "Read the log"
+    for (n, event) in [(2, "limits_narrowed"), (3, "rechecked")] {
+      expect story.text_at("items.{n}.event") == event and story.text_at("items.{n}.by") == pilar
     }
   })
 }
