@@ -31,7 +31,8 @@ pub type Place = fridge(number: Size, heard: Size) | road | cool_box
 // charged for those of them that a late log could still speak for.
 pub data Release { minutes: List<Int>, credit: Int }
 
-pub data Leg { place: Place, from: Int, until: Int? = none, releases: List<Release> = [] }
+// `heard_by_then` is how many readings the fridge had sent when the doses left.
+pub data Leg { place: Place, from: Int, until: Int? = none, heard_by_then: Size = 0, releases: List<Release> = [] }
 
 fn Leg.release_of(self, minute: Int) -> Size? {
   @releases.find_where(release => release.minutes.has(minute))
@@ -46,6 +47,7 @@ pub data Batch {
   legs: List<Leg>,
   charged: Int,
   is_rejected: Bool = false,
+  needs_recheck: Bool = false,
 }
 
 pub fn Batch.is_in_transit(self) -> Bool { @legs[@legs.size - 1].place is :road }
@@ -145,6 +147,7 @@ pub fn Model.holds(self, batch: Batch) -> List<Text> {
     holds.push("fridge_silent")
   }
 
+  if batch.needs_recheck { holds.push("limits_narrowed") }
   holds
 }
 
@@ -239,6 +242,7 @@ pub fn Model.send(edit self, number: Size, to: Size, doses: Int, new_id: Str) {
   if not moved.is_in_transit() {
     edit stay = moved.legs[moved.legs.size - 1]
     stay.until = @end_of(stay)
+    stay.heard_by_then = @fridges[@batches[number].fridge].log.size
     moved.legs.push(Leg { place: :road, from: @now })
   }
 
@@ -281,4 +285,34 @@ pub fn Model.release(edit self, number: Size, outside: Int) {
 
   batch.charged += outside
   @batches[number] = batch
+}
+
+// The readings of a stay, with the one just before it and the one just after.
+fn Model.met_on(self, leg: Leg) -> List<Sample> {
+  :fridge(number, heard) = leg.place else return []
+  log = @fridges[number].log
+  before = max(heard, log.count(sample => sample.at <= leg.from))
+  var met = List<Sample>()
+  for n, sample in log {
+    if n + 1 >= before { met.push(sample) }
+    if leg.until is some(until) and n >= leg.heard_by_then and sample.at >= until { break }
+  }
+
+  met
+}
+
+pub fn Model.revise(edit self, product: Size, range: Range, allowance: Int) {
+  was = @products[product].range
+  for number in 0..@batches.size {
+    if @batches[number].product != product { continue }
+    for sample in @batches[number].legs.flat_map(leg => @met_on(leg)) {
+      if (range.low > was.low and sample.celsius < range.low)
+          or (range.high < was.high and sample.celsius > range.high) {
+        @batches[number].needs_recheck = true
+      }
+    }
+  }
+
+  @products[product].range = range
+  @products[product].allowance = allowance
 }

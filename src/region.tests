@@ -44,6 +44,7 @@ type Step =
   | remove(batch: Pick, doses: FewDoses, is_administered: Bool)
   | add_exposure(batch: Pick, minutes: Minutes)
   | release(batch: Pick, outside: Minutes?)
+  | recheck(batch: Pick, outside: Minutes)
   | reject(batch: Pick)
   | set_fridge(fridge: FridgeNumber, band: Band, max_gap: Minutes)
   | revise(product: ProductNumber, band: Band, allowance: Minutes)
@@ -218,6 +219,16 @@ fn Region.release(edit self, number: Size, at_most: Int?) {
   @model.release(number, outside else gap)
 }
 
+fn Region.recheck(edit self, number: Size, outside: Int) {
+  edit batch = @model.batches[number]
+  form = json.object().put("outside_seconds", 60 * outside).put("note", "Read the log")
+  reply = @team.pharmacist.post("/batches/{batch.id}/recheck", form.finish())
+  if is_accepted(reply, [("not_narrowed", not batch.needs_recheck)]) {
+    batch.needs_recheck = false
+    batch.charged += outside
+  }
+}
+
 fn Region.reject(edit self, number: Size) {
   edit batch = @model.batches[number]
   expect @team.pharmacist.post("/batches/{batch.id}/rejection", `{"note":"Recalled"}`).status()
@@ -234,11 +245,10 @@ fn Region.set_fridge(edit self, number: Size, band: Band, max_gap: Int) {
 }
 
 fn Region.revise(edit self, number: Size, band: Band, allowance: Int) {
-  edit product = @model.products[number]
+  product = @model.products[number]
   form = limits_form(band).put("name", "MMR").put("allowed_outside_seconds", 60 * allowance)
   expect @team.pharmacist.put("/products/{product.id}", form.finish()).status() == 200
-  product.range = band.range
-  product.allowance = allowance
+  @model.revise(number, band.range, allowance)
 }
 
 fn Region.act(edit self, step: Step) {
@@ -263,6 +273,7 @@ fn Region.act(edit self, step: Step) {
     :add_exposure(pick, minutes) => @add_exposure(@pick(pick, _ => true) else return, minutes)
     :release(pick, outside) =>
       @release(@pick(pick, batch => @model.totals(batch).gap > 0) else return, outside)
+    :recheck(pick, outside) => @recheck(@pick(pick, _ => true) else return, outside)
     :reject(pick) => @reject(@pick(pick, _ => true) else return)
     :set_fridge(fridge, band, max_gap) => @set_fridge(fridge, band, 2 + 2 * max_gap)
     :revise(product, band, allowance) => @revise(product, band, 10 * allowance)
@@ -390,5 +401,42 @@ test "a rescue, its releases and its late log agree with the model" (
     })
   }
 
+  play(steps)
+}
+
+// In the region's steps, a batch has usually met an extreme long before its limits are narrowed.
+// Here a single reading is outside them, and it may come at any point around a short stay.
+type Pause = Int where 0 <= it <= 2
+type Visit = wait | measure(after: Pause) | upload | deliver | send(FewDoses) | arrive
+
+test "narrowed limits hold the batches that met the one reading beyond them" (
+  visits: [Visit; 16],
+  odd_one: Pick,
+  is_cold: Bool,
+) {
+  set_time_limit(5m)
+  var steps: List<Step> = [:revise(product: 0, band: :wide, allowance: 9)], measured = 0
+  for n, visit in visits {
+    temperature: Temperature = if measured != odd_one % 3 {
+      :usual
+    } else if is_cold {
+      :cold
+    } else {
+      :warm
+    }
+
+    if visit is :measure(_) { measured += 1 }
+    steps.push(match visit {
+      :wait => :wait(1)
+      :measure(after) => :measure(after: after, fridge: 0, temperature: temperature)
+      :upload => :upload(fridge: 0, count: 1)
+      :deliver => :deliver(product: 0, fridge: 0, doses: 1, exposure: 0)
+      :send(doses) => :send(batch: n % 6, hops: 2, doses: doses)
+      :arrive => :arrive(batch: 0, in_cool_box: false)
+    })
+  }
+
+  steps.push(:upload(fridge: 0, count: 5))
+  steps.push(:revise(product: 0, band: :chilled, allowance: 9))
   play(steps)
 }
