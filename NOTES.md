@@ -3,7 +3,6 @@
 ## Open questions about the spec
 - **What explains a gap?** Here, only the fridge's own readings do. Stock in a silent fridge is held. If the fridge comes back with a complete log, there was no gap, and the hold lifts by itself. If the log has a hole that counts against the stock (next question), only a pharmacist lifts it.
 - **Does a hole count against doses that left before the reading was overdue?** Not here, so that switching off an emptied fridge doesn't hold what it had. If the reading on either side is outside the limits, their part of the hole is exposure. So a log with a hole can lift the hold on rescued doses by itself, if it reaches to within `max_gap_seconds` of when they left. The stricter rule would hold them for a pharmacist.
-- **Should corrected limits judge the past again?** Not here. If a product was entered with limits that were too wide, its stock stays usable after the correction, until a pharmacist adds exposure or rejects it. Raising an allowance can make over-exposed stock usable. The ledger records neither change.
 - **Is too cold as bad as too warm?** The spec gives a product one permitted time outside its limits, so both draw on it, however far outside they are. For a vaccine that one frost ruins, a pharmacist has to reject the stock.
 - **What about time on the road?** It all counts as exposure, unless the nurse says that the stock went in a cool box. Then the trip is a gap, for a pharmacist to decide.
 - **Can removed doses come back?** Only as a new delivery, with whatever exposure the nurse enters. The service can't tell that they're the same doses.
@@ -23,6 +22,7 @@
 4. No dose appears or vanishes: a lot's stock is what was delivered, less what was recorded as removed.
 5. No fridge is given more doses than it has room for, counting those on their way to it.
 6. A plan sends stock only to healthy fridges, and the stock with the least tolerance left gets the room first.
+7. Stock that met a reading beyond a limit that was then narrowed isn't usable until a pharmacist has rechecked it.
 
 ## Other rules that a user would notice
 - Limits include both their ends, and stock whose exposure equals its allowance is still usable.
@@ -33,7 +33,10 @@
 - If a fridge's log comes after a release, and shows more exposure in the released time than the pharmacist charged, the rest is added. Holes in that time stay decided. Nobody is told if it shows that doses were over-exposed before they were administered.
 - A release doesn't decide the provisional time before its gap. If a late cool reading or wider limits leave that time in a hole, it's a new gap.
 - A new `max_gap_seconds` applies from the next reading that the service gets, even one from a late log. So shortening it does nothing for a fridge that has already stopped reporting.
-- Revising a product leaves confirmed exposure as it is. Its new limits judge all the time since each fridge's latest reading, so provisional time can grow or vanish. A new allowance applies at once.
+- Revising a product leaves confirmed exposure as it is. Its new limits judge all the time since each fridge's latest reading, so provisional time can grow or vanish. A new allowance applies at once, so raising it can make over-exposed stock usable. The ledger has only the holds that a revision causes.
+- The reading just before a stay is the latest that's dated no later than its start, or that the service had by then. A late log can replace it. The one just after is the first to come once the doses have left that's dated no earlier than that.
+- A recheck doesn't make a batch forget what it met. Each later narrowing that catches it holds it again, and is entered in the ledger even if it's still held.
+- A batch that was saved before the service kept what it met, or is split from one, is held by any narrowing.
 - A decision covers one batch, and not those that were split from it earlier.
 - A plan also empties a fridge that's too cold, and takes a product out of a healthy fridge whose reading is outside that product's limits. It leaves out rejected and over-exposed stock. Of two batches with the same tolerance, the older goes first.
 - A plan doesn't estimate how long a trip takes, and keeps no room until a nurse records the transfer.

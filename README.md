@@ -47,7 +47,10 @@ The time between two readings is exposure if either is outside the product's lim
 | `gap` | Some of its past has no readings | A pharmacist's release, or the missing log of a silent fridge that it left |
 | `fridge_silent` | Its fridge's reading is overdue | That fridge's readings, which may leave a gap |
 | `in_transit` | It's on its way to the fridge that lists it | Its arrival |
+| `limits_narrowed` | A revision raised its product's minimum or lowered its maximum, and it had met a reading beyond that new limit | A pharmacist's recheck |
 | `rejected` | A pharmacist said so | Nothing |
+
+A batch has *met* every reading received so far from its stays in fridges, with the one just before and the one just after each. A revision doesn't judge those again, so `limits_narrowed` changes neither the tolerance left nor the plan.
 
 `tolerance_left_seconds` is the worst case: the allowance, less the exposure and all the time that's in doubt.
 
@@ -69,6 +72,7 @@ Bodies are JSON, and `?` marks an optional field. Send an `Idempotency-Key` head
 | Pharmacist | `POST /products`, `PUT /products/:id` | `name, limits: {min_celsius, max_celsius}, allowed_outside_seconds` |
 | | `PUT /fridges/:id/settings` | `limits, reading_interval_seconds, max_gap_seconds`, which start as 2 to 8 °C, 300 and 900 |
 | | `POST /batches/:id/release` | `gap` as the batch shows it, `note`, and `outside_seconds?`, which is the whole gap if it's left out |
+| | `POST /batches/:id/recheck` | `outside_seconds`, which is added to its exposure, and `note`. It gets 409 `not_narrowed` without that hold |
 | | `POST /batches/:id/rejection` | `note` |
 | Admin | `POST /clinics`, `PUT /clinics/:id` | `name, latitude, longitude` |
 | | `POST /fridges`, `PUT /fridges/:id` | `name, capacity` in doses, and for a new one `clinic` |

@@ -8,8 +8,8 @@ limits src/main.stet
   may edit ($DATA or data) including $MORE_DATA
   // No route is let off the proofs of State.rules.
   nobody may use saved_state.Tx.skip_proof
-  // Those rules trust a check-in to judge its readings, and a release to charge for its gap.
+  // Those rules trust a check-in to judge its readings, and a release or a recheck to charge.
   only src/check_ins may use src/exposure.History.record, src/exposure.History.after_readings
-  only src/decisions may use src/exposure.History.settle_gap
+  only src/decisions may use src/exposure.History.settle_gap, src/exposure.History.recheck
   // This covers every account, so it's given out only with a test of the caller's role.
   only src/access may use members.allowed_by_app

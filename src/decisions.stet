@@ -11,6 +11,7 @@ import ./units { Note, Seconds }
 
 pub fn add_routes(edit router: http.Router<Text>) {
   router.write("POST /batches/:id/release", release)
+  router.write("POST /batches/:id/recheck", recheck)
   router.write("POST /batches/:id/rejection", reject)
 }
 
@@ -34,6 +35,24 @@ fn release(pharmacist: Pharmacist, request: Request, id: Str, decision: Release)
     error.check(outside <= gap.length, "outside_seconds is longer than the gap.")
     batch.history.settle_gap(outside, limits)
     ledger.add(edit state, edit tx, id, batch, Event { kind: :released, gap, note: decision.note })
+    state.batches.put(id, batch)
+    http.json_of(200, batches.find(state, id, tx.now))
+  })
+}
+
+// `outside_seconds` is the exposure that the old, wider limits missed.
+data Recheck is Json { outside_seconds: Seconds, note: Note }
+
+fn recheck(pharmacist: Pharmacist, request: Request, id: Str, decision: Recheck) -> Response {
+  database.write(request, pharmacist.caller, (state, tx) => {
+    access.check_pharmacist(tx.role)  // The rule on rechecks goes by the change's own role.
+    var batch = error.found(state.batches.get(id))
+    if not batch.history.needs_recheck {
+      fail error.conflict("That batch isn't held for narrowed limits.", code: "not_narrowed")
+    }
+
+    batch.history.recheck(Duration.from_seconds(decision.outside_seconds))
+    ledger.add(edit state, edit tx, id, batch, Event { kind: :rechecked, note: decision.note })
     state.batches.put(id, batch)
     http.json_of(200, batches.find(state, id, tx.now))
   })

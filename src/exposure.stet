@@ -6,7 +6,7 @@
 // except that a first reading outside the limits is exposure until the second fell due.
 import json { Json }
 import server/store
-import ./units { Celsius, Limits }
+import ./units { Celsius, Limits, any_temperature }
 
 part exposure_rules, exposure_spec
 
@@ -68,6 +68,11 @@ fn Stay.judge(self, next: Reading, end: Moment, limits: Limits) -> Finding {
   Finding { outside: if is_outside { elapsed(@from, end) } else { 0s } }
 }
 
+// Its last reading, unless `next` takes that one's place as the reading just before the stay.
+fn Stay.met_before(self, next: Reading) -> Reading? {
+  if @from < next.at { @last } else { none }
+}
+
 fn Stay.advance(edit self, next: Reading, end: Moment) {
   @from = max(@from, end)
   @last = next
@@ -76,8 +81,8 @@ fn Stay.advance(edit self, next: Reading, end: Moment) {
 // This is zero if `from` is later, as it can be by a fridge's fast clock.
 fn elapsed(from: Moment, until: Moment) -> Length { max(until - from, 0s) }
 
-// Time in a fridge that the doses left at `until`, which that fridge's readings haven't reached
-// yet. It's kept so that a reading which comes late still counts against them.
+// Time in a fridge that the doses left at `until`. It's kept until that fridge sends the reading
+// just after that, so that one which comes late still counts against them.
 //
 // A release cuts it where its gap begins. The time before the cut has `released_from`. The time
 // after becomes a PastStay of its own, whose `credit` is the exposure that the pharmacist has
@@ -86,7 +91,9 @@ data PastStay { stay: Stay, until: Moment, credit: Length? = none, released_from
 
 fn PastStay.end(self) -> Moment { min(@until, @released_from else @until) }
 
-fn PastStay.is_judged(self) -> Bool { @end() <= @stay.from }
+fn PastStay.is_closed_by(self, fridge: Str, next: Reading) -> Bool {
+  @until <= next.at and @stay.fridge == fridge
+}
 
 // The gap that it leaves, unless the fridge sends the missing readings.
 fn PastStay.gap(self, limits: Limits) -> Gap? {
@@ -125,19 +132,25 @@ pub type Place = stored(Stay) | in_transit(Trip)
 
 // `exposure` is the time that's known to have been spent outside the limits, and `gap` has the
 // holes that no reading can fill any more. Only this module can change them.
+//
+// `met` spans the readings that the doses have met. It needn't have each stay's `last`, which a
+// late log may yet replace as the reading just before that stay. Its default is for a batch that
+// was saved without it, which may have met anything.
 pub type History {
   pub readonly exposure: Length,
   pub readonly gap: Gap? = none,
   pub readonly place: Place,
   pub readonly is_rejected: Bool = false,
   past: List<PastStay> = [],
+  met: Limits? = any_temperature,
+  pub readonly needs_recheck: Bool = false,
 }
 
 pub History is store.Row
 pub History is Equal
 
 pub fn History.new(take stay: Stay, exposure: Length) -> History {
-  History { exposure, place: :stored(stay) }
+  History { exposure, place: :stored(stay), met: none }
 }
 
 // The fridge that the doses are in, or on their way to.
@@ -161,6 +174,14 @@ pub fn History.awaited_fridges(self) -> List<Text> {
 fn History.count(edit self, finding: Finding) {
   @exposure += finding.outside
   if finding.gap is some(gap) { @gap = gap.plus(@gap) }
+}
+
+fn History.meet(edit self, reading: Reading?) {
+  celsius = reading?.celsius else return
+  @met = Limits {
+    min_celsius: min(celsius, @met?.min_celsius else celsius),
+    max_celsius: max(celsius, @met?.max_celsius else celsius),
+  }
 }
 
 // Takes in a fridge's next reading. Each fridge's have to come in the order that they were taken.
@@ -197,6 +218,12 @@ pub fn History.record(edit self, fridge: Str, reading: Reading, limits: Limits) 
     if other != fridge and (old self).has_heard(other, last) { @has_heard(other, last) }
   }
 
+  // The doses have met it, and still all that they had, but for a reading that it shows wasn't the
+  // last before they came.
+  claim every bounds: Limits {
+    @has_met_beyond(bounds) == (old self).meets_beyond(fridge, reading, bounds)
+  }
+
   // The time that it doesn't reach, in this fridge or another, is still to be judged.
   claim @differs_only_in(old self, fridge)
   claim match old @place {
@@ -205,8 +232,7 @@ pub fn History.record(edit self, fridge: Str, reading: Reading, limits: Limits) 
   }
 
   claim every earlier in old @past {
-    if earlier.stay.from < earlier.own_end()
-        and (earlier.stay.fridge != fridge or reading.at < earlier.own_end()) {
+    if earlier.stay.fridge != fridge or reading.at < earlier.until {
       any rest in @past { rest.is_rest_of(earlier, fridge, reading, limits) }
     }
   }
@@ -222,8 +248,10 @@ pub fn History.record(edit self, fridge: Str, reading: Reading, limits: Limits) 
 
   if edit @place is :stored(stay) and stay.fridge == fridge {
     finding = stay.judge(reading, reading.at, limits)
+    met = stay.met_before(reading)
     stay.advance(reading, reading.at)
     @count(finding)
+    @meet(met)
   }
 
   spec here = self
@@ -241,11 +269,13 @@ pub fn History.record(edit self, fridge: Str, reading: Reading, limits: Limits) 
     )
 
     if @past[i].stay.fridge != fridge { continue }
+    @meet(@past[i].stay.met_before(reading))
+    if @past[i].is_closed_by(fridge, reading) { @meet(reading) }
     finding = @past[i].advance(reading, limits)
     @count(finding)
   }
 
-  @past.retain(earlier => not earlier.is_judged())
+  @past.retain(earlier => not earlier.is_closed_by(fridge, reading))
 }
 
 // Takes in a whole check-in.
@@ -293,7 +323,7 @@ pub fn History.depart(edit self, to: Str, now: Moment) {
   since = match copy @place {
     :in_transit(trip) => trip.since
     :stored(stay) => {
-      if stay.from < now { @past.push(PastStay { stay, until: now }) }
+      @past.push(PastStay { stay, until: now })
       now
     }
   }
@@ -372,6 +402,29 @@ pub fn History.add_exposure(edit self, length: Length) { @exposure += length }
 
 pub fn History.reject(edit self) { @is_rejected = true }
 
+// Whether any reading so far from the doses' stays, or just before or after one, is outside these.
+pub fn History.has_met_outside(self, limits: Limits) -> Bool {
+  claim result == @has_met_beyond(limits)
+
+  (@met is some(range) and not limits.include(range))
+    or (@place is :stored(stay) and stay.is_outside(limits))
+    or @past.any(earlier => earlier.stay.is_outside(limits))
+}
+
+pub fn History.hold_for_recheck(edit self) { @needs_recheck = true }
+
+// A pharmacist's decision that narrower limits would have found `outside` more exposure.
+pub fn History.recheck(edit self, outside: Length) {
+  claim identical(self, History {
+    ..old self,
+    exposure: old @exposure + outside,
+    needs_recheck: false,
+  })
+
+  @exposure += outside
+  @needs_recheck = false
+}
+
 fn History.provisional_in_past(self, limits: Limits) -> Length {
   claim result.micros() == capped(@past.sum(earlier => earlier.warm_time(limits)))
 
@@ -419,7 +472,7 @@ pub fn History.tolerance_left(self, limits: Limits, allowance: Duration, now: Mo
 }
 
 // Why doses may not be used.
-pub type Hold = rejected | over_exposed | gap | fridge_silent | in_transit
+pub type Hold = rejected | over_exposed | gap | fridge_silent | in_transit | limits_narrowed
 pub Hold is Json
 
 pub fn History.holds(self, limits: Limits, allowance: Duration, now: Moment) -> List<Hold> {
@@ -427,6 +480,7 @@ pub fn History.holds(self, limits: Limits, allowance: Duration, now: Moment) -> 
   claim result.has(:over_exposed) == (@warm_time(limits, now) > allowance.micros())
   claim result.has(:gap) == (@gap is not none or @left_silent_fridge(limits))
   claim result.has(:rejected) == @is_rejected
+  claim result.has(:limits_narrowed) == @needs_recheck
   claim result.is_empty() == @is_usable(limits, allowance, now)
 
   var holds = List<Hold>()
@@ -438,6 +492,7 @@ pub fn History.holds(self, limits: Limits, allowance: Duration, now: Moment) -> 
     :in_transit(_) => holds.push(:in_transit)
   }
 
+  if @needs_recheck { holds.push(:limits_narrowed) }
   holds
 }
 

@@ -186,6 +186,41 @@ test "time that a release didn't decide can still become a gap, and each charge 
   expect history.exposure == 65m and history.unexplained(chilled) is none
 }
 
+test "doses meet the readings just before and just after their stay, and none further off" {
+  (warm_at, expected) = each((5, false), (10, true), (15, true), (20, true), (25, false))
+  var history = History(Stay { fridge: "a", from: minute(12), last: reading_at(0, 30) }, 0s)
+  expect history.has_met_outside(chilled)
+
+  // They leave before the log comes, which shows that the reading at minute 0 wasn't the last.
+  history.move(17, 17)
+  for n in 5..30 by 5 {
+    history.hear("a", [(n, if n == warm_at { 30 } else { 5 })])
+  }
+
+  expect history.has_met_outside(chilled) == expected
+}
+
+test "a reading that had come before the doses left isn't the one just after their stay" {
+  var history = fresh()
+  history.hear("a", [(5, 5)])
+  history.move(5, 5)
+  history.hear("b", [(10, 5)])
+  history.hear("a", [(10, 30)])
+  expect history.has_met_outside(chilled) and history.exposure == 0s
+  expect history.awaited_fridges() == ["b"]
+}
+
+test "doses that were saved without the readings that they met may have met any" {
+  saved = History { exposure: 0s, place: fresh().place }
+  expect saved.has_met_outside(
+    each(
+      Limits { ..any_temperature, max_celsius: 999 },
+      Limits { ..any_temperature, min_celsius: -273 },
+    )
+  )
+  expect not saved.has_met_outside(any_temperature)
+}
+
 // ## A plain model, which keeps everything and goes through it a minute at a time
 
 type FridgeNumber = Int where 0 <= it < 3

@@ -39,7 +39,7 @@ pub fn History.keeps_stays_of(
 
 // A release may have cut it in two.
 fn History.remembers(self, was: PastStay) -> Bool {
-  was.end() <= was.stay.from or @past.any(left => {
+  @past.any(left => {
     left.stay == was.stay
       and left.until == was.until
       and (left.end() == was.end()
@@ -66,3 +66,9 @@ pub fn History.counts_trip_of(self, earlier: History, now: Moment) -> Bool {
 }
 
 fn History.on_record(self) -> Duration { @exposure + (@gap?.length else 0s) }
+
+// Whether it still spans every reading that was on record.
+pub fn History.keeps_met_of(self, earlier: History) -> Bool {
+  was = earlier.met else return true
+  @met is some(range) and range.include(was)
+}

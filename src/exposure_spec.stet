@@ -175,12 +175,41 @@ spec fn PastStay.is_rest_of(
 spec fn History.differs_only_in(self, earlier: History, fridge: Str) -> Bool {
   (@place == earlier.place or (earlier.place is :stored(stay) and stay.fridge == fridge))
     and every was in earlier.past {
-      was.stay.fridge == fridge or was.own_end() <= was.stay.from or any left in @past {
+      was.stay.fridge == fridge or any left in @past {
         left.stay == was.stay
           and left.until == was.until
           and left.released_from == was.released_from
       }
     }
+}
+
+// ## Readings that the doses have met
+
+spec fn is_beyond(reading: Reading?, limits: Limits) -> Bool {
+  reading is some(taken) and not is_within(taken, limits)
+}
+
+spec fn History.has_record_beyond(self, limits: Limits) -> Bool {
+  @met is some(range)
+    and (range.min_celsius < limits.min_celsius or limits.max_celsius < range.max_celsius)
+}
+
+pub spec fn History.has_met_beyond(self, limits: Limits) -> Bool {
+  @has_record_beyond(limits)
+    or (@place is :stored(stay) and is_beyond(stay.last, limits))
+    or any earlier in @past { is_beyond(earlier.stay.last, limits) }
+}
+
+spec fn Stay.meets_beyond(self, fridge: Str, next: Reading, limits: Limits) -> Bool {
+  if @fridge != fridge { return is_beyond(@last, limits) }
+  is_beyond(next, limits) or (@from < next.at and is_beyond(@last, limits))
+}
+
+// Whether the doses will have met a reading beyond the limits once `fridge` has sent `next`.
+spec fn History.meets_beyond(self, fridge: Str, next: Reading, limits: Limits) -> Bool {
+  @has_record_beyond(limits)
+    or (@place is :stored(stay) and stay.meets_beyond(fridge, next, limits))
+    or any earlier in @past { earlier.stay.meets_beyond(fridge, next, limits) }
 }
 
 // ## Moves
@@ -190,12 +219,19 @@ spec fn History.keeps_record_of(self, earlier: History) -> Bool {
     and (earlier.gap is none or @gap is not none)
     and @recorded_gap_time() >= earlier.recorded_gap_time()
     and (not earlier.is_rejected or @is_rejected)
+    and @needs_recheck == earlier.needs_recheck
+    and if earlier.met is some(was) {
+      @met is some(range)
+        and range.min_celsius <= was.min_celsius
+        and was.max_celsius <= range.max_celsius
+    }
 }
 
 // Whether a move at `now` has lost nothing that counted against `earlier`, or that may yet.
 pub spec fn History.carries(self, earlier: History, now: Moment) -> Bool {
   @keeps_record_of(earlier) and earlier.past.is_prefix_of(@past) and every limits: Limits {
-    @gap_time(limits) >= earlier.gap_time(limits)
+    (@has_met_beyond(limits) or not earlier.has_met_beyond(limits))
+      and @gap_time(limits) >= earlier.gap_time(limits)
       and @warm_time(limits, now) >= earlier.warm_time(limits, now)
       and capped(@worst_case_time(limits, now)) == capped(earlier.worst_case_time(limits, now))
   }
@@ -217,6 +253,7 @@ pub spec fn History.is_usable(self, limits: Limits, allowance: Duration, now: Mo
   :stored(stay) = @place else return false
   last = stay.last else return false
   not @is_rejected
+    and not @needs_recheck
     and @gap is none
     and not @left_silent_fridge(limits)
     and last.speaks_for(now)

@@ -32,7 +32,13 @@ pub type Place = fridge(number: Size, heard: Size) | road | cool_box
 pub data Release { minutes: List<Int>, credit: Int }
 
 // `heard_by_then` is how many readings the fridge had sent when the doses left.
-pub data Leg { place: Place, from: Int, until: Int? = none, heard_by_then: Size = 0, releases: List<Release> = [] }
+pub data Leg {
+  place: Place,
+  from: Int,
+  until: Int? = none,
+  heard_by_then: Size = 0,
+  releases: List<Release> = [],
+}
 
 fn Leg.release_of(self, minute: Int) -> Size? {
   @releases.find_where(release => release.minutes.has(minute))

@@ -2,11 +2,13 @@
 import error
 import json { Json }
 import server/http { Created, Reply, Request, Response }
+import server/saved_state { Tx }
 import server/verbs { Verbs }
 import ./access { Employee, Pharmacist }
+import ./ledger
 import ./paging { Listing, Paging, listing }
-import ./state { Product, database }
-import ./units { Limits, Name, Seconds }
+import ./state { Event, Product, State, database }
+import ./units { Limits, Name, Seconds, any_temperature }
 
 pub fn add_routes(edit router: http.Router<Text>) {
   router.read("GET /products", list)
@@ -54,12 +56,35 @@ fn create(pharmacist: Pharmacist, request: Request, form: ProductForm) -> Respon
   })
 }
 
-// Confirmed exposure stays as it is. New limits judge the time since each fridge's latest reading.
+fn batches_of(state: State, product: Str) -> List<Text> {
+  var ids = List<Text>()
+  for lot in state.lots.all_with_key(it => it.product, product).keys() {
+    ids.append(state.batches.all_with_key(it => it.lot, lot).keys())
+  }
+
+  ids
+}
+
+// The past isn't judged again, so stock that a narrowed limit might have counted against is held
+// for a pharmacist. New limits do judge the time since each fridge's latest reading.
+fn apply_revision(edit state: State, edit tx: Tx, id: Str, take revised: Product) {
+  narrowed = revised.limits.narrowed_from(error.found(state.products.get(id)).limits)
+  state.products.put(id, revised)
+  if narrowed == any_temperature { return }
+
+  for key in batches_of(state, id) {
+    var batch = state.batches.get(key) else panic("the index has just listed it")
+    if not batch.history.has_met_outside(narrowed) { continue }
+    batch.history.hold_for_recheck()
+    ledger.add(edit state, edit tx, key, batch, Event { kind: :limits_narrowed })
+    state.batches.put(key, batch)
+  }
+}
+
 fn revise(pharmacist: Pharmacist, request: Request, id: Str, form: ProductForm) -> Response {
-  database.write(request, pharmacist.caller, (state, _) => {
-    if not state.products.has(id) { fail error.not_found() }
+  database.write(request, pharmacist.caller, (state, tx) => {
     product = form.product()
-    state.products.put(id, product)
+    apply_revision(edit state, edit tx, id, product)
     http.json_of(200, view(id, product))
   })
 }

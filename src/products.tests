@@ -1,4 +1,5 @@
-import server/scenarios { move_clock, power_loss, start }
+import tasks
+import server/scenarios { power_loss, start }
 import ./helpers { OpenClinic, hire_team, open_clinic, product_form, with_server }
 
 with scenarios
@@ -118,5 +119,25 @@ test "only a pharmacist's recheck lifts that hold, and from one batch" {
     for (n, event) in [(2, "limits_narrowed"), (3, "rechecked")] {
       expect story.text_at("items.{n}.event") == event and story.text_at("items.{n}.by") == pilar
     }
+  })
+}
+
+test "a split that races with a revision is held either way, on the road and after it" {
+  with_server(() => {
+    Mistyped { clinic, .. } = mistyped()
+    team = clinic.team
+    form = product_form(10m)
+    replies = simulate(only: [], () => {
+      tasks.map_index(2, i => if i == 0 {
+        team.send(clinic.batch, clinic.a, clinic.b, 2)
+      } else {
+        team.pharmacist.put("/products/{clinic.product}", form)
+      })
+    })
+
+    moved = replies[0].text_at("id")
+    expect clinic.holds_on([clinic.batch, moved])
+      == [`["limits_narrowed"]`, `["in_transit","limits_narrowed"]`]
+    expect team.receive(moved, clinic.b).json_at("holds") == `["limits_narrowed"]`
   })
 }

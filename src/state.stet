@@ -89,11 +89,15 @@ pub data Lot { product: Text, code: LotCode, delivered: Size = 0, removed: Size 
 
 pub fn Lot.in_stock(self) -> Int { @delivered - @removed }
 
-pub data LotIndexes { code: store.Index<(Text, Text)> }  // the code in upper case, and the product
+pub data LotIndexes {
+  code: store.Index<(Text, Text)>,  // the code in upper case, and the product
+  product: store.Index<Text>,
+}
 
 pub LotIndexes is store.Indexes<Text, Lot> {
   fn add_keys(edit self, _id: Text, lot: Lot) {
     @code.add_unique((lot.code.upper_ascii(), lot.product))
+    @product.add(lot.product)
   }
 }
 
@@ -111,6 +115,7 @@ pub data BatchIndexes {
 
 pub BatchIndexes is store.Indexes<Text, Batch> {
   fn add_keys(edit self, _id: Text, batch: Batch) {
+    claim every id: Text { @lot.has(id) == ((old @lot).has(id) or batch.lot == id) }
     claim every id: Text {
       @fridge.has(id) == ((old @fridge).has(id) or batch.fridge() == id)
     }
@@ -139,6 +144,8 @@ pub type EventKind =
   | released
   | rejected
   | removed
+  | limits_narrowed
+  | rechecked
 
 pub EventKind is Json
 
@@ -226,6 +233,14 @@ spec fn State.is_up_to_date(self) -> Bool {
 }
 
 pub proof fn new_state_is_up_to_date() { claim State {}.is_up_to_date() }
+
+// Whether the batch has met a reading beyond a limit that has been narrowed since `before`.
+pub spec fn State.is_in_doubt(self, batch: Batch, before: State) -> Bool {
+  lot = @lots.row(batch.lot) else return false
+  earlier = before.products.row(lot.product) else return false
+  revised = @products.row(lot.product) else return false
+  batch.history.has_met_beyond(revised.limits.narrowed_from(earlier.limits))
+}
 
 // What a batch was before a change: its own old row, or else the batch that it was split from.
 fn State.predecessor(self, old_row: Batch?, batch: Batch) -> Batch? {
@@ -332,6 +347,19 @@ pub State is saved_state.Stored {
     kept_gaps = tx.keeps_rule("only a pharmacist shortens or clears a gap", gaps_stay)
     proved require kept_gaps
 
+    rechecks_wait = batches.all_changes(before.batches, (_, old_batch, new_batch) => {
+      batch = new_batch else return true
+      earlier = before.predecessor(old_batch, batch) else return true
+      batch.history.keeps_met_of(earlier.history)
+        and (is_pharmacist or batch.history.needs_recheck or not earlier.history.needs_recheck)
+    })
+
+    kept_rechecks = tx.keeps_rule(
+      "a batch keeps the readings that it met, and only a pharmacist rechecks it",
+      rechecks_wait,
+    )
+    proved require kept_rechecks
+
     now = to_second(tx.now)
     stays_wait = batches.all_changes(before.batches, (_, old_batch, new_batch) => {
       batch = new_batch else return true
@@ -368,6 +396,13 @@ pub State is saved_state.Stored {
 
     if not tx.skips_proof {
       proved require if before.is_up_to_date() { after.is_up_to_date() }
+
+      // No change narrows a limit without holding all the stock that has met a reading beyond it.
+      proved require every id: Text {
+        if batches.row(id) is some(batch) and after.is_in_doubt(batch, before) {
+          batch.history.needs_recheck
+        }
+      }
     }
   }
 }

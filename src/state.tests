@@ -216,6 +216,21 @@ test "a release may cut a stay in two, but nobody drops either part" {
     .contains("waits")
 }
 
+test "only a pharmacist rechecks a batch, and nobody forgets a reading that it met" {
+  (role, rechecked) = (each(Role.all), history_between(2h, 2h))
+  var held = copy rechecked
+  held.hold_for_recheck()
+  expect broken_between(held, role, held) == ""
+  expect broken_between(held, role, rechecked).contains("rechecks") == (role != :pharmacist)
+
+  var warmed = history_between(2h, 1h, celsius: 30), forgetful = history_between(2h, 1h)
+  cool = Reading { at: now + 1s, celsius: 5, next_due: now + 15m }
+  lax = Limits { min_celsius: 2, max_celsius: 80 }
+  warmed.record("f", cool, lax)
+  forgetful.record("f", cool, lax)
+  expect broken_between(warmed, role, forgetful).contains("readings that it met")
+}
+
 test "a trip can't start late or end early" {
   stored = history_between(2h, 2h)
   expect broken_between(stored, :nurse, departed(stored, now + 1s)).contains("waits")
@@ -225,7 +240,9 @@ test "a trip can't start late or end early" {
   expect broken_between(on_road, :nurse, arrived(on_road, now, in_cool_box)) == ""
   expect broken_between(on_road, :pharmacist, arrived(on_road, now - 1s, in_cool_box))
     .contains("trip")
-  expect broken_between(on_road, :pharmacist, departed(earlier, now - 39m)).contains("trip")
+  restarted = departed(arrived(on_road, now - 40m), now - 39m)
+  expect broken_between(on_road, :pharmacist, restarted).contains("trip")
+  expect broken_between(on_road, :pharmacist, departed(earlier, now - 39m)).contains("waits")
 }
 
 test "staff can't speak for a silent fridge" {

@@ -29,10 +29,31 @@ pub data Limits { min_celsius: Celsius, max_celsius: Celsius }
 
 pub Limits is Json
 
+pub const any_temperature = Limits { min_celsius: -273.15, max_celsius: 1000 }
+
 pub fn Limits.allow(self, celsius: Celsius) -> Bool { @min_celsius <= celsius <= @max_celsius }
 
 pub fn Limits.include(self, other: Limits) -> Bool {
   @min_celsius <= other.min_celsius and other.max_celsius <= @max_celsius
+}
+
+// Whether a revision has raised the minimum above this temperature, or lowered the maximum below
+// it.
+pub spec fn is_newly_beyond(celsius: Celsius, earlier: Limits, revised: Limits) -> Bool {
+  (earlier.min_celsius < revised.min_celsius and celsius < revised.min_celsius)
+    or (revised.max_celsius < earlier.max_celsius and revised.max_celsius < celsius)
+}
+
+// Keeps each limit that's narrower than in `earlier`, and leaves any other wide open.
+pub fn Limits.narrowed_from(self, earlier: Limits) -> Limits {
+  claim every celsius: Celsius {
+    result.allow(celsius) != is_newly_beyond(celsius, earlier, self)
+  }
+
+  var narrowed = any_temperature
+  if @min_celsius > earlier.min_celsius { narrowed.min_celsius = @min_celsius }
+  if @max_celsius < earlier.max_celsius { narrowed.max_celsius = @max_celsius }
+  narrowed
 }
 
 // The ledger keeps time in whole seconds, so that the lengths it reports are exact.
