@@ -14,7 +14,9 @@ pub fn add_routes(edit router: http.Router<Text>) {
   router.read("GET /products", list)
   router.read("GET /products/:id", show)
   router.write("POST /products", create)
-  router.write("PUT /products/:id", revise)
+
+  // Narrowing a limit may rewrite every batch of the product, and has to do it in one change.
+  router.with(http.Options { cpu: 10s }, group => group.write("PUT /products/:id", revise))
 }
 
 data ProductView is Json { id: Text, name: Text, limits: Limits, allowed_outside_seconds: Int }

@@ -1,5 +1,5 @@
 #!/usr/bin/env python3
-"""Runs the built server at full size: the largest check-in, a blackout of half a region, and a kill."""
+"""Runs the built server at full size: the largest check-in and revision, a blackout of half a region, and a kill."""
 import http.client
 import json
 import os
@@ -14,6 +14,7 @@ FRIDGES = int(os.environ.get("FRIDGES", 200))
 BATCHES_PER_FRIDGE = 50
 MOST_BATCHES = 1000
 MOST_READINGS = 1000
+REVISED_BATCHES = 10_000
 
 connections = threading.local()
 
@@ -105,6 +106,29 @@ def try_largest_check_in():
     assert count_items(f"/fridges/{fridge}/readings") == MOST_READINGS + 1
 
 
+def try_largest_revision():
+    """Each batch is a lot of its own, and has met a reading beyond the corrected limits."""
+    form = {"name": "Mistyped", "limits": {**chilled, "max_celsius": 80}, "allowed_outside_seconds": 600}
+    mistyped = call(pharmacist, "POST", "/products", form)["id"]
+
+    def fill(number):
+        fridge, key = add_fridge(number, MOST_BATCHES)
+        now = time.time()
+        check_in(key, [(now - 1, 5)])
+        for batch in range(MOST_BATCHES):
+            delivery = {"product": mistyped, "lot_code": f"L{number}-{batch}", "fridge": fridge, "doses": 1}
+            call(nurse, "POST", "/deliveries", delivery)
+        check_in(key, [(time.time() + 1, 30), (time.time() + 2, 5)])
+        return key
+
+    with ThreadPoolExecutor(16) as pool:
+        keys = list(pool.map(fill, range(REVISED_BATCHES // MOST_BATCHES)))
+    with timed("the largest revision"):
+        call(pharmacist, "PUT", f"/products/{mistyped}", {**form, "limits": chilled})
+    holds = [flag["holds"] for key in keys for flag in check_in(key, [])["stock"]]
+    assert holds == [["limits_narrowed"]] * REVISED_BATCHES
+
+
 def stock_fridge(number):
     """Fills just over half of a fridge, and then has every other one go warm."""
     fridge, key = add_fridge(number, BATCHES_PER_FRIDGE * 20 - 3)
@@ -143,3 +167,4 @@ with running_server():
 
 with running_server():
     check_plan(FRIDGES)
+    try_largest_revision()
