@@ -1,5 +1,5 @@
 import server/scenarios
-import ./helpers { hire_team, with_server }
+import ./helpers { Device, OpenClinic, hire_team, open_clinic, with_server }
 
 with scenarios
 
@@ -37,5 +37,45 @@ test "only a pharmacist changes a fridge's settings" {
     expect team.admin.put(path, sent).status() == 403
     expect team.pharmacist.put(path, sent.replace("120", "60")).status() == 400
     expect team.pharmacist.put(path, sent).int_at("settings.max_gap_seconds") == 120
+  })
+}
+
+fn settings_form(low: Celsius, high: Celsius, max_gap: Int = 900) -> json.Writer {
+  json
+    .object()
+    .object("limits", json.object().put("min_celsius", low).put("max_celsius", high))
+    .put("reading_interval_seconds", 300)
+    .put("max_gap_seconds", max_gap)
+}
+
+fn OpenClinic.set(self, fridge: Device, take form: json.Writer) -> scenarios.Reply {
+  @team.pharmacist.put("/fridges/{fridge.id}/settings", form.finish())
+}
+
+test "a fridge isn't given limits that don't suit its stock, unless a pharmacist insists" {
+  with_server(() => {
+    clinic = open_clinic()
+    a = clinic.a
+    for form in [settings_form(-25, -15), settings_form(2, 8.01, max_gap: 600)] {
+      refused = clinic.set(a, form)
+      expect refused.status() == 409 and refused.text_at("error") == "unsuitable_fridge"
+      expect a.report([]).json_at("settings") == settings_form(2, 8).finish()
+    }
+
+    expect clinic.set(a, settings_form(3, 7)).status() == 200
+    forced = clinic.set(a, settings_form(-25, -15).put("even_if_unsuitable", true))
+    expect forced.json_at("settings") == settings_form(-25, -15).finish()
+    expect a.report([]).json_at("settings") == settings_form(-25, -15).finish()
+    expect clinic.set(a, settings_form(-25, -15, max_gap: 600)).status() == 200
+    expect clinic.set(a, settings_form(-25, -14)).status() == 409
+  })
+}
+
+test "stock counts against a fridge's limits while it's on its way, and not once it has left" {
+  with_server(() => {
+    clinic = open_clinic()
+    _ = clinic.team.send(clinic.batch, clinic.a, clinic.b, 10)
+    expect clinic.set(clinic.a, settings_form(-25, -15)).status() == 200
+    expect clinic.set(clinic.b, settings_form(-25, -15)).status() == 409
   })
 }
