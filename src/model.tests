@@ -177,6 +177,13 @@ pub fn Model.suits(self, fridge: Size, product: Size) -> Bool {
   kept.has(celsius) and needed.has(kept.low) and needed.has(kept.high)
 }
 
+pub fn Model.may_set(self, fridge: Size, range: Range) -> Bool {
+  range == @fridges[fridge].range or @batches.all(batch => {
+    needed = @products[batch.product].range
+    batch.fridge != fridge or (needed.has(range.low) and needed.has(range.high))
+  })
+}
+
 fn Model.is_at_risk(self, batch: Batch) -> Bool {
   celsius = @celsius(batch.fridge) else return true
   not (@fridges[batch.fridge].range.has(celsius) and @products[batch.product].range.has(celsius))

@@ -152,18 +152,18 @@ fn Region.check_in(self, fridge: Size) {
 }
 
 // A fridge that doesn't suit the stock has to be refused first.
-fn Region.insist(self, path: Str, take form: json.Writer, is_suitable: Bool) -> Reply {
-  reply = @team.nurse.post(path, form.finish())
+fn insist(take form: json.Writer, is_suitable: Bool, send: fn(Str) -> Reply) -> Reply {
+  reply = send(form.finish())
   if is_suitable { return reply }
 
-  expect reply.text_at("error") == "unsuitable_fridge"
-  @team.nurse.post(path, form.put("even_if_unsuitable", true).finish())
+  expect reply.status() == 409 and reply.text_at("error") == "unsuitable_fridge"
+  send(form.put("even_if_unsuitable", true).finish())
 }
 
 fn Region.deliver(edit self, product: Size, fridge: Size, doses: Int, exposure: Int) {
   form = delivery(@model.products[product].id, @model.fridges[fridge].id, doses)
     .put("exposure_seconds", 60 * exposure)
-  reply = @insist("/deliveries", form, @model.suits(fridge, product))
+  reply = insist(form, @model.suits(fridge, product), body => @team.nurse.post("/deliveries", body))
   if is_accepted(reply, [("no_room", doses > @model.room(fridge))]) {
     @model.deliver(reply.text_at("id"), product, fridge, doses, exposure)
   }
@@ -177,7 +177,8 @@ fn Region.send(edit self, number: Size, hops: Size, at_most: Int) {
     .put("from", @model.fridges[batch.fridge].id)
     .put("to", @model.fridges[to].id)
     .put("doses", doses)
-  reply = @insist("/transfers", form, @model.suits(to, batch.product))
+  reply =
+    insist(form, @model.suits(to, batch.product), body => @team.nurse.post("/transfers", body))
   if is_accepted(reply, [("no_room", doses > @model.room(to))]) {
     @model.send(number, to, doses, reply.text_at("id"))
   }
@@ -237,9 +238,12 @@ fn Region.reject(edit self, number: Size) {
 }
 
 fn Region.set_fridge(edit self, number: Size, band: Band, max_gap: Int) {
-  edit fridge = @model.fridges[number]
+  path = "/fridges/{@model.fridges[number].id}/settings"
   form = limits_form(band).put("reading_interval_seconds", 30).put("max_gap_seconds", 60 * max_gap)
-  expect @team.pharmacist.put("/fridges/{fridge.id}/settings", form.finish()).status() == 200
+  reply = insist(form, @model.may_set(number, band.range), body => @team.pharmacist.put(path, body))
+  expect reply.status() == 200
+
+  edit fridge = @model.fridges[number]
   fridge.range = band.range
   fridge.max_gap = max_gap
 }
