@@ -9,7 +9,6 @@
 - **Should expiry dates hold stock?** The spec doesn't mention them, so "usable" speaks only of the cold chain.
 - **Is a nurse tied to one clinic?** Not here. Any nurse can record a movement anywhere in the region, and the ledger says who did.
 - **Is an admin trusted with stock?** In effect, yes. They can use a pharmacist's invitation themselves, or issue a fridge's key and send readings with it.
-- **Should a fridge's settings have to suit its stock?** Not here. A pharmacist can set a fridge full of chilled stock to freeze, and it's told so at its next check-in.
 - **Should one bad reading stop a check-in?** Here it does, so that no reading is dropped unnoticed. A fridge that keeps sending it counts as silent, and its stock is held.
 - **Should a plan save the most doses?** Here each batch takes the nearest room in turn. So a hardy product can fill the only fridge that suits a later one, though it had another choice.
 - **What if the server's clock was ahead, and is put right?** Doses that were delivered or arrived meanwhile aren't judged until the time that they were stamped with, and can show as usable in a warm fridge. A fridge that followed that clock is refused until then. A pharmacist has to go through those batches by hand.
@@ -23,6 +22,7 @@
 5. No fridge is given more doses than it has room for, counting those on their way to it.
 6. A plan sends stock only to healthy fridges, and the stock with the least tolerance left gets the room first.
 7. Stock that met a reading beyond a limit that was then narrowed isn't usable until a pharmacist has rechecked it.
+8. No fridge is given limits that don't suit its stock, unless a pharmacist insists.
 
 ## Other rules that a user would notice
 - Limits include both their ends, and stock whose exposure equals its allowance is still usable.
@@ -40,7 +40,7 @@
 - A decision covers one batch, and not those that were split from it earlier.
 - A plan also empties a fridge that's too cold, and takes a product out of a healthy fridge whose reading is outside that product's limits. It leaves out rejected and over-exposed stock. Of two batches with the same tolerance, the older goes first.
 - A plan doesn't estimate how long a trip takes, and keeps no room until a nurse records the transfer.
-- Every dose takes the same room. Held doses keep theirs until they're removed.
+- Every dose takes the same room. Held doses keep theirs until they're removed, and until then the fridge's new limits have to suit them too.
 - Lot codes ignore case, and belong to one product.
 - Products, clinics and fridges are never removed. To retire a fridge, empty it and set its capacity to 0.
 - An admin can disable or change the role of anyone but themselves, including other admins. The invitations and fridge keys that an admin made outlast them, so if they can't be trusted, go through the staff list and renew the keys.

@@ -70,7 +70,7 @@ Bodies are JSON, and `?` marks an optional field. Send an `Idempotency-Key` head
 | | `POST /batches/:id/removals` | `doses, note?, reason`: `administered` (refused if held), `administered_in_error`, `discarded`, `returned` or `miscounted` |
 | | `POST /batches/:id/exposure` | `seconds, note`, for exposure that no fridge saw |
 | Pharmacist | `POST /products`, `PUT /products/:id` | `name, limits: {min_celsius, max_celsius}, allowed_outside_seconds` |
-| | `PUT /fridges/:id/settings` | `limits, reading_interval_seconds, max_gap_seconds`, which start as 2 to 8 °C, 300 and 900 |
+| | `PUT /fridges/:id/settings` | `limits, reading_interval_seconds, max_gap_seconds`, which start as 2 to 8 °C, 300 and 900, and `even_if_unsuitable?` |
 | | `POST /batches/:id/release` | `gap` as the batch shows it, `note`, and `outside_seconds?`, which is the whole gap if it's left out |
 | | `POST /batches/:id/recheck` | `outside_seconds`, which is added to its exposure, and `note`. It gets 409 `not_narrowed` without that hold |
 | | `POST /batches/:id/rejection` | `note` |
@@ -86,7 +86,7 @@ Bodies are JSON, and `?` marks an optional field. Send an `Idempotency-Key` head
 | | `POST /password`, `POST /logout` | `password, new_password` for the first |
 | Anyone | `POST /join`, `POST /login`, `GET /healthz` | `code, password` to join, and `name, password` to log in |
 
-A fridge *suits* a product if its latest reading is current and within its settings, and those are within the product's limits. A plan picks the nearest that does. A delivery or a transfer to any other needs `even_if_unsuitable`. A fridge takes up to 1,000 batches.
+A fridge *suits* a product if its latest reading is current and within its settings, and those are within the product's limits. A plan picks the nearest that does. A delivery or a transfer to any other needs `even_if_unsuitable`, or gets 409 `unsuitable_fridge`. So does changing a fridge's `limits` to ones that aren't within those of every product in it or on its way to it. A fridge takes up to 1,000 batches.
 
 ## What's proved, and what's tested
 

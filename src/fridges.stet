@@ -1,5 +1,6 @@
 // Fridges as staff see them: their settings, keys, health and readings.
 import error
+import format
 import json { Json }
 import server/account
 import server/api_keys
@@ -8,8 +9,8 @@ import server/members
 import server/verbs { Verbs }
 import ./access { Admin, Employee, Pharmacist }
 import ./paging { Listing, PageSize, Paging, listing }
-import ./state { Fridge, Health, Settings, database }
-import ./units { Capacity, Celsius, Name, to_second }
+import ./state { Fridge, Health, Settings, State, database }
+import ./units { Capacity, Celsius, Limits, Name, to_second }
 
 pub fn add_routes(edit router: http.Router<Text>) {
   router.read("GET /fridges", list)
@@ -88,10 +89,60 @@ fn revise(admin: Admin, request: Request, id: Str, revision: Revision) -> Respon
   })
 }
 
-fn set_settings(pharmacist: Pharmacist, request: Request, id: Str, settings: Settings) -> Response {
+// Whether these are within the limits of every product that's in the fridge or on its way to it.
+spec fn are_safe_for_stock(limits: Limits, state: State, fridge: Str) -> Bool {
+  every id: Text {
+    if state.batches.row(id) is some(batch) and batch.fridge() == fridge {
+      state.product_row(batch) is some(product)
+        and product.limits.min_celsius <= limits.min_celsius
+        and limits.max_celsius <= product.limits.max_celsius
+    }
+  }
+}
+
+fn suit_stock(limits: Limits, state: State, fridge: Str) -> Bool {
+  claim result == are_safe_for_stock(limits, state, fridge)
+
+  for row in state.batches.all_with_key(it => it.fridge, fridge) {
+    if not state.product_of(row.value()).limits.include(limits) { return false }
+  }
+
+  true
+}
+
+// Returns the fridge as it now is.
+fn apply_settings(
+  edit state: State,
+  id: Str,
+  settings: Settings,
+  even_if_unsuitable: Bool,
+) -> Fridge {
+  claim succeeds
+    == ((old state).fridges.row(id) is some(earlier)
+      and (even_if_unsuitable
+        or settings.limits == earlier.settings.limits
+        or are_safe_for_stock(settings.limits, old state, id)))
+  claim if succeeds { state.fridges.row(id)?.settings == settings }
+
+  fridge = error.found(state.fridges.get(id))
+  needs_check = settings.limits != fridge.settings.limits and not even_if_unsuitable
+  if needs_check and not suit_stock(settings.limits, state, id) {
+    fail error.conflict(
+      "Those limits aren't within those of all the stock in that fridge or on its way to it.",
+      code: "unsuitable_fridge",
+    )
+  }
+
+  revised = Fridge { ..fridge, settings }
+  state.fridges.put(id, revised)
+  revised
+}
+
+data SettingsForm is Json { settings: format.Flat<Settings>, even_if_unsuitable: Bool = false }
+
+fn set_settings(pharmacist: Pharmacist, request: Request, id: Str, form: SettingsForm) -> Response {
   database.write(request, pharmacist.caller, (state, tx) => {
-    revised = Fridge { ..error.found(state.fridges.get(id)), settings }
-    state.fridges.put(id, revised)
+    revised = apply_settings(edit state, id, form.settings.value, form.even_if_unsuitable)
     http.json_of(200, view(id, revised, tx.now))
   })
 }
