@@ -267,6 +267,11 @@ pub fn History.record(edit self, fridge: Str, reading: Reading, limits: Limits) 
       here.recorded_gap_time()
         + here.past[..i].sum(earlier => earlier.hole(fridge, reading, limits))
     )
+    invariant every bounds: Limits {
+      @has_record_beyond(bounds)
+        == (here.has_record_beyond(bounds)
+          or any k in 0..i { here.past[k].records_beyond(fridge, reading, bounds) })
+    }
 
     if @past[i].stay.fridge != fridge { continue }
     @meet(@past[i].stay.met_before(reading))
@@ -382,9 +387,47 @@ pub fn History.settle_gap(edit self, outside: Length, limits: Limits) {
       <= (old @past).sum(earlier => earlier.credit_time()) + outside.micros()
   }
 
+  // Each stay still waits for its fridge's readings.
+  claim every was in old @past { @remembers(was) }
+  claim every fridge: Text, last: Reading? {
+    if (old self).has_heard(fridge, last) { @has_heard(fridge, last) }
+  }
+
   total = @unexplained(limits)?.length else 0s
   var released = List<PastStay>()
-  for edit earlier in @past {
+  for i in 0..@past.size {
+    invariant @past.size == (old @past).size
+      and every k in i..@past.size { identical(@past[k], (old @past)[k]) }
+    invariant every k in 0..i {
+      @past[k].silent_time(limits) == 0
+        and @past[k].stay == (old @past)[k].stay
+        and @past[k].until == (old @past)[k].until
+    }
+
+    invariant every k in 0..i {
+      @past[k].end() == (old @past)[k].end() or any rest in released {
+        rest.follows(@past[k]) and rest.end() == (old @past)[k].end()
+      }
+    }
+
+    invariant every rest in released { rest.credit is not none and rest.warm_time(limits) == 0 }
+    invariant every rest in released {
+      any was in old @past {
+        was.stay.fridge == rest.stay.fridge and was.stay.last == rest.stay.last
+      }
+    }
+
+    invariant @past.sum(each => each.warm_time(limits))
+      == (old @past).sum(each => each.warm_time(limits))
+    invariant @past.sum(each => each.credit_time()) == (old @past).sum(each => each.credit_time())
+    invariant if outside.micros() <= (old self).gap_time(limits) < 1 << 60 {
+      released.sum(each => each.credit_time()) <= max(
+        outside.micros() - total.micros() + (old @past)[..i].sum(each => each.silent_time(limits)),
+        0,
+      )
+    }
+
+    edit earlier = @past[i]
     gap = earlier.gap(limits) else continue
 
     // Only what can't have been meant for the other holes is sure to have been for this one.

@@ -205,11 +205,22 @@ spec fn Stay.meets_beyond(self, fridge: Str, next: Reading, limits: Limits) -> B
   is_beyond(next, limits) or (@from < next.at and is_beyond(@last, limits))
 }
 
+// Whether `next` puts such a reading on record, which is for good.
+spec fn PastStay.records_beyond(self, fridge: Str, next: Reading, limits: Limits) -> Bool {
+  @stay.fridge == fridge
+    and ((@stay.from < next.at and is_beyond(@stay.last, limits))
+      or (@until <= next.at and is_beyond(next, limits)))
+}
+
 // Whether the doses will have met a reading beyond the limits once `fridge` has sent `next`.
 spec fn History.meets_beyond(self, fridge: Str, next: Reading, limits: Limits) -> Bool {
   @has_record_beyond(limits)
     or (@place is :stored(stay) and stay.meets_beyond(fridge, next, limits))
     or any earlier in @past { earlier.stay.meets_beyond(fridge, next, limits) }
+}
+
+pub spec fn History.is_held_version_of(self, earlier: History) -> Bool {
+  identical(self, History { ..earlier, needs_recheck: true })
 }
 
 // ## Moves

@@ -7,7 +7,7 @@ import server/verbs { Verbs }
 import ./access { Employee, Pharmacist }
 import ./ledger
 import ./paging { Listing, Paging, listing }
-import ./state { Event, Product, State, database }
+import ./state { Batch, Event, Product, State, database }
 import ./units { Limits, Name, Seconds, any_temperature }
 
 pub fn add_routes(edit router: http.Router<Text>) {
@@ -58,9 +58,29 @@ fn create(pharmacist: Pharmacist, request: Request, form: ProductForm) -> Respon
   })
 }
 
+spec fn is_batch_of(state: State, id: Str, product: Str) -> Bool {
+  state.batches.row(id) is some(batch) and state.lots.row(batch.lot)?.product == product
+}
+
+// Whether the revision has held the batch if it's in doubt, and otherwise left it alone.
+spec fn is_reviewed(id: Str, before: State, after: State) -> Bool {
+  batch = before.batches.row(id) else return after.batches.row(id) is none
+  if not after.is_in_doubt(batch, before) { return identical(after.batches.row(id), some(batch)) }
+  after.batches.row(id) is some(held)
+    and identical(held, Batch { ..batch, history: held.history })
+    and held.history.is_held_version_of(batch.history)
+}
+
 fn batches_of(state: State, product: Str) -> List<Text> {
+  claim every id: Text { result.has(id) == is_batch_of(state, id, product) }
+
   var ids = List<Text>()
-  for lot in state.lots.all_with_key(it => it.product, product).keys() {
+  lots = state.lots.all_with_key(it => it.product, product).keys()
+  for done, lot in lots {
+    invariant every id: Text {
+      ids.has(id) == (state.batches.row(id) is some(batch) and lots[..done].has(batch.lot))
+    }
+
     ids.append(state.batches.all_with_key(it => it.lot, lot).keys())
   }
 
@@ -70,11 +90,22 @@ fn batches_of(state: State, product: Str) -> List<Text> {
 // The past isn't judged again, so stock that a narrowed limit might have counted against is held
 // for a pharmacist. New limits do judge the time since each fridge's latest reading.
 fn apply_revision(edit state: State, edit tx: Tx, id: Str, take revised: Product) {
+  claim succeeds == (old state).products.has(id)
+  claim if succeeds {
+    state.products.row(id) == old revised and every key: Text { is_reviewed(key, old state, state) }
+  }
+
   narrowed = revised.limits.narrowed_from(error.found(state.products.get(id)).limits)
   state.products.put(id, revised)
   if narrowed == any_temperature { return }
 
-  for key in batches_of(state, id) {
+  keys = batches_of(state, id)
+  for done, key in keys {
+    invariant every i in 0..done { is_reviewed(keys[i], old state, state) }
+    invariant every other: Text {
+      keys[..done].has(other) or identical(state.batches.row(other), (old state).batches.row(other))
+    }
+
     var batch = state.batches.get(key) else panic("the index has just listed it")
     if not batch.history.has_met_outside(narrowed) { continue }
     batch.history.hold_for_recheck()
