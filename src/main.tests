@@ -3,7 +3,9 @@ import tasks
 import server/access_test { Customer }
 import server/request_search
 import server/scenarios { Reply, anonymous, move_clock }
-import ./helpers { OpenClinic, logged_in, open_clinic, release_form, transfer_order, with_server }
+import ./helpers {
+  OpenClinic, logged_in, open_clinic, product_form, release_form, transfer_order, with_server,
+}
 
 with scenarios
 
@@ -24,6 +26,14 @@ fn set_up(name: Str) -> Customer {
   arrived = team.receive(moved, b, in_cool_box: true)
   _ = team.pharmacist.post("/batches/{moved}/release", release_form(arrived))
   _ = team.send(clinic.batch, a, b, 2)
+  for form in [product_form(1h).replace(":8", ":80"), product_form(1h)] {
+    _ = team.pharmacist.put("/products/{clinic.product}", form)
+  }
+
+  _ = team.pharmacist.post(
+    "/batches/{moved}/recheck",
+    `{"outside_seconds":60,"note":"Read the log"}`,
+  )
   Customer {
     people: [team.admin, team.pharmacist, team.nurse, a.client],
     refused: [
