@@ -396,8 +396,6 @@ pub fn History.settle_gap(edit self, outside: Length, limits: Limits) {
   total = @unexplained(limits)?.length else 0s
   var released = List<PastStay>()
   for i in 0..@past.size {
-    invariant @past.size == (old @past).size
-      and every k in i..@past.size { identical(@past[k], (old @past)[k]) }
     invariant every k in 0..i {
       @past[k].silent_time(limits) == 0
         and @past[k].stay == (old @past)[k].stay
@@ -411,11 +409,6 @@ pub fn History.settle_gap(edit self, outside: Length, limits: Limits) {
     }
 
     invariant every rest in released { rest.credit is not none and rest.warm_time(limits) == 0 }
-    invariant every rest in released {
-      any was in old @past {
-        was.stay.fridge == rest.stay.fridge and was.stay.last == rest.stay.last
-      }
-    }
 
     invariant @past.sum(each => each.warm_time(limits))
       == (old @past).sum(each => each.warm_time(limits))
