@@ -1,18 +1,8 @@
 # Notes
 
 ## Open questions about the spec
-- **What explains a gap?** Here, only the fridge's own readings do. Stock in a silent fridge is held. If the fridge comes back with a complete log, there was no gap, and the hold lifts by itself. If the log has a hole that counts against the stock (next question), only a pharmacist lifts it.
-- **Does a hole count against doses that left before the reading was overdue?** Not here, so that switching off an emptied fridge doesn't hold what it had. If the reading on either side is outside the limits, their part of the hole is exposure. So a log with a hole can lift the hold on rescued doses by itself, if it reaches to within `max_gap_seconds` of when they left. The stricter rule would hold them for a pharmacist.
-- **Is too cold as bad as too warm?** The spec gives a product one permitted time outside its limits, so both draw on it, however far outside they are. For a vaccine that one frost ruins, a pharmacist has to reject the stock.
-- **What about time on the road?** It all counts as exposure, unless the nurse says that the stock went in a cool box. Then the trip is a gap, for a pharmacist to decide.
-- **Can removed doses come back?** Only as a new delivery, with whatever exposure the nurse enters. The service can't tell that they're the same doses.
-- **Should expiry dates hold stock?** The spec doesn't mention them, so "usable" speaks only of the cold chain.
-- **Is a nurse tied to one clinic?** Not here. Any nurse can record a movement anywhere in the region, and the ledger says who did.
-- **Is an admin trusted with stock?** In effect, yes. They can use a pharmacist's invitation themselves, or issue a fridge's key and send readings with it.
-- **Should one bad reading stop a check-in?** Here it does, so that no reading is dropped unnoticed. A fridge that keeps sending it counts as silent, and its stock is held.
-- **Should a plan save the most doses?** Here each batch takes the nearest room in turn. So a hardy product can fill the only fridge that suits a later one, though it had another choice.
-- **What if the server's clock was ahead, and is put right?** Doses that were delivered or arrived meanwhile aren't judged until the time that they were stamped with, and can show as usable in a warm fridge. A fridge that followed that clock is refused until then. A pharmacist has to go through those batches by hand.
-- **Should staff and fridges have quotas?** They have none, so that a real movement is never refused. One nurse's account can make a fridge's check-ins too slow, with about 1,200 transfers between silent fridges. The key of a fridge that has never reported can fill the disk with ancient readings.
+- **Can stock be held again after a release?** Here it can. A release doesn't decide the provisional time before its gap. If a late cool reading or wider limits then leave that time in a hole, it's a new gap, by rule 2.
+- **Which reading is just after a stay that ends in the second of a reading?** Here, if the service had that reading before the doses left, it's the next one, which holds more stock than the other answer would.
 
 ## Rules that must always hold
 1. A dose never loses warm time: not by cooling, not by a move, and not by a split. Neither silence, a hole nor a release takes away the time that a warm or cold reading counts for.
@@ -28,10 +18,16 @@
 - Limits include both their ends, and stock whose exposure equals its allowance is still usable.
 - Times are rounded down to whole seconds. A movement happens when it's recorded, and can't be backdated.
 - A reading that's dated up to a minute ahead counts up to its date. Doses that leave in that minute can be charged for it again as part of their trip.
+- Only a fridge's own readings explain a gap. If a silent one comes back with a complete log, there was no gap, and the hold lifts by itself. If the log has a hole that counts against the stock, only a pharmacist lifts it.
+- A hole isn't a gap for doses that left before the reading was overdue, so switching off an emptied fridge doesn't hold what it had. If the reading on either side is outside the limits, their part of the hole is exposure. So a log with a hole lifts the hold on rescued doses, if it reaches to within `max_gap_seconds` of when they left.
+- Too cold draws on the same allowance as too warm, however far outside the limits either is. For a vaccine that one frost ruins, a pharmacist has to reject the stock.
+- Time on the road is all exposure, unless the nurse says that the stock went in a cool box. Then the trip is a gap.
+- One bad reading stops a whole check-in, so that none is dropped unnoticed. A fridge that keeps sending it counts as silent.
+- If the server's clock was ahead and is put right, doses that were delivered or arrived meanwhile aren't judged until the time that they were stamped with, and can show as usable in a warm fridge. A fridge that followed that clock is refused until then. A pharmacist has to go through those batches by hand.
+- "Usable" speaks only of the cold chain, and not of expiry dates.
 - A gap isn't exposure until a pharmacist says how much of it counts, even if the reading that ends it is warm. Until then, all of it is taken off the tolerance left.
 - A pharmacist can't release stock that's still in a silent fridge. It has to be moved, or the fridge has to come back.
 - If a fridge's log comes after a release, and shows more exposure in the released time than the pharmacist charged, the rest is added. Holes in that time stay decided. Nobody is told if it shows that doses were over-exposed before they were administered.
-- A release doesn't decide the provisional time before its gap. If a late cool reading or wider limits leave that time in a hole, it's a new gap.
 - A new `max_gap_seconds` applies from the next reading that the service gets, even one from a late log. So shortening it does nothing for a fridge that has already stopped reporting.
 - Revising a product leaves confirmed exposure as it is. Its new limits judge all the time since each fridge's latest reading, so provisional time can grow or vanish. A new allowance applies at once, so raising it can make over-exposed stock usable. The ledger has only the holds that a revision causes.
 - The reading just before a stay is the latest that's dated no later than its start, or that the service had by then. A late log can replace it. The one just after is the first to come once the doses have left that's dated no earlier than that.
@@ -39,9 +35,14 @@
 - A batch that was saved before the service kept what it met, or is split from one, is held by any narrowing.
 - A decision covers one batch, and not those that were split from it earlier.
 - A plan also empties a fridge that's too cold, and takes a product out of a healthy fridge whose reading is outside that product's limits. It leaves out rejected and over-exposed stock. Of two batches with the same tolerance, the older goes first.
+- In a plan, each batch takes the nearest room in turn. So a hardy product can fill the only fridge that suits a later one, though it had another choice.
 - A plan doesn't estimate how long a trip takes, and keeps no room until a nurse records the transfer.
 - Every dose takes the same room. Held doses keep theirs until they're removed, and until then the fridge's new limits have to suit them too.
+- Removed doses come back only as a new delivery, with whatever exposure the nurse enters.
 - Lot codes ignore case, and belong to one product.
 - Products, clinics and fridges are never removed. To retire a fridge, empty it and set its capacity to 0.
+- Any nurse can record a movement anywhere in the region, and the ledger says who did.
+- Staff and fridges have no quotas, so that a real movement is never refused. One nurse's account can make a fridge's check-ins too slow, with about 1,200 transfers between silent fridges. The key of a fridge that has never reported can fill the disk with ancient readings.
+- An admin is in effect trusted with stock. They can use a pharmacist's invitation themselves, or issue a fridge's key and send readings with it.
 - An admin can disable or change the role of anyone but themselves, including other admins. The invitations and fridge keys that an admin made outlast them, so if they can't be trusted, go through the staff list and renew the keys.
 - Someone who forgets their password is disabled and invited under a new name. An admin can't reset it.

@@ -95,20 +95,24 @@ The proofs take the word of Stet's store, and of the server's clock. They're abo
 Proved of every change that any route saves (`State.rules`):
 - A lot's batches add up to the doses delivered less those removed.
 - A fridge's batches, with those on their way, never exceed its capacity.
-- A batch never gains doses. A new one has no more than left the batch that it was split from, or else than its lot gained. The next four lines hold across a split too.
+- A batch never gains doses. A new one has no more than left the batch that it was split from, or else than its lot gained. The next five lines hold across a split too.
 - A batch's confirmed exposure never falls, and a rejection is never undone.
+- Only a pharmacist's request lifts `limits_narrowed`, and the range of readings that a batch has on record never shrinks.
 - Only a pharmacist's request shortens or clears a gap that's on record, or releases time in a silent fridge that the doses have left.
 - Time in a fridge that no reading has judged stays with the doses until that fridge sends one. That includes provisional time, and the gap of doses that were rescued from a silent fridge.
 - A trip's start never moves later, and when it ends all of it becomes exposure or a gap.
-- Each batch goes by its fridges' latest readings, and never by a stale copy. Unlike the others, this isn't also checked as the server runs.
+- Each batch goes by its fridges' latest readings, and never by a stale copy. Unlike the others, this and the next aren't also checked as the server runs.
+- A change that narrows a product's limit holds each of its batches that has met a reading beyond it.
 
 Proved of the functions that decide:
-- **Check-ins.** One that's accepted gives just its new readings, oldest first, to every batch that has time to be judged in that fridge, once, and with that batch's own limits. A reading adds exactly the warm or cold stretch or the hole that it shows, even to doses that have left, less what a release has covered. The loop that takes a batch through the readings is only tested, and so is which check-ins are accepted.
-- **Usable.** Doses are usable exactly when they're in a fridge with a current reading, have no gap or rejection, and their confirmed and provisional exposure are within their allowance. The tolerance left is the allowance less that exposure, the gaps, and any trip or silence so far.
+- **Check-ins.** One that's accepted gives just its new readings, oldest first, to every batch that has time to be judged in that fridge, once, and with that batch's own limits. A reading adds exactly the warm or cold stretch or the hole that it shows, even to doses that have left, less what a release has covered. The batch has then met it, and still all that it had, but for a reading just before a stay that this one replaces. The loop that takes a batch through the readings is only tested, and so is which check-ins are accepted.
+- **Usable.** Doses are usable exactly when they're in a fridge with a current reading, have no gap, rejection or `limits_narrowed` hold, and their confirmed and provisional exposure are within their allowance. Silence never lowers their provisional exposure. The tolerance left is the allowance less that exposure, the gaps, and any trip or silence so far.
 - **Status.** A fridge is sent a flag for each of its batches and no other. It's sent its own settings, and the time of its own latest reading. A flag, or a batch that staff see, has the right product name and lot code, and says `usable` exactly when the doses are. With no news, they stay so up to `usable_until`. That it isn't needlessly early is only tested, and so is passing on the `holds`.
 - **Removals.** One is refused exactly when the doses aren't there, or are held and would be `administered`.
-- **Moves.** A delivery starts with the exposure that it came with. A transfer sends exactly the doses asked for, with all their confirmed and provisional exposure, their whole gap and any rejection, and leaves the rest as they were. An arrival adds exactly the trip. A valid transfer or arrival isn't refused.
-- **Releases.** One adds the exposure that it's given and leaves no gap. A late log is let off no more than was charged. That the route checks the gap that the pharmacist saw, and passes on their figure, is only tested.
+- **Moves.** A delivery starts with the exposure that it came with. A transfer sends exactly the doses asked for, with all their confirmed and provisional exposure, their whole gap, the readings that they've met, and any rejection or `limits_narrowed` hold, and leaves the rest as they were. An arrival adds exactly the trip. A valid transfer or arrival isn't refused.
+- **Releases.** One adds the exposure that it's given, leaves no gap, and takes no provisional time away. A late log is let off no more than was charged. That each charge is set only against the time that it decided is only tested, and so is that the route checks the gap that the pharmacist saw, and passes on their figure.
+- **Revisions.** One holds exactly the batches that have met a reading beyond a limit that it narrows, and changes nothing else about any batch. A recheck adds the exposure that it's given, lifts that hold, and changes nothing else. That the route passes on the figure, and refuses a batch without the hold, is only tested.
+- **Settings.** They're accepted exactly when they leave the fridge's limits alone, or those are within the limits of every product in it or on its way to it, or the pharmacist insists.
 - **Plans.** From the stored rows, each dose in a fridge that has failed, or whose reading is wrong for its product, is either moved or listed as unplaced, and no other is. Each proposal has its batch's product name and lot code. Stock goes only to healthy fridges that are set within its limits and have room, and none that's rejected or over-exposed goes. Other doses are left only if all such fridges are full, of doses or of batches, and none of that room went to doses with more tolerance left. The order of the list, ties, choosing the nearest fridge and `?fridge=` are only tested.
 
 Checked on every change, but not proved:
@@ -118,6 +122,6 @@ Checked on every change, but not proved:
 - Readings and the ledger are never rewritten. They're kept in Stet's tables on disk, which are experimental.
 
 Also only tested:
-- The routes as a whole. src/region.tests draws readings (warm, cold, late, retried or from a fast clock), deliveries, splits, trips, cool boxes, removals, decisions, changes of settings and limits, and power cuts. It compares each batch, flag and plan with a minute-by-minute model, src/model.tests.
+- The routes as a whole. src/region.tests draws readings (warm, cold, late, retried or from a fast clock), deliveries, splits, trips, cool boxes, removals, decisions, changes of settings and limits, and power cuts. It also draws rescues with releases and late logs, and single readings around short stays. It compares each batch, flag and plan with a minute-by-minute model, src/model.tests.
 - Roles, fridge keys, the ledger's entries, races, and retries after crashes and disk faults. All staff may read all the data, so the only secrets are passwords, keys and invitation codes, which Stet's library keeps.
-- Size. test/run.py sends the largest check-in, and plans for a blackout of half a region. slow/large-region.sh, which the gate doesn't run, takes that up to 3,000 fridges. With 2,000 fridges and 100,000 batches, a plan took under a second, and the server under 200 MB. A check-in gets 422 if it takes over a second, which happened with 1,000 readings once 25,000 batches had left a silent fridge, and with a single reading at 60,000.
+- Size. test/run.py sends the largest check-in, has a revision hold 10,000 batches, and plans for a blackout of half a region. slow/large-region.sh, which the gate doesn't run, takes that up to 3,000 fridges. With 2,000 fridges and 100,000 batches, a plan took under a second, and the server under 200 MB. A check-in gets 422 if it takes over a second, which happened with 1,000 readings once 25,000 batches had left a silent fridge, and with a single reading at 60,000. A revision held 10,000 batches in a quarter of a second and 80,000 in under three, during which other writes wait. At 150,000 it got 413 and changed nothing.
