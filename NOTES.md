@@ -1,8 +1,8 @@
 # Notes
 
 ## Open questions about the spec
-- **Can stock be held again after a release?** Here it can. A release doesn't decide the provisional time before its gap. If a late cool reading or wider limits then leave that time in a hole, it's a new gap, by rule 2.
-- **Which reading is just after a stay that ends in the second of a reading?** Here, if the service had that reading before the doses left, it's the next one, which holds more stock than the other answer would.
+- **Does a reading strike if a late log shows that it wasn't the last before the doses came?** Here it doesn't if the later one comes in the same check-in, since the batch never met it. If that comes in a later check-in, the strike stands, since no reading lifts the hold.
+- **Can a product's absolute limits be taken away?** Here they can only be widened. A revision with `absolute_limits: null` keeps them, like one that leaves them out.
 
 ## Rules that must always hold
 1. A dose never loses warm time: not by cooling, not by a move, and not by a split. Neither silence, a hole nor a release takes away the time that a warm or cold reading counts for.
@@ -13,6 +13,8 @@
 6. A plan sends stock only to healthy fridges, and the stock with the least tolerance left gets the room first.
 7. Stock that met a reading beyond a limit that was then narrowed isn't usable until a pharmacist has rechecked it.
 8. No fridge is given limits that don't suit its stock, unless a pharmacist insists.
+9. Stock that was struck by a reading beyond its absolute limits is never usable, wherever it goes and however it's split, until a pharmacist clears it.
+10. No stock is held for `extreme_temperature` unless a reading beyond its absolute limits struck it.
 
 ## Other rules that a user would notice
 - Limits include both their ends, and stock whose exposure equals its allowance is still usable.
@@ -20,7 +22,11 @@
 - A reading that's dated up to a minute ahead counts up to its date. Doses that leave in that minute can be charged for it again as part of their trip.
 - Only a fridge's own readings explain a gap. If a silent one comes back with a complete log, there was no gap, and the hold lifts by itself. If the log has a hole that counts against the stock, only a pharmacist lifts it.
 - A hole isn't a gap for doses that left before the reading was overdue, so switching off an emptied fridge doesn't hold what it had. If the reading on either side is outside the limits, their part of the hole is exposure. So a log with a hole lifts the hold on rescued doses, if it reaches to within `max_gap_seconds` of when they left.
-- Too cold draws on the same allowance as too warm, however far outside the limits either is. For a vaccine that one frost ruins, a pharmacist has to reject the stock.
+- Too cold draws on the same allowance as too warm, however far outside the limits either is. A vaccine that one frost ruins needs absolute limits.
+- A reading strikes by the absolute limits that the product has when the batch meets it, even if it was taken earlier. So after a narrowing and a recheck, stock can be usable in a fridge whose latest reading is beyond them, until the next one.
+- A reading just before or after a stay strikes by the `max_gap_seconds` that its fridge had when the service got it.
+- A reading that was too early or too late to strike has still been met, so a narrowing holds the batch for it. If it's the fridge's latest, it also stops a clearance there, however old it is.
+- The ledger's `extreme_temperature` has the extremes after the whole check-in. More strikes while the batch is held add no entry, and nor does a split.
 - Time on the road is all exposure, unless the nurse says that the stock went in a cool box. Then the trip is a gap.
 - One bad reading stops a whole check-in, so that none is dropped unnoticed. A fridge that keeps sending it counts as silent.
 - If the server's clock was ahead and is put right, doses that were delivered or arrived meanwhile aren't judged until the time that they were stamped with, and can show as usable in a warm fridge. A fridge that followed that clock is refused until then. A pharmacist has to go through those batches by hand.
@@ -28,13 +34,14 @@
 - A gap isn't exposure until a pharmacist says how much of it counts, even if the reading that ends it is warm. Until then, all of it is taken off the tolerance left.
 - A pharmacist can't release stock that's still in a silent fridge. It has to be moved, or the fridge has to come back.
 - If a fridge's log comes after a release, and shows more exposure in the released time than the pharmacist charged, the rest is added. Holes in that time stay decided. Nobody is told if it shows that doses were over-exposed before they were administered.
+- A release doesn't decide the provisional time before its gap. If a late cool reading or wider limits then leave that time in a hole, it's a new gap, and the stock is held again.
 - A new `max_gap_seconds` applies from the next reading that the service gets, even one from a late log. So shortening it does nothing for a fridge that has already stopped reporting.
 - Revising a product leaves confirmed exposure as it is. Its new limits judge all the time since each fridge's latest reading, so provisional time can grow or vanish. A new allowance applies at once, so raising it can make over-exposed stock usable. The ledger has only the holds that a revision causes.
-- The reading just before a stay is the latest that's dated no later than its start, or that the service had by then. A late log can replace it. The one just after is the first to come once the doses have left that's dated no earlier than that.
-- A recheck doesn't make a batch forget what it met. Each later narrowing that catches it holds it again, and is entered in the ledger even if it's still held.
-- A batch that was saved before the service kept what it met, or is split from one, is held by any narrowing.
+- The reading just before a stay is the latest that's dated no later than its start, or that the service had by then. A late log can replace it. The one just after is the first to come once the doses have left that's dated no earlier than that. So if they leave in the second of a reading that had already come, it's the next one.
+- Neither a recheck nor a clearance makes a batch forget what it met. Each later narrowing that catches it holds it again, and is entered in the ledger even if it's still held.
+- A batch that was saved before the service kept what it met, or is split from one, is held by any narrowing, which includes giving its product absolute limits.
 - A decision covers one batch, and not those that were split from it earlier.
-- A plan also empties a fridge that's too cold, and takes a product out of a healthy fridge whose reading is outside that product's limits. It leaves out rejected and over-exposed stock. Of two batches with the same tolerance, the older goes first.
+- A plan also empties a fridge that's too cold, and takes a product out of a healthy fridge whose reading is outside that product's limits. It leaves out rejected, over-exposed and struck stock. Of two batches with the same tolerance, the older goes first.
 - In a plan, each batch takes the nearest room in turn. So a hardy product can fill the only fridge that suits a later one, though it had another choice.
 - A plan doesn't estimate how long a trip takes, and keeps no room until a nurse records the transfer.
 - Every dose takes the same room. Held doses keep theirs until they're removed, and until then the fridge's new limits have to suit them too.
