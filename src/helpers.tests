@@ -39,6 +39,16 @@ pub fn product_form(allowance: Duration) -> Text {
     .finish()
 }
 
+// One that has 72 hours, and absolute limits.
+pub fn frail_product_form(low: Int = 0, high: Int = 25) -> Text {
+  json.object()
+    .put("name", "MMR")
+    .object("limits", json.object().put("min_celsius", 2).put("max_celsius", 8))
+    .object("absolute_limits", json.object().put("min_celsius", low).put("max_celsius", high))
+    .put("allowed_outside_seconds", 259_200)
+    .finish()
+}
+
 pub fn Team.add_product(self, allowance: Duration) -> Text {
   @pharmacist.post("/products", product_form(allowance)).text_at("id")
 }
@@ -107,6 +117,10 @@ pub fn open_clinic(allowance: Duration = 1h, prefix: Str = "") -> OpenClinic {
   for fridge in [a, b] { expect fridge.report([(0s, 5)]).status() == 200 }
   batch = team.deliver(product, a.id, 10).text_at("id")
   OpenClinic { team, id, product, a, b, batch }
+}
+
+pub fn OpenClinic.revise(self, form: Str) -> Reply {
+  @team.pharmacist.put("/products/{@product}", form)
 }
 
 pub fn OpenClinic.look_at(self, batch: Str) -> Reply { @team.nurse.get("/batches/{batch}") }

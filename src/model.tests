@@ -9,7 +9,7 @@ pub data Range { low: Int, high: Int }
 
 fn Range.has(self, celsius: Int) -> Bool { @low <= celsius <= @high }
 
-pub data Product { id: Text, range: Range, allowance: Int }
+pub data Product { id: Text, range: Range, allowance: Int, absolute: Range? = none }
 
 // `due`, and `ranges`, which has each product's, are as they were when the service got the reading.
 pub data Sample { at: Int, celsius: Int, due: Int, ranges: List<Range> }
@@ -314,18 +314,32 @@ fn Model.met_on(self, leg: Leg) -> List<Sample> {
   met
 }
 
-pub fn Model.revise(edit self, product: Size, range: Range, allowance: Int) {
-  was = @products[product].range
+fn Range.newly_bars(self, was: Range?, celsius: Int) -> Bool {
+  (celsius < @low and not (was is some(earlier) and earlier.low >= @low))
+    or (celsius > @high and not (was is some(earlier) and earlier.high <= @high))
+}
+
+pub fn Model.may_revise(self, product: Size, range: Range, absolute: Range?) -> Bool {
+  outer = (absolute else @products[product].absolute) else return true
+  outer.has(range.low) and outer.has(range.high)
+}
+
+pub fn Model.revise(edit self, product: Size, range: Range, allowance: Int, absolute: Range?) {
+  was = @products[product]
   for number in 0..@batches.size {
     if @batches[number].product != product { continue }
     for sample in @batches[number].legs.flat_map(leg => @met_on(leg)) {
-      if (range.low > was.low and sample.celsius < range.low)
-          or (range.high < was.high and sample.celsius > range.high) {
+      if range.newly_bars(was.range, sample.celsius)
+          or (absolute is some(outer) and outer.newly_bars(was.absolute, sample.celsius)) {
         @batches[number].needs_recheck = true
       }
     }
   }
 
-  @products[product].range = range
-  @products[product].allowance = allowance
+  @products[product] = Product {
+    id: was.id,
+    range,
+    allowance,
+    absolute: absolute else was.absolute,
+  }
 }

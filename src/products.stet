@@ -19,13 +19,22 @@ pub fn add_routes(edit router: http.Router<Text>) {
   router.with(http.Options { cpu: 10s }, group => group.write("PUT /products/:id", revise))
 }
 
-data ProductView is Json { id: Text, name: Text, limits: Limits, allowed_outside_seconds: Int }
+data ProductView {
+  id: Text,
+  name: Text,
+  limits: Limits,
+  absolute_limits: Limits?,
+  allowed_outside_seconds: Int,
+}
+
+ProductView is Json { writes_null = true }
 
 fn view(id: Str, product: Product) -> ProductView {
   ProductView {
     id,
     name: product.name,
     limits: product.limits,
+    absolute_limits: product.absolute_limits,
     allowed_outside_seconds: product.allowance.seconds(),
   }
 }
@@ -40,19 +49,31 @@ fn show(_: Employee, request: Request, id: Str) -> ProductView {
   database.read(request, state => view(id, error.found(state.products.get(id))))
 }
 
-data ProductForm is Json { name: Name, limits: Limits, allowed_outside_seconds: Seconds }
+data ProductForm is Json {
+  name: Name,
+  limits: Limits,
+  absolute_limits: Limits?,
+  allowed_outside_seconds: Seconds,
+}
 
-fn ProductForm.product(self) -> Product {
+// `kept` is the absolute limits that it has if the form leaves them out.
+fn ProductForm.product(self, kept: Limits?) -> Product {
+  absolute_limits = @absolute_limits else kept
+  if absolute_limits is some(absolute) and not absolute.include(@limits) {
+    fail error.bad_request("A product's absolute_limits must include its limits.")
+  }
+
   Product {
     name: @name,
     limits: @limits,
     allowance: Duration.from_seconds(@allowed_outside_seconds),
+    absolute_limits,
   }
 }
 
 fn create(pharmacist: Pharmacist, request: Request, form: ProductForm) -> Response {
   database.write(request, pharmacist.caller, (state, tx) => {
-    (id, product) = (tx.new_id(), form.product())
+    (id, product) = (tx.new_id(), form.product(kept: none))
     state.products.insert(id, product)
     Created(view(id, product)).respond()
   })
@@ -95,9 +116,11 @@ fn apply_revision(edit state: State, edit tx: Tx, id: Str, take revised: Product
     state.products.row(id) == old revised and every key: Text { is_reviewed(key, old state, state) }
   }
 
-  narrowed = revised.limits.narrowed_from(error.found(state.products.get(id)).limits)
+  earlier = error.found(state.products.get(id))
+  narrowed = revised.limits.narrowed_from(earlier.limits)
+  narrowed_absolute = revised.absolute_range().narrowed_from(earlier.absolute_range())
   state.products.put(id, revised)
-  if narrowed == any_temperature { return }
+  if narrowed == any_temperature and narrowed_absolute == any_temperature { return }
 
   keys = batches_of(state, id)
   for done, key in keys {
@@ -107,7 +130,9 @@ fn apply_revision(edit state: State, edit tx: Tx, id: Str, take revised: Product
     }
 
     var batch = state.batches.get(key) else panic("the index has just listed it")
-    if not batch.history.has_met_outside(narrowed) { continue }
+    is_in_doubt =
+      batch.history.has_met_outside(narrowed) or batch.history.has_met_outside(narrowed_absolute)
+    if not is_in_doubt { continue }
     batch.history.hold_for_recheck()
     ledger.add(edit state, edit tx, key, batch, Event { kind: :limits_narrowed })
     state.batches.put(key, batch)
@@ -116,7 +141,7 @@ fn apply_revision(edit state: State, edit tx: Tx, id: Str, take revised: Product
 
 fn revise(pharmacist: Pharmacist, request: Request, id: Str, form: ProductForm) -> Response {
   database.write(request, pharmacist.caller, (state, tx) => {
-    product = form.product()
+    product = form.product(kept: error.found(state.products.get(id)).absolute_limits)
     apply_revision(edit state, edit tx, id, product)
     http.json_of(200, view(id, product))
   })

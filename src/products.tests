@@ -1,6 +1,8 @@
 import tasks
 import server/scenarios { power_loss, start }
-import ./helpers { OpenClinic, hire_team, open_clinic, product_form, with_server }
+import ./helpers {
+  OpenClinic, frail_product_form, hire_team, open_clinic, product_form, with_server,
+}
 
 with scenarios
 
@@ -139,5 +141,47 @@ test "a split that races with a revision is held either way, on the road and aft
     expect clinic.holds_on([clinic.batch, moved])
       == [`["limits_narrowed"]`, `["in_transit","limits_narrowed"]`]
     expect team.receive(moved, clinic.b).json_at("holds") == `["limits_narrowed"]`
+  })
+}
+
+test "absolute limits have to include a product's limits, and a revision keeps them" {
+  with_server(() => {
+    team = hire_team()
+    expect team.nurse.get("/products/{team.add_product(1h)}").json_at("absolute_limits") == "null"
+    for (low, high, status) in [(3, 25, 400), (0, 7, 400), (25, 0, 400), (2, 8, 201)] {
+      expect team.pharmacist.post("/products", frail_product_form(low, high)).status() == status
+    }
+
+    path = "/products/{team.pharmacist.post("/products", frail_product_form()).text_at("id")}"
+    for form in [frail_product_form(3, 25), product_form(1h).replace(":8", ":30")] {
+      expect team.pharmacist.put(path, form).status() == 400
+    }
+
+    with_null = product_form(1h).replace(`"name"`, `"absolute_limits":null,"name"`)
+    for form in [product_form(1h), with_null] {
+      expect team.pharmacist.put(path, form).int_at("allowed_outside_seconds") == 3600
+      expect team.nurse.get(path).json_at("absolute_limits")
+        == `{"min_celsius":0.00,"max_celsius":25.00}`
+    }
+  })
+}
+
+test "adding absolute limits is a narrowing, for the stock that has met a reading beyond them" {
+  with_server(() => {
+    clinic = open_clinic(allowance: 72h)
+    for celsius in [-3, 5] { _ = clinic.a.report_after(5m, celsius) }
+    clinic.wait(1m)
+    second = clinic.team.deliver(clinic.product, clinic.a.id, 10).text_at("id")
+    expect clinic.revise(frail_product_form()).status() == 200
+    expect clinic.holds_on([clinic.batch, second]) == [`["limits_narrowed"]`, "[]"]
+
+    expect clinic.recheck(clinic.batch, 0).text_at("status") == "usable"
+    expect clinic.a.report_after(4m, 5).text_at("stock.0.status") == "usable"
+
+    // Neither of these narrows the minimum again.
+    for form in [product_form(1h), frail_product_form(-1, 20)] {
+      expect clinic.revise(form).status() == 200
+      expect clinic.holds_on([clinic.batch, second]) == ["[]", "[]"]
+    }
   })
 }

@@ -47,7 +47,7 @@ type Step =
   | recheck(batch: Pick, outside: Minutes)
   | reject(batch: Pick)
   | set_fridge(fridge: FridgeNumber, band: Band, max_gap: Minutes)
-  | revise(product: ProductNumber, band: Band, allowance: Minutes)
+  | revise(product: ProductNumber, band: Band, allowance: Minutes, absolute: Band?)
   | restart
 
 data Measurement { at: Int, celsius: Int }
@@ -112,10 +112,11 @@ fn is_accepted(reply: Reply, refusals: [(Str, Bool)]) -> Bool {
   true
 }
 
-fn limits_form(band: Band) -> json.Writer {
-  limits = json.object().put("min_celsius", band.range.low).put("max_celsius", band.range.high)
-  json.object().object("limits", limits)
+fn Band.form(self) -> json.Writer {
+  json.object().put("min_celsius", @range.low).put("max_celsius", @range.high)
 }
+
+fn limits_form(band: Band) -> json.Writer { json.object().object("limits", band.form()) }
 
 fn Region.pick(self, pick: Pick, is_wanted: fn(Batch) -> Bool) -> Size? {
   var wanted = List<Size>()
@@ -248,11 +249,16 @@ fn Region.set_fridge(edit self, number: Size, band: Band, max_gap: Int) {
   fridge.max_gap = max_gap
 }
 
-fn Region.revise(edit self, number: Size, band: Band, allowance: Int) {
+fn Region.revise(edit self, number: Size, band: Band, allowance: Int, absolute: Band?) {
   product = @model.products[number]
-  form = limits_form(band).put("name", "MMR").put("allowed_outside_seconds", 60 * allowance)
-  expect @team.pharmacist.put("/products/{product.id}", form.finish()).status() == 200
-  @model.revise(number, band.range, allowance)
+  var form = limits_form(band).put("name", "MMR").put("allowed_outside_seconds", 60 * allowance)
+  if absolute is some(outer) { form = form.object("absolute_limits", outer.form()) }
+  is_valid = @model.may_revise(number, band.range, absolute?.range)
+  expect @team.pharmacist.put("/products/{product.id}", form.finish()).status()
+    == if is_valid { 200 } else { 400 }
+  if is_valid {
+    @model.revise(number, band.range, allowance, absolute?.range)
+  }
 }
 
 fn Region.act(edit self, step: Step) {
@@ -280,7 +286,7 @@ fn Region.act(edit self, step: Step) {
     :recheck(pick, outside) => @recheck(@pick(pick, _ => true) else return, outside)
     :reject(pick) => @reject(@pick(pick, _ => true) else return)
     :set_fridge(fridge, band, max_gap) => @set_fridge(fridge, band, 2 + 2 * max_gap)
-    :revise(product, band, allowance) => @revise(product, band, 10 * allowance)
+    :revise(product, band, allowance, absolute) => @revise(product, band, 10 * allowance, absolute)
     :restart => {
       power_loss()
       start([])
@@ -400,7 +406,7 @@ test "a rescue, its releases and its late log agree with the model" (
     steps.push(match step {
       :hear_next => :upload(fridge: 0, count: 1)
       :release(outside) => :release(batch: 0, outside: outside)
-      :revise(band) => :revise(product: 0, band: band, allowance: 4)
+      :revise(band) => :revise(product: 0, band: band, allowance: 4, absolute: none)
       :set_max_gap(minutes) => :set_fridge(fridge: 0, band: :chilled, max_gap: minutes)
     })
   }
@@ -419,7 +425,8 @@ test "narrowed limits hold the batches that met the one reading beyond them" (
   is_cold: Bool,
 ) {
   set_time_limit(5m)
-  var steps: List<Step> = [:revise(product: 0, band: :wide, allowance: 9)], measured = 0
+  var steps: List<Step> = [:revise(product: 0, band: :wide, allowance: 9, absolute: none)]
+  var measured = 0
   for n, visit in visits {
     temperature: Temperature = if measured != odd_one % 3 {
       :usual
@@ -441,6 +448,6 @@ test "narrowed limits hold the batches that met the one reading beyond them" (
   }
 
   steps.push(:upload(fridge: 0, count: 5))
-  steps.push(:revise(product: 0, band: :chilled, allowance: 9))
+  steps.push(:revise(product: 0, band: :chilled, allowance: 9, absolute: none))
   play(steps)
 }

@@ -5,11 +5,20 @@ import server/store
 import ./access
 import ./exposure { Gap, History, Reading }
 import ./units {
-  Capacity, Celsius, Doses, Latitude, Limits, Longitude, LotCode, Name, Seconds, to_second,
+  Capacity, Celsius, Doses, Latitude, Limits, Longitude, LotCode, Name, Seconds, any_temperature,
+  to_second,
 }
 
-// `allowance` is the time that a dose may spend outside `limits` over its whole life.
-pub data Product { name: Name, limits: Limits, allowance: Duration }
+// `allowance` is the time that a dose may spend outside `limits` over its whole life. It may spend
+// none outside `absolute_limits`.
+pub data Product {
+  name: Name,
+  limits: Limits,
+  allowance: Duration,
+  absolute_limits: Limits? = none,
+} where (absolute_limits else any_temperature).include(limits)
+
+pub fn Product.absolute_range(self) -> Limits { @absolute_limits else any_temperature }
 
 pub data Clinic { name: Name, latitude: Latitude, longitude: Longitude }
 
@@ -240,6 +249,9 @@ pub spec fn State.is_in_doubt(self, batch: Batch, before: State) -> Bool {
   earlier = before.products.row(lot.product) else return false
   revised = @products.row(lot.product) else return false
   batch.history.has_met_beyond(revised.limits.narrowed_from(earlier.limits))
+    or batch.history.has_met_beyond(
+      revised.absolute_range().narrowed_from(earlier.absolute_range())
+    )
 }
 
 // What a batch was before a change: its own old row, or else the batch that it was split from.
