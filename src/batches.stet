@@ -4,7 +4,7 @@ import json { Json }
 import server/http { Request }
 import server/verbs { Verbs }
 import ./access { Employee }
-import ./exposure { Gap, Hold }
+import ./exposure { Extremes, Gap, Hold }
 import ./paging { Listing, Paging, listing }
 import ./state { Batch, State, database }
 import ./units { to_second }
@@ -43,6 +43,7 @@ pub data BatchView {
   provisional_seconds: Int,
   tolerance_left_seconds: Int,
   gap: GapView?,
+  extremes: Extremes?,
   split_from: Text?,
 }
 
@@ -70,6 +71,7 @@ fn view(state: State, id: Str, batch: Batch, now: Moment) -> BatchView {
     tolerance_left_seconds: history.tolerance_left(product.limits, product.allowance, now)
       .seconds(),
     gap: history.unexplained(product.limits).map(gap => gap_view(gap)),
+    extremes: history.extremes,
     split_from: batch.split_from,
   }
 }

@@ -99,7 +99,12 @@ spec fn is_charged(id: Str, before: State, after: State, fridge: Str, readings: 
   batch = before.batches.row(id) else return after.batches.row(id) is none
   if not batch.history.awaits(fridge) { return identical(after.batches.row(id), some(batch)) }
   product = before.product_row(batch) else return false
-  if batch.history.after_readings(fridge, readings, product.limits) returns history {
+  if batch.history.after_readings(
+    fridge,
+    readings,
+    product.limits,
+    product.absolute_range(),
+  ) returns history {
     return identical(after.batches.row(id), some(Batch { ..batch, history }))
   }
 
@@ -119,9 +124,10 @@ fn charge_batches(edit state: State, edit tx: Tx, fridge: Str, readings: [Readin
     }
 
     var batch = state.batches.get(id) else panic("the index has just listed it")
-    limits = state.product_of(batch).limits
+    product = state.product_of(batch)
+    (limits, absolute) = (product.limits, product.absolute_range())
     (old_exposure, old_gap) = (batch.history.exposure, batch.history.unexplained(limits))
-    batch.history = batch.history.after_readings(fridge, readings, limits)
+    batch.history = batch.history.after_readings(fridge, readings, limits, absolute)
 
     gap = batch.history.unexplained(limits)
     if batch.history.exposure != old_exposure or gap != old_gap {

@@ -8,7 +8,7 @@ import json { Json }
 import server/store
 import ./units { Celsius, Limits, any_temperature }
 
-part exposure_rules, exposure_spec
+part exposure_extremes, exposure_rules, exposure_spec
 
 // How far a fridge's clock may run ahead of the server's.
 pub const clock_slack = 60s
@@ -136,6 +136,8 @@ pub type Place = stored(Stay) | in_transit(Trip)
 // `met` spans the readings that the doses have met. It needn't have each stay's `last`, which a
 // late log may yet replace as the reading just before that stay. Its default is for a batch that
 // was saved without it, which may have met anything.
+//
+// `extremes` has the readings that have struck the doses since they were last cleared.
 pub type History {
   pub readonly exposure: Length,
   pub readonly gap: Gap? = none,
@@ -144,13 +146,16 @@ pub type History {
   past: List<PastStay> = [],
   met: Limits? = any_temperature,
   pub readonly needs_recheck: Bool = false,
+  pub readonly extremes: Extremes? = none,
 }
 
 pub History is store.Row
 pub History is Equal
 
-pub fn History.new(take stay: Stay, exposure: Length) -> History {
-  History { exposure, place: :stored(stay), met: none }
+pub fn History.new(take stay: Stay, exposure: Length, absolute: Limits) -> History {
+  var history = History { exposure, place: :stored(stay), met: none }
+  history.strike_on_entry(absolute)
+  history
 }
 
 // The fridge that the doses are in, or on their way to.
@@ -289,6 +294,7 @@ pub fn History.after_readings(
   fridge: Str,
   readings: [Reading],
   limits: Limits,
+  absolute: Limits,
 ) -> History {
   claim result.keeps_record_of(old self) and result.keeps_gaps_of(old self)
   claim result.differs_only_in(old self, fridge)
@@ -302,6 +308,7 @@ pub fn History.after_readings(
     if other != fridge and (old self).has_heard(other, last) { result.has_heard(other, last) }
   }
 
+  @extremes = @extremes_after(fridge, readings, absolute)
   for reading in readings { @record(fridge, reading, limits) }
   self
 }
@@ -338,7 +345,7 @@ pub fn History.depart(edit self, to: Str, now: Moment) {
 
 // Ends a trip at a fridge whose latest reading is `last`. Nothing took readings on the way, so the
 // trip is exposure, or a gap if the doses were in a cool box.
-pub fn History.arrive(edit self, last: Reading?, in_cool_box: Bool, now: Moment) {
+pub fn History.arrive(edit self, last: Reading?, in_cool_box: Bool, absolute: Limits, now: Moment) {
   require @place is :in_transit(_)
   claim @carries(old self, now) and @ends_trip_of(old self, in_cool_box, now)
   claim @fridge() == (old self).fridge()
@@ -356,6 +363,7 @@ pub fn History.arrive(edit self, last: Reading?, in_cool_box: Bool, now: Moment)
   }
 
   @place = :stored(Stay { fridge: trip.to, from: now, last })
+  @strike_on_entry(absolute)
 }
 
 // All the past time that nothing explains, including what a silent fridge may yet fill in.
@@ -508,7 +516,15 @@ pub fn History.tolerance_left(self, limits: Limits, allowance: Duration, now: Mo
 }
 
 // Why doses may not be used.
-pub type Hold = rejected | over_exposed | gap | fridge_silent | in_transit | limits_narrowed
+pub type Hold =
+  | rejected
+  | over_exposed
+  | gap
+  | fridge_silent
+  | in_transit
+  | limits_narrowed
+  | extreme_temperature
+
 pub Hold is Json
 
 pub fn History.holds(self, limits: Limits, allowance: Duration, now: Moment) -> List<Hold> {
@@ -517,6 +533,7 @@ pub fn History.holds(self, limits: Limits, allowance: Duration, now: Moment) -> 
   claim result.has(:gap) == (@gap is not none or @left_silent_fridge(limits))
   claim result.has(:rejected) == @is_rejected
   claim result.has(:limits_narrowed) == @needs_recheck
+  claim result.has(:extreme_temperature) == (@extremes is not none)
   claim result.is_empty() == @is_usable(limits, allowance, now)
 
   var holds = List<Hold>()
@@ -529,6 +546,7 @@ pub fn History.holds(self, limits: Limits, allowance: Duration, now: Moment) -> 
   }
 
   if @needs_recheck { holds.push(:limits_narrowed) }
+  if @extremes is not none { holds.push(:extreme_temperature) }
   holds
 }
 

@@ -8,7 +8,7 @@ fn reading_at(n: Int, celsius: Celsius) -> Reading {
 
 // Doses that were put in fridge "a" at minute 0, when it read 5 degrees.
 fn fresh() -> History {
-  History(Stay { fridge: "a", from: minute(0), last: reading_at(0, 5) }, 0s)
+  History(Stay { fridge: "a", from: minute(0), last: reading_at(0, 5) }, 0s, any_temperature)
 }
 
 fn History.hear(edit self, fridge: Str, readings: [(Int, Celsius)]) {
@@ -53,14 +53,15 @@ test "a silent fridge's doses are held until its log turns out to be whole" {
 }
 
 test "a fridge that has never reported vouches for nothing" {
-  var history = History(Stay { fridge: "a", from: minute(0), last: none }, 0s)
+  var history = History(Stay { fridge: "a", from: minute(0), last: none }, 0s, any_temperature)
   expect history.holds_at(0) == [:fridge_silent]
   history.hear("a", [(2, 5)])
   expect history.holds_at(2) == [:gap]
 }
 
 test "doses aren't charged for what happened before they came" {
-  var history = History(Stay { fridge: "a", from: minute(62), last: reading_at(0, 20) }, 0s)
+  var history =
+    History(Stay { fridge: "a", from: minute(62), last: reading_at(0, 20) }, 0s, any_temperature)
   history.hear("a", [(60, 20), (65, 5)])
   expect history.exposure == 3m and history.gap is none
 }
@@ -72,7 +73,7 @@ test "a clock that's set back doesn't make old readings current" {
 // Moves the doses to fridge "b", which reads 5 degrees as they arrive.
 fn History.move(edit self, leaving: Int, arriving: Int, in_cool_box: Bool = false) {
   @depart("b", minute(leaving))
-  @arrive(reading_at(arriving, 5), in_cool_box, minute(arriving))
+  @arrive(reading_at(arriving, 5), in_cool_box, any_temperature, minute(arriving))
 }
 
 test "a move carries exposure, and adds the last warm minutes and the trip" {
@@ -169,7 +170,8 @@ test "a cold reading counts as a warm one does, and only for doses that were the
   expect rescued_after(0).provisional_exposure(chilled, minute(65)) == 15m
 
   (came, expected) = each((10, 10m), (20, 0m), (30, 0m))
-  var history = History(Stay { fridge: "a", from: minute(came), last: reading_at(5, 0) }, 0s)
+  var history =
+    History(Stay { fridge: "a", from: minute(came), last: reading_at(5, 0) }, 0s, any_temperature)
   history.hear("a", [(65, 5)])
   expect history.exposure == expected and history.gap?.from == minute(max(came, 20))
 }
@@ -188,7 +190,8 @@ test "time that a release didn't decide can still become a gap, and each charge 
 
 test "doses meet the readings just before and just after their stay, and none further off" {
   (warm_at, expected) = each((5, false), (10, true), (15, true), (20, true), (25, false))
-  var history = History(Stay { fridge: "a", from: minute(12), last: reading_at(0, 30) }, 0s)
+  var history =
+    History(Stay { fridge: "a", from: minute(12), last: reading_at(0, 30) }, 0s, any_temperature)
   expect history.has_met_outside(chilled)
 
   // They leave before the log comes, which shows that the reading at minute 0 wasn't the last.
@@ -219,6 +222,25 @@ test "doses that were saved without the readings that they met may have met any"
     )
   )
   expect not saved.has_met_outside(any_temperature)
+}
+
+test "a reading strikes each stay once, however its release was saved" {
+  (frost, hardy) = ([reading_at(30, -6)], Limits { min_celsius: 0, max_celsius: 25 })
+  var cut = rescued_after(20)
+  cut.settle_gap(0s, chilled)
+  cut.hear("a", [(10, 5)])
+  cut.settle_gap(0s, chilled)
+  expect cut.past.size == 3
+
+  var whole = rescued_after(5)
+  whole.past[0].credit = 0s
+  expect each(cut, whole).after_readings("a", frost, chilled, hardy).extremes?.readings == 1
+
+  var returned = fresh()
+  returned.move(20, 20)
+  returned.depart("a", minute(20))
+  returned.arrive(reading_at(0, 5), false, hardy, minute(20))
+  expect returned.after_readings("a", frost, chilled, hardy).extremes?.readings == 2
 }
 
 // ## A plain model, which keeps everything and goes through it a minute at a time
@@ -286,14 +308,20 @@ fn take_step(edit model: Model, edit history: History, step: Step) {
       model.now += trip
       model.visits.push(Visit { fridge: to, from: model.now, until: none })
       logger = model.loggers[to]
-      history.arrive(logger.samples[logger.uploaded - 1].reading(), false, minute(model.now))
+      history.arrive(
+        logger.samples[logger.uploaded - 1].reading(),
+        false,
+        any_temperature,
+        minute(model.now),
+      )
     }
   }
 }
 
 test "a history agrees with the model, however late readings come" (steps: List<Step>) {
   first = Sample { minute: 0, is_warm: false }
-  var history = History(Stay { fridge: "0", from: minute(0), last: first.reading() }, 0s)
+  var history =
+    History(Stay { fridge: "0", from: minute(0), last: first.reading() }, 0s, any_temperature)
   var model = Model {
     loggers: List.filled(3, Logger { samples: [first], uploaded: 1 }),
     visits: [Visit { fridge: 0, from: 0, until: none }],

@@ -265,6 +265,7 @@ pub spec fn History.is_usable(self, limits: Limits, allowance: Duration, now: Mo
   last = stay.last else return false
   not @is_rejected
     and not @needs_recheck
+    and @extremes is none
     and @gap is none
     and not @left_silent_fridge(limits)
     and last.speaks_for(now)

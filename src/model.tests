@@ -44,7 +44,8 @@ fn Leg.release_of(self, minute: Int) -> Size? {
   @releases.find_where(release => release.minutes.has(minute))
 }
 
-// `charged` is the exposure that people have entered.
+// `charged` is the exposure that people have entered, and `strikes` has the temperature of each
+// strike since the batch was last cleared.
 pub data Batch {
   id: Text,
   product: Size,
@@ -54,6 +55,7 @@ pub data Batch {
   charged: Int,
   is_rejected: Bool = false,
   needs_recheck: Bool = false,
+  strikes: List<Int> = [],
 }
 
 pub fn Batch.is_in_transit(self) -> Bool { @legs[@legs.size - 1].place is :road }
@@ -154,6 +156,7 @@ pub fn Model.holds(self, batch: Batch) -> List<Text> {
   }
 
   if batch.needs_recheck { holds.push("limits_narrowed") }
+  if not batch.strikes.is_empty() { holds.push("extreme_temperature") }
   holds
 }
 
@@ -235,10 +238,33 @@ pub fn Model.plan(self) -> Plan {
 
 // ## What happens
 
-pub fn Model.hear(edit self, fridge: Size, at: Int, celsius: Int) {
+fn Model.is_extreme(self, product: Size, celsius: Int) -> Bool {
+  @products[product].absolute is some(outer) and not outer.has(celsius)
+}
+
+// Strikes a batch with what it has met on one of its legs, other than `known`.
+fn Model.strike(edit self, number: Size, leg_number: Size, known: [Sample]) {
+  batch = @batches[number]
+  (leg, left) = (batch.legs[leg_number], batch.legs.get(leg_number + 1)?.from)
+  for sample in @met_on(leg) {
+    away = max(leg.from - sample.at, sample.at - (left else sample.at))
+    if known.has(sample) or away > sample.due - sample.at { continue }
+    if @is_extreme(batch.product, sample.celsius) { @batches[number].strikes.push(sample.celsius) }
+  }
+}
+
+// Takes in a check-in, with each reading's minute and temperature.
+pub fn Model.hear(edit self, fridge: Size, readings: [(Int, Int)]) {
+  known = @batches.map(batch => batch.legs.map(leg => @met_on(leg)))
   ranges = @products.map(product => product.range)
-  due = at + @fridges[fridge].max_gap
-  @fridges[fridge].log.push(Sample { at, celsius, due, ranges })
+  for (at, celsius) in readings {
+    due = at + @fridges[fridge].max_gap
+    @fridges[fridge].log.push(Sample { at, celsius, due, ranges })
+  }
+
+  for number, legs in known {
+    for leg_number, met in legs { @strike(number, leg_number, met) }
+  }
 }
 
 fn Model.new_stay(self, fridge: Size) -> Leg {
@@ -247,6 +273,7 @@ fn Model.new_stay(self, fridge: Size) -> Leg {
 
 pub fn Model.deliver(edit self, id: Str, product: Size, fridge: Size, doses: Int, charged: Int) {
   @batches.push(Batch { id, product, doses, fridge, legs: [@new_stay(fridge)], charged })
+  @strike(@batches.size - 1, 0, [])
 }
 
 // `new_id` is for the doses that go, if some stay behind.
@@ -274,6 +301,7 @@ pub fn Model.arrive(edit self, number: Size, in_cool_box: Bool) {
   trip.until = stay.from
   if in_cool_box { trip.place = :cool_box }
   legs.push(stay)
+  @strike(number, @batches[number].legs.size - 1, [])
 }
 
 pub fn Model.remove(edit self, number: Size, doses: Int) {

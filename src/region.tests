@@ -4,6 +4,7 @@ import json { Json }
 import server/scenarios { Reply, move_clock, power_loss, start }
 import ./helpers { Device, Sample, Team, delivery, hire_team, release_form, with_server }
 import ./model { Batch, Fridge, Model, Plan, Product, Range }
+import ./units { Celsius }
 
 with scenarios
 
@@ -139,8 +140,7 @@ fn Region.upload(edit self, fridge: Size, count: Size) {
   logger.sent = logger.unsent.first_items(count)
   logger.unsent.remove_range(0, logger.sent.size)
   logger.uploads += 1
-  for reading in logger.sent { @model.hear(fridge, reading.at, reading.celsius) }
-
+  @model.hear(fridge, logger.sent.map(reading => (reading.at, reading.celsius)))
   @check_in(fridge)
 }
 
@@ -301,6 +301,15 @@ data Flag { batch: Text, doses: Int, status: Text, holds: List<Text>, usable_unt
 data Instructions is Json { now: Moment, stock: List<Flag> }
 
 data ShownGap { seconds: Int }
+data ShownExtremes { coldest_celsius: Celsius, warmest_celsius: Celsius, readings: Int }
+
+fn extremes_of(batch: Batch) -> ShownExtremes? {
+  ShownExtremes {
+    coldest_celsius: Celsius(try batch.strikes.min()),
+    warmest_celsius: Celsius(try batch.strikes.max()),
+    readings: batch.strikes.size,
+  }
+}
 
 data ShownBatch {
   id: Text,
@@ -312,6 +321,7 @@ data ShownBatch {
   provisional_seconds: Int,
   tolerance_left_seconds: Int,
   gap: ShownGap?,
+  extremes: ShownExtremes?,
 }
 
 data ShownBatches is Json { items: List<ShownBatch> }
@@ -349,6 +359,7 @@ fn Region.expected_view(self, batch: Batch) -> ShownBatch {
     provisional_seconds: 60 * totals.provisional,
     tolerance_left_seconds: 60 * @model.tolerance(batch),
     gap: if totals.gap > 0 { ShownGap { seconds: 60 * totals.gap } } else { none },
+    extremes: extremes_of(batch),
   }
 }
 
@@ -450,4 +461,41 @@ test "narrowed limits hold the batches that met the one reading beyond them" (
   steps.push(:upload(fridge: 0, count: 5))
   steps.push(:revise(product: 0, band: :chilled, allowance: 9, absolute: none))
   play(steps)
+}
+
+// Here the product has absolute limits from the start, and its fridge has to report every two
+// minutes, so that readings fall on both sides of that limit around stays, releases and late logs.
+type Errand =
+  | measure(after: Pause, temperature: Temperature)
+  | upload(count: Hops)
+  | deliver
+  | move(after: Pause, batch: Pick, doses: FewDoses)
+  | release(Pick)
+  | wait(Pause)
+
+test "readings around short stays strike as in the model" (errands: [Errand; 24]) {
+  set_time_limit(5m)
+  var steps: List<Step> = [
+    :revise(product: 0, band: :narrow, allowance: 9, absolute: :chilled),
+    :set_fridge(fridge: 0, band: :chilled, max_gap: 0),
+    :wait(1),
+    :report(fridge: 0, temperature: :usual, is_fast: false),
+  ]
+
+  for errand in errands {
+    steps.append(match errand {
+      :measure(after, temperature) => [:measure(after: after, fridge: 0, temperature: temperature)]
+      :upload(count) => [:upload(fridge: 0, count: count)]
+      :deliver => [:deliver(product: 0, fridge: 0, doses: 1, exposure: 0)]
+      :move(after, batch, doses) => [
+        :wait(after),
+        :send(batch: batch, hops: 1 + doses % 2, doses: doses),
+        :arrive(batch: 0, in_cool_box: false),
+      ]
+      :release(batch) => [:release(batch: batch, outside: 0)]
+      :wait(minutes) => [:wait(minutes)]
+    })
+  }
+
+  play(steps + [:upload(fridge: 0, count: 5)])
 }

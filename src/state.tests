@@ -10,7 +10,7 @@ const unmonitored = Stay { fridge: "f", from: Moment.epoch(), last: none }
 
 // One batch of 10 doses, which has exposure and a gap, in a fridge that takes 20.
 fn stocked_state() -> State {
-  var state = State {}, history = History(unmonitored, 5m)
+  var state = State {}, history = History(unmonitored, 5m, any_temperature)
   (at, limits) = (Moment.epoch() + 1h, usual_settings.limits)
   history.record("f", Reading { at, celsius: 5, next_due: at + 15m }, limits)
   state.products.put("p", Product { name: "MMR", limits, allowance: 1h })
@@ -72,7 +72,7 @@ test "doses add up, and fit" {
 }
 
 test "exposure isn't lost, even by a pharmacist" {
-  fresh = History(unmonitored, 0s)
+  fresh = History(unmonitored, 0s, any_temperature)
   expect broken_by(:pharmacist, state => state.split(history => history = fresh))
     .contains("exposure")
   expect broken_by(:pharmacist, state => state.edit_batch(batch => batch.history = fresh))
@@ -83,11 +83,16 @@ test "exposure isn't lost, even by a pharmacist" {
 fn State.launder(edit self, id: Str, doses: Doses, split_from: Text? = none) {
   @edit_batch(batch => batch.doses -= doses)
   total = doses + (@batches.get(id)?.doses else 0)
-  @batches.put(id, Batch { lot: "l", doses: total, history: History(unmonitored, 0s), split_from })
+  @batches.put(id, Batch {
+    lot: "l",
+    doses: total,
+    history: History(unmonitored, 0s, any_temperature),
+    split_from,
+  })
 }
 
 fn State.deliver(edit self, id: Str, doses: Doses) {
-  @batches.put(id, Batch { lot: "l", doses, history: History(unmonitored, 0s) })
+  @batches.put(id, Batch { lot: "l", doses, history: History(unmonitored, 0s, any_temperature) })
   expect @lots.update("l", lot => lot.delivered += doses)
   expect @fridges.update("f", fridge => fridge.stocked += doses)
 }
@@ -144,7 +149,7 @@ test "only a pharmacist clears a gap" {
 
 // The history in `stocked_state`, but for when the doses came and when the reading was taken.
 fn history_between(came: Duration, read: Duration, celsius: Celsius = 5) -> History {
-  var history = History(Stay { ..unmonitored, from: Moment.epoch() + came }, 5m)
+  var history = History(Stay { ..unmonitored, from: Moment.epoch() + came }, 5m, any_temperature)
   at = Moment.epoch() + read
   history.record("f", Reading { at, celsius, next_due: at + 15m }, usual_settings.limits)
   history
@@ -166,7 +171,7 @@ fn departed(take history: History, at: Moment) -> History {
 }
 
 fn arrived(take history: History, at: Moment, in_cool_box: Bool = false) -> History {
-  history.arrive(none, in_cool_box, at)
+  history.arrive(none, in_cool_box, any_temperature, at)
   history
 }
 

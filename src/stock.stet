@@ -98,7 +98,8 @@ pub fn deliver(edit state: State, edit tx: Tx, delivery: Delivery) -> Text {
   state.lots.put(lot_id, Lot { ..lot, delivered: lot.delivered + delivery.doses })
 
   stay = Stay { fridge: delivery.fridge, from: now, last: fridge.last }
-  history = History(stay, Duration.from_seconds(delivery.exposure_seconds))
+  history =
+    History(stay, Duration.from_seconds(delivery.exposure_seconds), product.absolute_range())
   id = tx.new_id()
   batch = Batch { lot: lot_id, doses: delivery.doses, history }
   ledger.add(edit state, edit tx, id, batch, Event { kind: :delivered })
@@ -201,9 +202,9 @@ pub fn arrive(edit state: State, edit tx: Tx, id: Str, at: Str, in_cool_box: Boo
     fail error.conflict("That batch isn't on its way to that fridge.", code: "not_in_transit")
   }
 
-  fridge = state.fridge_of(batch)
-  batch.history.arrive(fridge.last, in_cool_box, to_second(tx.now))
-  event = Event { kind: :arrived, gap: batch.history.unexplained(state.product_of(batch).limits) }
+  (fridge, product) = (state.fridge_of(batch), state.product_of(batch))
+  batch.history.arrive(fridge.last, in_cool_box, product.absolute_range(), to_second(tx.now))
+  event = Event { kind: :arrived, gap: batch.history.unexplained(product.limits) }
   ledger.add(edit state, edit tx, id, batch, event)
   state.batches.put(id, batch)
 }

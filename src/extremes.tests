@@ -1,0 +1,142 @@
+// Stock that has met a reading beyond its product's absolute limits.
+import json { Json }
+import server/scenarios { Reply, move_clock, power_loss, start }
+import ./helpers {
+  Device, OpenClinic, delivery, frail_product_form, open_clinic, release_form, with_server,
+}
+import ./units { Celsius }
+
+with scenarios
+
+const struck = `["extreme_temperature"]`
+
+// Its product has 72 hours outside 2 to 8 degrees, and absolute limits of 0 to 25.
+fn frail_clinic() -> OpenClinic {
+  clinic = open_clinic()
+  expect clinic.revise(frail_product_form()).status() == 200
+  clinic
+}
+
+fn shown(coldest: Celsius, warmest: Celsius, readings: Int) -> Text {
+  json.object()
+    .put("coldest_celsius", coldest)
+    .put("warmest_celsius", warmest)
+    .put("readings", readings)
+    .finish()
+}
+
+fn OpenClinic.extremes_of(self, batch: Str) -> Text { @look_at(batch).json_at("extremes") }
+
+data Sample is Json { at: Moment, celsius: Celsius }
+
+fn Device.send(self, readings: [Sample]) -> Reply {
+  @client.post("/check-in", json.object().put("readings", readings).finish())
+}
+
+fn OpenClinic.deliver_anyway(self) -> Reply {
+  form = delivery(@product, @a.id, 10).put("even_if_unsuitable", true)
+  @team.nurse.post("/deliveries", form.finish())
+}
+
+// Fridge `a` touches each absolute limit, freezes and recovers. Returns its readings.
+fn OpenClinic.freeze(self) -> List<Sample> {
+  var log = List<Sample>()
+  temperatures: List<Celsius> = [0, 25, -0.01, -4, 5]
+  for n, celsius in temperatures {
+    expect (@extremes_of(@batch) == "null") == (n <= 2)
+    @wait(5m)
+    log.push(Sample { at: Clock.now(), celsius })
+    expect @a.send(log[n..]).json_at("stock.0.holds") == if n < 2 { "[]" } else { struck }
+  }
+
+  log
+}
+
+test "a reading beyond the absolute limits holds stock at once, and counts once" {
+  with_server(() => {
+    clinic = frail_clinic()
+    log = clinic.freeze()
+    batch = clinic.look_at(clinic.batch)
+    expect batch.json_at("holds") == struck and batch.json_at("extremes") == shown(-4, -0.01, 2)
+    expect batch.int_at("exposure_seconds") == 1500
+    expect batch.int_at("tolerance_left_seconds") == 257_700
+
+    power_loss()
+    start([])
+    expect clinic.look_at(clinic.batch).body == batch.body
+    expect clinic.a.send(log).status() == 200
+    expect clinic.look_at(clinic.batch).body == batch.body
+
+    given = clinic.team.nurse.post(
+      "/batches/{clinic.batch}/removals",
+      `{"doses":1,"reason":"administered"}`,
+    )
+    expect given.text_at("error") == "held"
+  })
+}
+
+test "a late log strikes a released stay once, and wider limits don't lift the hold" {
+  with_server(() => {
+    clinic = frail_clinic()
+    clinic.wait(3h)
+    form = release_form(clinic.move(10), 0s)
+    expect clinic.team.pharmacist.post("/batches/{clinic.batch}/release", form).text_at("status")
+      == "usable"
+
+    clinic.wait(30m)
+    _ = clinic.a.report([(150m, -6), (145m, 5), (0s, 5)])
+    batch = clinic.look_at(clinic.batch)
+    expect batch.json_at("holds") == struck and batch.json_at("extremes") == shown(-6, -6, 1)
+    expect batch.int_at("exposure_seconds") == 300 and batch.json_at("gap") == "null"
+
+    expect clinic.revise(frail_product_form(-10, 25)).status() == 200
+    expect clinic.look_at(clinic.batch).body == batch.body
+  })
+}
+
+test "the reading just after a stay strikes, unless it's taken long after the doses left" {
+  (pause, holds, extremes) = each((900s, struck, shown(30, 30, 1)), (901s, "[]", "null"))
+  with_server(() => {
+    clinic = frail_clinic()
+    move_clock(2m)
+    _ = clinic.move(10)
+    clinic.wait(pause)
+    _ = clinic.a.report([(0s, 30)])
+    batch = clinic.look_at(clinic.batch)
+    expect batch.json_at("holds") == holds and batch.json_at("extremes") == extremes
+    expect batch.int_at("exposure_seconds") == 120
+  })
+}
+
+test "the reading just before a stay strikes, unless it was taken long before the doses came" {
+  (pause, holds) = each((900s, struck), (901s, `["fridge_silent"]`))
+  with_server(() => {
+    clinic = frail_clinic()
+    _ = clinic.move(10)
+    _ = clinic.a.report_after(1021s, 30)
+    form = json.object()
+      .put("batch", clinic.batch)
+      .put("from", clinic.b.id)
+      .put("to", clinic.a.id)
+      .put("doses", 10)
+      .put("even_if_unsuitable", true)
+    expect clinic.team.nurse.post("/transfers", form.finish()).status() == 201
+
+    move_clock(pause)
+    expect clinic.deliver_anyway().json_at("holds") == holds
+    expect clinic.team.receive(clinic.batch, clinic.a).json_at("extremes")
+      == if holds == struck { shown(30, 30, 1) } else { "null" }
+  })
+}
+
+test "of a late log's readings from before a stay, only the last so far strikes" {
+  is_sent_together = each(true, false)
+  with_server(() => {
+    clinic = frail_clinic()
+    move_clock(1h)
+    batch = clinic.deliver_anyway().text_at("id")
+    if not is_sent_together { _ = clinic.a.report([(10m, -5)]) }
+    _ = clinic.a.report([(10m, -5), (5m, 5)])
+    expect clinic.look_at(batch).json_at("holds") == if is_sent_together { "[]" } else { struck }
+  })
+}
