@@ -127,6 +127,7 @@ fn charge_batches(edit state: State, edit tx: Tx, fridge: Str, readings: [Readin
     product = state.product_of(batch)
     (limits, absolute) = (product.limits, product.absolute_range())
     (old_exposure, old_gap) = (batch.history.exposure, batch.history.unexplained(limits))
+    was_struck = batch.history.is_struck()
     batch.history = batch.history.after_readings(fridge, readings, limits, absolute)
 
     gap = batch.history.unexplained(limits)
@@ -135,6 +136,7 @@ fn charge_batches(edit state: State, edit tx: Tx, fridge: Str, readings: [Readin
       ledger.add(edit state, edit tx, id, batch, event)
     }
 
+    ledger.add_any_strike(edit state, edit tx, id, batch, was_struck, from_fridge: fridge)
     state.batches.put(id, batch)
   }
 }

@@ -546,7 +546,7 @@ pub fn History.holds(self, limits: Limits, allowance: Duration, now: Moment) -> 
   }
 
   if @needs_recheck { holds.push(:limits_narrowed) }
-  if @extremes is not none { holds.push(:extreme_temperature) }
+  if @is_struck() { holds.push(:extreme_temperature) }
   holds
 }
 

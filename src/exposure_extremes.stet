@@ -6,6 +6,8 @@ part of exposure
 pub data Extremes { coldest_celsius: Celsius, warmest_celsius: Celsius, readings: Int }
 pub Extremes is Json
 
+pub fn History.is_struck(self) -> Bool { @extremes is not none }
+
 fn with_strike(earlier: Extremes?, celsius: Celsius) -> Extremes {
   Extremes {
     coldest_celsius: min(celsius, earlier?.coldest_celsius else celsius),

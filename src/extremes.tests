@@ -2,7 +2,8 @@
 import json { Json }
 import server/scenarios { Reply, move_clock, power_loss, start }
 import ./helpers {
-  Device, OpenClinic, delivery, frail_product_form, open_clinic, release_form, with_server,
+  Device, OpenClinic, delivery, events_in, frail_product_form, open_clinic, release_form,
+  with_server,
 }
 import ./units { Celsius }
 
@@ -27,6 +28,8 @@ fn shown(coldest: Celsius, warmest: Celsius, readings: Int) -> Text {
 
 fn OpenClinic.extremes_of(self, batch: Str) -> Text { @look_at(batch).json_at("extremes") }
 
+fn OpenClinic.ledger_of(self, batch: Str) -> Reply { @team.nurse.get("/batches/{batch}/ledger") }
+
 data Sample is Json { at: Moment, celsius: Celsius }
 
 fn Device.send(self, readings: [Sample]) -> Reply {
@@ -36,6 +39,17 @@ fn Device.send(self, readings: [Sample]) -> Reply {
 fn OpenClinic.deliver_anyway(self) -> Reply {
   form = delivery(@product, @a.id, 10).put("even_if_unsuitable", true)
   @team.nurse.post("/deliveries", form.finish())
+}
+
+// Sends 10 doses from `b` to `a`.
+fn OpenClinic.send_back_anyway(self, batch: Str) {
+  form = json.object()
+    .put("batch", batch)
+    .put("from", @b.id)
+    .put("to", @a.id)
+    .put("doses", 10)
+    .put("even_if_unsuitable", true)
+  expect @team.nurse.post("/transfers", form.finish()).status() == 201
 }
 
 // Fridge `a` touches each absolute limit, freezes and recovers. Returns its readings.
@@ -114,14 +128,7 @@ test "the reading just before a stay strikes, unless it was taken long before th
     clinic = frail_clinic()
     _ = clinic.move(10)
     _ = clinic.a.report_after(1021s, 30)
-    form = json.object()
-      .put("batch", clinic.batch)
-      .put("from", clinic.b.id)
-      .put("to", clinic.a.id)
-      .put("doses", 10)
-      .put("even_if_unsuitable", true)
-    expect clinic.team.nurse.post("/transfers", form.finish()).status() == 201
-
+    clinic.send_back_anyway(clinic.batch)
     move_clock(pause)
     expect clinic.deliver_anyway().json_at("holds") == holds
     expect clinic.team.receive(clinic.batch, clinic.a).json_at("extremes")
@@ -138,5 +145,30 @@ test "of a late log's readings from before a stay, only the last so far strikes"
     if not is_sent_together { _ = clinic.a.report([(10m, -5)]) }
     _ = clinic.a.report([(10m, -5), (5m, 5)])
     expect clinic.look_at(batch).json_at("holds") == if is_sent_together { "[]" } else { struck }
+  })
+}
+
+test "the ledger says when the hold begins, and whose request began it" {
+  with_server(() => {
+    clinic = frail_clinic()
+    (team, a) = (clinic.team, clinic.a)
+    brought = team.deliver(clinic.product, clinic.b.id, 10).text_at("id")
+    for celsius in [-1, -4] { _ = a.report_after(5m, celsius) }
+    story = clinic.ledger_of(clinic.batch)
+    expect events_in(story) == "delivered readings extreme_temperature readings"
+    expect story.json_at("items.2.extremes") == shown(-1, -1, 1)
+    expect story.text_at("items.2.from_fridge") == a.id
+    expect not story.json_at("items.2").contains(`"by"`)
+
+    delivered = clinic.deliver_anyway().text_at("id")
+    clinic.send_back_anyway(brought)
+    _ = team.receive(brought, a)
+    expect events_in(clinic.ledger_of(delivered)) == "delivered extreme_temperature"
+    expect events_in(clinic.ledger_of(brought)) == "delivered sent arrived extreme_temperature"
+    for (batch, n) in [(delivered, 1), (brought, 3)] {
+      entries = clinic.ledger_of(batch)
+      expect entries.json_at("items.{n}.extremes") == shown(-4, -4, 1)
+      expect entries.text_at("items.{n}.by") == entries.text_at("items.0.by")
+    }
   })
 }

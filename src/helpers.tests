@@ -172,3 +172,8 @@ pub fn release_form(seen: Reply, outside: Duration? = none) -> Text {
     + seconds
     + `}`
 }
+
+// The kinds of the entries in a page of the ledger.
+pub fn events_in(reply: Reply) -> Text {
+  List.filled_by(reply.int_at("items.size"), i => reply.text_at("items.{i}.event")).join(" ")
+}

@@ -6,6 +6,7 @@ import server/saved_state { Tx }
 import server/verbs { Verbs }
 import ./access { Employee }
 import ./batches { GapView }
+import ./exposure { Extremes }
 import ./paging { Listing, Paging, listing }
 import ./state { Batch, Entry, Event, EventKind, Reason, State, database }
 import ./units { to_second }
@@ -19,7 +20,7 @@ pub fn add_routes(edit router: http.Router<Text>) {
 pub fn add(edit state: State, edit tx: Tx, id: Str, batch: Batch, take event: Event) {
   entry = Entry {
     at: to_second(tx.now),
-    by: if event.kind is :readings { none } else { tx.user_id },
+    by: if access.role_of(tx.role) is none { none } else { tx.user_id },
     batch: id,
     doses: batch.doses,
     fridge: batch.fridge(),
@@ -28,6 +29,20 @@ pub fn add(edit state: State, edit tx: Tx, id: Str, batch: Batch, take event: Ev
   }
 
   state.ledger.put((batch.lot, tx.new_id()), entry)
+}
+
+// Enters the hold for extreme temperature, if the batch has it and didn't before.
+pub fn add_any_strike(
+  edit state: State,
+  edit tx: Tx,
+  id: Str,
+  batch: Batch,
+  was_struck: Bool,
+  from_fridge: Text? = none,
+) {
+  if was_struck or not batch.history.is_struck() { return }
+  event = Event { kind: :extreme_temperature, from_fridge, extremes: batch.history.extremes }
+  add(edit state, edit tx, id, batch, event)
 }
 
 data EntryView is Json {
@@ -43,10 +58,11 @@ data EntryView is Json {
   gap: GapView?,
   reason: Reason?,
   note: Text?,
+  extremes: Extremes?,
 }
 
 fn view(entry: Entry) -> EntryView {
-  Event { kind, from_fridge, split_from, gap, reason, note } = entry.event
+  Event { kind, from_fridge, split_from, gap, reason, note, extremes } = entry.event
   EntryView {
     at: entry.at,
     event: kind,
@@ -60,6 +76,7 @@ fn view(entry: Entry) -> EntryView {
     gap: gap.map(found => batches.gap_view(found)),
     reason,
     note,
+    extremes,
   }
 }
 

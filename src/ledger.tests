@@ -1,11 +1,7 @@
 import server/scenarios
-import ./helpers { open_clinic, release_form, with_server }
+import ./helpers { events_in, open_clinic, release_form, with_server }
 
 with scenarios
-
-fn events_in(reply: scenarios.Reply) -> Text {
-  List.filled_by(reply.int_at("items.size"), i => reply.text_at("items.{i}.event")).join(" ")
-}
 
 test "the ledger tells a lot's whole story, even of doses that are gone" {
   with_server(() => {

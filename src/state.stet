@@ -3,7 +3,7 @@ import json { Json }
 import server/saved_state { Tx }
 import server/store
 import ./access
-import ./exposure { Gap, History, Reading }
+import ./exposure { Extremes, Gap, History, Reading }
 import ./units {
   Capacity, Celsius, Doses, Latitude, Limits, Longitude, LotCode, Name, Seconds, any_temperature,
   to_second,
@@ -155,6 +155,7 @@ pub type EventKind =
   | removed
   | limits_narrowed
   | rechecked
+  | extreme_temperature
 
 pub EventKind is Json
 
@@ -166,6 +167,7 @@ pub data Event {
   gap: Gap? = none,
   reason: Reason? = none,
   note: Text? = none,
+  extremes: Extremes? = none,
 }
 
 // `by` is the id of a member of staff, and `exposure` is the doses' total after the event.

@@ -103,6 +103,7 @@ pub fn deliver(edit state: State, edit tx: Tx, delivery: Delivery) -> Text {
   id = tx.new_id()
   batch = Batch { lot: lot_id, doses: delivery.doses, history }
   ledger.add(edit state, edit tx, id, batch, Event { kind: :delivered })
+  ledger.add_any_strike(edit state, edit tx, id, batch, was_struck: false)
   state.batches.insert(id, batch)
   id
 }
@@ -203,9 +204,11 @@ pub fn arrive(edit state: State, edit tx: Tx, id: Str, at: Str, in_cool_box: Boo
   }
 
   (fridge, product) = (state.fridge_of(batch), state.product_of(batch))
+  was_struck = batch.history.is_struck()
   batch.history.arrive(fridge.last, in_cool_box, product.absolute_range(), to_second(tx.now))
   event = Event { kind: :arrived, gap: batch.history.unexplained(product.limits) }
   ledger.add(edit state, edit tx, id, batch, event)
+  ledger.add_any_strike(edit state, edit tx, id, batch, was_struck)
   state.batches.put(id, batch)
 }
 
