@@ -182,7 +182,10 @@ fn History.count(edit self, finding: Finding) {
 }
 
 fn History.meet(edit self, reading: Reading?) {
-  celsius = reading?.celsius else return
+  if reading is some(taken) { @meet_temperature(taken.celsius) }
+}
+
+fn History.meet_temperature(edit self, celsius: Celsius) {
   @met = Limits {
     min_celsius: min(celsius, @met?.min_celsius else celsius),
     max_celsius: max(celsius, @met?.max_celsius else celsius),

@@ -16,6 +16,12 @@ fn with_strike(earlier: Extremes?, celsius: Celsius) -> Extremes {
   }
 }
 
+// Takes in a temperature that someone measured by hand.
+pub fn History.add_reading(edit self, celsius: Celsius, absolute: Limits) {
+  @meet_temperature(celsius)
+  if not absolute.allow(celsius) { @extremes = with_strike(@extremes, celsius) }
+}
+
 // Whether it was taken within its fridge's `max_gap_seconds` of the time between these.
 fn Reading.is_near(self, came: Moment, left: Moment?) -> Bool {
   came <= @next_due and not (left is some(until) and @at - until > @next_due - @at)

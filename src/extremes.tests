@@ -172,3 +172,28 @@ test "the ledger says when the hold begins, and whose request began it" {
     }
   })
 }
+
+fn OpenClinic.report_mishap(self, seconds: Int, celsius: Int) -> Reply {
+  form = json.object().put("seconds", seconds).put("celsius", celsius).put("note", "Found so")
+  @team.nurse.post("/batches/{@batch}/exposure", form.finish())
+}
+
+test "a temperature that a nurse reports is a reading that the batch has met" {
+  with_server(() => {
+    clinic = frail_clinic()
+    warmed = clinic.report_mishap(60, 20)
+    expect warmed.text_at("status") == "usable" and warmed.int_at("exposure_seconds") == 60
+    expect clinic.report_mishap(0, -300).status() == 400
+
+    _ = clinic.revise(frail_product_form(0, 15))
+    narrowed = clinic.look_at(clinic.batch)
+    expect narrowed.json_at("holds") == `["limits_narrowed"]`
+    expect narrowed.json_at("extremes") == "null"
+
+    frozen = clinic.report_mishap(0, -2)
+    expect frozen.json_at("holds") == `["limits_narrowed","extreme_temperature"]`
+    expect frozen.json_at("extremes") == shown(-2, -2, 1)
+    expect events_in(clinic.ledger_of(clinic.batch))
+      == "delivered exposure_reported limits_narrowed exposure_reported extreme_temperature"
+  })
+}

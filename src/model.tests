@@ -44,8 +44,8 @@ fn Leg.release_of(self, minute: Int) -> Size? {
   @releases.find_where(release => release.minutes.has(minute))
 }
 
-// `charged` is the exposure that people have entered, and `strikes` has the temperature of each
-// strike since the batch was last cleared.
+// `charged` and `reported` are the exposure and the temperatures that people have entered.
+// `strikes` has the temperature of each strike since the batch was last cleared.
 pub data Batch {
   id: Text,
   product: Size,
@@ -55,6 +55,7 @@ pub data Batch {
   charged: Int,
   is_rejected: Bool = false,
   needs_recheck: Bool = false,
+  reported: List<Int> = [],
   strikes: List<Int> = [],
 }
 
@@ -304,6 +305,11 @@ pub fn Model.arrive(edit self, number: Size, in_cool_box: Bool) {
   @strike(number, @batches[number].legs.size - 1, [])
 }
 
+pub fn Model.report(edit self, number: Size, celsius: Int) {
+  @batches[number].reported.push(celsius)
+  if @is_extreme(@batches[number].product, celsius) { @batches[number].strikes.push(celsius) }
+}
+
 pub fn Model.remove(edit self, number: Size, doses: Int) {
   @batches[number].doses -= doses
   @batches.retain(batch => batch.doses > 0)
@@ -356,9 +362,10 @@ pub fn Model.revise(edit self, product: Size, range: Range, allowance: Int, abso
   was = @products[product]
   for number in 0..@batches.size {
     if @batches[number].product != product { continue }
-    for sample in @batches[number].legs.flat_map(leg => @met_on(leg)) {
-      if range.newly_bars(was.range, sample.celsius)
-          or (absolute is some(outer) and outer.newly_bars(was.absolute, sample.celsius)) {
+    samples = @batches[number].legs.flat_map(leg => @met_on(leg))
+    for celsius in samples.map(sample => sample.celsius) + @batches[number].reported {
+      if range.newly_bars(was.range, celsius)
+          or (absolute is some(outer) and outer.newly_bars(was.absolute, celsius)) {
         @batches[number].needs_recheck = true
       }
     }

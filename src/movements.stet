@@ -8,7 +8,7 @@ import ./batches
 import ./ledger
 import ./state { Event, database }
 import ./stock
-import ./units { Note, Seconds }
+import ./units { Celsius, Note, Seconds }
 
 pub fn add_routes(edit router: http.Router<Text>) {
   router.write("POST /deliveries", deliver)
@@ -50,15 +50,22 @@ fn remove(clinician: Clinician, request: Request, id: Str, removal: stock.Remova
   })
 }
 
-// Exposure that no fridge saw, as when a box was left on a counter.
-data Mishap is Json { seconds: Seconds, note: Note }
+// Exposure that no fridge saw, as when a box was left on a counter. `celsius` counts as a reading
+// that the batch has met.
+data Mishap is Json { seconds: Seconds, celsius: Celsius?, note: Note }
 
 fn report_exposure(clinician: Clinician, request: Request, id: Str, mishap: Mishap) -> Response {
   database.write(request, clinician.caller, (state, tx) => {
     var batch = error.found(state.batches.get(id))
     batch.history.add_exposure(Duration.from_seconds(mishap.seconds))
+    was_struck = batch.history.is_struck()
+    if mishap.celsius is some(celsius) {
+      batch.history.add_reading(celsius, state.product_of(batch).absolute_range())
+    }
+
     event = Event { kind: :exposure_reported, note: mishap.note }
     ledger.add(edit state, edit tx, id, batch, event)
+    ledger.add_any_strike(edit state, edit tx, id, batch, was_struck)
     state.batches.put(id, batch)
     http.json_of(200, batches.find(state, id, tx.now))
   })

@@ -43,7 +43,7 @@ type Step =
   | send(batch: Pick, hops: Hops, doses: FewDoses)
   | arrive(batch: Pick, in_cool_box: Bool)
   | remove(batch: Pick, doses: FewDoses, is_administered: Bool)
-  | add_exposure(batch: Pick, minutes: Minutes)
+  | add_exposure(batch: Pick, minutes: Minutes, temperature: Temperature?)
   | release(batch: Pick, outside: Minutes?)
   | recheck(batch: Pick, outside: Minutes)
   | reject(batch: Pick)
@@ -205,11 +205,12 @@ fn Region.remove(edit self, number: Size, doses: Int, is_administered: Bool) {
   }
 }
 
-fn Region.add_exposure(edit self, number: Size, minutes: Int) {
+fn Region.add_exposure(edit self, number: Size, minutes: Int, celsius: Int?) {
   edit batch = @model.batches[number]
-  form = json.object().put("seconds", 60 * minutes).put("note", "Left out")
+  form = json.object().put("seconds", 60 * minutes).put("celsius", celsius).put("note", "Left out")
   expect @team.nurse.post("/batches/{batch.id}/exposure", form.finish()).status() == 200
   batch.charged += minutes
+  if celsius is some(measured) { @model.report(number, measured) }
 }
 
 fn Region.release(edit self, number: Size, at_most: Int?) {
@@ -280,7 +281,8 @@ fn Region.act(edit self, step: Step) {
       @arrive(@pick(pick, batch => batch.is_in_transit()) else return, in_cool_box)
     :remove(pick, doses, is_administered) =>
       @remove(@pick(pick, _ => true) else return, doses, is_administered)
-    :add_exposure(pick, minutes) => @add_exposure(@pick(pick, _ => true) else return, minutes)
+    :add_exposure(pick, minutes, temperature) =>
+      @add_exposure(@pick(pick, _ => true) else return, minutes, temperature?.celsius)
     :release(pick, outside) =>
       @release(@pick(pick, batch => @model.totals(batch).gap > 0) else return, outside)
     :recheck(pick, outside) => @recheck(@pick(pick, _ => true) else return, outside)
