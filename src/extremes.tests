@@ -3,7 +3,7 @@ import json { Json }
 import server/scenarios { Reply, move_clock, power_loss, start }
 import ./helpers {
   Device, OpenClinic, delivery, events_in, frail_product_form, open_clinic, release_form,
-  with_server,
+  transfer_order, with_server,
 }
 import ./units { Celsius }
 
@@ -195,5 +195,30 @@ test "a temperature that a nurse reports is a reading that the batch has met" {
     expect frozen.json_at("extremes") == shown(-2, -2, 1)
     expect events_in(clinic.ledger_of(clinic.batch))
       == "delivered exposure_reported limits_narrowed exposure_reported extreme_temperature"
+  })
+}
+
+test "struck stock takes no room in a plan, though a nurse can move it" {
+  with_server(() => {
+    clinic = frail_clinic()
+    (team, a, b) = (clinic.team, clinic.a, clinic.b)
+    expect team.admin.put("/fridges/{b.id}", `{"name":"B","capacity":10}`).status() == 200
+    hardy = team.deliver(team.add_product(72h), a.id, 10).text_at("id")
+    expect a.report_after(5m, -3).text_at("stock.1.status") == "usable"
+
+    plan = team.nurse.get("/transfer-plan")
+    expect plan.int_at("proposals.size") == 1 and plan.int_at("unplaced.size") == 1
+    expect plan.json_at("proposals.0.transfer") == transfer_order(hardy, a, b, 10)
+    expect plan.text_at("unplaced.0.batch") == clinic.batch
+    expect plan.text_at("unplaced.0.reason") == "extreme_temperature"
+
+    // In a healthy fridge, the plan has no need to move it.
+    expect clinic.move(4).json_at("holds") == struck
+    _ = clinic.report_mishap(259_200, 5)
+    expect team.nurse.get("/transfer-plan?fridge={b.id}").int_at("unplaced.size") == 0
+    expect team.nurse.get("/transfer-plan").text_at("unplaced.0.reason") == "over_exposed"
+
+    _ = team.pharmacist.post("/batches/{clinic.batch}/rejection", `{"note":"Frozen"}`)
+    expect team.nurse.get("/transfer-plan").text_at("unplaced.0.reason") == "rejected"
   })
 }

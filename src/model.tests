@@ -202,7 +202,9 @@ pub Plan is Json
 pub fn Model.plan(self) -> Plan {
   var plan = Plan {}, savable = List<Batch>()
   for batch in @batches.filter(batch => @is_at_risk(batch)) {
-    if @holds(batch).first_where(hold => hold is "rejected" | "over_exposed") is some(reason) {
+    holds = @holds(batch)
+    if holds.first_where(hold => hold is "rejected" | "over_exposed" | "extreme_temperature")
+        is some(reason) {
       fridge = @fridges[batch.fridge].id
       plan.unplaced.push(Unplaced { batch: batch.id, fridge, doses: batch.doses, reason })
     } else {

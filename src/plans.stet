@@ -5,6 +5,7 @@ import json { Json }
 import server/http { Request, Response }
 import server/verbs { Verbs }
 import ./access { Employee }
+import ./exposure { Hold }
 import ./planner { Need, Position, Space }
 import ./state { Batch, Fridge, State, database }
 import ./stock { Transfer, max_batches_per_fridge }
@@ -25,7 +26,7 @@ data Proposal {
   tolerance_left_seconds: Int,
 }
 
-type Obstacle = no_room | over_exposed | rejected
+type Obstacle = no_room | over_exposed | rejected | extreme_temperature
 data Unplaced { batch: Text, fridge: Text, doses: Int, reason: Obstacle }
 
 data Plan is Json { proposals: List<Proposal> = [], unplaced: List<Unplaced> = [] }
@@ -66,7 +67,14 @@ fn find_spaces(state: State, now: Moment) -> List<Space> {
   spaces
 }
 
-// Stock that's past saving goes in `lost`, so that it takes no room from the rest.
+fn obstacle_in(holds: [Hold]) -> Obstacle? {
+  if holds.has(:rejected) { return :rejected }
+  if holds.has(:over_exposed) { return :over_exposed }
+  if holds.has(:extreme_temperature) { :extreme_temperature } else { none }
+}
+
+// Stock that's past saving, as struck stock is until it's cleared, goes in `lost`. So it takes no
+// room from the rest.
 fn find_needs(state: State, now: Moment, edit lost: List<Unplaced>) -> List<Need> {
   require lost.is_empty()
   claim every need in result { is_need(need, state, now) }
@@ -88,8 +96,7 @@ fn find_needs(state: State, now: Moment, edit lost: List<Unplaced>) -> List<Need
     if not fridge.is_failing(product.limits, now) { continue }
 
     holds = batch.history.holds(product.limits, product.allowance, now)
-    if holds.has(:rejected) or holds.has(:over_exposed) {
-      reason: Obstacle = if holds.has(:rejected) { :rejected } else { :over_exposed }
+    if obstacle_in(holds) is some(reason) {
       lost.push(Unplaced { batch: id, fridge: batch.fridge(), doses: batch.doses, reason })
       continue
     }

@@ -17,6 +17,8 @@ spec fn ruin_of(state: State, id: Str, now: Moment) -> Obstacle? {
   if batch.history.is_rejected { return :rejected }
   if batch.history.warm_time(product.limits, now) > product.allowance.micros() {
     :over_exposed
+  } else if batch.history.extremes is not none {
+    :extreme_temperature
   } else {
     none
   }
