@@ -13,6 +13,7 @@ pub fn add_routes(edit router: http.Router<Text>) {
   router.read("GET /batches/:id", show)
   router.read("GET /fridges/:id/batches", list_in_fridge)
   router.read("GET /lots/:id/batches", list_in_lot)
+  router.read("GET /extremes", list_struck)
 }
 
 pub type Status = usable | held
@@ -99,6 +100,15 @@ fn list_in_lot(_: Employee, request: Request, id: Str, wanted: Paging) -> Listin
   database.read(request, state => {
     if not state.lots.has(id) { fail error.not_found() }
     rows = state.batches.all_with_key(it => it.lot, id)
+    listing(rows.page(wanted.from, wanted.limit, (key, batch) => view(state, key, batch, now)))
+  })
+}
+
+// The batches that wait for a pharmacist to clear or reject them.
+fn list_struck(_: Employee, request: Request, wanted: Paging) -> Listing<BatchView> {
+  now = to_second(Clock.now())
+  database.read(request, state => {
+    rows = state.batches.all_by(it => it.struck)
     listing(rows.page(wanted.from, wanted.limit, (key, batch) => view(state, key, batch, now)))
   })
 }

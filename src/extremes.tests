@@ -222,3 +222,24 @@ test "struck stock takes no room in a plan, though a nurse can move it" {
     expect team.nurse.get("/transfer-plan").text_at("unplaced.0.reason") == "rejected"
   })
 }
+
+test "all staff can list the struck batches that are in stock and not rejected" {
+  with_server(() => {
+    clinic = frail_clinic()
+    team = clinic.team
+    _ = team.deliver(clinic.product, clinic.b.id, 10)
+    _ = clinic.freeze()
+    on_road = team.send(clinic.batch, clinic.a, clinic.b, 4).text_at("id")
+    for staff in [team.nurse, team.pharmacist, team.admin] {
+      first = staff.get("/extremes?limit=1")
+      second = staff.get("/extremes?limit=1&from={first.text_at("next")}")
+      expect first.json_at("items.0") == clinic.look_at(clinic.batch).body
+      expect second.json_at("items.0") == clinic.look_at(on_road).body
+      expect second.json_at("next") == "null"
+    }
+
+    _ = team.pharmacist.post("/batches/{clinic.batch}/rejection", `{"note":"Frozen"}`)
+    _ = team.nurse.post("/batches/{on_road}/removals", `{"doses":4,"reason":"discarded"}`)
+    expect team.nurse.get("/extremes").json_at("items") == "[]"
+  })
+}

@@ -370,6 +370,10 @@ fn Region.compare_stock(self) {
     shown = json.decode<ShownBatches>(@team.nurse.get("/fridges/{fridge.id}/batches").body)
     expect shown.items == @stock_in(number).map(batch => @expected_view(batch))
   }
+
+  struck = @model.batches.filter(batch => not batch.strikes.is_empty() and not batch.is_rejected)
+  expect json.decode<ShownBatches>(@team.nurse.get("/extremes").body).items
+    == struck.map(batch => @expected_view(batch))
 }
 
 fn Region.take_step(edit self, step: Step) {

@@ -120,10 +120,11 @@ pub data BatchIndexes {
   lot: store.Index<Text>,
   fridge: store.Index<Text>,
   awaited_fridge: store.Index<Text>,
+  struck: store.Index<Text>,  // the batch's own id, if it's struck and not rejected
 }
 
 pub BatchIndexes is store.Indexes<Text, Batch> {
-  fn add_keys(edit self, _id: Text, batch: Batch) {
+  fn add_keys(edit self, key: Text, batch: Batch) {
     claim every id: Text { @lot.has(id) == ((old @lot).has(id) or batch.lot == id) }
     claim every id: Text {
       @fridge.has(id) == ((old @fridge).has(id) or batch.fridge() == id)
@@ -135,6 +136,7 @@ pub BatchIndexes is store.Indexes<Text, Batch> {
 
     @lot.add(batch.lot)
     @fridge.add(batch.fridge())
+    if batch.history.is_struck() and not batch.history.is_rejected { @struck.add(key) }
     for fridge in batch.history.awaited_fridges() { @awaited_fridge.add(fridge) }
   }
 }
