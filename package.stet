@@ -11,5 +11,7 @@ limits src/main.stet
   // Those rules trust a check-in to judge its readings, and a release or a recheck to charge.
   only src/check_ins may use src/exposure.History.record, src/exposure.History.after_readings
   only src/decisions may use src/exposure.History.settle_gap, src/exposure.History.recheck
+  // Only a clearance lifts the hold for extreme temperature.
+  only src/decisions may use src/exposure.History.clear
   // This covers every account, so it's given out only with a test of the caller's role.
   only src/access may use members.allowed_by_app

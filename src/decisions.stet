@@ -2,16 +2,19 @@
 import error
 import json { Json }
 import server/http { Request, Response }
+import server/saved_state { Tx }
 import server/verbs { Verbs }
 import ./access { Pharmacist }
 import ./batches { GapView }
+import ./exposure { Extremes }
 import ./ledger
-import ./state { Event, database }
+import ./state { Event, State, database }
 import ./units { Note, Seconds }
 
 pub fn add_routes(edit router: http.Router<Text>) {
   router.write("POST /batches/:id/release", release)
   router.write("POST /batches/:id/recheck", recheck)
+  router.write("POST /batches/:id/clearance", clear)
   router.write("POST /batches/:id/rejection", reject)
 }
 
@@ -54,6 +57,46 @@ fn recheck(pharmacist: Pharmacist, request: Request, id: Str, decision: Recheck)
     batch.history.recheck(Duration.from_seconds(decision.outside_seconds))
     ledger.add(edit state, edit tx, id, batch, Event { kind: :rechecked, note: decision.note })
     state.batches.put(id, batch)
+    http.json_of(200, batches.find(state, id, tx.now))
+  })
+}
+
+// `extremes` is as the pharmacist saw it, so that they can't clear a reading that they haven't
+// seen.
+data Clearance is Json { extremes: Extremes, note: Note }
+
+fn apply_clearance(edit state: State, edit tx: Tx, id: Str, decision: Clearance) {
+  var batch = error.found(state.batches.get(id))
+  extremes = batch.history.extremes
+    else fail error.conflict("That batch isn't held for extreme temperature.", code: "no_extremes")
+  if extremes != decision.extremes {
+    fail error.conflict(
+      "That batch's extremes have changed. Look at it again.",
+      code: "extremes_changed",
+    )
+  }
+
+  if batch.history.is_kept_outside(state.product_of(batch).absolute_range()) {
+    fail error.conflict(
+      "That batch's fridge is still beyond its absolute limits.",
+      code: "still_extreme",
+    )
+  }
+
+  batch.history.clear()
+  ledger.add(edit state, edit tx, id, batch, Event {
+    kind: :cleared,
+    note: decision.note,
+    extremes,
+  })
+
+  state.batches.put(id, batch)
+}
+
+fn clear(pharmacist: Pharmacist, request: Request, id: Str, decision: Clearance) -> Response {
+  database.write(request, pharmacist.caller, (state, tx) => {
+    access.check_pharmacist(tx.role)  // The rule on strikes goes by the change's own role.
+    apply_clearance(edit state, edit tx, id, decision)
     http.json_of(200, batches.find(state, id, tx.now))
   })
 }

@@ -454,7 +454,7 @@ pub fn History.has_met_outside(self, limits: Limits) -> Bool {
   claim result == @has_met_beyond(limits)
 
   (@met is some(range) and not limits.include(range))
-    or (@place is :stored(stay) and stay.is_outside(limits))
+    or @is_kept_outside(limits)
     or @past.any(earlier => earlier.stay.is_outside(limits))
 }
 

@@ -87,3 +87,11 @@ fn History.extremes_after(self, fridge: Str, readings: [Reading], absolute: Limi
 
   extremes
 }
+
+// Whether the doses are in a fridge whose latest reading, however old, is outside these.
+pub fn History.is_kept_outside(self, limits: Limits) -> Bool {
+  @place is :stored(stay) and stay.is_outside(limits)
+}
+
+// A pharmacist's decision that the readings which have struck the doses did them no harm.
+pub fn History.clear(edit self) { @extremes = none }

@@ -1,9 +1,10 @@
 // Stock that has met a reading beyond its product's absolute limits.
 import json { Json }
+import tasks
 import server/scenarios { Reply, move_clock, power_loss, start }
 import ./helpers {
-  Device, OpenClinic, delivery, events_in, frail_product_form, open_clinic, release_form,
-  transfer_order, with_server,
+  Device, OpenClinic, clearance_form, delivery, events_in, frail_product_form, open_clinic,
+  release_form, transfer_order, with_server,
 }
 import ./units { Celsius }
 
@@ -241,5 +242,115 @@ test "all staff can list the struck batches that are in stock and not rejected" 
     _ = team.pharmacist.post("/batches/{clinic.batch}/rejection", `{"note":"Frozen"}`)
     _ = team.nurse.post("/batches/{on_road}/removals", `{"doses":4,"reason":"discarded"}`)
     expect team.nurse.get("/extremes").json_at("items") == "[]"
+  })
+}
+
+fn OpenClinic.clear(self, batch: Str, extremes: Str) -> Reply {
+  @team.pharmacist.post("/batches/{batch}/clearance", clearance_form(extremes))
+}
+
+fn is_refused(reply: Reply, code: Str) -> Bool {
+  reply.status() == 409 and reply.text_at("error") == code
+}
+
+test "a pharmacist clears one batch of the extremes that they saw, until a new reading strikes" {
+  with_server(() => {
+    clinic = frail_clinic()
+    (team, left, frost) = (clinic.team, clinic.batch, shown(-4, -0.01, 2))
+    _ = clinic.freeze()
+    move_clock(1m)
+    moved = clinic.move(4).text_at("id")
+    expect clinic.extremes_of(left) == frost and clinic.extremes_of(moved) == frost
+    expect team.nurse.get("/extremes").int_at("items.size") == 2
+
+    path = "/batches/{left}/clearance"
+    for other in [team.nurse, team.admin] {
+      expect other.post(path, clearance_form(frost)).status() == 403
+    }
+
+    for form in [`{"note":"Fine"}`, `{"extremes":` + frost + `}`] {
+      expect team.pharmacist.post(path, form).status() == 400
+    }
+
+    expect clinic.clear("unknown", frost).status() == 404
+    for other in [shown(-4, -0.01, 1), shown(-3, -0.01, 2), shown(-4, -1, 2)] {
+      expect is_refused(clinic.clear(left, other), "extremes_changed")
+    }
+
+    cleared = clinic.clear(left, frost)
+    expect cleared.text_at("status") == "usable" and cleared.json_at("extremes") == "null"
+    expect cleared.int_at("exposure_seconds") == 1500
+    expect is_refused(clinic.clear(left, frost), "no_extremes")
+    expect clinic.look_at(moved).json_at("holds") == struck
+
+    expect clinic.a.report_after(4m, 26).json_at("stock.0.holds") == struck
+    expect clinic.extremes_of(left) == shown(26, 26, 1)
+    expect is_refused(clinic.clear(left, frost), "extremes_changed")
+    expect is_refused(clinic.clear(left, shown(26, 26, 1)), "still_extreme")
+    expect clinic.clear(moved, shown(-4, 26, 3)).text_at("status") == "usable"
+
+    story = clinic.ledger_of(left)
+    expect events_in(story).replace(" readings", "")
+      == "delivered extreme_temperature sent cleared extreme_temperature"
+    entry = "items.{story.int_at("items.size") - 3}"
+    expect story.json_at("{entry}.extremes") == frost
+    expect story.text_at("{entry}.note") == "The maker vouches for it"
+    expect story.text_at("{entry}.by") == team.nurse.get("/staff").text_at("items.1.id")
+  })
+}
+
+test "a cleared reading doesn't strike the same stay again, but does strike a new one" {
+  with_server(() => {
+    clinic = frail_clinic()
+    _ = clinic.a.report_after(5m, -3)
+    _ = clinic.team.send(clinic.batch, clinic.a, clinic.b, 10)
+    expect clinic.clear(clinic.batch, shown(-3, -3, 1)).json_at("holds") == `["in_transit"]`
+    _ = clinic.a.report([(0s, -3)])
+    expect clinic.team.receive(clinic.batch, clinic.b).text_at("status") == "usable"
+
+    clinic.send_back_anyway(clinic.batch)
+    expect clinic.team.receive(clinic.batch, clinic.a).json_at("extremes") == shown(-3, -3, 1)
+  })
+}
+
+test "a recheck and a clearance each lift only their own hold" {
+  is_cleared_first = each(true, false)
+  with_server(() => {
+    clinic = frail_clinic()
+    _ = clinic.report_mishap(60, 20)
+    _ = clinic.revise(frail_product_form(0, 15))
+    _ = clinic.report_mishap(0, -2)
+    if is_cleared_first {
+      expect clinic.clear(clinic.batch, shown(-2, -2, 1)).json_at("holds") == `["limits_narrowed"]`
+    }
+
+    rechecked = clinic.team.pharmacist.post(
+      "/batches/{clinic.batch}/recheck",
+      `{"outside_seconds":0,"note":"Fine"}`,
+    )
+    expect rechecked.json_at("holds") == if is_cleared_first { "[]" } else { struck }
+    if not is_cleared_first {
+      expect clinic.clear(clinic.batch, shown(-2, -2, 1)).json_at("holds") == "[]"
+    }
+  })
+}
+
+test "a clearance that races with a new strike never clears that one" {
+  with_server(() => {
+    clinic = frail_clinic()
+    _ = clinic.freeze()
+    move_clock(10m)
+    replies = simulate(only: [], () => {
+      tasks.map_index(2, i => if i == 0 {
+        clinic.clear(clinic.batch, shown(-4, -0.01, 2))
+      } else {
+        clinic.a.report([(5m, 30), (0s, 5)])
+      })
+    })
+
+    expect replies[1].json_at("stock.0.holds") == struck
+    expect [(200, shown(30, 30, 1)), (409, shown(-4, 30, 3))].has(
+      (replies[0].status(), clinic.extremes_of(clinic.batch))
+    )
   })
 }

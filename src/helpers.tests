@@ -177,3 +177,8 @@ pub fn release_form(seen: Reply, outside: Duration? = none) -> Text {
 pub fn events_in(reply: Reply) -> Text {
   List.filled_by(reply.int_at("items.size"), i => reply.text_at("items.{i}.event")).join(" ")
 }
+
+// `extremes` is JSON, as a batch shows them.
+pub fn clearance_form(extremes: Str) -> Text {
+  `{"note":"The maker vouches for it","extremes":` + extremes + `}`
+}

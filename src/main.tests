@@ -4,7 +4,8 @@ import server/access_test { Customer }
 import server/request_search
 import server/scenarios { Reply, anonymous, move_clock }
 import ./helpers {
-  OpenClinic, logged_in, open_clinic, product_form, release_form, transfer_order, with_server,
+  OpenClinic, clearance_form, frail_product_form, logged_in, open_clinic, product_form,
+  release_form, transfer_order, with_server,
 }
 
 with scenarios
@@ -34,6 +35,9 @@ fn set_up(name: Str) -> Customer {
     "/batches/{moved}/recheck",
     `{"outside_seconds":60,"note":"Read the log"}`,
   )
+  _ = clinic.revise(frail_product_form())
+  frozen = team.nurse.post("/batches/{moved}/exposure", `{"seconds":0,"celsius":-2,"note":"Iced"}`)
+  _ = team.pharmacist.post("/batches/{moved}/clearance", clearance_form(frozen.json_at("extremes")))
   Customer {
     people: [team.admin, team.pharmacist, team.nurse, a.client],
     refused: [

@@ -307,6 +307,11 @@ pub fn Model.arrive(edit self, number: Size, in_cool_box: Bool) {
   @strike(number, @batches[number].legs.size - 1, [])
 }
 
+pub fn Model.is_still_extreme(self, batch: Batch) -> Bool {
+  last = @fridges[batch.fridge].log.last() else return false
+  not batch.is_in_transit() and @is_extreme(batch.product, last.celsius)
+}
+
 pub fn Model.report(edit self, number: Size, celsius: Int) {
   @batches[number].reported.push(celsius)
   if @is_extreme(@batches[number].product, celsius) { @batches[number].strikes.push(celsius) }

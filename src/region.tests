@@ -2,7 +2,9 @@
 // fridges are told after each.
 import json { Json }
 import server/scenarios { Reply, move_clock, power_loss, start }
-import ./helpers { Device, Sample, Team, delivery, hire_team, release_form, with_server }
+import ./helpers {
+  Device, Sample, Team, clearance_form, delivery, hire_team, release_form, with_server,
+}
 import ./model { Batch, Fridge, Model, Plan, Product, Range }
 import ./units { Celsius }
 
@@ -46,6 +48,7 @@ type Step =
   | add_exposure(batch: Pick, minutes: Minutes, temperature: Temperature?)
   | release(batch: Pick, outside: Minutes?)
   | recheck(batch: Pick, outside: Minutes)
+  | clear(batch: Pick, is_stale: Bool)
   | reject(batch: Pick)
   | set_fridge(fridge: FridgeNumber, band: Band, max_gap: Minutes)
   | revise(product: ProductNumber, band: Band, allowance: Minutes, absolute: Band?)
@@ -232,6 +235,21 @@ fn Region.recheck(edit self, number: Size, outside: Int) {
   }
 }
 
+fn Region.clear(edit self, number: Size, is_stale: Bool) {
+  batch = @model.batches[number]
+  var seen = extremes_of(batch)
+    else ShownExtremes { coldest_celsius: 0, warmest_celsius: 0, readings: 1 }
+  if is_stale { seen.readings -= 1 }
+  reply = @team.pharmacist.post("/batches/{batch.id}/clearance", clearance_form(json.encode(seen)))
+  if is_accepted(reply, [
+    ("no_extremes", batch.strikes.is_empty()),
+    ("extremes_changed", is_stale),
+    ("still_extreme", @model.is_still_extreme(batch)),
+  ]) {
+    @model.batches[number].strikes.clear()
+  }
+}
+
 fn Region.reject(edit self, number: Size) {
   edit batch = @model.batches[number]
   expect @team.pharmacist.post("/batches/{batch.id}/rejection", `{"note":"Recalled"}`).status()
@@ -286,6 +304,7 @@ fn Region.act(edit self, step: Step) {
     :release(pick, outside) =>
       @release(@pick(pick, batch => @model.totals(batch).gap > 0) else return, outside)
     :recheck(pick, outside) => @recheck(@pick(pick, _ => true) else return, outside)
+    :clear(pick, is_stale) => @clear(@pick(pick, _ => true) else return, is_stale)
     :reject(pick) => @reject(@pick(pick, _ => true) else return)
     :set_fridge(fridge, band, max_gap) => @set_fridge(fridge, band, 2 + 2 * max_gap)
     :revise(product, band, allowance, absolute) => @revise(product, band, 10 * allowance, absolute)
@@ -303,7 +322,7 @@ data Flag { batch: Text, doses: Int, status: Text, holds: List<Text>, usable_unt
 data Instructions is Json { now: Moment, stock: List<Flag> }
 
 data ShownGap { seconds: Int }
-data ShownExtremes { coldest_celsius: Celsius, warmest_celsius: Celsius, readings: Int }
+data ShownExtremes is Json { coldest_celsius: Celsius, warmest_celsius: Celsius, readings: Int }
 
 fn extremes_of(batch: Batch) -> ShownExtremes? {
   ShownExtremes {
@@ -477,6 +496,7 @@ type Errand =
   | deliver
   | move(after: Pause, batch: Pick, doses: FewDoses)
   | release(Pick)
+  | clear(Pick)
   | wait(Pause)
 
 test "readings around short stays strike as in the model" (errands: [Errand; 24]) {
@@ -499,6 +519,7 @@ test "readings around short stays strike as in the model" (errands: [Errand; 24]
         :arrive(batch: 0, in_cool_box: false),
       ]
       :release(batch) => [:release(batch: batch, outside: 0)]
+      :clear(batch) => [:clear(batch: batch, is_stale: false)]
       :wait(minutes) => [:wait(minutes)]
     })
   }

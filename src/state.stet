@@ -158,6 +158,7 @@ pub type EventKind =
   | limits_narrowed
   | rechecked
   | extreme_temperature
+  | cleared
 
 pub EventKind is Json
 
