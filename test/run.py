@@ -1,5 +1,5 @@
 #!/usr/bin/env python3
-"""Runs the built server at full size: the largest check-in and revision, a blackout of half a region, and a kill."""
+"""Runs the built server at full size: the largest check-in and revision, a blackout of half a region, a kill and a frost."""
 import http.client
 import json
 import os
@@ -82,8 +82,8 @@ def check_in(key, readings, expected=(200,)):
     return call(key, "POST", "/check-in", {"readings": sent}, expected)
 
 
-def deliver(fridge, number, expected=(201,)):
-    delivery = {"product": product, "lot_code": f"L{number}", "fridge": fridge, "doses": 10}
+def deliver(fridge, number, expected=(201,), of=None):
+    delivery = {"product": of or product, "lot_code": f"L{number}", "fridge": fridge, "doses": 10}
     return call(nurse, "POST", "/deliveries", {**delivery, "exposure_seconds": number * 60}, expected)
 
 
@@ -104,6 +104,39 @@ def try_largest_check_in():
     assert [flag["status"] for flag in stock] == ["usable"] * MOST_BATCHES
     assert count_items(f"/fridges/{fridge}/batches") == MOST_BATCHES
     assert count_items(f"/fridges/{fridge}/readings") == MOST_READINGS + 1
+
+
+def try_largest_strike():
+    """The largest check-in is all frost, and strikes every batch of the fullest fridge."""
+    frail = call(pharmacist, "POST", "/products", {**longest_name, "absolute_limits": no_frost})["id"]
+    fridge, key = add_fridge(0, 1_000_000_000)
+    settings = {"limits": chilled, "reading_interval_seconds": 1, "max_gap_seconds": 3600}
+    call(pharmacist, "PUT", f"/fridges/{fridge}/settings", settings)
+    check_in(key, [(time.time() - 2000, 5)])
+    for number in range(MOST_BATCHES):
+        deliver(fridge, number, of=frail)
+
+    now = time.time()
+    with timed("the largest check-in that strikes"):
+        stock = check_in(key, [(now + 1 - age, -1) for age in range(MOST_READINGS)])["stock"]
+    assert [flag["holds"] for flag in stock] == [["extreme_temperature"]] * MOST_BATCHES
+    assert count_items("/extremes") == MOST_BATCHES
+
+
+def try_frost(keys):
+    """The region's product gets absolute limits, and then all of its fridges freeze."""
+    with timed("adding absolute limits"):
+        call(pharmacist, "PUT", f"/products/{product}", {**longest_name, "absolute_limits": no_frost})
+    with timed("listing a few struck batches"):
+        already = count_items("/extremes")
+    with ThreadPoolExecutor(16) as pool:
+        list(pool.map(lambda key: check_in(key, [(time.time() + 1, -5)]), keys))
+    with timed("listing every struck batch"):
+        assert count_items("/extremes") == already + len(keys) * BATCHES_PER_FRIDGE
+    with timed("a plan for the frost"):
+        plan = call(nurse, "GET", "/transfer-plan")
+    reasons = Counter(left["reason"] for left in plan["unplaced"])
+    assert reasons["extreme_temperature"] == already + len(keys) * BATCHES_PER_FRIDGE
 
 
 def try_largest_revision():
@@ -137,6 +170,7 @@ def stock_fridge(number):
     for batch in range(BATCHES_PER_FRIDGE):
         deliver(fridge, batch)
     check_in(key, [(now, 5 + number % 2 * 10)])
+    return key
 
 
 def check_plan(fridges):
@@ -152,6 +186,8 @@ def check_plan(fridges):
 
 
 chilled = {"min_celsius": 2, "max_celsius": 8}
+no_frost = {"min_celsius": 0, "max_celsius": 25}
+region_keys = []
 
 with running_server():
     admin = log_in("admin")
@@ -162,9 +198,11 @@ with running_server():
     with timed("stocking the region"), ThreadPoolExecutor(16) as pool:
         for done in range(0, FRIDGES, 50):
             fridges = min(done + 50, FRIDGES)
-            list(pool.map(stock_fridge, range(done, fridges)))
+            region_keys += pool.map(stock_fridge, range(done, fridges))
             check_plan(fridges)
 
 with running_server():
     check_plan(FRIDGES)
     try_largest_revision()
+    try_largest_strike()
+    try_frost(region_keys)
