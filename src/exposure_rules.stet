@@ -72,3 +72,26 @@ pub fn History.keeps_met_of(self, earlier: History) -> Bool {
   was = earlier.met else return true
   @met is some(range) and range.include(was)
 }
+
+// Whether it still has every strike.
+pub fn History.keeps_extremes_of(self, earlier: History) -> Bool {
+  was = earlier.extremes else return true
+  @extremes is some(kept)
+    and kept.coldest_celsius <= was.coldest_celsius
+    and was.warmest_celsius <= kept.warmest_celsius
+    and was.readings <= kept.readings
+}
+
+// Whether its strikes are gone, and nothing else has changed.
+pub fn History.is_cleared_version_of(self, earlier: History) -> Bool {
+  self == History { ..earlier, extremes: none }
+}
+
+// Whether it has no new strike, unless its extremes are beyond these limits.
+pub fn History.is_struck_only_beyond(self, absolute: Limits?, earlier: Extremes?) -> Bool {
+  extremes = @extremes else return true
+  extremes == earlier
+    or (absolute is some(limits)
+      and (extremes.coldest_celsius < limits.min_celsius
+        or limits.max_celsius < extremes.warmest_celsius))
+}

@@ -264,6 +264,10 @@ fn State.predecessor(self, old_row: Batch?, batch: Batch) -> Batch? {
   old_row else @batches.get(try batch.split_from)
 }
 
+fn State.absolute_limits_of(self, batch: Batch) -> Limits? {
+  (try @products.get((try @lots.get(batch.lot)).product)).absolute_limits
+}
+
 // The doses that a change has for a new batch: those that left the batch that it was split from, or
 // else those that its lot gained.
 fn supply_for(batch: Batch, before: State, after: State) -> Int {
@@ -376,6 +380,29 @@ pub State is saved_state.Stored {
       rechecks_wait,
     )
     proved require kept_rechecks
+
+    strikes_stay = batches.all_changes(before.batches, (_, old_batch, new_batch) => {
+      batch = new_batch else return true
+      earlier = before.predecessor(old_batch, batch) else return true
+      batch.history.keeps_extremes_of(earlier.history)
+        or (is_pharmacist and batch.history.is_cleared_version_of(earlier.history))
+    })
+
+    kept_strikes =
+      tx.keeps_rule("a batch keeps its strikes until a pharmacist clears it", strikes_stay)
+    proved require kept_strikes
+
+    strikes_have_cause = batches.all_changes(before.batches, (_, old_batch, new_batch) => {
+      batch = new_batch else return true
+      batch.history.is_struck_only_beyond(
+        after.absolute_limits_of(batch),
+        before.predecessor(old_batch, batch)?.history.extremes,
+      )
+    })
+
+    kept_cause =
+      tx.keeps_rule("only what's beyond its absolute limits strikes a batch", strikes_have_cause)
+    proved require kept_cause
 
     now = to_second(tx.now)
     stays_wait = batches.all_changes(before.batches, (_, old_batch, new_batch) => {

@@ -236,6 +236,47 @@ test "only a pharmacist rechecks a batch, and nobody forgets a reading that it m
   expect broken_between(warmed, role, forgetful).contains("readings that it met")
 }
 
+fn struck(take history: History, temperatures: [Celsius]) -> History {
+  for celsius in temperatures { history.add_reading(celsius, usual_settings.limits) }
+  history
+}
+
+test "only a pharmacist takes a strike away, and only by clearing the batch" {
+  role = each(Role.all)
+  held = struck(history_between(2h, 2h), [-4, 30])
+  var cleared = copy held
+  cleared.clear()
+  expect broken_between(held, role, held) == ""
+  expect broken_between(held, role, cleared).contains("keeps its strikes") == (role != :pharmacist)
+
+  var rejected = copy cleared
+  rejected.reject()
+  milder = each(struck(cleared, [-3, 30]), struck(cleared, [-4, 29]), rejected)
+  expect broken_between(held, role, milder).contains("keeps its strikes")
+  expect broken_between(struck(held, [30]), role, held).contains("keeps its strikes")
+}
+
+test "nothing within a product's absolute limits strikes it" {
+  hardy = Limits { min_celsius: 0, max_celsius: 25 }
+  (absolute, celsius, is_allowed): (Limits?, Celsius, Bool) = each(
+    (none, -4, false),
+    (some(hardy), 0, false),
+    (some(hardy), 25, false),
+    (some(hardy), -1, true),
+    (some(hardy), 26, true),
+  )
+  var before = stocked_state()
+  expect before.products.update("p", product => product.absolute_limits = absolute)
+  expected = if is_allowed { "" } else { "only what's beyond its absolute limits strikes a batch" }
+  expect broken_from(before, :nurse, state => state.split(history => history =
+      struck(history, [celsius])))
+    == expected
+  expect broken_from(before, :nurse, state => {
+    state.deliver("new", 5)
+    expect state.batches.update("new", batch => batch.history = struck(batch.history, [celsius]))
+  }) == expected
+}
+
 test "a trip can't start late or end early" {
   stored = history_between(2h, 2h)
   expect broken_between(stored, :nurse, departed(stored, now + 1s)).contains("waits")
