@@ -8,7 +8,7 @@ import ./access { Pharmacist }
 import ./batches { GapView }
 import ./exposure { Extremes }
 import ./ledger
-import ./state { Event, State, database }
+import ./state { Batch, Event, State, database }
 import ./units { Note, Seconds }
 
 pub fn add_routes(edit router: http.Router<Text>) {
@@ -65,7 +65,25 @@ fn recheck(pharmacist: Pharmacist, request: Request, id: Str, decision: Recheck)
 // seen.
 data Clearance is Json { extremes: Extremes, note: Note }
 
+spec fn can_clear(state: State, id: Str, seen: Extremes) -> Bool {
+  state.batches.row(id) is some(batch)
+    and state.product_row(batch) is some(product)
+    and batch.history.extremes == seen
+    and if batch.history.place is :stored(stay) and stay.last is some(last) {
+      exposure.is_within(last, product.absolute_range())
+    }
+}
+
 fn apply_clearance(edit state: State, edit tx: Tx, id: Str, decision: Clearance) {
+  claim succeeds == can_clear(old state, id, decision.extremes)
+  claim if succeeds {
+    (old state).batches.row(id) is some(held)
+      and state.batches.row(id) is some(cleared)
+      and identical(cleared, Batch { ..held, history: cleared.history })
+      and cleared.history.is_cleared_version_of(held.history)
+      and state.batches.differs_only_at(old state.batches, id)
+  }
+
   var batch = error.found(state.batches.get(id))
   extremes = batch.history.extremes
     else fail error.conflict("That batch isn't held for extreme temperature.", code: "no_extremes")

@@ -196,6 +196,7 @@ fn History.meet_temperature(edit self, celsius: Celsius) {
 pub fn History.record(edit self, fridge: Str, reading: Reading, limits: Limits) {
   // No reading, however good, takes away exposure or a gap.
   claim @keeps_record_of(old self) and @keeps_gaps_of(old self)
+  claim @extremes == old @extremes
 
   // In the fridge that the doses are in, a hole becomes a gap, and a warm or cold stretch is
   // counted.
@@ -301,6 +302,7 @@ pub fn History.after_readings(
 ) -> History {
   claim result.keeps_record_of(old self) and result.keeps_gaps_of(old self)
   claim result.differs_only_in(old self, fridge)
+  claim result.extremes == (old self).extremes_after(fridge, readings, absolute)
   claim if readings.last() is some(last) {
     result.has_heard(fridge, last)
   } else {
@@ -318,7 +320,7 @@ pub fn History.after_readings(
 
 // Sends the doses to another fridge. If they're on the road already, the same trip goes on.
 pub fn History.depart(edit self, to: Str, now: Moment) {
-  claim @carries(old self, now)
+  claim @carries(old self, now) and @extremes == old @extremes
   claim @place is :in_transit(trip)
     and trip.to == to
     and trip.since == if old @place is :in_transit(first) { first.since } else { now }
@@ -352,6 +354,7 @@ pub fn History.arrive(edit self, last: Reading?, in_cool_box: Bool, absolute: Li
   require @place is :in_transit(_)
   claim @carries(old self, now) and @ends_trip_of(old self, in_cool_box, now)
   claim @fridge() == (old self).fridge()
+  claim @is_tried_on_entry(last, now, old @extremes, absolute)
   claim @place is :stored(stay) and stay.from == now and stay.last == last
   claim every limits: Limits {
     @left_silent_fridge(limits) == (old self).left_silent_fridge(limits)
@@ -385,7 +388,7 @@ pub fn History.unexplained(self, limits: Limits) -> Gap? {
 // A pharmacist's decision that `outside` of the unexplained time was spent outside the limits.
 pub fn History.settle_gap(edit self, outside: Length, limits: Limits) {
   claim @exposure == old @exposure + outside
-  claim @is_rejected == old @is_rejected
+  claim @is_rejected == old @is_rejected and @extremes == old @extremes
   claim @gap is none and not @left_silent_fridge(limits)
 
   // It lets no warm time off, and a late log can be let off no more than was charged.

@@ -18,6 +18,11 @@ fn with_strike(earlier: Extremes?, celsius: Celsius) -> Extremes {
 
 // Takes in a temperature that someone measured by hand.
 pub fn History.add_reading(edit self, celsius: Celsius, absolute: Limits) {
+  claim @is_tried_by(celsius, old @extremes, absolute)
+  claim every bounds: Limits {
+    @has_met_beyond(bounds) == ((old self).has_met_beyond(bounds) or not bounds.allow(celsius))
+  }
+
   @meet_temperature(celsius)
   if not absolute.allow(celsius) { @extremes = with_strike(@extremes, celsius) }
 }
@@ -45,7 +50,24 @@ fn Stay.add_strikes(
   readings: [Reading],
   absolute: Limits,
 ) {
+  claim follow_from(extremes, old extremes, @is_struck_by(left, readings, absolute), absolute)
+
   for i, reading in readings {
+    invariant if left is some(until) {
+      every k in 0..i { readings[k].at < until }
+    }
+
+    invariant follow_from(
+      extremes,
+      old extremes,
+      any k in 0..i {
+        @meets(left, readings, k)
+          and readings[k].is_within_reach(@from, left)
+          and not is_within(readings[k], absolute)
+      },
+      absolute,
+    )
+
     is_just_after = left is some(until) and until <= reading.at
 
     // Of those from before the doses came, they only meet the last.
@@ -63,6 +85,8 @@ fn Stay.add_strikes(
 // Whether a release cut this from another of the past stays. A `credit` alone doesn't show that,
 // since the first releases to be saved decided a whole stay without cutting it.
 fn PastStay.is_cut_from(self, past: [PastStay]) -> Bool {
+  claim result == @is_later_part(past)
+
   @credit is not none and past.any(first => {
     first.credit is none
       and first.stay.fridge == @stay.fridge
@@ -73,6 +97,17 @@ fn PastStay.is_cut_from(self, past: [PastStay]) -> Bool {
 
 // Its `extremes` once a fridge has sent these readings, oldest first.
 fn History.extremes_after(self, fridge: Str, readings: [Reading], absolute: Limits) -> Extremes? {
+  claim follow_from(result, @extremes, @is_struck_by(fridge, readings, absolute), absolute)
+
+  // No doses get away with having been in a fridge as it took such a reading.
+  claim if every i in 0..readings.size, k in 0..i { readings[k].at < readings[i].at } {
+    every reading in readings {
+      if @was_in(fridge, reading.at) and reading.at <= reading.next_due {
+        is_within(reading, absolute) or result is not none
+      }
+    }
+  }
+
   var extremes = @extremes
   if readings.all(reading => absolute.allow(reading.celsius)) { return extremes }
 
@@ -80,7 +115,19 @@ fn History.extremes_after(self, fridge: Str, readings: [Reading], absolute: Limi
     stay.add_strikes(edit extremes, none, readings, absolute)
   }
 
-  for earlier in @past {
+  spec here = extremes
+  for done, earlier in @past {
+    invariant follow_from(
+      extremes,
+      here,
+      any k in 0..done {
+        @past[k].stay.fridge == fridge
+          and not @past[k].is_later_part(@past)
+          and @past[k].stay.is_struck_by(@past[k].until, readings, absolute)
+      },
+      absolute,
+    )
+
     if earlier.stay.fridge != fridge or earlier.is_cut_from(@past) { continue }
     earlier.stay.add_strikes(edit extremes, earlier.until, readings, absolute)
   }

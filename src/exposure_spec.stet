@@ -223,6 +223,104 @@ pub spec fn History.is_held_version_of(self, earlier: History) -> Bool {
   identical(self, History { ..earlier, needs_recheck: true })
 }
 
+// ## Strikes
+
+spec fn Reading.is_within_reach(self, came: Moment, left: Moment?) -> Bool {
+  came <= @next_due and if left is some(until) { @at - until <= @next_due - @at }
+}
+
+// Whether the stay, which ended at `left` if it has, meets reading `i` of a check-in.
+spec fn Stay.meets(self, left: Moment?, readings: [Reading], i: Int) -> Bool {
+  0 <= i < readings.size
+    and (if left is some(until) {
+      every k in 0..i { readings[k].at < until }
+    })
+    and (i + 1 == readings.size
+      or @from < readings[i + 1].at
+      or (left is some(until) and until <= readings[i].at))
+}
+
+spec fn Stay.is_struck_by(self, left: Moment?, readings: [Reading], absolute: Limits) -> Bool {
+  any i in 0..readings.size {
+    @meets(left, readings, i)
+      and readings[i].is_within_reach(@from, left)
+      and not is_within(readings[i], absolute)
+  }
+}
+
+spec fn PastStay.is_later_part(self, past: [PastStay]) -> Bool {
+  @credit is not none and any first in past {
+    first.credit is none
+      and first.stay.fridge == @stay.fridge
+      and first.stay.from <= @stay.from
+      and first.until == @until
+  }
+}
+
+spec fn History.is_struck_by(self, fridge: Str, readings: [Reading], absolute: Limits) -> Bool {
+  (@place is :stored(stay)
+      and stay.fridge == fridge
+      and stay.is_struck_by(none, readings, absolute))
+    or any earlier in @past {
+      earlier.stay.fridge == fridge
+        and not earlier.is_later_part(@past)
+        and earlier.stay.is_struck_by(earlier.until, readings, absolute)
+    }
+}
+
+// Whether the doses were in the fridge at a moment that its readings have yet to reach.
+spec fn History.was_in(self, fridge: Str, at: Moment) -> Bool {
+  (@place is :stored(stay) and stay.fridge == fridge and stay.from < at) or any earlier in @past {
+    earlier.stay.fridge == fridge and earlier.stay.from < at <= earlier.until
+  }
+}
+
+spec fn spans(extremes: Extremes?, earlier: Extremes?) -> Bool {
+  was = earlier else return true
+  extremes is some(kept)
+    and kept.coldest_celsius <= was.coldest_celsius
+    and was.warmest_celsius <= kept.warmest_celsius
+    and was.readings <= kept.readings
+}
+
+// Whether these are the `earlier` extremes, with strikes from beyond the limits if `is_struck`.
+spec fn follow_from(
+  extremes: Extremes?,
+  earlier: Extremes?,
+  is_struck: Bool,
+  absolute: Limits,
+) -> Bool {
+  if not is_struck { return extremes == earlier }
+  spans(extremes, earlier)
+    and extremes is some(now)
+    and now.readings > (earlier?.readings else 0)
+    and (now.coldest_celsius < absolute.min_celsius or absolute.max_celsius < now.warmest_celsius)
+}
+
+// Whether its extremes are the `earlier` ones, with one strike if `celsius` is beyond the limits.
+spec fn History.is_tried_by(self, celsius: Celsius, earlier: Extremes?, absolute: Limits) -> Bool {
+  if absolute.min_celsius <= celsius <= absolute.max_celsius { return @extremes == earlier }
+  @extremes is some(now)
+    and now.coldest_celsius == min(celsius, earlier?.coldest_celsius else celsius)
+    and now.warmest_celsius == max(celsius, earlier?.warmest_celsius else celsius)
+    and now.readings == (earlier?.readings else 0) + 1
+}
+
+// The same, for doses that come at `now` to a fridge whose latest reading is `last`.
+pub spec fn History.is_tried_on_entry(
+  self,
+  last: Reading?,
+  now: Moment,
+  earlier: Extremes?,
+  absolute: Limits,
+) -> Bool {
+  if last is some(latest) and now <= latest.next_due {
+    @is_tried_by(latest.celsius, earlier, absolute)
+  } else {
+    @extremes == earlier
+  }
+}
+
 // ## Moves
 
 spec fn History.keeps_record_of(self, earlier: History) -> Bool {
@@ -231,6 +329,7 @@ spec fn History.keeps_record_of(self, earlier: History) -> Bool {
     and @recorded_gap_time() >= earlier.recorded_gap_time()
     and (not earlier.is_rejected or @is_rejected)
     and @needs_recheck == earlier.needs_recheck
+    and spans(@extremes, earlier.extremes)
     and if earlier.met is some(was) {
       @met is some(range)
         and range.min_celsius <= was.min_celsius

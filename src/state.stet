@@ -18,7 +18,15 @@ pub data Product {
   absolute_limits: Limits? = none,
 } where (absolute_limits else any_temperature).include(limits)
 
-pub fn Product.absolute_range(self) -> Limits { @absolute_limits else any_temperature }
+pub fn Product.absolute_range(self) -> Limits {
+  claim if @absolute_limits is some(limits) {
+    result == limits
+  } else {
+    every celsius: Celsius { result.allow(celsius) }
+  }
+
+  @absolute_limits else any_temperature
+}
 
 pub data Clinic { name: Name, latitude: Latitude, longitude: Longitude }
 

@@ -3,7 +3,7 @@
 import error
 import json { Json }
 import server/saved_state { Tx }
-import ./exposure { History, Stay }
+import ./exposure { Extremes, History, Stay }
 import ./ledger
 import ./state { Batch, Event, Fridge, Lot, Reason, State }
 import ./units { Doses, Limits, LotCode, Note, Seconds, to_second }
@@ -73,6 +73,15 @@ pub data Delivery {
 
 pub Delivery is Json
 
+// Whether the batch has its `earlier` extremes, and just the strike that its fridge's latest
+// reading calls for.
+spec fn has_entered(state: State, id: Str, earlier: Extremes?, now: Moment) -> Bool {
+  state.batches.row(id) is some(batch)
+    and state.product_row(batch) is some(product)
+    and state.fridges.row(batch.fridge()) is some(fridge)
+    and batch.history.is_tried_on_entry(fridge.last, now, earlier, product.absolute_range())
+}
+
 // Returns the new batch's id.
 pub fn deliver(edit state: State, edit tx: Tx, delivery: Delivery) -> Text {
   // The doses start with the exposure that they came with, and are judged from now on.
@@ -85,6 +94,8 @@ pub fn deliver(edit state: State, edit tx: Tx, delivery: Delivery) -> Text {
       and first.fridge == delivery.fridge
       and first.from == to_second(tx.now)
   }
+
+  claim if succeeds { has_entered(state, result, none, to_second(tx.now)) }
 
   now = to_second(tx.now)
   product =
@@ -143,6 +154,7 @@ pub fn transfer(edit state: State, edit tx: Tx, order: Transfer) -> Text {
       and moved.lot == source.lot
       and moved.fridge() == order.to
       and moved.history.carries(source.history, to_second(tx.now))
+      and moved.history.extremes == source.history.extremes
   }
 
   // The rest stay as they were.
@@ -196,6 +208,7 @@ pub fn arrive(edit state: State, edit tx: Tx, id: Str, at: Str, in_cool_box: Boo
       and arrived.doses == sent.doses
       and arrived.history.carries(sent.history, to_second(tx.now))
       and arrived.history.ends_trip_of(sent.history, in_cool_box, to_second(tx.now))
+      and has_entered(state, id, sent.history.extremes, to_second(tx.now))
   }
 
   var batch = error.found(state.batches.get(id))
