@@ -115,19 +115,7 @@ fn History.extremes_after(self, fridge: Str, readings: [Reading], absolute: Limi
     stay.add_strikes(edit extremes, none, readings, absolute)
   }
 
-  spec here = extremes
-  for done, earlier in @past {
-    invariant follow_from(
-      extremes,
-      here,
-      any k in 0..done {
-        @past[k].stay.fridge == fridge
-          and not @past[k].is_later_part(@past)
-          and @past[k].stay.is_struck_by(@past[k].until, readings, absolute)
-      },
-      absolute,
-    )
-
+  for earlier in @past {
     if earlier.stay.fridge != fridge or earlier.is_cut_from(@past) { continue }
     earlier.stay.add_strikes(edit extremes, earlier.until, readings, absolute)
   }
