@@ -47,10 +47,13 @@ The time between two readings is exposure if either is outside the product's lim
 | `gap` | Some of its past has no readings | A pharmacist's release, or the missing log of a silent fridge that it left |
 | `fridge_silent` | Its fridge's reading is overdue | That fridge's readings, which may leave a gap |
 | `in_transit` | It's on its way to the fridge that lists it | Its arrival |
-| `limits_narrowed` | A revision raised its product's minimum or lowered its maximum, and it had met a reading beyond that new limit | A pharmacist's recheck |
+| `limits_narrowed` | A revision narrowed its product's limits, or added or narrowed its absolute limits, and it had met a reading beyond that new limit | A pharmacist's recheck |
+| `extreme_temperature` | A reading beyond its product's `absolute_limits` has struck it | A pharmacist's clearance |
 | `rejected` | A pharmacist said so | Nothing |
 
-A batch has *met* every reading received so far from its stays in fridges, with the one just before and the one just after each. A revision doesn't judge those again, so `limits_narrowed` changes neither the tolerance left nor the plan.
+A batch has *met* every reading received so far from its stays in fridges, with the one just before and the one just after each, and any `celsius` that was reported for it. A revision doesn't judge those again, so `limits_narrowed` changes neither the tolerance left nor the plan.
+
+A reading beyond the absolute limits *strikes* a batch as the batch meets it, whatever allowance it has left, unless it was taken more than `max_gap_seconds` before the doses came or after they left. The batch's `extremes` are the `coldest_celsius`, the `warmest_celsius` and the number of `readings` that have struck it since it was last cleared, or null. A reading counts once for each stay that it strikes. A plan gives struck stock no room, and lists it as unplaced if its fridge has failed.
 
 `tolerance_left_seconds` is the worst case: the allowance, less the exposure and all the time that's in doubt.
 
@@ -68,17 +71,19 @@ Bodies are JSON, and `?` marks an optional field. Send an `Idempotency-Key` head
 | | `POST /transfers` | `batch, from, to, doses, even_if_unsuitable?`. For a batch in transit, this redirects it, and `from` is where it was going |
 | | `POST /batches/:id/arrival` | `fridge, in_cool_box?` |
 | | `POST /batches/:id/removals` | `doses, note?, reason`: `administered` (refused if held), `administered_in_error`, `discarded`, `returned` or `miscounted` |
-| | `POST /batches/:id/exposure` | `seconds, note`, for exposure that no fridge saw |
-| Pharmacist | `POST /products`, `PUT /products/:id` | `name, limits: {min_celsius, max_celsius}, allowed_outside_seconds` |
+| | `POST /batches/:id/exposure` | `seconds, celsius?, note`, for exposure that no fridge saw |
+| Pharmacist | `POST /products`, `PUT /products/:id` | `name, limits: {min_celsius, max_celsius}, allowed_outside_seconds`, and `absolute_limits?`, which have to include `limits`. A revision that leaves them out keeps them |
 | | `PUT /fridges/:id/settings` | `limits, reading_interval_seconds, max_gap_seconds`, which start as 2 to 8 °C, 300 and 900, and `even_if_unsuitable?` |
 | | `POST /batches/:id/release` | `gap` as the batch shows it, `note`, and `outside_seconds?`, which is the whole gap if it's left out |
 | | `POST /batches/:id/recheck` | `outside_seconds`, which is added to its exposure, and `note`. It gets 409 `not_narrowed` without that hold |
+| | `POST /batches/:id/clearance` | `extremes` as the batch shows them, and `note`. It gets 409 `no_extremes` without that hold, then `extremes_changed`, then `still_extreme` if it's in a fridge whose latest reading is beyond the absolute limits |
 | | `POST /batches/:id/rejection` | `note` |
 | Admin | `POST /clinics`, `PUT /clinics/:id` | `name, latitude, longitude` |
 | | `POST /fridges`, `PUT /fridges/:id` | `name, capacity` in doses, and for a new one `clinic` |
 | | `POST /fridges/:id/key` | `password`, unless they logged in within ten minutes. This ends the old key |
 | | `POST /staff`, `PUT /staff/:id/role`, `DELETE /staff/:id` | `role` (`nurse`, `pharmacist` or `admin`), and for a new person `name` |
 | All staff | `GET /transfer-plan` | `fridge?`. It has `proposals`, most urgent first, and what's `unplaced` |
+| | `GET /extremes` | It lists the batches that are held for `extreme_temperature` and aren't rejected |
 | | `GET /products`, `/products/:id`, `/clinics`, `/staff` | |
 | | `GET /fridges`, `/fridges/:id`, `/fridges/:id/batches`, `/fridges/:id/readings` | `since?, until?` for readings |
 | | `GET /lots`, `/lots/:id/batches`, `/lots/:id/ledger` | `code?` for lots |
@@ -95,25 +100,29 @@ The proofs take the word of Stet's store, and of the server's clock. They're abo
 Proved of every change that any route saves (`State.rules`):
 - A lot's batches add up to the doses delivered less those removed.
 - A fridge's batches, with those on their way, never exceed its capacity.
-- A batch never gains doses. A new one has no more than left the batch that it was split from, or else than its lot gained. The next five lines hold across a split too.
+- A batch never gains doses. A new one has no more than left the batch that it was split from, or else than its lot gained. The next seven lines hold across a split too.
 - A batch's confirmed exposure never falls, and a rejection is never undone.
 - Only a pharmacist's request lifts `limits_narrowed`, and the range of readings that a batch has on record never shrinks.
+- A batch keeps its `extremes`, which only grow, unless a pharmacist's request clears them and changes nothing else in its history.
+- A batch gets new `extremes` only if they're beyond its product's absolute limits.
 - Only a pharmacist's request shortens or clears a gap that's on record, or releases time in a silent fridge that the doses have left.
 - Time in a fridge that no reading has judged stays with the doses until that fridge sends one. That includes provisional time, and the gap of doses that were rescued from a silent fridge.
 - A trip's start never moves later, and when it ends all of it becomes exposure or a gap.
 - Each batch goes by its fridges' latest readings, and never by a stale copy. Unlike the others, this and the next aren't also checked as the server runs.
-- A change that narrows a product's limit holds each of its batches that has met a reading beyond it.
+- A change that narrows a product's limit, or adds or narrows an absolute one, holds each of its batches that has met a reading beyond it.
 
 Proved of the functions that decide:
 - **Check-ins.** One that's accepted gives just its new readings, oldest first, to every batch that has time to be judged in that fridge, once, and with that batch's own limits. A reading adds exactly the warm or cold stretch or the hole that it shows, even to doses that have left, less what a release has covered. The batch has then met it, and still all that it had, but for a reading just before a stay that this one replaces. The loop that takes a batch through the readings is only tested, and so is which check-ins are accepted.
-- **Usable.** Doses are usable exactly when they're in a fridge with a current reading, have no gap, rejection or `limits_narrowed` hold, and their confirmed and provisional exposure are within their allowance. Silence never lowers their provisional exposure. The tolerance left is the allowance less that exposure, the gaps, and any trip or silence so far.
+- **Strikes.** A check-in strikes a batch exactly when the batch meets one of its readings that's beyond the absolute limits and near enough to the stay, and otherwise leaves its `extremes` alone. So doses that were in the fridge as such a reading was taken are struck, even if they've left or been released. The figures that a check-in's strikes leave in `extremes` are only tested. A delivery or an arrival adds exactly the strike that the fridge's latest reading calls for, and so does a reported temperature, though that the route passes it on is only tested.
+- **Clearances.** One is accepted exactly when the batch has the extremes that were given, and isn't in a fridge whose latest reading is beyond its absolute limits. It lifts that hold, and changes nothing else about any batch. Which refusal comes first is only tested.
+- **Usable.** Doses are usable exactly when they're in a fridge with a current reading, have no gap, rejection, strike or `limits_narrowed` hold, and their confirmed and provisional exposure are within their allowance. Silence never lowers their provisional exposure. The tolerance left is the allowance less that exposure, the gaps, and any trip or silence so far.
 - **Status.** A fridge is sent a flag for each of its batches and no other. It's sent its own settings, and the time of its own latest reading. A flag, or a batch that staff see, has the right product name and lot code, and says `usable` exactly when the doses are. With no news, they stay so up to `usable_until`. That it isn't needlessly early is only tested, and so is passing on the `holds`.
 - **Removals.** One is refused exactly when the doses aren't there, or are held and would be `administered`.
-- **Moves.** A delivery starts with the exposure that it came with. A transfer sends exactly the doses asked for, with all their confirmed and provisional exposure, their whole gap, the readings that they've met, and any rejection or `limits_narrowed` hold, and leaves the rest as they were. An arrival adds exactly the trip. A valid transfer or arrival isn't refused.
-- **Releases.** One adds the exposure that it's given, leaves no gap, and takes no provisional time away. A late log is let off no more than was charged. That each charge is set only against the time that it decided is only tested, and so is that the route checks the gap that the pharmacist saw, and passes on their figure.
-- **Revisions.** One holds exactly the batches that have met a reading beyond a limit that it narrows, and changes nothing else about any batch. A recheck adds the exposure that it's given, lifts that hold, and changes nothing else. That the route passes on the figure, and refuses a batch without the hold, is only tested.
+- **Moves.** A delivery starts with the exposure that it came with. A transfer sends exactly the doses asked for, with all their confirmed and provisional exposure, their whole gap, the readings that they've met, their `extremes`, and any rejection or `limits_narrowed` hold, and leaves the rest as they were. An arrival adds exactly the trip. A valid transfer or arrival isn't refused.
+- **Releases.** One adds the exposure that it's given, leaves no gap, and takes no provisional time or strike away. A late log is let off no more than was charged. That each charge is set only against the time that it decided is only tested, and so is that the route checks the gap that the pharmacist saw, and passes on their figure.
+- **Revisions.** One holds exactly the batches that have met a reading beyond a limit that it narrows or adds, and changes nothing else about any batch. A recheck adds the exposure that it's given, lifts that hold, and changes nothing else. That the route passes on the figure, and refuses a batch without the hold, is only tested.
 - **Settings.** They're accepted exactly when they leave the fridge's limits alone, or those are within the limits of every product in it or on its way to it, or the pharmacist insists.
-- **Plans.** From the stored rows, each dose in a fridge that has failed, or whose reading is wrong for its product, is either moved or listed as unplaced, and no other is. Each proposal has its batch's product name and lot code. Stock goes only to healthy fridges that are set within its limits and have room, and none that's rejected or over-exposed goes. Other doses are left only if all such fridges are full, of doses or of batches, and none of that room went to doses with more tolerance left. The order of the list, ties, choosing the nearest fridge and `?fridge=` are only tested.
+- **Plans.** From the stored rows, each dose in a fridge that has failed, or whose reading is wrong for its product, is either moved or listed as unplaced, and no other is. Each proposal has its batch's product name and lot code. Stock goes only to healthy fridges that are set within its limits and have room, and none that's rejected, over-exposed or struck goes. Other doses are left only if all such fridges are full, of doses or of batches, and none of that room went to doses with more tolerance left. The order of the list, ties, choosing the nearest fridge and `?fridge=` are only tested.
 
 Checked on every change, but not proved:
 - Two new batches in one change don't draw on the same doses.
@@ -122,6 +131,7 @@ Checked on every change, but not proved:
 - Readings and the ledger are never rewritten. They're kept in Stet's tables on disk, which are experimental.
 
 Also only tested:
-- The routes as a whole. src/region.tests draws readings (warm, cold, late, retried or from a fast clock), deliveries, splits, trips, cool boxes, removals, decisions, changes of settings and limits, and power cuts. It also draws rescues with releases and late logs, and single readings around short stays. It compares each batch, flag and plan with a minute-by-minute model, src/model.tests.
+- The routes as a whole. src/region.tests draws readings (warm, cold, late, retried or from a fast clock), deliveries, splits, trips, cool boxes, removals, decisions, changes of settings and limits, and power cuts. It also draws rescues with releases and late logs, and single readings, strikes and clearances around short stays. It compares each batch, flag and plan, and `GET /extremes`, with a minute-by-minute model, src/model.tests.
+- That a revision keeps the absolute limits that it leaves out.
 - Roles, fridge keys, the ledger's entries, races, and retries after crashes and disk faults. All staff may read all the data, so the only secrets are passwords, keys and invitation codes, which Stet's library keeps.
-- Size. test/run.py sends the largest check-in, has a revision hold 10,000 batches, and plans for a blackout of half a region. slow/large-region.sh, which the gate doesn't run, takes that up to 3,000 fridges. With 2,000 fridges and 100,000 batches, a plan took under a second, and the server under 200 MB. A check-in gets 422 if it takes over a second, which happened with 1,000 readings once 25,000 batches had left a silent fridge, and with a single reading at 60,000. A revision held 10,000 batches in a quarter of a second and 80,000 in under three, during which other writes wait. At 150,000 it got 413 and changed nothing.
+- Size. test/run.py sends the largest check-in, has a revision hold 10,000 batches, plans for a blackout of half a region, and then freezes all of it. slow/large-region.sh, which the gate doesn't run, takes that up to 3,000 fridges. With 2,000 fridges and 100,000 batches, a plan took under a second, and the server under 200 MB. With 150,000 batches, all struck, reading every page of `GET /extremes` took two seconds. A check-in gets 422 if it takes over a second, which happened with 1,000 readings once 25,000 batches had left a silent fridge, and with a single reading at 60,000. A revision held 10,000 batches in a quarter of a second and 80,000 in under three, during which other writes wait. At 150,000 it got 413 and changed nothing.
