@@ -1,8 +1,8 @@
 # Notes
 
 ## Open questions about the spec
-- **Does a reading strike if a late log shows that it wasn't the last before the doses came?** Here it doesn't if the later one comes in the same check-in, since the batch never met it. If that comes in a later check-in, the strike stands, since no reading lifts the hold.
-- **Can a product's absolute limits be taken away?** Here they can only be widened. A revision with `absolute_limits: null` keeps them, like one that leaves them out.
+- **What if the fridge has filled up since the transfer?** The ticket puts the batch back regardless, but rule 5 outranks it. So the cancellation gets 409 `no_room`, or `too_many_batches` at 1,000 batches. The nurse can make room and try again within the hour.
+- **Does a decision that was made on the road outlast a cancellation?** Here it does, but only for what the pharmacist could see. The fridge's later readings can hold the batch again for a gap, a strike or narrowed limits. If it was cleared on the road, and the fridge's latest reading is beyond its absolute limits, that reading strikes it again, since it couldn't have been cleared there.
 
 ## Rules that must always hold
 1. A dose never loses warm time: not by cooling, not by a move, and not by a split. Neither silence, a hole nor a release takes away the time that a warm or cold reading counts for.
@@ -15,6 +15,8 @@
 8. No fridge is given limits that don't suit its stock, unless a pharmacist insists.
 9. Stock that was struck by a reading beyond its absolute limits is never usable, wherever it goes and however it's split, until a pharmacist clears it.
 10. No stock is held for `extreme_temperature` unless a reading beyond its absolute limits struck it.
+11. A cancellation puts a batch only in the fridge where its trip began, and only within the hour.
+12. A trip that ended in an arrival is charged in full, and can't be cancelled.
 
 ## Other rules that a user would notice
 - Limits include both their ends, and stock whose exposure equals its allowance is still usable.
@@ -25,9 +27,15 @@
 - Too cold draws on the same allowance as too warm, however far outside the limits either is. A vaccine that one frost ruins needs absolute limits.
 - A reading strikes by the absolute limits that the product has when the batch meets it, even if it was taken earlier. So after a narrowing and a recheck, stock can be usable in a fridge whose latest reading is beyond them, until the next one.
 - A reading just before or after a stay strikes by the `max_gap_seconds` that its fridge had when the service got it.
+- A reading doesn't strike if the same check-in shows that it wasn't the last before the doses came, since the batch never met it. If a later check-in shows that, the strike stands.
+- A product's absolute limits can be widened, but not taken away. A revision with `absolute_limits: null` keeps them, like one that leaves them out.
 - A reading that was too early or too late to strike has still been met, so a narrowing holds the batch for it. If it's the fridge's latest, it also stops a clearance there, however old it is.
 - The ledger's `extreme_temperature` has the extremes after the whole check-in. More strikes while the batch is held add no entry, and nor does a split.
 - Time on the road is all exposure, unless the nurse says that the stock went in a cool box. Then the trip is a gap.
+- Doses whose transfer is cancelled never left, so their stay goes on. Their fridge's readings since the transfer bring the exposure, gaps, strikes and `limits_narrowed` hold that they would have, by the limits and settings of the time. None of that shows until the cancellation, which is when the ledger gets it.
+- A cancellation takes back no confirmed exposure. So if a warm reading ends a hole that the transfer fell in, any time that it was charged for before the transfer stays exposure, and the rest of the hole is a gap.
+- If a pharmacist released time in a silent fridge while the doses were on the road, a cancellation starts a second stay there, from the transfer. A reading next to that moment can then strike both.
+- A trip that began before the service had cancellations gets `too_late`.
 - One bad reading stops a whole check-in, so that none is dropped unnoticed. A fridge that keeps sending it counts as silent.
 - If the server's clock was ahead and is put right, doses that were delivered or arrived meanwhile aren't judged until the time that they were stamped with, and can show as usable in a warm fridge. A fridge that followed that clock is refused until then. A pharmacist has to go through those batches by hand.
 - "Usable" speaks only of the cold chain, and not of expiry dates.
