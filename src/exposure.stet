@@ -8,7 +8,7 @@ import json { Json }
 import server/store
 import ./units { Celsius, Limits, any_temperature }
 
-part exposure_extremes, exposure_rules, exposure_spec
+part exposure_extremes, exposure_origin, exposure_rules, exposure_spec
 
 // How far a fridge's clock may run ahead of the server's.
 pub const clock_slack = 60s
@@ -127,7 +127,9 @@ fn PastStay.provisional_exposure(self, limits: Limits) -> Length {
   max(@stay.provisional_exposure(@end(), limits) - (@credit else 0s), 0s)
 }
 
-pub data Trip { to: Text, since: Moment }
+// It has no `origin` if it's too old to cancel, or was saved without one.
+pub data Trip { to: Text, since: Moment, origin: Origin? = none }
+
 pub type Place = stored(Stay) | in_transit(Trip)
 
 // `exposure` is the time that's known to have been spent outside the limits, and `gap` has the
@@ -172,6 +174,7 @@ pub fn History.awaited_fridges(self) -> List<Text> {
 
   var fridges = List<Text>()
   if @place is :stored(stay) { fridges.push(stay.fridge) }
+  if @origin() is some(origin) { fridges.push(origin.stay.fridge) }
   for earlier in @past { fridges.push_unique(earlier.stay.fridge) }
   fridges
 }
@@ -314,7 +317,11 @@ pub fn History.after_readings(
   }
 
   @extremes = @extremes_after(fridge, readings, absolute)
-  for reading in readings { @record(fridge, reading, limits) }
+  for reading in readings {
+    @record_at_origin(fridge, reading, limits)
+    @record(fridge, reading, limits)
+  }
+
   self
 }
 
@@ -337,15 +344,13 @@ pub fn History.depart(edit self, to: Str, now: Moment) {
     }
   }
 
-  since = match copy @place {
-    :in_transit(trip) => trip.since
+  match copy @place {
+    :in_transit(trip) => @place = :in_transit(Trip { ..trip, to })
     :stored(stay) => {
       @past.push(PastStay { stay, until: now })
-      now
+      @place = :in_transit(Trip { to, since: now, origin: Origin { stay } })
     }
   }
-
-  @place = :in_transit(Trip { to, since })
 }
 
 // Ends a trip at a fridge whose latest reading is `last`. Nothing took readings on the way, so the

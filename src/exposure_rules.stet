@@ -34,7 +34,16 @@ pub fn History.keeps_stays_of(
       or (@is_placed_by(now) and @remembers(PastStay { stay, until: now }))
   }
 
-  keeps_present and earlier.past.all(was => has_reported(was.stay.fridge) or @remembers(was))
+  keeps_present and earlier.past.all(was => {
+    has_reported(was.stay.fridge) or @remembers(was) or @resumes(was, earlier)
+  })
+}
+
+// Whether the doses are back in the stay that their trip ended.
+fn History.resumes(self, was: PastStay, earlier: History) -> Bool {
+  earlier.place is :in_transit(trip)
+    and @place is :stored(stay)
+    and was == PastStay { stay, until: trip.since }
 }
 
 // A release may have cut it in two.
@@ -58,11 +67,26 @@ fn History.is_placed_by(self, moment: Moment) -> Bool {
   }
 }
 
-// Whether any trip is still going on, or else has all become exposure or a gap.
+// Whether any trip is still going on, was cancelled, or else has all become exposure or a gap.
 pub fn History.counts_trip_of(self, earlier: History, now: Moment) -> Bool {
   :in_transit(trip) = earlier.place else return true
   if @place is :in_transit(_) { return @is_placed_by(trip.since) }
-  @is_placed_by(now) and @on_record() >= earlier.on_record() + (now - trip.since)
+  (@is_placed_by(now) and @on_record() >= earlier.on_record() + (now - trip.since))
+    or @cancels_trip_of(earlier, now)
+}
+
+// Whether the doses are back where their trip began, within the hour, and with all that counted
+// against them there.
+pub fn History.cancels_trip_of(self, earlier: History, now: Moment) -> Bool {
+  :in_transit(trip) = earlier.place else return false
+  origin = trip.origin else return false
+  now - trip.since <= 3_600s
+    and @place is :stored(stay)
+    and stay.fridge == origin.stay.fridge
+    and stay.last == origin.stay.last
+    and stay.from <= max(origin.stay.from, trip.since)
+    and @exposure >= earlier.exposure + origin.found.outside
+    and (@gap?.length else 0s) >= (earlier.gap?.length else 0s) + (origin.found.gap?.length else 0s)
 }
 
 fn History.on_record(self) -> Duration { @exposure + (@gap?.length else 0s) }

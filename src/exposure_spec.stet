@@ -20,9 +20,11 @@ spec fn Stay.is_overdue(self, end: Moment) -> Bool {
   not (@last is some(last) and end <= last.next_due)
 }
 
-// Whether the doses have time in this fridge that its readings have yet to reach.
+// Whether the doses have time in this fridge that its readings have yet to reach, or will have if
+// their trip is cancelled.
 pub spec fn History.awaits(self, fridge: Str) -> Bool {
   (@place is :stored(stay) and stay.fridge == fridge)
+    or (@origin() is some(origin) and origin.stay.fridge == fridge)
     or any earlier in @past { earlier.stay.fridge == fridge }
 }
 

@@ -154,6 +154,12 @@ pub fn Team.receive(self, batch: Str, at: Device, in_cool_box: Bool = false) -> 
   @nurse.post("/batches/{batch}/arrival", arrival.finish())
 }
 
+pub const cancellation_form = `{"note":"The van didn't come"}`
+
+pub fn Team.cancel(self, batch: Str) -> Reply {
+  @nurse.post("/batches/{batch}/cancellation", cancellation_form)
+}
+
 // Takes doses of the first batch from `a` to `b` in no time, and shows them as they arrive.
 pub fn OpenClinic.move(self, doses: Int) -> Reply {
   @team.receive(@team.send(@batch, @a, @b, doses).text_at("id"), @b)

@@ -27,6 +27,7 @@ fn set_up(name: Str) -> Customer {
   arrived = team.receive(moved, b, in_cool_box: true)
   _ = team.pharmacist.post("/batches/{moved}/release", release_form(arrived))
   _ = team.send(clinic.batch, a, b, 2)
+  _ = team.cancel(team.send(clinic.batch, a, b, 1).text_at("id"))
   for form in [product_form(1h).replace(":8", ":80"), product_form(1h)] {
     _ = team.pharmacist.put("/products/{clinic.product}", form)
   }
@@ -44,7 +45,7 @@ fn set_up(name: Str) -> Customer {
       (a.client, "/* except /check-in /healthz /login /join"),
       (
         team.nurse,
-        "POST PUT DELETE /* except /deliveries /transfers /batches/:id/arrival /batches/:id/removals /batches/:id/exposure /login /logout /join /password",
+        "POST PUT DELETE /* except /deliveries /transfers /batches/:id/arrival /batches/:id/cancellation /batches/:id/removals /batches/:id/exposure /login /logout /join /password",
       ),
       (team.pharmacist, "POST PUT DELETE /staff/*"),
       (team.pharmacist, "POST PUT /clinics/*"),

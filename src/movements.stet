@@ -14,6 +14,7 @@ pub fn add_routes(edit router: http.Router<Text>) {
   router.write("POST /deliveries", deliver)
   router.write("POST /transfers", transfer)
   router.write("POST /batches/:id/arrival", arrive)
+  router.write("POST /batches/:id/cancellation", cancel)
   router.write("POST /batches/:id/removals", remove)
   router.write("POST /batches/:id/exposure", report_exposure)
 }
@@ -37,6 +38,15 @@ data Arrival is Json { fridge: Text, in_cool_box: Bool = false }
 fn arrive(clinician: Clinician, request: Request, id: Str, arrival: Arrival) -> Response {
   database.write(request, clinician.caller, (state, tx) => {
     stock.arrive(edit state, edit tx, id, arrival.fridge, arrival.in_cool_box)
+    http.json_of(200, batches.find(state, id, tx.now))
+  })
+}
+
+data Cancellation is Json { note: Note }
+
+fn cancel(clinician: Clinician, request: Request, id: Str, cancellation: Cancellation) -> Response {
+  database.write(request, clinician.caller, (state, tx) => {
+    stock.cancel(edit state, edit tx, id, cancellation.note)
     http.json_of(200, batches.find(state, id, tx.now))
   })
 }

@@ -167,6 +167,7 @@ pub type EventKind =
   | rechecked
   | extreme_temperature
   | cleared
+  | transfer_cancelled
 
 pub EventKind is Json
 
@@ -432,7 +433,8 @@ pub State is saved_state.Stored {
       batch.history.counts_trip_of(earlier.history, now)
     })
 
-    kept_trips = tx.keeps_rule("all of a trip is counted", trips_count)
+    kept_trips =
+      tx.keeps_rule("all of a trip is counted, unless it's cancelled in time", trips_count)
     proved require kept_trips
 
     readings_are_theirs = access.role_of(tx.role) is none

@@ -225,6 +225,25 @@ pub fn arrive(edit state: State, edit tx: Tx, id: Str, at: Str, in_cool_box: Boo
   state.batches.put(id, batch)
 }
 
+// Puts a batch back in the fridge that it never left. Its room there may have been taken since.
+pub fn cancel(edit state: State, edit tx: Tx, id: Str, note: Note) {
+  var batch = error.found(state.batches.get(id))
+  :in_transit(trip) = batch.history.place
+    else fail error.conflict("That batch isn't in transit.", code: "not_in_transit")
+  origin = trip.way_back(to_second(tx.now))
+    else fail error.conflict("It's too late to cancel that transfer.", code: "too_late")
+
+  // In this order, since it may have been redirected to where it began.
+  _ = withdraw(edit state, id, batch.doses)
+  reserve_room(edit state, origin, batch.doses)
+
+  product = state.product_of(batch)
+  batch.history.cancel_trip()
+  event = Event { kind: :transfer_cancelled, gap: batch.history.unexplained(product.limits), note }
+  ledger.add(edit state, edit tx, id, batch, event)
+  state.batches.insert(id, batch)
+}
+
 pub data Removal { doses: Doses, reason: Reason, note: Note? = none }
 pub Removal is Json
 

@@ -1,0 +1,220 @@
+// Transfers that never set off.
+import tasks
+import server/scenarios { Reply, move_clock, power_loss, start }
+import ./helpers {
+  Device, Team, cancellation_form, delivery, events_in, hire_team, steady, with_server,
+}
+
+with scenarios
+
+// Three fridges that take 100 doses each. `batch` is 10 doses that were delivered to `a` at
+// `opened`, with a minute of exposure.
+data Ward {
+  team: Team,
+  product: Text,
+  a: Device,
+  b: Device,
+  c: Device,
+  batch: Text,
+  opened: Moment,
+}
+
+fn open_ward() -> Ward {
+  team = hire_team()
+  (clinic, product) = (team.add_clinic(), team.add_product(6h))
+  [a, b, c] = List.filled_by(3, _ => team.connect(team.add_fridge(clinic))) else panic("it has 3")
+  opened = Clock.now().round_up(1m)
+  move_clock(opened + 1ms - Clock.now())
+  for fridge in [a, b, c] { expect fridge.report([(0s, 5)]).status() == 200 }
+  form = delivery(product, a.id, 10).put("exposure_seconds", 60)
+  batch = team.nurse.post("/deliveries", form.finish()).text_at("id")
+  Ward { team, product, a, b, c, batch, opened }
+}
+
+fn Ward.skip_to(self, time: Duration) { move_clock(@opened + time + 1ms - Clock.now()) }
+
+// Lets time pass, in which every fridge reads 5 degrees every five minutes.
+fn Ward.wait_until(self, time: Duration) {
+  for n in (Clock.now() - @opened).seconds() / 300 + 1..=time.seconds() / 300 {
+    @skip_to(5m * n)
+    for fridge in [@a, @b, @c] { expect fridge.report([(0s, 5)]).status() == 200 }
+  }
+
+  @skip_to(time)
+}
+
+// Sends doses to `b` a minute after they were delivered.
+fn Ward.send(self, doses: Int) -> Text {
+  @wait_until(1m)
+  @team.send(@batch, @a, @b, doses).text_at("id")
+}
+
+fn Ward.look_at(self, batch: Str) -> Reply { @team.nurse.get("/batches/{batch}") }
+
+fn Ward.ledger_of(self, batch: Str) -> Reply { @team.nurse.get("/batches/{batch}/ledger") }
+
+fn Ward.rooms(self) -> List<Int> { [@a, @b, @c].map(fridge => @team.room_in(fridge)) }
+
+fn is_refused(reply: Reply, code: Str) -> Bool {
+  reply.status() == 409 and reply.text_at("error") == code
+}
+
+test "a cancelled batch is back in its fridge, and isn't charged for a trip" {
+  with_server(() => {
+    ward = open_ward()
+    _ = ward.send(10)
+    ward.wait_until(21m)
+    back = ward.team.cancel(ward.batch)
+    expect back.status() == 200 and back.text_at("id") == ward.batch and back.int_at("doses") == 10
+    expect back.text_at("fridge") == ward.a.id
+    expect back.json_at("holds") == "[]" and back.json_at("gap") == "null"
+    expect back.int_at("exposure_seconds") == 60 and back.int_at("tolerance_left_seconds") == 21_540
+
+    if each(false, true) {
+      power_loss()
+      start([])
+    }
+
+    expect ward.look_at(ward.batch).body == back.body and ward.rooms() == [90, 100, 100]
+    ward.skip_to(25m)
+    flags = ward.a.report([(0s, 5)])
+    expect flags.text_at("stock.0.batch") == ward.batch
+    expect flags.text_at("stock.0.status") == "usable"
+    expect ward.b.report([(0s, 5)]).json_at("stock") == "[]"
+
+    ledger = ward.ledger_of(ward.batch)
+    expect events_in(ledger) == "delivered sent transfer_cancelled"
+    expect ledger.text_at("items.2.by") == ledger.text_at("items.1.by")
+    expect ledger.text_at("items.2.note") == "The van didn't come"
+    expect ledger.text_at("items.2.fridge") == ward.a.id
+  })
+}
+
+test "a batch that the transfer split off stays a batch of its own" {
+  with_server(() => {
+    ward = open_ward()
+    (team, part) = (ward.team, ward.send(4))
+    ward.wait_until(3m)
+    expect team.pharmacist.post("/batches/{part}/cancellation", cancellation_form).status() == 200
+
+    stock = team.nurse.get("/fridges/{ward.a.id}/batches")
+    expect stock.int_at("items.size") == 2
+    for n, (id, doses) in [(ward.batch, 6), (part, 4)] {
+      expect stock.text_at("items.{n}.id") == id and stock.int_at("items.{n}.doses") == doses
+      expect stock.text_at("items.{n}.status") == "usable"
+      expect stock.int_at("items.{n}.exposure_seconds") == 60
+    }
+
+    expect is_refused(team.receive(part, ward.b), "not_in_transit")
+    expect is_refused(team.cancel(part), "not_in_transit")
+    expect is_refused(team.cancel(ward.batch), "not_in_transit")
+  })
+}
+
+test "a redirection changes neither where a trip began nor when its hour ends" {
+  with_server(() => {
+    ward = open_ward()
+    (team, batch) = (ward.team, ward.send(10))
+    ward.wait_until(30m)
+    part = team.send(batch, ward.b, ward.c, 3).text_at("id")
+    ward.wait_until(61m)
+    back = team.cancel(part)
+    expect back.text_at("fridge") == ward.a.id and back.int_at("exposure_seconds") == 60
+
+    ward.wait_until(61m + 1s)
+    expect is_refused(team.cancel(batch), "too_late")
+    expect team.receive(batch, ward.b).int_at("exposure_seconds") == 3_661
+    expect ward.rooms() == [97, 93, 100]
+  })
+}
+
+test "a later trip is charged, and can't be cancelled once it has arrived" {
+  with_server(() => {
+    ward = open_ward()
+    (team, batch) = (ward.team, ward.send(10))
+    ward.wait_until(11m)
+    expect team.cancel(batch).status() == 200
+    ward.wait_until(20m)
+    expect team.send(batch, ward.a, ward.b, 10).status() == 201
+    ward.wait_until(30m)
+    expect team.receive(batch, ward.b).int_at("exposure_seconds") == 660
+    ward.wait_until(31m)
+    expect is_refused(team.cancel(batch), "not_in_transit")
+  })
+}
+
+test "what was reported or decided on the road outlasts a cancellation" {
+  with_server(() => {
+    ward = open_ward()
+    (team, batch) = (ward.team, ward.send(10))
+    ward.wait_until(2m)
+    _ = team.nurse.post("/batches/{batch}/exposure", `{"seconds":30,"note":"Left out"}`)
+    _ = team.pharmacist.post("/batches/{batch}/rejection", `{"note":"Recalled"}`)
+    ward.wait_until(3m)
+    back = team.cancel(batch)
+    expect back.text_at("fridge") == ward.a.id and back.int_at("exposure_seconds") == 90
+    expect back.json_at("holds") == `["rejected"]`
+  })
+}
+
+test "a cancellation needs a clinician, a note and a batch" {
+  with_server(() => {
+    ward = open_ward()
+    (team, path) = (ward.team, "/batches/{ward.send(10)}/cancellation")
+    expect team.admin.post(path, cancellation_form).status() == 403
+    expect team.nurse.post(path, each(`{}`, `{"note":" "}`)).status() == 400
+    expect team.cancel("unknown").status() == 404
+
+    batch = ward.look_at(ward.batch)
+    expect batch.json_at("holds") == `["in_transit"]` and batch.text_at("fridge") == ward.b.id
+    expect ward.rooms() == [100, 90, 100]
+  })
+}
+
+test "a cancellation doesn't overfill a fridge whose room has been taken" {
+  with_server(() => {
+    ward = open_ward()
+    (team, batch) = (ward.team, ward.send(10))
+    other = team.deliver(ward.product, ward.a.id, 91).text_at("id")
+    expect is_refused(team.cancel(batch), "no_room")
+    expect ward.rooms() == [9, 90, 100] and events_in(ward.ledger_of(batch)) == "delivered sent"
+
+    _ = team.nurse.post("/batches/{other}/removals", `{"doses":1,"reason":"administered"}`)
+    if each(false, true) { expect team.send(batch, ward.b, ward.a, 10).status() == 201 }
+    expect team.cancel(batch).status() == 200 and ward.rooms() == [0, 100, 100]
+  })
+}
+
+test "of an arrival and two cancellations that race, just one ends the trip" {
+  with_server(() => {
+    ward = open_ward()
+    (team, batch) = (ward.team, ward.send(10))
+    statuses = simulate(only: [], () => tasks.map_index(3, n => {
+      if n == 0 { team.receive(batch, ward.b).status() } else { team.cancel(batch).status() }
+    }))
+
+    expect statuses.sorted() == [200, 409, 409]
+    expect ward.rooms() == if statuses[0] == 200 { [100, 90, 100] } else { [90, 100, 100] }
+  })
+}
+
+test "a fridge that was warm or silent since the transfer counts as for doses that stayed" {
+  with_server(() => {
+    ward = open_ward()
+    part = ward.send(4)
+    ward.skip_to(50m)
+    (log, exposure, holds): (List<(Duration, Int)>, Int, Str) = each(
+      (steady(50m, 12), 3_060, "[]"),
+      ([(45m, 5), (40m, 12), (35m, 5), (0s, 5)], 660, `["gap"]`),
+      ([(0s, 5)], 60, `["gap"]`),
+      ([], 60, `["fridge_silent"]`),
+    )
+    expect ward.a.report(log).status() == 200
+
+    (back, stayed) = (ward.team.cancel(part), ward.look_at(ward.batch))
+    expect back.int_at("exposure_seconds") == exposure and back.json_at("holds") == holds
+    for field in ["gap", "provisional_seconds", "tolerance_left_seconds"] {
+      expect back.json_at(field) == stayed.json_at(field)
+    }
+  })
+}

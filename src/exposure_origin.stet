@@ -1,0 +1,73 @@
+// A transfer is recorded before the fridge is opened, so the doses may never have left. For as long
+// as it can be cancelled, a trip keeps account of what they'd have been through if they had stayed.
+// That counts only once it's cancelled, and an arrival drops it.
+part of exposure
+
+const time_to_cancel = 1h
+
+// `stay` is the one that the trip ended, as it would have gone on. `found` is what its fridge's
+// readings would have added to the doses' history, beyond what they did add.
+pub data Origin { stay: Stay, found: Finding = Finding {} }
+
+fn History.origin(self) -> Origin? {
+  if @place is :in_transit(trip) { trip.origin } else { none }
+}
+
+// The fridge that the trip began in, unless it's too late to cancel it.
+pub fn Trip.way_back(self, now: Moment) -> Text? {
+  if now - @since <= time_to_cancel { @origin?.stay.fridge } else { none }
+}
+
+fn Finding.plus(self, other: Finding) -> Finding {
+  Finding {
+    outside: @outside + other.outside,
+    gap: if @gap is some(gap) { gap.plus(other.gap) } else { other.gap },
+  }
+}
+
+// Where the stay still is among the past ones, unless a reading has closed it or a release cut it.
+fn Origin.find_in(self, past: [PastStay], since: Moment) -> Size? {
+  past.find(PastStay { stay: @stay, until: since })
+}
+
+// Takes in its fridge's next reading, before the `past` stays do. They judge the time up to
+// `since`.
+fn Origin.record(edit self, past: [PastStay], since: Moment, reading: Reading, limits: Limits) {
+  if since <= reading.at {
+    // If they let that time pass, it can still be part of a hole for doses that stayed.
+    is_let_pass = @find_in(past, since) is not none
+      and @stay.judge(reading, since, limits) == Finding {}
+    if not is_let_pass { @stay.from = max(@stay.from, since) }
+    @found = @found.plus(@stay.judge(reading, reading.at, limits))
+  }
+
+  @stay.advance(reading, reading.at)
+}
+
+fn History.record_at_origin(edit self, fridge: Str, reading: Reading, limits: Limits) {
+  if edit @place is :in_transit(trip)
+      and edit trip.origin is some(origin)
+      and origin.stay.fridge == fridge {
+    origin.record(@past, trip.since, reading, limits)
+
+    // Once the hour is surely over, that fridge's check-ins needn't rewrite the batch.
+    if reading.at - clock_slack - trip.since > time_to_cancel { trip.origin = none }
+  }
+}
+
+// Ends a trip that never began. The doses' stay goes on, with all that its readings have shown.
+pub fn History.cancel_trip(edit self) {
+  require @place is :in_transit(trip) and trip.origin is not none
+
+  :in_transit(trip) = copy @place else panic("that's required")
+  origin = trip.origin else panic("that's required")
+  var stay = origin.stay
+  if origin.find_in(@past, trip.since) is some(at) {
+    _ = @past.remove(at)
+  } else {
+    stay.from = max(stay.from, trip.since)
+  }
+
+  @place = :stored(stay)
+  @count(origin.found)
+}
