@@ -2,7 +2,8 @@
 import tasks
 import server/scenarios { Reply, move_clock, power_loss, start }
 import ./helpers {
-  Device, Team, cancellation_form, delivery, events_in, hire_team, steady, with_server,
+  Device, Team, cancellation_form, clearance_form, delivery, events_in, frail_product_form,
+  hire_team, steady, with_server,
 }
 
 with scenarios
@@ -54,6 +55,18 @@ fn Ward.look_at(self, batch: Str) -> Reply { @team.nurse.get("/batches/{batch}")
 fn Ward.ledger_of(self, batch: Str) -> Reply { @team.nurse.get("/batches/{batch}/ledger") }
 
 fn Ward.rooms(self) -> List<Int> { [@a, @b, @c].map(fridge => @team.room_in(fridge)) }
+
+fn Ward.revise(self, form: Str) {
+  expect @team.pharmacist.put("/products/{@product}", form).status() == 200
+}
+
+// Has `a` read each of these in turn, five minutes apart.
+fn Ward.read(self, temperatures: [Int]) {
+  for celsius in temperatures {
+    @skip_to(5m * ((Clock.now() - @opened).seconds() / 300 + 1))
+    expect @a.report([(0s, celsius)]).status() == 200
+  }
+}
 
 fn is_refused(reply: Reply, code: Str) -> Bool {
   reply.status() == 409 and reply.text_at("error") == code
@@ -216,5 +229,52 @@ test "a fridge that was warm or silent since the transfer counts as for doses th
     for field in ["gap", "provisional_seconds", "tolerance_left_seconds"] {
       expect back.json_at(field) == stayed.json_at(field)
     }
+  })
+}
+
+const struck = `["extreme_temperature"]`
+
+test "a frost since the transfer strikes doses that never left, and not those that arrive" {
+  with_server(() => {
+    ward = open_ward()
+    ward.revise(frail_product_form())
+    (team, part) = (ward.team, ward.send(4))
+    gone = team.send(ward.batch, ward.a, ward.b, 1).text_at("id")
+    ward.read([5, -3, -4, 5])
+    ward.wait_until(25m)
+    expect ward.look_at(part).json_at("holds") == `["in_transit"]`
+    expect team.receive(gone, ward.b).json_at("holds") == "[]"
+
+    // Wider limits don't take back a strike.
+    if each(false, true) { ward.revise(frail_product_form(low: -10)) }
+    back = team.cancel(part)
+    expect back.json_at("holds") == struck and back.int_at("extremes.readings") == 2
+    expect back.json_at("extremes") == ward.look_at(ward.batch).json_at("extremes")
+    expect events_in(ward.ledger_of(part)) == "sent transfer_cancelled extreme_temperature"
+  })
+}
+
+test "the reading just after a cancelled transfer strikes once" {
+  with_server(() => {
+    ward = open_ward()
+    ward.revise(frail_product_form())
+    (batch, is_cancelled_first) = (ward.send(10), each(false, true))
+    if is_cancelled_first { expect ward.team.cancel(batch).status() == 200 }
+    ward.read([-3])
+    if not is_cancelled_first { expect ward.team.cancel(batch).status() == 200 }
+    expect ward.look_at(batch).int_at("extremes.readings") == 1
+  })
+}
+
+test "a clearance on the road stands, unless the fridge froze again or is still frozen" {
+  with_server(() => {
+    ward = open_ward()
+    ward.revise(frail_product_form())
+    (log, holds): (List<Int>, Str) = each(([-3, 5], "[]"), ([-3], struck), ([-3, -3, 5], struck))
+    (team, batch) = (ward.team, ward.send(10))
+    ward.read(log)
+    form = clearance_form(ward.look_at(batch).json_at("extremes"))
+    expect team.pharmacist.post("/batches/{batch}/clearance", form).status() == 200
+    expect team.cancel(batch).json_at("holds") == holds
   })
 }

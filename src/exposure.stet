@@ -318,7 +318,7 @@ pub fn History.after_readings(
 
   @extremes = @extremes_after(fridge, readings, absolute)
   for reading in readings {
-    @record_at_origin(fridge, reading, limits)
+    @record_at_origin(fridge, reading, limits, absolute)
     @record(fridge, reading, limits)
   }
 
@@ -348,7 +348,8 @@ pub fn History.depart(edit self, to: Str, now: Moment) {
     :in_transit(trip) => @place = :in_transit(Trip { ..trip, to })
     :stored(stay) => {
       @past.push(PastStay { stay, until: now })
-      @place = :in_transit(Trip { to, since: now, origin: Origin { stay } })
+      @place =
+        :in_transit(Trip { to, since: now, origin: Origin { stay, was_struck: @is_struck() } })
     }
   }
 }

@@ -8,12 +8,16 @@ pub Extremes is Json
 
 pub fn History.is_struck(self) -> Bool { @extremes is not none }
 
-fn with_strike(earlier: Extremes?, celsius: Celsius) -> Extremes {
+fn Extremes.plus(self, other: Extremes?) -> Extremes {
   Extremes {
-    coldest_celsius: min(celsius, earlier?.coldest_celsius else celsius),
-    warmest_celsius: max(celsius, earlier?.warmest_celsius else celsius),
-    readings: (earlier?.readings else 0) + 1,
+    coldest_celsius: min(@coldest_celsius, other?.coldest_celsius else @coldest_celsius),
+    warmest_celsius: max(@warmest_celsius, other?.warmest_celsius else @warmest_celsius),
+    readings: @readings + (other?.readings else 0),
   }
+}
+
+fn with_strike(earlier: Extremes?, celsius: Celsius) -> Extremes {
+  Extremes { coldest_celsius: celsius, warmest_celsius: celsius, readings: 1 }.plus(earlier)
 }
 
 // Takes in a temperature that someone measured by hand.

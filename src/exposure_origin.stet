@@ -5,9 +5,15 @@ part of exposure
 
 const time_to_cancel = 1h
 
-// `stay` is the one that the trip ended, as it would have gone on. `found` is what its fridge's
-// readings would have added to the doses' history, beyond what they did add.
-pub data Origin { stay: Stay, found: Finding = Finding {} }
+// `stay` is the one that the trip ended, as it would have gone on. `was_struck` is whether the
+// doses left it struck, or it has had an extreme reading since. The rest is what its fridge's
+// readings would have added to their history, beyond what they did add.
+pub data Origin {
+  stay: Stay,
+  was_struck: Bool,
+  found: Finding = Finding {},
+  extremes: Extremes? = none,
+}
 
 fn History.origin(self) -> Origin? {
   if @place is :in_transit(trip) { trip.origin } else { none }
@@ -44,10 +50,27 @@ fn Origin.record(edit self, past: [PastStay], since: Moment, reading: Reading, l
   @stay.advance(reading, reading.at)
 }
 
-fn History.record_at_origin(edit self, fridge: Str, reading: Reading, limits: Limits) {
+// Notes a strike, unless the doses get it by the stay that they left at `since`.
+fn Origin.meet(edit self, past: [PastStay], since: Moment, reading: Reading, absolute: Limits) {
+  is_met = past.any(left => left.stay.fridge == @stay.fridge and left.until == since)
+  if absolute.allow(reading.celsius) { return }
+  @was_struck = true
+  if reading.is_near(@stay.from, none) and not (is_met and reading.is_near(@stay.from, since)) {
+    @extremes = with_strike(@extremes, reading.celsius)
+  }
+}
+
+fn History.record_at_origin(
+  edit self,
+  fridge: Str,
+  reading: Reading,
+  limits: Limits,
+  absolute: Limits,
+) {
   if edit @place is :in_transit(trip)
       and edit trip.origin is some(origin)
       and origin.stay.fridge == fridge {
+    origin.meet(@past, trip.since, reading, absolute)
     origin.record(@past, trip.since, reading, limits)
 
     // Once the hour is surely over, that fridge's check-ins needn't rewrite the batch.
@@ -56,7 +79,7 @@ fn History.record_at_origin(edit self, fridge: Str, reading: Reading, limits: Li
 }
 
 // Ends a trip that never began. The doses' stay goes on, with all that its readings have shown.
-pub fn History.cancel_trip(edit self) {
+pub fn History.cancel_trip(edit self, absolute: Limits) {
   require @place is :in_transit(trip) and trip.origin is not none
 
   :in_transit(trip) = copy @place else panic("that's required")
@@ -70,4 +93,8 @@ pub fn History.cancel_trip(edit self) {
 
   @place = :stored(stay)
   @count(origin.found)
+  if origin.extremes is some(more) { @extremes = more.plus(@extremes) }
+
+  // They couldn't have been cleared in a fridge that's still beyond the limits.
+  if origin.was_struck and not @is_struck() { @strike_on_entry(absolute) }
 }

@@ -85,6 +85,7 @@ pub fn History.cancels_trip_of(self, earlier: History, now: Moment) -> Bool {
     and stay.fridge == origin.stay.fridge
     and stay.last == origin.stay.last
     and stay.from <= max(origin.stay.from, trip.since)
+    and has_strikes(@extremes, origin.extremes)
     and @exposure >= earlier.exposure + origin.found.outside
     and (@gap?.length else 0s) >= (earlier.gap?.length else 0s) + (origin.found.gap?.length else 0s)
 }
@@ -99,8 +100,12 @@ pub fn History.keeps_met_of(self, earlier: History) -> Bool {
 
 // Whether it still has every strike.
 pub fn History.keeps_extremes_of(self, earlier: History) -> Bool {
-  was = earlier.extremes else return true
-  @extremes is some(kept)
+  has_strikes(@extremes, earlier.extremes)
+}
+
+fn has_strikes(extremes: Extremes?, earlier: Extremes?) -> Bool {
+  was = earlier else return true
+  extremes is some(kept)
     and kept.coldest_celsius <= was.coldest_celsius
     and was.warmest_celsius <= kept.warmest_celsius
     and was.readings <= kept.readings
@@ -111,9 +116,20 @@ pub fn History.is_cleared_version_of(self, earlier: History) -> Bool {
   self == History { ..earlier, extremes: none }
 }
 
-// Whether it has no new strike, unless its extremes are beyond these limits.
-pub fn History.is_struck_only_beyond(self, absolute: Limits?, earlier: Extremes?) -> Bool {
-  extremes = @extremes else return true
+// Whether it has no new strike, nor one that waits for a cancellation, unless that's beyond these
+// limits. One that has waited was judged by the limits of its time.
+pub fn History.is_struck_only_beyond(self, absolute: Limits?, earlier: History?) -> Bool {
+  waiting = earlier?.origin()?.extremes
+  is_waiting_sound = are_old_or_beyond(@origin()?.extremes, waiting, absolute)
+  is_waiting_sound
+    and (are_old_or_beyond(@extremes, earlier?.extremes, absolute)
+      or (@place is :stored(_)
+        and waiting is some(more)
+        and @extremes == more.plus(earlier?.extremes)))
+}
+
+fn are_old_or_beyond(strikes: Extremes?, earlier: Extremes?, absolute: Limits?) -> Bool {
+  extremes = strikes else return true
   extremes == earlier
     or (absolute is some(limits)
       and (extremes.coldest_celsius < limits.min_celsius

@@ -405,7 +405,7 @@ pub State is saved_state.Stored {
       batch = new_batch else return true
       batch.history.is_struck_only_beyond(
         after.absolute_limits_of(batch),
-        before.predecessor(old_batch, batch)?.history.extremes,
+        before.predecessor(old_batch, batch)?.history,
       )
     })
 

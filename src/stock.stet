@@ -237,10 +237,11 @@ pub fn cancel(edit state: State, edit tx: Tx, id: Str, note: Note) {
   _ = withdraw(edit state, id, batch.doses)
   reserve_room(edit state, origin, batch.doses)
 
-  product = state.product_of(batch)
-  batch.history.cancel_trip()
+  (product, was_struck) = (state.product_of(batch), batch.history.is_struck())
+  batch.history.cancel_trip(product.absolute_range())
   event = Event { kind: :transfer_cancelled, gap: batch.history.unexplained(product.limits), note }
   ledger.add(edit state, edit tx, id, batch, event)
+  ledger.add_any_strike(edit state, edit tx, id, batch, was_struck, from_fridge: origin)
   state.batches.insert(id, batch)
 }
 
