@@ -3,7 +3,7 @@ import tasks
 import server/scenarios { Reply, move_clock, power_loss, start }
 import ./helpers {
   Device, Team, cancellation_form, clearance_form, delivery, events_in, frail_product_form,
-  hire_team, steady, with_server,
+  hire_team, product_form, steady, with_server,
 }
 
 with scenarios
@@ -275,6 +275,39 @@ test "a clearance on the road stands, unless the fridge froze again or is still 
     ward.read(log)
     form = clearance_form(ward.look_at(batch).json_at("extremes"))
     expect team.pharmacist.post("/batches/{batch}/clearance", form).status() == 200
+    expect team.cancel(batch).json_at("holds") == holds
+  })
+}
+
+test "narrowed limits hold a cancelled batch for what its fridge read meanwhile" {
+  with_server(() => {
+    ward = open_ward()
+    (team, part) = (ward.team, ward.send(4))
+    gone = team.send(ward.batch, ward.a, ward.b, 1).text_at("id")
+    ward.read([5, 7, 5])
+    is_cancelled_first = each(false, true)
+    if is_cancelled_first { expect team.cancel(part).json_at("holds") == "[]" }
+    ward.revise(product_form(6h).replace(":8", ":6"))
+    if not is_cancelled_first {
+      expect ward.look_at(part).json_at("holds") == `["in_transit"]`
+      expect team.cancel(part).status() == 200
+    }
+
+    expect ward.look_at(part).json_at("holds") == `["limits_narrowed"]`
+    expect events_in(ward.ledger_of(part)) == "sent transfer_cancelled limits_narrowed"
+    expect team.receive(gone, ward.b).json_at("holds") == "[]"
+  })
+}
+
+test "a recheck on the road stands, unless the fridge had more readings beyond the limits" {
+  with_server(() => {
+    ward = open_ward()
+    (log, holds): (List<Int>, Str) = each(([7, 5], "[]"), ([7, 7], `["limits_narrowed"]`))
+    (team, batch) = (ward.team, ward.send(10))
+    ward.read(log)
+    ward.revise(product_form(6h).replace(":8", ":6"))
+    form = `{"outside_seconds":0,"note":"Read the log"}`
+    expect team.pharmacist.post("/batches/{batch}/recheck", form).status() == 200
     expect team.cancel(batch).json_at("holds") == holds
   })
 }

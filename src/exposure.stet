@@ -188,10 +188,12 @@ fn History.meet(edit self, reading: Reading?) {
   if reading is some(taken) { @meet_temperature(taken.celsius) }
 }
 
-fn History.meet_temperature(edit self, celsius: Celsius) {
-  @met = Limits {
-    min_celsius: min(celsius, @met?.min_celsius else celsius),
-    max_celsius: max(celsius, @met?.max_celsius else celsius),
+fn History.meet_temperature(edit self, celsius: Celsius) { @met = widened(@met, celsius) }
+
+fn widened(range: Limits?, celsius: Celsius) -> Limits {
+  Limits {
+    min_celsius: min(celsius, range?.min_celsius else celsius),
+    max_celsius: max(celsius, range?.max_celsius else celsius),
   }
 }
 

@@ -13,6 +13,8 @@ pub data Origin {
   was_struck: Bool,
   found: Finding = Finding {},
   extremes: Extremes? = none,
+  met: Limits? = none,
+  needs_recheck: Bool = false,
 }
 
 fn History.origin(self) -> Origin? {
@@ -50,9 +52,11 @@ fn Origin.record(edit self, past: [PastStay], since: Moment, reading: Reading, l
   @stay.advance(reading, reading.at)
 }
 
-// Notes a strike, unless the doses get it by the stay that they left at `since`.
+// Notes the reading and any strike, unless the doses get those by the stay that they left at
+// `since`.
 fn Origin.meet(edit self, past: [PastStay], since: Moment, reading: Reading, absolute: Limits) {
   is_met = past.any(left => left.stay.fridge == @stay.fridge and left.until == since)
+  if not is_met { @met = widened(@met, reading.celsius) }
   if absolute.allow(reading.celsius) { return }
   @was_struck = true
   if reading.is_near(@stay.from, none) and not (is_met and reading.is_near(@stay.from, since)) {
@@ -78,6 +82,17 @@ fn History.record_at_origin(
   }
 }
 
+// Whether a cancellation would have the doses meet a reading outside these.
+pub fn History.may_have_met_outside(self, limits: Limits) -> Bool {
+  @origin()?.met is some(range) and not limits.include(range)
+}
+
+pub fn History.hold_if_cancelled(edit self) {
+  if edit @place is :in_transit(trip) and edit trip.origin is some(origin) {
+    origin.needs_recheck = true
+  }
+}
+
 // Ends a trip that never began. The doses' stay goes on, with all that its readings have shown.
 pub fn History.cancel_trip(edit self, absolute: Limits) {
   require @place is :in_transit(trip) and trip.origin is not none
@@ -93,6 +108,12 @@ pub fn History.cancel_trip(edit self, absolute: Limits) {
 
   @place = :stored(stay)
   @count(origin.found)
+  if origin.met is some(range) {
+    @meet_temperature(range.min_celsius)
+    @meet_temperature(range.max_celsius)
+  }
+
+  if origin.needs_recheck { @hold_for_recheck() }
   if origin.extremes is some(more) { @extremes = more.plus(@extremes) }
 
   // They couldn't have been cleared in a fridge that's still beyond the limits.

@@ -86,6 +86,8 @@ pub fn History.cancels_trip_of(self, earlier: History, now: Moment) -> Bool {
     and stay.last == origin.stay.last
     and stay.from <= max(origin.stay.from, trip.since)
     and has_strikes(@extremes, origin.extremes)
+    and has_range(@met, origin.met)
+    and (@needs_recheck or not origin.needs_recheck)
     and @exposure >= earlier.exposure + origin.found.outside
     and (@gap?.length else 0s) >= (earlier.gap?.length else 0s) + (origin.found.gap?.length else 0s)
 }
@@ -93,9 +95,11 @@ pub fn History.cancels_trip_of(self, earlier: History, now: Moment) -> Bool {
 fn History.on_record(self) -> Duration { @exposure + (@gap?.length else 0s) }
 
 // Whether it still spans every reading that was on record.
-pub fn History.keeps_met_of(self, earlier: History) -> Bool {
-  was = earlier.met else return true
-  @met is some(range) and range.include(was)
+pub fn History.keeps_met_of(self, earlier: History) -> Bool { has_range(@met, earlier.met) }
+
+fn has_range(met: Limits?, earlier: Limits?) -> Bool {
+  was = earlier else return true
+  met is some(range) and range.include(was)
 }
 
 // Whether it still has every strike.

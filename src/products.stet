@@ -132,10 +132,15 @@ fn apply_revision(edit state: State, edit tx: Tx, id: Str, take revised: Product
     var batch = state.batches.get(key) else panic("the index has just listed it")
     is_in_doubt =
       batch.history.has_met_outside(narrowed) or batch.history.has_met_outside(narrowed_absolute)
-    if not is_in_doubt { continue }
-    batch.history.hold_for_recheck()
-    ledger.add(edit state, edit tx, key, batch, Event { kind: :limits_narrowed })
-    state.batches.put(key, batch)
+    may_be_in_doubt = batch.history.may_have_met_outside(narrowed)
+      or batch.history.may_have_met_outside(narrowed_absolute)
+    if may_be_in_doubt { batch.history.hold_if_cancelled() }
+    if is_in_doubt {
+      batch.history.hold_for_recheck()
+      ledger.add(edit state, edit tx, key, batch, Event { kind: :limits_narrowed })
+    }
+
+    if is_in_doubt or may_be_in_doubt { state.batches.put(key, batch) }
   }
 }
 
