@@ -12,7 +12,15 @@ fn Range.has(self, celsius: Int) -> Bool { @low <= celsius <= @high }
 pub data Product { id: Text, range: Range, allowance: Int, absolute: Range? = none }
 
 // `due`, and `ranges`, which has each product's, are as they were when the service got the reading.
-pub data Sample { at: Int, celsius: Int, due: Int, ranges: List<Range> }
+// So is whether it `is_extreme` for each. It's `barred_for` those that were narrowed past it later.
+pub data Sample {
+  at: Int,
+  celsius: Int,
+  due: Int,
+  ranges: List<Range>,
+  is_extreme: List<Bool>,
+  barred_for: List<Size> = [],
+}
 
 // The fridges are all on one meridian.
 pub data Fridge {
@@ -28,8 +36,9 @@ pub data Fridge {
 pub type Place = fridge(number: Size, heard: Size) | road | cool_box
 
 // The minutes of a leg that a pharmacist decided on at one go. `credit` is what they must have
-// charged for those of them that a late log could still speak for.
-pub data Release { minutes: List<Int>, credit: Int }
+// charged for those of them that a late log could still speak for. `is_early` is whether
+// there were any such.
+pub data Release { minutes: List<Int>, credit: Int, is_early: Bool }
 
 // `heard_by_then` is how many readings the fridge had sent when the doses left.
 pub data Leg {
@@ -57,6 +66,7 @@ pub data Batch {
   needs_recheck: Bool = false,
   reported: List<Int> = [],
   strikes: List<Int> = [],
+  left_struck: Bool = false,
 }
 
 pub fn Batch.is_in_transit(self) -> Bool { @legs[@legs.size - 1].place is :road }
@@ -262,7 +272,8 @@ pub fn Model.hear(edit self, fridge: Size, readings: [(Int, Int)]) {
   ranges = @products.map(product => product.range)
   for (at, celsius) in readings {
     due = at + @fridges[fridge].max_gap
-    @fridges[fridge].log.push(Sample { at, celsius, due, ranges })
+    is_extreme = List.filled_by(@products.size, product => @is_extreme(product, celsius))
+    @fridges[fridge].log.push(Sample { at, celsius, due, ranges, is_extreme })
   }
 
   for number, legs in known {
@@ -287,6 +298,7 @@ pub fn Model.send(edit self, number: Size, to: Size, doses: Int, new_id: Str) {
     stay.until = @end_of(stay)
     stay.heard_by_then = @fridges[@batches[number].fridge].log.size
     moved.legs.push(Leg { place: :road, from: @now })
+    moved.left_struck = not moved.strikes.is_empty()
   }
 
   if doses == @batches[number].doses {
@@ -305,6 +317,62 @@ pub fn Model.arrive(edit self, number: Size, in_cool_box: Bool) {
   if in_cool_box { trip.place = :cool_box }
   legs.push(stay)
   @strike(number, @batches[number].legs.size - 1, [])
+}
+
+// The fridge that a batch in transit was last in.
+pub fn Batch.origin(self) -> Size {
+  :fridge(number, _) = @legs[@legs.size - 2].place else panic("a trip follows a stay")
+  number
+}
+
+pub fn Model.time_on_road(self, batch: Batch) -> Int { @now - batch.legs[batch.legs.size - 1].from }
+
+// Rubs out the trip, so that the stay before it never ended.
+pub fn Model.cancel(edit self, number: Size) {
+  var batch = @batches[number]
+  batch.fridge = batch.origin()
+  trip = batch.legs.pop() else panic("it's in transit")
+  left = batch.legs.pop() else panic("a trip follows a stay")
+  until = left.until else panic("that stay has ended")
+  var stay = Leg { ..left, until: none }
+
+  // But it has to end, if a release or some confirmed exposure rests on that.
+  var has_ended = left.releases.any(release => release.is_early)
+  for minute in left.from..until {
+    if @judge(batch.product, left, minute) is :outside
+        and @judge(batch.product, stay, minute) is :hole {
+      has_ended = true
+    }
+  }
+
+  if has_ended {
+    batch.legs.append([left, Leg { ..trip, until: trip.from }])
+    stay = Leg { place: :fridge(number: batch.fridge, heard: left.heard_by_then), from: until }
+  }
+
+  batch.legs.push(stay)
+  known = @met_on(left)
+  for sample in @met_on(stay) {
+    is_new = not known.has(sample)
+    if is_new and sample.barred_for.has(batch.product) { batch.needs_recheck = true }
+    was_too_late = sample.at - trip.from > sample.due - sample.at
+    if sample.is_extreme[batch.product] and (is_new or was_too_late) {
+      batch.strikes.push(sample.celsius)
+    }
+  }
+
+  log = @fridges[batch.fridge].log
+  was_struck =
+    batch.left_struck or log[left.heard_by_then..].any(sample => sample.is_extreme[batch.product])
+  if was_struck
+      and batch.strikes.is_empty()
+      and log.last() is some(last)
+      and stay.from <= last.due
+      and @is_extreme(batch.product, last.celsius) {
+    batch.strikes.push(last.celsius)
+  }
+
+  @batches[number] = batch
 }
 
 pub fn Model.is_still_extreme(self, batch: Batch) -> Bool {
@@ -334,7 +402,7 @@ pub fn Model.release(edit self, number: Size, outside: Int) {
       if verdict is :missing { missing += 1 }
     }
 
-    leg.releases.push(Release { minutes, credit: max(missing - let_off, 0) })
+    leg.releases.push(Release { minutes, credit: max(missing - let_off, 0), is_early: missing > 0 })
   }
 
   batch.charged += outside
@@ -360,6 +428,11 @@ fn Range.newly_bars(self, was: Range?, celsius: Int) -> Bool {
     or (celsius > @high and not (was is some(earlier) and earlier.high <= @high))
 }
 
+fn Product.newly_bars(self, range: Range, absolute: Range?, celsius: Int) -> Bool {
+  range.newly_bars(@range, celsius)
+    or (absolute is some(outer) and outer.newly_bars(@absolute, celsius))
+}
+
 pub fn Model.may_revise(self, product: Size, range: Range, absolute: Range?) -> Bool {
   outer = (absolute else @products[product].absolute) else return true
   outer.has(range.low) and outer.has(range.high)
@@ -367,14 +440,17 @@ pub fn Model.may_revise(self, product: Size, range: Range, absolute: Range?) -> 
 
 pub fn Model.revise(edit self, product: Size, range: Range, allowance: Int, absolute: Range?) {
   was = @products[product]
+  for edit fridge in @fridges {
+    for edit sample in fridge.log {
+      if was.newly_bars(range, absolute, sample.celsius) { sample.barred_for.push(product) }
+    }
+  }
+
   for number in 0..@batches.size {
     if @batches[number].product != product { continue }
     samples = @batches[number].legs.flat_map(leg => @met_on(leg))
     for celsius in samples.map(sample => sample.celsius) + @batches[number].reported {
-      if range.newly_bars(was.range, celsius)
-          or (absolute is some(outer) and outer.newly_bars(was.absolute, celsius)) {
-        @batches[number].needs_recheck = true
-      }
+      if was.newly_bars(range, absolute, celsius) { @batches[number].needs_recheck = true }
     }
   }
 

@@ -44,6 +44,7 @@ type Step =
   | deliver(product: ProductNumber, fridge: FridgeNumber, doses: FewDoses, exposure: Minutes)
   | send(batch: Pick, hops: Hops, doses: FewDoses)
   | arrive(batch: Pick, in_cool_box: Bool)
+  | cancel(batch: Pick)
   | remove(batch: Pick, doses: FewDoses, is_administered: Bool)
   | add_exposure(batch: Pick, minutes: Minutes, temperature: Temperature?)
   | release(batch: Pick, outside: Minutes?)
@@ -194,6 +195,17 @@ fn Region.arrive(edit self, number: Size, in_cool_box: Bool) {
   @model.arrive(number, in_cool_box)
 }
 
+fn Region.cancel(edit self, number: Size) {
+  batch = @model.batches[number]
+  origin = batch.origin()
+  if is_accepted(@team.cancel(batch.id), [
+    ("too_late", @model.time_on_road(batch) > 60),
+    ("no_room", origin != batch.fridge and batch.doses > @model.room(origin)),
+  ]) {
+    @model.cancel(number)
+  }
+}
+
 fn Region.remove(edit self, number: Size, doses: Int, is_administered: Bool) {
   batch = @model.batches[number]
   reason = if is_administered { "administered" } else { "discarded" }
@@ -297,6 +309,7 @@ fn Region.act(edit self, step: Step) {
     :send(pick, hops, doses) => @send(@pick(pick, _ => true) else return, hops, doses)
     :arrive(pick, in_cool_box) =>
       @arrive(@pick(pick, batch => batch.is_in_transit()) else return, in_cool_box)
+    :cancel(pick) => @cancel(@pick(pick, batch => batch.is_in_transit()) else return)
     :remove(pick, doses, is_administered) =>
       @remove(@pick(pick, _ => true) else return, doses, is_administered)
     :add_exposure(pick, minutes, temperature) =>
@@ -525,4 +538,57 @@ test "readings around short stays strike as in the model" (errands: [Errand; 24]
   }
 
   play(steps + [:upload(fridge: 0, count: 5)])
+}
+
+// These keep to the first batch. It's sent off and cancelled again and again, and in between its
+// fridge reports or doesn't, and a pharmacist decides on it or changes the limits.
+type Meanwhile =
+  | measure(after: Pause, temperature: Temperature)
+  | report(after: Pause, temperature: Temperature, is_fast: Bool)
+  | upload(count: Hops)
+  | wait(Pause)
+  | redirect(Hops)
+  | release(outside: Pause)
+  | recheck
+  | clear
+  | revise(is_wide: Bool)
+  | set_max_gap(Pause)
+
+test "cancelled trips agree with the model" (events: [Meanwhile; 40]) {
+  set_time_limit(5m)
+  narrow: Step = :revise(product: 0, band: :narrow, allowance: 9, absolute: :chilled)
+  wide: Step = :revise(product: 0, band: :chilled, allowance: 9, absolute: :wide)
+  var steps: List<Step> = [
+    narrow,
+    :set_fridge(fridge: 0, band: :chilled, max_gap: 0),
+    :wait(1),
+    :report(fridge: 0, temperature: :usual, is_fast: false),
+  ]
+
+  for round in events.chunks(10) {
+    for n, event in round {
+      if n == 3 { steps.push(:send(batch: 0, hops: 1, doses: 6)) }
+      steps.append(match event {
+        :measure(after, temperature) => [
+          :measure(after: after, fridge: 0, temperature: temperature),
+        ]
+        :report(after, temperature, is_fast) => [
+          :wait(after),
+          :report(fridge: 0, temperature: temperature, is_fast: is_fast),
+        ]
+        :upload(count) => [:upload(fridge: 0, count: count)]
+        :wait(minutes) => [:wait(1 + minutes)]
+        :redirect(hops) => [:send(batch: 0, hops: hops, doses: 6)]
+        :release(outside) => [:release(batch: 0, outside: outside)]
+        :recheck => [:recheck(batch: 0, outside: 0)]
+        :clear => [:clear(batch: 0, is_stale: false)]
+        :revise(is_wide) => [if is_wide { wide } else { narrow }]
+        :set_max_gap(pause) => [:set_fridge(fridge: 0, band: :chilled, max_gap: pause)]
+      })
+    }
+
+    steps.push(:cancel(batch: 0))
+  }
+
+  play(steps)
 }
