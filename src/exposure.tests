@@ -243,6 +243,44 @@ test "a reading strikes each stay once, however its release was saved" {
   expect returned.after_readings("a", frost, chilled, hardy).extremes?.readings == 2
 }
 
+// Takes in a check-in from "a", as doses on the road do.
+fn History.check_in(edit self, readings: [(Int, Celsius)]) {
+  taken = readings.map(((n, celsius)) => reading_at(n, celsius))
+  self = @after_readings("a", taken, chilled, any_temperature)
+}
+
+test "a hole that a cancelled transfer fell in is a gap, but for exposure that was confirmed" {
+  (celsius, exposure, gap): (Celsius, Duration, Duration) = each((5, 0m, 30m), (12, 10m, 20m))
+  var history = fresh()
+  history.depart("b", minute(10))
+  history.check_in([(30, celsius)])
+  expect history.gap is none
+  history.cancel_trip(any_temperature)
+  expect history.exposure == exposure and history.gap?.length == gap
+}
+
+test "a release on the road decides no time after the transfer, and all of it before" {
+  var history = fresh()
+  history.depart("b", minute(20))
+  history.settle_gap(0s, chilled)
+  history.check_in([(10, 5), (40, 5)])
+  history.cancel_trip(any_temperature)
+  expect history.unexplained(chilled) == Gap { from: minute(20), until: minute(40), length: 20m }
+}
+
+test "a trip follows its first fridge for as long as a fast clock leaves it time to be cancelled" {
+  var history = fresh()
+  history.depart("b", minute(0))
+  history.check_in([(61, 5)])
+  expect history.awaited_fridges() == ["a"]
+  history.check_in([(62, 5)])
+  expect history.awaited_fridges() == []
+}
+
+test "a trip that was saved without its origin can't be cancelled" {
+  expect Trip { to: "b", since: minute(0) }.way_back(minute(0)) is none
+}
+
 // ## A plain model, which keeps everything and goes through it a minute at a time
 
 type FridgeNumber = Int where 0 <= it < 3

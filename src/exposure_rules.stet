@@ -92,6 +92,29 @@ pub fn History.cancels_trip_of(self, earlier: History, now: Moment) -> Bool {
     and (@gap?.length else 0s) >= (earlier.gap?.length else 0s) + (origin.found.gap?.length else 0s)
 }
 
+// Whether a trip that can be cancelled still goes by the fridge that it began in, and has all that
+// the readings there have shown. Only that fridge's readings move its stay on.
+pub fn History.keeps_origin_of(
+  self,
+  earlier: History,
+  now: Moment,
+  has_reported: fn(Str) -> Bool,
+) -> Bool {
+  origin = @origin() else return true
+  if earlier.place is :stored(stay) { return origin.stay == stay and @is_placed_by(now) }
+  was = earlier.origin() else return false
+  origin.keeps_record_of(was) and (origin.stay == was.stay or has_reported(was.stay.fridge))
+}
+
+fn Origin.keeps_record_of(self, was: Origin) -> Bool {
+  @stay.fridge == was.stay.fridge
+    and @found.outside >= was.found.outside
+    and (@found.gap?.length else 0s) >= (was.found.gap?.length else 0s)
+    and has_strikes(@extremes, was.extremes)
+    and has_range(@met, was.met)
+    and (@needs_recheck or not was.needs_recheck)
+}
+
 fn History.on_record(self) -> Duration { @exposure + (@gap?.length else 0s) }
 
 // Whether it still spans every reading that was on record.

@@ -437,6 +437,20 @@ pub State is saved_state.Stored {
       tx.keeps_rule("all of a trip is counted, unless it's cancelled in time", trips_count)
     proved require kept_trips
 
+    origins_stay = batches.all_changes(before.batches, (_, old_batch, new_batch) => {
+      batch = new_batch else return true
+      earlier = before.predecessor(old_batch, batch) else return true
+      batch.history.keeps_origin_of(
+        earlier.history,
+        now,
+        id => fridges.get(id)?.last != before.fridges.get(id)?.last,
+      )
+    })
+
+    kept_origins =
+      tx.keeps_rule("a trip keeps account of the fridge that it began in", origins_stay)
+    proved require kept_origins
+
     readings_are_theirs = access.role_of(tx.role) is none
       or fridges.all_changes(
         before.fridges,

@@ -291,6 +291,52 @@ test "a trip can't start late or end early" {
   expect broken_between(on_road, :pharmacist, departed(earlier, now - 39m)).contains("waits")
 }
 
+fn cancelled(take history: History) -> History {
+  history.cancel_trip(any_temperature)
+  history
+}
+
+test "a trip is cancelled only within the hour" {
+  stored = history_between(50m, 50m)
+  (in_time, late) = (departed(stored, now - 1h), departed(stored, now - 1h - 1s))
+  expect broken_between(in_time, :nurse, cancelled(in_time)) == ""
+  expect broken_between(late, :pharmacist, cancelled(late)).contains("cancelled in time")
+}
+
+// Doses that left "f" ten minutes ago, where it has since read `celsius` five minutes later.
+fn left_before(celsius: Celsius) -> History {
+  readings = [(0m, Celsius(5)), (5m, celsius)].map(((after, taken)) => Reading {
+    at: now - 10m + after,
+    celsius: taken,
+    next_due: now + 5m + after,
+  })
+
+  departed(history_between(100m, 100m), now - 10m)
+    .after_readings("f", readings, usual_settings.limits, any_temperature)
+}
+
+test "nobody drops what a trip's first fridge has shown, before or by a cancellation" {
+  (warm, cool) = (left_before(12), left_before(5))
+  expect broken_between(warm, :nurse, cancelled(warm)) == ""
+  expect broken_between(warm, :pharmacist, cancelled(cool)).contains("cancelled in time")
+  expect broken_between(warm, :pharmacist, cool).contains("began in")
+}
+
+test "a trip can't be traced back to another fridge" {
+  elsewhere = History(Stay { fridge: "g", from: now - 10m, last: none }, 5m, any_temperature)
+  var from_elsewhere = departed(elsewhere, now - 10m)
+  var from_here =
+    departed(History(Stay { ..unmonitored, from: now - 10m }, 5m, any_temperature), now - 10m)
+
+  // These close the stays that the trips ended.
+  reading = Reading { at: now - 10m, celsius: 5, next_due: now }
+  from_elsewhere.record("g", reading, usual_settings.limits)
+  from_here.record("f", reading, usual_settings.limits)
+  expect broken_between(from_elsewhere, :pharmacist, from_here).contains("began in")
+  expect broken_between(from_elsewhere, :pharmacist, cancelled(from_here))
+    .contains("cancelled in time")
+}
+
 test "staff can't speak for a silent fridge" {
   made_up = Reading { at: now, celsius: 5, next_due: now + 15m }
   expect broken_by(each(Role.all), state => {
