@@ -307,9 +307,10 @@ pub fn History.after_readings(
 ) -> History {
   claim result.keeps_record_of(old self) and result.keeps_gaps_of(old self)
   claim result.differs_only_in(old self, fridge)
+  claim result.has_cause_at_origin(old self, absolute)
   claim result.extremes == (old self).extremes_after(fridge, readings, absolute)
   claim if readings.last() is some(last) {
-    result.has_heard(fridge, last)
+    result.has_heard(fridge, last) and result.origin_has_heard(fridge, last)
   } else {
     identical(result, old self)
   }
@@ -333,6 +334,11 @@ pub fn History.depart(edit self, to: Str, now: Moment) {
   claim @place is :in_transit(trip)
     and trip.to == to
     and trip.since == if old @place is :in_transit(first) { first.since } else { now }
+  claim if old @place is :stored(stay) {
+    @origin()?.stay == stay
+  } else {
+    @origin() == (old self).origin()
+  }
 
   // Nobody gets round a silent fridge by moving its stock.
   claim every limits: Limits {

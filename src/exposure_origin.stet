@@ -15,7 +15,7 @@ pub data Origin {
   extremes: Extremes? = none,
   met: Limits? = none,
   needs_recheck: Bool = false,
-}
+} where (extremes?.readings else 0) >= 0
 
 fn History.origin(self) -> Origin? {
   if @place is :in_transit(trip) { trip.origin } else { none }
@@ -41,6 +41,28 @@ fn Origin.find_in(self, past: [PastStay], since: Moment) -> Size? {
 // Takes in its fridge's next reading, before the `past` stays do. They judge the time up to
 // `since`.
 fn Origin.record(edit self, past: [PastStay], since: Moment, reading: Reading, limits: Limits) {
+  // Once the doses' own stay is closed, it adds exactly what doses that stayed would get.
+  claim if since <= old @stay.from <= reading.at {
+    @found.warm_time() == capped(
+      old @found.warm_time() + (old @stay).warm_stretch(reading, reading.at, reading.at, limits)
+    ) and @found.gap_time() == capped(old @found.gap_time() + (old @stay).hole(reading.at, limits))
+  }
+
+  // Until then the two share that out, so that no time is lost or counted twice, and no hole is
+  // missed.
+  claim if past.has(PastStay { stay: old @stay, until: since }) and old @found == Finding {} {
+    own = PastStay { stay: old @stay, until: since }
+    warm = @found.warm_time() + own.warm_stretch(own.stay.fridge, reading, limits)
+    holes = @found.gap_time() + own.hole(own.stay.fridge, reading, limits)
+    if reading.at < since or own.stay.from <= since {
+      warm + holes
+          == own.stay.warm_stretch(reading, reading.at, reading.at, limits)
+            + own.stay.hole(reading.at, limits)
+        and warm >= own.stay.warm_stretch(reading, reading.at, reading.at, limits)
+        and (holes > 0) == (own.stay.hole(reading.at, limits) > 0)
+    }
+  }
+
   if since <= reading.at {
     // If they let that time pass, it can still be part of a hole for doses that stayed.
     is_let_pass = @find_in(past, since) is not none
@@ -71,6 +93,10 @@ fn History.record_at_origin(
   limits: Limits,
   absolute: Limits,
 ) {
+  claim identical(self, History { ..old self, place: @place })
+  claim @place == old @place or @place.follows(old @place, fridge)
+  claim @origin_has_heard(fridge, reading) and @has_cause_at_origin(old self, absolute)
+
   if edit @place is :in_transit(trip)
       and edit trip.origin is some(origin)
       and origin.stay.fridge == fridge {
@@ -96,6 +122,17 @@ pub fn History.hold_if_cancelled(edit self) {
 // Ends a trip that never began. The doses' stay goes on, with all that its readings have shown.
 pub fn History.cancel_trip(edit self, absolute: Limits) {
   require @place is :in_transit(trip) and trip.origin is not none
+  claim @is_restored_from(old self)
+
+  // Nobody gets round a silent or a warm fridge by sending its stock and cancelling that.
+  claim every limits: Limits, allowance: Duration, now: Moment {
+    if old @place is :in_transit(trip)
+        and trip.since <= now
+        and @is_usable(limits, allowance, now) {
+      not (old self).left_silent_fridge(limits)
+        and (old self).warm_time(limits, now) <= allowance.micros()
+    }
+  }
 
   :in_transit(trip) = copy @place else panic("that's required")
   origin = trip.origin else panic("that's required")

@@ -85,7 +85,7 @@ pub fn History.cancels_trip_of(self, earlier: History, now: Moment) -> Bool {
     and stay.fridge == origin.stay.fridge
     and stay.last == origin.stay.last
     and stay.from <= max(origin.stay.from, trip.since)
-    and has_strikes(@extremes, origin.extremes)
+    and (origin.extremes is none or @has_added(origin.extremes, earlier))
     and has_range(@met, origin.met)
     and (@needs_recheck or not origin.needs_recheck)
     and @exposure >= earlier.exposure + origin.found.outside
@@ -150,9 +150,16 @@ pub fn History.is_struck_only_beyond(self, absolute: Limits?, earlier: History?)
   is_waiting_sound = are_old_or_beyond(@origin()?.extremes, waiting, absolute)
   is_waiting_sound
     and (are_old_or_beyond(@extremes, earlier?.extremes, absolute)
-      or (@place is :stored(_)
-        and waiting is some(more)
-        and @extremes == more.plus(earlier?.extremes)))
+      or (@place is :stored(_) and earlier is some(was) and @has_added(waiting, was)))
+}
+
+// Whether its extremes are just those of `earlier` and these.
+fn History.has_added(self, strikes: Extremes?, earlier: History) -> Bool {
+  (some(more), some(all)) = (strikes, @extremes) else return false
+  was = earlier.extremes else return all == more
+  all.coldest_celsius == min(was.coldest_celsius, more.coldest_celsius)
+    and all.warmest_celsius == max(was.warmest_celsius, more.warmest_celsius)
+    and all.readings == was.readings + more.readings
 }
 
 fn are_old_or_beyond(strikes: Extremes?, earlier: Extremes?, absolute: Limits?) -> Bool {

@@ -34,6 +34,11 @@ pub spec fn History.has_heard(self, fridge: Str, last: Reading?) -> Bool {
     and every left in @past { left.stay.fridge != fridge or left.stay.last == last }
 }
 
+// The same, for the stay that a cancellation would go on with.
+pub spec fn History.origin_has_heard(self, fridge: Str, last: Reading?) -> Bool {
+  if @origin() is some(origin) and origin.stay.fridge == fridge { origin.stay.last == last }
+}
+
 // ## Warm time
 
 spec fn Stay.warm_time(self, end: Moment, limits: Limits) -> Int {
@@ -173,9 +178,22 @@ spec fn PastStay.is_rest_of(
       == max(earlier.credit_time() - earlier.whole_stretch(fridge, next, limits), 0)
 }
 
+// Whether it's the same trip, but for what the fridge that it began in has shown.
+spec fn Place.follows(self, earlier: Place, fridge: Str) -> Bool {
+  earlier is :in_transit(first)
+    and first.origin is some(was)
+    and was.stay.fridge == fridge
+    and self is :in_transit(trip)
+    and trip.to == first.to
+    and trip.since == first.since
+    and if trip.origin is some(origin) { origin.keeps_record_of(was) }
+}
+
 // Whether any trip, and the time in every other fridge, is as it was.
 spec fn History.differs_only_in(self, earlier: History, fridge: Str) -> Bool {
-  (@place == earlier.place or (earlier.place is :stored(stay) and stay.fridge == fridge))
+  (@place == earlier.place
+      or (earlier.place is :stored(stay) and stay.fridge == fridge and @place is :stored(_))
+      or @place.follows(earlier.place, fridge))
     and every was in earlier.past {
       was.stay.fridge == fridge or any left in @past {
         left.stay == was.stay
@@ -221,8 +239,30 @@ spec fn History.meets_beyond(self, fridge: Str, next: Reading, limits: Limits) -
     or any earlier in @past { earlier.stay.meets_beyond(fridge, next, limits) }
 }
 
-pub spec fn History.is_held_version_of(self, earlier: History) -> Bool {
-  identical(self, History { ..earlier, needs_recheck: true })
+// Whether a cancellation would have them meet one.
+pub spec fn History.may_have_met_beyond(self, limits: Limits) -> Bool {
+  @origin()?.met is some(range)
+    and (range.min_celsius < limits.min_celsius or limits.max_celsius < range.max_celsius)
+}
+
+pub spec fn History.is_held_if_cancelled(self) -> Bool { @origin()?.needs_recheck == true }
+
+pub spec fn History.is_held_version_of(
+  self,
+  earlier: History,
+  at_once: Bool,
+  if_cancelled: Bool,
+) -> Bool {
+  identical(self, History {
+    ..earlier,
+    needs_recheck: at_once or earlier.needs_recheck,
+    place: @place,
+  })
+    and if if_cancelled and earlier.place is :in_transit(trip) and trip.origin is some(origin) {
+      @place == :in_transit(Trip { ..trip, origin: Origin { ..origin, needs_recheck: true } })
+    } else {
+      @place == earlier.place
+    }
 }
 
 // ## Strikes
@@ -357,6 +397,48 @@ pub spec fn History.ends_trip_of(self, earlier: History, in_cool_box: Bool, now:
   @exposure.micros() == capped(earlier.exposure.micros() + warm) and every limits: Limits {
     @gap_time(limits) == capped(earlier.gap_time(limits) + unexplained)
   }
+}
+
+// ## Cancellations
+
+// The fridge that a trip began in, during the hour in which it can be cancelled.
+pub spec fn History.home_at(self, now: Moment) -> Text? {
+  :in_transit(trip) = @place else return none
+  origin = try trip.origin
+  if now <= trip.since + 3_600s { origin.stay.fridge } else { none }
+}
+
+// Whether any new strike that waits for a cancellation is beyond the limits.
+spec fn History.has_cause_at_origin(self, earlier: History, absolute: Limits) -> Bool {
+  waiting = @origin()?.extremes else return true
+  waiting == earlier.origin()?.extremes
+    or waiting.coldest_celsius < absolute.min_celsius
+    or absolute.max_celsius < waiting.warmest_celsius
+}
+
+spec fn Finding.warm_time(self) -> Int { @outside.micros() }
+
+spec fn Finding.gap_time(self) -> Int { (@gap?.length else 0s).micros() }
+
+// Whether this is `earlier` with just what its first fridge has shown, and nothing for the trip.
+pub spec fn History.is_restored_from(self, earlier: History) -> Bool {
+  origin = earlier.origin() else return false
+  @exposure.micros() == capped(earlier.exposure.micros() + origin.found.warm_time())
+    and @recorded_gap_time() == capped(earlier.recorded_gap_time() + origin.found.gap_time())
+    and (@gap is none) == (earlier.gap is none and origin.found.gap is none)
+    and @is_rejected == earlier.is_rejected
+    and @needs_recheck == (earlier.needs_recheck or origin.needs_recheck)
+    and spans(@extremes, earlier.extremes)
+    and (if origin.extremes is not none {
+      @extremes is not none
+    } else {
+      origin.was_struck or @extremes == earlier.extremes
+    })
+    and every limits: Limits {
+      if earlier.has_met_beyond(limits) or earlier.may_have_met_beyond(limits) {
+        @has_met_beyond(limits)
+      }
+    }
 }
 
 // ## Verdicts

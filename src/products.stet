@@ -83,13 +83,15 @@ spec fn is_batch_of(state: State, id: Str, product: Str) -> Bool {
   state.batches.row(id) is some(batch) and state.lots.row(batch.lot)?.product == product
 }
 
-// Whether the revision has held the batch if it's in doubt, and otherwise left it alone.
+// Whether the revision has held the batch if it's in doubt, or will if a cancellation puts it in
+// doubt, and otherwise left it alone.
 spec fn is_reviewed(id: Str, before: State, after: State) -> Bool {
   batch = before.batches.row(id) else return after.batches.row(id) is none
-  if not after.is_in_doubt(batch, before) { return identical(after.batches.row(id), some(batch)) }
+  (at_once, if_cancelled) = (after.is_in_doubt(batch, before), after.may_be_in_doubt(batch, before))
+  if not (at_once or if_cancelled) { return identical(after.batches.row(id), some(batch)) }
   after.batches.row(id) is some(held)
     and identical(held, Batch { ..batch, history: held.history })
-    and held.history.is_held_version_of(batch.history)
+    and held.history.is_held_version_of(batch.history, at_once, if_cancelled)
 }
 
 fn batches_of(state: State, product: Str) -> List<Text> {

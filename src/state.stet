@@ -251,6 +251,7 @@ spec fn State.is_up_to_date(self) -> Bool {
   every id: Text, fridge: Text {
     if @batches.row(id) is some(batch) {
       batch.history.has_heard(fridge, @fridges.row(fridge)?.last)
+        and batch.history.origin_has_heard(fridge, @fridges.row(fridge)?.last)
     }
   }
 }
@@ -264,6 +265,17 @@ pub spec fn State.is_in_doubt(self, batch: Batch, before: State) -> Bool {
   revised = @products.row(lot.product) else return false
   batch.history.has_met_beyond(revised.limits.narrowed_from(earlier.limits))
     or batch.history.has_met_beyond(
+      revised.absolute_range().narrowed_from(earlier.absolute_range())
+    )
+}
+
+// Whether it will have, if its trip is cancelled.
+pub spec fn State.may_be_in_doubt(self, batch: Batch, before: State) -> Bool {
+  lot = @lots.row(batch.lot) else return false
+  earlier = before.products.row(lot.product) else return false
+  revised = @products.row(lot.product) else return false
+  batch.history.may_have_met_beyond(revised.limits.narrowed_from(earlier.limits))
+    or batch.history.may_have_met_beyond(
       revised.absolute_range().narrowed_from(earlier.absolute_range())
     )
 }
@@ -469,6 +481,12 @@ pub State is saved_state.Stored {
       proved require every id: Text {
         if batches.row(id) is some(batch) and after.is_in_doubt(batch, before) {
           batch.history.needs_recheck
+        }
+      }
+
+      proved require every id: Text {
+        if batches.row(id) is some(batch) and after.may_be_in_doubt(batch, before) {
+          batch.history.is_held_if_cancelled()
         }
       }
     }

@@ -225,17 +225,42 @@ pub fn arrive(edit state: State, edit tx: Tx, id: Str, at: Str, in_cool_box: Boo
   state.batches.put(id, batch)
 }
 
+spec fn can_cancel(state: State, id: Str, now: Moment) -> Bool {
+  state.batches.row(id) is some(sent)
+    and sent.history.home_at(now) is some(home)
+    and if sent.fridge() != home {
+      state.fridges.row(home) is some(fridge)
+        and fridge.stocked + sent.doses <= fridge.capacity
+        and state.batches.rows_with(it => it.fridge, home).size() < max_batches_per_fridge
+    }
+}
+
 // Puts a batch back in the fridge that it never left. Its room there may have been taken since.
 pub fn cancel(edit state: State, edit tx: Tx, id: Str, note: Note) {
+  claim succeeds == can_cancel(old state, id, to_second(tx.now))
+  claim if succeeds {
+    (old state).batches.row(id) is some(sent)
+      and state.batches.row(id) is some(back)
+      and identical(back, Batch { ..sent, history: back.history })
+      and back.history.cancels_trip_of(sent.history, to_second(tx.now))
+      and back.history.is_restored_from(sent.history)
+  }
+
+  claim every other: Text {
+    other == id or identical(state.batches.row(other), (old state).batches.row(other))
+  }
+
   var batch = error.found(state.batches.get(id))
   :in_transit(trip) = batch.history.place
     else fail error.conflict("That batch isn't in transit.", code: "not_in_transit")
   origin = trip.way_back(to_second(tx.now))
     else fail error.conflict("It's too late to cancel that transfer.", code: "too_late")
 
-  // In this order, since it may have been redirected to where it began.
-  _ = withdraw(edit state, id, batch.doses)
-  reserve_room(edit state, origin, batch.doses)
+  // It has room already if it was redirected to where it began.
+  if origin != batch.fridge() {
+    reserve_room(edit state, origin, batch.doses)
+    _ = withdraw(edit state, id, batch.doses)
+  }
 
   product = state.product_of(batch)
   (was_struck, was_narrowed) = (batch.history.is_struck(), batch.history.needs_recheck)
@@ -247,7 +272,7 @@ pub fn cancel(edit state: State, edit tx: Tx, id: Str, note: Note) {
     ledger.add(edit state, edit tx, id, batch, Event { kind: :limits_narrowed })
   }
 
-  state.batches.insert(id, batch)
+  state.batches.put(id, batch)
 }
 
 pub data Removal { doses: Doses, reason: Reason, note: Note? = none }
