@@ -1,5 +1,5 @@
 #!/usr/bin/env python3
-"""Runs the built server at full size: the largest check-in and revision, a blackout of half a region, a kill and a frost."""
+"""Runs the built server at full size: the largest check-in, revision and cancellation, a blackout of half a region, a kill and a frost."""
 import http.client
 import json
 import os
@@ -123,6 +123,30 @@ def try_largest_strike():
     assert count_items("/extremes") == MOST_BATCHES
 
 
+def try_largest_cancellation():
+    """All of the fullest fridge is sent off, and stays there through the largest check-in."""
+    (home, key), (away, _) = add_fridge(0, 1_000_000_000), add_fridge(1, 1_000_000_000)
+    settings = {"limits": chilled, "reading_interval_seconds": 1, "max_gap_seconds": 3600}
+    call(pharmacist, "PUT", f"/fridges/{home}/settings", settings)
+    check_in(key, [(time.time() - 2000, 5)])
+    batches = [deliver(home, number)["id"] for number in range(MOST_BATCHES)]
+    order = {"from": home, "to": away, "doses": 10, "even_if_unsuitable": True}
+    for batch in batches:
+        call(nurse, "POST", "/transfers", {**order, "batch": batch})
+    stayed = deliver(home, 0)["id"]
+
+    now = time.time()
+    with timed("the largest check-in after a transfer"):
+        check_in(key, [(now + 30 - age, 12 if 0 < age < 10 else 5) for age in range(MOST_READINGS)])
+    note = {"note": "💉" * 2000}
+    with timed("cancelling a fridge's transfers"):
+        back = [call(nurse, "POST", f"/batches/{batch}/cancellation", note) for batch in batches[:-1]]
+    assert call(nurse, "GET", f"/batches/{stayed}")["exposure_seconds"] == 10
+    assert [batch["exposure_seconds"] for batch in back] == [number * 60 + 10 for number in range(MOST_BATCHES - 1)]
+    refusal = call(nurse, "POST", f"/batches/{batches[-1]}/cancellation", note, expected=(409,))
+    assert refusal["error"] == "too_many_batches"
+
+
 def try_frost(keys):
     """The region's product gets absolute limits, and then all of its fridges freeze."""
     with timed("adding absolute limits"):
@@ -206,3 +230,4 @@ with running_server():
     try_largest_revision()
     try_largest_strike()
     try_frost(region_keys)
+    try_largest_cancellation()
