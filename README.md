@@ -46,7 +46,7 @@ The time between two readings is exposure if either is outside the product's lim
 | `over_exposed` | Its `exposure_seconds` and `provisional_seconds` (the time that a latest reading outside the limits counts for) are over the allowance | Nothing, once readings confirm it, short of a revised allowance |
 | `gap` | Some of its past has no readings | A pharmacist's release, or the missing log of a silent fridge that it left |
 | `fridge_silent` | Its fridge's reading is overdue | That fridge's readings, which may leave a gap |
-| `in_transit` | It's on its way to the fridge that lists it | Its arrival |
+| `in_transit` | It's on its way to the fridge that lists it | Its arrival, or a cancellation |
 | `limits_narrowed` | A revision narrowed its product's limits, or added or narrowed its absolute limits, and it had met a reading beyond that new limit | A pharmacist's recheck |
 | `extreme_temperature` | A reading beyond its product's `absolute_limits` has struck it | A pharmacist's clearance |
 | `rejected` | A pharmacist said so | Nothing |
@@ -54,6 +54,8 @@ The time between two readings is exposure if either is outside the product's lim
 A batch has *met* every reading received so far from its stays in fridges, with the one just before and the one just after each, and any `celsius` that was reported for it. A revision doesn't judge those again, so `limits_narrowed` changes neither the tolerance left nor the plan.
 
 A reading beyond the absolute limits *strikes* a batch as the batch meets it, whatever allowance it has left, unless it was taken more than `max_gap_seconds` before the doses came or after they left. The batch's `extremes` are the `coldest_celsius`, the `warmest_celsius` and the number of `readings` that have struck it since it was last cleared, or null. A reading counts once for each stay that it strikes. A plan gives struck stock no room, and lists it as unplaced if its fridge has failed.
+
+A transfer that never set off can be *cancelled* within 3,600 seconds of the trip's start, even if it was redirected. The batch goes back to the fridge where the trip began, and isn't charged for a trip. It's judged by that fridge's readings instead, like doses that stayed.
 
 `tolerance_left_seconds` is the worst case: the allowance, less the exposure and all the time that's in doubt.
 
@@ -70,6 +72,7 @@ Bodies are JSON, and `?` marks an optional field. Send an `Idempotency-Key` head
 | Nurse or pharmacist | `POST /deliveries` | `product, lot_code, fridge, doses, exposure_seconds?, even_if_unsuitable?` |
 | | `POST /transfers` | `batch, from, to, doses, even_if_unsuitable?`. For a batch in transit, this redirects it, and `from` is where it was going |
 | | `POST /batches/:id/arrival` | `fridge, in_cool_box?` |
+| | `POST /batches/:id/cancellation` | `note`. It gets 409 `not_in_transit`, then `too_late`, then `no_room` or `too_many_batches` if the fridge has filled up since |
 | | `POST /batches/:id/removals` | `doses, note?, reason`: `administered` (refused if held), `administered_in_error`, `discarded`, `returned` or `miscounted` |
 | | `POST /batches/:id/exposure` | `seconds, celsius?, note`, for exposure that no fridge saw |
 | Pharmacist | `POST /products`, `PUT /products/:id` | `name, limits: {min_celsius, max_celsius}, allowed_outside_seconds`, and `absolute_limits?`, which have to include `limits`. A revision that leaves them out keeps them |
@@ -100,16 +103,18 @@ The proofs take the word of Stet's store, and of the server's clock. They're abo
 Proved of every change that any route saves (`State.rules`):
 - A lot's batches add up to the doses delivered less those removed.
 - A fridge's batches, with those on their way, never exceed its capacity.
-- A batch never gains doses. A new one has no more than left the batch that it was split from, or else than its lot gained. The next seven lines hold across a split too.
+- A batch never gains doses. A new one has no more than left the batch that it was split from, or else than its lot gained. The next nine lines hold across a split too.
 - A batch's confirmed exposure never falls, and a rejection is never undone.
 - Only a pharmacist's request lifts `limits_narrowed`, and the range of readings that a batch has on record never shrinks.
 - A batch keeps its `extremes`, which only grow, unless a pharmacist's request clears them and changes nothing else in its history.
-- A batch gets new `extremes` only if they're beyond its product's absolute limits.
+- A batch gets new `extremes` only if they're beyond its product's absolute limits, or were when its fridge read them during a trip that's now cancelled.
 - Only a pharmacist's request shortens or clears a gap that's on record, or releases time in a silent fridge that the doses have left.
 - Time in a fridge that no reading has judged stays with the doses until that fridge sends one. That includes provisional time, and the gap of doses that were rescued from a silent fridge.
-- A trip's start never moves later, and when it ends all of it becomes exposure or a gap.
+- A trip's start never moves later, and when it ends all of it becomes exposure or a gap, unless it's cancelled.
+- A trip keeps the fridge that it began in, and what it has noted of that fridge's readings, or else can't be cancelled any more.
+- A cancellation puts a batch only in that fridge, only within the hour, and with the exposure, gaps, strikes and narrowed limits that were noted.
 - Each batch goes by its fridges' latest readings, and never by a stale copy. Unlike the others, this and the next aren't also checked as the server runs.
-- A change that narrows a product's limit, or adds or narrows an absolute one, holds each of its batches that has met a reading beyond it.
+- A change that narrows a product's limit, or adds or narrows an absolute one, holds each of its batches that has met a reading beyond it. If only a trip has noted such a reading, the hold waits for a cancellation.
 
 Proved of the functions that decide:
 - **Check-ins.** One that's accepted gives just its new readings, oldest first, to every batch that has time to be judged in that fridge, once, and with that batch's own limits. A reading adds exactly the warm or cold stretch or the hole that it shows, even to doses that have left, less what a release has covered. The batch has then met it, and still all that it had, but for a reading just before a stay that this one replaces. The loop that takes a batch through the readings is only tested, and so is which check-ins are accepted.
@@ -119,8 +124,9 @@ Proved of the functions that decide:
 - **Status.** A fridge is sent a flag for each of its batches and no other. It's sent its own settings, and the time of its own latest reading. A flag, or a batch that staff see, has the right product name and lot code, and says `usable` exactly when the doses are. With no news, they stay so up to `usable_until`. That it isn't needlessly early is only tested, and so is passing on the `holds`.
 - **Removals.** One is refused exactly when the doses aren't there, or are held and would be `administered`.
 - **Moves.** A delivery starts with the exposure that it came with. A transfer sends exactly the doses asked for, with all their confirmed and provisional exposure, their whole gap, the readings that they've met, their `extremes`, and any rejection or `limits_narrowed` hold, and leaves the rest as they were. An arrival adds exactly the trip. A valid transfer or arrival isn't refused.
+- **Cancellations.** One is accepted exactly when the batch is in transit, its trip has its first fridge on record and is at most an hour old, and that fridge has room for it. It adds just the exposure and the gap that the trip noted, and changes no other batch. Doses that had left a silent fridge, or were over-exposed, aren't usable after it. Each reading after the one that closes their stay notes exactly the stretch or the hole that doses which stayed get. Unless there was a release, the stay and the trip share the closing one, with no time lost or counted twice. Which readings a trip notes as met or as strikes is only tested. So are the loop that takes it through a check-in, its keeping the record for the whole hour, and the order of the refusals.
 - **Releases.** One adds the exposure that it's given, leaves no gap, and takes no provisional time or strike away. A late log is let off no more than was charged. That each charge is set only against the time that it decided is only tested, and so is that the route checks the gap that the pharmacist saw, and passes on their figure.
-- **Revisions.** One holds exactly the batches that have met a reading beyond a limit that it narrows or adds, and changes nothing else about any batch. A recheck adds the exposure that it's given, lifts that hold, and changes nothing else. That the route passes on the figure, and refuses a batch without the hold, is only tested.
+- **Revisions.** One holds exactly the batches that have met a reading beyond a limit that it narrows or adds, marks the trips that have noted one, and changes nothing else about any batch. A recheck adds the exposure that it's given, lifts that hold, and changes nothing else. That the route passes on the figure, and refuses a batch without the hold, is only tested.
 - **Settings.** They're accepted exactly when they leave the fridge's limits alone, or those are within the limits of every product in it or on its way to it, or the pharmacist insists.
 - **Plans.** From the stored rows, each dose in a fridge that has failed, or whose reading is wrong for its product, is either moved or listed as unplaced, and no other is. Each proposal has its batch's product name and lot code. Stock goes only to healthy fridges that are set within its limits and have room, and none that's rejected, over-exposed or struck goes. Other doses are left only if all such fridges are full, of doses or of batches, and none of that room went to doses with more tolerance left. The order of the list, ties, choosing the nearest fridge and `?fridge=` are only tested.
 
@@ -131,7 +137,7 @@ Checked on every change, but not proved:
 - Readings and the ledger are never rewritten. They're kept in Stet's tables on disk, which are experimental.
 
 Also only tested:
-- The routes as a whole. src/region.tests draws readings (warm, cold, late, retried or from a fast clock), deliveries, splits, trips, cool boxes, removals, decisions, changes of settings and limits, and power cuts. It also draws rescues with releases and late logs, and single readings, strikes and clearances around short stays. It compares each batch, flag and plan, and `GET /extremes`, with a minute-by-minute model, src/model.tests.
+- The routes as a whole. src/region.tests draws readings (warm, cold, late, retried or from a fast clock), deliveries, splits, trips, cancellations, cool boxes, removals, decisions, changes of settings and limits, and power cuts. It also draws rescues with releases and late logs, single readings, strikes and clearances around short stays, and readings, decisions and revisions during trips that are then cancelled. It compares each batch, flag and plan, and `GET /extremes`, with a minute-by-minute model, src/model.tests.
 - That a revision keeps the absolute limits that it leaves out.
 - Roles, fridge keys, the ledger's entries, races, and retries after crashes and disk faults. All staff may read all the data, so the only secrets are passwords, keys and invitation codes, which Stet's library keeps.
-- Size. test/run.py sends the largest check-in, has a revision hold 10,000 batches, plans for a blackout of half a region, and then freezes all of it. slow/large-region.sh, which the gate doesn't run, takes that up to 3,000 fridges. With 2,000 fridges and 100,000 batches, a plan took under a second, and the server under 200 MB. With 150,000 batches, all struck, reading every page of `GET /extremes` took two seconds. A check-in gets 422 if it takes over a second, which happened with 1,000 readings once 25,000 batches had left a silent fridge, and with a single reading at 60,000. A revision held 10,000 batches in a quarter of a second and 80,000 in under three, during which other writes wait. At 150,000 it got 413 and changed nothing.
+- Size. test/run.py sends the largest check-in, has a revision hold 10,000 batches, plans for a blackout of half a region, freezes all of it, and cancels the transfers of a full fridge. slow/large-region.sh, which the gate doesn't run, takes that up to 3,000 fridges. With 2,000 fridges and 100,000 batches, a plan took under a second, and the server under 200 MB. With 150,000 batches, all struck, reading every page of `GET /extremes` took two seconds. A check-in gets 422 if it takes over a second, which happened with 1,000 readings once 25,000 batches had left a silent fridge, and with a single reading at 60,000. A check-in also rewrites the batches that set off from its fridge in the last hour and haven't arrived, which took a quarter of a second for 10,000. A revision held 10,000 batches in a quarter of a second and 80,000 in under three, during which other writes wait. At 150,000 it got 413 and changed nothing.
