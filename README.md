@@ -98,37 +98,42 @@ A fridge *suits* a product if its latest reading is current and within its setti
 
 ## What's proved, and what's tested
 
-The proofs take the word of Stet's store, and of the server's clock. They're about the values that a reply is made from, so how a route passes those on and writes them as JSON is only tested.
+The proofs trust Stet's store and the server's clock. They don't cover how a route hands a request's fields to the proved code, how it writes the answer as JSON, or which refusal comes first. Those are only tested.
+
+Below, a *stay* is a batch's time in one fridge. A *trip's account* is what the fridge that it began in has shown since: the exposure, gaps, strikes and `limits_narrowed` hold that the batch gets if the transfer is cancelled.
 
 Proved of every change that any route saves (`State.rules`):
 - A lot's batches add up to the doses delivered less those removed.
 - A fridge's batches, with those on their way, never exceed its capacity.
-- A batch never gains doses. A new one has no more than left the batch that it was split from, or else than its lot gained. The next nine lines hold across a split too.
+- A batch never gains doses. A new one has no more than were split off or delivered for it.
+- Each batch goes by its fridges' latest readings, and never by a stale copy.
+- Narrowing a product's limits, or adding or narrowing its absolute limits, holds each batch that has met a reading beyond the new limit. If the reading is only in a trip's account, the hold waits for a cancellation.
+
+Also proved of every change, even one that splits a batch:
 - A batch's confirmed exposure never falls, and a rejection is never undone.
-- Only a pharmacist's request lifts `limits_narrowed`, and the range of readings that a batch has on record never shrinks.
-- A batch keeps its `extremes`, which only grow, unless a pharmacist's request clears them and changes nothing else in its history.
-- A batch gets new `extremes` only if they're beyond its product's absolute limits, or were when its fridge read them during a trip that's now cancelled.
-- Only a pharmacist's request shortens or clears a gap that's on record, or releases time in a silent fridge that the doses have left.
+- Only a pharmacist lifts `limits_narrowed`, and the range of readings that a batch has on record never shrinks.
+- A batch's `extremes` only grow until a pharmacist clears them, which changes nothing else in its history.
+- A batch gets new `extremes` only if they're beyond its product's absolute limits, or were when they entered the account of a trip that's now cancelled.
+- Only a pharmacist shortens or clears a gap that's on record, or releases time in a silent fridge that the doses have left.
 - Time in a fridge that no reading has judged stays with the doses until that fridge sends one. That includes provisional time, and the gap of doses that were rescued from a silent fridge.
 - A trip's start never moves later, and when it ends all of it becomes exposure or a gap, unless it's cancelled.
-- A trip keeps the fridge that it began in, and what it has noted of that fridge's readings, or else can't be cancelled any more.
-- A cancellation puts a batch only in that fridge, only within the hour, and with the exposure, gaps, strikes and narrowed limits that were noted.
-- Each batch goes by its fridges' latest readings, and never by a stale copy. Unlike the others, this and the next aren't also checked as the server runs.
-- A change that narrows a product's limit, or adds or narrows an absolute one, holds each of its batches that has met a reading beyond it. If only a trip has noted such a reading, the hold waits for a cancellation.
+- For as long as a trip can be cancelled, it keeps the fridge that it began in, and loses nothing from its account.
+- A cancellation puts a batch only in that fridge, only within the hour, and with all that's in the trip's account.
 
 Proved of the functions that decide:
-- **Check-ins.** One that's accepted gives just its new readings, oldest first, to every batch that has time to be judged in that fridge, once, and with that batch's own limits. A reading adds exactly the warm or cold stretch or the hole that it shows, even to doses that have left, less what a release has covered. The batch has then met it, and still all that it had, but for a reading just before a stay that this one replaces. The loop that takes a batch through the readings is only tested, and so is which check-ins are accepted.
-- **Strikes.** A check-in strikes a batch exactly when the batch meets one of its readings that's beyond the absolute limits and near enough to the stay, and otherwise leaves its `extremes` alone. So doses that were in the fridge as such a reading was taken are struck, even if they've left or been released. The figures that a check-in's strikes leave in `extremes` are only tested. A delivery or an arrival adds exactly the strike that the fridge's latest reading calls for, and so does a reported temperature, though that the route passes it on is only tested.
-- **Clearances.** One is accepted exactly when the batch has the extremes that were given, and isn't in a fridge whose latest reading is beyond its absolute limits. It lifts that hold, and changes nothing else about any batch. Which refusal comes first is only tested.
+- **Check-ins.** An accepted one gives just its new readings, once and oldest first, to every batch that has time to be judged in that fridge, with that batch's own limits. Each reading adds exactly the exposure or the gap that it shows, even to doses that have left, less what a release has covered. The batch has then met that reading. It forgets no other, unless this one replaces it as the reading just before a stay. The loop that takes a batch through the readings is only tested, and so is which check-ins are accepted.
+- **Strikes.** A check-in strikes a batch exactly when the batch meets one of its readings that's beyond the absolute limits and near enough to the stay. So doses that were in the fridge as such a reading was taken are struck, even if they've left or been released. The figures that it leaves in `extremes` are only tested. A delivery or an arrival adds exactly the strike that the fridge's latest reading calls for, and a reported temperature strikes exactly when it's beyond the absolute limits.
+- **Clearances.** One is accepted exactly when the batch has the extremes that were given, and isn't in a fridge whose latest reading is beyond its absolute limits. It lifts that hold, and changes nothing else about any batch.
 - **Usable.** Doses are usable exactly when they're in a fridge with a current reading, have no gap, rejection, strike or `limits_narrowed` hold, and their confirmed and provisional exposure are within their allowance. Silence never lowers their provisional exposure. The tolerance left is the allowance less that exposure, the gaps, and any trip or silence so far.
-- **Status.** A fridge is sent a flag for each of its batches and no other. It's sent its own settings, and the time of its own latest reading. A flag, or a batch that staff see, has the right product name and lot code, and says `usable` exactly when the doses are. With no news, they stay so up to `usable_until`. That it isn't needlessly early is only tested, and so is passing on the `holds`.
-- **Removals.** One is refused exactly when the doses aren't there, or are held and would be `administered`.
-- **Moves.** A delivery starts with the exposure that it came with. A transfer sends exactly the doses asked for, with all their confirmed and provisional exposure, their whole gap, the readings that they've met, their `extremes`, and any rejection or `limits_narrowed` hold, and leaves the rest as they were. An arrival adds exactly the trip. A valid transfer or arrival isn't refused.
-- **Cancellations.** One is accepted exactly when the batch is in transit, its trip has its first fridge on record and is at most an hour old, and that fridge has room for it. It adds just the exposure and the gap that the trip noted, and changes no other batch. Doses that had left a silent fridge, or were over-exposed, aren't usable after it. Each reading after the one that closes their stay notes exactly the stretch or the hole that doses which stayed get. Unless there was a release, the stay and the trip share the closing one, with no time lost or counted twice. Which readings a trip notes as met or as strikes is only tested. So are the loop that takes it through a check-in, its keeping the record for the whole hour, and the order of the refusals.
-- **Releases.** One adds the exposure that it's given, leaves no gap, and takes no provisional time or strike away. A late log is let off no more than was charged. That each charge is set only against the time that it decided is only tested, and so is that the route checks the gap that the pharmacist saw, and passes on their figure.
-- **Revisions.** One holds exactly the batches that have met a reading beyond a limit that it narrows or adds, marks the trips that have noted one, and changes nothing else about any batch. A recheck adds the exposure that it's given, lifts that hold, and changes nothing else. That the route passes on the figure, and refuses a batch without the hold, is only tested.
-- **Settings.** They're accepted exactly when they leave the fridge's limits alone, or those are within the limits of every product in it or on its way to it, or the pharmacist insists.
-- **Plans.** From the stored rows, each dose in a fridge that has failed, or whose reading is wrong for its product, is either moved or listed as unplaced, and no other is. Each proposal has its batch's product name and lot code. Stock goes only to healthy fridges that are set within its limits and have room, and none that's rejected, over-exposed or struck goes. Other doses are left only if all such fridges are full, of doses or of batches, and none of that room went to doses with more tolerance left. The order of the list, ties, choosing the nearest fridge and `?fridge=` are only tested.
+- **Status.** A fridge is sent its own settings, the time of its latest reading, and a flag for each of its batches and no other. A flag, or a batch that staff see, has its product's name and its lot's code, and says `usable` exactly when the doses are. With no news, they stay usable up to `usable_until`. It's only tested that this time isn't needlessly early, and that the reply lists the right `holds`.
+- **Deliveries.** A new batch has the product, doses, fridge and exposure that were given. That it's filed under the lot code that was given is only tested, and so is which deliveries are accepted.
+- **Removals.** One is refused exactly when the doses aren't there, or are held and would be `administered`. That it takes out the number that was given is only tested.
+- **Moves.** A transfer sends exactly the doses asked for, and leaves the rest as they were. They take all their confirmed and provisional exposure, their whole gap, the readings that they've met, their `extremes`, and any rejection or `limits_narrowed` hold. An arrival adds exactly the trip. A valid transfer or arrival isn't refused.
+- **Cancellations.** One is accepted exactly when the batch is in transit, its trip is at most an hour old and still has its account, and the fridge that it began in has room. It adds just the exposure and the gap in that account, and changes no other batch. It doesn't make doses usable if they were over-exposed, or had a gap that no pharmacist has released. It's only tested that a trip keeps its account for the whole hour, and that the account adds up to what doses that stayed would get. Of that sum, only the exposure or gap from a single reading is proved. Striking a batch again after a clearance on the road isn't proved either, and REVIEWS.md has two cases where that goes wrong.
+- **Releases.** One adds the exposure that it's given, leaves no gap, and takes no provisional time or strike away. If a late log shows exposure in the released time, no more of it is waived than the pharmacist charged. It's only tested that a charge waives nothing outside the time that it decided, and that a release needs the gap that the pharmacist saw.
+- **Revisions.** One holds exactly the batches that have met a reading beyond a limit that it narrows or adds. If a trip's account has such a reading, it puts the hold in that account. It changes nothing else about any batch. A recheck adds the exposure that it's given, lifts that hold, and changes nothing else. That it's refused for a batch without the hold is only tested.
+- **Settings.** They're accepted exactly when they leave the fridge's limits alone, or those are within the limits of every product in it or on its way to it, or the pharmacist insists. Doses that have been sent from it don't count, though a cancellation may bring them back.
+- **Plans.** Each dose in a fridge that has failed, or whose reading is wrong for its product, is either moved or listed as unplaced, and no other is. Each proposal has its batch's product name and lot code. Stock goes only to healthy fridges that are set within its limits and have room, and none that's rejected, over-exposed or struck goes. Other doses are left only if the plan fills all such fridges, with doses or with batches, and gives none of that room to doses with more tolerance left. The order of the list, ties, choosing the nearest fridge and `?fridge=` are only tested.
 
 Checked on every change, but not proved:
 - Two new batches in one change don't draw on the same doses.
