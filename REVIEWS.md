@@ -43,3 +43,45 @@ Good stock is held or lost:
 - **A plan can leave doses unplaced that it could have saved.** A hardy product took the only fridge that suited a frail one, while another that suited it stayed empty.
 
 Also, README.md says that a repeat with an `Idempotency-Key` gets the first reply. For an invitation or a fridge's key it gets 409 `already_done`, so the admin has to ask for a new one.
+
+## 2027-01-08, a second review, at 05df249
+
+I found one small bug, which is a missing entry in the ledger. The code hasn't changed since the review above, so its bugs and questions are still open, and I don't repeat them.
+
+### What I tried
+- **Upgrades** from builds of all three earlier layouts, in the middle of 180 random histories, and of a first-layout region with 100,000 batches and 16 million readings. Nothing was lost. The previous build refuses the new data.
+- **Decisions,** in those histories and in 180 more with a kill halfway. I replayed each ledger against the stock, and checked from each batch's itinerary that no strike or narrowing was missed. Where no product was revised, I checked its exposure and gap too.
+- **Cancellations,** in 2,000 pairs of cancelled doses and doses that stayed, with fast and slow fridge clocks, revisions and new settings. Their holds and `extremes` always matched. Here and above, exposure and gaps differed only as NOTES.md says they do when a warm reading ends a hole that the transfer fell in.
+- **Plans** for 40 random regions, against a separate planner, and then carried out in any order. I also carried out one of 50,000 transfers, and asked for 300 large plans at once. Of those, 36 got 503, and check-ins stayed fast.
+- **Data files** that were removed, cut short, corrupted, swapped for older ones, replaced while in use or reached by a link, and a journal that couldn't grow. The server refused to start or gave an error wherever data was lost, with one exception that's listed last below.
+- Misspelt and repeated fields, ranges of readings, paging while a list shrinks, accented names, reused idempotency keys, and README.md's example.
+
+I didn't change the server's clock, or wait out the hour for a cancellation.
+
+### Bug
+**A cancellation leaves a narrowing out of the ledger if the batch is already held for an earlier one.**
+- Input: a product has limits of 2 to 8 °C, and a batch of it is in A, which reads 7.5 and then 5 °C. A pharmacist revises the limits to 2 to 7 °C, which holds it. A nurse sends it to B, and A reads 5, 2.5 and 5 °C. The limits are revised to 3 to 7 °C, and the nurse cancels the transfer.
+- Right answer: a second `limits_narrowed` in its ledger, at the cancellation. NOTES.md says that each later narrowing that catches a batch "is entered in the ledger even if it's still held", and that the cancellation "is when the ledger gets it". The program does enter it if the batch is never sent, or if it wasn't already held.
+- What it did: the ledger is `delivered`, `limits_narrowed`, `sent` and `transfer_cancelled`. The batch is still held, but nothing on it or in its ledger shows that it was also too cold. One recheck, for the warm reading, makes it usable.
+
+### For the owner to decide
+I saw each of these happen, and each could hurt a user. Those marked † aren't spelled out in NOTES.md or README.md.
+
+Stock that may be spoiled shows as usable:
+- **Doses that never left lose their fridge's frost, unless the transfer is cancelled.** † 4 of 10 doses were sent, and A then read 5, −5 and 5 °C. The 4 were redirected to A and arrived there, and were usable beside the 6 that were struck. After `too_late`, a trip like that is the only way to put them back.
+- **A reading that's overtaken by the next is dropped, even a frost.** A's −10 °C came just after its next reading of 5 °C, and got `out_of_order`. The good readings were close enough to leave no gap, so the stock stayed usable, and staff can see no trace of the frost.
+- **Correcting a mistyped `max_gap_seconds` doesn't help with a fridge that has died.** After 900,000 was put right, the fridge still showed as healthy, and its stock as usable for ten more days. Its next reading left no gap.
+- **A pharmacist can lift a hold for something that they haven't seen.** † A recheck doesn't say which narrowing it's for, and the batch looks the same after a second one. And a clearance for one reading of −3 °C, when sent again, also cleared a later reading of −3 °C.
+- **A delivery isn't compared with what's known of its lot code.** † The same code was accepted under a second product, as a second lot with that product's limits, though NOTES.md says that lot codes "belong to one product". Rejected doses that were removed as `miscounted` and delivered again were usable.
+- **Raising an allowance makes over-exposed stock usable, with no entry in its ledger.** So a typing slip frees it unnoticed.
+- **Narrowing a product past its fridge's settings warns nobody.** † A product that was revised to 4 to 6 °C stayed in a fridge that's told to keep 2 to 8 °C, and wasn't in the plan.
+- **When the store is full, a rejection gets 507,** so the fridge goes on showing that batch as usable until its reading is overdue.
+
+Good stock is held or lost:
+- **A plan can give the last room to doses that can't survive the trip.** Doses with 10 seconds left were sent about 600 km, and sound ones were left unplaced in the warm fridge.
+- **Giving absolute limits to a product with stock from the first layout holds all of that stock.** The revision's reply doesn't say so, and each of the 100,000 batches would need its own recheck.
+- **A nurse can make a fridge's check-ins fail.** After 400 moves and 800 splits of one batch between two silent fridges, a log of 1,000 readings got 422. A single reading still went through.
+
+Access and data:
+- **An admin who has been disabled can come back.** They had invited a spare admin and kept the code. With it they joined, and disabled the admin who had shut them out. It took a restart with a new `ADMIN_NAME` to undo.
+- **A journal that's cut short after a crash opens without its last changes.** † With 3,000 bytes gone, five rejected batches were usable again, and only the server's log mentioned a torn end. That's Stet's store, which can't tell it from an unfinished write. After a clean stop, it refuses the same cut.
