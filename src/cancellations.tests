@@ -1,15 +1,17 @@
 // Transfers that never set off.
+import json
 import tasks
 import server/scenarios { Reply, move_clock, power_loss, start }
 import ./helpers {
   Device, Team, cancellation_form, clearance_form, delivery, events_in, frail_product_form,
-  hire_team, product_form, steady, with_server,
+  hire_team, product_form, release_form, steady, with_server,
 }
+import ./units { Celsius }
 
 with scenarios
 
 // Three fridges that take 100 doses each. `batch` is 10 doses that were delivered to `a` at
-// `opened`, with a minute of exposure.
+// `opened`.
 data Ward {
   team: Team,
   product: Text,
@@ -20,14 +22,23 @@ data Ward {
   opened: Moment,
 }
 
-fn open_ward() -> Ward {
+// Its doses come with a minute of exposure, and have no absolute limits.
+fn open_ward() -> Ward { open_ward_with(product_form(6h), exposure: 1m) }
+
+// Its doses come with none, and have absolute limits of 0 to 25 degrees.
+fn open_frail_ward() -> Ward {
+  open_ward_with(frail_product_form(allowance: 6h), exposure: 0s)
+}
+
+fn open_ward_with(new_product: Str, exposure: Duration) -> Ward {
   team = hire_team()
-  (clinic, product) = (team.add_clinic(), team.add_product(6h))
+  clinic = team.add_clinic()
+  product = team.pharmacist.post("/products", new_product).text_at("id")
   [a, b, c] = List.filled_by(3, _ => team.connect(team.add_fridge(clinic))) else panic("it has 3")
   opened = Clock.now().round_up(1m)
   move_clock(opened + 1ms - Clock.now())
   for fridge in [a, b, c] { expect fridge.report([(0s, 5)]).status() == 200 }
-  form = delivery(product, a.id, 10).put("exposure_seconds", 60)
+  form = delivery(product, a.id, 10).put("exposure_seconds", exposure.seconds())
   batch = team.nurse.post("/deliveries", form.finish()).text_at("id")
   Ward { team, product, a, b, c, batch, opened }
 }
@@ -42,6 +53,15 @@ fn Ward.wait_until(self, time: Duration) {
   }
 
   @skip_to(time)
+}
+
+// The same, but `a` reads `celsius` at `time`.
+fn Ward.read_at(self, time: Duration, celsius: Celsius) {
+  @wait_until(time - 1s)
+  @skip_to(time)
+  reading = json.object().put("at", Clock.now()).put("celsius", celsius).finish()
+  expect @a.client.post("/check-in", `{"readings":[` + reading + `]}`).status() == 200
+  for fridge in [@b, @c] { expect fridge.report([(0s, 5)]).status() == 200 }
 }
 
 // Sends doses to `b` a minute after they were delivered.
@@ -309,5 +329,54 @@ test "a recheck on the road stands, unless the fridge had more readings beyond t
     form = `{"outside_seconds":0,"note":"Read the log"}`
     expect team.pharmacist.post("/batches/{batch}/recheck", form).status() == 200
     expect team.cancel(batch).json_at("holds") == holds
+  })
+}
+
+test "doses that are put back after the hour are held for a gap, and not struck" {
+  with_server(() => {
+    ward = open_frail_ward()
+    (team, part) = (ward.team, ward.send(4))
+    ward.read_at(30m, -5)
+    ward.wait_until(80m)
+    if each(false, true) {
+      power_loss()
+      start([])
+    }
+
+    ward.wait_until(91m)
+    expect is_refused(team.cancel(part), "too_late")
+    expect team.send(part, ward.b, ward.a, 4).status() == 201
+    back = team.receive(part, ward.a)
+    expect back.json_at("holds") == `["gap"]` and back.int_at("gap.seconds") == 5_400
+    expect back.json_at("gap.from") == json.encode(ward.opened + 1m)
+    expect back.json_at("gap.until") == json.encode(ward.opened + 91m)
+    expect back.int_at("exposure_seconds") == 0 and back.int_at("tolerance_left_seconds") == 16_200
+    expect back.json_at("extremes") == "null"
+
+    stayed = ward.look_at(ward.batch)
+    expect stayed.int_at("exposure_seconds") == 600 and stayed.json_at("holds") == struck
+  })
+}
+
+test "only a trip that arrives where it began is a gap, however it was split" {
+  with_server(() => {
+    ward = open_frail_ward()
+    (team, batch) = (ward.team, ward.send(10))
+    ward.wait_until(5m)
+    part = team.send(batch, ward.b, ward.a, 3).text_at("id")
+    expect team.send(batch, ward.b, ward.c, 7).status() == 201
+    ward.wait_until(11m)
+    (back, away) = (team.receive(part, ward.a), team.receive(batch, ward.c))
+    expect back.json_at("holds") == `["gap"]` and back.int_at("gap.seconds") == 600
+    released = team.pharmacist.post("/batches/{part}/release", release_form(back))
+    for shown in [released, away] {
+      expect shown.text_at("status") == "usable" and shown.int_at("exposure_seconds") == 600
+    }
+
+    ward.wait_until(20m)
+    expect team.send(batch, ward.c, ward.a, 7).status() == 201
+    ward.wait_until(30m)
+    returned = team.receive(batch, ward.a)
+    expect returned.text_at("status") == "usable" and returned.int_at("exposure_seconds") == 1_200
   })
 }

@@ -39,13 +39,13 @@ pub fn product_form(allowance: Duration) -> Text {
     .finish()
 }
 
-// One that has 72 hours, and absolute limits.
-pub fn frail_product_form(low: Int = 0, high: Int = 25) -> Text {
+// One that also has absolute limits.
+pub fn frail_product_form(low: Int = 0, high: Int = 25, allowance: Duration = 72h) -> Text {
   json.object()
     .put("name", "MMR")
     .object("limits", json.object().put("min_celsius", 2).put("max_celsius", 8))
     .object("absolute_limits", json.object().put("min_celsius", low).put("max_celsius", high))
-    .put("allowed_outside_seconds", 259_200)
+    .put("allowed_outside_seconds", allowance.seconds())
     .finish()
 }
 
