@@ -32,8 +32,9 @@ pub data Fridge {
   log: List<Sample> = [],
 }
 
-// `heard` is how many readings the fridge had sent when the doses came.
-pub type Place = fridge(number: Size, heard: Size) | road | cool_box
+// `heard` is how many readings the fridge had sent when the doses came. `unknown` is a trip in a
+// cool box, or one on which they may never have left the shelf.
+pub type Place = fridge(number: Size, heard: Size) | road | unknown
 
 // The minutes of a leg that a pharmacist decided on at one go. `credit` is what they must have
 // charged for those of them that a late log could still speak for. `is_early` is whether
@@ -94,7 +95,7 @@ fn Model.end_of(self, leg: Leg) -> Int {
 fn Model.judge(self, product: Size, leg: Leg, minute: Int) -> Verdict {
   :fridge(number, heard) = leg.place else {
     if leg.until is none { return :pending }
-    return if leg.place is :cool_box { :hole } else { :outside }
+    return if leg.place is :unknown { :hole } else { :outside }
   }
 
   log = @fridges[number].log
@@ -311,10 +312,11 @@ pub fn Model.send(edit self, number: Size, to: Size, doses: Int, new_id: Str) {
 
 pub fn Model.arrive(edit self, number: Size, in_cool_box: Bool) {
   stay = @new_stay(@batches[number].fridge)
+  is_back = @batches[number].fridge == @batches[number].origin()
   edit legs = @batches[number].legs
   edit trip = legs[legs.size - 1]
   trip.until = stay.from
-  if in_cool_box { trip.place = :cool_box }
+  if in_cool_box or is_back { trip.place = :unknown }
   legs.push(stay)
   @strike(number, @batches[number].legs.size - 1, [])
 }

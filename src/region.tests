@@ -592,3 +592,31 @@ test "cancelled trips agree with the model" (events: [Meanwhile; 40]) {
 
   play(steps)
 }
+
+// These keep to the road, where trips are split and redirected for more than an hour or for less,
+// while the fridge that the first began in reports or doesn't.
+type Detour =
+  | wait(Minutes)
+  | report(after: Minutes, temperature: Temperature)
+  | send(batch: Pick, hops: Hops, doses: FewDoses)
+  | arrive(batch: Pick, in_cool_box: Bool)
+  | restart
+
+test "trips that end anywhere, however late, agree with the model" (detours: [Detour; 20]) {
+  set_time_limit(5m)
+  var steps: List<Step> = [:send(batch: 0, hops: 1, doses: 6)]
+  for detour in detours {
+    steps.append(match detour {
+      :wait(minutes) => List.filled(3, :wait(minutes))
+      :report(after, temperature) => [
+        :wait(after),
+        :report(fridge: 0, temperature: temperature, is_fast: false),
+      ]
+      :send(batch, hops, doses) => [:send(batch: batch, hops: hops, doses: doses)]
+      :arrive(batch, in_cool_box) => [:arrive(batch: batch, in_cool_box: in_cool_box)]
+      :restart => [:restart]
+    })
+  }
+
+  play(steps)
+}
