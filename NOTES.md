@@ -17,6 +17,7 @@
 10. No stock is held for `extreme_temperature` unless a reading beyond its absolute limits struck it.
 11. A cancellation puts a batch only in the fridge where its trip began, and only within the hour.
 12. A trip that ended in an arrival is charged in full, and can't be cancelled.
+13. Time on a trip that arrives where it began holds the doses until a pharmacist decides.
 
 ## Other rules that a user would notice
 - Limits include both their ends, and stock whose exposure equals its allowance is still usable.
@@ -31,11 +32,10 @@
 - A product's absolute limits can be widened, but not taken away. A revision with `absolute_limits: null` keeps them, like one that leaves them out.
 - A reading that was too early or too late to strike has still been met, so a narrowing holds the batch for it. If it's the fridge's latest, it also stops a clearance there, however old it is.
 - The ledger's `extreme_temperature` has the extremes after the whole check-in. More strikes while the batch is held add no entry, and nor does a split.
-- Time on the road is all exposure, unless the nurse says that the stock went in a cool box. Then the trip is a gap.
 - Doses whose transfer is cancelled never left, so their stay goes on. Their fridge's readings since the transfer bring the exposure, gaps, strikes and `limits_narrowed` hold that they would have, by the limits and settings of the time. None of that shows until the cancellation, which is when the ledger gets it.
 - A cancellation takes back no confirmed exposure. So if a warm reading ends a hole that the transfer fell in, any time that it was charged for before the transfer stays exposure, and the rest of the hole is a gap.
 - If a pharmacist released time in a silent fridge while the doses were on the road, a cancellation starts a second stay there, from the transfer. A reading next to that moment can then strike both.
-- A trip that began before the service had cancellations gets `too_late`.
+- A trip that began before the service had cancellations gets `too_late`. One that began before it kept each trip's first fridge is charged like any other if it arrives there.
 - One bad reading stops a whole check-in, so that none is dropped unnoticed. A fridge that keeps sending it counts as silent.
 - If the server's clock was ahead and is put right, doses that were delivered or arrived meanwhile aren't judged until the time that they were stamped with, and can show as usable in a warm fridge. A fridge that followed that clock is refused until then. A pharmacist has to go through those batches by hand.
 - "Usable" speaks only of the cold chain, and not of expiry dates.

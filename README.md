@@ -55,6 +55,8 @@ A batch has *met* every reading received so far from its stays in fridges, with 
 
 A reading beyond the absolute limits *strikes* a batch as the batch meets it, whatever allowance it has left, unless it was taken more than `max_gap_seconds` before the doses came or after they left. The batch's `extremes` are the `coldest_celsius`, the `warmest_celsius` and the number of `readings` that have struck it since it was last cleared, or null. A reading counts once for each stay that it strikes. A plan gives struck stock no room, and lists it as unplaced if its fridge has failed.
 
+A trip is all exposure, unless the nurse says that it was `in_cool_box`, or it arrives at the fridge where it began. Then all of it is a gap, however long it took and however it was redirected or split. Doses that come back may never have left the shelf, but **that fridge's readings in between don't strike them,** so the pharmacist has to read those (`GET /fridges/:id/readings`) before a release. Only the readings just before and after a stay can strike, as on any move.
+
 A transfer that never set off can be *cancelled* within 3,600 seconds of the trip's start, even if it was redirected. The batch goes back to the fridge where the trip began, and isn't charged for a trip. It's judged by that fridge's readings instead, like doses that stayed.
 
 `tolerance_left_seconds` is the worst case: the allowance, less the exposure and all the time that's in doubt.

@@ -127,8 +127,9 @@ fn PastStay.provisional_exposure(self, limits: Limits) -> Length {
   max(@stay.provisional_exposure(@end(), limits) - (@credit else 0s), 0s)
 }
 
-// It has no `origin` if it's too old to cancel, or was saved without one.
-pub data Trip { to: Text, since: Moment, origin: Origin? = none }
+// `from` is the fridge that it began in. It has no `origin` once it's too old to cancel, and may
+// have been saved without either.
+pub data Trip { from: Text? = none, to: Text, since: Moment, origin: Origin? = none }
 
 pub type Place = stored(Stay) | in_transit(Trip)
 
@@ -356,14 +357,15 @@ pub fn History.depart(edit self, to: Str, now: Moment) {
     :in_transit(trip) => @place = :in_transit(Trip { ..trip, to })
     :stored(stay) => {
       @past.push(PastStay { stay, until: now })
-      @place =
-        :in_transit(Trip { to, since: now, origin: Origin { stay, was_struck: @is_struck() } })
+      origin = Origin { stay, was_struck: @is_struck() }
+      @place = :in_transit(Trip { from: stay.fridge, to, since: now, origin })
     }
   }
 }
 
 // Ends a trip at a fridge whose latest reading is `last`. Nothing took readings on the way, so the
-// trip is exposure, or a gap if the doses were in a cool box.
+// trip is exposure. It's a gap instead if the doses were in a cool box, or are back where they
+// began, since then they may never have left.
 pub fn History.arrive(edit self, last: Reading?, in_cool_box: Bool, absolute: Limits, now: Moment) {
   require @place is :in_transit(_)
   claim @carries(old self, now) and @ends_trip_of(old self, in_cool_box, now)
@@ -376,7 +378,7 @@ pub fn History.arrive(edit self, last: Reading?, in_cool_box: Bool, absolute: Li
 
   :in_transit(trip) = copy @place else panic("that's required")
   length = elapsed(trip.since, now)
-  if in_cool_box and length > 0s {
+  if (in_cool_box or trip.from == trip.to) and length > 0s {
     @count(Finding { gap: Gap { from: trip.since, until: now, length } })
   } else {
     @count(Finding { outside: length })

@@ -277,8 +277,13 @@ test "a trip follows its first fridge for as long as a fast clock leaves it time
   expect history.awaited_fridges() == []
 }
 
-test "a trip that was saved without its origin can't be cancelled" {
-  expect Trip { to: "b", since: minute(0) }.way_back(minute(0)) is none
+test "a trip that was saved without its origin can't be cancelled, and is exposure" {
+  trip = Trip { to: "b", since: minute(0) }
+  expect trip.way_back(minute(0)) is none
+
+  var saved = History { exposure: 0s, place: :in_transit(trip) }
+  saved.move(5, 10)
+  expect saved.exposure == 10m and saved.gap is none
 }
 
 // ## A plain model, which keeps everything and goes through it a minute at a time
@@ -306,7 +311,9 @@ fn Model.totals(self) -> (Int, Int) {
   var warm = 0, unknown = 0
   for n in 0..@now {
     visit = @visits.first_where(visit => visit.from <= n < (visit.until else @now)) else {
-      warm += 1
+      left = @visits.last_where(visit => visit.from <= n)?.fridge
+      reached = @visits.first_where(visit => visit.from > n)?.fridge
+      if left == reached { unknown += 1 } else { warm += 1 }
       continue
     }
 

@@ -393,7 +393,8 @@ pub spec fn History.carries(self, earlier: History, now: Moment) -> Bool {
 pub spec fn History.ends_trip_of(self, earlier: History, in_cool_box: Bool, now: Moment) -> Bool {
   :in_transit(trip) = earlier.place else return false
   length = between(trip.since, now)
-  (warm, unexplained) = if in_cool_box { (0, length) } else { (length, 0) }
+  is_gap = in_cool_box or trip.from == @fridge()
+  (warm, unexplained) = if is_gap { (0, length) } else { (length, 0) }
   @exposure.micros() == capped(earlier.exposure.micros() + warm) and every limits: Limits {
     @gap_time(limits) == capped(earlier.gap_time(limits) + unexplained)
   }

@@ -83,7 +83,8 @@ test "doses on the road can be turned back" {
     move_clock(3m)
     expect team.send(clinic.batch, b, a, 10).status() == 201
     move_clock(3m)
-    expect team.receive(clinic.batch, a).int_at("exposure_seconds") == 360
+    back = team.receive(clinic.batch, a)
+    expect back.int_at("gap.seconds") == 360 and back.int_at("exposure_seconds") == 0
     expect team.room_in(a) == 90 and team.room_in(b) == 100
   })
 }
