@@ -4,7 +4,7 @@ import tasks
 import server/scenarios { Reply, move_clock, power_loss, start }
 import ./helpers {
   Device, Team, cancellation_form, clearance_form, delivery, events_in, frail_product_form,
-  hire_team, product_form, release_form, steady, with_server,
+  hire_team, product_form, release_form, settings_form, steady, with_server,
 }
 import ./units { Celsius }
 
@@ -378,5 +378,44 @@ test "only a trip that arrives where it began is a gap, however it was split" {
     ward.wait_until(30m)
     returned = team.receive(batch, ward.a)
     expect returned.text_at("status") == "usable" and returned.int_at("exposure_seconds") == 1_200
+  })
+}
+
+fn Ward.set_a(self, take form: json.Writer) -> Reply {
+  @team.pharmacist.put("/fridges/{@a.id}/settings", form.finish())
+}
+
+test "a fridge's limits have to suit the doses that were sent from it, for the hour" {
+  with_server(() => {
+    ward = open_frail_ward()
+    batch = ward.send(10)
+    ward.wait_until(2m)
+    expect is_refused(ward.set_a(settings_form(-25, -15)), "unsuitable_fridge")
+    expect is_refused(ward.set_a(settings_form(0, 15)), "unsuitable_fridge")
+    ward.wait_until(3m)
+    expect ward.set_a(settings_form(3, 7)).status() == 200
+    ward.wait_until(30m)
+    expect ward.team.send(batch, ward.b, ward.c, 10).status() == 201
+    ward.wait_until(61m)
+    expect is_refused(ward.set_a(settings_form(-25, -15)), "unsuitable_fridge")
+    ward.wait_until(61m + 1s)
+    expect ward.set_a(settings_form(-25, -15)).status() == 200
+  })
+}
+
+test "sent doses don't bar a fridge's limits if a pharmacist insists, or once they arrive" {
+  with_server(() => {
+    ward = open_frail_ward()
+    batch = ward.send(10)
+    ward.wait_until(2m)
+    if each(false, true) {
+      expect ward.set_a(settings_form(0, 15).put("even_if_unsuitable", true)).status() == 200
+      ward.wait_until(3m)
+      expect ward.team.cancel(batch).status() == 200
+    } else {
+      expect ward.team.receive(batch, ward.b).status() == 200
+      ward.wait_until(3m)
+      expect ward.set_a(settings_form(0, 15)).status() == 200
+    }
   })
 }

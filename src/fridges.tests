@@ -1,5 +1,5 @@
 import server/scenarios
-import ./helpers { Device, OpenClinic, hire_team, open_clinic, with_server }
+import ./helpers { Device, OpenClinic, hire_team, open_clinic, settings_form, with_server }
 
 with scenarios
 
@@ -38,14 +38,6 @@ test "only a pharmacist changes a fridge's settings" {
     expect team.pharmacist.put(path, sent.replace("120", "60")).status() == 400
     expect team.pharmacist.put(path, sent).int_at("settings.max_gap_seconds") == 120
   })
-}
-
-fn settings_form(low: Celsius, high: Celsius, max_gap: Int = 900) -> json.Writer {
-  json
-    .object()
-    .object("limits", json.object().put("min_celsius", low).put("max_celsius", high))
-    .put("reading_interval_seconds", 300)
-    .put("max_gap_seconds", max_gap)
 }
 
 fn OpenClinic.set(self, fridge: Device, take form: json.Writer) -> scenarios.Reply {

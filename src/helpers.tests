@@ -2,6 +2,7 @@
 import json
 import server/scenarios { Reply, TestClient, anonymous, as_user, move_clock }
 import ./main
+import ./units { Celsius }
 
 pub fn with_server(scene: fn()) {
   scenarios.run(main.main, settings: ["ADMIN_NAME=admin", "ADMIN_PASSWORD=admin password"], scene)
@@ -61,6 +62,14 @@ pub fn Team.add_clinic(self, latitude: Int = 41) -> Text {
 pub fn Team.add_fridge(self, clinic: Str, capacity: Int = 100) -> Text {
   form = json.object().put("name", "Nevera").put("clinic", clinic).put("capacity", capacity)
   @admin.post("/fridges", form.finish()).text_at("id")
+}
+
+pub fn settings_form(low: Celsius, high: Celsius, max_gap: Int = 900) -> json.Writer {
+  json
+    .object()
+    .object("limits", json.object().put("min_celsius", low).put("max_celsius", high))
+    .put("reading_interval_seconds", 300)
+    .put("max_gap_seconds", max_gap)
 }
 
 pub fn delivery(product: Str, fridge: Str, doses: Int) -> json.Writer {
