@@ -89,10 +89,12 @@ fn revise(admin: Admin, request: Request, id: Str, revision: Revision) -> Respon
   })
 }
 
-// Whether these are within the limits of every product that's in the fridge or on its way to it.
-spec fn are_safe_for_stock(limits: Limits, state: State, fridge: Str) -> Bool {
+// Whether these are within the limits of every product that's in the fridge or on its way to it,
+// or that a cancellation could put back there.
+spec fn are_safe_for_stock(limits: Limits, state: State, fridge: Str, now: Moment) -> Bool {
   every id: Text {
-    if state.batches.row(id) is some(batch) and batch.fridge() == fridge {
+    if state.batches.row(id) is some(batch)
+        and (batch.fridge() == fridge or batch.history.home_at(now) == fridge) {
       state.product_row(batch) is some(product)
         and product.limits.min_celsius <= limits.min_celsius
         and limits.max_celsius <= product.limits.max_celsius
@@ -100,8 +102,8 @@ spec fn are_safe_for_stock(limits: Limits, state: State, fridge: Str) -> Bool {
   }
 }
 
-fn suit_stock(limits: Limits, state: State, fridge: Str) -> Bool {
-  claim result == are_safe_for_stock(limits, state, fridge)
+fn suit_stock(limits: Limits, state: State, fridge: Str, now: Moment) -> Bool {
+  claim result == are_safe_for_stock(limits, state, fridge, now)
 
   for row in state.batches.all_with_key(it => it.fridge, fridge) {
     if not state.product_of(row.value()).limits.include(limits) { return false }
@@ -116,17 +118,18 @@ fn apply_settings(
   id: Str,
   settings: Settings,
   even_if_unsuitable: Bool,
+  now: Moment,
 ) -> Fridge {
   claim succeeds
     == ((old state).fridges.row(id) is some(earlier)
       and (even_if_unsuitable
         or settings.limits == earlier.settings.limits
-        or are_safe_for_stock(settings.limits, old state, id)))
+        or are_safe_for_stock(settings.limits, old state, id, now)))
   claim if succeeds { state.fridges.row(id)?.settings == settings }
 
   fridge = error.found(state.fridges.get(id))
   needs_check = settings.limits != fridge.settings.limits and not even_if_unsuitable
-  if needs_check and not suit_stock(settings.limits, state, id) {
+  if needs_check and not suit_stock(settings.limits, state, id, now) {
     fail error.conflict(
       "Those limits aren't within those of all the stock in that fridge or on its way to it.",
       code: "unsuitable_fridge",
@@ -142,8 +145,9 @@ data SettingsForm is Json { settings: format.Flat<Settings>, even_if_unsuitable:
 
 fn set_settings(pharmacist: Pharmacist, request: Request, id: Str, form: SettingsForm) -> Response {
   database.write(request, pharmacist.caller, (state, tx) => {
-    revised = apply_settings(edit state, id, form.settings.value, form.even_if_unsuitable)
-    http.json_of(200, view(id, revised, tx.now))
+    now = to_second(tx.now)
+    revised = apply_settings(edit state, id, form.settings.value, form.even_if_unsuitable, now)
+    http.json_of(200, view(id, revised, now))
   })
 }
 

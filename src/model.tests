@@ -195,7 +195,9 @@ pub fn Model.suits(self, fridge: Size, product: Size) -> Bool {
 pub fn Model.may_set(self, fridge: Size, range: Range) -> Bool {
   range == @fridges[fridge].range or @batches.all(batch => {
     needed = @products[batch.product].range
-    batch.fridge != fridge or (needed.has(range.low) and needed.has(range.high))
+    may_be_there = batch.fridge == fridge
+      or (batch.is_in_transit() and batch.origin() == fridge and @time_on_road(batch) <= 60)
+    not may_be_there or (needed.has(range.low) and needed.has(range.high))
   })
 }
 

@@ -594,12 +594,13 @@ test "cancelled trips agree with the model" (events: [Meanwhile; 40]) {
 }
 
 // These keep to the road, where trips are split and redirected for more than an hour or for less,
-// while the fridge that the first began in reports or doesn't.
+// while the fridge that the first began in reports or doesn't, and fridges are given new limits.
 type Detour =
   | wait(Minutes)
   | report(after: Minutes, temperature: Temperature)
   | send(batch: Pick, hops: Hops, doses: FewDoses)
   | arrive(batch: Pick, in_cool_box: Bool)
+  | set_fridge(fridge: FridgeNumber, band: Band)
   | restart
 
 test "trips that end anywhere, however late, agree with the model" (detours: [Detour; 20]) {
@@ -614,6 +615,7 @@ test "trips that end anywhere, however late, agree with the model" (detours: [De
       ]
       :send(batch, hops, doses) => [:send(batch: batch, hops: hops, doses: doses)]
       :arrive(batch, in_cool_box) => [:arrive(batch: batch, in_cool_box: in_cool_box)]
+      :set_fridge(fridge, band) => [:set_fridge(fridge: fridge, band: band, max_gap: 6)]
       :restart => [:restart]
     })
   }
