@@ -12,7 +12,7 @@
 5. No fridge is given more doses than it has room for, counting those on their way to it.
 6. A plan sends stock only to healthy fridges, and the stock with the least tolerance left gets the room first.
 7. Stock that met a reading beyond a limit that was then narrowed isn't usable until a pharmacist has rechecked it.
-8. No fridge is given limits that don't suit its stock, unless a pharmacist insists.
+8. No fridge is given limits that don't suit its stock, or doses whose transfer from it can still be cancelled, unless a pharmacist insists.
 9. Stock that was struck by a reading beyond its absolute limits is never usable, wherever it goes and however it's split, until a pharmacist clears it.
 10. No stock is held for `extreme_temperature` unless a reading beyond its absolute limits struck it.
 11. A cancellation puts a batch only in the fridge where its trip began, and only within the hour.

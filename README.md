@@ -96,7 +96,7 @@ Bodies are JSON, and `?` marks an optional field. Send an `Idempotency-Key` head
 | | `POST /password`, `POST /logout` | `password, new_password` for the first |
 | Anyone | `POST /join`, `POST /login`, `GET /healthz` | `code, password` to join, and `name, password` to log in |
 
-A fridge *suits* a product if its latest reading is current and within its settings, and those are within the product's limits. A plan picks the nearest that does. A delivery or a transfer to any other needs `even_if_unsuitable`, or gets 409 `unsuitable_fridge`. So does changing a fridge's `limits` to ones that aren't within those of every product in it or on its way to it. A fridge takes up to 1,000 batches.
+A fridge *suits* a product if its latest reading is current and within its settings, and those are within the product's limits. A plan picks the nearest that does. A delivery or a transfer to any other needs `even_if_unsuitable`, or gets 409 `unsuitable_fridge`. So does changing a fridge's `limits` to ones that aren't within those of every product in it, on its way to it, or on a trip from it that isn't yet too late to cancel. A fridge takes up to 1,000 batches.
 
 ## What's proved, and what's tested
 
@@ -134,7 +134,7 @@ Proved of the functions that decide:
 - **Cancellations.** One is accepted exactly when the batch is in transit, its trip is at most an hour old and still has its account, and the fridge that it began in has room. It adds just the exposure and the gap in that account, and changes no other batch. It doesn't make doses usable if they were over-exposed, or had a gap that no pharmacist has released. It's only tested that a trip keeps its account for the whole hour, and that the account adds up to what doses that stayed would get. Of that sum, only the exposure or gap from a single reading is proved. Striking a batch again after a clearance on the road isn't proved either, and REVIEWS.md has two cases where that goes wrong.
 - **Releases.** One adds the exposure that it's given, leaves no gap, and takes no provisional time or strike away. If a late log shows exposure in the released time, no more of it is waived than the pharmacist charged. It's only tested that a charge waives nothing outside the time that it decided, and that a release needs the gap that the pharmacist saw.
 - **Revisions.** One holds exactly the batches that have met a reading beyond a limit that it narrows or adds. If a trip's account has such a reading, it puts the hold in that account. It changes nothing else about any batch. A recheck adds the exposure that it's given, lifts that hold, and changes nothing else. That it's refused for a batch without the hold is only tested.
-- **Settings.** They're accepted exactly when they leave the fridge's limits alone, or those are within the limits of every product in it or on its way to it, or the pharmacist insists. Doses that have been sent from it don't count, though a cancellation may bring them back.
+- **Settings.** They're accepted exactly when they leave the fridge's limits alone, or those are within the limits of every product in it, on its way to it, or on a trip from it that isn't yet too late to cancel, or the pharmacist insists.
 - **Plans.** Each dose in a fridge that has failed, or whose reading is wrong for its product, is either moved or listed as unplaced, and no other is. Each proposal has its batch's product name and lot code. Stock goes only to healthy fridges that are set within its limits and have room, and none that's rejected, over-exposed or struck goes. Other doses are left only if the plan fills all such fridges, with doses or with batches, and gives none of that room to doses with more tolerance left. The order of the list, ties, choosing the nearest fridge and `?fridge=` are only tested.
 
 Checked on every change, but not proved:

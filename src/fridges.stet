@@ -109,6 +109,15 @@ fn suit_stock(limits: Limits, state: State, fridge: Str, now: Moment) -> Bool {
     if not state.product_of(row.value()).limits.include(limits) { return false }
   }
 
+  for row in state.batches.all_with_key(it => it.awaited_fridge, fridge) {
+    batch = row.value()
+    if batch.history.place is :in_transit(trip)
+        and trip.way_back(now) == fridge
+        and not state.product_of(batch).limits.include(limits) {
+      return false
+    }
+  }
+
   true
 }
 
@@ -131,7 +140,7 @@ fn apply_settings(
   needs_check = settings.limits != fridge.settings.limits and not even_if_unsuitable
   if needs_check and not suit_stock(settings.limits, state, id, now) {
     fail error.conflict(
-      "Those limits aren't within those of all the stock in that fridge or on its way to it.",
+      "Those limits aren't within those of all the stock that's in that fridge, on its way to it, or was sent from it in the last hour.",
       code: "unsuitable_fridge",
     )
   }

@@ -63,10 +63,13 @@ test "a fridge isn't given limits that don't suit its stock, unless a pharmacist
   })
 }
 
-test "stock counts against a fridge's limits while it's on its way, and not once it has left" {
+test "stock counts against a fridge's limits while it's on its way, and not once it has surely left" {
   with_server(() => {
     clinic = open_clinic()
     _ = clinic.team.send(clinic.batch, clinic.a, clinic.b, 10)
+    expect clinic.set(clinic.a, settings_form(-25, -15)).status() == 409
+    expect clinic.set(clinic.b, settings_form(-25, -15)).status() == 409
+    clinic.wait(61m)
     expect clinic.set(clinic.a, settings_form(-25, -15)).status() == 200
     expect clinic.set(clinic.b, settings_form(-25, -15)).status() == 409
   })
