@@ -72,10 +72,10 @@ pub fn settings_form(low: Celsius, high: Celsius, max_gap: Int = 900) -> json.Wr
     .put("max_gap_seconds", max_gap)
 }
 
-pub fn delivery(product: Str, fridge: Str, doses: Int) -> json.Writer {
+pub fn delivery(product: Str, fridge: Str, doses: Int, code: Str = "AB123") -> json.Writer {
   json.object()
     .put("product", product)
-    .put("lot_code", "AB123")
+    .put("lot_code", code)
     .put("fridge", fridge)
     .put("doses", doses)
 }
