@@ -9,7 +9,14 @@ pub data Range { low: Int, high: Int }
 
 fn Range.has(self, celsius: Int) -> Bool { @low <= celsius <= @high }
 
-pub data Product { id: Text, range: Range, allowance: Int, absolute: Range? = none }
+// `codes` has the code of each delivery that it has ever had, in lower case.
+pub data Product {
+  id: Text,
+  range: Range,
+  allowance: Int,
+  absolute: Range? = none,
+  codes: List<Text> = [],
+}
 
 // `due`, and `ranges`, which has each product's, are as they were when the service got the reading.
 // So is whether it `is_extreme` for each. It's `barred_for` those that were narrowed past it later.
@@ -288,7 +295,13 @@ fn Model.new_stay(self, fridge: Size) -> Leg {
   Leg { place: :fridge(number: fridge, heard: @fridges[fridge].log.size), from: @now }
 }
 
-pub fn Model.deliver(edit self, id: Str, product: Size, fridge: Size, doses: Int, charged: Int) {
+pub fn Model.is_code_taken(self, product: Size, code: Str) -> Bool {
+  @products.any(other => other.codes.has(code.lower_ascii()))
+    and not @products[product].codes.has(code.lower_ascii())
+}
+
+pub fn Model.deliver(edit self, id: Str, product: Size, code: Str, fridge: Size, doses: Int, charged: Int) {
+  @products[product].codes.push(code.lower_ascii())
   @batches.push(Batch { id, product, doses, fridge, legs: [@new_stay(fridge)], charged })
   @strike(@batches.size - 1, 0, [])
 }
@@ -459,7 +472,7 @@ pub fn Model.revise(edit self, product: Size, range: Range, allowance: Int, abso
   }
 
   @products[product] = Product {
-    id: was.id,
+    ..was,
     range,
     allowance,
     absolute: absolute else was.absolute,

@@ -32,6 +32,13 @@ table Band | range: Range {
   wide     | Range { low: 0, high: 12 }
 }
 
+table Code    | printed: Str {
+  first       | "AB123"
+  first_again | "ab123"
+  longer      | "AB1234"
+  other       | "cD456"
+}
+
 // A fridge keeps what it measures until an `upload`, which sends its oldest `count` readings, or a
 // `report`, which measures and sends them all. A fast clock is a minute ahead. A `retry` sends the
 // fridge's last request again, as if the reply had been lost.
@@ -41,7 +48,13 @@ type Step =
   | upload(fridge: FridgeNumber, count: Pick)
   | report(fridge: FridgeNumber, temperature: Temperature, is_fast: Bool)
   | retry(fridge: FridgeNumber)
-  | deliver(product: ProductNumber, fridge: FridgeNumber, doses: FewDoses, exposure: Minutes)
+  | deliver(
+    product: ProductNumber,
+    code: Code,
+    fridge: FridgeNumber,
+    doses: FewDoses,
+    exposure: Minutes,
+  )
   | send(batch: Pick, hops: Hops, doses: FewDoses)
   | arrive(batch: Pick, in_cool_box: Bool)
   | cancel(batch: Pick)
@@ -90,7 +103,15 @@ fn open_region() -> Region {
   }
 
   for n in 0..2 {
-    region.act(:deliver(product: n, fridge: n, doses: 6, exposure: 0))
+    region.act(
+      :deliver(
+        product: n,
+        code: if n == 0 { :first } else { :other },
+        fridge: n,
+        doses: 6,
+        exposure: 0,
+      )
+    )
   }
 
   region
@@ -165,12 +186,20 @@ fn insist(take form: json.Writer, is_suitable: Bool, send: fn(Str) -> Reply) -> 
   send(form.put("even_if_unsuitable", true).finish())
 }
 
-fn Region.deliver(edit self, product: Size, fridge: Size, doses: Int, exposure: Int) {
-  form = delivery(@model.products[product].id, @model.fridges[fridge].id, doses)
-    .put("exposure_seconds", 60 * exposure)
-  reply = insist(form, @model.suits(fridge, product), body => @team.nurse.post("/deliveries", body))
-  if is_accepted(reply, [("no_room", doses > @model.room(fridge))]) {
-    @model.deliver(reply.text_at("id"), product, fridge, doses, exposure)
+// The nurse insists on the code only at a second try.
+fn Region.deliver(edit self, product: Size, code: Str, fridge: Size, doses: Int, exposure: Int) {
+  for insists in [false, true] {
+    form = delivery(@model.products[product].id, @model.fridges[fridge].id, doses, code)
+      .put("exposure_seconds", 60 * exposure)
+      .put("even_if_code_is_taken", insists)
+    reply =
+      insist(form, @model.suits(fridge, product), body => @team.nurse.post("/deliveries", body))
+    if is_accepted(reply, [
+      ("no_room", doses > @model.room(fridge)),
+      ("lot_of_other_product", not insists and @model.is_code_taken(product, code)),
+    ]) {
+      return @model.deliver(reply.text_at("id"), product, code, fridge, doses, exposure)
+    }
   }
 }
 
@@ -305,7 +334,8 @@ fn Region.act(edit self, step: Step) {
       @upload(fridge, @loggers[fridge].unsent.size)
     }
     :retry(fridge) => @check_in(fridge)
-    :deliver(product, fridge, doses, exposure) => @deliver(product, fridge, doses, exposure)
+    :deliver(product, code, fridge, doses, exposure) =>
+      @deliver(product, code.printed, fridge, doses, exposure)
     :send(pick, hops, doses) => @send(@pick(pick, _ => true) else return, hops, doses)
     :arrive(pick, in_cool_box) =>
       @arrive(@pick(pick, batch => batch.is_in_transit()) else return, in_cool_box)
@@ -490,7 +520,7 @@ test "narrowed limits hold the batches that met the one reading beyond them" (
       :wait => :wait(1)
       :measure(after) => :measure(after: after, fridge: 0, temperature: temperature)
       :upload => :upload(fridge: 0, count: 1)
-      :deliver => :deliver(product: 0, fridge: 0, doses: 1, exposure: 0)
+      :deliver => :deliver(product: 0, code: :first, fridge: 0, doses: 1, exposure: 0)
       :send(doses) => :send(batch: n % 6, hops: 2, doses: doses)
       :arrive => :arrive(batch: 0, in_cool_box: false)
     })
@@ -525,7 +555,7 @@ test "readings around short stays strike as in the model" (errands: [Errand; 24]
     steps.append(match errand {
       :measure(after, temperature) => [:measure(after: after, fridge: 0, temperature: temperature)]
       :upload(count) => [:upload(fridge: 0, count: count)]
-      :deliver => [:deliver(product: 0, fridge: 0, doses: 1, exposure: 0)]
+      :deliver => [:deliver(product: 0, code: :first, fridge: 0, doses: 1, exposure: 0)]
       :move(after, batch, doses) => [
         :wait(after),
         :send(batch: batch, hops: 1 + doses % 2, doses: doses),

@@ -69,6 +69,7 @@ pub data Delivery {
   doses: Doses,
   exposure_seconds: Seconds = 0,
   even_if_unsuitable: Bool = false,
+  even_if_code_is_taken: Bool = false,
 }
 
 pub Delivery is Json
@@ -82,13 +83,48 @@ spec fn has_entered(state: State, id: Str, earlier: Extremes?, now: Moment) -> B
     and batch.history.is_tried_on_entry(fridge.last, now, earlier, product.absolute_range())
 }
 
+spec fn has_code(lot: Lot, code: Str) -> Bool { lot.code.upper_ascii() == code.upper_ascii() }
+
+// Whether some product has a lot with this code, and this one has none.
+spec fn is_taken_from(state: State, product: Str, code: Str) -> Bool {
+  (any id: Text { state.lots.row(id) is some(lot) and has_code(lot, code) })
+    and not any id: Text {
+      state.lots.row(id) is some(lot) and has_code(lot, code) and lot.product == product
+    }
+}
+
+spec fn can_deliver(state: State, delivery: Delivery, now: Moment) -> Bool {
+  state.products.row(delivery.product) is some(product)
+    and state.fridges.row(delivery.fridge) is some(fridge)
+    and fridge.stocked + delivery.doses <= fridge.capacity
+    and state.batches.rows_with(it => it.fridge, delivery.fridge).size() < max_batches_per_fridge
+    and (delivery.even_if_unsuitable or fridge.is_safe_for(product.limits, now))
+    and (delivery.even_if_code_is_taken
+      or not is_taken_from(state, delivery.product, delivery.lot_code))
+}
+
 // Returns the new batch's id.
 pub fn deliver(edit state: State, edit tx: Tx, delivery: Delivery) -> Text {
+  claim succeeds == can_deliver(old state, delivery, to_second(tx.now))
+
+  // No product gains a code that it had no lot with, but the one that was given.
+  claim every id: Text {
+    if state.lots.row(id) is some(lot) {
+      if (old state).lots.row(id) is some(was) {
+        lot.product == was.product and lot.code == was.code
+      } else {
+        lot.product == delivery.product and lot.code == delivery.lot_code
+      }
+    }
+  }
+
   // The doses start with the exposure that they came with, and are judged from now on.
   claim if succeeds {
     state.batches.row(result) is some(added)
       and added.doses == delivery.doses
-      and state.lots.row(added.lot)?.product == delivery.product
+      and state.lots.row(added.lot) is some(own)
+      and own.product == delivery.product
+      and has_code(own, delivery.lot_code)
       and added.history.exposure == Duration.from_seconds(delivery.exposure_seconds)
       and added.history.place is :stored(first)
       and first.fridge == delivery.fridge
