@@ -18,6 +18,7 @@
 11. A cancellation puts a batch only in the fridge where its trip began, and only within the hour.
 12. A trip that ended in an arrival is charged in full, and can't be cancelled.
 13. Time on a trip that arrives where it began holds the doses until a pharmacist decides.
+14. No lot code is given to a second product unless someone insists.
 
 ## Other rules that a user would notice
 - Limits include both their ends, and stock whose exposure equals its allowance is still usable.
@@ -54,7 +55,7 @@
 - A plan doesn't estimate how long a trip takes, and keeps no room until a nurse records the transfer.
 - Every dose takes the same room. Held doses keep theirs until they're removed, and until then the fridge's new limits have to suit them too.
 - Removed doses come back only as a new delivery, with whatever exposure the nurse enters.
-- Lot codes ignore case, and belong to one product.
+- Lots are never removed, so a code that was first delivered under the wrong product needs `even_if_code_is_taken` for the right one. After that, either product takes it without.
 - Products, clinics and fridges are never removed. To retire a fridge, empty it and set its capacity to 0.
 - Any nurse can record a movement anywhere in the region, and the ledger says who did.
 - Staff and fridges have no quotas, so that a real movement is never refused. One nurse's account can make a fridge's check-ins too slow, with about 1,200 transfers between silent fridges. The key of a fridge that has never reported can fill the disk with ancient readings.

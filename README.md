@@ -71,7 +71,7 @@ Bodies are JSON, and `?` marks an optional field. Send an `Idempotency-Key` head
 
 | Who | Route | Body or query |
 |-|-|-|
-| Nurse or pharmacist | `POST /deliveries` | `product, lot_code, fridge, doses, exposure_seconds?, even_if_unsuitable?` |
+| Nurse or pharmacist | `POST /deliveries` | `product, lot_code, fridge, doses, exposure_seconds?, even_if_unsuitable?, even_if_code_is_taken?` |
 | | `POST /transfers` | `batch, from, to, doses, even_if_unsuitable?`. For a batch in transit, this redirects it, and `from` is where it was going |
 | | `POST /batches/:id/arrival` | `fridge, in_cool_box?` |
 | | `POST /batches/:id/cancellation` | `note`. It gets 409 `not_in_transit`, then `too_late`, then `no_room` or `too_many_batches` if the fridge has filled up since |
@@ -97,6 +97,8 @@ Bodies are JSON, and `?` marks an optional field. Send an `Idempotency-Key` head
 | Anyone | `POST /join`, `POST /login`, `GET /healthz` | `code, password` to join, and `name, password` to log in |
 
 A fridge *suits* a product if its latest reading is current and within its settings, and those are within the product's limits. A plan picks the nearest that does. A delivery or a transfer to any other needs `even_if_unsuitable`, or gets 409 `unsuitable_fridge`. So does changing a fridge's `limits` to ones that aren't within those of every product in it, on its way to it, or on a trip from it that isn't yet too late to cancel. A fridge takes up to 1,000 batches.
+
+Lot codes ignore case. If another product has a lot with a delivery's code, even one with no doses left, and this product has none, the delivery gets 409 `lot_of_other_product`, after any other refusal. Two makers can use one code, so `even_if_code_is_taken` overrides that, and nothing else.
 
 ## What's proved, and what's tested
 

@@ -29,7 +29,7 @@ test "each product is judged by its own limits" {
     clinic = open_clinic()
     form = helpers.product_form(1h).replace(":8", ":25")
     hardy = clinic.team.pharmacist.post("/products", form).text_at("id")
-    batch = clinic.team.deliver(hardy, clinic.a.id, 5).text_at("id")
+    batch = clinic.team.deliver(hardy, clinic.a.id, 5, "CD456").text_at("id")
     _ = clinic.a.report_after(10m, 20)
     expect clinic.look_at(batch).int_at("exposure_seconds") == 0
     expect clinic.look_at(clinic.batch).int_at("exposure_seconds") == 600

@@ -204,7 +204,7 @@ test "struck stock takes no room in a plan, though a nurse can move it" {
     clinic = frail_clinic()
     (team, a, b) = (clinic.team, clinic.a, clinic.b)
     expect team.admin.put("/fridges/{b.id}", `{"name":"B","capacity":10}`).status() == 200
-    hardy = team.deliver(team.add_product(72h), a.id, 10).text_at("id")
+    hardy = team.deliver(team.add_product(72h), a.id, 10, "CD456").text_at("id")
     expect a.report_after(5m, -3).text_at("stock.1.status") == "usable"
 
     plan = team.nurse.get("/transfer-plan")

@@ -80,8 +80,8 @@ pub fn delivery(product: Str, fridge: Str, doses: Int, code: Str = "AB123") -> j
     .put("doses", doses)
 }
 
-pub fn Team.deliver(self, product: Str, fridge: Str, doses: Int) -> Reply {
-  @nurse.post("/deliveries", delivery(product, fridge, doses).finish())
+pub fn Team.deliver(self, product: Str, fridge: Str, doses: Int, code: Str = "AB123") -> Reply {
+  @nurse.post("/deliveries", delivery(product, fridge, doses, code).finish())
 }
 
 // A fridge, as it calls the server.
@@ -124,7 +124,7 @@ pub fn open_clinic(allowance: Duration = 1h, prefix: Str = "") -> OpenClinic {
   now = Clock.now()
   move_clock(now.round_up(1s) + 1ms - now)
   for fridge in [a, b] { expect fridge.report([(0s, 5)]).status() == 200 }
-  batch = team.deliver(product, a.id, 10).text_at("id")
+  batch = team.deliver(product, a.id, 10, "{prefix}AB123").text_at("id")
   OpenClinic { team, id, product, a, b, batch }
 }
 

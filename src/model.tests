@@ -300,7 +300,15 @@ pub fn Model.is_code_taken(self, product: Size, code: Str) -> Bool {
     and not @products[product].codes.has(code.lower_ascii())
 }
 
-pub fn Model.deliver(edit self, id: Str, product: Size, code: Str, fridge: Size, doses: Int, charged: Int) {
+pub fn Model.deliver(
+  edit self,
+  id: Str,
+  product: Size,
+  code: Str,
+  fridge: Size,
+  doses: Int,
+  charged: Int,
+) {
   @products[product].codes.push(code.lower_ascii())
   @batches.push(Batch { id, product, doses, fridge, legs: [@new_stay(fridge)], charged })
   @strike(@batches.size - 1, 0, [])
@@ -471,10 +479,5 @@ pub fn Model.revise(edit self, product: Size, range: Range, allowance: Int, abso
     }
   }
 
-  @products[product] = Product {
-    ..was,
-    range,
-    allowance,
-    absolute: absolute else was.absolute,
-  }
+  @products[product] = Product { ..was, range, allowance, absolute: absolute else was.absolute }
 }

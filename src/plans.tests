@@ -16,7 +16,7 @@ test "a fridge that warms, freezes or goes silent is emptied, least tolerance fi
     clinic = open_clinic(allowance: 2h)
     (team, a, near) = (clinic.team, clinic.a, clinic.b)
     far = team.connect(team.add_fridge(team.add_clinic(latitude: 42), capacity: 7))
-    frail = team.deliver(team.add_product(1h), a.id, 6).text_at("id")
+    frail = team.deliver(team.add_product(1h), a.id, 6, "CD456").text_at("id")
     _ = team.deliver(clinic.product, near.id, 96)
     expect clinic.plan().body == `{"proposals":[],"unplaced":[]}`
 
@@ -50,7 +50,7 @@ test "two failed fridges aren't offered the same room" {
     clinic = open_clinic()
     team = clinic.team
     spare = team.connect(team.add_fridge(clinic.id, capacity: 12))
-    _ = team.deliver(team.add_product(30m), clinic.b.id, 10)
+    _ = team.deliver(team.add_product(30m), clinic.b.id, 10, "CD456")
     _ = spare.report_after(5m, 5)
     for fridge in [clinic.a, clinic.b] { _ = fridge.report_after(0s, 12) }
 
@@ -65,7 +65,8 @@ test "two failed fridges aren't offered the same room" {
 test "stock that's past saving takes no room" {
   with_server(() => {
     clinic = open_clinic(allowance: 4m)
-    recalled = clinic.team.deliver(clinic.team.add_product(9h), clinic.a.id, 1).text_at("id")
+    recalled =
+      clinic.team.deliver(clinic.team.add_product(9h), clinic.a.id, 1, "CD456").text_at("id")
     _ = clinic.team.pharmacist.post("/batches/{recalled}/rejection", `{"note":"Recalled"}`)
     _ = clinic.a.report_after(5m, 12)
     plan = clinic.plan()
@@ -91,7 +92,7 @@ test "a healthy fridge gives up a product that its reading is wrong for, and get
     clinic = open_clinic()
     (team, a, usual) = (clinic.team, clinic.a, `:2,"max_celsius":8`)
     fussy = team.add_product(1h)
-    batch = team.deliver(fussy, a.id, 6).text_at("id")
+    batch = team.deliver(fussy, a.id, 6, "CD456").text_at("id")
     _ = team.pharmacist.put("/products/{fussy}", product_form(1h).replace(usual, limits))
     expect clinic.plan().body == `{"proposals":[],"unplaced":[]}`
 

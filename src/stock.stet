@@ -53,11 +53,17 @@ fn withdraw(edit state: State, id: Str, doses: Doses) -> Batch {
   batch
 }
 
-fn find_or_add_lot(edit state: State, edit tx: Tx, product: Str, code: LotCode) -> Text {
-  if state.lots.find(it => it.code, (code.upper_ascii(), product)) is some((id, _)) { return id }
+fn find_or_add_lot(edit state: State, edit tx: Tx, delivery: Delivery) -> Text {
+  code = delivery.lot_code.upper_ascii()
+  if state.lots.find(it => it.code, (code, delivery.product)) is some((id, _)) { return id }
+
+  is_taken = not state.lots.all_by(it => it.code).under(code).keys().is_empty()
+  if is_taken and not delivery.even_if_code_is_taken {
+    fail error.conflict("Another product has a lot with that code.", code: "lot_of_other_product")
+  }
 
   id = tx.new_id()
-  state.lots.insert(id, Lot { product, code })
+  state.lots.insert(id, Lot { product: delivery.product, code: delivery.lot_code })
   id
 }
 
@@ -87,10 +93,9 @@ spec fn has_code(lot: Lot, code: Str) -> Bool { lot.code.upper_ascii() == code.u
 
 // Whether some product has a lot with this code, and this one has none.
 spec fn is_taken_from(state: State, product: Str, code: Str) -> Bool {
-  (any id: Text { state.lots.row(id) is some(lot) and has_code(lot, code) })
-    and not any id: Text {
-      state.lots.row(id) is some(lot) and has_code(lot, code) and lot.product == product
-    }
+  (any id: Text { state.lots.row(id) is some(lot) and has_code(lot, code) }) and not any id: Text {
+    state.lots.row(id) is some(lot) and has_code(lot, code) and lot.product == product
+  }
 }
 
 spec fn can_deliver(state: State, delivery: Delivery, now: Moment) -> Bool {
@@ -140,7 +145,7 @@ pub fn deliver(edit state: State, edit tx: Tx, delivery: Delivery) -> Text {
   if not delivery.even_if_unsuitable { check_suits(fridge, product.limits, now) }
   reserve_room(edit state, delivery.fridge, delivery.doses)
 
-  lot_id = find_or_add_lot(edit state, edit tx, delivery.product, delivery.lot_code)
+  lot_id = find_or_add_lot(edit state, edit tx, delivery)
   lot = state.lots.get(lot_id) else panic("it has just been found or added")
   state.lots.put(lot_id, Lot { ..lot, delivered: lot.delivered + delivery.doses })
 

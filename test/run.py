@@ -83,7 +83,7 @@ def check_in(key, readings, expected=(200,)):
 
 
 def deliver(fridge, number, expected=(201,), of=None):
-    delivery = {"product": of or product, "lot_code": f"L{number}", "fridge": fridge, "doses": 10}
+    delivery = {"product": of or product, "lot_code": f"{of or product}-{number}", "fridge": fridge, "doses": 10}
     return call(nurse, "POST", "/deliveries", {**delivery, "exposure_seconds": number * 60}, expected)
 
 
