@@ -254,6 +254,11 @@ test "a fridge that was warm or silent since the transfer counts as for doses th
 
 const struck = `["extreme_temperature"]`
 
+fn Ward.clear(self, batch: Str) -> Reply {
+  form = clearance_form(@look_at(batch).json_at("extremes"))
+  @team.pharmacist.post("/batches/{batch}/clearance", form)
+}
+
 test "a frost since the transfer strikes doses that never left, and not those that arrive" {
   with_server(() => {
     ward = open_ward()
@@ -293,9 +298,72 @@ test "a clearance on the road stands, unless the fridge froze again or is still 
     (log, holds): (List<Int>, Str) = each(([-3, 5], "[]"), ([-3], struck), ([-3, -3, 5], struck))
     (team, batch) = (ward.team, ward.send(10))
     ward.read(log)
-    form = clearance_form(ward.look_at(batch).json_at("extremes"))
-    expect team.pharmacist.post("/batches/{batch}/clearance", form).status() == 200
+    expect ward.clear(batch).status() == 200
     expect team.cancel(batch).json_at("holds") == holds
+  })
+}
+
+const one_frost = `{"coldest_celsius":-3.00,"warmest_celsius":-3.00,"readings":1}`
+
+test "a release on the road doesn't let a clearance stand in a frozen fridge" {
+  with_server(() => {
+    ward = open_frail_ward()
+    (team, batch) = (ward.team, ward.batch)
+    ward.read([-3])
+    ward.skip_to(30m)
+    expect ward.b.report(steady(30m, 5)).status() == 200
+    expect is_refused(ward.clear(batch), "still_extreme")
+    expect team.send(batch, ward.a, ward.b, 10).status() == 201
+
+    ward.skip_to(31m)
+    cleared = ward.clear(batch)
+    expect cleared.int_at("gap.seconds") == 600
+    expect team.pharmacist.post("/batches/{batch}/release", release_form(cleared)).status() == 200
+
+    ward.skip_to(32m)
+    back = team.cancel(batch)
+    expect back.json_at("holds") == `["fridge_silent","extreme_temperature"]`
+    expect back.json_at("extremes") == one_frost
+    expect team.nurse.get("/extremes").text_at("items.0.id") == batch
+
+    ward.skip_to(35m)
+    expect ward.a.report(steady(30m, 5)).json_at("stock.0.holds") == struck
+  })
+}
+
+test "a frost that's too old to strike undoes a clearance on the road, and does nothing else" {
+  with_server(() => {
+    ward = open_frail_ward()
+    ward.read([-3])
+    ward.skip_to(30m)
+    expect ward.b.report(steady(30m, 5)).status() == 200
+    form = delivery(ward.product, ward.a.id, 10).put("even_if_unsuitable", true)
+    (team, batch) = (ward.team, ward.team.nurse.post("/deliveries", form.finish()).text_at("id"))
+    (heated, heat) = ("/batches/{batch}/exposure", `{"seconds":0,"celsius":30,"note":"In the sun"}`)
+
+    when_heated = each("never", "before", "on the road")
+    if when_heated == "before" { expect team.nurse.post(heated, heat).status() == 200 }
+    expect team.send(batch, ward.a, ward.b, 10).status() == 201
+    if when_heated == "on the road" { expect team.nurse.post(heated, heat).status() == 200 }
+    if when_heated != "never" { expect ward.clear(batch).status() == 200 }
+    expect team.cancel(batch).json_at("extremes")
+      == if when_heated == "never" { "null" } else { one_frost }
+  })
+}
+
+test "a cancellation doesn't strike doses that were never struck or cleared" {
+  with_server(() => {
+    ward = open_frail_ward()
+    ward.skip_to(2h)
+    expect ward.b.report([(0s, 5)]).status() == 200
+    form = delivery(ward.product, ward.a.id, 10).put("even_if_unsuitable", true)
+    (team, batch) = (ward.team, ward.team.nurse.post("/deliveries", form.finish()).text_at("id"))
+    part = team.send(batch, ward.a, ward.b, 4).text_at("id")
+    expect ward.a.report([(5_000s, -3), (100s, 20)]).status() == 200
+    ward.revise(frail_product_form(high: 15))
+    for shown in [team.cancel(part), ward.look_at(batch)] {
+      expect shown.json_at("holds") == `["limits_narrowed"]`
+    }
   })
 }
 
