@@ -74,7 +74,7 @@ pub data Batch {
   needs_recheck: Bool = false,
   reported: List<Int> = [],
   strikes: List<Int> = [],
-  left_struck: Bool = false,
+  was_cleared_since_sent: Bool = false,
 }
 
 pub fn Batch.is_in_transit(self) -> Bool { @legs[@legs.size - 1].place is :road }
@@ -322,7 +322,7 @@ pub fn Model.send(edit self, number: Size, to: Size, doses: Int, new_id: Str) {
     stay.until = @end_of(stay)
     stay.heard_by_then = @fridges[@batches[number].fridge].log.size
     moved.legs.push(Leg { place: :road, from: @now })
-    moved.left_struck = not moved.strikes.is_empty()
+    moved.was_cleared_since_sent = false
   }
 
   if doses == @batches[number].doses {
@@ -386,13 +386,9 @@ pub fn Model.cancel(edit self, number: Size) {
     }
   }
 
-  log = @fridges[batch.fridge].log
-  was_struck =
-    batch.left_struck or log[left.heard_by_then..].any(sample => sample.is_extreme[batch.product])
-  if was_struck
+  if batch.was_cleared_since_sent
       and batch.strikes.is_empty()
-      and log.last() is some(last)
-      and stay.from <= last.due
+      and @fridges[batch.fridge].log.last() is some(last)
       and @is_extreme(batch.product, last.celsius) {
     batch.strikes.push(last.celsius)
   }
@@ -403,6 +399,11 @@ pub fn Model.cancel(edit self, number: Size) {
 pub fn Model.is_still_extreme(self, batch: Batch) -> Bool {
   last = @fridges[batch.fridge].log.last() else return false
   not batch.is_in_transit() and @is_extreme(batch.product, last.celsius)
+}
+
+pub fn Model.clear(edit self, number: Size) {
+  @batches[number].strikes.clear()
+  @batches[number].was_cleared_since_sent = true
 }
 
 pub fn Model.report(edit self, number: Size, celsius: Int) {

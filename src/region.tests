@@ -287,7 +287,7 @@ fn Region.clear(edit self, number: Size, is_stale: Bool) {
     ("extremes_changed", is_stale),
     ("still_extreme", @model.is_still_extreme(batch)),
   ]) {
-    @model.batches[number].strikes.clear()
+    @model.clear(number)
   }
 }
 
@@ -621,6 +621,28 @@ test "cancelled trips agree with the model" (events: [Meanwhile; 40]) {
   }
 
   play(steps)
+}
+
+// A clearance on the road seldom meets a silent fridge by chance, so this tries each way that it
+// can. Batch 0 is delivered before that fridge's last reading, and batch 2 after it.
+test "a cancellation undoes a clearance just as in the model" {
+  set_time_limit(5m)
+  batch: Pick = each(0, 2)
+  heat: Step = :add_exposure(batch: batch, minutes: 0, temperature: :warm)
+  send: Step = :send(batch: batch, hops: 1, doses: 6)
+  var steps: List<Step> = [
+    :revise(product: 0, band: :chilled, allowance: 9, absolute: :chilled),
+    :wait(1),
+    :report(fridge: 0, temperature: each(:usual, :cold), is_fast: false),
+    :wait(each(1, 17)),
+    :deliver(product: 0, code: :first, fridge: 0, doses: 6, exposure: 0),
+    :wait(1),
+  ]
+
+  steps.append(each([send], [heat, send], [send, heat]))
+  if each(false, true) { steps.push(:release(batch: batch, outside: 0)) }
+  if each(false, true) { steps.push(:clear(batch: batch, is_stale: false)) }
+  play(steps + [:cancel(batch: batch)])
 }
 
 // These keep to the road, where trips are split and redirected for more than an hour or for less,
