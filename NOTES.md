@@ -1,8 +1,7 @@
 # Notes
 
 ## Open questions about the spec
-- **What if the fridge has filled up since the transfer?** The ticket puts the batch back regardless, but rule 5 outranks it. So the cancellation gets 409 `no_room`, or `too_many_batches` at 1,000 batches. The nurse can make room and try again within the hour.
-- **Does a decision that was made on the road outlast a cancellation?** Here it does, but only for what the pharmacist could see. The fridge's later readings can hold the batch again for a gap, a strike or narrowed limits. If it was cleared on the road, and the fridge's latest reading is beyond its absolute limits, that reading strikes it again, since it couldn't have been cleared there.
+None.
 
 ## Rules that must always hold
 1. A dose never loses warm time: not by cooling, not by a move, and not by a split. Neither silence, a hole nor a release takes away the time that a warm or cold reading counts for.
@@ -34,6 +33,9 @@
 - A reading that was too early or too late to strike has still been met, so a narrowing holds the batch for it. If it's the fridge's latest, it also stops a clearance there, however old it is.
 - The ledger's `extreme_temperature` has the extremes after the whole check-in. More strikes while the batch is held add no entry, and nor does a split.
 - Doses whose transfer is cancelled never left, so their stay goes on. Their fridge's readings since the transfer bring the exposure, gaps, strikes and `limits_narrowed` hold that they would have, by the limits and settings of the time. None of that shows until the cancellation, which is when the ledger gets it.
+- If a fridge has filled up since a transfer from it, rule 5 stands, and the cancellation gets 409 `no_room`, or `too_many_batches` at 1,000 batches. The nurse can make room and try again within the hour.
+- A decision that was made on the road outlasts a cancellation, but only for what the pharmacist could see. The fridge's later readings can hold the batch again for a gap, a strike or narrowed limits.
+- If a batch was cleared on the road, and its fridge's latest reading is beyond its absolute limits, a cancellation has that reading strike it again, since it couldn't have been cleared there. That's so however old the reading is, but adds nothing to a batch that has been struck since.
 - A cancellation takes back no confirmed exposure. So if a warm reading ends a hole that the transfer fell in, any time that it was charged for before the transfer stays exposure, and the rest of the hole is a gap.
 - If a pharmacist released time in a silent fridge while the doses were on the road, a cancellation starts a second stay there, from the transfer. A reading next to that moment can then strike both.
 - A trip that began before the service had cancellations gets `too_late`. One that began before it kept each trip's first fridge is charged like any other if it arrives there.

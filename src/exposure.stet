@@ -357,7 +357,7 @@ pub fn History.depart(edit self, to: Str, now: Moment) {
     :in_transit(trip) => @place = :in_transit(Trip { ..trip, to })
     :stored(stay) => {
       @past.push(PastStay { stay, until: now })
-      origin = Origin { stay, was_struck: @is_struck() }
+      origin = Origin { stay, was_cleared: false }
       @place = :in_transit(Trip { from: stay.fridge, to, since: now, origin })
     }
   }

@@ -133,4 +133,9 @@ pub fn History.is_kept_outside(self, limits: Limits) -> Bool {
 }
 
 // A pharmacist's decision that the readings which have struck the doses did them no harm.
-pub fn History.clear(edit self) { @extremes = none }
+pub fn History.clear(edit self) {
+  @extremes = none
+  if edit @place is :in_transit(trip) and edit trip.origin is some(origin) {
+    origin.was_cleared = true
+  }
+}

@@ -5,17 +5,21 @@ part of exposure
 
 const time_to_cancel = 1h
 
-// `stay` is the one that the trip ended, as it would have gone on. `was_struck` is whether the
-// doses left it struck, or it has had an extreme reading since. The rest is what its fridge's
-// readings would have added to their history, beyond what they did add.
+// `stay` is the one that the trip ended, as it would have gone on. `was_cleared` is whether a
+// pharmacist has cleared the doses on the road. The rest is what its fridge's readings would have
+// added to their history, beyond what they did add.
 pub data Origin {
   stay: Stay,
-  was_struck: Bool,
+  was_cleared: Bool,
   found: Finding = Finding {},
   extremes: Extremes? = none,
   met: Limits? = none,
   needs_recheck: Bool = false,
 } where (extremes?.readings else 0) >= 0
+
+// Under its stored name, it was set for doses that might have been cleared, which errs toward a
+// hold.
+pub Origin is store.Row { was_cleared as "was_struck" }
 
 fn History.origin(self) -> Origin? {
   if @place is :in_transit(trip) { trip.origin } else { none }
@@ -80,7 +84,6 @@ fn Origin.meet(edit self, past: [PastStay], since: Moment, reading: Reading, abs
   is_met = past.any(left => left.stay.fridge == @stay.fridge and left.until == since)
   if not is_met { @met = widened(@met, reading.celsius) }
   if absolute.allow(reading.celsius) { return }
-  @was_struck = true
   if reading.is_near(@stay.from, none) and not (is_met and reading.is_near(@stay.from, since)) {
     @extremes = with_strike(@extremes, reading.celsius)
   }
@@ -153,6 +156,12 @@ pub fn History.cancel_trip(edit self, absolute: Limits) {
   if origin.needs_recheck { @hold_for_recheck() }
   if origin.extremes is some(more) { @extremes = more.plus(@extremes) }
 
-  // They couldn't have been cleared in a fridge that's still beyond the limits.
-  if origin.was_struck and not @is_struck() { @strike_on_entry(absolute) }
+  // They couldn't have been cleared in a fridge whose latest reading, however old, is beyond the
+  // limits.
+  if origin.was_cleared
+      and not @is_struck()
+      and origin.stay.last is some(last)
+      and not absolute.allow(last.celsius) {
+    @extremes = with_strike(none, last.celsius)
+  }
 }

@@ -138,9 +138,14 @@ fn has_strikes(extremes: Extremes?, earlier: Extremes?) -> Bool {
     and was.readings <= kept.readings
 }
 
-// Whether its strikes are gone, and nothing else has changed.
+// Whether its strikes are gone, any trip's account says so, and nothing else has changed.
 pub fn History.is_cleared_version_of(self, earlier: History) -> Bool {
-  self == History { ..earlier, extremes: none }
+  var place = copy earlier.place
+  if earlier.place is :in_transit(trip) and trip.origin is some(origin) {
+    place = :in_transit(Trip { ..trip, origin: Origin { ..origin, was_cleared: true } })
+  }
+
+  self == History { ..earlier, extremes: none, place }
 }
 
 // Whether it has no new strike, nor one that waits for a cancellation, unless that's beyond these

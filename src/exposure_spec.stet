@@ -433,7 +433,7 @@ pub spec fn History.is_restored_from(self, earlier: History) -> Bool {
     and (if origin.extremes is not none {
       @extremes is not none
     } else {
-      origin.was_struck or @extremes == earlier.extremes
+      origin.was_cleared or @extremes == earlier.extremes
     })
     and every limits: Limits {
       if earlier.has_met_beyond(limits) or earlier.may_have_met_beyond(limits) {
