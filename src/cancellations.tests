@@ -4,7 +4,7 @@ import tasks
 import server/scenarios { Reply, move_clock, power_loss, start }
 import ./helpers {
   Device, Team, cancellation_form, clearance_form, delivery, events_in, frail_product_form,
-  hire_team, product_form, release_form, settings_form, steady, with_server,
+  hire_team, product_form, release_form, settings_form, steady, transfer_order, with_server,
 }
 import ./units { Celsius }
 
@@ -384,6 +384,32 @@ test "narrowed limits hold a cancelled batch for what its fridge read meanwhile"
     expect ward.look_at(part).json_at("holds") == `["limits_narrowed"]`
     expect events_in(ward.ledger_of(part)) == "sent transfer_cancelled limits_narrowed"
     expect team.receive(gone, ward.b).json_at("holds") == "[]"
+  })
+}
+
+fn narrowed_form(low: Int, high: Int) -> Text {
+  product_form(6h).replace(":8", ":{high}").replace(":2,", ":{low},")
+}
+
+test "a cancellation enters later narrowings once, even if the batch is already held" {
+  with_server(() => {
+    ward = open_frail_ward()
+    ward.read_at(5m, 7.5)
+    ward.wait_until(11m)
+    ward.revise(narrowed_form(2, 7))
+    ward.wait_until(12m)
+    order =
+      transfer_order(ward.batch, ward.a, ward.b, 10).replace("}", `,"even_if_unsuitable":true}`)
+    expect ward.team.nurse.post("/transfers", order).status() == 201
+    ward.read_at(20m, 2.5)
+    ward.wait_until(26m)
+    narrowings = each(0, 1, 2)
+    for n in 0..narrowings { ward.revise(narrowed_form(3 + n, 7)) }
+    ward.wait_until(27m)
+    expect ward.team.cancel(ward.batch).json_at("holds") == `["limits_narrowed"]`
+    expect events_in(ward.ledger_of(ward.batch))
+      == "delivered limits_narrowed sent transfer_cancelled"
+        + if narrowings > 0 { " limits_narrowed" } else { "" }
   })
 }
 
