@@ -62,7 +62,8 @@ fn Leg.release_of(self, minute: Int) -> Size? {
 }
 
 // `charged` and `reported` are the exposure and the temperatures that people have entered.
-// `strikes` has the temperature of each strike since the batch was last cleared.
+// `strikes` has the temperature of each strike since the batch was last cleared, and `narrowings`
+// counts its own `limits_narrowed` entries in the ledger.
 pub data Batch {
   id: Text,
   product: Size,
@@ -72,12 +73,18 @@ pub data Batch {
   charged: Int,
   is_rejected: Bool = false,
   needs_recheck: Bool = false,
+  narrowings: Int = 0,
   reported: List<Int> = [],
   strikes: List<Int> = [],
   was_cleared_since_sent: Bool = false,
 }
 
 pub fn Batch.is_in_transit(self) -> Bool { @legs[@legs.size - 1].place is :road }
+
+fn Batch.hold_for_narrowing(edit self) {
+  @needs_recheck = true
+  @narrowings += 1
+}
 
 pub data Model {
   now: Int = 0,
@@ -329,7 +336,7 @@ pub fn Model.send(edit self, number: Size, to: Size, doses: Int, new_id: Str) {
     @batches[number] = moved
   } else {
     @batches[number].doses -= doses
-    @batches.push(Batch { ..moved, id: new_id })
+    @batches.push(Batch { ..moved, id: new_id, narrowings: 0 })
   }
 }
 
@@ -377,9 +384,12 @@ pub fn Model.cancel(edit self, number: Size) {
 
   batch.legs.push(stay)
   known = @met_on(left)
+  if @met_on(stay).any(sample => not known.has(sample) and sample.barred_for.has(batch.product)) {
+    batch.hold_for_narrowing()
+  }
+
   for sample in @met_on(stay) {
     is_new = not known.has(sample)
-    if is_new and sample.barred_for.has(batch.product) { batch.needs_recheck = true }
     was_too_late = sample.at - trip.from > sample.due - sample.at
     if sample.is_extreme[batch.product] and (is_new or was_too_late) {
       batch.strikes.push(sample.celsius)
@@ -475,8 +485,9 @@ pub fn Model.revise(edit self, product: Size, range: Range, allowance: Int, abso
   for number in 0..@batches.size {
     if @batches[number].product != product { continue }
     samples = @batches[number].legs.flat_map(leg => @met_on(leg))
-    for celsius in samples.map(sample => sample.celsius) + @batches[number].reported {
-      if was.newly_bars(range, absolute, celsius) { @batches[number].needs_recheck = true }
+    met = samples.map(sample => sample.celsius) + @batches[number].reported
+    if met.any(celsius => was.newly_bars(range, absolute, celsius)) {
+      @batches[number].hold_for_narrowing()
     }
   }
 

@@ -438,10 +438,21 @@ fn Region.compare_stock(self) {
     == struck.map(batch => @expected_view(batch))
 }
 
+data ShownEntry { event: Text }
+data ShownEntries is Json { items: List<ShownEntry> }
+
+fn Region.compare_narrowings(self) {
+  for batch in @model.batches {
+    shown = json.decode<ShownEntries>(@team.nurse.get("/batches/{batch.id}/ledger?limit=1000").body)
+    expect shown.items.count(entry => entry.event == "limits_narrowed") == batch.narrowings
+  }
+}
+
 fn Region.take_step(edit self, step: Step) {
   @wait(0)
   @act(step)
   @compare_stock()
+  if step is :revise(..) | :cancel(_) { @compare_narrowings() }
   expect json.decode<Plan>(@team.nurse.get("/transfer-plan").body) == @model.plan()
 }
 
@@ -643,6 +654,26 @@ test "a cancellation undoes a clearance just as in the model" {
   if each(false, true) { steps.push(:release(batch: batch, outside: 0)) }
   if each(false, true) { steps.push(:clear(batch: batch, is_stale: false)) }
   play(steps + [:cancel(batch: batch)])
+}
+
+// Each narrowing may catch a reading from before the transfer, one from after it, both or neither.
+test "the ledger has the narrowings that the model has, around a cancellation" {
+  set_time_limit(5m)
+  var steps: List<Step> = [:revise(product: 0, band: :wide, allowance: 9, absolute: none)]
+  for band in [Band.chilled, :narrow] {
+    for temperature in [Temperature.usual, each(Temperature.usual, :low, :warm), :usual] {
+      steps.append([:wait(1), :report(fridge: 0, temperature: temperature, is_fast: false)])
+    }
+
+    if each(false, true) {
+      steps.push(:revise(product: 0, band: band, allowance: 9, absolute: none))
+    }
+
+    if band is :chilled { steps.push(:send(batch: 0, hops: 1, doses: 6)) }
+  }
+
+  if each(false, true) { steps.push(:recheck(batch: 0, outside: 0)) }
+  play(steps + [:cancel(batch: 0)])
 }
 
 // These keep to the road, where trips are split and redirected for more than an hour or for less,
