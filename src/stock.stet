@@ -304,12 +304,12 @@ pub fn cancel(edit state: State, edit tx: Tx, id: Str, note: Note) {
   }
 
   product = state.product_of(batch)
-  (was_struck, was_narrowed) = (batch.history.is_struck(), batch.history.needs_recheck)
+  (was_struck, is_narrowed) = (batch.history.is_struck(), trip.origin?.needs_recheck == true)
   batch.history.cancel_trip(product.absolute_range())
   event = Event { kind: :transfer_cancelled, gap: batch.history.unexplained(product.limits), note }
   ledger.add(edit state, edit tx, id, batch, event)
   ledger.add_any_strike(edit state, edit tx, id, batch, was_struck, from_fridge: origin)
-  if batch.history.needs_recheck and not was_narrowed {
+  if is_narrowed {
     ledger.add(edit state, edit tx, id, batch, Event { kind: :limits_narrowed })
   }
 
