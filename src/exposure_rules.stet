@@ -75,6 +75,18 @@ pub fn History.counts_trip_of(self, earlier: History, now: Moment) -> Bool {
     or @cancels_trip_of(earlier, now)
 }
 
+// Whether any trip has the fridge that it began in, and has all become a gap if it arrived there.
+pub fn History.holds_return_of(self, earlier: History, now: Moment) -> Bool {
+  match (earlier.place, @place) {
+    (:stored(_), :stored(_)) => true
+    (:stored(stay), :in_transit(trip)) => trip.from == stay.fridge
+    (:in_transit(was), :in_transit(trip)) => trip.from == was.from
+    (:in_transit(trip), :stored(stay)) => trip.from != stay.fridge
+      or (@gap?.length else 0s) >= (earlier.gap?.length else 0s) + (now - trip.since)
+      or @cancels_trip_of(earlier, now)
+  }
+}
+
 // Whether the doses are back where their trip began, within the hour, and with all that counted
 // against them there.
 pub fn History.cancels_trip_of(self, earlier: History, now: Moment) -> Bool {
@@ -113,6 +125,7 @@ fn Origin.keeps_record_of(self, was: Origin) -> Bool {
     and has_strikes(@extremes, was.extremes)
     and has_range(@met, was.met)
     and (@needs_recheck or not was.needs_recheck)
+    and (@was_cleared or not was.was_cleared)
 }
 
 fn History.on_record(self) -> Duration { @exposure + (@gap?.length else 0s) }

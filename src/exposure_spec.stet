@@ -184,6 +184,7 @@ spec fn Place.follows(self, earlier: Place, fridge: Str) -> Bool {
     and first.origin is some(was)
     and was.stay.fridge == fridge
     and self is :in_transit(trip)
+    and trip.from == first.from
     and trip.to == first.to
     and trip.since == first.since
     and if trip.origin is some(origin) { origin.keeps_record_of(was) }

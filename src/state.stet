@@ -463,6 +463,15 @@ pub State is saved_state.Stored {
       tx.keeps_rule("a trip keeps account of the fridge that it began in", origins_stay)
     proved require kept_origins
 
+    returns_wait = batches.all_changes(before.batches, (_, old_batch, new_batch) => {
+      batch = new_batch else return true
+      earlier = before.predecessor(old_batch, batch) else return true
+      batch.history.holds_return_of(earlier.history, now)
+    })
+
+    kept_returns = tx.keeps_rule("a trip that arrives where it began is a gap", returns_wait)
+    proved require kept_returns
+
     readings_are_theirs = access.role_of(tx.role) is none
       or fridges.all_changes(
         before.fridges,

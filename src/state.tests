@@ -148,10 +148,16 @@ test "only a pharmacist clears a gap" {
 }
 
 // The history in `stocked_state`, but for when the doses came and when the reading was taken.
-fn history_between(came: Duration, read: Duration, celsius: Celsius = 5) -> History {
-  var history = History(Stay { ..unmonitored, from: Moment.epoch() + came }, 5m, any_temperature)
+fn history_between(
+  came: Duration,
+  read: Duration,
+  celsius: Celsius = 5,
+  fridge: Str = "f",
+) -> History {
+  var history =
+    History(Stay { fridge, from: Moment.epoch() + came, last: none }, 5m, any_temperature)
   at = Moment.epoch() + read
-  history.record("f", Reading { at, celsius, next_due: at + 15m }, usual_settings.limits)
+  history.record(fridge, Reading { at, celsius, next_due: at + 15m }, usual_settings.limits)
   history
 }
 
@@ -281,7 +287,7 @@ test "a trip can't start late or end early" {
   stored = history_between(2h, 2h)
   expect broken_between(stored, :nurse, departed(stored, now + 1s)).contains("waits")
 
-  (earlier, in_cool_box) = (history_between(90m, 90m), each(false, true))
+  (earlier, in_cool_box) = (history_between(90m, 90m, fridge: each("f", "g")), each(false, true))
   on_road = departed(earlier, now - 40m)
   expect broken_between(on_road, :nurse, arrived(on_road, now, in_cool_box)) == ""
   expect broken_between(on_road, :pharmacist, arrived(on_road, now - 1s, in_cool_box))
@@ -335,6 +341,35 @@ test "a trip can't be traced back to another fridge" {
   expect broken_between(from_elsewhere, :pharmacist, from_here).contains("began in")
   expect broken_between(from_elsewhere, :pharmacist, cancelled(from_here))
     .contains("cancelled in time")
+}
+
+// Doses that left this fridge for "f" too long ago to cancel, and have no time left to judge there.
+fn long_gone_from(fridge: Str) -> History {
+  reading = Reading { at: now, celsius: 5, next_due: now + 15m }
+  departed(history_between(10m, 10m, fridge: fridge), now - 110m)
+    .after_readings(fridge, [reading], usual_settings.limits, any_temperature)
+}
+
+test "a trip that arrives where it began is a gap, and doesn't forget where that was" {
+  (from_here, from_elsewhere) = (long_gone_from("f"), long_gone_from("g"))
+  for sent in [from_here, from_elsewhere] {
+    expect broken_between(sent, :nurse, arrived(sent, now)) == ""
+  }
+
+  expect broken_between(from_here, :pharmacist, each(from_elsewhere, arrived(from_elsewhere, now)))
+    .contains("arrives where it began")
+}
+
+test "a trip notes a clearance, and doesn't forget it" {
+  var stored = struck(history_between(100m, 100m), [-4])
+  sent = departed(stored, now - 10m)
+  var cleared = copy sent
+  cleared.clear()
+  stored.clear()
+  unnoted = departed(stored, now - 10m)
+  expect broken_between(sent, :pharmacist, cleared) == ""
+  expect broken_between(sent, :pharmacist, unnoted).contains("keeps its strikes")
+  expect broken_between(cleared, :pharmacist, unnoted).contains("began in")
 }
 
 test "staff can't speak for a silent fridge" {
