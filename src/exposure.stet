@@ -336,7 +336,7 @@ pub fn History.depart(edit self, to: Str, now: Moment) {
     and trip.to == to
     and trip.since == if old @place is :in_transit(first) { first.since } else { now }
   claim if old @place is :stored(stay) {
-    @origin()?.stay == stay
+    @origin() is some(origin) and origin.stay == stay and not origin.was_cleared
   } else {
     @origin() == (old self).origin()
   }

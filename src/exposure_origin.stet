@@ -125,7 +125,7 @@ pub fn History.hold_if_cancelled(edit self) {
 // Ends a trip that never began. The doses' stay goes on, with all that its readings have shown.
 pub fn History.cancel_trip(edit self, absolute: Limits) {
   require @place is :in_transit(trip) and trip.origin is not none
-  claim @is_restored_from(old self)
+  claim @is_restored_from(old self) and @is_tried_again(old self, absolute)
 
   // Nobody gets round a silent or a warm fridge by sending its stock and cancelling that.
   claim every limits: Limits, allowance: Duration, now: Moment {

@@ -443,6 +443,18 @@ pub spec fn History.is_restored_from(self, earlier: History) -> Bool {
     }
 }
 
+// Whether a cancellation that has no other strike for the doses has struck them with their fridge's
+// latest reading, just if that's beyond the limits and they were cleared on the road.
+pub spec fn History.is_tried_again(self, earlier: History, absolute: Limits) -> Bool {
+  origin = earlier.origin() else return false
+  if earlier.extremes is not none or origin.extremes is not none { return @extremes is not none }
+  if origin.was_cleared and origin.stay.last is some(last) {
+    @is_tried_by(last.celsius, none, absolute)
+  } else {
+    @extremes is none
+  }
+}
+
 // ## Verdicts
 
 pub spec fn History.is_usable(self, limits: Limits, allowance: Duration, now: Moment) -> Bool {

@@ -9,7 +9,7 @@ import server/members
 import server/verbs { Verbs }
 import ./access { Admin, Employee, Pharmacist }
 import ./paging { Listing, PageSize, Paging, listing }
-import ./state { Fridge, Health, Settings, State, database }
+import ./state { Batch, Fridge, Health, Settings, State, database }
 import ./units { Capacity, Celsius, Limits, Name, to_second }
 
 pub fn add_routes(edit router: http.Router<Text>) {
@@ -89,15 +89,19 @@ fn revise(admin: Admin, request: Request, id: Str, revision: Revision) -> Respon
   })
 }
 
+spec fn are_safe_for(limits: Limits, state: State, batch: Batch) -> Bool {
+  state.product_row(batch) is some(product)
+    and product.limits.min_celsius <= limits.min_celsius
+    and limits.max_celsius <= product.limits.max_celsius
+}
+
 // Whether these are within the limits of every product that's in the fridge or on its way to it,
 // or that a cancellation could put back there.
 spec fn are_safe_for_stock(limits: Limits, state: State, fridge: Str, now: Moment) -> Bool {
   every id: Text {
     if state.batches.row(id) is some(batch)
         and (batch.fridge() == fridge or batch.history.home_at(now) == fridge) {
-      state.product_row(batch) is some(product)
-        and product.limits.min_celsius <= limits.min_celsius
-        and limits.max_celsius <= product.limits.max_celsius
+      are_safe_for(limits, state, batch)
     }
   }
 }
@@ -106,14 +110,26 @@ fn suit_stock(limits: Limits, state: State, fridge: Str, now: Moment) -> Bool {
   claim result == are_safe_for_stock(limits, state, fridge, now)
 
   for row in state.batches.all_with_key(it => it.fridge, fridge) {
+    invariant every id: Text {
+      if state.batches.row(id) is some(batch) and batch.fridge() == fridge {
+        _rest.rows_left().has(id) or are_safe_for(limits, state, batch)
+      }
+    }
+
     if not state.product_of(row.value()).limits.include(limits) { return false }
   }
 
   for row in state.batches.all_with_key(it => it.awaited_fridge, fridge) {
-    batch = row.value()
-    if batch.history.place is :in_transit(trip)
+    invariant every id: Text {
+      if state.batches.row(id) is some(batch) and batch.history.home_at(now) == fridge {
+        _rest.rows_left().has(id) or are_safe_for(limits, state, batch)
+      }
+    }
+
+    sent = row.value()
+    if sent.history.place is :in_transit(trip)
         and trip.way_back(now) == fridge
-        and not state.product_of(batch).limits.include(limits) {
+        and not state.product_of(sent).limits.include(limits) {
       return false
     }
   }

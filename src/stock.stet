@@ -54,11 +54,21 @@ fn withdraw(edit state: State, id: Str, doses: Doses) -> Batch {
 }
 
 fn find_or_add_lot(edit state: State, edit tx: Tx, delivery: Delivery) -> Text {
+  claim succeeds
+    == (delivery.even_if_code_is_taken
+      or not is_taken_from(old state, delivery.product, delivery.lot_code))
+  claim if succeeds {
+    state.lots.row(result) is some(lot)
+      and lot.product == delivery.product
+      and has_code(lot, delivery.lot_code)
+  }
+
   code = delivery.lot_code.upper_ascii()
   if state.lots.find(it => it.code, (code, delivery.product)) is some((id, _)) { return id }
 
-  is_taken = not state.lots.all_by(it => it.code).under(code).keys().is_empty()
-  if is_taken and not delivery.even_if_code_is_taken {
+  others = state.lots.all_by(it => it.code).under(code).keys()
+  if not others.is_empty() and not delivery.even_if_code_is_taken {
+    prove state.lots.row(others[0]) is some(other) and has_code(other, delivery.lot_code)
     fail error.conflict("Another product has a lot with that code.", code: "lot_of_other_product")
   }
 
@@ -285,6 +295,8 @@ pub fn cancel(edit state: State, edit tx: Tx, id: Str, note: Note) {
       and identical(back, Batch { ..sent, history: back.history })
       and back.history.cancels_trip_of(sent.history, to_second(tx.now))
       and back.history.is_restored_from(sent.history)
+      and state.product_row(back) is some(product)
+      and back.history.is_tried_again(sent.history, product.absolute_range())
   }
 
   claim every other: Text {
