@@ -133,6 +133,11 @@ def try_largest_cancellation():
     order = {"from": home, "to": away, "doses": 10, "even_if_unsuitable": True}
     for batch in batches:
         call(nurse, "POST", "/transfers", {**order, "batch": batch})
+    freezing = {**settings, "limits": {"min_celsius": -25, "max_celsius": -15}}
+    refusal = call(pharmacist, "PUT", f"/fridges/{home}/settings", freezing, expected=(409,))
+    assert refusal["error"] == "unsuitable_fridge"
+    with timed("new limits after a fridge's transfers"):
+        call(pharmacist, "PUT", f"/fridges/{home}/settings", {**settings, "limits": {**chilled, "max_celsius": 7}})
     stayed = deliver(home, 0)["id"]
 
     now = time.time()
@@ -184,6 +189,11 @@ def try_largest_revision():
         call(pharmacist, "PUT", f"/products/{mistyped}", {**form, "limits": chilled})
     holds = [flag["holds"] for key in keys for flag in check_in(key, [])["stock"]]
     assert holds == [["limits_narrowed"]] * REVISED_BATCHES
+
+    spare, _ = add_fridge(0, 1)
+    delivery = {"product": product, "lot_code": "l5-500", "fridge": spare, "doses": 1, "even_if_unsuitable": True}
+    with timed("finding a taken code among those lots"):
+        assert call(nurse, "POST", "/deliveries", delivery, expected=(409,))["error"] == "lot_of_other_product"
 
 
 def stock_fridge(number):
