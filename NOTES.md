@@ -35,7 +35,7 @@ None.
 - Doses whose transfer is cancelled never left, so their stay goes on. Their fridge's readings since the transfer bring the exposure, gaps, strikes and `limits_narrowed` hold that they would have, by the limits and settings of the time. None of that shows until the cancellation, which is when the ledger gets it.
 - If a fridge has filled up since a transfer from it, rule 5 stands, and the cancellation gets 409 `no_room`, or `too_many_batches` at 1,000 batches. The nurse can make room and try again within the hour.
 - A decision that was made on the road outlasts a cancellation, but only for what the pharmacist could see. The fridge's later readings can hold the batch again for a gap, a strike or narrowed limits.
-- If a batch was cleared on the road, and its fridge's latest reading is beyond its absolute limits, a cancellation has that reading strike it again, since it couldn't have been cleared there. That's so however old the reading is, but adds nothing to a batch that has been struck since.
+- If a batch was cleared on the road, and its fridge's latest reading is beyond its absolute limits, a cancellation has that reading strike it again, since it couldn't have been cleared there. That's so however old the reading is, but adds nothing to a batch that has been struck since. On a trip that began before the service noted such clearances, any reading beyond those limits since the transfer counts as one.
 - A cancellation enters `limits_narrowed` once if any narrowings ruled out readings that the batch only now meets, even if it's already held. So a narrowing that also caught it on the road, for an earlier reading, is entered both times.
 - A cancellation takes back no confirmed exposure. So if a warm reading ends a hole that the transfer fell in, any time that it was charged for before the transfer stays exposure, and the rest of the hole is a gap.
 - If a pharmacist released time in a silent fridge while the doses were on the road, a cancellation starts a second stay there, from the transfer. A reading next to that moment can then strike both.

@@ -104,7 +104,7 @@ Lot codes ignore case. If another product has a lot with a delivery's code, even
 
 The proofs trust Stet's store and the server's clock. They don't cover how a route hands a request's fields to the proved code, how it writes the answer as JSON, or which refusal comes first. Those are only tested.
 
-Below, a *stay* is a batch's time in one fridge. A *trip's account* is what the fridge that it began in has shown since: the exposure, gaps, strikes and `limits_narrowed` hold that the batch gets if the transfer is cancelled.
+Below, a *stay* is a batch's time in one fridge. A *trip's account* is what the fridge that it began in has shown since: the exposure, gaps, strikes and `limits_narrowed` hold that the batch gets if the transfer is cancelled. It also notes any clearance on the road.
 
 Proved of every change that any route saves (`State.rules`):
 - A lot's batches add up to the doses delivered less those removed.
@@ -116,24 +116,25 @@ Proved of every change that any route saves (`State.rules`):
 Also proved of every change, even one that splits a batch:
 - A batch's confirmed exposure never falls, and a rejection is never undone.
 - Only a pharmacist lifts `limits_narrowed`, and the range of readings that a batch has on record never shrinks.
-- A batch's `extremes` only grow until a pharmacist clears them, which changes nothing else in its history.
+- A batch's `extremes` only grow until a pharmacist clears them, which changes nothing else in its history, but is noted in any trip's account.
 - A batch gets new `extremes` only if they're beyond its product's absolute limits, or were when they entered the account of a trip that's now cancelled.
 - Only a pharmacist shortens or clears a gap that's on record, or releases time in a silent fridge that the doses have left.
 - Time in a fridge that no reading has judged stays with the doses until that fridge sends one. That includes provisional time, and the gap of doses that were rescued from a silent fridge.
 - A trip's start never moves later, and when it ends all of it becomes exposure or a gap, unless it's cancelled.
-- For as long as a trip can be cancelled, it keeps the fridge that it began in, and loses nothing from its account.
+- A trip keeps the fridge that it began in, however it's redirected, and if it arrives there all of it becomes a gap. That leaves out a trip that was saved before the service kept this.
+- For as long as a trip can be cancelled, its account stays with that fridge, and loses nothing.
 - A cancellation puts a batch only in that fridge, only within the hour, and with all that's in the trip's account.
 
 Proved of the functions that decide:
 - **Check-ins.** An accepted one gives just its new readings, once and oldest first, to every batch that has time to be judged in that fridge, with that batch's own limits. Each reading adds exactly the exposure or the gap that it shows, even to doses that have left, less what a release has covered. The batch has then met that reading. It forgets no other, unless this one replaces it as the reading just before a stay. The loop that takes a batch through the readings is only tested, and so is which check-ins are accepted.
 - **Strikes.** A check-in strikes a batch exactly when the batch meets one of its readings that's beyond the absolute limits and near enough to the stay. So doses that were in the fridge as such a reading was taken are struck, even if they've left or been released. The figures that it leaves in `extremes` are only tested. A delivery or an arrival adds exactly the strike that the fridge's latest reading calls for, and a reported temperature strikes exactly when it's beyond the absolute limits.
-- **Clearances.** One is accepted exactly when the batch has the extremes that were given, and isn't in a fridge whose latest reading is beyond its absolute limits. It lifts that hold, and changes nothing else about any batch.
+- **Clearances.** One is accepted exactly when the batch has the extremes that were given, and isn't in a fridge whose latest reading is beyond its absolute limits. It lifts that hold, is noted in any trip's account, and changes nothing else about any batch.
 - **Usable.** Doses are usable exactly when they're in a fridge with a current reading, have no gap, rejection, strike or `limits_narrowed` hold, and their confirmed and provisional exposure are within their allowance. Silence never lowers their provisional exposure. The tolerance left is the allowance less that exposure, the gaps, and any trip or silence so far.
 - **Status.** A fridge is sent its own settings, the time of its latest reading, and a flag for each of its batches and no other. A flag, or a batch that staff see, has its product's name and its lot's code, and says `usable` exactly when the doses are. With no news, they stay usable up to `usable_until`. It's only tested that this time isn't needlessly early, and that the reply lists the right `holds`.
-- **Deliveries.** A new batch has the product, doses, fridge and exposure that were given. That it's filed under the lot code that was given is only tested, and so is which deliveries are accepted.
+- **Deliveries.** One of a known product is accepted exactly when the fridge has room, it suits the product or the nurse insists, and the code isn't only other products' or the nurse insists on that. The new batch has the product, lot code (in either case), doses, fridge and exposure that were given. No lot's product or code changes, and no lot is made with any others. That no other route makes a lot isn't proved.
 - **Removals.** One is refused exactly when the doses aren't there, or are held and would be `administered`. That it takes out the number that was given is only tested.
-- **Moves.** A transfer sends exactly the doses asked for, and leaves the rest as they were. They take all their confirmed and provisional exposure, their whole gap, the readings that they've met, their `extremes`, and any rejection or `limits_narrowed` hold. An arrival adds exactly the trip. A valid transfer or arrival isn't refused.
-- **Cancellations.** One is accepted exactly when the batch is in transit, its trip is at most an hour old and still has its account, and the fridge that it began in has room. It adds just the exposure and the gap in that account, and changes no other batch. It doesn't make doses usable if they were over-exposed, or had a gap that no pharmacist has released. It's only tested that a trip keeps its account for the whole hour, and that the account adds up to what doses that stayed would get. Of that sum, only the exposure or gap from a single reading is proved. Striking a batch again after a clearance on the road isn't proved either, and REVIEWS.md has two cases where that goes wrong.
+- **Moves.** A transfer sends exactly the doses asked for, and leaves the rest as they were. They take all their confirmed and provisional exposure, their whole gap, the readings that they've met, their `extremes`, and any rejection or `limits_narrowed` hold. An arrival adds exactly the trip, as a gap if it was in a cool box or is back where it began, and otherwise as exposure. A valid transfer or arrival isn't refused.
+- **Cancellations.** One is accepted exactly when the batch is in transit, its trip is at most an hour old and still has its account, and the fridge that it began in has room. It adds just the exposure and the gap in that account, and changes no other batch. It doesn't make doses usable if they were over-exposed, or had a gap that no pharmacist has released. If the batch has no strike, and none in its account, the fridge's latest reading strikes it exactly when that's beyond the absolute limits and the account notes a clearance. It's only tested that a trip keeps its account for the whole hour, that nothing but a clearance makes that note, and that the account adds up to what doses that stayed would get. Of that sum, only the exposure or gap from a single reading is proved.
 - **Releases.** One adds the exposure that it's given, leaves no gap, and takes no provisional time or strike away. If a late log shows exposure in the released time, no more of it is waived than the pharmacist charged. It's only tested that a charge waives nothing outside the time that it decided, and that a release needs the gap that the pharmacist saw.
 - **Revisions.** One holds exactly the batches that have met a reading beyond a limit that it narrows or adds. If a trip's account has such a reading, it puts the hold in that account. It changes nothing else about any batch. A recheck adds the exposure that it's given, lifts that hold, and changes nothing else. That it's refused for a batch without the hold is only tested.
 - **Settings.** They're accepted exactly when they leave the fridge's limits alone, or those are within the limits of every product in it, on its way to it, or on a trip from it that isn't yet too late to cancel, or the pharmacist insists.
@@ -146,7 +147,7 @@ Checked on every change, but not proved:
 - Readings and the ledger are never rewritten. They're kept in Stet's tables on disk, which are experimental.
 
 Also only tested:
-- The routes as a whole. src/region.tests draws readings (warm, cold, late, retried or from a fast clock), deliveries, splits, trips, cancellations, cool boxes, removals, decisions, changes of settings and limits, and power cuts. It also draws rescues with releases and late logs, single readings, strikes and clearances around short stays, and readings, decisions and revisions during trips that are then cancelled. It compares each batch, flag and plan, and `GET /extremes`, with a minute-by-minute model, src/model.tests.
+- The routes as a whole. src/region.tests draws readings (warm, cold, late, retried or from a fast clock), deliveries, splits, trips, cancellations, cool boxes, removals, decisions, changes of settings and limits, and power cuts. It also draws rescues with releases and late logs, single readings, strikes and clearances around short stays, long trips that end anywhere, and readings, decisions and revisions during trips that are then cancelled. It compares each batch, flag and plan, `GET /extremes`, and the number of `limits_narrowed` entries in each batch's ledger, with a minute-by-minute model, src/model.tests.
 - That a revision keeps the absolute limits that it leaves out.
 - Roles, fridge keys, the ledger's entries, races, and retries after crashes and disk faults. All staff may read all the data, so the only secrets are passwords, keys and invitation codes, which Stet's library keeps.
-- Size. test/run.py sends the largest check-in, has a revision hold 10,000 batches, plans for a blackout of half a region, freezes all of it, and cancels the transfers of a full fridge. slow/large-region.sh, which the gate doesn't run, takes that up to 3,000 fridges. With 2,000 fridges and 100,000 batches, a plan took under a second, and the server under 200 MB. With 150,000 batches, all struck, reading every page of `GET /extremes` took two seconds. A check-in gets 422 if it takes over a second, which happened with 1,000 readings once 25,000 batches had left a silent fridge, and with a single reading at 60,000. A check-in also rewrites the batches that set off from its fridge in the last hour and haven't arrived, which took a quarter of a second for 10,000. A revision held 10,000 batches in a quarter of a second and 80,000 in under three, during which other writes wait. At 150,000 it got 413 and changed nothing.
+- Size. test/run.py sends the largest check-in, has a revision hold 10,000 batches, plans for a blackout of half a region, freezes all of it, and cancels the transfers of a full fridge. slow/large-region.sh, which the gate doesn't run, takes that up to 3,000 fridges. With 2,000 fridges and 100,000 batches, a plan took under a second, and the server under 200 MB. With 150,000 batches, all struck, reading every page of `GET /extremes` took two seconds. A check-in gets 422 if it takes over a second, which happened with 1,000 readings once 25,000 batches had left a silent fridge, and with a single reading at 60,000. A check-in also rewrites the batches that set off from its fridge in the last hour and haven't arrived, which took a quarter of a second for 10,000. New limits for a fridge took under a tenth of a second with 60,000 such batches. A revision held 10,000 batches in a quarter of a second and 80,000 in under three, during which other writes wait. At 150,000 it got 413 and changed nothing.

@@ -17,8 +17,7 @@ pub data Origin {
   needs_recheck: Bool = false,
 } where (extremes?.readings else 0) >= 0
 
-// Under its stored name, it was set for doses that might have been cleared, which errs toward a
-// hold.
+// An older release set `was_struck` for any doses that might be cleared, which errs toward a hold.
 pub Origin is store.Row { was_cleared as "was_struck" }
 
 fn History.origin(self) -> Origin? {

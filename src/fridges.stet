@@ -156,7 +156,7 @@ fn apply_settings(
   needs_check = settings.limits != fridge.settings.limits and not even_if_unsuitable
   if needs_check and not suit_stock(settings.limits, state, id, now) {
     fail error.conflict(
-      "Those limits aren't within those of all the stock that's in that fridge, on its way to it, or was sent from it in the last hour.",
+      "Those limits don't suit all the stock that's in that fridge, is on its way, or may not have left.",
       code: "unsuitable_fridge",
     )
   }
