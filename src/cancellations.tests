@@ -3,8 +3,8 @@ import json
 import tasks
 import server/scenarios { Reply, move_clock, power_loss, start }
 import ./helpers {
-  Device, Team, cancellation_form, clearance_form, delivery, events_in, frail_product_form,
-  hire_team, product_form, release_form, settings_form, steady, transfer_order, with_server,
+  Device, Team, cancellation_form, clearance_form, delivery, events_in, no_frost, hire_team,
+  product_form, release_form, settings_form, steady, transfer_order, with_server,
 }
 import ./units { Celsius }
 
@@ -27,7 +27,7 @@ fn open_ward() -> Ward { open_ward_with(product_form(6h), exposure: 1m) }
 
 // Its doses come with none, and have absolute limits of 0 to 25 degrees.
 fn open_frail_ward() -> Ward {
-  open_ward_with(frail_product_form(allowance: 6h), exposure: 0s)
+  open_ward_with(product_form(6h, absolute: no_frost), exposure: 0s)
 }
 
 fn open_ward_with(new_product: Str, exposure: Duration) -> Ward {
@@ -59,8 +59,7 @@ fn Ward.wait_until(self, time: Duration) {
 fn Ward.read_at(self, time: Duration, celsius: Celsius) {
   @wait_until(time - 1s)
   @skip_to(time)
-  reading = json.object().put("at", Clock.now()).put("celsius", celsius).finish()
-  expect @a.client.post("/check-in", `{"readings":[` + reading + `]}`).status() == 200
+  expect @a.report([(0s, celsius)]).status() == 200
   for fridge in [@b, @c] { expect fridge.report([(0s, 5)]).status() == 200 }
 }
 
@@ -81,7 +80,7 @@ fn Ward.revise(self, form: Str) {
 }
 
 // Has `a` read each of these in turn, five minutes apart.
-fn Ward.read(self, temperatures: [Int]) {
+fn Ward.read(self, temperatures: [Celsius]) {
   for celsius in temperatures {
     @skip_to(5m * ((Clock.now() - @opened).seconds() / 300 + 1))
     expect @a.report([(0s, celsius)]).status() == 200
@@ -236,7 +235,7 @@ test "a fridge that was warm or silent since the transfer counts as for doses th
     ward = open_ward()
     part = ward.send(4)
     ward.skip_to(50m)
-    (log, exposure, holds): (List<(Duration, Int)>, Int, Str) = each(
+    (log, exposure, holds): (List<(Duration, Celsius)>, Int, Str) = each(
       (steady(50m, 12), 3_060, "[]"),
       ([(45m, 5), (40m, 12), (35m, 5), (0s, 5)], 660, `["gap"]`),
       ([(0s, 5)], 60, `["gap"]`),
@@ -262,7 +261,7 @@ fn Ward.clear(self, batch: Str) -> Reply {
 test "a frost since the transfer strikes doses that never left, and not those that arrive" {
   with_server(() => {
     ward = open_ward()
-    ward.revise(frail_product_form())
+    ward.revise(product_form(72h, absolute: no_frost))
     (team, part) = (ward.team, ward.send(4))
     gone = team.send(ward.batch, ward.a, ward.b, 1).text_at("id")
     ward.read([5, -3, -4, 5])
@@ -271,7 +270,7 @@ test "a frost since the transfer strikes doses that never left, and not those th
     expect team.receive(gone, ward.b).json_at("holds") == "[]"
 
     // Wider limits don't take back a strike.
-    if each(false, true) { ward.revise(frail_product_form(low: -10)) }
+    if each(false, true) { ward.revise(product_form(72h, absolute: (-10, 25))) }
     back = team.cancel(part)
     expect back.json_at("holds") == struck and back.int_at("extremes.readings") == 2
     expect back.json_at("extremes") == ward.look_at(ward.batch).json_at("extremes")
@@ -282,7 +281,7 @@ test "a frost since the transfer strikes doses that never left, and not those th
 test "the reading just after a cancelled transfer strikes once" {
   with_server(() => {
     ward = open_ward()
-    ward.revise(frail_product_form())
+    ward.revise(product_form(72h, absolute: no_frost))
     (batch, is_cancelled_first) = (ward.send(10), each(false, true))
     if is_cancelled_first { expect ward.team.cancel(batch).status() == 200 }
     ward.read([-3])
@@ -294,8 +293,9 @@ test "the reading just after a cancelled transfer strikes once" {
 test "a clearance on the road stands, unless the fridge froze again or is still frozen" {
   with_server(() => {
     ward = open_ward()
-    ward.revise(frail_product_form())
-    (log, holds): (List<Int>, Str) = each(([-3, 5], "[]"), ([-3], struck), ([-3, -3, 5], struck))
+    ward.revise(product_form(72h, absolute: no_frost))
+    (log, holds): (List<Celsius>, Str) =
+      each(([-3, 5], "[]"), ([-3], struck), ([-3, -3, 5], struck))
     (team, batch) = (ward.team, ward.send(10))
     ward.read(log)
     expect ward.clear(batch).status() == 200
@@ -360,7 +360,7 @@ test "a cancellation doesn't strike doses that were never struck or cleared" {
     (team, batch) = (ward.team, ward.team.nurse.post("/deliveries", form.finish()).text_at("id"))
     part = team.send(batch, ward.a, ward.b, 4).text_at("id")
     expect ward.a.report([(5_000s, -3), (100s, 20)]).status() == 200
-    ward.revise(frail_product_form(high: 15))
+    ward.revise(product_form(72h, absolute: (0, 15)))
     for shown in [team.cancel(part), ward.look_at(batch)] {
       expect shown.json_at("holds") == `["limits_narrowed"]`
     }
@@ -375,7 +375,7 @@ test "narrowed limits hold a cancelled batch for what its fridge read meanwhile"
     ward.read([5, 7, 5])
     is_cancelled_first = each(false, true)
     if is_cancelled_first { expect team.cancel(part).json_at("holds") == "[]" }
-    ward.revise(product_form(6h).replace(":8", ":6"))
+    ward.revise(product_form(6h, limits: (2, 6)))
     if not is_cancelled_first {
       expect ward.look_at(part).json_at("holds") == `["in_transit"]`
       expect team.cancel(part).status() == 200
@@ -387,16 +387,12 @@ test "narrowed limits hold a cancelled batch for what its fridge read meanwhile"
   })
 }
 
-fn narrowed_form(low: Int, high: Int) -> Text {
-  product_form(6h).replace(":8", ":{high}").replace(":2,", ":{low},")
-}
-
 test "a cancellation enters later narrowings once, even if the batch is already held" {
   with_server(() => {
     ward = open_frail_ward()
     ward.read_at(5m, 7.5)
     ward.wait_until(11m)
-    ward.revise(narrowed_form(2, 7))
+    ward.revise(product_form(6h, limits: (2, 7)))
     ward.wait_until(12m)
     order =
       transfer_order(ward.batch, ward.a, ward.b, 10).replace("}", `,"even_if_unsuitable":true}`)
@@ -404,7 +400,7 @@ test "a cancellation enters later narrowings once, even if the batch is already 
     ward.read_at(20m, 2.5)
     ward.wait_until(26m)
     narrowings = each(0, 1, 2)
-    for n in 0..narrowings { ward.revise(narrowed_form(3 + n, 7)) }
+    for n in 0..narrowings { ward.revise(product_form(6h, limits: (3 + n, 7))) }
     ward.wait_until(27m)
     expect ward.team.cancel(ward.batch).json_at("holds") == `["limits_narrowed"]`
     expect events_in(ward.ledger_of(ward.batch))
@@ -416,10 +412,10 @@ test "a cancellation enters later narrowings once, even if the batch is already 
 test "a recheck on the road stands, unless the fridge had more readings beyond the limits" {
   with_server(() => {
     ward = open_ward()
-    (log, holds): (List<Int>, Str) = each(([7, 5], "[]"), ([7, 7], `["limits_narrowed"]`))
+    (log, holds): (List<Celsius>, Str) = each(([7, 5], "[]"), ([7, 7], `["limits_narrowed"]`))
     (team, batch) = (ward.team, ward.send(10))
     ward.read(log)
-    ward.revise(product_form(6h).replace(":8", ":6"))
+    ward.revise(product_form(6h, limits: (2, 6)))
     form = `{"outside_seconds":0,"note":"Read the log"}`
     expect team.pharmacist.post("/batches/{batch}/recheck", form).status() == 200
     expect team.cancel(batch).json_at("holds") == holds

@@ -1,5 +1,5 @@
 import server/scenarios { move_clock, set_disk_fault }
-import ./helpers { open_clinic, release_form, steady, warm_seconds, with_server }
+import ./helpers { Sample, open_clinic, release_form, steady, warm_seconds, with_server }
 
 with scenarios
 
@@ -27,8 +27,7 @@ test "a fridge is told its settings, and which stock is usable" {
 test "each product is judged by its own limits" {
   with_server(() => {
     clinic = open_clinic()
-    form = helpers.product_form(1h).replace(":8", ":25")
-    hardy = clinic.team.pharmacist.post("/products", form).text_at("id")
+    hardy = clinic.team.add_product(1h, limits: (2, 25))
     batch = clinic.team.deliver(hardy, clinic.a.id, 5, "CD456").text_at("id")
     _ = clinic.a.report_after(10m, 20)
     expect clinic.look_at(batch).int_at("exposure_seconds") == 0
@@ -108,12 +107,12 @@ test "a fridge that retries a check-in hears of a rejection that came in between
   with_server(() => {
     clinic = open_clinic()
     move_clock(5m)
-    fridge = clinic.a.client.with_header("idempotency-key", "first try")
-    readings = `{"readings":[{"celsius":5,"at":"` + "{Clock.now()}" + `"}]}`
-    expect fridge.post("/check-in", readings).text_at("stock.0.status") == "usable"
+    fridge = clinic.a.with_idempotency_key("first try")
+    readings = [Sample { at: Clock.now(), celsius: 5 }]
+    expect fridge.check_in(readings).text_at("stock.0.status") == "usable"
 
     _ = clinic.team.pharmacist.post("/batches/{clinic.batch}/rejection", `{"note":"Recalled"}`)
-    expect fridge.post("/check-in", readings).text_at("stock.0.status") == "held"
+    expect fridge.check_in(readings).text_at("stock.0.status") == "held"
   })
 }
 

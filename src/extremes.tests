@@ -1,9 +1,9 @@
 // Stock that has met a reading beyond its product's absolute limits.
-import json { Json }
+import json
 import tasks
 import server/scenarios { Reply, move_clock, power_loss, start }
 import ./helpers {
-  Device, OpenClinic, clearance_form, delivery, events_in, frail_product_form, open_clinic,
+  OpenClinic, Sample, clearance_form, delivery, events_in, no_frost, product_form, open_clinic,
   release_form, transfer_order, with_server,
 }
 import ./units { Celsius }
@@ -15,7 +15,7 @@ const struck = `["extreme_temperature"]`
 // Its product has 72 hours outside 2 to 8 degrees, and absolute limits of 0 to 25.
 fn frail_clinic() -> OpenClinic {
   clinic = open_clinic()
-  expect clinic.revise(frail_product_form()).status() == 200
+  expect clinic.revise(product_form(72h, absolute: no_frost)).status() == 200
   clinic
 }
 
@@ -30,12 +30,6 @@ fn shown(coldest: Celsius, warmest: Celsius, readings: Int) -> Text {
 fn OpenClinic.extremes_of(self, batch: Str) -> Text { @look_at(batch).json_at("extremes") }
 
 fn OpenClinic.ledger_of(self, batch: Str) -> Reply { @team.nurse.get("/batches/{batch}/ledger") }
-
-data Sample is Json { at: Moment, celsius: Celsius }
-
-fn Device.send(self, readings: [Sample]) -> Reply {
-  @client.post("/check-in", json.object().put("readings", readings).finish())
-}
 
 fn OpenClinic.deliver_anyway(self) -> Reply {
   form = delivery(@product, @a.id, 10).put("even_if_unsuitable", true)
@@ -61,7 +55,7 @@ fn OpenClinic.freeze(self) -> List<Sample> {
     expect (@extremes_of(@batch) == "null") == (n <= 2)
     @wait(5m)
     log.push(Sample { at: Clock.now(), celsius })
-    expect @a.send(log[n..]).json_at("stock.0.holds") == if n < 2 { "[]" } else { struck }
+    expect @a.check_in(log[n..]).json_at("stock.0.holds") == if n < 2 { "[]" } else { struck }
   }
 
   log
@@ -79,7 +73,7 @@ test "a reading beyond the absolute limits holds stock at once, and counts once"
     power_loss()
     start([])
     expect clinic.look_at(clinic.batch).body == batch.body
-    expect clinic.a.send(log).status() == 200
+    expect clinic.a.check_in(log).status() == 200
     expect clinic.look_at(clinic.batch).body == batch.body
 
     given = clinic.team.nurse.post(
@@ -104,7 +98,7 @@ test "a late log strikes a released stay once, and wider limits don't lift the h
     expect batch.json_at("holds") == struck and batch.json_at("extremes") == shown(-6, -6, 1)
     expect batch.int_at("exposure_seconds") == 300 and batch.json_at("gap") == "null"
 
-    expect clinic.revise(frail_product_form(-10, 25)).status() == 200
+    expect clinic.revise(product_form(72h, absolute: (-10, 25))).status() == 200
     expect clinic.look_at(clinic.batch).body == batch.body
   })
 }
@@ -154,7 +148,7 @@ test "the ledger says when the hold begins, and whose request began it" {
     clinic = frail_clinic()
     (team, a) = (clinic.team, clinic.a)
     brought = team.deliver(clinic.product, clinic.b.id, 10).text_at("id")
-    for celsius in [-1, -4] { _ = a.report_after(5m, celsius) }
+    for celsius in [Celsius(-1), -4] { _ = a.report_after(5m, celsius) }
     story = clinic.ledger_of(clinic.batch)
     expect events_in(story) == "delivered readings extreme_temperature readings"
     expect story.json_at("items.2.extremes") == shown(-1, -1, 1)
@@ -186,7 +180,7 @@ test "a temperature that a nurse reports is a reading that the batch has met" {
     expect warmed.text_at("status") == "usable" and warmed.int_at("exposure_seconds") == 60
     expect clinic.report_mishap(0, -300).status() == 400
 
-    _ = clinic.revise(frail_product_form(0, 15))
+    _ = clinic.revise(product_form(72h, absolute: (0, 15)))
     narrowed = clinic.look_at(clinic.batch)
     expect narrowed.json_at("holds") == `["limits_narrowed"]`
     expect narrowed.json_at("extremes") == "null"
@@ -318,7 +312,7 @@ test "a recheck and a clearance each lift only their own hold" {
   with_server(() => {
     clinic = frail_clinic()
     _ = clinic.report_mishap(60, 20)
-    _ = clinic.revise(frail_product_form(0, 15))
+    _ = clinic.revise(product_form(72h, absolute: (0, 15)))
     _ = clinic.report_mishap(0, -2)
     if is_cleared_first {
       expect clinic.clear(clinic.batch, shown(-2, -2, 1)).json_at("holds") == `["limits_narrowed"]`

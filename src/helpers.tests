@@ -31,27 +31,34 @@ pub fn hire_team(prefix: Str = "") -> Team {
   }
 }
 
-// A product that's kept at 2 to 8 degrees.
-pub fn product_form(allowance: Duration) -> Text {
-  json.object()
-    .put("name", "MMR")
-    .object("limits", json.object().put("min_celsius", 2).put("max_celsius", 8))
-    .put("allowed_outside_seconds", allowance.seconds())
-    .finish()
+// The lowest and the highest temperature, in degrees.
+pub type Degrees = (Int, Int)
+
+// The absolute limits of a product that one frost ruins.
+pub const no_frost: Degrees = (0, 25)
+
+fn limits_form(limits: Degrees) -> json.Writer {
+  json.object().put("min_celsius", limits.0).put("max_celsius", limits.1)
 }
 
-// One that also has absolute limits.
-pub fn frail_product_form(low: Int = 0, high: Int = 25, allowance: Duration = 72h) -> Text {
-  json.object()
-    .put("name", "MMR")
-    .object("limits", json.object().put("min_celsius", 2).put("max_celsius", 8))
-    .object("absolute_limits", json.object().put("min_celsius", low).put("max_celsius", high))
-    .put("allowed_outside_seconds", allowance.seconds())
-    .finish()
+pub fn product_form(
+  allowance: Duration,
+  limits: Degrees = (2, 8),
+  absolute: Degrees? = none,
+  name: Str = "MMR",
+) -> Text {
+  var form = json.object().put("name", name).object("limits", limits_form(limits))
+  if absolute is some(outer) { form = form.object("absolute_limits", limits_form(outer)) }
+  form.put("allowed_outside_seconds", allowance.seconds()).finish()
 }
 
-pub fn Team.add_product(self, allowance: Duration) -> Text {
-  @pharmacist.post("/products", product_form(allowance)).text_at("id")
+pub fn Team.add_product(
+  self,
+  allowance: Duration,
+  limits: Degrees = (2, 8),
+  absolute: Degrees? = none,
+) -> Text {
+  @pharmacist.post("/products", product_form(allowance, limits, absolute)).text_at("id")
 }
 
 pub fn Team.add_clinic(self, latitude: Int = 41) -> Text {
@@ -92,23 +99,32 @@ pub fn Team.connect(self, id: Str) -> Device {
   Device { id, client: as_user("fridge {id}").with_header("authorization", "Bearer {key}") }
 }
 
-pub data Sample { at: Moment, celsius: Int }
+// The same fridge, sending an `Idempotency-Key` with each check-in.
+pub fn Device.with_idempotency_key(self, key: Str) -> Device {
+  Device { ..self, client: @client.with_header("idempotency-key", key) }
+}
+
+pub data Sample { at: Moment, celsius: Celsius }
 pub Sample is json.Json
 
-// Each reading is how long ago it was taken, and its temperature.
-pub fn Device.report(self, readings: [(Duration, Int)]) -> Reply {
-  now = Clock.now()
-  samples = readings.map(((age, celsius)) => Sample { at: now - age, celsius })
+// Every test checks in through this.
+pub fn Device.check_in(self, samples: [Sample]) -> Reply {
   @client.post("/check-in", json.object().put("readings", samples).finish())
 }
 
-pub fn Device.report_after(self, pause: Duration, celsius: Int) -> Reply {
+// Each reading is how long ago it was taken, and its temperature.
+pub fn Device.report(self, readings: [(Duration, Celsius)]) -> Reply {
+  now = Clock.now()
+  @check_in(readings.map(((age, celsius)) => Sample { at: now - age, celsius }))
+}
+
+pub fn Device.report_after(self, pause: Duration, celsius: Celsius) -> Reply {
   move_clock(pause)
   @report([(0s, celsius)])
 }
 
 // A reading for every five minutes of the last `length`, up to now.
-pub fn steady(length: Duration, celsius: Int) -> List<(Duration, Int)> {
+pub fn steady(length: Duration, celsius: Celsius) -> List<(Duration, Celsius)> {
   List.filled_by(length.seconds() / 300, n => (5m * n, celsius))
 }
 

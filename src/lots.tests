@@ -1,14 +1,12 @@
 import json
 import tasks
 import server/scenarios { Reply }
-import ./helpers { OpenClinic, delivery, open_clinic, product_form, with_server }
+import ./helpers { OpenClinic, delivery, open_clinic, with_server }
 
 with scenarios
 
 // Another product, which is kept at 2 to 25 degrees.
-fn OpenClinic.add_hardy_product(self) -> Text {
-  @team.pharmacist.post("/products", product_form(6h).replace(":8", ":25")).text_at("id")
-}
+fn OpenClinic.add_hardy_product(self) -> Text { @team.add_product(6h, limits: (2, 25)) }
 
 fn OpenClinic.deliver(self, take form: json.Writer) -> Reply {
   @team.nurse.post("/deliveries", form.finish())

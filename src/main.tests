@@ -4,8 +4,8 @@ import server/access_test { Customer }
 import server/request_search
 import server/scenarios { Reply, anonymous, move_clock }
 import ./helpers {
-  OpenClinic, clearance_form, frail_product_form, logged_in, open_clinic, product_form,
-  release_form, transfer_order, with_server,
+  OpenClinic, Sample, clearance_form, no_frost, logged_in, open_clinic, product_form, release_form,
+  transfer_order, with_server,
 }
 
 with scenarios
@@ -28,7 +28,7 @@ fn set_up(name: Str) -> Customer {
   _ = team.pharmacist.post("/batches/{moved}/release", release_form(arrived))
   _ = team.send(clinic.batch, a, b, 2)
   _ = team.cancel(team.send(clinic.batch, a, b, 1).text_at("id"))
-  for form in [product_form(1h).replace(":8", ":80"), product_form(1h)] {
+  for form in [product_form(1h, limits: (2, 80)), product_form(1h)] {
     _ = team.pharmacist.put("/products/{clinic.product}", form)
   }
 
@@ -36,7 +36,7 @@ fn set_up(name: Str) -> Customer {
     "/batches/{moved}/recheck",
     `{"outside_seconds":60,"note":"Read the log"}`,
   )
-  _ = clinic.revise(frail_product_form())
+  _ = clinic.revise(product_form(72h, absolute: no_frost))
   frozen = team.nurse.post("/batches/{moved}/exposure", `{"seconds":0,"celsius":-2,"note":"Iced"}`)
   _ = team.pharmacist.post("/batches/{moved}/clearance", clearance_form(frozen.json_at("extremes")))
   Customer {
@@ -66,11 +66,11 @@ test "no sequence of requests breaks a rule" (seed: request_search.Seed) {
 }
 
 // A check-in, two transfers and a removal, all at once and all about one batch.
-fn act_together(clinic: OpenClinic, readings: Str) -> List<Reply> {
+fn act_together(clinic: OpenClinic, readings: [Sample]) -> List<Reply> {
   tasks.map_index(4, i => {
     nurse = clinic.team.nurse.with_header("idempotency-key", "key-{i}")
     match i {
-      0 => clinic.a.client.post("/check-in", readings)
+      0 => clinic.a.check_in(readings)
       1 => nurse.post("/batches/{clinic.batch}/removals", `{"doses":1,"reason":"administered"}`)
       else => nurse.post("/transfers", transfer_order(clinic.batch, clinic.a, clinic.b, 3))
     }
@@ -82,7 +82,7 @@ test "whatever fails, retries count each dose and each warm minute once" {
   with_server(() => {
     clinic = open_clinic()
     move_clock(5m)
-    readings = `{"readings":[{"celsius":12,"at":"` + "{Clock.now()}" + `"}]}`
+    readings = [Sample { at: Clock.now(), celsius: 12 }]
     first = simulate(() => act_together(clinic, readings))
 
     for i, reply in act_together(clinic, readings) {

@@ -122,10 +122,7 @@ test "a lot is found by its code, with all its batches" {
   with_server(() => {
     clinic = open_clinic()
     nurse = clinic.team.nurse
-    _ = nurse.post(
-      "/deliveries",
-      delivery(clinic.product, clinic.b.id, 5).finish().replace("AB", "ab"),
-    )
+    _ = clinic.team.deliver(clinic.product, clinic.b.id, 5, code: "ab123")
     _ = clinic.team.send(clinic.batch, clinic.a, clinic.b, 4)
     _ = nurse.post("/batches/{clinic.batch}/removals", `{"doses":1,"reason":"administered"}`)
 

@@ -1,6 +1,9 @@
 import server/scenarios { Reply }
-import ./helpers { OpenClinic, open_clinic, product_form, transfer_order, with_server }
+import ./helpers {
+  OpenClinic, open_clinic, product_form, settings_form, transfer_order, with_server,
+}
 import ./state { Health }
+import ./units { Celsius }
 
 with scenarios
 
@@ -87,24 +90,24 @@ test "doses on their way to a fridge that fails are offered another" {
 }
 
 test "a healthy fridge gives up a product that its reading is wrong for, and gets none of it" {
-  (limits, celsius) = each((`:2,"max_celsius":6`, 7), (`:4,"max_celsius":8`, 3))
+  (low, high, celsius) = each((2, 6, 7), (4, 8, 3))
   with_server(() => {
     clinic = open_clinic()
-    (team, a, usual) = (clinic.team, clinic.a, `:2,"max_celsius":8`)
+    (team, a) = (clinic.team, clinic.a)
     fussy = team.add_product(1h)
     batch = team.deliver(fussy, a.id, 6, "CD456").text_at("id")
-    _ = team.pharmacist.put("/products/{fussy}", product_form(1h).replace(usual, limits))
+    _ = team.pharmacist.put("/products/{fussy}", product_form(1h, limits: (low, high)))
     expect clinic.plan().body == `{"proposals":[],"unplaced":[]}`
 
     // Fridge b reads 5 degrees, but its settings would let it drift as a has.
-    _ = a.report_after(5m, celsius)
+    _ = a.report_after(5m, Celsius(celsius))
     expect team.nurse.get("/fridges/{a.id}").text_at("health") == "healthy"
     stuck = clinic.plan()
     expect orders_in(stuck) == []
     expect stuck.int_at("unplaced.size") == 1 and stuck.text_at("unplaced.0.batch") == batch
 
-    settings = `{"reading_interval_seconds":300,"max_gap_seconds":900,"limits":{"min_celsius"`
-    _ = team.pharmacist.put("/fridges/{clinic.b.id}/settings", settings + limits + `}}`)
+    settings = settings_form(Celsius(low), Celsius(high))
+    _ = team.pharmacist.put("/fridges/{clinic.b.id}/settings", settings.finish())
     expect orders_in(clinic.plan()) == [transfer_order(batch, a, clinic.b, 6)]
   })
 }

@@ -1,8 +1,7 @@
 import tasks
 import server/scenarios { power_loss, start }
-import ./helpers {
-  OpenClinic, frail_product_form, hire_team, open_clinic, product_form, with_server,
-}
+import ./helpers { OpenClinic, no_frost, hire_team, open_clinic, product_form, with_server }
+import ./units { Celsius }
 
 with scenarios
 
@@ -24,15 +23,19 @@ test "only a pharmacist enters or revises a product" {
 test "limits that make no sense are refused" {
   with_server(() => {
     team = hire_team()
-    for (good, bad) in [(":2,", ":9,"), (":2,", ":-300,"), ("3600", "-1"), ("MMR", " ")] {
-      expect team.pharmacist.post("/products", product_form(1h).replace(good, bad)).status() == 400
+    for form in [
+      product_form(1h, limits: (9, 8)),
+      product_form(1h, limits: (-300, 8)),
+      product_form(-1s),
+      product_form(1h, name: " "),
+    ] {
+      expect team.pharmacist.post("/products", form).status() == 400
     }
   })
 }
 
 fn OpenClinic.set_limits(self, low: Int, high: Int) {
-  form = product_form(10m).replace(`:2,"max_celsius":8`, ":{low},\"max_celsius\":{high}")
-  expect @team.pharmacist.put("/products/{@product}", form).status() == 200
+  expect @revise(product_form(10m, limits: (low, high))).status() == 200
 }
 
 // `spoiled` is a batch in each fridge that sat at 30 degrees, and `sound` is one in each that
@@ -45,7 +48,7 @@ fn mistyped() -> Mistyped {
   (team, a, b) = (clinic.team, clinic.a, clinic.b)
   clinic.set_limits(2, 80)
   in_b = team.deliver(clinic.product, b.id, 10).text_at("id")
-  for celsius in [30, 30, 5] {
+  for celsius in [Celsius(30), 30, 5] {
     _ = a.report_after(5m, celsius)
     _ = b.report_after(0s, 8)
   }
@@ -149,11 +152,12 @@ test "absolute limits have to include a product's limits, and a revision keeps t
     team = hire_team()
     expect team.nurse.get("/products/{team.add_product(1h)}").json_at("absolute_limits") == "null"
     for (low, high, status) in [(3, 25, 400), (0, 7, 400), (25, 0, 400), (2, 8, 201)] {
-      expect team.pharmacist.post("/products", frail_product_form(low, high)).status() == status
+      expect team.pharmacist.post("/products", product_form(72h, absolute: (low, high))).status()
+        == status
     }
 
-    path = "/products/{team.pharmacist.post("/products", frail_product_form()).text_at("id")}"
-    for form in [frail_product_form(3, 25), product_form(1h).replace(":8", ":30")] {
+    path = "/products/{team.add_product(72h, absolute: no_frost)}"
+    for form in [product_form(72h, absolute: (3, 25)), product_form(1h, limits: (2, 30))] {
       expect team.pharmacist.put(path, form).status() == 400
     }
 
@@ -169,17 +173,17 @@ test "absolute limits have to include a product's limits, and a revision keeps t
 test "adding absolute limits is a narrowing, for the stock that has met a reading beyond them" {
   with_server(() => {
     clinic = open_clinic(allowance: 72h)
-    for celsius in [-3, 5] { _ = clinic.a.report_after(5m, celsius) }
+    for celsius in [Celsius(-3), 5] { _ = clinic.a.report_after(5m, celsius) }
     clinic.wait(1m)
     second = clinic.team.deliver(clinic.product, clinic.a.id, 10).text_at("id")
-    expect clinic.revise(frail_product_form()).status() == 200
+    expect clinic.revise(product_form(72h, absolute: no_frost)).status() == 200
     expect clinic.holds_on([clinic.batch, second]) == [`["limits_narrowed"]`, "[]"]
 
     expect clinic.recheck(clinic.batch, 0).text_at("status") == "usable"
     expect clinic.a.report_after(4m, 5).text_at("stock.0.status") == "usable"
 
     // Neither of these narrows the minimum again.
-    for form in [product_form(1h), frail_product_form(-1, 20)] {
+    for form in [product_form(1h), product_form(72h, absolute: (-1, 20))] {
       expect clinic.revise(form).status() == 200
       expect clinic.holds_on([clinic.batch, second]) == ["[]", "[]"]
     }

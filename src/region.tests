@@ -171,10 +171,13 @@ fn Region.upload(edit self, fridge: Size, count: Size) {
 
 fn Region.check_in(self, fridge: Size) {
   logger = @loggers[fridge]
-  readings =
-    logger.sent.map(reading => Sample { at: @moment(reading.at), celsius: reading.celsius })
-  client = logger.device.client.with_header("idempotency-key", "upload-{logger.uploads}")
-  @compare_flags(fridge, client.post("/check-in", json.object().put("readings", readings).finish()))
+  readings = logger.sent.map(reading => Sample {
+    at: @moment(reading.at),
+    celsius: Celsius(reading.celsius),
+  })
+
+  device = logger.device.with_idempotency_key("upload-{logger.uploads}")
+  @compare_flags(fridge, device.check_in(readings))
 }
 
 // A fridge that doesn't suit the stock has to be refused first.
