@@ -3,21 +3,14 @@ import json
 import tasks
 import server/scenarios { Reply, move_clock, power_loss, start }
 import ./helpers {
-  OpenClinic, Sample, clearance_form, delivery, events_in, no_frost, product_form, open_clinic,
-  release_form, transfer_order, with_server,
+  OpenClinic, Sample, clearance_form, events_in, is_refused, no_frost, product_form, open_clinic,
+  release_form, struck, transfer_order, with_server,
 }
 import ./units { Celsius }
 
 with scenarios
 
-const struck = `["extreme_temperature"]`
-
-// Its product has 72 hours outside 2 to 8 degrees, and absolute limits of 0 to 25.
-fn frail_clinic() -> OpenClinic {
-  clinic = open_clinic()
-  expect clinic.revise(product_form(72h, absolute: no_frost)).status() == 200
-  clinic
-}
+fn frail_clinic() -> OpenClinic { open_clinic(allowance: 72h, absolute: no_frost) }
 
 fn shown(coldest: Celsius, warmest: Celsius, readings: Int) -> Text {
   json.object()
@@ -25,26 +18,6 @@ fn shown(coldest: Celsius, warmest: Celsius, readings: Int) -> Text {
     .put("warmest_celsius", warmest)
     .put("readings", readings)
     .finish()
-}
-
-fn OpenClinic.extremes_of(self, batch: Str) -> Text { @look_at(batch).json_at("extremes") }
-
-fn OpenClinic.ledger_of(self, batch: Str) -> Reply { @team.nurse.get("/batches/{batch}/ledger") }
-
-fn OpenClinic.deliver_anyway(self) -> Reply {
-  form = delivery(@product, @a.id, 10).put("even_if_unsuitable", true)
-  @team.nurse.post("/deliveries", form.finish())
-}
-
-// Sends 10 doses from `b` to `a`.
-fn OpenClinic.send_back_anyway(self, batch: Str) {
-  form = json.object()
-    .put("batch", batch)
-    .put("from", @b.id)
-    .put("to", @a.id)
-    .put("doses", 10)
-    .put("even_if_unsuitable", true)
-  expect @team.nurse.post("/transfers", form.finish()).status() == 201
 }
 
 // Fridge `a` touches each absolute limit, freezes and recovers. Returns its readings.
@@ -98,7 +71,7 @@ test "a late log strikes a released stay once, and wider limits don't lift the h
     expect batch.json_at("holds") == struck and batch.json_at("extremes") == shown(-6, -6, 1)
     expect batch.int_at("exposure_seconds") == 300 and batch.json_at("gap") == "null"
 
-    expect clinic.revise(product_form(72h, absolute: (-10, 25))).status() == 200
+    clinic.revise(product_form(72h, absolute: (-10, 25)))
     expect clinic.look_at(clinic.batch).body == batch.body
   })
 }
@@ -123,7 +96,7 @@ test "the reading just before a stay strikes, unless it was taken long before th
     clinic = frail_clinic()
     _ = clinic.move(10)
     _ = clinic.a.report_after(1021s, 30)
-    clinic.send_back_anyway(clinic.batch)
+    clinic.team.send_anyway(clinic.batch, clinic.b, clinic.a, 10)
     move_clock(pause)
     expect clinic.deliver_anyway().json_at("holds") == holds
     expect clinic.team.receive(clinic.batch, clinic.a).json_at("extremes")
@@ -156,7 +129,7 @@ test "the ledger says when the hold begins, and whose request began it" {
     expect not story.json_at("items.2").contains(`"by"`)
 
     delivered = clinic.deliver_anyway().text_at("id")
-    clinic.send_back_anyway(brought)
+    clinic.team.send_anyway(brought, clinic.b, clinic.a, 10)
     _ = team.receive(brought, a)
     expect events_in(clinic.ledger_of(delivered)) == "delivered extreme_temperature"
     expect events_in(clinic.ledger_of(brought)) == "delivered sent arrived extreme_temperature"
@@ -180,7 +153,7 @@ test "a temperature that a nurse reports is a reading that the batch has met" {
     expect warmed.text_at("status") == "usable" and warmed.int_at("exposure_seconds") == 60
     expect clinic.report_mishap(0, -300).status() == 400
 
-    _ = clinic.revise(product_form(72h, absolute: (0, 15)))
+    clinic.revise(product_form(72h, absolute: (0, 15)))
     narrowed = clinic.look_at(clinic.batch)
     expect narrowed.json_at("holds") == `["limits_narrowed"]`
     expect narrowed.json_at("extremes") == "null"
@@ -239,14 +212,6 @@ test "all staff can list the struck batches that are in stock and not rejected" 
   })
 }
 
-fn OpenClinic.clear(self, batch: Str, extremes: Str) -> Reply {
-  @team.pharmacist.post("/batches/{batch}/clearance", clearance_form(extremes))
-}
-
-fn is_refused(reply: Reply, code: Str) -> Bool {
-  reply.status() == 409 and reply.text_at("error") == code
-}
-
 test "a pharmacist clears one batch of the extremes that they saw, until a new reading strikes" {
   with_server(() => {
     clinic = frail_clinic()
@@ -302,7 +267,7 @@ test "a cleared reading doesn't strike the same stay again, but does strike a ne
     _ = clinic.a.report([(0s, -3)])
     expect clinic.team.receive(clinic.batch, clinic.b).text_at("status") == "usable"
 
-    clinic.send_back_anyway(clinic.batch)
+    clinic.team.send_anyway(clinic.batch, clinic.b, clinic.a, 10)
     expect clinic.team.receive(clinic.batch, clinic.a).json_at("extremes") == shown(-3, -3, 1)
   })
 }
@@ -312,16 +277,13 @@ test "a recheck and a clearance each lift only their own hold" {
   with_server(() => {
     clinic = frail_clinic()
     _ = clinic.report_mishap(60, 20)
-    _ = clinic.revise(product_form(72h, absolute: (0, 15)))
+    clinic.revise(product_form(72h, absolute: (0, 15)))
     _ = clinic.report_mishap(0, -2)
     if is_cleared_first {
       expect clinic.clear(clinic.batch, shown(-2, -2, 1)).json_at("holds") == `["limits_narrowed"]`
     }
 
-    rechecked = clinic.team.pharmacist.post(
-      "/batches/{clinic.batch}/recheck",
-      `{"outside_seconds":0,"note":"Fine"}`,
-    )
+    rechecked = clinic.recheck(clinic.batch, 0)
     expect rechecked.json_at("holds") == if is_cleared_first { "[]" } else { struck }
     if not is_cleared_first {
       expect clinic.clear(clinic.batch, shown(-2, -2, 1)).json_at("holds") == "[]"

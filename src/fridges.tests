@@ -1,5 +1,5 @@
 import server/scenarios
-import ./helpers { Device, OpenClinic, hire_team, open_clinic, settings_form, with_server }
+import ./helpers { hire_team, is_refused, open_clinic, settings_form, with_server }
 
 with scenarios
 
@@ -40,26 +40,21 @@ test "only a pharmacist changes a fridge's settings" {
   })
 }
 
-fn OpenClinic.set(self, fridge: Device, take form: json.Writer) -> scenarios.Reply {
-  @team.pharmacist.put("/fridges/{fridge.id}/settings", form.finish())
-}
-
 test "a fridge isn't given limits that don't suit its stock, unless a pharmacist insists" {
   with_server(() => {
     clinic = open_clinic()
     a = clinic.a
     for form in [settings_form(-25, -15), settings_form(2, 8.01, max_gap: 600)] {
-      refused = clinic.set(a, form)
-      expect refused.status() == 409 and refused.text_at("error") == "unsuitable_fridge"
+      expect is_refused(clinic.set_fridge(a, form), "unsuitable_fridge")
       expect a.report([]).json_at("settings") == settings_form(2, 8).finish()
     }
 
-    expect clinic.set(a, settings_form(3, 7)).status() == 200
-    forced = clinic.set(a, settings_form(-25, -15).put("even_if_unsuitable", true))
+    expect clinic.set_fridge(a, settings_form(3, 7)).status() == 200
+    forced = clinic.set_fridge(a, settings_form(-25, -15).put("even_if_unsuitable", true))
     expect forced.json_at("settings") == settings_form(-25, -15).finish()
     expect a.report([]).json_at("settings") == settings_form(-25, -15).finish()
-    expect clinic.set(a, settings_form(-25, -15, max_gap: 600)).status() == 200
-    expect clinic.set(a, settings_form(-25, -14)).status() == 409
+    expect clinic.set_fridge(a, settings_form(-25, -15, max_gap: 600)).status() == 200
+    expect clinic.set_fridge(a, settings_form(-25, -14)).status() == 409
   })
 }
 
@@ -67,10 +62,10 @@ test "stock counts against a fridge's limits while it's on its way, and not once
   with_server(() => {
     clinic = open_clinic()
     _ = clinic.team.send(clinic.batch, clinic.a, clinic.b, 10)
-    expect clinic.set(clinic.a, settings_form(-25, -15)).status() == 409
-    expect clinic.set(clinic.b, settings_form(-25, -15)).status() == 409
+    expect clinic.set_fridge(clinic.a, settings_form(-25, -15)).status() == 409
+    expect clinic.set_fridge(clinic.b, settings_form(-25, -15)).status() == 409
     clinic.wait(61m)
-    expect clinic.set(clinic.a, settings_form(-25, -15)).status() == 200
-    expect clinic.set(clinic.b, settings_form(-25, -15)).status() == 409
+    expect clinic.set_fridge(clinic.a, settings_form(-25, -15)).status() == 200
+    expect clinic.set_fridge(clinic.b, settings_form(-25, -15)).status() == 409
   })
 }

@@ -8,6 +8,12 @@ pub fn with_server(scene: fn()) {
   scenarios.run(main.main, settings: ["ADMIN_NAME=admin", "ADMIN_PASSWORD=admin password"], scene)
 }
 
+pub fn is_refused(reply: Reply, code: Str) -> Bool {
+  reply.status() == 409 and reply.text_at("error") == code
+}
+
+// ## Staff
+
 pub fn logged_in(name: Str) -> TestClient {
   as_user(name)
     .with_login(anonymous().post("/login", "name={name}&password={name}+password", :form))
@@ -30,6 +36,8 @@ pub fn hire_team(prefix: Str = "") -> Team {
     nurse: hire(admin, "{prefix}nuria", "nurse"),
   }
 }
+
+// ## Products, fridges and deliveries
 
 // The lowest and the highest temperature, in degrees.
 pub type Degrees = (Int, Int)
@@ -91,6 +99,8 @@ pub fn Team.deliver(self, product: Str, fridge: Str, doses: Int, code: Str = "AB
   @nurse.post("/deliveries", delivery(product, fridge, doses, code).finish())
 }
 
+// ## Readings
+
 // A fridge, as it calls the server.
 pub data Device { id: Text, client: TestClient }
 
@@ -128,50 +138,23 @@ pub fn steady(length: Duration, celsius: Celsius) -> List<(Duration, Celsius)> {
   List.filled_by(length.seconds() / 300, n => (5m * n, celsius))
 }
 
-// Two healthy fridges that take 100 doses each, with a batch of 10 just delivered to `a`.
-pub data OpenClinic { team: Team, id: Text, product: Text, a: Device, b: Device, batch: Text }
-
-pub fn open_clinic(allowance: Duration = 1h, prefix: Str = "") -> OpenClinic {
-  team = hire_team(prefix)
-  (id, product) = (team.add_clinic(), team.add_product(allowance))
-  (a, b) = (team.connect(team.add_fridge(id)), team.connect(team.add_fridge(id)))
-
-  // Start just after a whole second, so that the milliseconds that calls take never reach the next.
-  now = Clock.now()
-  move_clock(now.round_up(1s) + 1ms - now)
-  for fridge in [a, b] { expect fridge.report([(0s, 5)]).status() == 200 }
-  batch = team.deliver(product, a.id, 10, "{prefix}AB123").text_at("id")
-  OpenClinic { team, id, product, a, b, batch }
-}
-
-pub fn OpenClinic.revise(self, form: Str) -> Reply {
-  @team.pharmacist.put("/products/{@product}", form)
-}
-
-pub fn OpenClinic.look_at(self, batch: Str) -> Reply { @team.nurse.get("/batches/{batch}") }
-
-// The batch's `exposure_seconds` and `provisional_seconds`.
-pub fn warm_seconds(batch: Reply) -> (Int, Int) {
-  (batch.int_at("exposure_seconds"), batch.int_at("provisional_seconds"))
-}
-
-// Lets time pass, in which `b` stays healthy and `a` sends nothing.
-pub fn OpenClinic.wait(self, length: Duration) {
-  move_clock(length)
-  expect @b.report(steady(length, 5)).status() == 200
-}
+// ## Transfers
 
 pub fn transfer_order(batch: Str, from: Device, to: Device, doses: Int) -> Text {
-  json.object()
-    .put("batch", batch)
-    .put("from", from.id)
-    .put("to", to.id)
-    .put("doses", doses)
-    .finish()
+  transfer_form(batch, from, to, doses).finish()
+}
+
+fn transfer_form(batch: Str, from: Device, to: Device, doses: Int) -> json.Writer {
+  json.object().put("batch", batch).put("from", from.id).put("to", to.id).put("doses", doses)
 }
 
 pub fn Team.send(self, batch: Str, from: Device, to: Device, doses: Int) -> Reply {
   @nurse.post("/transfers", transfer_order(batch, from, to, doses))
+}
+
+pub fn Team.send_anyway(self, batch: Str, from: Device, to: Device, doses: Int) {
+  form = transfer_form(batch, from, to, doses).put("even_if_unsuitable", true)
+  expect @nurse.post("/transfers", form.finish()).status() == 201
 }
 
 pub fn Team.receive(self, batch: Str, at: Device, in_cool_box: Bool = false) -> Reply {
@@ -185,13 +168,113 @@ pub fn Team.cancel(self, batch: Str) -> Reply {
   @nurse.post("/batches/{batch}/cancellation", cancellation_form)
 }
 
+pub fn Team.room_in(self, fridge: Device) -> Int {
+  @nurse.get("/fridges/{fridge.id}").int_at("room")
+}
+
+// ## A clinic to start from
+
+// Healthy fridges that take 100 doses each, of which `a` and `b` are the first two. `batch` is 10
+// doses that were delivered to `a` at `opened`, just after every fridge read 5 degrees.
+pub data OpenClinic {
+  team: Team,
+  id: Text,
+  product: Text,
+  fridges: List<Device>,
+  a: Device,
+  b: Device,
+  batch: Text,
+  opened: Moment,
+}
+
+// Its product is kept at 2 to 8 degrees, and `exposure` is what its doses come with.
+pub fn open_clinic(
+  allowance: Duration = 1h,
+  absolute: Degrees? = none,
+  exposure: Duration = 0s,
+  fridge_count: Size = 2,
+  prefix: Str = "",
+) -> OpenClinic {
+  team = hire_team(prefix)
+  (id, product) = (team.add_clinic(), team.add_product(allowance, absolute: absolute))
+  fridges = List.filled_by(fridge_count, _ => team.connect(team.add_fridge(id)))
+  (a, b) = (fridges[0], fridges[1])
+
+  // Start just after a whole second, so that the milliseconds that calls take never reach the next.
+  opened = Clock.now().round_up(1s)
+  move_clock(opened + 1ms - Clock.now())
+  for fridge in fridges { expect fridge.report([(0s, 5)]).status() == 200 }
+
+  var form = delivery(product, a.id, 10, "{prefix}AB123")
+  if exposure > 0s { form = form.put("exposure_seconds", exposure.seconds()) }
+  batch = team.nurse.post("/deliveries", form.finish()).text_at("id")
+  OpenClinic { team, id, product, fridges, a, b, batch, opened }
+}
+
+// ## Letting time pass there
+
+// Lets time pass, in which `b` stays healthy and `a` sends nothing.
+pub fn OpenClinic.wait(self, length: Duration) {
+  move_clock(length)
+  expect @b.report(steady(length, 5)).status() == 200
+}
+
+// Goes to `time` after the clinic opened, with no readings.
+pub fn OpenClinic.skip_to(self, time: Duration) { move_clock(@opened + time + 1ms - Clock.now()) }
+
+// The same, but every fridge reads 5 degrees every five minutes.
+pub fn OpenClinic.wait_until(self, time: Duration) {
+  for n in (Clock.now() - @opened).seconds() / 300 + 1..=time.seconds() / 300 {
+    @skip_to(5m * n)
+    for fridge in @fridges { expect fridge.report([(0s, 5)]).status() == 200 }
+  }
+
+  @skip_to(time)
+}
+
+// The same, but `a` reads `celsius` at `time`.
+pub fn OpenClinic.read_at(self, time: Duration, celsius: Celsius) {
+  @wait_until(time - 1s)
+  @skip_to(time)
+  expect @a.report([(0s, celsius)]).status() == 200
+  for fridge in @fridges[1..] { expect fridge.report([(0s, 5)]).status() == 200 }
+}
+
+// Has `a` alone read each of these in turn, five minutes apart.
+pub fn OpenClinic.read_in_turn(self, temperatures: [Celsius]) {
+  for celsius in temperatures {
+    @skip_to(5m * ((Clock.now() - @opened).seconds() / 300 + 1))
+    expect @a.report([(0s, celsius)]).status() == 200
+  }
+}
+
+// ## Moving its stock
+
+// Delivers another 10 doses to `a`, whatever state it's in.
+pub fn OpenClinic.deliver_anyway(self) -> Reply {
+  form = delivery(@product, @a.id, 10).put("even_if_unsuitable", true)
+  @team.nurse.post("/deliveries", form.finish())
+}
+
+// Sends doses of the first batch to `b` a minute after it was delivered, and returns their id.
+pub fn OpenClinic.send_off(self, doses: Int) -> Text {
+  @wait_until(1m)
+  @team.send(@batch, @a, @b, doses).text_at("id")
+}
+
 // Takes doses of the first batch from `a` to `b` in no time, and shows them as they arrive.
 pub fn OpenClinic.move(self, doses: Int) -> Reply {
   @team.receive(@team.send(@batch, @a, @b, doses).text_at("id"), @b)
 }
 
-pub fn Team.room_in(self, fridge: Device) -> Int {
-  @nurse.get("/fridges/{fridge.id}").int_at("room")
+// ## What its pharmacist does
+
+pub fn OpenClinic.revise(self, form: Str) {
+  expect @team.pharmacist.put("/products/{@product}", form).status() == 200
+}
+
+pub fn OpenClinic.set_fridge(self, fridge: Device, take form: json.Writer) -> Reply {
+  @team.pharmacist.put("/fridges/{fridge.id}/settings", form.finish())
 }
 
 // Releases the gap that's in `seen`, which is a reply that shows a batch.
@@ -204,12 +287,43 @@ pub fn release_form(seen: Reply, outside: Duration? = none) -> Text {
     + `}`
 }
 
-// The kinds of the entries in a page of the ledger.
-pub fn events_in(reply: Reply) -> Text {
-  List.filled_by(reply.int_at("items.size"), i => reply.text_at("items.{i}.event")).join(" ")
+pub fn OpenClinic.recheck(self, batch: Str, seconds: Int) -> Reply {
+  form = json.object().put("outside_seconds", seconds).put("note", "Read the log")
+  @team.pharmacist.post("/batches/{batch}/recheck", form.finish())
 }
 
 // `extremes` is JSON, as a batch shows them.
 pub fn clearance_form(extremes: Str) -> Text {
   `{"note":"The maker vouches for it","extremes":` + extremes + `}`
 }
+
+// Clears the extremes that are given, or else those that the batch shows now.
+pub fn OpenClinic.clear(self, batch: Str, extremes: Text? = none) -> Reply {
+  form = clearance_form(extremes else @extremes_of(batch))
+  @team.pharmacist.post("/batches/{batch}/clearance", form)
+}
+
+// ## What its staff see
+
+// The `holds` of a batch that has no other.
+pub const struck = `["extreme_temperature"]`
+
+pub fn OpenClinic.look_at(self, batch: Str) -> Reply { @team.nurse.get("/batches/{batch}") }
+
+pub fn OpenClinic.extremes_of(self, batch: Str) -> Text { @look_at(batch).json_at("extremes") }
+
+// The batch's `exposure_seconds` and `provisional_seconds`.
+pub fn warm_seconds(batch: Reply) -> (Int, Int) {
+  (batch.int_at("exposure_seconds"), batch.int_at("provisional_seconds"))
+}
+
+pub fn OpenClinic.ledger_of(self, batch: Str) -> Reply {
+  @team.nurse.get("/batches/{batch}/ledger")
+}
+
+// The kinds of the entries in a page of the ledger.
+pub fn events_in(reply: Reply) -> Text {
+  List.filled_by(reply.int_at("items.size"), i => reply.text_at("items.{i}.event")).join(" ")
+}
+
+pub fn OpenClinic.rooms(self) -> List<Int> { @fridges.map(fridge => @team.room_in(fridge)) }

@@ -20,10 +20,10 @@ test "the ledger tells a lot's whole story, even of doses that are gone" {
     lot = clinic.look_at(clinic.batch).text_at("lot")
     expect events_in(team.nurse.get("/lots/{lot}/ledger"))
       == "delivered readings readings sent arrived released removed exposure_reported rejected"
-    expect events_in(team.nurse.get("/batches/{clinic.batch}/ledger"))
+    expect events_in(clinic.ledger_of(clinic.batch))
       == "delivered readings readings sent exposure_reported rejected"
 
-    story = team.nurse.get("/batches/{moved}/ledger")
+    story = clinic.ledger_of(moved)
     expect events_in(story) == "sent arrived released removed"
     expect story.text_at("items.0.split_from") == clinic.batch
     expect story.text_at("items.2.by") == team.nurse.get("/staff").text_at("items.1.id")

@@ -1,7 +1,7 @@
 import json
 import tasks
 import server/scenarios { Reply }
-import ./helpers { OpenClinic, delivery, open_clinic, with_server }
+import ./helpers { OpenClinic, delivery, is_refused, open_clinic, with_server }
 
 with scenarios
 
@@ -14,10 +14,6 @@ fn OpenClinic.deliver(self, take form: json.Writer) -> Reply {
 
 fn OpenClinic.count_lots(self) -> Int { @team.nurse.get("/lots").int_at("items.size") }
 
-fn is_taken(reply: Reply) -> Bool {
-  reply.status() == 409 and reply.text_at("error") == "lot_of_other_product"
-}
-
 test "a lot's code isn't given to another product, even once none of it is left" {
   with_server(() => {
     clinic = open_clinic()
@@ -28,8 +24,8 @@ test "a lot's code isn't given to another product, even once none of it is left"
     }
 
     form = delivery(other, clinic.b.id, 5, code: "ab123")
-    expect is_taken(clinic.deliver(form))
-    expect is_taken(clinic.deliver(form.put("even_if_unsuitable", true)))
+    expect is_refused(clinic.deliver(form), "lot_of_other_product")
+    expect is_refused(clinic.deliver(form.put("even_if_unsuitable", true)), "lot_of_other_product")
     expect team.room_in(clinic.b) == 100 and clinic.count_lots() == 1
     expect clinic.deliver(delivery(other, clinic.b.id, 5, code: each("AB12", "AB1234"))).status()
       == 201
@@ -58,7 +54,8 @@ test "two products share a code once someone insists, and a third still doesn't"
       expect clinic.deliver(delivery(product, b, 1)).text_at("product") == product
     }
 
-    expect is_taken(clinic.deliver(delivery(third, b, 1))) and clinic.count_lots() == 2
+    expect is_refused(clinic.deliver(delivery(third, b, 1)), "lot_of_other_product")
+      and clinic.count_lots() == 2
   })
 }
 

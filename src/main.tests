@@ -4,8 +4,8 @@ import server/access_test { Customer }
 import server/request_search
 import server/scenarios { Reply, anonymous, move_clock }
 import ./helpers {
-  OpenClinic, Sample, clearance_form, no_frost, logged_in, open_clinic, product_form, release_form,
-  transfer_order, with_server,
+  OpenClinic, Sample, no_frost, logged_in, open_clinic, product_form, release_form, transfer_order,
+  with_server,
 }
 
 with scenarios
@@ -28,17 +28,12 @@ fn set_up(name: Str) -> Customer {
   _ = team.pharmacist.post("/batches/{moved}/release", release_form(arrived))
   _ = team.send(clinic.batch, a, b, 2)
   _ = team.cancel(team.send(clinic.batch, a, b, 1).text_at("id"))
-  for form in [product_form(1h, limits: (2, 80)), product_form(1h)] {
-    _ = team.pharmacist.put("/products/{clinic.product}", form)
-  }
+  for form in [product_form(1h, limits: (2, 80)), product_form(1h)] { clinic.revise(form) }
 
-  _ = team.pharmacist.post(
-    "/batches/{moved}/recheck",
-    `{"outside_seconds":60,"note":"Read the log"}`,
-  )
-  _ = clinic.revise(product_form(72h, absolute: no_frost))
+  _ = clinic.recheck(moved, 60)
+  clinic.revise(product_form(72h, absolute: no_frost))
   frozen = team.nurse.post("/batches/{moved}/exposure", `{"seconds":0,"celsius":-2,"note":"Iced"}`)
-  _ = team.pharmacist.post("/batches/{moved}/clearance", clearance_form(frozen.json_at("extremes")))
+  _ = clinic.clear(moved, frozen.json_at("extremes"))
   Customer {
     people: [team.admin, team.pharmacist, team.nurse, a.client],
     refused: [

@@ -106,8 +106,7 @@ test "a healthy fridge gives up a product that its reading is wrong for, and get
     expect orders_in(stuck) == []
     expect stuck.int_at("unplaced.size") == 1 and stuck.text_at("unplaced.0.batch") == batch
 
-    settings = settings_form(Celsius(low), Celsius(high))
-    _ = team.pharmacist.put("/fridges/{clinic.b.id}/settings", settings.finish())
+    _ = clinic.set_fridge(clinic.b, settings_form(Celsius(low), Celsius(high)))
     expect orders_in(clinic.plan()) == [transfer_order(batch, a, clinic.b, 6)]
   })
 }

@@ -1,6 +1,8 @@
 import tasks
 import server/scenarios { power_loss, start }
-import ./helpers { OpenClinic, no_frost, hire_team, open_clinic, product_form, with_server }
+import ./helpers {
+  OpenClinic, no_frost, hire_team, is_refused, open_clinic, product_form, with_server,
+}
 import ./units { Celsius }
 
 with scenarios
@@ -35,7 +37,7 @@ test "limits that make no sense are refused" {
 }
 
 fn OpenClinic.set_limits(self, low: Int, high: Int) {
-  expect @revise(product_form(10m, limits: (low, high))).status() == 200
+  @revise(product_form(10m, limits: (low, high)))
 }
 
 // `spoiled` is a batch in each fridge that sat at 30 degrees, and `sound` is one in each that
@@ -87,11 +89,6 @@ test "a revision holds nothing for a limit that it doesn't narrow" {
   })
 }
 
-fn OpenClinic.recheck(self, batch: Str, seconds: Int) -> scenarios.Reply {
-  form = json.object().put("outside_seconds", seconds).put("note", "Read the log")
-  @team.pharmacist.post("/batches/{batch}/recheck", form.finish())
-}
-
 test "only a pharmacist's recheck lifts that hold, and from one batch" {
   with_server(() => {
     Mistyped { clinic, spoiled, .. } = mistyped()
@@ -109,8 +106,7 @@ test "only a pharmacist's recheck lifts that hold, and from one batch" {
     rechecked = clinic.recheck(left, 900)
     expect rechecked.int_at("exposure_seconds") == 900
     expect rechecked.json_at("holds") == `["over_exposed"]`
-    again = clinic.recheck(left, 900)
-    expect again.status() == 409 and again.text_at("error") == "not_narrowed"
+    expect is_refused(clinic.recheck(left, 900), "not_narrowed")
 
     power_loss()
     start([])
@@ -118,7 +114,7 @@ test "only a pharmacist's recheck lifts that hold, and from one batch" {
     expect clinic.holds_on([moved]) == [`["limits_narrowed"]`]
     expect clinic.recheck(moved, 0).text_at("status") == "usable"
 
-    story = team.nurse.get("/batches/{moved}/ledger")
+    story = clinic.ledger_of(moved)
     pilar = team.nurse.get("/staff").text_at("items.1.id")
     expect story.int_at("items.size") == 4 and story.text_at("items.3.note") == "Read the log"
     for (n, event) in [(2, "limits_narrowed"), (3, "rechecked")] {
@@ -176,7 +172,7 @@ test "adding absolute limits is a narrowing, for the stock that has met a readin
     for celsius in [Celsius(-3), 5] { _ = clinic.a.report_after(5m, celsius) }
     clinic.wait(1m)
     second = clinic.team.deliver(clinic.product, clinic.a.id, 10).text_at("id")
-    expect clinic.revise(product_form(72h, absolute: no_frost)).status() == 200
+    clinic.revise(product_form(72h, absolute: no_frost))
     expect clinic.holds_on([clinic.batch, second]) == [`["limits_narrowed"]`, "[]"]
 
     expect clinic.recheck(clinic.batch, 0).text_at("status") == "usable"
@@ -184,7 +180,7 @@ test "adding absolute limits is a narrowing, for the stock that has met a readin
 
     // Neither of these narrows the minimum again.
     for form in [product_form(1h), product_form(72h, absolute: (-1, 20))] {
-      expect clinic.revise(form).status() == 200
+      clinic.revise(form)
       expect clinic.holds_on([clinic.batch, second]) == ["[]", "[]"]
     }
   })
