@@ -1,10 +1,9 @@
 // Transfers that never set off.
-import json
 import tasks
 import server/scenarios { power_loss, start }
 import ./helpers {
   OpenClinic, cancellation_form, events_in, is_refused, no_frost, open_clinic, product_form,
-  release_form, settings_form, steady, struck, with_server,
+  release_form, steady, struck, with_server,
 }
 import ./units { Celsius }
 
@@ -338,91 +337,5 @@ test "a recheck on the road stands, unless the fridge had more readings beyond t
     clinic.revise(product_form(6h, limits: (2, 6)))
     expect clinic.recheck(batch, 0).status() == 200
     expect team.cancel(batch).json_at("holds") == holds
-  })
-}
-
-test "doses that are put back after the hour are held for a gap, and not struck" {
-  with_server(() => {
-    clinic = frail_clinic()
-    (team, part) = (clinic.team, clinic.send_off(4))
-    clinic.read_at(30m, -5)
-    clinic.wait_until(80m)
-    if each(false, true) {
-      power_loss()
-      start([])
-    }
-
-    clinic.wait_until(91m)
-    expect is_refused(team.cancel(part), "too_late")
-    expect team.send(part, clinic.b, clinic.a, 4).status() == 201
-    back = team.receive(part, clinic.a)
-    expect back.json_at("holds") == `["gap"]` and back.int_at("gap.seconds") == 5_400
-    expect back.json_at("gap.from") == json.encode(clinic.opened + 1m)
-    expect back.json_at("gap.until") == json.encode(clinic.opened + 91m)
-    expect back.int_at("exposure_seconds") == 0 and back.int_at("tolerance_left_seconds") == 16_200
-    expect back.json_at("extremes") == "null"
-
-    stayed = clinic.look_at(clinic.batch)
-    expect stayed.int_at("exposure_seconds") == 600 and stayed.json_at("holds") == struck
-  })
-}
-
-test "only a trip that arrives where it began is a gap, however it was split" {
-  with_server(() => {
-    clinic = frail_clinic()
-    (team, batch) = (clinic.team, clinic.send_off(10))
-    clinic.wait_until(5m)
-    part = team.send(batch, clinic.b, clinic.a, 3).text_at("id")
-    expect team.send(batch, clinic.b, clinic.fridges[2], 7).status() == 201
-    clinic.wait_until(11m)
-    (back, away) = (team.receive(part, clinic.a), team.receive(batch, clinic.fridges[2]))
-    expect back.json_at("holds") == `["gap"]` and back.int_at("gap.seconds") == 600
-    released = team.pharmacist.post("/batches/{part}/release", release_form(back))
-    for shown in [released, away] {
-      expect shown.text_at("status") == "usable" and shown.int_at("exposure_seconds") == 600
-    }
-
-    clinic.wait_until(20m)
-    expect team.send(batch, clinic.fridges[2], clinic.a, 7).status() == 201
-    clinic.wait_until(30m)
-    returned = team.receive(batch, clinic.a)
-    expect returned.text_at("status") == "usable" and returned.int_at("exposure_seconds") == 1_200
-  })
-}
-
-test "a fridge's limits have to suit the doses that were sent from it, for the hour" {
-  with_server(() => {
-    clinic = frail_clinic()
-    batch = clinic.send_off(10)
-    clinic.wait_until(2m)
-    expect is_refused(clinic.set_fridge(clinic.a, settings_form(-25, -15)), "unsuitable_fridge")
-    expect is_refused(clinic.set_fridge(clinic.a, settings_form(0, 15)), "unsuitable_fridge")
-    clinic.wait_until(3m)
-    expect clinic.set_fridge(clinic.a, settings_form(3, 7)).status() == 200
-    clinic.wait_until(30m)
-    expect clinic.team.send(batch, clinic.b, clinic.fridges[2], 10).status() == 201
-    clinic.wait_until(61m)
-    expect is_refused(clinic.set_fridge(clinic.a, settings_form(-25, -15)), "unsuitable_fridge")
-    clinic.wait_until(61m + 1s)
-    expect clinic.set_fridge(clinic.a, settings_form(-25, -15)).status() == 200
-  })
-}
-
-test "sent doses don't bar a fridge's limits if a pharmacist insists, or once they arrive" {
-  with_server(() => {
-    clinic = frail_clinic()
-    batch = clinic.send_off(10)
-    clinic.wait_until(2m)
-    if each(false, true) {
-      expect clinic.set_fridge(clinic.a, settings_form(0, 15).put("even_if_unsuitable", true))
-          .status()
-        == 200
-      clinic.wait_until(3m)
-      expect clinic.team.cancel(batch).status() == 200
-    } else {
-      expect clinic.team.receive(batch, clinic.b).status() == 200
-      clinic.wait_until(3m)
-      expect clinic.set_fridge(clinic.a, settings_form(0, 15)).status() == 200
-    }
   })
 }

@@ -69,3 +69,40 @@ test "stock counts against a fridge's limits while it's on its way, and not once
     expect clinic.set_fridge(clinic.b, settings_form(-25, -15)).status() == 409
   })
 }
+
+test "a fridge's limits have to suit the doses that were sent from it, for the hour" {
+  with_server(() => {
+    clinic = open_clinic(fridge_count: 3)
+    batch = clinic.send_off(10)
+    clinic.wait_until(2m)
+    expect is_refused(clinic.set_fridge(clinic.a, settings_form(-25, -15)), "unsuitable_fridge")
+    expect is_refused(clinic.set_fridge(clinic.a, settings_form(0, 15)), "unsuitable_fridge")
+    clinic.wait_until(3m)
+    expect clinic.set_fridge(clinic.a, settings_form(3, 7)).status() == 200
+    clinic.wait_until(30m)
+    expect clinic.team.send(batch, clinic.b, clinic.fridges[2], 10).status() == 201
+    clinic.wait_until(61m)
+    expect is_refused(clinic.set_fridge(clinic.a, settings_form(-25, -15)), "unsuitable_fridge")
+    clinic.wait_until(61m + 1s)
+    expect clinic.set_fridge(clinic.a, settings_form(-25, -15)).status() == 200
+  })
+}
+
+test "sent doses don't bar a fridge's limits if a pharmacist insists, or once they arrive" {
+  with_server(() => {
+    clinic = open_clinic()
+    batch = clinic.send_off(10)
+    clinic.wait_until(2m)
+    if each(false, true) {
+      expect clinic.set_fridge(clinic.a, settings_form(0, 15).put("even_if_unsuitable", true))
+          .status()
+        == 200
+      clinic.wait_until(3m)
+      expect clinic.team.cancel(batch).status() == 200
+    } else {
+      expect clinic.team.receive(batch, clinic.b).status() == 200
+      clinic.wait_until(3m)
+      expect clinic.set_fridge(clinic.a, settings_form(0, 15)).status() == 200
+    }
+  })
+}

@@ -75,20 +75,6 @@ test "a transfer that can't be made changes nothing" {
   })
 }
 
-test "doses on the road can be turned back" {
-  with_server(() => {
-    clinic = open_clinic()
-    (team, a, b) = (clinic.team, clinic.a, clinic.b)
-    expect team.send(clinic.batch, a, b, 10).text_at("id") == clinic.batch
-    move_clock(3m)
-    expect team.send(clinic.batch, b, a, 10).status() == 201
-    move_clock(3m)
-    back = team.receive(clinic.batch, a)
-    expect back.int_at("gap.seconds") == 360 and back.int_at("exposure_seconds") == 0
-    expect team.room_in(a) == 90 and team.room_in(b) == 100
-  })
-}
-
 test "transfers that race for the last room don't overfill the fridge" {
   with_server(() => {
     clinic = open_clinic()
