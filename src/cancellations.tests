@@ -2,8 +2,8 @@
 import tasks
 import server/scenarios { power_loss, start }
 import ./helpers {
-  OpenClinic, cancellation_form, events_in, is_refused, no_frost, open_clinic, product_form,
-  release_form, steady, struck, with_server,
+  OpenClinic, cancellation_form, events_in, is_refused, no_frost, one_frost, open_clinic,
+  product_form, release_form, steady, struck, with_server,
 }
 import ./units { Celsius }
 
@@ -147,6 +147,23 @@ test "a cancellation doesn't overfill a fridge whose room has been taken" {
   })
 }
 
+test "a fridge can be retired once its stock is sent, and a cancellation then needs room there" {
+  with_server(() => {
+    clinic = open_clinic(allowance: 6h, absolute: no_frost)
+    (team, path) = (clinic.team, "/fridges/{clinic.a.id}")
+    retired = `{"name":"A","capacity":0}`
+    expect is_refused(team.admin.put(path, retired), "no_room")
+    batch = clinic.send_off(10)
+    expect team.admin.put(path, retired).status() == 200
+
+    clinic.wait_until(2m)
+    expect is_refused(team.cancel(batch), "no_room")
+    expect team.admin.put(path, `{"name":"A","capacity":10}`).status() == 200
+    clinic.wait_until(3m)
+    expect team.cancel(batch).text_at("status") == "usable" and clinic.rooms() == [0, 100]
+  })
+}
+
 test "of an arrival and two cancellations that race, just one ends the trip" {
   with_server(() => {
     clinic = hardy_clinic()
@@ -225,8 +242,6 @@ test "a clearance on the road stands, unless the fridge froze again or is still 
     expect team.cancel(batch).json_at("holds") == holds
   })
 }
-
-const one_frost = `{"coldest_celsius":-3.00,"warmest_celsius":-3.00,"readings":1}`
 
 test "a release on the road doesn't let a clearance stand in a frozen fridge" {
   with_server(() => {

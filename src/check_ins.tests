@@ -1,5 +1,8 @@
 import server/scenarios { move_clock, set_disk_fault }
-import ./helpers { Sample, open_clinic, release_form, steady, warm_seconds, with_server }
+import ./helpers {
+  Sample, ask_for_key, device_with, is_refused, no_frost, open_clinic, release_form, settings_form,
+  steady, warm_seconds, with_server,
+}
 
 with scenarios
 
@@ -46,6 +49,25 @@ test "a whole log lifts a silent fridge's hold, and one with a hole doesn't" {
 
     _ = clinic.a.report_after(16m, 5)
     expect clinic.a.report_after(5m, 5).json_at("stock.0.holds") == `["gap"]`
+  })
+}
+
+test "a fridge that obeys a longer interval before it sends a new reading gets a gap" {
+  with_server(() => {
+    clinic = open_clinic(allowance: 6h, absolute: no_frost)
+    clinic.skip_to(1m)
+    slower = settings_form(2, 8, max_gap: 3_600, interval: 1_800)
+    expect clinic.set_fridge(clinic.a, slower).status() == 200
+    expect clinic.a.report([]).json_at("settings") == slower.finish()
+    clinic.skip_to(20m)
+    expect clinic.look_at(clinic.batch).json_at("holds") == `["fridge_silent"]`
+
+    for time in [30m, 60m] {
+      clinic.skip_to(time)
+      expect clinic.a.report([(0s, 5)]).status() == 200
+      batch = clinic.look_at(clinic.batch)
+      expect batch.json_at("holds") == `["gap"]` and batch.int_at("gap.seconds") == 1_800
+    }
   })
 }
 
@@ -162,5 +184,16 @@ test "a fridge's key only checks in, and a new one ends the old" {
     renewed = clinic.team.connect(clinic.a.id)
     expect clinic.a.report([]).status() == 401
     expect renewed.report([]).status() == 200
+  })
+}
+
+test "a repeated request for a key isn't shown it again, and the first reply's key works" {
+  with_server(() => {
+    clinic = open_clinic()
+    admin = clinic.team.admin.with_header("idempotency-key", "new key")
+    first = ask_for_key(admin, clinic.a.id)
+    expect first.status() == 201 and is_refused(ask_for_key(admin, clinic.a.id), "already_done")
+    expect device_with(clinic.a.id, first).report([]).status() == 200
+    expect clinic.a.report([]).status() == 401
   })
 }

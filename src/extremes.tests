@@ -141,11 +141,6 @@ test "the ledger says when the hold begins, and whose request began it" {
   })
 }
 
-fn OpenClinic.report_mishap(self, seconds: Int, celsius: Int) -> Reply {
-  form = json.object().put("seconds", seconds).put("celsius", celsius).put("note", "Found so")
-  @team.nurse.post("/batches/{@batch}/exposure", form.finish())
-}
-
 test "a temperature that a nurse reports is a reading that the batch has met" {
   with_server(() => {
     clinic = frail_clinic()

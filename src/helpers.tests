@@ -79,11 +79,16 @@ pub fn Team.add_fridge(self, clinic: Str, capacity: Int = 100) -> Text {
   @admin.post("/fridges", form.finish()).text_at("id")
 }
 
-pub fn settings_form(low: Celsius, high: Celsius, max_gap: Int = 900) -> json.Writer {
+pub fn settings_form(
+  low: Celsius,
+  high: Celsius,
+  max_gap: Int = 900,
+  interval: Int = 300,
+) -> json.Writer {
   json
     .object()
     .object("limits", json.object().put("min_celsius", low).put("max_celsius", high))
-    .put("reading_interval_seconds", 300)
+    .put("reading_interval_seconds", interval)
     .put("max_gap_seconds", max_gap)
 }
 
@@ -104,8 +109,15 @@ pub fn Team.deliver(self, product: Str, fridge: Str, doses: Int, code: Str = "AB
 // A fridge, as it calls the server.
 pub data Device { id: Text, client: TestClient }
 
-pub fn Team.connect(self, id: Str) -> Device {
-  key = @admin.post("/fridges/{id}/key", `{"password":"admin password"}`).text_at("key")
+pub fn Team.connect(self, id: Str) -> Device { device_with(id, ask_for_key(@admin, id)) }
+
+pub fn ask_for_key(admin: TestClient, fridge: Str) -> Reply {
+  admin.post("/fridges/{fridge}/key", `{"password":"admin password"}`)
+}
+
+// `issued` is a reply that has the fridge's key.
+pub fn device_with(id: Str, issued: Reply) -> Device {
+  key = issued.text_at("key")
   Device { id, client: as_user("fridge {id}").with_header("authorization", "Bearer {key}") }
 }
 
@@ -248,7 +260,7 @@ pub fn OpenClinic.read_in_turn(self, temperatures: [Celsius]) {
   }
 }
 
-// ## Moving its stock
+// ## What its nurse does
 
 // Delivers another 10 doses to `a`, whatever state it's in.
 pub fn OpenClinic.deliver_anyway(self) -> Reply {
@@ -265,6 +277,12 @@ pub fn OpenClinic.send_off(self, doses: Int) -> Text {
 // Takes doses of the first batch from `a` to `b` in no time, and shows them as they arrive.
 pub fn OpenClinic.move(self, doses: Int) -> Reply {
   @team.receive(@team.send(@batch, @a, @b, doses).text_at("id"), @b)
+}
+
+// Reports exposure of the first batch that no fridge saw.
+pub fn OpenClinic.report_mishap(self, seconds: Int, celsius: Int? = none) -> Reply {
+  form = json.object().put("seconds", seconds).put("celsius", celsius).put("note", "Found so")
+  @team.nurse.post("/batches/{@batch}/exposure", form.finish())
 }
 
 // ## What its pharmacist does
@@ -307,6 +325,9 @@ pub fn OpenClinic.clear(self, batch: Str, extremes: Text? = none) -> Reply {
 
 // The `holds` of a batch that has no other.
 pub const struck = `["extreme_temperature"]`
+
+// The `extremes` of a batch that one reading of -3 degrees has struck.
+pub const one_frost = `{"coldest_celsius":-3.00,"warmest_celsius":-3.00,"readings":1}`
 
 pub fn OpenClinic.look_at(self, batch: Str) -> Reply { @team.nurse.get("/batches/{batch}") }
 

@@ -1,6 +1,6 @@
 import tasks
 import server/scenarios { move_clock }
-import ./helpers { delivery, hire_team, open_clinic, with_server }
+import ./helpers { delivery, events_in, hire_team, is_refused, no_frost, open_clinic, with_server }
 
 with scenarios
 
@@ -101,6 +101,32 @@ test "removing doses frees their room, and held ones can't be administered" {
     expect nurse.post("{path}/removals", `{"doses":8,"reason":"discarded"}`).int_at("doses_left")
       == 0
     expect clinic.look_at(clinic.batch).status() == 404 and clinic.team.room_in(clinic.a) == 100
+  })
+}
+
+test "held doses can be removed for any other reason, and the ledger and the lot show it" {
+  with_server(() => {
+    clinic = open_clinic(allowance: 6h, absolute: no_frost)
+    (nurse, path) = (clinic.team.nurse, "/batches/{clinic.batch}/removals")
+    _ = clinic.report_mishap(21_601)
+    expect is_refused(nurse.post(path, `{"doses":2,"reason":"administered"}`), "held")
+
+    removals = [(2, "administered_in_error", 8), (1, "returned", 7), (1, "miscounted", 6)]
+    for (doses, reason, left) in removals {
+      form = json.object().put("doses", doses).put("reason", reason)
+      expect nurse.post(path, form.finish()).int_at("doses_left") == left
+    }
+
+    ledger = clinic.ledger_of(clinic.batch)
+    expect events_in(ledger) == "delivered exposure_reported removed removed removed"
+    for n, (doses, reason, _) in removals {
+      expect ledger.int_at("items.{n + 2}.doses") == doses
+      expect ledger.text_at("items.{n + 2}.reason") == reason
+    }
+
+    lots = nurse.get("/lots")
+    expect lots.int_at("items.0.delivered") == 10 and lots.int_at("items.0.removed") == 4
+    expect lots.int_at("items.0.in_stock") == 6 and clinic.team.room_in(clinic.a) == 94
   })
 }
 

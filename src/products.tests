@@ -1,7 +1,7 @@
 import tasks
 import server/scenarios { power_loss, start }
 import ./helpers {
-  OpenClinic, no_frost, hire_team, is_refused, open_clinic, product_form, with_server,
+  OpenClinic, no_frost, events_in, hire_team, is_refused, open_clinic, product_form, with_server,
 }
 import ./units { Celsius }
 
@@ -33,6 +33,22 @@ test "limits that make no sense are refused" {
     ] {
       expect team.pharmacist.post("/products", form).status() == 400
     }
+  })
+}
+
+test "a revised allowance applies at once, and isn't entered in the ledger" {
+  with_server(() => {
+    clinic = open_clinic(allowance: 21_600s, absolute: no_frost)
+    _ = clinic.report_mishap(21_601)
+    clinic.revise(product_form(21_601s))
+    freed = clinic.look_at(clinic.batch)
+    expect freed.text_at("status") == "usable" and freed.int_at("tolerance_left_seconds") == 0
+
+    clinic.revise(product_form(21_600s))
+    held = clinic.look_at(clinic.batch)
+    expect held.json_at("holds") == `["over_exposed"]`
+      and held.int_at("tolerance_left_seconds") == -1
+    expect events_in(clinic.ledger_of(clinic.batch)) == "delivered exposure_reported"
   })
 }
 

@@ -2,7 +2,8 @@
 import json
 import server/scenarios { move_clock, power_loss, start }
 import ./helpers {
-  OpenClinic, is_refused, no_frost, open_clinic, release_form, struck, with_server,
+  OpenClinic, events_in, is_refused, no_frost, one_frost, open_clinic, release_form, struck,
+  with_server,
 }
 
 with scenarios
@@ -71,5 +72,21 @@ test "only a trip that arrives where it began is a gap, however it was split" {
     clinic.wait_until(30m)
     returned = team.receive(batch, clinic.a)
     expect returned.text_at("status") == "usable" and returned.int_at("exposure_seconds") == 1_200
+  })
+}
+
+test "doses that come back to a frozen fridge have a gap, and its latest reading strikes them" {
+  with_server(() => {
+    clinic = frail_clinic()
+    batch = clinic.send_off(10)
+    clinic.read_at(10m, -3)
+    clinic.wait_until(11m)
+    clinic.team.send_anyway(batch, clinic.b, clinic.a, 10)
+    clinic.wait_until(12m)
+    back = clinic.team.receive(batch, clinic.a)
+    expect back.json_at("holds") == `["gap","extreme_temperature"]`
+    expect back.int_at("gap.seconds") == 660 and back.int_at("exposure_seconds") == 0
+    expect back.json_at("extremes") == one_frost
+    expect events_in(clinic.ledger_of(batch)) == "delivered sent sent arrived extreme_temperature"
   })
 }

@@ -1,6 +1,6 @@
 import tasks
 import server/scenarios { TestClient, anonymous }
-import ./helpers { hire, logged_in, product_form, with_server }
+import ./helpers { hire, is_refused, logged_in, product_form, with_server }
 
 with scenarios
 
@@ -98,6 +98,15 @@ test "an invitation's code works once" {
     joining = json.object().put("code", code).put("password", "nuria password").finish()
     expect anonymous().post("/join", joining).status() == 204
     expect anonymous().post("/join", joining).status() == 403
+  })
+}
+
+test "a repeated invitation isn't shown its code again, and the first reply's code works" {
+  with_server(() => {
+    admin = logged_in("admin").with_header("idempotency-key", "invite luis")
+    first = invite_as(admin, :nurse)
+    expect first.status() == 201 and is_refused(invite_as(admin, :nurse), "already_done")
+    expect join_with(first.text_at("code")) is some(person) and role_in_effect(person) == Role.nurse
   })
 }
 
