@@ -307,7 +307,7 @@ pub fn History.after_readings(
   absolute: Limits,
 ) -> History {
   claim result.keeps_record_of(old self) and result.keeps_gaps_of(old self)
-  claim result.differs_only_in(old self, fridge)
+  claim result.differs_only_in(old self, fridge) and result.fridge() == (old self).fridge()
   claim result.has_cause_at_origin(old self, absolute)
   claim result.extremes == (old self).extremes_after(fridge, readings, absolute)
   claim if readings.last() is some(last) {
