@@ -1,0 +1,65 @@
+// Trips between fridges, from the transfer to the arrival.
+part of exposure
+
+// `from` is the fridge that it began in. It has no `origin` once it's too old to cancel, and may
+// have been saved without either.
+pub data Trip { from: Text? = none, to: Text, since: Moment, origin: Origin? = none }
+
+// Sends the doses to another fridge. If they're on the road already, the same trip goes on.
+pub fn History.depart(edit self, to: Str, now: Moment) {
+  claim @carries(old self, now) and @extremes == old @extremes
+  claim @place is :in_transit(trip)
+    and trip.to == to
+    and trip.since == if old @place is :in_transit(first) { first.since } else { now }
+  claim if old @place is :stored(stay) {
+    @origin() is some(origin) and origin.stay == stay and not origin.was_cleared
+  } else {
+    @origin() == (old self).origin()
+  }
+
+  // Nobody gets round a silent fridge by moving its stock.
+  claim every limits: Limits {
+    if (old self).left_silent_fridge(limits) { @left_silent_fridge(limits) }
+  }
+
+  claim every limits: Limits {
+    if old @place is :stored(stay) and stay.from < now and stay.is_overdue(now) {
+      @left_silent_fridge(limits)
+        and @gap_time(limits) == capped((old self).gap_time(limits) + stay.hole(now, limits))
+    }
+  }
+
+  match copy @place {
+    :in_transit(trip) => @place = :in_transit(Trip { ..trip, to })
+    :stored(stay) => {
+      @past.push(PastStay { stay, until: now })
+      origin = Origin { stay, was_cleared: false }
+      @place = :in_transit(Trip { from: stay.fridge, to, since: now, origin })
+    }
+  }
+}
+
+// Ends a trip at a fridge whose latest reading is `last`. Nothing took readings on the way, so the
+// trip is exposure. It's a gap instead if the doses were in a cool box, or are back where they
+// began, since then they may never have left.
+pub fn History.arrive(edit self, last: Reading?, in_cool_box: Bool, absolute: Limits, now: Moment) {
+  require @place is :in_transit(_)
+  claim @carries(old self, now) and @ends_trip_of(old self, in_cool_box, now)
+  claim @fridge() == (old self).fridge()
+  claim @is_tried_on_entry(last, now, old @extremes, absolute)
+  claim @place is :stored(stay) and stay.from == now and stay.last == last
+  claim every limits: Limits {
+    @left_silent_fridge(limits) == (old self).left_silent_fridge(limits)
+  }
+
+  :in_transit(trip) = copy @place else panic("that's required")
+  length = elapsed(trip.since, now)
+  if (in_cool_box or trip.from == trip.to) and length > 0s {
+    @count(Finding { gap: Gap { from: trip.since, until: now, length } })
+  } else {
+    @count(Finding { outside: length })
+  }
+
+  @place = :stored(Stay { fridge: trip.to, from: now, last })
+  @strike_on_entry(absolute)
+}
