@@ -3,38 +3,15 @@ part of exposure
 
 // Takes in a fridge's next reading. Each fridge's have to come in the order that they were taken.
 pub fn History.record(edit self, fridge: Str, reading: Reading, limits: Limits) {
-  // No reading, however good, takes away exposure or a gap.
-  claim @keeps_record_of(old self) and @keeps_gaps_of(old self)
-  claim @extremes == old @extremes
-
-  // In the fridge that the doses are in, a hole becomes a gap, and a warm or cold stretch is
-  // counted.
-  claim if old @place is :stored(stay) and stay.fridge == fridge and stay.from < reading.at {
-    if stay.last is some(last) and reading.at <= last.next_due {
-      (is_within(last, limits) and is_within(reading, limits))
-        or @exposure >= old @exposure + (reading.at - stay.from)
-    } else {
-      @gap is not none
-    }
-  }
-
-  // A warm or cold reading counts until this one was taken or fell due, even if that leaves a hole.
-  claim if old @place is :stored(stay)
-      and stay.fridge == fridge
-      and stay.last is some(last)
-      and not is_within(last, limits) {
-    @exposure >= old @exposure + (min(reading.at, last.next_due) - stay.from)
-  }
-
   // It adds exactly the warm stretches and the holes that it shows, even if the doses have left.
   claim @exposure.micros() == (old self).exposure_after(fridge, reading, limits)
   claim @recorded_gap_time() == (old self).recorded_gap_after(fridge, reading, limits)
 
+  // The time that it doesn't reach, in this fridge or another, is still to be judged.
+  claim @differs_only_in(old self, fridge) and @has_rest_of(old self, fridge, reading, limits)
+
   // It becomes the latest reading of its own fridge, and of no other.
-  claim @has_heard(fridge, reading)
-  claim every other: Text, last: Reading? {
-    if other != fridge and (old self).has_heard(other, last) { @has_heard(other, last) }
-  }
+  claim @has_heard(fridge, reading) and @has_heard_others_as(old self, fridge)
 
   // The doses have met it, and still all that they had, but for a reading that it shows wasn't the
   // last before they came.
@@ -42,27 +19,10 @@ pub fn History.record(edit self, fridge: Str, reading: Reading, limits: Limits) 
     @has_met_beyond(bounds) == (old self).meets_beyond(fridge, reading, bounds)
   }
 
-  // The time that it doesn't reach, in this fridge or another, is still to be judged.
-  claim @differs_only_in(old self, fridge)
-  claim match old @place {
-    :stored(stay) => @place is :stored(rest) and rest.is_rest_of(stay, fridge, reading, reading.at)
-    :in_transit(_) => @place == old @place
-  }
-
-  claim every earlier in old @past {
-    if earlier.stay.fridge != fridge or reading.at < earlier.until {
-      any rest in @past { rest.is_rest_of(earlier, fridge, reading, limits) }
-    }
-  }
-
-  // Doses that were rescued from a silent fridge aren't cleared by the readings of their new one,
-  // or by an overdue reading from the silent one.
-  claim every earlier in old @past {
-    if earlier.silent_time(limits) > 0
-        and (earlier.stay.fridge != fridge or earlier.stay.hole(reading.at, limits) > 0) {
-      @gap_time(limits) > 0
-    }
-  }
+  // No reading, however good, takes away anything that's on record, or clears rescued doses of a
+  // silence that it doesn't explain.
+  claim @keeps_record_of(old self) and @keeps_gaps_of(old self) and @extremes == old @extremes
+  claim if (old self).has_silence_despite(fridge, reading, limits) { @gap_time(limits) > 0 }
 
   if edit @place is :stored(stay) and stay.fridge == fridge {
     finding = stay.judge(reading, reading.at, limits)
@@ -119,9 +79,7 @@ pub fn History.after_readings(
     identical(result, old self)
   }
 
-  claim every other: Text, last: Reading? {
-    if other != fridge and (old self).has_heard(other, last) { result.has_heard(other, last) }
-  }
+  claim result.has_heard_others_as(old self, fridge)
 
   @extremes = @extremes_after(fridge, readings, absolute)
   for reading in readings {

@@ -39,6 +39,13 @@ pub spec fn History.origin_has_heard(self, fridge: Str, last: Reading?) -> Bool 
   if @origin() is some(origin) and origin.stay.fridge == fridge { origin.stay.last == last }
 }
 
+// Whether it still has the latest reading that `earlier` had of each fridge but this one.
+spec fn History.has_heard_others_as(self, earlier: History, fridge: Str) -> Bool {
+  every other: Text, last: Reading? {
+    if other != fridge and earlier.has_heard(other, last) { @has_heard(other, last) }
+  }
+}
+
 // ## Warm time
 
 spec fn Stay.warm_time(self, end: Moment, limits: Limits) -> Int {
@@ -176,6 +183,34 @@ spec fn PastStay.is_rest_of(
     and (@credit is none) == (earlier.credit is none)
     and @credit_time()
       == max(earlier.credit_time() - earlier.whole_stretch(fridge, next, limits), 0)
+}
+
+// Whether it has what's left to judge of each stay of `earlier` that `next` doesn't close.
+spec fn History.has_rest_of(
+  self,
+  earlier: History,
+  fridge: Str,
+  next: Reading,
+  limits: Limits,
+) -> Bool {
+  has_present = match earlier.place {
+    :stored(stay) => @place is :stored(rest) and rest.is_rest_of(stay, fridge, next, next.at)
+    :in_transit(_) => @place == earlier.place
+  }
+
+  has_present and every left in earlier.past {
+    if left.stay.fridge != fridge or next.at < left.until {
+      any rest in @past { rest.is_rest_of(left, fridge, next, limits) }
+    }
+  }
+}
+
+// Whether the doses were rescued from a silent fridge, and `next` is from another or is overdue.
+spec fn History.has_silence_despite(self, fridge: Str, next: Reading, limits: Limits) -> Bool {
+  any left in @past {
+    left.silent_time(limits) > 0
+      and (left.stay.fridge != fridge or left.stay.hole(next.at, limits) > 0)
+  }
 }
 
 // Whether it's the same trip, but for what the fridge that it began in has shown.

@@ -60,7 +60,6 @@ pub type Hold =
 pub Hold is Json
 
 pub fn History.holds(self, limits: Limits, allowance: Duration, now: Moment) -> List<Hold> {
-  claim if @exposure > allowance { result.has(:over_exposed) }
   claim result.has(:over_exposed) == (@warm_time(limits, now) > allowance.micros())
   claim result.has(:gap) == (@gap is not none or @left_silent_fridge(limits))
   claim result.has(:rejected) == @is_rejected
