@@ -7,7 +7,7 @@ import json { Json }
 import server/store
 import ./units { Celsius, Limits, any_temperature }
 
-part exposure_stays, exposure_readings, exposure_trips, exposure_origin
+part exposure_stays, exposure_readings, exposure_trips, exposure_cancellations
 part exposure_extremes, exposure_narrowings, exposure_releases, exposure_verdicts
 part exposure_rules, exposure_spec
 
@@ -73,13 +73,15 @@ pub fn History.fridge(self) -> Str {
   }
 }
 
+pub fn History.is_in_transit(self) -> Bool { @place is :in_transit(_) }
+
 // The fridges whose next readings bear on the doses.
 pub fn History.awaited_fridges(self) -> List<Text> {
   claim every fridge: Text { result.has(fridge) == @awaits(fridge) }
 
   var fridges = List<Text>()
   if @place is :stored(stay) { fridges.push(stay.fridge) }
-  if @origin() is some(origin) { fridges.push(origin.stay.fridge) }
+  if @account() is some(account) { fridges.push(account.start_fridge()) }
   for earlier in @past { fridges.push_unique(earlier.stay.fridge) }
   fridges
 }

@@ -268,7 +268,7 @@ test "a release on the road decides no time after the transfer, and all of it be
   expect history.unexplained(chilled) == Gap { from: minute(20), until: minute(40), length: 20m }
 }
 
-test "a trip follows its first fridge for as long as a fast clock leaves it time to be cancelled" {
+test "a trip follows its start fridge for as long as a fast clock leaves it time to be cancelled" {
   var history = fresh()
   history.depart("b", minute(0))
   history.check_in([(61, 5)])
@@ -277,12 +277,21 @@ test "a trip follows its first fridge for as long as a fast clock leaves it time
   expect history.awaited_fridges() == []
 }
 
-test "a trip that was saved without its origin can't be cancelled, and is exposure" {
-  trip = Trip { to: "b", since: minute(0) }
-  expect trip.way_back(minute(0)) is none
-
-  var saved = History { exposure: 0s, place: :in_transit(trip) }
+test "a trip that was saved without its account can't be cancelled, and is exposure" {
+  var saved = History { exposure: 0s, place: :in_transit(Trip { to: "b", since: minute(0) }) }
+  expect saved.start_fridge_if_cancellable(minute(0)) is none
   saved.move(5, 10)
+  expect saved.exposure == 10m and saved.gap is none
+}
+
+test "a trip that was saved with just its account can be cancelled, but a return is exposure" {
+  var saved = fresh()
+  saved.depart("b", minute(0))
+  if edit saved.place is :in_transit(trip) { trip.start_fridge = none }
+  expect saved.start_fridge_if_cancellable(minute(5)) == "a"
+
+  saved.depart("a", minute(5))
+  saved.arrive(reading_at(10, 5), false, any_temperature, minute(10))
   expect saved.exposure == 10m and saved.gap is none
 }
 

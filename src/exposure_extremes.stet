@@ -135,7 +135,7 @@ pub fn History.is_kept_outside(self, limits: Limits) -> Bool {
 // A pharmacist's decision that the readings which have struck the doses did them no harm.
 pub fn History.clear(edit self) {
   @extremes = none
-  if edit @place is :in_transit(trip) and edit trip.origin is some(origin) {
-    origin.was_cleared = true
+  if edit @place is :in_transit(trip) and edit trip.account is some(account) {
+    account.was_cleared = true
   }
 }

@@ -71,10 +71,10 @@ pub fn History.after_readings(
 ) -> History {
   claim result.keeps_record_of(old self) and result.keeps_gaps_of(old self)
   claim result.differs_only_in(old self, fridge) and result.fridge() == (old self).fridge()
-  claim result.has_cause_at_origin(old self, absolute)
+  claim result.has_cause_in_account(old self, absolute)
   claim result.extremes == (old self).extremes_after(fridge, readings, absolute)
   claim if readings.last() is some(last) {
-    result.has_heard(fridge, last) and result.origin_has_heard(fridge, last)
+    result.has_heard(fridge, last) and result.account_has_heard(fridge, last)
   } else {
     identical(result, old self)
   }
@@ -83,7 +83,7 @@ pub fn History.after_readings(
 
   @extremes = @extremes_after(fridge, readings, absolute)
   for reading in readings {
-    @record_at_origin(fridge, reading, limits, absolute)
+    @record_in_account(fridge, reading, limits, absolute)
     @record(fridge, reading, limits)
   }
 

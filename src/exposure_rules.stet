@@ -75,13 +75,13 @@ pub fn History.counts_trip_of(self, earlier: History, now: Moment) -> Bool {
     or @cancels_trip_of(earlier, now)
 }
 
-// Whether any trip has the fridge that it began in, and has all become a gap if it arrived there.
+// Whether any trip keeps its start fridge, and has all become a gap if it arrived there.
 pub fn History.holds_return_of(self, earlier: History, now: Moment) -> Bool {
   match (earlier.place, @place) {
     (:stored(_), :stored(_)) => true
-    (:stored(stay), :in_transit(trip)) => trip.from == stay.fridge
-    (:in_transit(was), :in_transit(trip)) => trip.from == was.from
-    (:in_transit(trip), :stored(stay)) => trip.from != stay.fridge
+    (:stored(stay), :in_transit(trip)) => trip.start_fridge == stay.fridge
+    (:in_transit(was), :in_transit(trip)) => trip.start_fridge == was.start_fridge
+    (:in_transit(trip), :stored(stay)) => trip.start_fridge != stay.fridge
       or (@gap?.length else 0s) >= (earlier.gap?.length else 0s) + (now - trip.since)
       or @cancels_trip_of(earlier, now)
   }
@@ -91,34 +91,35 @@ pub fn History.holds_return_of(self, earlier: History, now: Moment) -> Bool {
 // against them there.
 pub fn History.cancels_trip_of(self, earlier: History, now: Moment) -> Bool {
   :in_transit(trip) = earlier.place else return false
-  origin = trip.origin else return false
+  account = trip.account else return false
   now - trip.since <= 3_600s
     and @place is :stored(stay)
-    and stay.fridge == origin.stay.fridge
-    and stay.last == origin.stay.last
-    and stay.from <= max(origin.stay.from, trip.since)
-    and (origin.extremes is none or @has_added(origin.extremes, earlier))
-    and has_range(@met, origin.met)
-    and (@needs_recheck or not origin.needs_recheck)
-    and @exposure >= earlier.exposure + origin.found.outside
-    and (@gap?.length else 0s) >= (earlier.gap?.length else 0s) + (origin.found.gap?.length else 0s)
+    and stay.fridge == account.stay.fridge
+    and stay.last == account.stay.last
+    and stay.from <= max(account.stay.from, trip.since)
+    and (account.extremes is none or @has_added(account.extremes, earlier))
+    and has_range(@met, account.met)
+    and (@needs_recheck or not account.needs_recheck)
+    and @exposure >= earlier.exposure + account.found.outside
+    and (@gap?.length else 0s)
+      >= (earlier.gap?.length else 0s) + (account.found.gap?.length else 0s)
 }
 
-// Whether a trip that can be cancelled still goes by the fridge that it began in, and has all that
+// Whether a trip that can be cancelled still goes by its start fridge, and has all that
 // the readings there have shown. Only that fridge's readings move its stay on.
-pub fn History.keeps_origin_of(
+pub fn History.keeps_account_of(
   self,
   earlier: History,
   now: Moment,
   has_reported: fn(Str) -> Bool,
 ) -> Bool {
-  origin = @origin() else return true
-  if earlier.place is :stored(stay) { return origin.stay == stay and @is_placed_by(now) }
-  was = earlier.origin() else return false
-  origin.keeps_record_of(was) and (origin.stay == was.stay or has_reported(was.stay.fridge))
+  account = @account() else return true
+  if earlier.place is :stored(stay) { return account.stay == stay and @is_placed_by(now) }
+  was = earlier.account() else return false
+  account.keeps_record_of(was) and (account.stay == was.stay or has_reported(was.stay.fridge))
 }
 
-fn Origin.keeps_record_of(self, was: Origin) -> Bool {
+fn TripAccount.keeps_record_of(self, was: TripAccount) -> Bool {
   @stay.fridge == was.stay.fridge
     and @found.outside >= was.found.outside
     and (@found.gap?.length else 0s) >= (was.found.gap?.length else 0s)
@@ -154,8 +155,8 @@ fn has_strikes(extremes: Extremes?, earlier: Extremes?) -> Bool {
 // Whether its strikes are gone, any trip's account says so, and nothing else has changed.
 pub fn History.is_cleared_version_of(self, earlier: History) -> Bool {
   var place = copy earlier.place
-  if earlier.place is :in_transit(trip) and trip.origin is some(origin) {
-    place = :in_transit(Trip { ..trip, origin: Origin { ..origin, was_cleared: true } })
+  if earlier.place is :in_transit(trip) and trip.account is some(account) {
+    place = :in_transit(Trip { ..trip, account: TripAccount { ..account, was_cleared: true } })
   }
 
   self == History { ..earlier, extremes: none, place }
@@ -164,8 +165,8 @@ pub fn History.is_cleared_version_of(self, earlier: History) -> Bool {
 // Whether it has no new strike, nor one that waits for a cancellation, unless that's beyond these
 // limits. One that has waited was judged by the limits of its time.
 pub fn History.is_struck_only_beyond(self, absolute: Limits?, earlier: History?) -> Bool {
-  waiting = earlier?.origin()?.extremes
-  is_waiting_sound = are_old_or_beyond(@origin()?.extremes, waiting, absolute)
+  waiting = earlier?.account()?.extremes
+  is_waiting_sound = are_old_or_beyond(@account()?.extremes, waiting, absolute)
   is_waiting_sound
     and (are_old_or_beyond(@extremes, earlier?.extremes, absolute)
       or (@place is :stored(_) and earlier is some(was) and @has_added(waiting, was)))

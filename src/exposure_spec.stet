@@ -24,7 +24,7 @@ spec fn Stay.is_overdue(self, end: Moment) -> Bool {
 // their trip is cancelled.
 pub spec fn History.awaits(self, fridge: Str) -> Bool {
   (@place is :stored(stay) and stay.fridge == fridge)
-    or (@origin() is some(origin) and origin.stay.fridge == fridge)
+    or (@account() is some(account) and account.stay.fridge == fridge)
     or any earlier in @past { earlier.stay.fridge == fridge }
 }
 
@@ -35,8 +35,8 @@ pub spec fn History.has_heard(self, fridge: Str, last: Reading?) -> Bool {
 }
 
 // The same, for the stay that a cancellation would go on with.
-pub spec fn History.origin_has_heard(self, fridge: Str, last: Reading?) -> Bool {
-  if @origin() is some(origin) and origin.stay.fridge == fridge { origin.stay.last == last }
+pub spec fn History.account_has_heard(self, fridge: Str, last: Reading?) -> Bool {
+  if @account() is some(account) and account.stay.fridge == fridge { account.stay.last == last }
 }
 
 // Whether it still has the latest reading that `earlier` had of each fridge but this one.
@@ -213,16 +213,16 @@ spec fn History.has_silence_despite(self, fridge: Str, next: Reading, limits: Li
   }
 }
 
-// Whether it's the same trip, but for what the fridge that it began in has shown.
+// Whether it's the same trip, but for what its start fridge has shown.
 spec fn Place.follows(self, earlier: Place, fridge: Str) -> Bool {
   earlier is :in_transit(first)
-    and first.origin is some(was)
+    and first.account is some(was)
     and was.stay.fridge == fridge
     and self is :in_transit(trip)
-    and trip.from == first.from
+    and trip.start_fridge == first.start_fridge
     and trip.to == first.to
     and trip.since == first.since
-    and if trip.origin is some(origin) { origin.keeps_record_of(was) }
+    and if trip.account is some(account) { account.keeps_record_of(was) }
 }
 
 // Whether any trip, and the time in every other fridge, is as it was.
@@ -277,11 +277,11 @@ spec fn History.meets_beyond(self, fridge: Str, next: Reading, limits: Limits) -
 
 // Whether a cancellation would have them meet one.
 pub spec fn History.may_have_met_beyond(self, limits: Limits) -> Bool {
-  @origin()?.met is some(range)
+  @account()?.met is some(range)
     and (range.min_celsius < limits.min_celsius or limits.max_celsius < range.max_celsius)
 }
 
-pub spec fn History.is_held_if_cancelled(self) -> Bool { @origin()?.needs_recheck == true }
+pub spec fn History.is_held_if_cancelled(self) -> Bool { @account()?.needs_recheck == true }
 
 pub spec fn History.is_held_version_of(
   self,
@@ -294,8 +294,9 @@ pub spec fn History.is_held_version_of(
     needs_recheck: at_once or earlier.needs_recheck,
     place: @place,
   })
-    and if if_cancelled and earlier.place is :in_transit(trip) and trip.origin is some(origin) {
-      @place == :in_transit(Trip { ..trip, origin: Origin { ..origin, needs_recheck: true } })
+    and if if_cancelled and earlier.place is :in_transit(trip) and trip.account is some(account) {
+      @place
+        == :in_transit(Trip { ..trip, account: TripAccount { ..account, needs_recheck: true } })
     } else {
       @place == earlier.place
     }
@@ -429,7 +430,7 @@ pub spec fn History.carries(self, earlier: History, now: Moment) -> Bool {
 pub spec fn History.ends_trip_of(self, earlier: History, in_cool_box: Bool, now: Moment) -> Bool {
   :in_transit(trip) = earlier.place else return false
   length = between(trip.since, now)
-  is_gap = in_cool_box or trip.from == @fridge()
+  is_gap = in_cool_box or trip.start_fridge == @fridge()
   (warm, unexplained) = if is_gap { (0, length) } else { (length, 0) }
   @exposure.micros() == capped(earlier.exposure.micros() + warm) and every limits: Limits {
     @gap_time(limits) == capped(earlier.gap_time(limits) + unexplained)
@@ -438,17 +439,17 @@ pub spec fn History.ends_trip_of(self, earlier: History, in_cool_box: Bool, now:
 
 // ## Cancellations
 
-// The fridge that a trip began in, during the hour in which it can be cancelled.
-pub spec fn History.home_at(self, now: Moment) -> Text? {
+// A trip's start fridge, during the hour in which it can be cancelled.
+pub spec fn History.start_fridge_within_hour(self, now: Moment) -> Text? {
   :in_transit(trip) = @place else return none
-  origin = try trip.origin
-  if now <= trip.since + 3_600s { origin.stay.fridge } else { none }
+  account = try trip.account
+  if now <= trip.since + 3_600s { account.stay.fridge } else { none }
 }
 
 // Whether any new strike that waits for a cancellation is beyond the limits.
-spec fn History.has_cause_at_origin(self, earlier: History, absolute: Limits) -> Bool {
-  waiting = @origin()?.extremes else return true
-  waiting == earlier.origin()?.extremes
+spec fn History.has_cause_in_account(self, earlier: History, absolute: Limits) -> Bool {
+  waiting = @account()?.extremes else return true
+  waiting == earlier.account()?.extremes
     or waiting.coldest_celsius < absolute.min_celsius
     or absolute.max_celsius < waiting.warmest_celsius
 }
@@ -457,19 +458,19 @@ spec fn Finding.warm_time(self) -> Int { @outside.micros() }
 
 spec fn Finding.gap_time(self) -> Int { (@gap?.length else 0s).micros() }
 
-// Whether this is `earlier` with just what its first fridge has shown, and nothing for the trip.
+// Whether this is `earlier` with just what its start fridge has shown, and nothing for the trip.
 pub spec fn History.is_restored_from(self, earlier: History) -> Bool {
-  origin = earlier.origin() else return false
-  @exposure.micros() == capped(earlier.exposure.micros() + origin.found.warm_time())
-    and @recorded_gap_time() == capped(earlier.recorded_gap_time() + origin.found.gap_time())
-    and (@gap is none) == (earlier.gap is none and origin.found.gap is none)
+  account = earlier.account() else return false
+  @exposure.micros() == capped(earlier.exposure.micros() + account.found.warm_time())
+    and @recorded_gap_time() == capped(earlier.recorded_gap_time() + account.found.gap_time())
+    and (@gap is none) == (earlier.gap is none and account.found.gap is none)
     and @is_rejected == earlier.is_rejected
-    and @needs_recheck == (earlier.needs_recheck or origin.needs_recheck)
+    and @needs_recheck == (earlier.needs_recheck or account.needs_recheck)
     and spans(@extremes, earlier.extremes)
-    and (if origin.extremes is not none {
+    and (if account.extremes is not none {
       @extremes is not none
     } else {
-      origin.was_cleared or @extremes == earlier.extremes
+      account.was_cleared or @extremes == earlier.extremes
     })
     and every limits: Limits {
       if earlier.has_met_beyond(limits) or earlier.may_have_met_beyond(limits) {
@@ -481,9 +482,9 @@ pub spec fn History.is_restored_from(self, earlier: History) -> Bool {
 // Whether a cancellation that has no other strike for the doses has struck them with their fridge's
 // latest reading, just if that's beyond the limits and they were cleared on the road.
 pub spec fn History.is_tried_again(self, earlier: History, absolute: Limits) -> Bool {
-  origin = earlier.origin() else return false
-  if earlier.extremes is not none or origin.extremes is not none { return @extremes is not none }
-  if origin.was_cleared and origin.stay.last is some(last) {
+  account = earlier.account() else return false
+  if earlier.extremes is not none or account.extremes is not none { return @extremes is not none }
+  if account.was_cleared and account.stay.last is some(last) {
     @is_tried_by(last.celsius, none, absolute)
   } else {
     @extremes is none

@@ -1,9 +1,25 @@
 // Trips between fridges, from the transfer to the arrival.
 part of exposure
 
-// `from` is the fridge that it began in. It has no `origin` once it's too old to cancel, and may
-// have been saved without either.
-pub data Trip { from: Text? = none, to: Text, since: Moment, origin: Origin? = none }
+// The fridge where a trip began is its *start fridge*. A trip has an `account` only for as long as
+// it can be cancelled.
+//
+// Saved data forces a trip to hold its start fridge twice. An arrival goes by `start_fridge`, since
+// the account may be gone by then. A cancellation goes by the fridge of the account's stay, since
+// trips were saved with accounts before they had `start_fridge`. The oldest have neither.
+pub type Trip {
+  start_fridge: Text? = none,
+  pub readonly to: Text,
+  since: Moment,
+  account: TripAccount? = none,
+}
+
+pub Trip is store.Row {
+  start_fridge as "from"
+  account as "origin"
+}
+
+pub Trip is Equal
 
 // Sends the doses to another fridge. If they're on the road already, the same trip goes on.
 pub fn History.depart(edit self, to: Str, now: Moment) {
@@ -12,9 +28,9 @@ pub fn History.depart(edit self, to: Str, now: Moment) {
     and trip.to == to
     and trip.since == if old @place is :in_transit(first) { first.since } else { now }
   claim if old @place is :stored(stay) {
-    @origin() is some(origin) and origin.stay == stay and not origin.was_cleared
+    @account() is some(account) and account.stay == stay and not account.was_cleared
   } else {
-    @origin() == (old self).origin()
+    @account() == (old self).account()
   }
 
   // Nobody gets round a silent fridge by moving its stock.
@@ -33,8 +49,8 @@ pub fn History.depart(edit self, to: Str, now: Moment) {
     :in_transit(trip) => @place = :in_transit(Trip { ..trip, to })
     :stored(stay) => {
       @past.push(PastStay { stay, until: now })
-      origin = Origin { stay, was_cleared: false }
-      @place = :in_transit(Trip { from: stay.fridge, to, since: now, origin })
+      account = TripAccount { stay, was_cleared: false }
+      @place = :in_transit(Trip { start_fridge: stay.fridge, to, since: now, account })
     }
   }
 }
@@ -54,7 +70,7 @@ pub fn History.arrive(edit self, last: Reading?, in_cool_box: Bool, absolute: Li
 
   :in_transit(trip) = copy @place else panic("that's required")
   length = elapsed(trip.since, now)
-  if (in_cool_box or trip.from == trip.to) and length > 0s {
+  if (in_cool_box or trip.start_fridge == trip.to) and length > 0s {
     @count(Finding { gap: Gap { from: trip.since, until: now, length } })
   } else {
     @count(Finding { outside: length })

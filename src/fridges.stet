@@ -100,7 +100,7 @@ spec fn are_safe_for(limits: Limits, state: State, batch: Batch) -> Bool {
 spec fn are_safe_for_stock(limits: Limits, state: State, fridge: Str, now: Moment) -> Bool {
   every id: Text {
     if state.batches.row(id) is some(batch)
-        and (batch.fridge() == fridge or batch.history.home_at(now) == fridge) {
+        and (batch.fridge() == fridge or batch.history.start_fridge_within_hour(now) == fridge) {
       are_safe_for(limits, state, batch)
     }
   }
@@ -121,14 +121,14 @@ fn suit_stock(limits: Limits, state: State, fridge: Str, now: Moment) -> Bool {
 
   for row in state.batches.all_with_key(it => it.awaited_fridge, fridge) {
     invariant every id: Text {
-      if state.batches.row(id) is some(batch) and batch.history.home_at(now) == fridge {
+      if state.batches.row(id) is some(batch)
+          and batch.history.start_fridge_within_hour(now) == fridge {
         _rest.rows_left().has(id) or are_safe_for(limits, state, batch)
       }
     }
 
     sent = row.value()
-    if sent.history.place is :in_transit(trip)
-        and trip.way_back(now) == fridge
+    if sent.history.start_fridge_if_cancellable(now) == fridge
         and not state.product_of(sent).limits.include(limits) {
       return false
     }

@@ -210,7 +210,7 @@ pub fn Model.may_set(self, fridge: Size, range: Range) -> Bool {
   range == @fridges[fridge].range or @batches.all(batch => {
     needed = @products[batch.product].range
     may_be_there = batch.fridge == fridge
-      or (batch.is_in_transit() and batch.origin() == fridge and @time_on_road(batch) <= 60)
+      or (batch.is_in_transit() and batch.start_fridge() == fridge and @time_on_road(batch) <= 60)
     not may_be_there or (needed.has(range.low) and needed.has(range.high))
   })
 }
@@ -342,7 +342,7 @@ pub fn Model.send(edit self, number: Size, to: Size, doses: Int, new_id: Str) {
 
 pub fn Model.arrive(edit self, number: Size, in_cool_box: Bool) {
   stay = @new_stay(@batches[number].fridge)
-  is_back = @batches[number].fridge == @batches[number].origin()
+  is_back = @batches[number].fridge == @batches[number].start_fridge()
   edit legs = @batches[number].legs
   edit trip = legs[legs.size - 1]
   trip.until = stay.from
@@ -352,7 +352,7 @@ pub fn Model.arrive(edit self, number: Size, in_cool_box: Bool) {
 }
 
 // The fridge that a batch in transit was last in.
-pub fn Batch.origin(self) -> Size {
+pub fn Batch.start_fridge(self) -> Size {
   :fridge(number, _) = @legs[@legs.size - 2].place else panic("a trip follows a stay")
   number
 }
@@ -362,7 +362,7 @@ pub fn Model.time_on_road(self, batch: Batch) -> Int { @now - batch.legs[batch.l
 // Rubs out the trip, so that the stay before it never ended.
 pub fn Model.cancel(edit self, number: Size) {
   var batch = @batches[number]
-  batch.fridge = batch.origin()
+  batch.fridge = batch.start_fridge()
   trip = batch.legs.pop() else panic("it's in transit")
   left = batch.legs.pop() else panic("a trip follows a stay")
   until = left.until else panic("that stay has ended")

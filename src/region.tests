@@ -229,10 +229,10 @@ fn Region.arrive(edit self, number: Size, in_cool_box: Bool) {
 
 fn Region.cancel(edit self, number: Size) {
   batch = @model.batches[number]
-  origin = batch.origin()
+  start_fridge = batch.start_fridge()
   if is_accepted(@team.cancel(batch.id), [
     ("too_late", @model.time_on_road(batch) > 60),
-    ("no_room", origin != batch.fridge and batch.doses > @model.room(origin)),
+    ("no_room", start_fridge != batch.fridge and batch.doses > @model.room(start_fridge)),
   ]) {
     @model.cancel(number)
   }

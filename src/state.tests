@@ -321,7 +321,7 @@ fn left_before(celsius: Celsius) -> History {
     .after_readings("f", readings, usual_settings.limits, any_temperature)
 }
 
-test "nobody drops what a trip's first fridge has shown, before or by a cancellation" {
+test "nobody drops what a trip's start fridge has shown, before or by a cancellation" {
   (warm, cool) = (left_before(12), left_before(5))
   expect broken_between(warm, :nurse, cancelled(warm)) == ""
   expect broken_between(warm, :pharmacist, cancelled(cool)).contains("cancelled in time")

@@ -268,7 +268,7 @@ fn trips_are_counted(before: State, after: State, now: Moment) -> Bool {
 
 fn keeps_trip_accounts(before: State, after: State, now: Moment) -> Bool {
   all_histories(before, after, (history, earlier) => {
-    history.keeps_origin_of(earlier, now, fridge => has_reported(fridge, before, after))
+    history.keeps_account_of(earlier, now, fridge => has_reported(fridge, before, after))
   })
 }
 
@@ -300,7 +300,7 @@ spec fn State.is_up_to_date(self) -> Bool {
   every id: Text, fridge: Text {
     if @batches.row(id) is some(batch) {
       batch.history.has_heard(fridge, @fridges.row(fridge)?.last)
-        and batch.history.origin_has_heard(fridge, @fridges.row(fridge)?.last)
+        and batch.history.account_has_heard(fridge, @fridges.row(fridge)?.last)
     }
   }
 }

@@ -263,7 +263,7 @@ pub fn arrive(edit state: State, edit tx: Tx, id: Str, at: Str, in_cool_box: Boo
   }
 
   var batch = error.found(state.batches.get(id))
-  if batch.history.place is not :in_transit(_) or batch.fridge() != at {
+  if not batch.history.is_in_transit() or batch.fridge() != at {
     fail error.conflict("That batch isn't on its way to that fridge.", code: "not_in_transit")
   }
 
@@ -278,11 +278,11 @@ pub fn arrive(edit state: State, edit tx: Tx, id: Str, at: Str, in_cool_box: Boo
 
 spec fn can_cancel(state: State, id: Str, now: Moment) -> Bool {
   state.batches.row(id) is some(sent)
-    and sent.history.home_at(now) is some(home)
-    and if sent.fridge() != home {
-      state.fridges.row(home) is some(fridge)
+    and sent.history.start_fridge_within_hour(now) is some(start_fridge)
+    and if sent.fridge() != start_fridge {
+      state.fridges.row(start_fridge) is some(fridge)
         and fridge.stocked + sent.doses <= fridge.capacity
-        and state.batches.rows_with(it => it.fridge, home).size() < max_batches_per_fridge
+        and state.batches.rows_with(it => it.fridge, start_fridge).size() < max_batches_per_fridge
     }
 }
 
@@ -304,23 +304,26 @@ pub fn cancel(edit state: State, edit tx: Tx, id: Str, note: Note) {
   }
 
   var batch = error.found(state.batches.get(id))
-  :in_transit(trip) = batch.history.place
-    else fail error.conflict("That batch isn't in transit.", code: "not_in_transit")
-  origin = trip.way_back(to_second(tx.now))
+  if not batch.history.is_in_transit() {
+    fail error.conflict("That batch isn't in transit.", code: "not_in_transit")
+  }
+
+  start_fridge = batch.history.start_fridge_if_cancellable(to_second(tx.now))
     else fail error.conflict("It's too late to cancel that transfer.", code: "too_late")
 
   // It has room already if it was redirected to where it began.
-  if origin != batch.fridge() {
-    reserve_room(edit state, origin, batch.doses)
+  if start_fridge != batch.fridge() {
+    reserve_room(edit state, start_fridge, batch.doses)
     _ = withdraw(edit state, id, batch.doses)
   }
 
   product = state.product_of(batch)
-  (was_struck, is_narrowed) = (batch.history.is_struck(), trip.origin?.needs_recheck == true)
+  (was_struck, is_narrowed) =
+    (batch.history.is_struck(), batch.history.needs_recheck_if_cancelled())
   batch.history.cancel_trip(product.absolute_range())
   event = Event { kind: :transfer_cancelled, gap: batch.history.unexplained(product.limits), note }
   ledger.add(edit state, edit tx, id, batch, event)
-  ledger.add_any_strike(edit state, edit tx, id, batch, was_struck, from_fridge: origin)
+  ledger.add_any_strike(edit state, edit tx, id, batch, was_struck, from_fridge: start_fridge)
   if is_narrowed {
     ledger.add(edit state, edit tx, id, batch, Event { kind: :limits_narrowed })
   }

@@ -125,20 +125,20 @@ def try_largest_strike():
 
 def try_largest_cancellation():
     """All of the fullest fridge is sent off, and stays there through the largest check-in."""
-    (home, key), (away, _) = add_fridge(0, 1_000_000_000), add_fridge(1, 1_000_000_000)
+    (start, key), (away, _) = add_fridge(0, 1_000_000_000), add_fridge(1, 1_000_000_000)
     settings = {"limits": chilled, "reading_interval_seconds": 1, "max_gap_seconds": 3600}
-    call(pharmacist, "PUT", f"/fridges/{home}/settings", settings)
+    call(pharmacist, "PUT", f"/fridges/{start}/settings", settings)
     check_in(key, [(time.time() - 2000, 5)])
-    batches = [deliver(home, number)["id"] for number in range(MOST_BATCHES)]
-    order = {"from": home, "to": away, "doses": 10, "even_if_unsuitable": True}
+    batches = [deliver(start, number)["id"] for number in range(MOST_BATCHES)]
+    order = {"from": start, "to": away, "doses": 10, "even_if_unsuitable": True}
     for batch in batches:
         call(nurse, "POST", "/transfers", {**order, "batch": batch})
     freezing = {**settings, "limits": {"min_celsius": -25, "max_celsius": -15}}
-    refusal = call(pharmacist, "PUT", f"/fridges/{home}/settings", freezing, expected=(409,))
+    refusal = call(pharmacist, "PUT", f"/fridges/{start}/settings", freezing, expected=(409,))
     assert refusal["error"] == "unsuitable_fridge"
     with timed("new limits after a fridge's transfers"):
-        call(pharmacist, "PUT", f"/fridges/{home}/settings", {**settings, "limits": {**chilled, "max_celsius": 7}})
-    stayed = deliver(home, 0)["id"]
+        call(pharmacist, "PUT", f"/fridges/{start}/settings", {**settings, "limits": {**chilled, "max_celsius": 7}})
+    stayed = deliver(start, 0)["id"]
 
     now = time.time()
     with timed("the largest check-in after a transfer"):

@@ -5,10 +5,10 @@ part of exposure
 
 const time_to_cancel = 1h
 
-// `stay` is the one that the trip ended, as it would have gone on. `was_cleared` is whether a
-// pharmacist has cleared the doses on the road. The rest is what its fridge's readings would have
+// `stay` is the one in the start fridge, as it would have gone on. `was_cleared` is whether a
+// pharmacist has cleared the doses on the road. The rest is what that fridge's readings would have
 // added to their history, beyond what they did add.
-pub data Origin {
+data TripAccount {
   stay: Stay,
   was_cleared: Bool,
   found: Finding = Finding {},
@@ -18,15 +18,19 @@ pub data Origin {
 } where (extremes?.readings else 0) >= 0
 
 // An older release set `was_struck` for any doses that might be cleared, which errs toward a hold.
-pub Origin is store.Row { was_cleared as "was_struck" }
+TripAccount is store.Row { was_cleared as "was_struck" }
 
-fn History.origin(self) -> Origin? {
-  if @place is :in_transit(trip) { trip.origin } else { none }
+fn History.account(self) -> TripAccount? {
+  if @place is :in_transit(trip) { trip.account } else { none }
 }
 
-// The fridge that the trip began in, unless it's too late to cancel it.
-pub fn Trip.way_back(self, now: Moment) -> Text? {
-  if now - @since <= time_to_cancel { @origin?.stay.fridge } else { none }
+fn TripAccount.start_fridge(self) -> Str { @stay.fridge }
+
+// This is none unless the doses are on a trip that isn't yet too late to cancel.
+pub fn History.start_fridge_if_cancellable(self, now: Moment) -> Text? {
+  :in_transit(trip) = @place else return none
+  account = try trip.account
+  if now - trip.since <= time_to_cancel { account.start_fridge() } else { none }
 }
 
 fn Finding.plus(self, other: Finding) -> Finding {
@@ -37,13 +41,19 @@ fn Finding.plus(self, other: Finding) -> Finding {
 }
 
 // Where the stay still is among the past ones, unless a reading has closed it or a release cut it.
-fn Origin.find_in(self, past: [PastStay], since: Moment) -> Size? {
+fn TripAccount.find_in(self, past: [PastStay], since: Moment) -> Size? {
   past.find(PastStay { stay: @stay, until: since })
 }
 
-// Takes in its fridge's next reading, before the `past` stays do. They judge the time up to
+// Takes in the start fridge's next reading, before the `past` stays do. They judge the time up to
 // `since`.
-fn Origin.record(edit self, past: [PastStay], since: Moment, reading: Reading, limits: Limits) {
+fn TripAccount.record(
+  edit self,
+  past: [PastStay],
+  since: Moment,
+  reading: Reading,
+  limits: Limits,
+) {
   // Once the doses' own stay is closed, it adds exactly what doses that stayed would get.
   claim if since <= old @stay.from <= reading.at {
     @found.warm_time() == capped(
@@ -79,8 +89,14 @@ fn Origin.record(edit self, past: [PastStay], since: Moment, reading: Reading, l
 
 // Notes the reading and any strike, unless the doses get those by the stay that they left at
 // `since`.
-fn Origin.meet(edit self, past: [PastStay], since: Moment, reading: Reading, absolute: Limits) {
-  is_met = past.any(left => left.stay.fridge == @stay.fridge and left.until == since)
+fn TripAccount.meet(
+  edit self,
+  past: [PastStay],
+  since: Moment,
+  reading: Reading,
+  absolute: Limits,
+) {
+  is_met = past.any(left => left.stay.fridge == @start_fridge() and left.until == since)
   if not is_met { @met = widened(@met, reading.celsius) }
   if absolute.allow(reading.celsius) { return }
   if reading.is_near(@stay.from, none) and not (is_met and reading.is_near(@stay.from, since)) {
@@ -88,7 +104,7 @@ fn Origin.meet(edit self, past: [PastStay], since: Moment, reading: Reading, abs
   }
 }
 
-fn History.record_at_origin(
+fn History.record_in_account(
   edit self,
   fridge: Str,
   reading: Reading,
@@ -97,33 +113,35 @@ fn History.record_at_origin(
 ) {
   claim identical(self, History { ..old self, place: @place })
   claim @place == old @place or @place.follows(old @place, fridge)
-  claim @origin_has_heard(fridge, reading) and @has_cause_at_origin(old self, absolute)
+  claim @account_has_heard(fridge, reading) and @has_cause_in_account(old self, absolute)
 
   if edit @place is :in_transit(trip)
-      and edit trip.origin is some(origin)
-      and origin.stay.fridge == fridge {
-    origin.meet(@past, trip.since, reading, absolute)
-    origin.record(@past, trip.since, reading, limits)
+      and edit trip.account is some(account)
+      and account.start_fridge() == fridge {
+    account.meet(@past, trip.since, reading, absolute)
+    account.record(@past, trip.since, reading, limits)
 
     // Once the hour is surely over, that fridge's check-ins needn't rewrite the batch.
-    if reading.at - clock_slack - trip.since > time_to_cancel { trip.origin = none }
+    if reading.at - clock_slack - trip.since > time_to_cancel { trip.account = none }
   }
 }
 
 // Whether a cancellation would have the doses meet a reading outside these.
 pub fn History.may_have_met_outside(self, limits: Limits) -> Bool {
-  @origin()?.met is some(range) and not limits.include(range)
+  @account()?.met is some(range) and not limits.include(range)
 }
 
 pub fn History.hold_if_cancelled(edit self) {
-  if edit @place is :in_transit(trip) and edit trip.origin is some(origin) {
-    origin.needs_recheck = true
+  if edit @place is :in_transit(trip) and edit trip.account is some(account) {
+    account.needs_recheck = true
   }
 }
 
+pub fn History.needs_recheck_if_cancelled(self) -> Bool { @account()?.needs_recheck == true }
+
 // Ends a trip that never began. The doses' stay goes on, with all that its readings have shown.
 pub fn History.cancel_trip(edit self, absolute: Limits) {
-  require @place is :in_transit(trip) and trip.origin is not none
+  require @place is :in_transit(trip) and trip.account is not none
   claim @is_restored_from(old self) and @is_tried_again(old self, absolute)
 
   // Nobody gets round a silent or a warm fridge by sending its stock and cancelling that.
@@ -137,29 +155,29 @@ pub fn History.cancel_trip(edit self, absolute: Limits) {
   }
 
   :in_transit(trip) = copy @place else panic("that's required")
-  origin = trip.origin else panic("that's required")
-  var stay = origin.stay
-  if origin.find_in(@past, trip.since) is some(at) {
+  account = trip.account else panic("that's required")
+  var stay = account.stay
+  if account.find_in(@past, trip.since) is some(at) {
     _ = @past.remove(at)
   } else {
     stay.from = max(stay.from, trip.since)
   }
 
   @place = :stored(stay)
-  @count(origin.found)
-  if origin.met is some(range) {
+  @count(account.found)
+  if account.met is some(range) {
     @meet_temperature(range.min_celsius)
     @meet_temperature(range.max_celsius)
   }
 
-  if origin.needs_recheck { @hold_for_recheck() }
-  if origin.extremes is some(more) { @extremes = more.plus(@extremes) }
+  if account.needs_recheck { @hold_for_recheck() }
+  if account.extremes is some(more) { @extremes = more.plus(@extremes) }
 
   // They couldn't have been cleared in a fridge whose latest reading, however old, is beyond the
   // limits.
-  if origin.was_cleared
+  if account.was_cleared
       and not @is_struck()
-      and origin.stay.last is some(last)
+      and account.stay.last is some(last)
       and not absolute.allow(last.celsius) {
     @extremes = with_strike(none, last.celsius)
   }
