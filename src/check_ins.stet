@@ -7,8 +7,8 @@ import server/rules
 import server/saved_state { Tx }
 import server/verbs { Verbs }
 import ./batches { Status }
+import ./changes
 import ./exposure { Hold, Reading, clock_slack }
-import ./ledger
 import ./state { Batch, Event, Fridge, Settings, State, database }
 import ./units { Celsius, to_second }
 
@@ -127,17 +127,12 @@ fn charge_batches(edit state: State, edit tx: Tx, fridge: Str, readings: [Readin
     product = state.product_of(batch)
     (limits, absolute) = (product.limits, product.absolute_range())
     (old_exposure, old_gap) = (batch.history.exposure, batch.history.unexplained(limits))
-    was_struck = batch.history.is_struck()
     batch.history = batch.history.after_readings(fridge, readings, limits, absolute)
 
     gap = batch.history.unexplained(limits)
-    if batch.history.exposure != old_exposure or gap != old_gap {
-      event = Event { kind: :readings, from_fridge: fridge, gap }
-      ledger.add(edit state, edit tx, id, batch, event)
-    }
-
-    ledger.add_any_strike(edit state, edit tx, id, batch, was_struck, from_fridge: fridge)
-    state.batches.put(id, batch)
+    needs_entry = batch.history.exposure != old_exposure or gap != old_gap
+    event = if needs_entry { Event { kind: :readings, from_fridge: fridge, gap } } else { none }
+    changes.save(edit state, edit tx, id, batch, event, readings_from: fridge)
   }
 }
 

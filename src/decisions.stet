@@ -6,9 +6,9 @@ import server/saved_state { Tx }
 import server/verbs { Verbs }
 import ./access { Pharmacist }
 import ./batches { GapView }
+import ./changes
 import ./exposure { Extremes }
-import ./ledger
-import ./state { Batch, Event, State, database }
+import ./state { Batch, Event, State }
 import ./units { Note, Seconds }
 
 pub fn add_routes(edit router: http.Router<Text>) {
@@ -22,12 +22,9 @@ pub fn add_routes(edit router: http.Router<Text>) {
 // seen. `outside_seconds` is how much of it counts as exposure, which is all unless they say.
 data Release is Json { gap: GapView, outside_seconds: Seconds?, note: Note }
 
-fn release(pharmacist: Pharmacist, request: Request, id: Str, decision: Release) -> Response {
-  database.write(request, pharmacist.caller, (state, tx) => {
-    access.check_pharmacist(tx.role)  // The rule on gaps goes by the change's own role.
-    var batch = error.found(state.batches.get(id))
-    limits = state.product_of(batch).limits
-    gap = batch.history.unexplained(limits)
+fn apply_release(edit state: State, edit tx: Tx, id: Str, decision: Release) {
+  changes.edit_history(edit state, edit tx, id, (history, product) => {
+    gap = history.unexplained(product.limits)
       else fail error.conflict("That batch has no gap.", code: "no_gap")
     if batches.gap_view(gap) != decision.gap {
       fail error.conflict("That batch's gap has changed. Look at it again.", code: "gap_changed")
@@ -36,28 +33,36 @@ fn release(pharmacist: Pharmacist, request: Request, id: Str, decision: Release)
     outside =
       decision.outside_seconds.map(seconds => Duration.from_seconds(seconds)) else gap.length
     error.check(outside <= gap.length, "outside_seconds is longer than the gap.")
-    batch.history.settle_gap(outside, limits)
-    ledger.add(edit state, edit tx, id, batch, Event { kind: :released, gap, note: decision.note })
-    state.batches.put(id, batch)
-    http.json_of(200, batches.find(state, id, tx.now))
+    history.settle_gap(outside, product.limits)
+    Event { kind: :released, gap, note: decision.note }
+  })
+}
+
+fn release(pharmacist: Pharmacist, request: Request, id: Str, decision: Release) -> Response {
+  changes.respond(request, pharmacist.caller, id, (state, tx) => {
+    access.check_pharmacist(tx.role)  // The rule on gaps goes by the change's own role.
+    apply_release(edit state, edit tx, id, decision)
   })
 }
 
 // `outside_seconds` is the exposure that the old, wider limits missed.
 data Recheck is Json { outside_seconds: Seconds, note: Note }
 
-fn recheck(pharmacist: Pharmacist, request: Request, id: Str, decision: Recheck) -> Response {
-  database.write(request, pharmacist.caller, (state, tx) => {
-    access.check_pharmacist(tx.role)  // The rule on rechecks goes by the change's own role.
-    var batch = error.found(state.batches.get(id))
-    if not batch.history.needs_recheck {
+fn apply_recheck(edit state: State, edit tx: Tx, id: Str, decision: Recheck) {
+  changes.edit_history(edit state, edit tx, id, (history, _) => {
+    if not history.needs_recheck {
       fail error.conflict("That batch isn't held for narrowed limits.", code: "not_narrowed")
     }
 
-    batch.history.recheck(Duration.from_seconds(decision.outside_seconds))
-    ledger.add(edit state, edit tx, id, batch, Event { kind: :rechecked, note: decision.note })
-    state.batches.put(id, batch)
-    http.json_of(200, batches.find(state, id, tx.now))
+    history.recheck(Duration.from_seconds(decision.outside_seconds))
+    Event { kind: :rechecked, note: decision.note }
+  })
+}
+
+fn recheck(pharmacist: Pharmacist, request: Request, id: Str, decision: Recheck) -> Response {
+  changes.respond(request, pharmacist.caller, id, (state, tx) => {
+    access.check_pharmacist(tx.role)  // The rule on rechecks goes by the change's own role.
+    apply_recheck(edit state, edit tx, id, decision)
   })
 }
 
@@ -84,50 +89,49 @@ fn apply_clearance(edit state: State, edit tx: Tx, id: Str, decision: Clearance)
       and state.batches.differs_only_at(old state.batches, id)
   }
 
-  var batch = error.found(state.batches.get(id))
-  extremes = batch.history.extremes
-    else fail error.conflict("That batch isn't held for extreme temperature.", code: "no_extremes")
-  if extremes != decision.extremes {
-    fail error.conflict(
-      "That batch's extremes have changed. Look at it again.",
-      code: "extremes_changed",
+  changes.edit_history(edit state, edit tx, id, (history, product) => {
+    extremes = history.extremes else fail error.conflict(
+      "That batch isn't held for extreme temperature.",
+      code: "no_extremes",
     )
-  }
+    if extremes != decision.extremes {
+      fail error.conflict(
+        "That batch's extremes have changed. Look at it again.",
+        code: "extremes_changed",
+      )
+    }
 
-  if batch.history.is_kept_outside(state.product_of(batch).absolute_range()) {
-    fail error.conflict(
-      "That batch's fridge is still beyond its absolute limits.",
-      code: "still_extreme",
-    )
-  }
+    if history.is_kept_outside(product.absolute_range()) {
+      fail error.conflict(
+        "That batch's fridge is still beyond its absolute limits.",
+        code: "still_extreme",
+      )
+    }
 
-  batch.history.clear()
-  ledger.add(edit state, edit tx, id, batch, Event {
-    kind: :cleared,
-    note: decision.note,
-    extremes,
+    history.clear()
+    Event { kind: :cleared, note: decision.note, extremes }
   })
-
-  state.batches.put(id, batch)
 }
 
 fn clear(pharmacist: Pharmacist, request: Request, id: Str, decision: Clearance) -> Response {
-  database.write(request, pharmacist.caller, (state, tx) => {
+  changes.respond(request, pharmacist.caller, id, (state, tx) => {
     access.check_pharmacist(tx.role)  // The rule on strikes goes by the change's own role.
     apply_clearance(edit state, edit tx, id, decision)
-    http.json_of(200, batches.find(state, id, tx.now))
   })
 }
 
 data Rejection is Json { note: Note }
 
 // This is final. The doses keep their room until a nurse records that they've been removed.
+fn apply_rejection(edit state: State, edit tx: Tx, id: Str, decision: Rejection) {
+  changes.edit_history(edit state, edit tx, id, (history, _) => {
+    history.reject()
+    Event { kind: :rejected, note: decision.note }
+  })
+}
+
 fn reject(pharmacist: Pharmacist, request: Request, id: Str, decision: Rejection) -> Response {
-  database.write(request, pharmacist.caller, (state, tx) => {
-    var batch = error.found(state.batches.get(id))
-    batch.history.reject()
-    ledger.add(edit state, edit tx, id, batch, Event { kind: :rejected, note: decision.note })
-    state.batches.put(id, batch)
-    http.json_of(200, batches.find(state, id, tx.now))
+  changes.respond(request, pharmacist.caller, id, (state, tx) => {
+    apply_rejection(edit state, edit tx, id, decision)
   })
 }

@@ -141,6 +141,23 @@ test "the ledger says when the hold begins, and whose request began it" {
   })
 }
 
+test "a batch that's already struck has no second entry, however its trip ends" {
+  with_server(() => {
+    clinic = frail_clinic()
+    (team, batch) = (clinic.team, clinic.batch)
+    _ = clinic.report_mishap(0, -2)
+    for _ in 0..2 {
+      expect clinic.report_mishap(0, 30).json_at("holds") == struck
+    }
+
+    expect team.cancel(clinic.send_off(10)).json_at("holds") == struck
+    part = clinic.move(4).text_at("id")
+    expect events_in(clinic.ledger_of(part)) == "sent arrived"
+    expect events_in(clinic.ledger_of(batch)).replace(" exposure_reported", "")
+      == "delivered extreme_temperature sent transfer_cancelled sent"
+  })
+}
+
 test "a temperature that a nurse reports is a reading that the batch has met" {
   with_server(() => {
     clinic = frail_clinic()

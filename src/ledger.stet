@@ -31,20 +31,6 @@ pub fn add(edit state: State, edit tx: Tx, id: Str, batch: Batch, take event: Ev
   state.ledger.put((batch.lot, tx.new_id()), entry)
 }
 
-// Enters the hold for extreme temperature, if the batch has it and didn't before.
-pub fn add_any_strike(
-  edit state: State,
-  edit tx: Tx,
-  id: Str,
-  batch: Batch,
-  was_struck: Bool,
-  from_fridge: Text? = none,
-) {
-  if was_struck or not batch.history.is_struck() { return }
-  event = Event { kind: :extreme_temperature, from_fridge, extremes: batch.history.extremes }
-  add(edit state, edit tx, id, batch, event)
-}
-
 data EntryView is Json {
   at: Moment,
   event: EventKind,

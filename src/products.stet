@@ -5,7 +5,7 @@ import server/http { Created, Reply, Request, Response }
 import server/saved_state { Tx }
 import server/verbs { Verbs }
 import ./access { Employee, Pharmacist }
-import ./ledger
+import ./changes
 import ./paging { Listing, Paging, listing }
 import ./state { Batch, Event, Product, State, database }
 import ./units { Limits, Name, Seconds, any_temperature }
@@ -137,12 +137,11 @@ fn apply_revision(edit state: State, edit tx: Tx, id: Str, take revised: Product
     may_be_in_doubt = batch.history.may_have_met_outside(narrowed)
       or batch.history.may_have_met_outside(narrowed_absolute)
     if may_be_in_doubt { batch.history.hold_if_cancelled() }
-    if is_in_doubt {
-      batch.history.hold_for_recheck()
-      ledger.add(edit state, edit tx, key, batch, Event { kind: :limits_narrowed })
+    if is_in_doubt { batch.history.hold_for_recheck() }
+    if is_in_doubt or may_be_in_doubt {
+      event = if is_in_doubt { Event { kind: :limits_narrowed } } else { none }
+      changes.save(edit state, edit tx, key, batch, event)
     }
-
-    if is_in_doubt or may_be_in_doubt { state.batches.put(key, batch) }
   }
 }
 

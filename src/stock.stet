@@ -1,12 +1,13 @@
-// How doses come into stock, move between fridges and leave. These run inside a change to the
-// store, so nothing is saved if one fails.
+// How doses come into stock, move between fridges, meet with mishaps and leave. These run inside a
+// change to the store, so nothing is saved if one fails.
 import error
 import json { Json }
 import server/saved_state { Tx }
+import ./changes
 import ./exposure { Extremes, History, Stay }
 import ./ledger
 import ./state { Batch, Event, Fridge, Lot, Reason, State }
-import ./units { Doses, Limits, LotCode, Note, Seconds, to_second }
+import ./units { Celsius, Doses, Limits, LotCode, Note, Seconds, to_second }
 
 // A check-in rewrites and lists every batch in its fridge. It also rewrites those that have left
 // since the fridge's last reading, which this doesn't limit.
@@ -35,6 +36,12 @@ fn reserve_room(edit state: State, id: Str, doses: Doses) {
   state.fridges.put(id, Fridge { ..fridge, stocked: fridge.stocked + doses })
 }
 
+// Gives back the room that some of a batch's doses have in its fridge.
+fn free_room(edit state: State, batch: Batch, doses: Doses) {
+  fridge = state.fridge_of(batch)
+  state.fridges.put(batch.fridge(), Fridge { ..fridge, stocked: fridge.stocked - doses })
+}
+
 // Takes doses out of a batch, and frees their room. Returns the batch as it was.
 fn withdraw(edit state: State, id: Str, doses: Doses) -> Batch {
   batch = error.found(state.batches.get(id))
@@ -48,8 +55,7 @@ fn withdraw(edit state: State, id: Str, doses: Doses) -> Batch {
     state.batches.put(id, Batch { ..batch, doses: batch.doses - doses })
   }
 
-  fridge = state.fridge_of(batch)
-  state.fridges.put(batch.fridge(), Fridge { ..fridge, stocked: fridge.stocked - doses })
+  free_room(edit state, batch, doses)
   batch
 }
 
@@ -162,12 +168,7 @@ pub fn deliver(edit state: State, edit tx: Tx, delivery: Delivery) -> Text {
   stay = Stay { fridge: delivery.fridge, from: now, last: fridge.last }
   history =
     History(stay, Duration.from_seconds(delivery.exposure_seconds), product.absolute_range())
-  id = tx.new_id()
-  batch = Batch { lot: lot_id, doses: delivery.doses, history }
-  ledger.add(edit state, edit tx, id, batch, Event { kind: :delivered })
-  ledger.add_any_strike(edit state, edit tx, id, batch, was_struck: false)
-  state.batches.insert(id, batch)
-  id
+  changes.save_delivered(edit state, edit tx, Batch { lot: lot_id, doses: delivery.doses, history })
 }
 
 // `from` is where the nurse takes the batch to be, so that one that has already gone isn't moved
@@ -242,6 +243,7 @@ pub fn transfer(edit state: State, edit tx: Tx, order: Transfer) -> Text {
     event.split_from = order.batch
   }
 
+  // A move strikes nothing, and doses that are split off don't have their strikes entered again.
   ledger.add(edit state, edit tx, id, moved, event)
   state.batches.insert(id, moved)
   id
@@ -268,12 +270,9 @@ pub fn arrive(edit state: State, edit tx: Tx, id: Str, at: Str, in_cool_box: Boo
   }
 
   (fridge, product) = (state.fridge_of(batch), state.product_of(batch))
-  was_struck = batch.history.is_struck()
   batch.history.arrive(fridge.last, in_cool_box, product.absolute_range(), to_second(tx.now))
   event = Event { kind: :arrived, gap: batch.history.unexplained(product.limits) }
-  ledger.add(edit state, edit tx, id, batch, event)
-  ledger.add_any_strike(edit state, edit tx, id, batch, was_struck)
-  state.batches.put(id, batch)
+  changes.save(edit state, edit tx, id, batch, event)
 }
 
 spec fn can_cancel(state: State, id: Str, now: Moment) -> Bool {
@@ -314,21 +313,30 @@ pub fn cancel(edit state: State, edit tx: Tx, id: Str, note: Note) {
   // It has room already if it was redirected to where it began.
   if start_fridge != batch.fridge() {
     reserve_room(edit state, start_fridge, batch.doses)
-    _ = withdraw(edit state, id, batch.doses)
+    free_room(edit state, batch, batch.doses)
   }
 
   product = state.product_of(batch)
-  (was_struck, is_narrowed) =
-    (batch.history.is_struck(), batch.history.needs_recheck_if_cancelled())
+  is_narrowed = batch.history.needs_recheck_if_cancelled()
   batch.history.cancel_trip(product.absolute_range())
   event = Event { kind: :transfer_cancelled, gap: batch.history.unexplained(product.limits), note }
-  ledger.add(edit state, edit tx, id, batch, event)
-  ledger.add_any_strike(edit state, edit tx, id, batch, was_struck, from_fridge: start_fridge)
+  changes.save(edit state, edit tx, id, batch, event, readings_from: start_fridge)
   if is_narrowed {
     ledger.add(edit state, edit tx, id, batch, Event { kind: :limits_narrowed })
   }
+}
 
-  state.batches.put(id, batch)
+// Exposure that no fridge saw, as when a box was left on a counter. `celsius` counts as a reading
+// that the batch has met.
+pub data Mishap { seconds: Seconds, celsius: Celsius?, note: Note }
+pub Mishap is Json
+
+pub fn report_exposure(edit state: State, edit tx: Tx, id: Str, mishap: Mishap) {
+  changes.edit_history(edit state, edit tx, id, (history, product) => {
+    history.add_exposure(Duration.from_seconds(mishap.seconds))
+    if mishap.celsius is some(celsius) { history.add_reading(celsius, product.absolute_range()) }
+    Event { kind: :exposure_reported, note: mishap.note }
+  })
 }
 
 pub data Removal { doses: Doses, reason: Reason, note: Note? = none }
