@@ -112,7 +112,7 @@ fn History.record_in_account(
   absolute: Limits,
 ) {
   claim identical(self, History { ..old self, place: @place })
-  claim @place == old @place or @place.follows(old @place, fridge)
+  claim @place == old @place or @place.is_same_trip_as(old @place, fridge)
   claim @account_has_heard(fridge, reading) and @has_cause_in_account(old self, absolute)
 
   if edit @place is :in_transit(trip)
@@ -142,7 +142,7 @@ pub fn History.needs_recheck_if_cancelled(self) -> Bool { @account()?.needs_rech
 // Ends a trip that never began. The doses' stay goes on, with all that its readings have shown.
 pub fn History.cancel_trip(edit self, absolute: Limits) {
   require @place is :in_transit(trip) and trip.account is not none
-  claim @is_restored_from(old self) and @is_tried_again(old self, absolute)
+  claim @is_restored_from(old self) and @adds_strike_after_clearance(old self, absolute)
 
   // Nobody gets round a silent or a warm fridge by sending its stock and cancelling that.
   claim every limits: Limits, allowance: Duration, now: Moment {

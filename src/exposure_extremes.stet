@@ -20,9 +20,9 @@ fn with_strike(earlier: Extremes?, celsius: Celsius) -> Extremes {
   Extremes { coldest_celsius: celsius, warmest_celsius: celsius, readings: 1 }.plus(earlier)
 }
 
-// Takes in a temperature that someone measured by hand.
-pub fn History.add_reading(edit self, celsius: Celsius, absolute: Limits) {
-  claim @is_tried_by(celsius, old @extremes, absolute)
+// Takes in the temperature that came with a report of exposure, which no fridge measured.
+pub fn History.add_reported_temperature(edit self, celsius: Celsius, absolute: Limits) {
+  claim @adds_strike_for(celsius, old @extremes, absolute)
   claim every bounds: Limits {
     @has_met_beyond(bounds) == ((old self).has_met_beyond(bounds) or not bounds.allow(celsius))
   }
@@ -54,14 +54,14 @@ fn Stay.add_strikes(
   readings: [Reading],
   absolute: Limits,
 ) {
-  claim follow_from(extremes, old extremes, @is_struck_by(left, readings, absolute), absolute)
+  claim adds_strikes_if(extremes, old extremes, @is_struck_by(left, readings, absolute), absolute)
 
   for i, reading in readings {
     invariant if left is some(until) {
       every k in 0..i { readings[k].at < until }
     }
 
-    invariant follow_from(
+    invariant adds_strikes_if(
       extremes,
       old extremes,
       any k in 0..i {
@@ -101,7 +101,7 @@ fn PastStay.is_cut_from(self, past: [PastStay]) -> Bool {
 
 // Its `extremes` once a fridge has sent these readings, oldest first.
 fn History.extremes_after(self, fridge: Str, readings: [Reading], absolute: Limits) -> Extremes? {
-  claim follow_from(result, @extremes, @is_struck_by(fridge, readings, absolute), absolute)
+  claim adds_strikes_if(result, @extremes, @is_struck_by(fridge, readings, absolute), absolute)
 
   // No doses get away with having been in a fridge as it took such a reading.
   claim if every i in 0..readings.size, k in 0..i { readings[k].at < readings[i].at } {

@@ -47,7 +47,7 @@ pub fn History.settle_gap(edit self, outside: Length, limits: Limits) {
 
     invariant every k in 0..i {
       @past[k].end() == (old @past)[k].end() or any rest in released {
-        rest.follows(@past[k]) and rest.end() == (old @past)[k].end()
+        rest.starts_at_cut_in(@past[k]) and rest.end() == (old @past)[k].end()
       }
     }
 

@@ -52,11 +52,12 @@ fn History.remembers(self, was: PastStay) -> Bool {
     left.stay == was.stay
       and left.until == was.until
       and (left.end() == was.end()
-        or @past.any(rest => rest.follows(left) and rest.end() == was.end()))
+        or @past.any(rest => rest.starts_at_cut_in(left) and rest.end() == was.end()))
   })
 }
 
-fn PastStay.follows(self, first: PastStay) -> Bool {
+// Whether this is the part of `first`'s stay that comes after a release's cut.
+fn PastStay.starts_at_cut_in(self, first: PastStay) -> Bool {
   @stay == Stay { ..first.stay, from: first.end() } and @until == first.until
 }
 

@@ -214,7 +214,7 @@ spec fn History.has_silence_despite(self, fridge: Str, next: Reading, limits: Li
 }
 
 // Whether it's the same trip, but for what its start fridge has shown.
-spec fn Place.follows(self, earlier: Place, fridge: Str) -> Bool {
+spec fn Place.is_same_trip_as(self, earlier: Place, fridge: Str) -> Bool {
   earlier is :in_transit(first)
     and first.account is some(was)
     and was.stay.fridge == fridge
@@ -229,7 +229,7 @@ spec fn Place.follows(self, earlier: Place, fridge: Str) -> Bool {
 spec fn History.differs_only_in(self, earlier: History, fridge: Str) -> Bool {
   (@place == earlier.place
       or (earlier.place is :stored(stay) and stay.fridge == fridge and @place is :stored(_))
-      or @place.follows(earlier.place, fridge))
+      or @place.is_same_trip_as(earlier.place, fridge))
     and every was in earlier.past {
       was.stay.fridge == fridge or any left in @past {
         left.stay == was.stay
@@ -363,7 +363,7 @@ spec fn spans(extremes: Extremes?, earlier: Extremes?) -> Bool {
 }
 
 // Whether these are the `earlier` extremes, with strikes from beyond the limits if `is_struck`.
-spec fn follow_from(
+spec fn adds_strikes_if(
   extremes: Extremes?,
   earlier: Extremes?,
   is_struck: Bool,
@@ -377,7 +377,12 @@ spec fn follow_from(
 }
 
 // Whether its extremes are the `earlier` ones, with one strike if `celsius` is beyond the limits.
-spec fn History.is_tried_by(self, celsius: Celsius, earlier: Extremes?, absolute: Limits) -> Bool {
+spec fn History.adds_strike_for(
+  self,
+  celsius: Celsius,
+  earlier: Extremes?,
+  absolute: Limits,
+) -> Bool {
   if absolute.min_celsius <= celsius <= absolute.max_celsius { return @extremes == earlier }
   @extremes is some(now)
     and now.coldest_celsius == min(celsius, earlier?.coldest_celsius else celsius)
@@ -386,7 +391,7 @@ spec fn History.is_tried_by(self, celsius: Celsius, earlier: Extremes?, absolute
 }
 
 // The same, for doses that come at `now` to a fridge whose latest reading is `last`.
-pub spec fn History.is_tried_on_entry(
+pub spec fn History.adds_strike_on_entry(
   self,
   last: Reading?,
   now: Moment,
@@ -394,7 +399,7 @@ pub spec fn History.is_tried_on_entry(
   absolute: Limits,
 ) -> Bool {
   if last is some(latest) and now <= latest.next_due {
-    @is_tried_by(latest.celsius, earlier, absolute)
+    @adds_strike_for(latest.celsius, earlier, absolute)
   } else {
     @extremes == earlier
   }
@@ -481,11 +486,11 @@ pub spec fn History.is_restored_from(self, earlier: History) -> Bool {
 
 // Whether a cancellation that has no other strike for the doses has struck them with their fridge's
 // latest reading, just if that's beyond the limits and they were cleared on the road.
-pub spec fn History.is_tried_again(self, earlier: History, absolute: Limits) -> Bool {
+pub spec fn History.adds_strike_after_clearance(self, earlier: History, absolute: Limits) -> Bool {
   account = earlier.account() else return false
   if earlier.extremes is not none or account.extremes is not none { return @extremes is not none }
   if account.was_cleared and account.stay.last is some(last) {
-    @is_tried_by(last.celsius, none, absolute)
+    @adds_strike_for(last.celsius, none, absolute)
   } else {
     @extremes is none
   }

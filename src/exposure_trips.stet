@@ -62,7 +62,7 @@ pub fn History.arrive(edit self, last: Reading?, in_cool_box: Bool, absolute: Li
   require @place is :in_transit(_)
   claim @carries(old self, now) and @ends_trip_of(old self, in_cool_box, now)
   claim @fridge() == (old self).fridge()
-  claim @is_tried_on_entry(last, now, old @extremes, absolute)
+  claim @adds_strike_on_entry(last, now, old @extremes, absolute)
   claim @place is :stored(stay) and stay.from == now and stay.last == last
   claim every limits: Limits {
     @left_silent_fridge(limits) == (old self).left_silent_fridge(limits)

@@ -27,14 +27,14 @@ pub fn History.provisional_exposure(self, limits: Limits, now: Moment) -> Length
   @provisional_in_past(limits) + here
 }
 
-// What's left of the allowance if all the time that's in doubt was spent outside the limits. It's
-// negative if that would be too long.
+// What's left of the allowance if all its gaps and unjudged time were spent outside the limits.
+// It's negative if that would be too long.
 pub fn History.tolerance_left(self, limits: Limits, allowance: Duration, now: Moment) -> Duration {
   claim if allowance >= 0s and @worst_case_time(limits, now) < 1 << 60 and not @is_ahead_of(now) {
     result.micros() == allowance.micros() - @worst_case_time(limits, now)
   }
 
-  in_doubt = match @place {
+  unjudged = match @place {
     :in_transit(trip) => elapsed(trip.since, now)
     :stored(stay) if stay.is_silent(now) or stay.is_outside(limits) => elapsed(stay.from, now)
     :stored(_) => 0s
@@ -44,7 +44,7 @@ pub fn History.tolerance_left(self, limits: Limits, allowance: Duration, now: Mo
     - @exposure
     - @provisional_in_past(limits)
     - (@unexplained(limits)?.length else 0s)
-    - in_doubt
+    - unjudged
 }
 
 // Why doses may not be used.

@@ -83,11 +83,12 @@ spec fn is_batch_of(state: State, id: Str, product: Str) -> Bool {
   state.batches.row(id) is some(batch) and state.lots.row(batch.lot)?.product == product
 }
 
-// Whether the revision has held the batch if it's in doubt, or will if a cancellation puts it in
-// doubt, and otherwise left it alone.
+// Whether the revision has held the batch if a narrowing catches it, or will at a cancellation if
+// one catches it then, and otherwise left it alone.
 spec fn is_reviewed(id: Str, before: State, after: State) -> Bool {
   batch = before.batches.row(id) else return after.batches.row(id) is none
-  (at_once, if_cancelled) = (after.is_in_doubt(batch, before), after.may_be_in_doubt(batch, before))
+  (at_once, if_cancelled) =
+    (after.is_caught_by_narrowing(batch, before), after.is_caught_if_cancelled(batch, before))
   if not (at_once or if_cancelled) { return identical(after.batches.row(id), some(batch)) }
   after.batches.row(id) is some(held)
     and identical(held, Batch { ..batch, history: held.history })
@@ -132,14 +133,14 @@ fn apply_revision(edit state: State, edit tx: Tx, id: Str, take revised: Product
     }
 
     var batch = state.batches.get(key) else panic("the index has just listed it")
-    is_in_doubt =
+    is_caught =
       batch.history.has_met_outside(narrowed) or batch.history.has_met_outside(narrowed_absolute)
-    may_be_in_doubt = batch.history.may_have_met_outside(narrowed)
+    is_caught_if_cancelled = batch.history.may_have_met_outside(narrowed)
       or batch.history.may_have_met_outside(narrowed_absolute)
-    if may_be_in_doubt { batch.history.hold_if_cancelled() }
-    if is_in_doubt { batch.history.hold_for_recheck() }
-    if is_in_doubt or may_be_in_doubt {
-      event = if is_in_doubt { Event { kind: :limits_narrowed } } else { none }
+    if is_caught_if_cancelled { batch.history.hold_if_cancelled() }
+    if is_caught { batch.history.hold_for_recheck() }
+    if is_caught or is_caught_if_cancelled {
+      event = if is_caught { Event { kind: :limits_narrowed } } else { none }
       changes.save(edit state, edit tx, key, batch, event)
     }
   }

@@ -243,7 +243,10 @@ test "only a pharmacist rechecks a batch, and nobody forgets a reading that it m
 }
 
 fn struck(take history: History, temperatures: [Celsius]) -> History {
-  for celsius in temperatures { history.add_reading(celsius, usual_settings.limits) }
+  for celsius in temperatures {
+    history.add_reported_temperature(celsius, usual_settings.limits)
+  }
+
   history
 }
 

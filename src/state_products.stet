@@ -21,7 +21,7 @@ pub fn Product.absolute_range(self) -> Limits {
 }
 
 // Whether the batch has met a reading beyond a limit that has been narrowed since `before`.
-pub spec fn State.is_in_doubt(self, batch: Batch, before: State) -> Bool {
+pub spec fn State.is_caught_by_narrowing(self, batch: Batch, before: State) -> Bool {
   lot = @lots.row(batch.lot) else return false
   earlier = before.products.row(lot.product) else return false
   revised = @products.row(lot.product) else return false
@@ -32,7 +32,7 @@ pub spec fn State.is_in_doubt(self, batch: Batch, before: State) -> Bool {
 }
 
 // Whether it will have, if its trip is cancelled.
-pub spec fn State.may_be_in_doubt(self, batch: Batch, before: State) -> Bool {
+pub spec fn State.is_caught_if_cancelled(self, batch: Batch, before: State) -> Bool {
   lot = @lots.row(batch.lot) else return false
   earlier = before.products.row(lot.product) else return false
   revised = @products.row(lot.product) else return false

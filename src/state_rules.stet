@@ -73,13 +73,13 @@ pub State is saved_state.Stored {
     // These are also about batches that didn't change, so they're proved and never checked.
     if not tx.skips_proof {
       proved require every id: Text {
-        if batches.row(id) is some(batch) and after.is_in_doubt(batch, before) {
+        if batches.row(id) is some(batch) and after.is_caught_by_narrowing(batch, before) {
           batch.history.needs_recheck
         }
       }
 
       proved require every id: Text {
-        if batches.row(id) is some(batch) and after.may_be_in_doubt(batch, before) {
+        if batches.row(id) is some(batch) and after.is_caught_if_cancelled(batch, before) {
           batch.history.is_held_if_cancelled()
         }
       }

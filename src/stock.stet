@@ -9,8 +9,9 @@ import ./ledger
 import ./state { Batch, Event, Fridge, Lot, Reason, State }
 import ./units { Celsius, Doses, Limits, LotCode, Note, Seconds, to_second }
 
-// A check-in rewrites and lists every batch in its fridge. It also rewrites those that have left
-// since the fridge's last reading, which this doesn't limit.
+// This limits the batches in a fridge or on their way to it, which each check-in lists. It doesn't
+// limit the others that a check-in rewrites: those that have left since the fridge's last reading,
+// and those whose trips from it can still be cancelled.
 pub const max_batches_per_fridge = 1_000
 
 fn check_suits(fridge: Fridge, limits: Limits, now: Moment) {
@@ -98,11 +99,11 @@ pub Delivery is Json
 
 // Whether the batch has its `earlier` extremes, and just the strike that its fridge's latest
 // reading calls for.
-spec fn has_entered(state: State, id: Str, earlier: Extremes?, now: Moment) -> Bool {
+spec fn has_strikes_after_entry(state: State, id: Str, earlier: Extremes?, now: Moment) -> Bool {
   state.batches.row(id) is some(batch)
     and state.product_row(batch) is some(product)
     and state.fridges.row(batch.fridge()) is some(fridge)
-    and batch.history.is_tried_on_entry(fridge.last, now, earlier, product.absolute_range())
+    and batch.history.adds_strike_on_entry(fridge.last, now, earlier, product.absolute_range())
 }
 
 spec fn has_code(lot: Lot, code: Str) -> Bool { lot.code.upper_ascii() == code.upper_ascii() }
@@ -152,7 +153,9 @@ pub fn deliver(edit state: State, edit tx: Tx, delivery: Delivery) -> Text {
       and first.from == to_second(tx.now)
   }
 
-  claim if succeeds { has_entered(state, result, none, to_second(tx.now)) }
+  claim if succeeds {
+    has_strikes_after_entry(state, result, none, to_second(tx.now))
+  }
 
   now = to_second(tx.now)
   product =
@@ -261,7 +264,7 @@ pub fn arrive(edit state: State, edit tx: Tx, id: Str, at: Str, in_cool_box: Boo
       and arrived.doses == sent.doses
       and arrived.history.carries(sent.history, to_second(tx.now))
       and arrived.history.ends_trip_of(sent.history, in_cool_box, to_second(tx.now))
-      and has_entered(state, id, sent.history.extremes, to_second(tx.now))
+      and has_strikes_after_entry(state, id, sent.history.extremes, to_second(tx.now))
   }
 
   var batch = error.found(state.batches.get(id))
@@ -295,7 +298,7 @@ pub fn cancel(edit state: State, edit tx: Tx, id: Str, note: Note) {
       and back.history.cancels_trip_of(sent.history, to_second(tx.now))
       and back.history.is_restored_from(sent.history)
       and state.product_row(back) is some(product)
-      and back.history.is_tried_again(sent.history, product.absolute_range())
+      and back.history.adds_strike_after_clearance(sent.history, product.absolute_range())
   }
 
   claim every other: Text {
@@ -334,7 +337,10 @@ pub Mishap is Json
 pub fn report_exposure(edit state: State, edit tx: Tx, id: Str, mishap: Mishap) {
   changes.edit_history(edit state, edit tx, id, (history, product) => {
     history.add_exposure(Duration.from_seconds(mishap.seconds))
-    if mishap.celsius is some(celsius) { history.add_reading(celsius, product.absolute_range()) }
+    if mishap.celsius is some(celsius) {
+      history.add_reported_temperature(celsius, product.absolute_range())
+    }
+
     Event { kind: :exposure_reported, note: mishap.note }
   })
 }
