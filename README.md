@@ -1,43 +1,55 @@
 # Clinic Fridge Exposure Ledger
 
-An HTTP service that tells clinic fridges which vaccine stock to show as usable or held. It adds up the time that each dose has spent outside its temperature limits, carries that through moves and splits, and proposes transfers when a fridge warms or goes silent. NOTES.md has its rules and open questions.
+This is an HTTP service for a health region that keeps vaccines in fridges at many small clinics. It tells each fridge which of its stock to show as usable, and which as held.
+
+Pharmacists enter each product's temperature limits and the time that it may spend outside them, which is its *allowance*. Nurses record deliveries and moves, and fridges send their readings. The service adds up each dose's time outside its limits, which is its *exposure*, and carries that wherever the dose goes. When a fridge warms or goes silent, it proposes transfers to healthy ones.
 
 ## Running it
+
+Build the server and start it with a first admin:
 
     stet build
     ADMIN_NAME=admin ADMIN_PASSWORD='a long password' tmp/main
 
-It listens on `HOST`:`PORT` (127.0.0.1:8080), and keeps its data in `DATA` (data/), which nothing backs up. It trusts its machine's clock, so keep that right. If no admin can get in, start it with a new `ADMIN_NAME`. With curl and jq, this stocks a fridge, warms it, and moves the stock to another:
+It listens on `HOST`:`PORT` (127.0.0.1:8080), and keeps its data in `DATA` (data/), which nothing backs up. It trusts its machine's clock, so keep that right. If no admin can get in, start it with a new `ADMIN_NAME`.
+
+Then run this in bash, in a second terminal. It needs curl, jq and a server with no data yet.
 
 ```sh
 api() { curl -sS "127.0.0.1:8080$2" ${1:+-H "Authorization: Bearer $1"} ${3:+--json "$3"}; }
 log_in() { api '' /login '{"name":"'$1'","password":"a long password"}' | jq -r .token; }
 check_in() { api $1 /check-in '{"readings":[{"at":"'$(date -u +%FT%TZ)'","celsius":'$2'}]}'; }
 
+# The admin invites a pharmacist, who chooses a password.
 admin=$(log_in admin)
 code=$(api $admin /staff '{"name":"pilar","role":"pharmacist"}' | jq -r .code)
 api '' /join '{"code":"'$code'","password":"a long password"}'
 pilar=$(log_in pilar)
 
+# The admin adds two fridges, and each sends a reading with its own key.
 clinic=$(api $admin /clinics '{"name":"Soria Norte","latitude":41.77,"longitude":-2.47}' | jq -r .id)
 a=$(api $admin /fridges '{"name":"A","clinic":"'$clinic'","capacity":500}' | jq -r .id)
 b=$(api $admin /fridges '{"name":"B","clinic":"'$clinic'","capacity":500}' | jq -r .id)
 key_a=$(api $admin /fridges/$a/key '{}' | jq -r .key)
 key_b=$(api $admin /fridges/$b/key '{}' | jq -r .key)
-check_in $key_a 5; check_in $key_b 4.5
+check_in $key_a 5 > /dev/null; check_in $key_b 4.5 > /dev/null
 
+# The pharmacist enters a vaccine, and puts 40 doses of it in fridge A.
 mmr=$(api $pilar /products '{"name":"MMR","limits":{"min_celsius":2,"max_celsius":8},"allowed_outside_seconds":21600}' | jq -r .id)
-api $pilar /deliveries '{"product":"'$mmr'","lot_code":"AB123","fridge":"'$a'","doses":40}'
+api $pilar /deliveries '{"product":"'$mmr'","lot_code":"AB123","fridge":"'$a'","doses":40}' | jq .status
 
+# Fridge A warms up, so the plan proposes fridge B, and the doses are taken there.
 sleep 2; check_in $key_a 11.5 | jq .stock
 transfer=$(api $pilar /transfer-plan | jq -c '.proposals[0].transfer')
 batch=$(api $pilar /transfers "$transfer" | jq -r .id)
 api $pilar /batches/$batch/arrival '{"fridge":"'$b'"}' | jq .
 ```
 
+The last reply shows the 40 doses in fridge B. They're still usable, and have kept the two or three seconds of exposure that they got in A.
+
 ## How stock is judged
 
-A *batch* is doses of one lot that have always been together. Moving some of them makes a new batch with the same history.
+A *batch* is doses of one lot that have always been together. Moving some of them makes a new batch with the same history. A *stay* is a batch's time in one fridge, and a *trip* is its time between a transfer and an arrival.
 
 The time between two readings is exposure if either is outside the product's limits. If they're further apart than the fridge's `max_gap_seconds`, it's a *gap* instead. But a reading outside the limits always counts until the next is taken or falls due, so then only the time after that is a gap. Readings that come late still count against doses that have since left, even after a release. A batch is usable unless it has one of these `holds`:
 
@@ -59,11 +71,15 @@ A trip is all exposure, unless the nurse says that it was `in_cool_box`, or it a
 
 A transfer that never set off can be *cancelled* within 3,600 seconds of the trip's start, even if it was redirected. The batch goes back to the fridge where the trip began, and isn't charged for a trip. It's judged by that fridge's readings instead, like doses that stayed.
 
-`tolerance_left_seconds` is the worst case: the allowance, less the exposure and all the time that's in doubt.
+`tolerance_left_seconds` is the worst case: the allowance, less the exposure, the gaps, and any provisional time, trip or silence so far.
+
+NOTES.md has the rules that must always hold, and the finer points of these.
 
 ## Routes
 
-Bodies are JSON, and `?` marks an optional field. Send an `Idempotency-Key` header to make a write safe to retry, and a repeat gets the first reply. A check-in needs none, and always gets a fresh one. Errors are `{"error": code, "message"}`. Lists are `{"items", "next"}`, and take `limit` (up to 1,000) and `from`, which is the last page's `next`.
+Staff send the token from `POST /login`, and fridges send their key, as `Authorization: Bearer …`. Bodies are JSON, and `?` marks an optional field. Send an `Idempotency-Key` header to make a write safe to retry, and a repeat gets the first reply. But an invitation's code and a fridge's key are shown only once, so a repeat of those gets 409 `already_done`. If that first reply was lost, ask again with a new `Idempotency-Key`. A check-in needs none, and always gets a fresh reply.
+
+Errors are `{"error": code, "message"}`. Lists are `{"items", "next"}`, and take `limit` (up to 1,000) and `from`, which is the last page's `next`.
 
 **A fridge** has one route: `POST /check-in` with `{readings: [{at, celsius}]}`, where `celsius` has up to two decimals.
 - The reply has `now`, `last_reading_at`, its `settings` and its `stock`. It has to show a batch as held once that batch's `usable_until` has passed.
@@ -100,54 +116,43 @@ A fridge *suits* a product if its latest reading is current and within its setti
 
 Lot codes ignore case. If another product has a lot with a delivery's code, even one with no doses left, and this product has none, the delivery gets 409 `lot_of_other_product`, after any other refusal. Two makers can use one code, so `even_if_code_is_taken` overrides that, and nothing else.
 
-## What's proved, and what's tested
+## Known limits
 
-The proofs trust Stet's store and the server's clock. They don't cover how a route hands a request's fields to the proved code, how it writes the answer as JSON, or which refusal comes first. Those are only tested.
+- After a release of several holes, only the part of the charge that can't have been for another hole is set against a late log. So some time can be charged twice.
+- A fridge that obeys a longer `reading_interval_seconds` before it sends a new reading can get a gap, since its last reading still falls due by the old `max_gap_seconds`.
+- A recheck doesn't name its narrowing, and a clearance that's sent again can clear a later strike with the same figures. So a pharmacist can lift a hold for something that they haven't seen.
+- Narrowing a product past its fridge's settings warns nobody.
+- A temperature that a nurse reports isn't in the ledger unless it begins a hold.
+- A full disk refuses a rejection too, so the fridge shows that batch as usable until its reading is overdue. A journal that's cut short after a crash opens without its last changes, and only the server's log says so.
+- It has been tried with 3,000 fridges and 150,000 batches. A revision that would hold that many gets 413 and changes nothing. One that holds 80,000 works, but other writes wait for a few seconds.
+- A check-in gets 422 if it takes over a second. That happens to the largest once about 25,000 batches have left a silent fridge, and to a single reading at about 60,000.
 
-Below, a *stay* is a batch's time in one fridge. A *trip's account* is what the fridge that it began in has shown since: the exposure, gaps, strikes and `limits_narrowed` hold that the batch gets if the transfer is cancelled. It also notes any clearance on the road.
+## What's proved, and what's only tested
 
-Proved of every change that any route saves (`State.rules`):
-- A lot's batches add up to the doses delivered less those removed.
-- A fridge's batches, with those on their way, never exceed its capacity.
-- A batch never gains doses. A new one has no more than were split off or delivered for it.
-- Each batch goes by its fridges' latest readings, and never by a stale copy.
-- Narrowing a product's limits, or adding or narrowing its absolute limits, holds each batch that has met a reading beyond the new limit. If the reading is only in a trip's account, the hold waits for a cancellation.
+`stet prove` checks the proofs, which hold for every input, and `stet prove --list-claims` lists them all. They trust Stet's store and the server's clock.
 
-Also proved of every change, even one that splits a batch:
-- A batch's confirmed exposure never falls, and a rejection is never undone.
-- Only a pharmacist lifts `limits_narrowed`, and the range of readings that a batch has on record never shrinks.
-- A batch's `extremes` only grow until a pharmacist clears them, which changes nothing else in its history, but is noted in any trip's account.
-- A batch gets new `extremes` only if they're beyond its product's absolute limits, or were when they entered the account of a trip that's now cancelled.
-- Only a pharmacist shortens or clears a gap that's on record, or releases time in a silent fridge that the doses have left.
-- Time in a fridge that no reading has judged stays with the doses until that fridge sends one. That includes provisional time, and the gap of doses that were rescued from a silent fridge.
-- A trip's start never moves later, and when it ends all of it becomes exposure or a gap, unless it's cancelled.
-- A trip keeps the fridge that it began in, however it's redirected, and if it arrives there all of it becomes a gap. That leaves out a trip that was saved before the service kept this.
-- For as long as a trip can be cancelled, its account stays with that fridge, and loses nothing.
-- A cancellation puts a batch only in that fridge, only within the hour, and with all that's in the trip's account.
+It's proved that no route can save a change that breaks these rules:
+- A lot's stock is what was delivered less what was removed, and no fridge is given more doses than it has room for.
+- A batch never loses confirmed exposure or a rejection, even when it's moved or split.
+- Only a pharmacist can lift a hold for narrowed limits or extreme temperature, or take away a gap that no late reading could fill. Time in a silent fridge stays with the doses until that fridge reports.
+- Narrowing a product's limits holds every batch that has met a reading beyond the new limit. No batch gets the hold for extreme temperature without a reading beyond its absolute limits.
+- All of a trip becomes exposure or a gap, unless it's cancelled within the hour, which puts the doses back where it began.
 
-Proved of the functions that decide:
-- **Check-ins.** An accepted one gives just its new readings, once and oldest first, to every batch that has time to be judged in that fridge, with that batch's own limits. Each reading adds exactly the exposure or the gap that it shows, even to doses that have left, less what a release has covered. The batch has then met that reading. It forgets no other, unless this one replaces it as the reading just before a stay. The loop that takes a batch through the readings is only tested, and so is which check-ins are accepted.
-- **Strikes.** A check-in strikes a batch exactly when the batch meets one of its readings that's beyond the absolute limits and near enough to the stay. So doses that were in the fridge as such a reading was taken are struck, even if they've left or been released. The figures that it leaves in `extremes` are only tested. A delivery or an arrival adds exactly the strike that the fridge's latest reading calls for, and a reported temperature strikes exactly when it's beyond the absolute limits.
-- **Clearances.** One is accepted exactly when the batch has the extremes that were given, and isn't in a fridge whose latest reading is beyond its absolute limits. It lifts that hold, is noted in any trip's account, and changes nothing else about any batch.
-- **Usable.** Doses are usable exactly when they're in a fridge with a current reading, have no gap, rejection, strike or `limits_narrowed` hold, and their confirmed and provisional exposure are within their allowance. Silence never lowers their provisional exposure. The tolerance left is the allowance less that exposure, the gaps, and any trip or silence so far.
-- **Status.** A fridge is sent its own settings, the time of its latest reading, and a flag for each of its batches and no other. A flag, or a batch that staff see, has its product's name and its lot's code, and says `usable` exactly when the doses are. With no news, they stay usable up to `usable_until`. It's only tested that this time isn't needlessly early, and that the reply lists the right `holds`.
-- **Deliveries.** One of a known product is accepted exactly when the fridge has room, it suits the product or the nurse insists, and the code isn't only other products' or the nurse insists on that. The new batch has the product, lot code (in either case), doses, fridge and exposure that were given. No lot's product or code changes, and no lot is made with any others. That no other route makes a lot isn't proved.
-- **Removals.** One is refused exactly when the doses aren't there, or are held and would be `administered`. That it takes out the number that was given is only tested.
-- **Moves.** A transfer sends exactly the doses asked for, and leaves the rest as they were. They take all their confirmed and provisional exposure, their whole gap, the readings that they've met, their `extremes`, and any rejection or `limits_narrowed` hold. An arrival adds exactly the trip, as a gap if it was in a cool box or is back where it began, and otherwise as exposure. A valid transfer or arrival isn't refused.
-- **Cancellations.** One is accepted exactly when the batch is in transit, its trip is at most an hour old and still has its account, and the fridge that it began in has room. It adds just the exposure and the gap in that account, and changes no other batch. It doesn't make doses usable if they were over-exposed, or had a gap that no pharmacist has released. If the batch has no strike, and none in its account, the fridge's latest reading strikes it exactly when that's beyond the absolute limits and the account notes a clearance. It's only tested that a trip keeps its account for the whole hour, that nothing but a clearance makes that note, and that the account adds up to what doses that stayed would get. Of that sum, only the exposure or gap from a single reading is proved.
-- **Releases.** One adds the exposure that it's given, leaves no gap, and takes no provisional time or strike away. If a late log shows exposure in the released time, no more of it is waived than the pharmacist charged. It's only tested that a charge waives nothing outside the time that it decided, and that a release needs the gap that the pharmacist saw.
-- **Revisions.** One holds exactly the batches that have met a reading beyond a limit that it narrows or adds. If a trip's account has such a reading, it puts the hold in that account. It changes nothing else about any batch. A recheck adds the exposure that it's given, lifts that hold, and changes nothing else. That it's refused for a batch without the hold is only tested.
-- **Settings.** They're accepted exactly when they leave the fridge's limits alone, or those are within the limits of every product in it, on its way to it, or on a trip from it that isn't yet too late to cancel, or the pharmacist insists.
-- **Plans.** Each dose in a fridge that has failed, or whose reading is wrong for its product, is either moved or listed as unplaced, and no other is. Each proposal has its batch's product name and lot code. Stock goes only to healthy fridges that are set within its limits and have room, and none that's rejected, over-exposed or struck goes. Other doses are left only if the plan fills all such fridges, with doses or with batches, and gives none of that room to doses with more tolerance left. The order of the list, ties, choosing the nearest fridge and `?fridge=` are only tested.
+These are proved of the code that makes each decision:
+- Fridges and staff are told that doses are usable exactly when none of the holds above applies. With no news, the doses stay usable up to their `usable_until`.
+- A single reading adds exactly the exposure or the gap that it shows, even to doses that have left, less what a release has covered. A check-in strikes a batch exactly when the rule above says so.
+- A transfer moves exactly the doses that were asked for, with all that counts against them. An arrival adds exactly the trip, as exposure or as a gap, and a cancellation adds nothing for it. A release or a recheck adds exactly the exposure that it's given.
+- Deliveries, transfers, arrivals, removals, clearances and a fridge's new settings are accepted exactly when the rules above allow them. So held doses can't be recorded as `administered`.
+- A plan either moves or lists every dose in a failed fridge, and sends stock only to fridges that suit it and have room. It never leaves doses that could be saved in order to give their room to others with more tolerance left.
 
-Checked on every change, but not proved:
-- Two new batches in one change don't draw on the same doses.
-- Only a pharmacist changes a product, and nobody removes one.
-- Staff don't change a fridge's latest reading.
-- Readings and the ledger are never rewritten. They're kept in Stet's tables on disk, which are experimental.
+These are only tested:
+- How a route hands a request to that code and writes its reply, including the list of `holds` and the order of refusals.
+- Who may call each route, and what happens in races, retries, crashes and disk faults.
+- Which check-ins are accepted, taking a batch through each reading of one in turn, the figures in `extremes`, and what the ledger says.
+- That a transfer can be cancelled for the whole hour, and that the doses then end up like those that stayed.
+- Which releases and rechecks are accepted, and that a removal takes out the number that was given.
+- A plan's order, and its choice of the nearest fridge.
 
-Also only tested:
-- The routes as a whole. src/region.tests draws readings (warm, cold, late, retried or from a fast clock), deliveries, splits, trips, cancellations, cool boxes, removals, decisions, changes of settings and limits, and power cuts. It also draws rescues with releases and late logs, single readings, strikes and clearances around short stays, long trips that end anywhere, and readings, decisions and revisions during trips that are then cancelled. It compares each batch, flag and plan, `GET /extremes`, and the number of `limits_narrowed` entries in each batch's ledger, with a minute-by-minute model, src/model.tests.
-- That a revision keeps the absolute limits that it leaves out.
-- Roles, fridge keys, the ledger's entries, races, and retries after crashes and disk faults. All staff may read all the data, so the only secrets are passwords, keys and invitation codes, which Stet's library keeps.
-- Size. test/run.py sends the largest check-in, has a revision hold 10,000 batches, plans for a blackout of half a region, freezes all of it, and cancels the transfers of a full fridge. slow/large-region.sh, which the gate doesn't run, takes that up to 3,000 fridges. With 2,000 fridges and 100,000 batches, a plan took under a second, and the server under 200 MB. With 150,000 batches, all struck, reading every page of `GET /extremes` took two seconds. A check-in gets 422 if it takes over a second, which happened with 1,000 readings once 25,000 batches had left a silent fridge, and with a single reading at 60,000. A check-in also rewrites the batches that set off from its fridge in the last hour and haven't arrived, which took a quarter of a second for 10,000. New limits for a fridge took under a tenth of a second with 60,000 such batches. A revision held 10,000 batches in a quarter of a second and 80,000 in under three, during which other writes wait. At 150,000 it got 413 and changed nothing.
+The server also checks on every change, with no proof, that two new batches don't share doses, that only a pharmacist changes a product and nobody removes one, that staff don't change a fridge's latest reading, and that readings and the ledger are never rewritten. Readings and the ledger are kept in Stet's tables on disk, which are experimental.
+
+`stet test --scripts` runs the tests. They compare the routes with a separate minute-by-minute model over generated histories, and send the largest requests to the built server. slow/large-region.sh, which takes longer, tries the full 3,000 fridges.
