@@ -42,7 +42,7 @@ pub fn save(
   id: Str,
   take batch: Batch,
   take event: Event?,
-  readings_from: Text? = none,
+  readings_from: Str? = none,
 ) {
   claim identical(state.batches.row(id), some(old batch))
   claim state.batches.differs_only_at(old state.batches, id)
@@ -66,11 +66,11 @@ fn enter(
   id: Str,
   batch: Batch,
   take event: Event?,
-  readings_from: Text?,
+  readings_from: Str?,
 ) {
   if take event is some(happened) { ledger.add(edit state, edit tx, id, batch, happened) }
   extremes = batch.history.extremes else return
-  if state.batches.get(id) is some(stored) and stored.history.is_struck() { return }
+  if state.batches.read(id, stored => stored.history.is_struck()) == true { return }
   strike = Event { kind: :extreme_temperature, from_fridge: readings_from, extremes }
   ledger.add(edit state, edit tx, id, batch, strike)
 }
